@@ -17,6 +17,15 @@
 
 /* Parts that several screens use */
 .cards { display: grid; grid-template-columns: repeat(auto-fill, minmax(min(19rem, 100%), 1fr)); gap: 1rem }
+.prose { max-width: 46rem; white-space: pre-line; overflow-wrap: anywhere }
+.eyebrow { color: var(--muted-foreground); font-size: 0.75rem; font-weight: 600; letter-spacing: 0.06em; text-transform: uppercase }
+
+/* Exercises */
+.exercise-card { color: inherit; text-decoration: none; overflow-wrap: anywhere }
+.exercise-card:hover { border-color: var(--primary) }
+.excerpt { display: -webkit-box; flex: 1; overflow: hidden; -webkit-box-orient: vertical; -webkit-line-clamp: 3 }
+.join { align-items: start }
+.code { font: 600 1.75rem ui-monospace, monospace; letter-spacing: 0.08em }
 
 /* Signing in */
 .welcome { display: grid; grid-template-columns: repeat(auto-fit, minmax(min(20rem, 100%), 1fr)); gap: 3rem; align-content: center; align-items: center; max-width: 62rem; min-height: 100dvh; margin-inline: auto; padding: 2rem 1.25rem }

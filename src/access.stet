@@ -1,11 +1,100 @@
 // Who may see and do what. Queries and mutations get their rows from these functions, and don't
 // test the user themselves.
-import server/backend { User }
+import calls
+import server/backend { Tx, User }
+import ./join_code
 import ./roles { Role }
-import ./state { State }
+import ./state { Exercise, State }
 
-// The ids of the exercises that the user teaches.
-pub fn exercises_of(db: State, user: User) -> List<Text> {
-  if user.role < Role.instructor.rank() { return [] }
-  db.exercises.all_with_key(it => it.instructor, user.id).keys()
+pub type SeatKind = instructor | student
+
+// Someone's place in an exercise. Only this module can make one, so no export can skip the check.
+pub check Seat {
+  pub readonly exercise_id: Text,
+  pub readonly user_id: Text,
+  pub readonly kind: SeatKind,
+  pub readonly is_closed: Bool,
+}
+
+fn find_seat(db: State, user_id: Str, rank: Int, exercise_id: Str) -> Seat? {
+  claim (result is not none)
+    == (db.exercises.row(exercise_id) is some(row)
+      and ((row.instructor_id == user_id and rank >= Role.instructor.rank())
+        or db.enrollments.row((exercise_id, user_id)) is not none))
+
+  exercise = try db.exercises.get(exercise_id)
+  teaches = exercise.instructor_id == user_id and rank >= Role.instructor.rank()
+  if not teaches and not db.enrollments.has((exercise_id, user_id)) { return none }
+  kind: SeatKind = if teaches { :instructor } else { :student }
+  Seat { exercise_id, user_id, kind, is_closed: exercise.is_closed }
+}
+
+// An outsider gets the same answer whether or not the exercise exists.
+const no_such_exercise = "That exercise doesn't exist, or you aren't in it."
+
+// The seat to read from.
+pub fn seat(db: State, user: User, exercise_id: Str) -> Seat {
+  find_seat(db, user.id, user.role, exercise_id) else fail calls.not_found(no_such_exercise)
+}
+
+// The seat to make a change from.
+pub fn seat_to(action: Action, db: State, tx: Tx, exercise_id: Str) -> Seat {
+  found =
+    find_seat(db, tx.user_id, tx.role, exercise_id) else fail calls.not_found(no_such_exercise)
+  found.permit(action)
+  found
+}
+
+// The user's seats, in the newest exercise first.
+pub fn seats(db: State, user: User) -> List<Seat> {
+  taught = db.exercises.all_with_key(it => it.instructor, user.id).keys()
+  joined = db.enrollments.all_with_key(it => it.student, user.id).keys().map(key => key.0)
+  (taught + joined).sorted().reversed().filter_map(id => find_seat(db, user.id, user.role, id))
+}
+
+pub type Action =
+  | manage     // See the code and the class's progress, and change the settings and the roster.
+  | teach      // Change the terms and the inventions, and review rulings.
+  | take_part  // Write claims, and rule on other people's.
+
+// The first row that matches wins.
+table refusal(action: Action, kind: SeatKind, is_closed: Bool) -> Str? {
+  :manage or :teach    | :student    | _    => "Only the instructor can do that."
+  :take_part           | :instructor | _    => "Only students write claims and rule on them."
+  :teach or :take_part | _           | true => "This exercise is closed."
+  _                    | _           | _    => none
+}
+
+pub fn Seat.may(self, action: Action) -> Bool { refusal(action, @kind, @is_closed) is none }
+
+pub fn Seat.permit(self, action: Action) {
+  if refusal(action, @kind, @is_closed) is some(reason) { fail calls.forbidden(reason) }
+}
+
+// ## Exercises
+
+pub fn exercise(db: State, seat: Seat) -> Exercise {
+  db.exercises.get(seat.exercise_id) else panic("a seat's exercise exists")
+}
+
+pub fn student_ids(db: State, seat: Seat) -> List<Text> {
+  db.enrollments.all().under(seat.exercise_id).keys().map(key => key.1)
+}
+
+// Returns the id of the exercise that this code lets the caller into.
+pub fn exercise_to_join(db: State, tx: Tx, code: Str) -> Text {
+  (id, found) = db.exercises.find(it => it.code, join_code.lookup_key(code))
+    else fail calls.invalid(
+      "No exercise has that code. Check it with your instructor.",
+      field: "code",
+    )
+  if found.instructor_id == tx.user_id {
+    fail calls.invalid("You teach this exercise, so you can't join it as a student.", field: "code")
+  }
+
+  if found.is_closed {
+    fail calls.invalid("That exercise is closed.", field: "code")
+  }
+
+  id
 }

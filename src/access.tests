@@ -2,16 +2,19 @@ import server/access_test { Customer }
 import server/scenarios { anonymous }
 import server/two_worlds
 import ./account { joined, signed_in }
+import ./exercises { Details }
 import ./main { play }
 import ./people { invited }
 
 // This fails if a user can see or change what's another's, or use what's only for staff. It finds
 // each export by itself.
-test "each route keeps users apart" with scenarios {
+test "each route keeps classes apart" with scenarios {
   set_time_limit(5m)
-  access_test.run(play, set_up_users, [
+  access_test.run(play, set_up_class, [
     :shared("/_calls/account/join"),
     :shared("/_calls/reset/*"),
+    :shared("/_calls/people/*"),  // Instructors and admins look after everyone's accounts.
+    :shared_input("/_calls/exercises/join", "code"),
   ])
 }
 
@@ -30,24 +33,38 @@ test "only staff can tell what a member's email address is" with scenarios {
   })
 }
 
-// List what a lower role may use after `except`, so that a route that's added later is refused too.
+// Each lists what the lower role may use after `except`, so that a new route is refused too.
 const only_for_admins = """
   /_calls/people/* except /_calls/people/list /_calls/people/invite /_calls/people/withdraw
   /_calls/people/set_disabled
   """
 
-// This is called for each of two users, on one server. If the test can't make an export work, it
-// prints a line to add here, and a release waits for that.
-fn set_up_users(name: Str) -> Customer {
-  (user, signed_out, admin) = (joined(name), joined("old-{name}"), signed_in("admin"))
+const only_for_instructors = """
+  /_calls/* except /_calls/account/* /_calls/reset/* /_calls/session /_calls/sign_out
+  /_calls/exercises/mine /_calls/exercises/one /_calls/exercises/join
+  """
+
+// This is called for each of two classes, on one server.
+fn set_up_class(name: Str) -> Customer {
+  (admin, teacher) = (signed_in("admin"), invited("teacher-{name}", :instructor).0)
+  (author, examiner, signed_out) = (joined(name), joined("peer-{name}"), joined("old-{name}"))
   expect signed_out.post("/_calls/sign_out", "").status() == 204
-  ((clerk, _), (leaver, leaver_id)) =
-    (invited("clerk-{name}", :instructor), invited("left-{name}", :instructor))
+  (leaver, leaver_id) = invited("left-{name}")
+
+  id = teacher.send(Server.exercises.create(Details { title: "Class {name}", brief: name }))
+  code = teacher.send(Server.exercises.one(id)).code else panic("the instructor sees the code")
+  for student in [copy author, copy examiner, copy leaver] {
+    _ = student.send(Server.exercises.join(code))
+  }
+
   Customer {
-    people: [user],
-    staff: [copy admin, copy clerk],  // They may see every user's data.
-    staff_only: ["/_calls/people/*", "/_calls/exercises/create"],
-    refused: [(signed_out, "/_calls/account/my_name"), (clerk, only_for_admins)],
+    people: [copy teacher, copy author, examiner],
+    staff: [copy admin],
+    refused: [
+      (signed_out, "/_calls/account/my_name"),
+      (teacher, only_for_admins),
+      (author, only_for_instructors),
+    ],
     leavers: [(leaver, admin.new_call(Server.people.set_disabled(leaver_id, true)))],
   }
 }

@@ -1,28 +1,62 @@
 // An exercise is one class's terms, earlier inventions and claims.
 import server/backend { Staff, Tx, User }
-import ./access
+import ./access { Seat }
 import ./account
-import ./state { Brief, Exercise, State, Title }
+import ./join_code
+import ./state { Brief, Enrollment, Exercise, State, Title }
 
 pub data Details { title: Title, brief: Brief }
 
-pub data ListedExercise { key id: Text, title: Text, instructor: Text }
+// An exercise as one person sees it.
+pub data ShownExercise {
+  key id: Text,
+  details: Details,
+  instructor: Text,
+  student_count: Int,
+  is_closed: Bool,
+  code: Text?,  // Only the instructor gets this.
+  may_manage: Bool,
+  may_teach: Bool,
+  may_take_part: Bool,
+}
 
-// Gives the newest first.
-export query mine(user: User, db: State) -> List<ListedExercise> {
-  access.exercises_of(db, user).sorted().reversed().filter_map(id => {
-    exercise = try db.exercises.get(id)
-    ListedExercise {
-      id,
-      title: exercise.title,
-      instructor: account.name_of(db, exercise.instructor_id),
-    }
-  })
+fn shown(db: State, seat: Seat) -> ShownExercise {
+  exercise = access.exercise(db, seat)
+  ShownExercise {
+    id: seat.exercise_id,
+    details: Details { title: exercise.title, brief: exercise.brief },
+    instructor: account.name_of(db, exercise.instructor_id),
+    student_count: access.student_ids(db, seat).size,
+    is_closed: exercise.is_closed,
+    code: if seat.may(:manage) { exercise.code } else { none },
+    may_manage: seat.may(:manage),
+    may_teach: seat.may(:teach),
+    may_take_part: seat.may(:take_part),
+  }
+}
+
+export query mine(user: User, db: State) -> List<ShownExercise> {
+  access.seats(db, user).map(seat => shown(db, seat))
+}
+
+export query one(user: User, db: State, exercise_id: Text) -> ShownExercise {
+  shown(db, access.seat(db, user, exercise_id))
 }
 
 export mutation create(_staff: Staff, edit db: State, edit tx: Tx, details: Details) -> Text {
   id = tx.new_id()
+  code = join_code.from_fresh_id(tx.new_id())
   Details { title, brief } = details
-  db.exercises.insert(id, Exercise { instructor_id: tx.user_id, title, brief })
+  db.exercises.insert(id, Exercise { instructor_id: tx.user_id, title, brief, code })
+  id
+}
+
+// Returns the exercise's id. Joining a second time changes nothing.
+export mutation join(edit db: State, edit tx: Tx, code: Text) -> Text {
+  id = access.exercise_to_join(db, tx, code)
+  if not db.enrollments.has((id, tx.user_id)) {
+    db.enrollments.insert((id, tx.user_id), Enrollment { joined: tx.now })
+  }
+
   id
 }

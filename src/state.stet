@@ -3,6 +3,7 @@
 import server/members
 import server/saved_state
 import server/store
+import ./join_code
 import ./roles { Role }
 
 // A form shows the message that follows each `where`.
@@ -14,18 +15,40 @@ pub type Title = Text
 
 pub type Brief = Text where it.char_count() <= 2_000, "Keep the brief to 2,000 characters."
 
-pub data Exercise { instructor_id: Text, title: Title, brief: Brief }
+pub data Exercise {
+  instructor_id: Text,
+  title: Title,
+  brief: Brief,
+  code: Text,
+  is_closed: Bool = false,
+}
 
-pub data ExerciseIndexes { instructor: store.Index<Text> }
+pub data ExerciseIndexes { instructor: store.Index<Text>, code: store.Index<Text> }
 
 pub ExerciseIndexes is store.Indexes<Text, Exercise> {
-  fn add_keys(edit self, _id: Text, exercise: Exercise) { @instructor.add(exercise.instructor_id) }
+  fn add_keys(edit self, _id: Text, exercise: Exercise) {
+    @instructor.add(exercise.instructor_id)
+    @code.add_unique(join_code.lookup_key(exercise.code))
+  }
+}
+
+// An exercise's id, and then a student's.
+pub type StudentKey = (Text, Text)
+
+pub data Enrollment { joined: Moment }
+
+pub data EnrollmentIndexes { student: store.Index<Text> }
+
+pub EnrollmentIndexes is store.Indexes<StudentKey, Enrollment> {
+  fn add_keys(edit self, key: StudentKey, _enrollment: Enrollment) { @student.add(key.1) }
 }
 
 pub type State {
   // By user id. Show these to others, and not email addresses.
   pub names: store.Table<Text, UserName> = store.Table(),
   pub exercises: store.Table<Text, Exercise, store.InMemory, ExerciseIndexes> = store.Table(),
+  pub enrollments: store.Table<StudentKey, Enrollment, store.InMemory, EnrollmentIndexes> =
+    store.Table(),
 }
 
 pub State is store.Tables
@@ -50,7 +73,7 @@ pub State is saved_state.Stored {
   // This runs after every change, whichever mutation, job or sign-up made it. If a rule is broken,
   // nothing is saved. state.tests breaks each one on purpose.
   fn rules(before: State, after: State, edit tx: saved_state.Tx) {
-    State { names, exercises } = after
+    State { names, exercises, enrollments } = after
     is_instructor = tx.role >= Role.instructor.rank()
 
     only_own_name = names.all_changes(before.names, (member_id, _, _) => member_id == tx.user_id)
@@ -63,5 +86,18 @@ pub State is saved_state.Stored {
     })
 
     tx.guard_rule("only its instructor can create or change an exercise", only_own_exercises)
+
+    joins_or_is_removed = enrollments.all_changes(before.enrollments, (key, _, now) => {
+      if now is none { after.is_taught_by(key.0, tx.user_id) } else { key.1 == tx.user_id }
+    })
+
+    tx.guard_rule(
+      "students join by themselves, and only the instructor removes one",
+      joins_or_is_removed,
+    )
   }
+}
+
+fn State.is_taught_by(self, exercise_id: Str, user_id: Str) -> Bool {
+  @exercises.get(exercise_id)?.instructor_id == user_id
 }

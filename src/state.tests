@@ -1,12 +1,15 @@
 // These tests break each rule in `State.rules` on purpose. The mutations never do, so nothing else
 // would notice if a rule were weakened or removed.
 
-const stools = Exercise { instructor_id: "ida", title: "Stools", brief: "" }
+const stools = Exercise { instructor_id: "ida", title: "Stools", brief: "", code: "A" }
+const enrolled = Enrollment { joined: Moment.epoch() }
 
-// Ida teaches the exercise "1".
+// Ida teaches the exercise "1", and Ann and Bo are in it.
 fn classroom() -> State {
   var db = State {}
   db.exercises.insert("1", stools)
+  db.enrollments.insert(("1", "ann"), enrolled)
+  db.enrollments.insert(("1", "bo"), enrolled)
   db
 }
 
@@ -33,6 +36,14 @@ test "only its instructor can create or change an exercise" {
   taken = Exercise { ..stools, instructor_id: "joe" }
   expect broken_rule(each("ida", "joe"), db => db.exercises.put("1", taken)) == rule
 
-  anns = Exercise { ..stools, instructor_id: "ann" }
+  anns = Exercise { ..stools, instructor_id: "ann", code: "B" }
   expect broken_rule("ann", db => db.exercises.put("2", anns)) == rule
+}
+
+test "students join by themselves, and only the instructor removes one" {
+  rule = "students join by themselves, and only the instructor removes one"
+  expect broken_rule("cy", db => db.enrollments.put(("1", "cy"), enrolled)) is none
+  expect broken_rule(each("ann", "ida"), db => db.enrollments.put(("1", "cy"), enrolled)) == rule
+  expect broken_rule("ida", db => db.enrollments.remove(("1", "ann"))) is none
+  expect broken_rule(each("bo", "joe"), db => db.enrollments.remove(("1", "ann"))) == rule
 }

@@ -1,0 +1,38 @@
+// The frame around the screens of one exercise.
+import icons
+import router
+import ../../src/account
+import ../../src/exercises
+import ./layout { Brand, Layout, NavLink, UserLinks }
+
+pub view ExerciseLayout(
+  exercise_id: Text,
+  children: view(),
+) at "/exercises/{exercise_id}" in Layout {
+  live name = await Server.account.my_name()
+  live exercise = await Server.exercises.one(exercise_id)
+  live section = router.segments().get(2) else ""
+
+  task live { await Server.follow_changes() }
+
+  <title>{@exercise.details.title}</title>
+  <div class="shell side">
+    <header>
+      <Brand/>
+      <nav aria-label={@exercise.details.title}>
+        <NavLink to="/exercises/{exercise_id}" icon={icons.house} is_current={@section == ""}>
+          "Overview"
+        </NavLink>
+      </nav>
+      <UserLinks name={@name}/>
+    </header>
+    <main class="flow">
+      if @exercise.is_closed {
+        <p class="alert">
+          "This exercise is closed. You can read it, but nothing in it can change."
+        </p>
+      }
+      children()
+    </main>
+  </div>
+}
