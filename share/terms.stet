@@ -35,6 +35,7 @@ pub fn Tree.covers(self, earlier: TermId, claimed: TermId) -> Bool {
   while @terms.get(id) is some(term) {
     decreases @level(id)
     invariant @is_kind_of(id, claimed) == @is_kind_of(earlier, claimed)
+
     if id == claimed { return true }
     id = term.parent else return false
   }
@@ -75,7 +76,9 @@ pub proof fn specific_covers_general(tree: Tree, id: TermId) {
 // A wood screw covers a screw, which covers a fastener, so a wood screw covers a fastener.
 pub proof fn covering_carries_up(tree: Tree, low: TermId, middle: TermId, high: TermId) {
   decreases tree.level(low)
-  claim if tree.is_kind_of(low, middle) and tree.is_kind_of(middle, high) { tree.is_kind_of(low, high) }
+  claim if tree.is_kind_of(low, middle) and tree.is_kind_of(middle, high) {
+    tree.is_kind_of(low, high)
+  }
 
   if tree.terms.get(low)?.parent is some(parent) { covering_carries_up(tree, parent, middle, high) }
 }

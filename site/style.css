@@ -19,6 +19,12 @@
 .cards { display: grid; grid-template-columns: repeat(auto-fill, minmax(min(19rem, 100%), 1fr)); gap: 1rem }
 .prose { max-width: 46rem; white-space: pre-line; overflow-wrap: anywhere }
 .eyebrow { color: var(--muted-foreground); font-size: 0.75rem; font-weight: 600; letter-spacing: 0.06em; text-transform: uppercase }
+.beside { display: grid; grid-template-columns: repeat(auto-fit, minmax(min(21rem, 100%), 1fr)); gap: 1.5rem; align-items: start }
+.chips { display: flex; flex-wrap: wrap; gap: 0.375rem; margin: 0; padding: 0; list-style: none }
+.chips > li { margin: 0; padding: 0.125rem 0.625rem; border-radius: 1rem; background: var(--muted); font-size: 0.875rem; overflow-wrap: anywhere }
+.facts { display: grid; grid-template-columns: 1fr; gap: 0.375rem }
+.facts dt { color: var(--muted-foreground); font-size: 0.875rem }
+.facts dd { margin: 0 0 0.625rem }
 
 /* Exercises */
 .exercise-card { color: inherit; text-decoration: none; overflow-wrap: anywhere }
@@ -26,6 +32,10 @@
 .excerpt { display: -webkit-box; flex: 1; overflow: hidden; -webkit-box-orient: vertical; -webkit-line-clamp: 3 }
 .join { align-items: start }
 .code { font: 600 1.75rem ui-monospace, monospace; letter-spacing: 0.08em }
+
+/* Terms */
+.term-tree { max-height: 72dvh; padding: 0.5rem; border: 1px solid var(--border); border-radius: var(--radius); background: var(--card) }
+.outline { min-height: 10rem; font-family: ui-monospace, monospace }
 
 /* Signing in */
 .welcome { display: grid; grid-template-columns: repeat(auto-fit, minmax(min(20rem, 100%), 1fr)); gap: 3rem; align-content: center; align-items: center; max-width: 62rem; min-height: 100dvh; margin-inline: auto; padding: 2rem 1.25rem }

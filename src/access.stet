@@ -2,6 +2,7 @@
 // test the user themselves.
 import calls
 import server/backend { Tx, User }
+import ../share/prior_art { PriorArt }
 import ./join_code
 import ./roles { Role }
 import ./state { Exercise, State }
@@ -98,3 +99,5 @@ pub fn exercise_to_join(db: State, tx: Tx, code: Str) -> Text {
 
   id
 }
+
+pub fn prior_art(db: State, seat: Seat) -> PriorArt { db.prior_art_of(seat.exercise_id) }

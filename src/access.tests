@@ -2,9 +2,11 @@ import server/access_test { Customer }
 import server/scenarios { anonymous }
 import server/two_worlds
 import ./account { joined, signed_in }
+import ./classroom { Classroom }
 import ./exercises { Details }
 import ./main { play }
 import ./people { invited }
+import ./vocabulary
 
 // This fails if a user can see or change what's another's, or use what's only for staff. It finds
 // each export by itself.
@@ -41,7 +43,7 @@ const only_for_admins = """
 
 const only_for_instructors = """
   /_calls/* except /_calls/account/* /_calls/reset/* /_calls/session /_calls/sign_out
-  /_calls/exercises/mine /_calls/exercises/one /_calls/exercises/join
+  /_calls/exercises/mine /_calls/exercises/one /_calls/exercises/join /_calls/library/prior_art
   """
 
 // This is called for each of two classes, on one server.
@@ -57,6 +59,8 @@ fn set_up_class(name: Str) -> Customer {
     _ = student.send(Server.exercises.join(code))
   }
 
+  use_every_route(Classroom { id, ida: teacher, ann: author, bo: examiner }, name)
+
   Customer {
     people: [copy teacher, copy author, examiner],
     staff: [copy admin],
@@ -67,4 +71,12 @@ fn set_up_class(name: Str) -> Customer {
     ],
     leavers: [(leaver, admin.new_call(Server.people.set_disabled(leaver_id, true)))],
   }
+}
+
+// The test copies these calls, and knows a leak by the `name` in their text.
+fn use_every_route(room: Classroom, name: Str) {
+  room.ida.send(Server.vocabulary.add(room.id, none, "seat {name}\nleg {name}\nstool {name}"))
+  room.ida.send(Server.vocabulary.add(room.id, 1, "spare {name}"))
+  room.move_term(3, under: 1)
+  room.ida.send(Server.vocabulary.delete(room.id, 4, calls.Seen.of("spare {name}")))
 }

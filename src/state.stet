@@ -3,6 +3,7 @@
 import server/members
 import server/saved_state
 import server/store
+import ../share/prior_art { PriorArt }
 import ./join_code
 import ./roles { Role }
 
@@ -49,6 +50,7 @@ pub type State {
   pub exercises: store.Table<Text, Exercise, store.InMemory, ExerciseIndexes> = store.Table(),
   pub enrollments: store.Table<StudentKey, Enrollment, store.InMemory, EnrollmentIndexes> =
     store.Table(),
+  pub prior_art: store.Table<Text, PriorArt> = store.Table(),  // by exercise id
 }
 
 pub State is store.Tables
@@ -73,7 +75,7 @@ pub State is saved_state.Stored {
   // This runs after every change, whichever mutation, job or sign-up made it. If a rule is broken,
   // nothing is saved. state.tests breaks each one on purpose.
   fn rules(before: State, after: State, edit tx: saved_state.Tx) {
-    State { names, exercises, enrollments } = after
+    State { names, exercises, enrollments, prior_art } = after
     is_instructor = tx.role >= Role.instructor.rank()
 
     only_own_name = names.all_changes(before.names, (member_id, _, _) => member_id == tx.user_id)
@@ -86,6 +88,10 @@ pub State is saved_state.Stored {
     })
 
     tx.guard_rule("only its instructor can create or change an exercise", only_own_exercises)
+
+    only_own_art =
+      prior_art.all_changes(before.prior_art, (id, _, _) => after.is_taught_by(id, tx.user_id))
+    tx.guard_rule("only the instructor changes the terms and the inventions", only_own_art)
 
     joins_or_is_removed = enrollments.all_changes(before.enrollments, (key, _, now) => {
       if now is none { after.is_taught_by(key.0, tx.user_id) } else { key.1 == tx.user_id }
@@ -100,4 +106,8 @@ pub State is saved_state.Stored {
 
 fn State.is_taught_by(self, exercise_id: Str, user_id: Str) -> Bool {
   @exercises.get(exercise_id)?.instructor_id == user_id
+}
+
+pub fn State.prior_art_of(self, exercise_id: Str) -> PriorArt {
+  @prior_art.get(exercise_id) else PriorArt {}
 }

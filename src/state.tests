@@ -47,3 +47,9 @@ test "students join by themselves, and only the instructor removes one" {
   expect broken_rule("ida", db => db.enrollments.remove(("1", "ann"))) is none
   expect broken_rule(each("bo", "joe"), db => db.enrollments.remove(("1", "ann"))) == rule
 }
+
+test "only the instructor changes the terms and the inventions" {
+  expect broken_rule("ida", db => db.prior_art.put("1", PriorArt {})) is none
+  expect broken_rule(each("ann", "joe"), db => db.prior_art.put("1", PriorArt {}))
+    == "only the instructor changes the terms and the inventions"
+}

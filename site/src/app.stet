@@ -7,6 +7,7 @@ import ./home_screen
 import ./overview_screen
 import ./people_screen
 import ./reset_screens
+import ./terms_screen
 import ./welcome { Welcome }
 
 const config = site.Config {}

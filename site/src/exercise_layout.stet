@@ -23,6 +23,13 @@ pub view ExerciseLayout(
         <NavLink to="/exercises/{exercise_id}" icon={icons.house} is_current={@section == ""}>
           "Overview"
         </NavLink>
+        <NavLink
+          to="/exercises/{exercise_id}/terms"
+          icon={icons.list_tree}
+          is_current={@section == "terms"}
+        >
+          "Terms"
+        </NavLink>
       </nav>
       <UserLinks name={@name}/>
     </header>

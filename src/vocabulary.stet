@@ -1,0 +1,60 @@
+// The instructor's changes to the tree of terms.
+import calls { Edit, Seen }
+import server/backend { Tx }
+import ../share/terms { TermId, TermName, Tree }
+import ./access
+import ./library
+import ./state { State }
+import ./tree_edits
+
+pub type Outline = Text
+  where not it.is_blank() and it.size <= 50_000, "Enter up to 500 terms, with one on each line."
+
+pub data TermDetails { name: TermName, parent: TermId? }
+
+export mutation add(
+  edit db: State,
+  edit tx: Tx,
+  exercise_id: Text,
+  parent: TermId?,
+  outline: Outline,
+) {
+  seat = access.seat_to(:teach, db, tx, exercise_id)
+  var art = access.prior_art(db, seat)
+  art.tree = tree_edits.add_outline(art.tree, parent, outline)
+  library.save(edit db, seat, art)
+}
+
+export mutation update(
+  edit db: State,
+  edit tx: Tx,
+  exercise_id: Text,
+  id: TermId,
+  change: Edit<TermDetails>,
+) -> TermDetails {
+  seat = access.seat_to(:teach, db, tx, exercise_id)
+  var art = access.prior_art(db, seat)
+  TermDetails { name, parent } = change.over(details(art.tree, id))
+  art.tree = tree_edits.move(tree_edits.rename(art.tree, id, name), id, parent)
+  library.save(edit db, seat, art)
+  details(art.tree, id)
+}
+
+export mutation delete(
+  edit db: State,
+  edit tx: Tx,
+  exercise_id: Text,
+  id: TermId,
+  seen_name: Seen<Text>,
+) {
+  seat = access.seat_to(:teach, db, tx, exercise_id)
+  var art = access.prior_art(db, seat)
+  seen_name.check_unchanged(details(art.tree, id).name)
+  art.tree = tree_edits.remove(art.tree, id)
+  library.save(edit db, seat, art)
+}
+
+fn details(tree: Tree, id: TermId) -> TermDetails {
+  term = tree_edits.existing(tree, id)
+  TermDetails { name: term.name, parent: term.parent }
+}

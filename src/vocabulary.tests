@@ -1,0 +1,78 @@
+import test_tabs { css }
+import server/scenarios { wait }
+import ./classroom { Classroom, rivet, screw }
+import ./main { play }
+
+with scenarios
+
+const rows = css("[role=treeitem]")
+
+test "an instructor adds, moves and deletes terms, and a student's tree follows" with test_tabs {
+  play(() => {
+    room = Classroom()
+    (desk, tab) =
+      (room.ida.open_tab(room.address("terms")), room.ann.open_tab(room.address("terms")))
+    expect tab.has_text(css("main"), "There are no terms yet.")
+    desk.click("Add terms")
+    desk.type("One term on each line", "seat\nfastener\n  screw\n  stool")
+    desk.click("Add")
+    expect desk.texts(rows) == ["fastener", "screw", "stool", "seat"]
+
+    desk.click(css("[role=treeitem]", text: "stool"))
+    desk.click("Rename or move")
+    desk.type("Name", "saddle")
+    desk.type("Is a kind of", "seat")
+    desk.click("Save")
+    desk.click("Add kinds of it")
+    desk.type("One term on each line", "gel saddle")
+    desk.click("Add")
+
+    desk.click(css("[role=treeitem]", text: "screw"))
+    desk.click("Delete")
+    desk.click("Delete it")
+    wait(2s)
+    expect tab.texts(rows) == ["fastener", "seat", "saddle", "gel saddle"]
+  })
+}
+
+test "a term's card says what it covers, and what covers it" with test_tabs {
+  play(() => {
+    room = Classroom.with_terms()
+    tab = room.ann.open_tab(room.address("terms"))
+    tab.click(css("[role=treeitem]", text: "screw"))
+    expect tab.texts(css("dd:nth-of-type(1) li")) == ["fastener", "screw"]
+    expect tab.texts(css("dd:nth-of-type(2) li")) == ["screw", "wood screw"]
+  })
+}
+
+test "an outline that has a mistake adds nothing, and stays in the form" with test_tabs {
+  play(() => {
+    room = Classroom.with_terms()
+    desk = room.ida.open_tab(room.address("terms"))
+    desk.click("Add terms")
+    desk.type("One term on each line", "brace\nRivet")
+    desk.click("Add")
+    expect desk.is_visible("There's already a term called “Rivet”.")
+    expect desk.value("One term on each line") == "brace\nRivet"
+      and not desk.texts(rows).has("brace")
+  })
+}
+
+test "two moves that would make a loop can't both be saved" {
+  play(() => {
+    room = Classroom.with_terms()
+    room.move_term(screw, under: rivet)
+    expect room.move_term(rivet, under: screw) fails e and e.message.contains("a kind of itself")
+  })
+}
+
+test "a student can't change the terms" with test_tabs {
+  play(() => {
+    room = Classroom.with_terms()
+    tab = room.ann.open_tab(room.address("terms"))
+    tab.click(css("[role=treeitem]", text: "rivet"))
+    expect not tab.is_visible(each("Add terms", "Rename or move", "Delete"))
+    expect room.ann.send(Server.vocabulary.delete(room.id, rivet, Seen.of("rivet"))) fails e
+      and e.message == "Only the instructor can do that."
+  })
+}
