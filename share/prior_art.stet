@@ -1,7 +1,35 @@
 // What an exercise's claims are compared with. Everyone in the exercise sees all of it.
 import json { Json }
-import ./terms { Tree }
+import ./terms { TermId, Tree }
 
-pub data PriorArt { tree: Tree = Tree {} }
+pub const max_inventions = 40
+
+pub type Features = List<TermId> where 1 <= it.size <= 30, "Choose from 1 to 30 features."
+
+pub type InventionName = Text
+  where not it.is_blank() and it.char_count() <= 60, "Enter a name of up to 60 characters."
+
+pub type Year = Int where 1 <= it <= 9_999, "Enter a year such as 1902, or leave this blank."
+pub type Description = Text where it.char_count() <= 1_000, "Keep this to 1,000 characters."
+
+pub data InventionDetails {
+  name: InventionName,
+  year: Year?,
+  description: Description,
+  features: Features,
+}
+
+pub type InventionId = Int
+pub data Invention { key id: InventionId, details: InventionDetails }
+
+pub data PriorArt {
+  tree: Tree = Tree {},
+  inventions: List<Invention> = [],
+  next_invention_id: InventionId = 1,
+} where inventions.all(invention => invention.details.features.all(id => tree.has(id)))
 
 pub PriorArt is Json
+
+pub fn PriorArt.invention(self, id: InventionId) -> Invention? {
+  @inventions.first_where(invention => invention.id == id)
+}

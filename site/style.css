@@ -37,6 +37,12 @@
 .term-tree { max-height: 72dvh; padding: 0.5rem; border: 1px solid var(--border); border-radius: var(--radius); background: var(--card) }
 .outline { min-height: 10rem; font-family: ui-monospace, monospace }
 
+/* Inventions */
+.title-row { display: flex; align-items: baseline; justify-content: space-between; gap: 1rem; overflow-wrap: anywhere }
+.card-buttons { margin-top: auto }
+.name-and-year { display: grid; grid-template-columns: 1fr 6rem; gap: 1rem }
+.feature-picker { display: grid; gap: 0.375rem }
+
 /* Signing in */
 .welcome { display: grid; grid-template-columns: repeat(auto-fit, minmax(min(20rem, 100%), 1fr)); gap: 3rem; align-content: center; align-items: center; max-width: 62rem; min-height: 100dvh; margin-inline: auto; padding: 2rem 1.25rem }
 .wordmark { display: flex; align-items: center; gap: 0.5rem; color: var(--primary-text); font: 600 1.5rem var(--font-serif) }

@@ -1,3 +1,4 @@
+import calls { Seen }
 import server/access_test { Customer }
 import server/scenarios { anonymous }
 import server/two_worlds
@@ -7,6 +8,7 @@ import ./exercises { Details }
 import ./main { play }
 import ./people { invited }
 import ./vocabulary
+import ./inventions
 
 // This fails if a user can see or change what's another's, or use what's only for staff. It finds
 // each export by itself.
@@ -78,5 +80,10 @@ fn use_every_route(room: Classroom, name: Str) {
   room.ida.send(Server.vocabulary.add(room.id, none, "seat {name}\nleg {name}\nstool {name}"))
   room.ida.send(Server.vocabulary.add(room.id, 1, "spare {name}"))
   room.move_term(3, under: 1)
-  room.ida.send(Server.vocabulary.delete(room.id, 4, calls.Seen.of("spare {name}")))
+  room.ida.send(Server.vocabulary.delete(room.id, 4, Seen.of("spare {name}")))
+
+  room.add_invention("Spare {name}", [1])
+  room.add_invention("Bench {name}", [1])
+  room.set_features(2, [1, 2])
+  room.ida.send(Server.inventions.delete(room.id, Seen.of(room.art().inventions[0])))
 }

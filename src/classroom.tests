@@ -1,9 +1,11 @@
 // The class that most scenes begin with.
 import calls { Edit }
+import test_tabs { BrowserTab, css }
 import server/scenarios { TestClient }
-import ../share/prior_art { PriorArt }
+import ../share/prior_art { Features, InventionDetails, InventionName, PriorArt }
 import ./account { joined, signed_in }
 import ./exercises { Details }
+import ./inventions
 import ./library
 import ./people { id_of, invited }
 import ./vocabulary { TermDetails }
@@ -58,4 +60,42 @@ pub fn Classroom.move_term(self, id: Int, under: Int? = none) {
     ..was,
     parent: under,
   })))
+}
+
+// ## Inventions
+
+pub const milking_stool = 1
+pub const camp_stool = 2
+pub const step_stool = 3
+
+pub fn Classroom.with_inventions() -> Classroom {
+  room = Classroom.with_terms()
+  room.add_invention("Milking stool", [seat, leg, wood_screw])
+  room.add_invention("Camp stool", [seat, folding_leg, rivet])
+  room.add_invention("Step stool", [leg, fastener, handle])
+  room
+}
+
+pub fn described(name: InventionName, features: Features) -> InventionDetails {
+  InventionDetails { name, year: none, description: "", features }
+}
+
+pub fn Classroom.add_invention(self, name: InventionName, features: Features) {
+  @ida.send(Server.inventions.add(@id, described(name, features)))
+}
+
+pub fn Classroom.set_features(self, id: Int, features: Features) {
+  was = (@art().invention(id) else panic("no such invention")).details
+  _ = @ida.send(Server.inventions.update(@id, id, Edit.of(was, InventionDetails {
+    ..was,
+    features,
+  })))
+}
+
+// Chooses each of these terms in a feature picker.
+pub fn pick(tab: BrowserTab, label: Str, names: [Str]) {
+  for name in names {
+    tab.type(label, name)
+    tab.click(css("[role=option] .term-name", text: name))
+  }
 }

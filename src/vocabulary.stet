@@ -1,6 +1,7 @@
 // The instructor's changes to the tree of terms.
 import calls { Edit, Seen }
 import server/backend { Tx }
+import ../share/prior_art { PriorArt }
 import ../share/terms { TermId, TermName, Tree }
 import ./access
 import ./library
@@ -50,8 +51,18 @@ export mutation delete(
   seat = access.seat_to(:teach, db, tx, exercise_id)
   var art = access.prior_art(db, seat)
   seen_name.check_unchanged(details(art.tree, id).name)
+  check_unused(art, id)
   art.tree = tree_edits.remove(art.tree, id)
   library.save(edit db, seat, art)
+}
+
+fn check_unused(art: PriorArt, id: TermId) {
+  name = art.tree.name(id)
+  if art.inventions.first_where(it => it.details.features.has(id)) is some(invention) {
+    fail calls.invalid(
+      "“{name}” is a feature of “{invention.details.name}”, so it can't be deleted."
+    )
+  }
 }
 
 fn details(tree: Tree, id: TermId) -> TermDetails {

@@ -30,6 +30,13 @@ pub view ExerciseLayout(
         >
           "Terms"
         </NavLink>
+        <NavLink
+          to="/exercises/{exercise_id}/inventions"
+          icon={icons.scroll_text}
+          is_current={@section == "inventions"}
+        >
+          "Inventions"
+        </NavLink>
       </nav>
       <UserLinks name={@name}/>
     </header>

@@ -1,0 +1,67 @@
+// The field for choosing features, which inventions and claims share.
+import editing { Draft }
+import text_search
+import widgets/combobox { Option }
+import ../../share/prior_art { Features }
+import ../../share/terms { TermId, Tree }
+
+// The terms in `except` aren't offered.
+pub view FeaturePicker(
+  label: Str,
+  tree: Tree,
+  edit features: Draft<Features>,
+  except: [TermId] = [],
+) {
+  var search = ""
+  live all = tree.in_order()
+  live chosen = chosen_ids(@features).map(id => option(tree, id))
+
+  // A search for a general term finds its kinds too.
+  live offered = @all
+    .filter(
+      id => not except.has(id)
+        and tree.path(id).any(it => text_search.contains(tree.name(it), @search))
+    )
+    .map(id => option(tree, id))
+
+  <div class="feature-picker">
+    <label for="features">{label}</label>
+    <combobox.MultiSelect
+      id="features"
+      form-part={edit @features}
+      placeholder="Find a term…"
+      no_options="No term matches that."
+      chosen={@chosen}
+      options={@offered}
+      on.search={@search = value}
+      on.change={choose(edit @features, value)}
+    >
+      view row(it) { <TermOption tree={tree} id={it.value.to_int() else 0}/> }
+    </combobox.MultiSelect>
+  </div>
+}
+
+view TermOption(tree: Tree, id: TermId) {
+  term = tree.terms.get(id) else return
+
+  <span class="term-option" style.padding-inline-start="{term.level}rem">
+    <span class="term-name">{term.name}</span>
+    if term.parent is some(parent) {
+      <small class="muted">" a kind of {tree.name(parent)}"</small>
+    }
+  </span>
+}
+
+// What has been chosen so far, even if that's too few or too many to save.
+pub fn chosen_ids(features: Draft<Features>) -> List<TermId> {
+  features.filter_map(it => it.value())
+}
+
+fn choose(edit features: Draft<Features>, options: [Option]) {
+  features.clear()
+  for it in options {
+    if it.value.to_int() is some(id) { features.push(Draft.of(id)) }
+  }
+}
+
+fn option(tree: Tree, id: TermId) -> Option { Option { value: "{id}", label: tree.name(id) } }

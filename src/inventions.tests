@@ -1,0 +1,72 @@
+import test_tabs { css }
+import server/scenarios
+import ./classroom { Classroom, described, leg, pick, rivet, seat }
+import ./main { play }
+import ./vocabulary
+
+with scenarios
+
+test "an instructor describes an invention, edits it and deletes it" with test_tabs {
+  play(() => {
+    room = Classroom.with_terms()
+    desk = room.ida.open_tab(room.address("inventions"))
+    desk.click("Add an invention")
+    desk.type("Name", "Milking stool")
+    desk.type("Year", "1840")
+    desk.click("Add")
+    expect desk.is_visible("Choose from 1 to 30 features.")
+    pick(desk, "Features", ["seat", "wood screw"])
+    desk.click("Add")
+    expect desk.texts(css(".invention li")) == ["seat", "wood screw"] and desk.is_visible("1840")
+
+    desk.click("Edit Milking stool")
+    desk.click(css(".chip:first-child .chip-remove"))
+    pick(desk, "Features", ["saddle"])
+    desk.click("Save")
+    expect desk.texts(css(".invention li")) == ["wood screw", "saddle"]
+
+    desk.click("Delete Milking stool")
+    desk.click("Delete it")
+    expect desk.count(css(".invention")) == 0
+  })
+}
+
+test "an invention needs its own name, and features that are in the tree, once each" {
+  play(() => {
+    room = Classroom.with_inventions()
+    for (details, reason) in [
+      (described("CAMP STOOL", [seat]), "Another invention has that name."),
+      (described("Bench", [seat, 99]), "One of those terms has been deleted."),
+      (described("Bench", [leg, leg]), "“leg” is listed twice."),
+    ] {
+      expect room.ida.send(Server.inventions.add(room.id, details)) fails e and e.message == reason
+    }
+  })
+}
+
+test "an exercise has up to 40 inventions" {
+  play(() => {
+    room = Classroom.with_terms()
+    for n in 1..=40 { room.add_invention("No. {n}", [seat]) }
+    expect room.add_invention("One more", [seat]) fails e and e.message.contains("up to 40")
+  })
+}
+
+test "a term that an invention has can't be deleted" {
+  play(() => {
+    room = Classroom.with_inventions()
+    expect room.ida.send(Server.vocabulary.delete(room.id, rivet, Seen.of("rivet"))) fails e
+      and e.message == "“rivet” is a feature of “Camp stool”, so it can't be deleted."
+  })
+}
+
+test "a student reads the inventions, but can't change them" with test_tabs {
+  play(() => {
+    room = Classroom.with_inventions()
+    tab = room.ann.open_tab(room.address("inventions"))
+    expect tab.texts(css(".invention h2")) == ["Milking stool", "Camp stool", "Step stool"]
+    expect tab.count(css("main button")) == 0
+    deleting = Server.inventions.delete(room.id, Seen.of(room.art().inventions[0]))
+    expect room.ann.send(deleting) fails e and e.kind is :forbidden
+  })
+}
