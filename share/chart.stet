@@ -1,0 +1,81 @@
+// Compares a claim with the earlier inventions, feature by feature.
+import ./prior_art { Invention, PriorArt }
+import ./terms { TermId, Tree }
+
+// What one invention has for one claimed feature.
+pub type Cell =
+  | covered(by: TermId)
+  | too_general(nearest: TermId)  // It has "fastener", say, where the claim has "screw".
+  | missing
+
+// One invention, with a cell for each of the claim's features.
+pub data Column { invention: Invention, cells: List<Cell> }
+
+pub fn cell(tree: Tree, earlier: [TermId], claimed: TermId) -> Cell {
+  claim (result is :covered(_)) == (any feature in earlier { tree.is_kind_of(feature, claimed) })
+  claim if result is :covered(by) { earlier.has(by) and tree.is_kind_of(by, claimed) }
+
+  if earlier.first_where(feature => tree.covers(feature, claimed)) is some(by) {
+    return :covered(by)
+  }
+
+  if earlier.first_where(feature => tree.covers(claimed, feature)) is some(nearest) {
+    return :too_general(nearest)
+  }
+
+  :missing
+}
+
+pub fn column(tree: Tree, invention: Invention, claimed: [TermId]) -> Column {
+  claim result.invention == invention
+  claim result.anticipates() == all_covered(tree, invention.details.features, claimed)
+
+  Column {
+    invention,
+    cells: claimed.map(feature => cell(tree, invention.details.features, feature)),
+  }
+}
+
+// Whether this invention, by itself, has every feature of the claim.
+pub fn Column.anticipates(self) -> Bool { @cells.all(it => it is :covered(_)) }
+
+pub fn Column.covered_count(self) -> Int { @cells.count(it => it is :covered(_)) }
+
+// A column for each invention, with those that have the most features first.
+pub fn columns(art: PriorArt, claimed: [TermId]) -> List<Column> {
+  claim is_permutation(
+    result,
+    art.inventions.map(invention => column(art.tree, invention, claimed)),
+  )
+
+  art.inventions
+    .map(invention => column(art.tree, invention, claimed))
+    .sorted_by(it => -it.covered_count())
+}
+
+// The chart's answer, without its cells.
+pub fn is_anticipated(art: PriorArt, claimed: [TermId]) -> Bool {
+  claim result == (any invention in art.inventions {
+    all_covered(art.tree, invention.details.features, claimed)
+  })
+
+  art.inventions.any(invention => has_every_feature(art.tree, invention.details.features, claimed))
+}
+
+pub fn has_every_feature(tree: Tree, earlier: [TermId], claimed: [TermId]) -> Bool {
+  claim result == all_covered(tree, earlier, claimed)
+
+  claimed.all(wanted => earlier.any(feature => tree.covers(feature, wanted)))
+}
+
+pub spec fn all_covered(tree: Tree, earlier: [TermId], claimed: [TermId]) -> Bool {
+  every wanted in claimed {
+    any feature in earlier { tree.is_kind_of(feature, wanted) }
+  }
+}
+
+// A student can't lose a claim's novelty by adding features to it.
+pub proof fn narrowing_keeps_novelty(art: PriorArt, broad: [TermId], narrow: [TermId]) {
+  require every feature in broad { narrow.has(feature) }
+  claim if not is_anticipated(art, broad) { not is_anticipated(art, narrow) }
+}
