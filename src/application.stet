@@ -1,0 +1,125 @@
+// One student's claims in one exercise, which a patent office would call their application.
+import calls
+import ../share/prior_art { Features }
+import ../share/terms { TermId }
+
+pub const max_claims = 40
+
+pub type ClaimTitle = Text
+  where not it.is_blank() and it.char_count() <= 80, "Name the claim, in up to 80 characters."
+
+// What a claim says. `features` are those that it adds to the claim that it `builds_on`.
+pub data Wording { title: ClaimTitle, builds_on: Int?, features: Features }
+
+pub type Status = waiting(since: Moment) | withdrawn
+
+pub data Claim { wording: Wording, status: Status }
+
+// Claims are numbered from 1, and each can only build on an earlier one.
+pub data Application { claims: Map<Int, Claim> = Map() }
+  where claims.all(
+    (number, filed) => 1 <= number <= claims.size and is_earlier(filed.wording.builds_on, number)
+  )
+
+fn is_earlier(base: Int?, number: Int) -> Bool {
+  base is none or (base is some(n) and 1 <= n < number)
+}
+
+pub fn Application.get(self, number: Int) -> Claim {
+  @claims.get(number) else fail calls.not_found("There's no such claim.")
+}
+
+// Whether claim `number` is claim `base`, or builds on it, however far back.
+pub fn Application.rests_on(self, number: Int, base: Int) -> Bool {
+  claim result == @descends(number, base)
+
+  var at = number
+  while @claims.get(at) is some(filed) {
+    decreases at
+    invariant @descends(at, base) == @descends(number, base)
+
+    if at == base { return true }
+    at = filed.wording.builds_on else return false
+  }
+
+  false
+}
+
+pub spec fn Application.descends(self, number: Int, base: Int) -> Bool {
+  decreases max(number, 0)
+
+  @claims.get(number) is some(filed)
+    and (number == base or (filed.wording.builds_on is some(parent) and @descends(parent, base)))
+}
+
+// The numbers of the claims that this one rests on, ending with its own.
+pub fn Application.chain(self, number: Int) -> List<Int> {
+  @claims.keys().filter(base => @rests_on(number, base))
+}
+
+// Every feature that a claim includes, once each, with the inherited ones first.
+pub fn Application.features(self, number: Int) -> List<TermId> {
+  claim every term: TermId {
+    result.has(term) == (any base, filed in @claims {
+      @descends(number, base) and filed.wording.features.has(term)
+    })
+  }
+
+  bases = @chain(number)
+  listed = bases.flat_map(base => @own_features(base))
+  prove every base, filed in @claims {
+    if @descends(number, base) {
+      bases.has(base) and @own_features(base) == filed.wording.features
+    }
+  }
+
+  prove every base in bases {
+    every term in @own_features(base) { listed.has(term) }
+  }
+
+  Set.of(listed).into_list()
+}
+
+fn Application.own_features(self, number: Int) -> List<TermId> {
+  @claims.get(number)?.wording.features else []
+}
+
+// ## The author's changes
+
+// Returns the new claim's number.
+pub fn Application.file(edit self, wording: Wording, now: Moment) -> Int {
+  if @claims.size >= max_claims {
+    fail calls.invalid("You can write up to {max_claims} claims.")
+  }
+
+  number = @claims.size + 1
+  @check_base(number, wording)
+  @put(number, Claim { wording, status: :waiting(now) })
+  number
+}
+
+// A withdrawn claim keeps its number and its history.
+pub fn Application.withdraw(edit self, number: Int) {
+  filed = @get(number)
+  for other, dependent in @claims {
+    if dependent.wording.builds_on == number and dependent.status is not :withdrawn {
+      fail calls.invalid("Claim {other} builds on this one. Amend or withdraw that first.")
+    }
+  }
+
+  @put(number, Claim { ..filed, status: :withdrawn })
+}
+
+fn Application.check_base(self, number: Int, wording: Wording) {
+  base = wording.builds_on else return
+  if not is_earlier(base, number) {
+    fail calls.invalid("A claim can only build on an earlier claim of your own.")
+  }
+
+  if @get(base).status is :withdrawn { fail calls.invalid("Claim {base} has been withdrawn.") }
+}
+
+fn Application.put(edit self, number: Int, take filed: Claim) {
+  // allow(slow-guard): there are at most 40 claims to check.
+  @claims[number] = filed
+}
