@@ -2,7 +2,9 @@
 // test the user themselves.
 import calls
 import server/backend { Tx, User }
+import server/private_rows { Reader }
 import ../share/prior_art { PriorArt }
+import ./application { Application }
 import ./join_code
 import ./roles { Role }
 import ./state { Exercise, State }
@@ -15,9 +17,18 @@ pub check Seat {
   pub readonly user_id: Text,
   pub readonly kind: SeatKind,
   pub readonly is_closed: Bool,
+  reader: Reader,
 }
 
 fn find_seat(db: State, user_id: Str, rank: Int, exercise_id: Str) -> Seat? {
+  // Its instructor and its students get a seat, and nobody else. It opens only that exercise's
+  // rows.
+  claim if result is some(found) {
+    found.reader.owner == exercise_id
+      and found.exercise_id == exercise_id
+      and found.user_id == user_id
+  }
+
   claim (result is not none)
     == (db.exercises.row(exercise_id) is some(row)
       and ((row.instructor_id == user_id and rank >= Role.instructor.rank())
@@ -27,7 +38,13 @@ fn find_seat(db: State, user_id: Str, rank: Int, exercise_id: Str) -> Seat? {
   teaches = exercise.instructor_id == user_id and rank >= Role.instructor.rank()
   if not teaches and not db.enrollments.has((exercise_id, user_id)) { return none }
   kind: SeatKind = if teaches { :instructor } else { :student }
-  Seat { exercise_id, user_id, kind, is_closed: exercise.is_closed }
+  Seat {
+    exercise_id,
+    user_id,
+    kind,
+    is_closed: exercise.is_closed,
+    reader: private_rows.read_as(exercise_id),
+  }
 }
 
 // An outsider gets the same answer whether or not the exercise exists.
@@ -101,3 +118,20 @@ pub fn exercise_to_join(db: State, tx: Tx, code: Str) -> Text {
 }
 
 pub fn prior_art(db: State, seat: Seat) -> PriorArt { db.prior_art_of(seat.exercise_id) }
+
+// ## Claims
+// Everyone in an exercise may read all of its claims.
+
+pub fn own_application(db: State, seat: Seat) -> Application {
+  db.applications.get((seat.exercise_id, seat.user_id))?.read(seat.reader) else Application {}
+}
+
+// Every application in the exercise, by its author's id.
+pub fn applications(db: State, seat: Seat) -> Map<Text, Application> {
+  var found = Map<Text, Application>()
+  for row in db.applications.all().under(seat.exercise_id) {
+    if row.value().read(seat.reader) is some(theirs) { found[row.key().1] = theirs }
+  }
+
+  found
+}

@@ -3,6 +3,8 @@ import server/access_test { Customer }
 import server/scenarios { anonymous }
 import server/two_worlds
 import ./account { joined, signed_in }
+import ./application { Wording }
+import ./claims
 import ./classroom { Classroom }
 import ./exercises { Details }
 import ./main { play }
@@ -46,6 +48,7 @@ const only_for_admins = """
 const only_for_instructors = """
   /_calls/* except /_calls/account/* /_calls/reset/* /_calls/session /_calls/sign_out
   /_calls/exercises/mine /_calls/exercises/one /_calls/exercises/join /_calls/library/prior_art
+  /_calls/claims/*
   """
 
 // This is called for each of two classes, on one server.
@@ -86,4 +89,14 @@ fn use_every_route(room: Classroom, name: Str) {
   room.add_invention("Bench {name}", [1])
   room.set_features(2, [1, 2])
   room.ida.send(Server.inventions.delete(room.id, Seen.of(room.art().inventions[0])))
+
+  for base in [none, some(1), some(1)] {
+    _ = room.ann.send(Server.claims.file(room.id, Wording {
+      title: "By {name}",
+      builds_on: base,
+      features: [2],
+    }))
+  }
+
+  room.withdraw(room.ann, 3)
 }

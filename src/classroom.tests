@@ -1,9 +1,11 @@
 // The class that most scenes begin with.
-import calls { Edit }
+import calls { Edit, Seen }
 import test_tabs { BrowserTab, css }
 import server/scenarios { TestClient }
 import ../share/prior_art { Features, InventionDetails, InventionName, PriorArt }
 import ./account { joined, signed_in }
+import ./application { worded }
+import ./claims { ShownClaim }
 import ./exercises { Details }
 import ./inventions
 import ./library
@@ -98,4 +100,18 @@ pub fn pick(tab: BrowserTab, label: Str, names: [Str]) {
     tab.type(label, name)
     tab.click(css("[role=option] .term-name", text: name))
   }
+}
+
+// ## Claims
+
+pub fn Classroom.file(self, author: TestClient, builds_on: Int?, features: Features) {
+  _ = author.send(Server.claims.file(@id, worded(builds_on, features)))
+}
+
+pub fn Classroom.claims(self, author: TestClient) -> List<ShownClaim> {
+  author.send(Server.claims.mine(@id)).claims
+}
+
+pub fn Classroom.withdraw(self, author: TestClient, number: Int) {
+  author.send(Server.claims.withdraw(@id, number, Seen.of(@claims(author)[number - 1].wording)))
 }

@@ -1,9 +1,14 @@
 // What the server saves, and the rules that it follows. Rows are held in memory, and each change is
 // synced to a log on disk before the reply is sent.
+part rules
+
 import server/members
+import server/private_rows { Private }
 import server/saved_state
 import server/store
 import ../share/prior_art { PriorArt }
+import ../share/terms { Tree }
+import ./application { Application }
 import ./join_code
 import ./roles { Role }
 
@@ -51,6 +56,9 @@ pub type State {
   pub enrollments: store.Table<StudentKey, Enrollment, store.InMemory, EnrollmentIndexes> =
     store.Table(),
   pub prior_art: store.Table<Text, PriorArt> = store.Table(),  // by exercise id
+
+  // The students' work is private to its exercise, whose id is each row's owner.
+  pub applications: store.Table<StudentKey, Private<Application>> = store.Table(),
 }
 
 pub State is store.Tables
@@ -75,7 +83,7 @@ pub State is saved_state.Stored {
   // This runs after every change, whichever mutation, job or sign-up made it. If a rule is broken,
   // nothing is saved. state.tests breaks each one on purpose.
   fn rules(before: State, after: State, edit tx: saved_state.Tx) {
-    State { names, exercises, enrollments, prior_art } = after
+    State { names, exercises, enrollments, prior_art, applications: _ } = after
     is_instructor = tx.role >= Role.instructor.rank()
 
     only_own_name = names.all_changes(before.names, (member_id, _, _) => member_id == tx.user_id)
@@ -101,6 +109,13 @@ pub State is saved_state.Stored {
       "students join by themselves, and only the instructor removes one",
       joins_or_is_removed,
     )
+
+    only_own_claims = all_application_changes(before, after, (key, was, now) => {
+      says_the_same(was, now) or (key.1 == tx.user_id and enrollments.has(key))
+    })
+
+    tx.guard_rule("only its author writes or changes a claim", only_own_claims)
+    tx.guard_rule("a claim's features are in the tree", keeps_claimed_terms(before, after))
   }
 }
 
@@ -110,4 +125,13 @@ fn State.is_taught_by(self, exercise_id: Str, user_id: Str) -> Bool {
 
 pub fn State.prior_art_of(self, exercise_id: Str) -> PriorArt {
   @prior_art.get(exercise_id) else PriorArt {}
+}
+
+pub fn State.put_application(
+  edit self,
+  exercise_id: Str,
+  author_id: Str,
+  take filings: Application,
+) {
+  @applications.put((exercise_id, author_id), Private(exercise_id, filings))
 }

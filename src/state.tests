@@ -1,20 +1,38 @@
 // These tests break each rule in `State.rules` on purpose. The mutations never do, so nothing else
 // would notice if a rule were weakened or removed.
+import ./application { worded }
+import ./tree_edits { hardware }
 
 const stools = Exercise { instructor_id: "ida", title: "Stools", brief: "", code: "A" }
 const enrolled = Enrollment { joined: Moment.epoch() }
 
-// Ida teaches the exercise "1", and Ann and Bo are in it.
+// Ida teaches the exercise "1", and Ann and Bo are in it. Ann's claim 2 builds on her claim 1.
 fn classroom() -> State {
   var db = State {}
   db.exercises.insert("1", stools)
   db.enrollments.insert(("1", "ann"), enrolled)
   db.enrollments.insert(("1", "bo"), enrolled)
+  db.prior_art.insert("1", PriorArt { tree: hardware() })
+  edit_claims(edit db, "ann", own => {
+    _ = own.file(worded(none, [1]), Moment.epoch())
+    _ = own.file(worded(1, [5]), Moment.epoch())
+  })
+
   db
 }
 
+fn edit_claims<E>(edit db: State, author_id: Str, change: fn(edit Application) fails E) {
+  var theirs = opened(("1", author_id), db.applications.get(("1", author_id)))
+  change(edit theirs)
+  db.put_application("1", author_id, theirs)
+}
+
 // Returns the name of the rule that stops this edit, if one does. Ida and Joe are instructors.
-fn broken_rule(user_id: Str, before: State = classroom(), make_edit: fn(edit State)) -> Text? {
+fn broken_rule<E>(
+  user_id: Str,
+  before: State = classroom(),
+  make_edit: fn(edit State) fails E,
+) -> Text? {
   role = if user_id is "ida" | "joe" { Role.instructor } else { Role.student }
   var after = copy before, tx = saved_state.fake_tx(user_id, Moment.epoch(), role.rank())
   make_edit(edit after)
@@ -49,7 +67,29 @@ test "students join by themselves, and only the instructor removes one" {
 }
 
 test "only the instructor changes the terms and the inventions" {
-  expect broken_rule("ida", db => db.prior_art.put("1", PriorArt {})) is none
-  expect broken_rule(each("ann", "joe"), db => db.prior_art.put("1", PriorArt {}))
+  art = PriorArt { tree: tree_edits.remove(hardware(), 6) }
+  expect broken_rule("ida", db => db.prior_art.put("1", art)) is none
+  expect broken_rule(each("ann", "joe"), db => db.prior_art.put("1", art))
     == "only the instructor changes the terms and the inventions"
+}
+
+fn file_for(edit db: State, author_id: Str, term: Int) {
+  edit_claims(edit db, author_id, own => { _ = own.file(worded(none, [term]), Moment.epoch()) })
+}
+
+test "only its author writes or changes a claim" {
+  rule = "only its author writes or changes a claim"
+  expect broken_rule("ann", db => file_for(edit db, "ann", 2)) is none
+  expect broken_rule("cy", db => file_for(edit db, "cy", 2)) == rule
+
+  other = each("bo", "ida")
+  expect broken_rule(other, db => file_for(edit db, "ann", 2)) == rule
+  expect broken_rule(other, db => edit_claims(edit db, "ann", own => own.withdraw(2))) == rule
+  expect broken_rule(other, db => db.applications.remove(("1", "ann"))) == rule
+}
+
+test "a claim's features are in the tree" {
+  rule = "a claim's features are in the tree"
+  expect broken_rule("ann", db => file_for(edit db, "ann", 99)) == rule
+  expect broken_rule("ida", db => db.prior_art.put("1", PriorArt {})) == rule
 }

@@ -3,7 +3,8 @@ import calls { Edit, Seen }
 import server/backend { Tx }
 import ../share/prior_art { PriorArt }
 import ../share/terms { TermId, TermName, Tree }
-import ./access
+import ./access { Seat }
+import ./account
 import ./library
 import ./state { State }
 import ./tree_edits
@@ -51,17 +52,27 @@ export mutation delete(
   seat = access.seat_to(:teach, db, tx, exercise_id)
   var art = access.prior_art(db, seat)
   seen_name.check_unchanged(details(art.tree, id).name)
-  check_unused(art, id)
+  check_unused(db, seat, art, id)
   art.tree = tree_edits.remove(art.tree, id)
   library.save(edit db, seat, art)
 }
 
-fn check_unused(art: PriorArt, id: TermId) {
+fn check_unused(db: State, seat: Seat, art: PriorArt, id: TermId) {
   name = art.tree.name(id)
   if art.inventions.first_where(it => it.details.features.has(id)) is some(invention) {
     fail calls.invalid(
       "“{name}” is a feature of “{invention.details.name}”, so it can't be deleted."
     )
+  }
+
+  for author_id, theirs in access.applications(db, seat) {
+    for number, filed in theirs.claims {
+      if not filed.wording.features.has(id) { continue }
+      author = account.name_of(db, author_id)
+      fail calls.invalid(
+        "“{name}” is a feature of {author}'s claim {number}, so it can't be deleted."
+      )
+    }
   }
 }
 

@@ -1,0 +1,74 @@
+// A student's own claims.
+import calls { Seen }
+import server/backend { Tx, User }
+import ../share/chart
+import ../share/prior_art { PriorArt }
+import ../share/terms { TermId }
+import ./access
+import ./application { Application, Status, Wording }
+import ./library
+import ./state { State }
+
+pub type Standing = waiting | withdrawn
+
+pub fn standing(status: Status) -> Standing {
+  match status {
+    :waiting(_) => :waiting
+    :withdrawn => :withdrawn
+  }
+}
+
+pub data ShownClaim {
+  key number: Int,
+  wording: Wording,
+  chain: List<Int>,        // The claims that it rests on, ending with itself.
+  features: List<TermId>,  // With those that it inherits.
+  standing: Standing,
+  is_anticipated: Bool,
+}
+
+pub fn shown(art: PriorArt, filings: Application, number: Int) -> ShownClaim {
+  filed = filings.get(number)
+  features = filings.features(number)
+  ShownClaim {
+    number,
+    wording: filed.wording,
+    chain: filings.chain(number),
+    is_anticipated: chart.is_anticipated(art, features),
+    features,
+    standing: standing(filed.status),
+  }
+}
+
+pub data OwnClaims { author_id: Text, claims: List<ShownClaim> }
+
+export query mine(user: User, db: State, exercise_id: Text) -> OwnClaims {
+  seat = access.seat(db, user, exercise_id)
+  (art, own) = (access.prior_art(db, seat), access.own_application(db, seat))
+  OwnClaims { author_id: user.id, claims: own.claims.keys().map(number => shown(art, own, number)) }
+}
+
+// Returns the new claim's number.
+export mutation file(edit db: State, edit tx: Tx, exercise_id: Text, wording: Wording) -> Int {
+  seat = access.seat_to(:take_part, db, tx, exercise_id)
+  library.check_features(access.prior_art(db, seat), wording.features)
+  var own = access.own_application(db, seat)
+  number = own.file(wording, tx.now)
+  db.put_application(exercise_id, seat.user_id, own)
+  number
+}
+
+export mutation withdraw(
+  edit db: State,
+  edit tx: Tx,
+  exercise_id: Text,
+  number: Int,
+  seen: Seen<Wording>,
+) {
+  seat = access.seat_to(:take_part, db, tx, exercise_id)
+  var own = access.own_application(db, seat)
+  if own.get(number).status is :withdrawn { return }
+  seen.check_unchanged(own.get(number).wording)
+  own.withdraw(number)
+  db.put_application(exercise_id, seat.user_id, own)
+}
