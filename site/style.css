@@ -43,6 +43,33 @@
 .name-and-year { display: grid; grid-template-columns: 1fr 6rem; gap: 1rem }
 .feature-picker { display: grid; gap: 0.375rem }
 
+/* Claims */
+.claims { display: grid; gap: 0.75rem; margin: 0; padding: 0; list-style: none }
+.claim-card { position: relative; display: grid; grid-template-columns: auto minmax(0, 1fr); gap: 1rem; margin-block: 0 }
+.claim-card > .stack { --gap: 0.5rem }
+.claim-card.nested::before { content: ""; position: absolute; inset-block-start: -0.75rem; inset-inline-end: 100%; width: min(2vw, 1.25rem); height: 2.75rem; border: solid var(--input); border-width: 0 0 1px 1px; border-end-start-radius: 0.5rem }
+.claim-card.withdrawn { background: none; color: var(--muted-foreground) }
+.claim-number { min-width: 1.25rem; color: var(--primary-text); font: 600 1.5rem/1 var(--font-serif) }
+.claim-text { font: 1.125rem/1.5 var(--font-serif); overflow-wrap: anywhere }
+.claim-form { max-width: none; grid-template-columns: minmax(0, 1fr) }
+
+/* The claim chart */
+.verdict { --tone: var(--success); padding: 0.75rem 1rem; border-inline-start: 4px solid var(--tone); border-radius: 0.25rem; background: color-mix(in srgb, var(--tone) 10%, var(--card)); overflow-wrap: anywhere }
+.verdict.anticipated { --tone: var(--destructive) }
+.chart-scroll { overflow-x: auto; border: 1px solid var(--border); border-radius: var(--radius); background: var(--card) }
+.chart { width: 100%; margin: 0; border-collapse: separate; border-spacing: 0 }
+.chart :is(th, td) { min-width: 7.5rem; padding: 0.5rem 0.75rem; border: 0; border-block-end: 1px solid var(--border); border-inline-end: 1px solid var(--border); color: var(--foreground); text-align: start; vertical-align: middle; white-space: normal }
+.chart tr > :last-child { border-inline-end: 0 }
+.chart tr > :first-child { position: sticky; inset-inline-start: 0; z-index: 1; background: var(--muted); font-weight: 600 }
+.chart thead th { background: var(--muted); font-weight: 600; vertical-align: top }
+.chart tfoot :is(th, td) { border-block-end: 0; background: var(--muted); font-weight: 600 }
+.chart small { display: block; color: var(--muted-foreground); font-size: 0.75rem; font-weight: 400 }
+.chart .covered { background: color-mix(in srgb, var(--primary) 12%, var(--card)) }
+.chart .covered > span { display: flex; align-items: center; gap: 0.375rem }
+.chart .covered svg { flex: none; width: 1rem; color: var(--primary-text) }
+.chart :is(.missing, .too-general) { color: var(--muted-foreground) }
+.chart :is(thead, tfoot) .anticipates { background: color-mix(in srgb, var(--destructive) 16%, var(--card)) }
+
 /* Signing in */
 .welcome { display: grid; grid-template-columns: repeat(auto-fit, minmax(min(20rem, 100%), 1fr)); gap: 3rem; align-content: center; align-items: center; max-width: 62rem; min-height: 100dvh; margin-inline: auto; padding: 2rem 1.25rem }
 .wordmark { display: flex; align-items: center; gap: 0.5rem; color: var(--primary-text); font: 600 1.5rem var(--font-serif) }

@@ -1,6 +1,7 @@
-import server/scenarios { kill, start }
+import test_tabs { css }
+import server/scenarios { kill, start, wait }
 import ./application { worded }
-import ./classroom { Classroom, fastener, handle, leg, saddle, screw, seat }
+import ./classroom { Classroom, chart_rows, fastener, handle, leg, pick, saddle, screw, seat }
 import ./main { play }
 import ./vocabulary
 
@@ -53,5 +54,74 @@ test "a term that a claim has can't be deleted" {
     room.file(room.bo, none, [saddle])
     expect room.ida.send(Server.vocabulary.delete(room.id, saddle, Seen.of("saddle"))) fails e
       and e.message == "“saddle” is a feature of bo's claim 1, so it can't be deleted."
+  })
+}
+
+// ## Through the page
+
+test "the chart follows what a student chooses, cell by cell" with test_tabs {
+  play(() => {
+    room = Classroom.with_inventions()
+    tab = room.ann.open_tab(room.address("claims"))
+    tab.click("Write a claim")
+    pick(tab, "Features", ["leg"])
+    expect tab.texts(css(".verdict"))
+      == ["Anticipated. Milking stool, Camp stool and Step stool already have every feature."]
+
+    pick(tab, "Features", ["screw"])
+    expect tab.texts(css(".verdict")) == ["Anticipated. Milking stool already has every feature."]
+
+    pick(tab, "Features", ["handle"])
+    expect chart_rows(tab) == [
+      "Claimed feature|Milking stool|Step stool|Camp stool",
+      "leg|leg|leg|folding leg",
+      "screw|wood screw|fastener too general|—",
+      "handle|—|handle|—",
+      "Features found|2 of 3|2 of 3|1 of 3",
+    ]
+    expect tab.texts(css(".verdict"))
+      == ["New. No single invention has every feature. The closest, Milking stool, lacks “handle”."]
+
+    tab.type("Title", "Portable stool")
+    tab.click("File the claim")
+    expect tab.texts(css(".claim-text")) == ["An invention comprising: leg; screw; and handle."]
+  })
+}
+
+test "a claim that builds on another is charted with its features, and listed under it"
+    with test_tabs {
+  play(() => {
+    room = Classroom.with_inventions()
+    room.file(room.ann, none, [seat])
+    room.file(room.ann, 1, [screw])
+    room.file(room.ann, none, [saddle])
+    tab = room.ann.open_tab(room.address("claims"))
+    tab.click("Build on claim 2")
+    tab.type("Title", "With a handle")
+    pick(tab, "Features", ["handle"])
+    expect tab.texts(css(".chart tbody th"))
+      == ["seat from claim 1", "screw from claim 2", "handle"]
+    tab.click("File the claim")
+
+    tab.visit(room.address("claims"))
+    expect tab.texts(css(".claim-number")) == ["1", "2", "4", "3"]
+    expect tab.texts(css(".claim-card .status")) == ["Anticipated", "Anticipated", "New", "New"]
+    expect tab.texts(css(".claim-card small"))
+      == ["1 feature in all", "2 features in all", "3 features in all", "1 feature in all"]
+    expect tab.texts(css(".claim-text"))[2]
+      == "The invention of claim 2, further comprising: handle."
+  })
+}
+
+test "a claim is filed once, whatever the network does" with test_tabs {
+  play(() => {
+    room = Classroom.with_inventions()
+    tab = room.ann.open_tab(room.address("claims/new"))
+    tab.type("Title", "Saddle")
+    pick(tab, "Features", ["saddle"])
+    tab.set_network(each(:lost_request(1), :lost_reply(1), :repeat(5s)))
+    tab.click("File the claim")
+    wait(45s)
+    expect room.claims(room.ann).size == 1
   })
 }

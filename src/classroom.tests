@@ -104,6 +104,12 @@ pub fn pick(tab: BrowserTab, label: Str, names: [Str]) {
 
 // ## Claims
 
+// Each row of the chart on the screen, with "|" between its cells.
+pub fn chart_rows(tab: BrowserTab) -> List<Text> {
+  width = tab.count(css(".chart thead th"))
+  tab.texts(css(".chart th, .chart td")).chunks(width).map(row => row.join("|"))
+}
+
 pub fn Classroom.file(self, author: TestClient, builds_on: Int?, features: Features) {
   _ = author.send(Server.claims.file(@id, worded(builds_on, features)))
 }

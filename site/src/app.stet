@@ -3,8 +3,10 @@ import calls { CallError }
 import site
 import ./layout { Layout }
 import ./account_screen
+import ./claim_editor_screens
 import ./home_screen
 import ./inventions_screen
+import ./my_claims_screen
 import ./overview_screen
 import ./people_screen
 import ./reset_screens

@@ -37,6 +37,11 @@ pub view ExerciseLayout(
         >
           "Inventions"
         </NavLink>
+        if not @exercise.may_manage {
+          <NavLink to="/exercises/{exercise_id}/claims" icon={icons.pen_line} is_current={@section == "claims"}>
+            "My claims"
+          </NavLink>
+        }
       </nav>
       <UserLinks name={@name}/>
     </header>

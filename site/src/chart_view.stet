@@ -1,0 +1,95 @@
+// A claim chart has a row for each claimed feature, and a column for each earlier invention.
+import icons { Icon }
+import ../../share/chart { Cell, Column }
+import ../../share/terms { TermId, Tree }
+import ../../src/claims { ShownClaim }
+
+// `bases` are the claims that this one builds on, which say where each inherited feature is from.
+pub view ClaimChart(tree: Tree, features: [TermId], bases: [ShownClaim], columns: [Column]) {
+  <div class="stack">
+    <Verdict tree={tree} features={features} columns={columns}/>
+    if not columns.is_empty() {
+      <div class="chart-scroll" tabindex="0" role="region" aria-label="Claim chart">
+        <table class="chart">
+          <thead>
+            <tr>
+              <th scope="col">"Claimed feature"</th>
+              for column in columns key column.invention.id { <InventionHeader column={column}/> }
+            </tr>
+          </thead>
+          <tbody>
+            for row, feature in features key feature {
+              <tr>
+                <th scope="row">
+                  {tree.name(feature)}
+                  if bases.first_where(it => it.features.has(feature)) is some(base) {
+                    <small>"from claim {base.number}"</small>
+                  }
+                </th>
+                for column in columns key column.invention.id {
+                  <ChartCell tree={tree} cell={column.cells.get(row) else :missing}/>
+                }
+              </tr>
+            }
+          </tbody>
+          <tfoot>
+            <tr>
+              <th scope="row">"Features found"</th>
+              for column in columns key column.invention.id {
+                <td class.anticipates={column.anticipates()}>"{column.covered_count()} of {features.size}"</td>
+              }
+            </tr>
+          </tfoot>
+        </table>
+      </div>
+    }
+  </div>
+}
+
+view InventionHeader(column: Column) {
+  details = column.invention.details
+  <th scope="col" class.anticipates={column.anticipates()} title={details.description}>
+    {details.name}
+    if details.year is some(year) { <small>"{year}"</small> }
+  </th>
+}
+
+view ChartCell(tree: Tree, cell: Cell) {
+  match cell {
+    :covered(by) => <td class="covered"><span><Icon name={icons.check}/>{tree.name(by)}</span></td>
+    :too_general(nearest) => <td class="too-general">{tree.name(nearest)}<small>"too general"</small></td>
+    :missing => <td class="missing"><span role="img" aria-label="Missing">"—"</span></td>
+  }
+}
+
+// The chart's answer in a sentence. The closest invention is in the first column.
+view Verdict(tree: Tree, features: [TermId], columns: [Column]) {
+  names = columns.filter(it => it.anticipates()).map(it => Text(it.invention.details.name))
+  <p class="verdict" class.anticipated={not names.is_empty()} role="status">
+    if not names.is_empty() {
+      <strong>"Anticipated. "</strong>
+      "{in_words(names)} already {if names.size == 1 { "has" } else { "have" }} every feature."
+    } else if columns.first() is some(closest) {
+      <strong>"New. "</strong>
+      "No single invention has every feature. The closest, {closest.invention.details.name}, lacks {in_words(lacking(tree, features, closest))}."
+    } else {
+      <strong>"New. "</strong>
+      "There are no earlier inventions to compare it with."
+    }
+  </p>
+}
+
+fn lacking(tree: Tree, features: [TermId], column: Column) -> List<Text> {
+  var names = List<Text>()
+  for row, feature in features {
+    if column.cells.get(row) is not some(:covered(_)) { names.push("“{tree.name(feature)}”") }
+  }
+
+  names
+}
+
+// Joins names as in "A, B and C".
+pub fn in_words(names: [Text]) -> Text {
+  if names.size < 2 { return names.join("") }
+  "{names[..names.size - 1].join(", ")} and {names[names.size - 1]}"
+}

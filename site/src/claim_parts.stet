@@ -1,0 +1,35 @@
+// The pieces of a claim that several screens show.
+import ../../share/claim_text
+import ../../share/terms { Tree }
+import ../../src/application { Wording }
+import ../../src/claims { Standing }
+
+// Reads as one sentence, such as "An invention comprising: seat; leg; and screw."
+pub view ClaimText(tree: Tree, wording: Wording) {
+  <p class="claim-text">
+    "{claim_text.preamble(wording.builds_on)} "
+    last = wording.features.size - 1
+    for i, feature in wording.features key i {
+      if i == last and i > 0 { "and " }
+      <b>{tree.name(feature)}</b>
+      if i == last { "." } else { "; " }
+    }
+  </p>
+}
+
+pub table standing_label(standing: Standing) -> Str {
+  :waiting   => "Waiting"
+  :withdrawn => "Withdrawn"
+}
+
+pub view StandingBadge(standing: Standing) {
+  <span class="badge standing" class.warning={standing is :waiting}>{standing_label(standing)}</span>
+}
+
+pub view ChartAnswer(is_anticipated: Bool) {
+  if is_anticipated {
+    <span class="status danger">"Anticipated"</span>
+  } else {
+    <span class="status success">"New"</span>
+  }
+}
