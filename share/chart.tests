@@ -1,12 +1,12 @@
 import ./prior_art { Features, InventionDetails }
 import ./terms { Term }
 
-const fastener = 1
-const screw = 2
-const rivet = 3
-const seat = 4
+pub const fastener = 1
+pub const screw = 2
+pub const rivet = 3
+pub const seat = 4
 
-fn art_with(feature_lists: [Features]) -> PriorArt {
+pub fn art_with(feature_lists: [Features]) -> PriorArt {
   var all = Map<TermId, Term>()
   all[fastener] = Term { name: "fastener", parent: none, level: 0 }
   all[screw] = Term { name: "screw", parent: fastener, level: 1 }

@@ -47,6 +47,8 @@ pub fn Tree.covers(self, earlier: TermId, claimed: TermId) -> Bool {
 pub fn Tree.path(self, id: TermId) -> List<TermId> {
   term = @terms.get(id) else return []
   parent = term.parent else return [id]
+
+  // allow(may-not-terminate): each step goes up a level, and there are at most 12.
   @path(parent) + [id]
 }
 

@@ -1,5 +1,8 @@
 // One student's claims in one exercise, which a patent office would call their application.
+part application_proofs
+
 import calls
+import ../share/decision { Decision }
 import ../share/prior_art { Features }
 import ../share/terms { TermId }
 
@@ -11,7 +14,11 @@ pub type ClaimTitle = Text
 // What a claim says. `features` are those that it adds to the claim that it `builds_on`.
 pub data Wording { title: ClaimTitle, builds_on: Int?, features: Features }
 
-pub type Status = waiting(since: Moment) | withdrawn
+pub type Remarks = Text where it.char_count() <= 2_000, "Keep this to 2,000 characters."
+
+pub data Ruling { examiner_id: Text, decision: Decision, reasons: Remarks, made: Moment }
+
+pub type Status = waiting(since: Moment) | ruled(Ruling) | withdrawn
 
 pub data Claim { wording: Wording, status: Status }
 
@@ -98,6 +105,49 @@ pub fn Application.file(edit self, wording: Wording, now: Moment) -> Int {
   number
 }
 
+// Returns the numbers of the claims whose rulings this reopens.
+pub fn Application.amend(edit self, number: Int, wording: Wording, now: Moment) -> List<Int> {
+  // Each claim that rests on this one waits for a ruling, and the others are as they were.
+  claim if succeeds {
+    @claims.size == (old @claims).size and every other, was in old @claims {
+      @claims.get(other) == Claim {
+        wording: if other == number { wording } else { was.wording },
+        status: if (old self).descends(other, number) and was.status is not :withdrawn {
+          :waiting(now)
+        } else {
+          was.status
+        },
+      }
+    }
+  }
+
+  filed = @get(number)
+  if filed.status is :withdrawn { fail calls.invalid("That claim has been withdrawn.") }
+  if filed.wording == wording { fail calls.invalid("You haven't changed anything.") }
+  @check_base(number, wording)
+
+  affected = @claims.keys().filter(other => @rests_on(other, number))
+  reopened = affected.filter(other => @ruling(other) is not none)
+  for done, other in affected {
+    invariant @claims.size == (old @claims).size
+    invariant every n, was in old @claims {
+      @claims.get(n) == Claim {
+        wording: was.wording,
+        status: if affected[..done].has(n) and was.status is not :withdrawn {
+          :waiting(now)
+        } else {
+          was.status
+        },
+      }
+    }
+
+    @reopen(other, now)
+  }
+
+  @put(number, Claim { wording, status: :waiting(now) })
+  reopened
+}
+
 // A withdrawn claim keeps its number and its history.
 pub fn Application.withdraw(edit self, number: Int) {
   filed = @get(number)
@@ -117,6 +167,28 @@ fn Application.check_base(self, number: Int, wording: Wording) {
   }
 
   if @get(base).status is :withdrawn { fail calls.invalid("Claim {base} has been withdrawn.") }
+}
+
+// ## Rulings
+
+pub fn Application.ruling(self, number: Int) -> Ruling? {
+  if @claims.get(number)?.status is some(:ruled(ruling)) { ruling } else { none }
+}
+
+// The first ruling stands until it's reopened.
+pub fn Application.rule(edit self, number: Int, take ruling: Ruling) {
+  filed = @get(number)
+  match filed.status {
+    :waiting(_) => @put(number, Claim { ..filed, status: :ruled(ruling) })
+    :ruled(_) => fail calls.invalid("This claim has already been ruled on.")
+    :withdrawn => fail calls.invalid("This claim has been withdrawn.")
+  }
+}
+
+// Sends a claim to the back of the queue, unless it has been withdrawn.
+pub fn Application.reopen(edit self, number: Int, now: Moment) {
+  filed = @claims.get(number) else return
+  if filed.status is not :withdrawn { @put(number, Claim { ..filed, status: :waiting(now) }) }
 }
 
 fn Application.put(edit self, number: Int, take filed: Claim) {

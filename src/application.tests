@@ -43,3 +43,74 @@ test "a student writes up to 40 claims" {
   for _ in 0..40 { _ = application.file(worded(none, [1]), now) }
   expect application.file(worded(none, [1]), now) fails e and e.message.contains("up to 40")
 }
+
+pub fn allowed_by(examiner_id: Str) -> Ruling {
+  Ruling { examiner_id, decision: :allowed, reasons: "", made: now }
+}
+
+fn allowed_family() -> Application {
+  var application = family()
+  for number in 1..=5 { application.rule(number, allowed_by("bo")) }
+  application
+}
+
+fn ruled(application: Application) -> List<Int> {
+  application.claims.keys().filter(number => application.ruling(number) is not none)
+}
+
+test "an amendment reopens the claims that rest on it, and no others" {
+  var application = allowed_family()
+  expect application.amend(2, worded(1, [21]), now) == [2, 3] and ruled(application) == [1, 4, 5]
+  expect application.features(3) == [10, 21, 30]
+  expect application.amend(1, worded(none, [11]), now) == [1, 4] and ruled(application) == [5]
+}
+
+test "a claim that's moved to another base takes its dependents with it" {
+  var application = allowed_family()
+  expect application.amend(2, worded(none, [20]), now) == [2, 3]
+  expect application.features(3) == [20, 30]
+  application.rule(3, allowed_by("bo"))
+  expect application.amend(1, worded(none, [11]), now) == [1, 4] and ruled(application) == [3, 5]
+}
+
+test "an amendment has to change something, and can't make a loop or revive a claim" {
+  var application = allowed_family()
+  expect application.amend(2, worded(1, [20]), now) fails e
+    and e.message.contains("haven't changed")
+  expect application.amend(2, worded(each(2, 3, 5), [20]), now) fails e
+    and e.message.contains("earlier claim")
+  application.withdraw(3)
+  expect application.amend(3, worded(2, [31]), now) fails e and e.message.contains("withdrawn")
+  expect application.amend(2, worded(1, [21]), now) == [2]
+    and application.get(3).status is :withdrawn
+}
+
+test "only a waiting claim can be ruled on" {
+  var application = allowed_family()
+  expect application.rule(1, allowed_by("cy")) fails e
+    and e.message.contains("already been ruled on")
+  application.withdraw(5)
+  expect application.rule(5, allowed_by("cy")) fails e and e.message.contains("withdrawn")
+}
+
+type Small = Int where 1 <= it <= 7
+type Step = file(Small?, Small) | amend(Small, Small?, Small) | withdraw(Small) | rule(Small)
+
+test "a ruling that stands was made on the features that its claim has now" (steps: List<Step>) {
+  var application = allowed_family()
+  var examined = Map.of(ruled(application), number => (number, application.features(number)))
+  for step in steps {
+    _ = take_step(edit application, step) catch _ { continue }
+    if step is :rule(number) { examined[number] = application.features(number) }
+    for number in ruled(application) { expect examined.get(number) == application.features(number) }
+  }
+}
+
+fn take_step(edit application: Application, step: Step) {
+  match step {
+    :file(base, term) => _ = application.file(worded(base, [term]), now)
+    :amend(number, base, term) => _ = application.amend(number, worded(base, [term]), now)
+    :withdraw(number) => application.withdraw(number)
+    :rule(number) => application.rule(number, allowed_by("bo"))
+  }
+}

@@ -9,11 +9,12 @@ import ./application { Application, Status, Wording }
 import ./library
 import ./state { State }
 
-pub type Standing = waiting | withdrawn
+pub type Standing = waiting | allowed | rejected | withdrawn
 
 pub fn standing(status: Status) -> Standing {
   match status {
     :waiting(_) => :waiting
+    :ruled(ruling) => if ruling.decision is :allowed { :allowed } else { :rejected }
     :withdrawn => :withdrawn
   }
 }

@@ -19,11 +19,13 @@ pub view ClaimText(tree: Tree, wording: Wording) {
 
 pub table standing_label(standing: Standing) -> Str {
   :waiting   => "Waiting"
+  :allowed => "Allowed"
+  :rejected => "Rejected"
   :withdrawn => "Withdrawn"
 }
 
 pub view StandingBadge(standing: Standing) {
-  <span class="badge standing" class.warning={standing is :waiting}>{standing_label(standing)}</span>
+  <span class="badge standing" class.warning={standing is :waiting} class.success={standing is :allowed} class.danger={standing is :rejected}>{standing_label(standing)}</span>
 }
 
 pub view ChartAnswer(is_anticipated: Bool) {

@@ -1,0 +1,35 @@
+// What an examiner can decide about a claim, and whether the chart bears that out.
+import ./chart
+import ./prior_art { InventionId, PriorArt }
+import ./terms { TermId }
+
+// Every case but the first is a rejection.
+pub type Decision =
+  | allowed
+  | anticipated(by: InventionId)
+  | obvious(first: InventionId, second: InventionId)  // It only combines these two.
+  | unclear
+
+pub fn Decision.cited(self) -> List<InventionId> {
+  match self {
+    :anticipated(by) => [by]
+    :obvious(first, second) => [first, second]
+    :allowed | :unclear => []
+  }
+}
+
+// The chart can't say whether a combination is obvious or a claim is clear. So it supports any
+// rejection whose cited inventions are there, and have the features between them.
+pub fn Decision.is_supported(self, art: PriorArt, claimed: [TermId]) -> Bool {
+  match self {
+    :allowed => not chart.is_anticipated(art, claimed)
+    :unclear => true
+    else => have_every_feature(art, @cited(), claimed)
+  }
+}
+
+fn have_every_feature(art: PriorArt, cited: [InventionId], claimed: [TermId]) -> Bool {
+  found = cited.filter_map(id => art.invention(id))
+  pooled = found.flat_map(invention => copy invention.details.features)
+  found.size == cited.size and chart.has_every_feature(art.tree, pooled, claimed)
+}
