@@ -122,8 +122,30 @@ pub fn prior_art(db: State, seat: Seat) -> PriorArt { db.prior_art_of(seat.exerc
 // ## Claims
 // Everyone in an exercise may read all of its claims.
 
+pub fn Seat.is_author(self, author_id: Str) -> Bool { @user_id == author_id }
+
+pub fn Seat.may_amend(self, author_id: Str) -> Bool { @may(:take_part) and @is_author(author_id) }
+
+pub fn Seat.may_examine(self, author_id: Str) -> Bool {
+  claim result == (@kind is :student and not @is_closed and @user_id != author_id)
+
+  @may(:take_part) and not @is_author(author_id)
+}
+
+// It's empty for someone who has written nothing, or who isn't a student here.
+pub fn application_of(db: State, seat: Seat, author_id: Str) -> Application {
+  if not db.enrollments.has((seat.exercise_id, author_id)) { return Application {} }
+  db.applications.get((seat.exercise_id, author_id))?.read(seat.reader) else Application {}
+}
+
 pub fn own_application(db: State, seat: Seat) -> Application {
-  db.applications.get((seat.exercise_id, seat.user_id))?.read(seat.reader) else Application {}
+  application_of(db, seat, seat.user_id)
+}
+
+pub fn application_to_examine(db: State, seat: Seat, author_id: Str) -> Application {
+  seat.permit(:take_part)
+  if not seat.may_examine(author_id) { fail calls.forbidden("You can't examine your own claim.") }
+  application_of(db, seat, author_id)
 }
 
 // Every application in the exercise, by its author's id.

@@ -20,6 +20,14 @@ pub data Ruling { examiner_id: Text, decision: Decision, reasons: Remarks, made:
 
 pub type Status = waiting(since: Moment) | ruled(Ruling) | withdrawn
 
+pub fn Status.since(self) -> Moment? {
+  match self {
+    :waiting(since) => since
+    :ruled(ruling) => ruling.made
+    :withdrawn => none
+  }
+}
+
 pub data Claim { wording: Wording, status: Status }
 
 // Claims are numbered from 1, and each can only build on an earlier one.

@@ -2,14 +2,17 @@
 import calls { Edit, Seen }
 import test_tabs { BrowserTab, css }
 import server/scenarios { TestClient }
+import ../share/decision { Decision }
 import ../share/prior_art { Features, InventionDetails, InventionName, PriorArt }
 import ./account { joined, signed_in }
 import ./application { worded }
-import ./claims { ShownClaim }
+import ./cases { Case, CaseFile, ClaimId }
+import ./claims { ShownClaim, Standing }
 import ./exercises { Details }
 import ./inventions
 import ./library
 import ./people { id_of, invited }
+import ./rulings
 import ./vocabulary { TermDetails }
 
 // Ida teaches the exercise, and Ann and Bo have joined it.
@@ -120,4 +123,44 @@ pub fn Classroom.claims(self, author: TestClient) -> List<ShownClaim> {
 
 pub fn Classroom.withdraw(self, author: TestClient, number: Int) {
   author.send(Server.claims.withdraw(@id, number, Seen.of(@claims(author)[number - 1].wording)))
+}
+
+// ## Rulings
+
+// Ann has four claims. Every stool with a seat and a fastener anticipates the first, the milking
+// stool anticipates the second, and the last two are new.
+pub fn Classroom.with_claims() -> Classroom {
+  room = Classroom.with_inventions()
+  room.file(room.ann, none, [seat, fastener])
+  room.file(room.ann, 1, [screw])
+  room.file(room.ann, 2, [handle])
+  room.file(room.ann, none, [saddle])
+  room
+}
+
+pub fn Classroom.enroll(self, name: Str) -> TestClient {
+  student = joined(name)
+  _ = student.send(Server.exercises.join(@code()))
+  student
+}
+
+// The rest of these are about Ann's claims.
+pub fn Classroom.claim_id(self, number: Int) -> ClaimId {
+  ClaimId { exercise_id: @id, author_id: @ann.send(Server.claims.mine(@id)).author_id, number }
+}
+
+pub fn Classroom.case_address(self, number: Int) -> Text {
+  @address("docket/{@claim_id(number).author_id}/{number}")
+}
+
+pub fn Classroom.case_file(self, reader: TestClient, number: Int) -> CaseFile {
+  reader.send(Server.cases.one(@claim_id(number)))
+}
+
+pub fn Classroom.seen(self, number: Int) -> Seen<Case> { Seen.of(@case_file(@ida, number).case) }
+
+pub fn Classroom.standings(self) -> List<Standing> { @claims(@ann).map(it => it.standing) }
+
+pub fn Classroom.rule(self, number: Int, decision: Decision) {
+  @bo.send(Server.rulings.rule(@seen(number), decision, "See the chart."))
 }

@@ -3,12 +3,14 @@ import server/backend
 import server/http
 import ./account
 import ./account_mail
+import ./cases
 import ./claims
 import ./exercises
 import ./inventions
 import ./library
 import ./people
 import ./reset
+import ./rulings
 import ./state { database }
 import ./vocabulary
 
@@ -22,12 +24,14 @@ pub fn config() -> http.Config {
 // A file's add_routes serves its queries and mutations.
 pub fn add(edit router: backend.Router) {
   account.add_routes(edit router)
+  cases.add_routes(edit router)
   claims.add_routes(edit router)
   exercises.add_routes(edit router)
   inventions.add_routes(edit router)
   library.add_routes(edit router)
   people.add_routes(edit router)
   reset.add_routes(edit router)
+  rulings.add_routes(edit router)
   vocabulary.add_routes(edit router)
   backend.add_sign_out(edit router, database)
   router.background(() => account_mail.send_codes(database))

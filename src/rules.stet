@@ -1,5 +1,4 @@
-// The tests that `State.rules` makes of a change to a student's claims. They don't share the code
-// that makes those changes, so that one slip can't be in both.
+// The tests that `State.rules` makes of a change to a student's claims.
 part of state
 
 // Tests each application that has changed, given its key, and what it was and is.
@@ -24,6 +23,36 @@ fn says_the_same(was: Application, now: Application) -> Bool {
     was.claims.get(number) is some(earlier)
       and earlier.wording == filed.wording
       and (earlier.status is :withdrawn) == (filed.status is :withdrawn)
+  })
+}
+
+fn all_new_rulings(was: Application, now: Application, rule: fn(Ruling) -> Bool) -> Bool {
+  now.claims.all((number, filed) => {
+    :ruled(ruling) = filed.status else return true
+    was.ruling(number) == ruling or rule(ruling)
+  })
+}
+
+// Whether this claim has been reworded, or any that it rests on.
+fn is_amended(was: Application, now: Application, number: Int) -> Bool {
+  now.claims.any(
+    (base, filed) => was.claims.get(base)?.wording != filed.wording and now.rests_on(number, base)
+  )
+}
+
+fn has_no_stale_ruling(was: Application, now: Application) -> Bool {
+  now.claims.all(
+    (number, filed) => filed.status is not :ruled(_) or not is_amended(was, now, number)
+  )
+}
+
+// Whether each ruling is still there, unless its claim has been amended or withdrawn.
+fn keeps_other_rulings(was: Application, now: Application) -> Bool {
+  was.claims.all((number, filed) => {
+    :ruled(ruling) = filed.status else return true
+    now.ruling(number) == ruling
+      or now.claims.get(number)?.status is some(:withdrawn)
+      or is_amended(was, now, number)
   })
 }
 

@@ -8,7 +8,7 @@ import server/saved_state
 import server/store
 import ../share/prior_art { PriorArt }
 import ../share/terms { Tree }
-import ./application { Application }
+import ./application { Application, Ruling }
 import ./join_code
 import ./roles { Role }
 
@@ -115,6 +115,26 @@ pub State is saved_state.Stored {
     })
 
     tx.guard_rule("only its author writes or changes a claim", only_own_claims)
+
+    only_classmates_rule = all_application_changes(before, after, (key, was, now) => {
+      is_classmate = key.1 != tx.user_id and enrollments.has((key.0, tx.user_id))
+      all_new_rulings(was, now, ruling => is_classmate and ruling.examiner_id == tx.user_id)
+    })
+
+    tx.guard_rule(
+      "only a classmate of its author rules on a claim, in their own name",
+      only_classmates_rule,
+    )
+
+    rulings_are_fresh =
+      all_application_changes(before, after, (_, was, now) => has_no_stale_ruling(was, now))
+    tx.guard_rule("an amendment reopens every ruling that depended on it", rulings_are_fresh)
+
+    rulings_stand = all_application_changes(before, after, (key, was, now) => {
+      keeps_other_rulings(was, now) or after.is_taught_by(key.0, tx.user_id)
+    })
+
+    tx.guard_rule("only an amendment, a withdrawal or the instructor ends a ruling", rulings_stand)
     tx.guard_rule("a claim's features are in the tree", keeps_claimed_terms(before, after))
   }
 }

@@ -1,6 +1,6 @@
 // These tests break each rule in `State.rules` on purpose. The mutations never do, so nothing else
 // would notice if a rule were weakened or removed.
-import ./application { worded }
+import ./application { allowed_by, worded }
 import ./tree_edits { hardware }
 
 const stools = Exercise { instructor_id: "ida", title: "Stools", brief: "", code: "A" }
@@ -92,4 +92,54 @@ test "a claim's features are in the tree" {
   rule = "a claim's features are in the tree"
   expect broken_rule("ann", db => file_for(edit db, "ann", 99)) == rule
   expect broken_rule("ida", db => db.prior_art.put("1", PriorArt {})) == rule
+}
+
+fn allow(edit db: State, number: Int, examiner_id: Str) {
+  edit_claims(edit db, "ann", own => own.rule(number, allowed_by(examiner_id)))
+}
+
+test "only a classmate of its author rules on a claim, in their own name" {
+  rule = "only a classmate of its author rules on a claim, in their own name"
+  expect broken_rule("bo", db => allow(edit db, 1, "bo")) is none
+  expect broken_rule("ann", db => allow(edit db, 1, "bo")) == rule
+  expect broken_rule("bo", db => allow(edit db, 1, "ann")) == rule
+
+  user_id = each("ann", "ida", "mal")
+  expect broken_rule(user_id, db => allow(edit db, 1, user_id)) == rule
+}
+
+// Bo has allowed this claim of Ann's.
+fn with_ruling(number: Int) -> State {
+  var db = classroom()
+  allow(edit db, number, "bo")
+  db
+}
+
+test "an amendment reopens every ruling that depended on it" {
+  before = with_ruling(each(1, 2))
+  amend = worded(none, [2])
+  expect broken_rule("ann", before: before, db => edit_claims(edit db, "ann", own => {
+    _ = own.amend(1, amend, Moment.epoch())
+  })) is none
+
+  expect broken_rule("ann", before: before, db => edit_claims(edit db, "ann", own => {
+    own.claims[1] = application.Claim { ..own.get(1), wording: amend }
+  })) == "an amendment reopens every ruling that depended on it"
+}
+
+fn reopen(edit db: State, number: Int) {
+  edit_claims(edit db, "ann", own => own.reopen(number, Moment.epoch()))
+}
+
+test "only an amendment, a withdrawal or the instructor ends a ruling" {
+  rule = "only an amendment, a withdrawal or the instructor ends a ruling"
+  expect broken_rule("ida", before: with_ruling(1), db => reopen(edit db, 1)) is none
+  expect broken_rule(each("ann", "bo", "joe"), before: with_ruling(1), db => reopen(edit db, 1))
+    == rule
+
+  // Claim 1 doesn't rest on claim 2.
+  expect broken_rule("ann", before: with_ruling(1), db => {
+    edit_claims(edit db, "ann", own => { _ = own.amend(2, worded(1, [6]), Moment.epoch()) })
+    reopen(edit db, 1)
+  }) == rule
 }

@@ -1,0 +1,73 @@
+// One claim as the whole class sees it, with its chart and its ruling.
+import server/backend { User }
+import ../share/chart { Column }
+import ../share/decision { Decision }
+import ../share/prior_art { PriorArt }
+import ./access
+import ./account
+import ./application { Application, Wording }
+import ./claims { ShownClaim }
+import ./state { State }
+
+pub data ClaimId { exercise_id: Text, author_id: Text, number: Int }
+
+// All that a ruling rests on. A mutation that's given one refuses if any of it has changed since.
+pub data Case {
+  id: ClaimId,
+  wordings: List<Wording>,  // The claim's own, after those of the claims that it builds on.
+  chart: List<Column>,
+  since: Moment?,           // When it was last ruled on, or began to wait.
+}
+
+pub fn case_of(art: PriorArt, filings: Application, id: ClaimId) -> Case {
+  Case {
+    id,
+    wordings: filings.chain(id.number).map(base => filings.get(base).wording),
+    chart: chart.columns(art, filings.features(id.number)),
+    since: filings.get(id.number).status.since(),
+  }
+}
+
+pub data ShownRuling {
+  examiner: Text,
+  decision: Decision,
+  reasons: Text,
+  made: Moment,
+  is_supported: Bool,
+}
+
+pub data CaseFile {
+  case: Case,
+  author: Text,
+  shown: ShownClaim,
+  bases: List<ShownClaim>,       // The claims that it builds on, however far back.
+  dependents: List<ShownClaim>,  // Those that build on it.
+  ruling: ShownRuling?,
+  is_mine: Bool,
+  may_amend: Bool,
+  may_rule: Bool,
+}
+
+export query one(user: User, db: State, id: ClaimId) -> CaseFile {
+  seat = access.seat(db, user, id.exercise_id)
+  (art, filings) = (access.prior_art(db, seat), access.application_of(db, seat, id.author_id))
+  shown = claims.shown(art, filings, id.number)
+  others = filings.claims.keys().filter(it => it != id.number).map(it => claims.shown(art, filings, it))
+  CaseFile {
+    case: case_of(art, filings, id),
+    author: account.name_of(db, id.author_id),
+    bases: others.filter(it => shown.chain.has(it.number)),
+    dependents: others.filter(it => it.chain.has(id.number) and it.standing is not :withdrawn),
+    ruling: filings.ruling(id.number).map(ruling => ShownRuling {
+      examiner: account.name_of(db, ruling.examiner_id),
+      decision: ruling.decision,
+      reasons: ruling.reasons,
+      made: ruling.made,
+      is_supported: ruling.decision.is_supported(art, shown.features),
+    }),
+    is_mine: seat.is_author(id.author_id),
+    may_amend: seat.may_amend(id.author_id) and shown.standing is not :withdrawn,
+    may_rule: seat.may_examine(id.author_id) and shown.standing is :waiting,
+    shown,
+  }
+}

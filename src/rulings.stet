@@ -1,0 +1,43 @@
+// Examining a classmate's claim.
+import calls { Seen }
+import server/backend { Tx }
+import ../share/decision { Decision }
+import ../share/prior_art { PriorArt }
+import ./access
+import ./application { Remarks, Ruling }
+import ./cases { Case }
+import ./state { State }
+
+export mutation rule(
+  edit db: State,
+  edit tx: Tx,
+  seen: Seen<Case>,
+  decision: Decision,
+  reasons: Remarks,
+) {
+  id = seen.value.id
+  seat = access.seat_to(:take_part, db, tx, id.exercise_id)
+  art = access.prior_art(db, seat)
+  var filings = access.application_to_examine(db, seat, id.author_id)
+  current = cases.case_of(art, filings, id)
+
+  // This comes before the comparison, since "already ruled on" says more than "it has changed".
+  filings.rule(id.number, Ruling { examiner_id: seat.user_id, decision, reasons, made: tx.now })
+  seen.check_unchanged(current)
+  check_grounds(art, decision, reasons)
+  db.put_application(id.exercise_id, id.author_id, filings)
+}
+
+fn check_grounds(art: PriorArt, decision: Decision, reasons: Str) {
+  if decision is not :allowed and reasons.is_blank() {
+    fail calls.invalid("Give your reasons, so that the author can answer them.", field: "reasons")
+  }
+
+  if decision.cited().any(id => art.invention(id) is none) {
+    fail calls.invalid("That invention has been deleted.")
+  }
+
+  if decision is :obvious(first, second) and first == second {
+    fail calls.invalid("Choose two different inventions to combine.")
+  }
+}
