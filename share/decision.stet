@@ -18,6 +18,17 @@ pub fn Decision.cited(self) -> List<InventionId> {
   }
 }
 
+pub fn Decision.in_words(self, art: PriorArt) -> Text {
+  match self {
+    :allowed => "Allowed"
+    :anticipated(by) => "Rejected as anticipated by {name(art, by)}"
+    :obvious(first, second) => "Rejected as obvious from {name(art, first)} and {name(art, second)}"
+    :unclear => "Rejected as unclear"
+  }
+}
+
+fn name(art: PriorArt, id: InventionId) -> Text { art.invention(id)?.details.name else "a deleted invention" }
+
 // The chart can't say whether a combination is obvious or a claim is clear. So it supports any
 // rejection whose cited inventions are there, and have the features between them.
 pub fn Decision.is_supported(self, art: PriorArt, claimed: [TermId]) -> Bool {

@@ -48,6 +48,10 @@
 .claim-card { position: relative; display: grid; grid-template-columns: auto minmax(0, 1fr); gap: 1rem; margin-block: 0 }
 .claim-card > .stack { --gap: 0.5rem }
 .claim-card.nested::before { content: ""; position: absolute; inset-block-start: -0.75rem; inset-inline-end: 100%; width: min(2vw, 1.25rem); height: 2.75rem; border: solid var(--input); border-width: 0 0 1px 1px; border-end-start-radius: 0.5rem }
+.claim-card:hover { border-color: var(--primary) }
+.claim-card .button { position: relative }
+.card-link { color: inherit; text-decoration: none }
+.card-link::after { content: ""; position: absolute; inset: 0 }
 .claim-card.withdrawn { background: none; color: var(--muted-foreground) }
 .claim-number { min-width: 1.25rem; color: var(--primary-text); font: 600 1.5rem/1 var(--font-serif) }
 .claim-text { font: 1.125rem/1.5 var(--font-serif); overflow-wrap: anywhere }
@@ -69,6 +73,18 @@
 .chart .covered svg { flex: none; width: 1rem; color: var(--primary-text) }
 .chart :is(.missing, .too-general) { color: var(--muted-foreground) }
 .chart :is(thead, tfoot) .anticipates { background: color-mix(in srgb, var(--destructive) 16%, var(--card)) }
+
+/* Rulings */
+.chain { display: grid; grid-template-columns: auto minmax(0, 1fr); gap: 0.5rem 1rem; align-items: baseline }
+.ruling { --tone: var(--destructive); display: grid; grid-template-columns: minmax(0, 1fr) auto; gap: 1.5rem; align-items: start }
+.ruling.allowed { --tone: var(--success) }
+.stamp { margin: 0.5rem; padding: 0.25rem 0.875rem; border: 4px double var(--tone); border-radius: 0.375rem; color: var(--tone); font: 700 1.125rem var(--font-serif); letter-spacing: 0.12em; text-transform: uppercase; rotate: -6deg }
+.ruling-form { max-width: none }
+.grounds { display: grid; grid-template-columns: repeat(auto-fit, minmax(12rem, 1fr)); gap: 0.5rem }
+.grounds label { align-items: start; padding: 0.75rem; border: 1px solid var(--border); border-radius: var(--radius); cursor: pointer }
+.grounds label:has(:checked) { border-color: var(--primary); background: color-mix(in srgb, var(--primary) 8%, var(--card)) }
+.grounds small { display: block }
+@media (width < 40rem) { .stamp { display: none } .ruling { gap: 0 } }
 
 /* Signing in */
 .welcome { display: grid; grid-template-columns: repeat(auto-fit, minmax(min(20rem, 100%), 1fr)); gap: 3rem; align-content: center; align-items: center; max-width: 62rem; min-height: 100dvh; margin-inline: auto; padding: 2rem 1.25rem }

@@ -1,7 +1,8 @@
 import tasks
-import server/scenarios { TestClient }
+import test_tabs { css }
+import server/scenarios { TestClient, wait }
 import ./account { joined }
-import ./classroom { Classroom, camp_stool, milking_stool, saddle, screw, seat }
+import ./classroom { Classroom, camp_stool, chart_rows, milking_stool, saddle, screw, seat }
 import ./main { play }
 
 with scenarios
@@ -67,5 +68,74 @@ test "a ruling isn't stopped by one on the claim that it builds on" {
     seen = room.seen(2)
     room.rule(1, :allowed)
     room.bo.send(Server.rulings.rule(seen, :allowed, ""))
+  })
+}
+
+// ## Through the page
+
+test "an examiner reads the chart and rejects a claim, and its author sees why" with test_tabs {
+  play(() => {
+    room = Classroom.with_claims()
+    (tab, authors) =
+      (room.bo.open_tab(room.case_address(2)), room.ann.open_tab(room.case_address(2)))
+    expect not authors.is_visible("Issue the ruling")
+    expect tab.texts(css(".claim-text")) == [
+      "An invention comprising: seat; and fastener.",
+      "The invention of claim 1, further comprising: screw.",
+    ]
+    expect chart_rows(tab) == [
+      "Claimed feature|Milking stool|Camp stool|Step stool",
+      "seat from claim 1|seat|seat|—",
+      "fastener from claim 1|wood screw|rivet|fastener",
+      "screw|wood screw|—|fastener too general",
+      "Features found|3 of 3|2 of 3|1 of 3",
+    ]
+
+    tab.click("Issue the ruling")
+    expect tab.is_visible("Choose whether to allow or reject the claim.")
+    tab.click("Reject as anticipated")
+    tab.type("Invention cited", "Milking stool")
+    expect not tab.has_text(css("main"), "doesn't support")
+    tab.click("Issue the ruling")
+    expect tab.is_visible("Give your reasons, so that the author can answer them.")
+    tab.type("Reasons", "A wood screw is a screw.")
+    tab.click("Issue the ruling")
+
+    wait(2s)
+    expect authors.texts(css(".ruling h2, .ruling .prose, .standing"))
+      == ["Rejected", "Rejected as anticipated by Milking stool", "A wood screw is a screw."]
+    expect authors.has_text(css(".ruling"), "Examined by bo")
+    expect not authors.has_text(css("main"), "doesn't support")
+  })
+}
+
+test "an examiner may rule against the chart, but is warned, and it's marked" with test_tabs {
+  play(() => {
+    room = Classroom.with_claims()
+    tab = room.bo.open_tab(room.case_address(1))
+    tab.click("Allow")
+    expect tab.has_text(css(".ruling-form"), "The chart doesn't support that.")
+    tab.click("Issue the ruling")
+    expect tab.is_visible("The chart doesn't support this ruling.")
+      and room.standings()[0] is :allowed
+  })
+}
+
+test "a new claim can be rejected as an obvious combination" with test_tabs {
+  play(() => {
+    room = Classroom.with_claims()
+    tab = room.bo.open_tab(room.case_address(3))
+    tab.click("Reject as obvious")
+    tab.type("Invention cited", "Camp stool")
+    tab.type("Combined with", "Step stool")
+    expect tab.has_text(css(".ruling-form"), "The chart doesn't support that.")
+    tab.type("Invention cited", "Milking stool")
+    tab.type("Reasons", "Any stool could have a handle.")
+    tab.set_network(each(:ok, :lost_reply(1)))
+    tab.click("Issue the ruling")
+    wait(45s)
+    expect tab.is_visible("Rejected as obvious from Milking stool and Step stool")
+    expect not tab.has_text(css("body"), "doesn't support")
+      and not tab.has_text(css("body"), "already been")
   })
 }

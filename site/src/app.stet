@@ -3,6 +3,7 @@ import calls { CallError }
 import site
 import ./layout { Layout }
 import ./account_screen
+import ./case_screen
 import ./claim_editor_screens
 import ./home_screen
 import ./inventions_screen

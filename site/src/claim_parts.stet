@@ -2,7 +2,10 @@
 import ../../share/claim_text
 import ../../share/terms { Tree }
 import ../../src/application { Wording }
+import ../../src/cases { ClaimId }
 import ../../src/claims { Standing }
+
+pub fn case_address(id: ClaimId) -> Href { "/exercises/{id.exercise_id}/docket/{id.author_id}/{id.number}" }
 
 // Reads as one sentence, such as "An invention comprising: seat; leg; and screw."
 pub view ClaimText(tree: Tree, wording: Wording) {

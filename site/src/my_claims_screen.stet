@@ -1,10 +1,11 @@
 // A student's own claims, each under the one that it builds on.
 import icons { Icon }
 import ../../share/terms { Tree }
+import ../../src/cases { ClaimId }
 import ../../src/claims { ShownClaim }
 import ../../src/exercises
 import ../../src/library
-import ./claim_parts { ChartAnswer, ClaimText, StandingBadge }
+import ./claim_parts { ChartAnswer, ClaimText, StandingBadge, case_address }
 import ./exercise_layout { ExerciseLayout }
 
 view MyClaimsScreen(exercise_id: Text) at "/exercises/{exercise_id}/claims" in ExerciseLayout {
@@ -36,12 +37,12 @@ view MyClaimsScreen(exercise_id: Text) at "/exercises/{exercise_id}/claims" in E
   }
   <ol class="claims">
     for shown in @own.claims.sorted_by(it => copy it.chain) {
-      <ClaimCard exercise_id={exercise_id} tree={@art.tree} shown={shown} may_write={@may_write}/>
+      <ClaimCard id={ClaimId { exercise_id, author_id: @own.author_id, number: shown.number }} tree={@art.tree} shown={shown} may_write={@may_write}/>
     }
   </ol>
 }
 
-view ClaimCard(exercise_id: Str, tree: Tree, shown: ShownClaim, may_write: Bool) {
+view ClaimCard(id: ClaimId, tree: Tree, shown: ShownClaim, may_write: Bool) {
   is_withdrawn = shown.standing is :withdrawn
   <li
     class="card claim-card"
@@ -52,7 +53,7 @@ view ClaimCard(exercise_id: Str, tree: Tree, shown: ShownClaim, may_write: Bool)
     <span class="claim-number">"{shown.number}"</span>
     <div class="stack">
       <div class="title-row">
-        <h2>{shown.wording.title}</h2>
+        <h2><a class="card-link" href={case_address(id)}>{shown.wording.title}</a></h2>
         <StandingBadge standing={shown.standing}/>
       </div>
       <ClaimText tree={tree} wording={shown.wording}/>
@@ -64,7 +65,7 @@ view ClaimCard(exercise_id: Str, tree: Tree, shown: ShownClaim, may_write: Bool)
             <a
               class="button small end"
               aria-label="Build on claim {shown.number}"
-              href="/exercises/{exercise_id}/claims/new?builds_on={shown.number}"
+              href="/exercises/{id.exercise_id}/claims/new?builds_on={shown.number}"
             >
               "Build on it"
             </a>

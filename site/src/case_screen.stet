@@ -1,0 +1,62 @@
+// One claim, with its chart and its ruling. This is where a classmate examines it.
+import widgets/relative_time { RelativeTime }
+import ../../share/prior_art { PriorArt }
+import ../../share/terms { Tree }
+import ../../src/cases { CaseFile, ClaimId, ShownRuling }
+import ../../src/claims { ShownClaim }
+import ../../src/library
+import ./chart_view { ClaimChart }
+import ./claim_parts { ClaimText, StandingBadge, case_address }
+import ./exercise_layout { ExerciseLayout }
+import ./ruling_form { RulingForm }
+
+view CaseScreen(exercise_id: Text, author_id: Text, number: Int) at "/exercises/{exercise_id}/docket/{author_id}/{number}" in ExerciseLayout {
+  live art = await Server.library.prior_art(exercise_id)
+  live file = await Server.cases.one(ClaimId { exercise_id, author_id, number })
+  live whose = if @file.is_mine { "Your" } else { "{@file.author}'s" }
+
+  <title>"{@whose} claim {number}"</title>
+  <header>
+    <hgroup>
+      <p class="eyebrow">"{@whose} claim {number}"</p>
+      <h1>{@file.shown.wording.title}</h1>
+    </hgroup>
+    <StandingBadge standing={@file.shown.standing}/>
+  </header>
+  <ClaimChain tree={@art.tree} file={@file}/>
+  <ClaimChart tree={@art.tree} features={@file.shown.features} bases={@file.bases} columns={@file.case.chart}/>
+  if @file.may_rule {
+    <RulingForm art={@art} file={@file}/>
+  } else if @file.ruling is some(ruling) {
+    <RulingCard art={@art} ruling={ruling}/>
+  } else if @file.shown.standing is :waiting {
+    <p class="muted">"This claim is waiting for a classmate to examine it."</p>
+  }
+}
+
+// The claim, under those that it builds on.
+view ClaimChain(tree: Tree, file: CaseFile) {
+  <div class="card chain">
+    for base in file.bases {
+      <a class="claim-number" aria-label="Claim {base.number}" href={case_address(ClaimId { ..file.case.id, number: base.number })}>"{base.number}"</a>
+      <div class="muted"><ClaimText tree={tree} wording={base.wording}/></div>
+    }
+    <span class="claim-number">"{file.shown.number}"</span>
+    <div><ClaimText tree={tree} wording={file.shown.wording}/></div>
+  </div>
+}
+
+view RulingCard(art: PriorArt, ruling: ShownRuling) {
+  is_allowed = ruling.decision is :allowed
+  <article class="card ruling" class.allowed={is_allowed}>
+    <div class="stack">
+      <hgroup>
+        <h2>{ruling.decision.in_words(art)}</h2>
+        <p>"Examined by {ruling.examiner}, " <RelativeTime at={ruling.made} is_past={true}/></p>
+      </hgroup>
+      if not ruling.reasons.is_blank() { <p class="prose">{ruling.reasons}</p> }
+      if not ruling.is_supported { <p class="alert warning">"The chart doesn't support this ruling."</p> }
+    </div>
+    <span class="stamp" aria-hidden="true">if is_allowed { "Allowed" } else { "Rejected" }</span>
+  </article>
+}

@@ -1,0 +1,80 @@
+// An examiner's decision on a classmate's claim.
+import calls
+import ../../share/chart { Column }
+import ../../share/decision { Decision }
+import ../../share/prior_art { InventionId, PriorArt }
+import ../../src/application { Remarks }
+import ../../src/cases { CaseFile }
+import ../../src/rulings
+import ./layout { TextArea }
+
+table Ground  | label: Str               | hint: Str                                       | cites: Int {
+  allowed     | "Allow"                  | "It's new, and it isn't obvious."               | 0
+  anticipated | "Reject as anticipated"  | "One invention already has every feature."      | 1
+  obvious     | "Reject as obvious"      | "Anyone would think of combining two of them."  | 2
+  unclear     | "Reject as unclear"      | "The features don't add up to an invention."    | 0
+}
+
+// It's none until the inventions that the ground needs have been chosen.
+fn decided(ground: Ground, first: InventionId?, second: InventionId?) -> Decision? {
+  match ground {
+    :allowed => :allowed
+    :anticipated => :anticipated(try first)
+    :obvious => :obvious(try first, try second)
+    :unclear => :unclear
+  }
+}
+
+pub view RulingForm(art: PriorArt, file: CaseFile) {
+  live reading = calls.deciding_on(file.case)
+  var ground: Ground? = none
+  var first: InventionId? = none
+  var second: InventionId? = none
+  live choice = if @ground is some(ground) { decided(ground, @first, @second) } else { none }
+
+  action send(reasons: Remarks) {
+    skip if running
+
+    if @ground is none { fail calls.invalid("Choose whether to allow or reject the claim.") }
+    chosen = @choice else fail calls.invalid("Choose the inventions that your rejection cites.")
+    await Server.rulings.rule(@reading.seen, chosen, reasons)
+  }
+
+  <form class="card ruling-form" on.submit={send(form)}>
+    <h2>"Your ruling"</h2>
+    <fieldset class="grounds" aria-label="Decision">
+      for option in Ground.all if option.cites <= art.inventions.size {
+        <label>
+          <input type="radio" name="ground" aria-label={option.label} checked={@ground == option} on.change={@ground = option}/>
+          <span><b>{option.label}</b><small>{option.hint}</small></span>
+        </label>
+      }
+    </fieldset>
+    cites = @ground?.cites else 0
+    if cites > 0 {
+      <div class="beside">
+        <InventionSelect label="Invention cited" chart={file.case.chart} chosen={edit @first}/>
+        if cites > 1 { <InventionSelect label="Combined with" chart={file.case.chart} chosen={edit @second}/> }
+      </div>
+    }
+    if @choice is some(choice) and not choice.is_supported(art, file.shown.features) {
+      <p class="alert warning" role="status">
+        "The chart doesn't support that. You can still rule this way, but the ruling will be marked."
+      </p>
+    }
+    <TextArea label="Reasons" name="reasons" hint="A rejection needs reasons, which the author will read."/>
+    <footer><button class="primary">"Issue the ruling"</button></footer>
+  </form>
+}
+
+view InventionSelect(label: Str, chart: [Column], edit chosen: InventionId?) {
+  <label>
+    {label}
+    <select value={edit @chosen}>
+      <option value="">"Choose one…"</option>
+      for column in chart key column.invention.id {
+        <option value={column.invention.id}>{column.invention.details.name}</option>
+      }
+    </select>
+  </label>
+}
