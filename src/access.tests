@@ -48,7 +48,7 @@ const only_for_admins = """
 const only_for_instructors = """
   /_calls/* except /_calls/account/* /_calls/reset/* /_calls/session /_calls/sign_out
   /_calls/exercises/mine /_calls/exercises/one /_calls/exercises/join /_calls/library/prior_art
-  /_calls/claims/* /_calls/cases/one /_calls/rulings/rule
+  /_calls/amendments/amend /_calls/claims/* /_calls/cases/* /_calls/rulings/rule
   """
 
 // This is called for each of two classes, on one server.
@@ -98,6 +98,7 @@ fn use_every_route(room: Classroom, name: Str) {
     }))
   }
 
+  room.amend(3, none, [1])
   room.withdraw(room.ann, 3)
   room.rule(1, :anticipated(2))
 }

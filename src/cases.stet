@@ -3,7 +3,7 @@ import server/backend { User }
 import ../share/chart { Column }
 import ../share/decision { Decision }
 import ../share/prior_art { PriorArt }
-import ./access
+import ./access { Seat }
 import ./account
 import ./application { Application, Wording }
 import ./claims { ShownClaim }
@@ -49,7 +49,14 @@ pub data CaseFile {
 }
 
 export query one(user: User, db: State, id: ClaimId) -> CaseFile {
-  seat = access.seat(db, user, id.exercise_id)
+  case_file(db, access.seat(db, user, id.exercise_id), id)
+}
+
+export query own(user: User, db: State, exercise_id: Text, number: Int) -> CaseFile {
+  case_file(db, access.seat(db, user, exercise_id), ClaimId { exercise_id, author_id: user.id, number })
+}
+
+fn case_file(db: State, seat: Seat, id: ClaimId) -> CaseFile {
   (art, filings) = (access.prior_art(db, seat), access.application_of(db, seat, id.author_id))
   shown = claims.shown(art, filings, id.number)
   others = filings.claims.keys().filter(it => it != id.number).map(it => claims.shown(art, filings, it))

@@ -5,6 +5,7 @@ import server/scenarios { TestClient }
 import ../share/decision { Decision }
 import ../share/prior_art { Features, InventionDetails, InventionName, PriorArt }
 import ./account { joined, signed_in }
+import ./amendments
 import ./application { worded }
 import ./cases { Case, CaseFile, ClaimId }
 import ./claims { ShownClaim, Standing }
@@ -163,4 +164,9 @@ pub fn Classroom.standings(self) -> List<Standing> { @claims(@ann).map(it => it.
 
 pub fn Classroom.rule(self, number: Int, decision: Decision) {
   @bo.send(Server.rulings.rule(@seen(number), decision, "See the chart."))
+}
+
+pub fn Classroom.amend(self, number: Int, builds_on: Int?, features: Features) {
+  was = copy @claims(@ann)[number - 1].wording
+  _ = @ann.send(Server.amendments.amend(@id, number, Edit.of(was, worded(builds_on, features))))
 }

@@ -5,6 +5,7 @@ import ../../share/terms { Tree }
 import ../../src/cases { CaseFile, ClaimId, ShownRuling }
 import ../../src/claims { ShownClaim }
 import ../../src/library
+import ./author_buttons { AuthorButtons }
 import ./chart_view { ClaimChart }
 import ./claim_parts { ClaimText, StandingBadge, case_address }
 import ./exercise_layout { ExerciseLayout }
@@ -18,10 +19,13 @@ view CaseScreen(exercise_id: Text, author_id: Text, number: Int) at "/exercises/
   <title>"{@whose} claim {number}"</title>
   <header>
     <hgroup>
-      <p class="eyebrow">"{@whose} claim {number}"</p>
+      <div class="row">
+        <span class="eyebrow">"{@whose} claim {number}"</span>
+        <StandingBadge standing={@file.shown.standing}/>
+      </div>
       <h1>{@file.shown.wording.title}</h1>
     </hgroup>
-    <StandingBadge standing={@file.shown.standing}/>
+    if @file.may_amend { <AuthorButtons file={@file}/> }
   </header>
   <ClaimChain tree={@art.tree} file={@file}/>
   <ClaimChart tree={@art.tree} features={@file.shown.features} bases={@file.bases} columns={@file.case.chart}/>
@@ -46,7 +50,7 @@ view ClaimChain(tree: Tree, file: CaseFile) {
   </div>
 }
 
-view RulingCard(art: PriorArt, ruling: ShownRuling) {
+pub view RulingCard(art: PriorArt, ruling: ShownRuling) {
   is_allowed = ruling.decision is :allowed
   <article class="card ruling" class.allowed={is_allowed}>
     <div class="stack">

@@ -1,12 +1,16 @@
-// Writing a claim, with a chart that follows each choice.
+// Writing or amending a claim, with a chart that follows each choice.
 import editing { Draft }
 import router
 import ../../share/chart
 import ../../share/prior_art { PriorArt }
+import ../../src/amendments
 import ../../src/application { Wording }
+import ../../src/cases { CaseFile, ClaimId }
 import ../../src/claims { ShownClaim }
 import ../../src/library
-import ./chart_view { ClaimChart }
+import ./case_screen { RulingCard }
+import ./chart_view { ClaimChart, in_words }
+import ./claim_parts { case_address }
 import ./exercise_layout { ExerciseLayout }
 import ./feature_picker { FeaturePicker, chosen_ids }
 import ./layout { Field, FormButtons }
@@ -24,13 +28,46 @@ view NewClaimScreen(exercise_id: Text, builds_on: Int? = none) at "/exercises/{e
     edits={edit @draft}
     key={exercise_id}
     on.submit={
-      _ = await Server.claims.file(exercise_id, form)
-      router.push("/exercises/{exercise_id}/claims")
+      number = await Server.claims.file(exercise_id, form)
+      router.push(case_address(ClaimId { exercise_id, author_id: @own.author_id, number }))
     }
   >
     <WordingFields art={@art} earlier={@own.claims} wording={edit @draft}/>
     <FormButtons accept="File the claim" on.cancel={router.push("/exercises/{exercise_id}/claims")}/>
   </form>
+}
+
+view AmendScreen(exercise_id: Text, number: Int) at "/exercises/{exercise_id}/claims/{number}/amend" in ExerciseLayout {
+  live art = await Server.library.prior_art(exercise_id)
+  live own = await Server.claims.mine(exercise_id)
+  live file = await Server.cases.own(exercise_id, number)
+  var draft = Draft.of(@file.shown.wording)
+
+  <title>"Amend claim {number}"</title>
+  <h1>"Amend claim {number}"</h1>
+  if @file.ruling is some(ruling) { <RulingCard art={@art} ruling={ruling}/> }
+  <form
+    class="claim-form"
+    edits={edit @draft}
+    key={number}
+    on.submit={
+      await Server.amendments.amend(exercise_id, number, form)
+      router.push(case_address(@file.case.id))
+    }
+  >
+    <WordingFields art={@art} earlier={@own.claims.filter(it => it.number < number)} wording={edit @draft}/>
+    <ReopeningNotice file={@file}/>
+    <FormButtons accept="File the amendment" on.cancel={router.push(case_address(@file.case.id))}/>
+  </form>
+}
+
+view ReopeningNotice(file: CaseFile) {
+  affected = [copy file.shown] + file.dependents
+  numbers = affected.filter(it => it.standing is :allowed | :rejected).map(it => "{it.number}")
+  if numbers.is_empty() { return }
+  <p class="alert warning">
+    "This will reopen the {if numbers.size == 1 { "ruling on claim" } else { "rulings on claims" }} {in_words(numbers)}."
+  </p>
 }
 
 // `earlier` has the claims that this one could build on.

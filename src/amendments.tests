@@ -1,0 +1,118 @@
+import calls { Seen }
+import tasks
+import test_tabs { css }
+import server/scenarios { kill, start, wait }
+import ./classroom {
+  Classroom, fastener, folding_leg, handle, milking_stool, pick, rivet, screw, seat,
+}
+import ./claims
+import ./main { play }
+import ./rulings
+
+with scenarios
+
+test "an amendment reopens the rulings that depended on it, and that outlasts a restart" {
+  play(() => {
+    room = Classroom.with_claims()
+    for number in 1..=4 {
+      room.rule(number, if number < 3 { :anticipated(milking_stool) } else { :allowed })
+    }
+
+    room.amend(2, 1, [screw, folding_leg])
+    kill()
+    start([])
+    expect room.standings() == [:rejected, :waiting, :waiting, :allowed]
+    expect room.claims(room.ann)[2].features == [seat, fastener, screw, folding_leg, handle]
+  })
+}
+
+test "nobody rules on a claim after an amendment that they haven't read" {
+  play(() => {
+    room = Classroom.with_claims()
+    seen = room.seen(3)
+    room.amend(each(1, 2, 3), none, [rivet])
+    expect room.bo.send(Server.rulings.rule(seen, :allowed, "")) fails e
+      and e.code == "changed_elsewhere"
+  })
+}
+
+test "a ruling that races an amendment never stands" {
+  play(() => {
+    simulate(only: [], () => {
+      room = Classroom.with_claims()
+      seen = room.seen(3)
+      _ = tasks.map_index(2, i => {
+        if i == 0 {
+          _ = room.bo.post_call(Server.rulings.rule(seen, :allowed, ""))
+        } else {
+          room.amend(1, none, [rivet])
+        }
+      })
+
+      expect room.standings()[2] is :waiting
+    })
+  })
+}
+
+test "a classmate can't amend or withdraw someone else's claim" {
+  play(() => {
+    room = Classroom.with_claims()
+    wording = copy room.claims(room.ann)[3].wording
+    change = Edit.of(wording, Wording { ..wording, features: [seat] })
+    expect room.bo.send(Server.amendments.amend(room.id, 4, change)) fails e
+      and e.kind is :not_found
+    expect room.bo.send(Server.claims.withdraw(room.id, 4, Seen.of(wording))) fails e
+      and e.kind is :not_found
+    expect not room.case_file(room.bo, 4).may_amend
+  })
+}
+
+test "an author is told which rulings an amendment will reopen, and then it does" with test_tabs {
+  play(() => {
+    room = Classroom.with_claims()
+    room.rule(1, :anticipated(milking_stool))
+    room.rule(3, :allowed)
+    room.rule(4, :allowed)
+    tab = room.ann.open_tab(room.case_address(1))
+    tab.click("Amend")
+    expect tab.is_visible("This will reopen the rulings on claims 1 and 3.")
+    expect tab.has_text(css(".ruling"), "See the chart.")
+    tab.click("File the amendment")
+    expect tab.is_visible("You haven't changed anything.")
+
+    pick(tab, "Features", ["saddle"])
+    tab.click("File the amendment")
+    expect tab.address() == room.case_address(1) and tab.has_text(css(".verdict"), "New.")
+    tab.click("My claims")
+    expect tab.texts(css(".standing")) == ["Waiting", "Waiting", "Waiting", "Allowed"]
+  })
+}
+
+test "an examiner whose screen changes is stopped once, and can then rule" with test_tabs {
+  play(() => {
+    room = Classroom.with_claims()
+    tab = room.bo.open_tab(room.case_address(3))
+    tab.click("Allow")
+    room.amend(1, none, [rivet])
+    wait(2s)
+    tab.click("Issue the ruling")
+    expect tab.has_text(css("body"), "has changed since") and room.standings()[2] is :waiting
+    tab.click("Issue the ruling")
+    expect room.standings()[2] is :allowed
+  })
+}
+
+test "an author withdraws a claim, once nothing builds on it" with test_tabs {
+  play(() => {
+    room = Classroom.with_claims()
+    tab = room.ann.open_tab(room.case_address(2))
+    tab.click("Withdraw")
+    tab.click("Withdraw it")
+    expect tab.has_text(css("body"), "Claim 3 builds on this one.")
+    tab.visit(room.case_address(3))
+    tab.click("Withdraw")
+    tab.click("Withdraw it")
+    expect tab.texts(css(".standing")) == ["Withdrawn"] and not tab.is_visible("Amend")
+    expect room.rule(3, :allowed) fails e and e.message == "This claim has been withdrawn."
+  })
+}
