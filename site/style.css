@@ -86,6 +86,16 @@
 .grounds small { display: block }
 @media (width < 40rem) { .stamp { display: none } .ruling { gap: 0 } }
 
+/* History */
+.history { display: grid; gap: 1.25rem; margin: 0; padding: 0; list-style: none }
+.history > li { position: relative; display: grid; grid-template-columns: auto minmax(0, 1fr); gap: 0.75rem; margin: 0 }
+.history > li:not(:last-child)::before { content: ""; position: absolute; inset-block: 2rem -1.25rem; inset-inline-start: 1rem; border-inline-start: 1px solid var(--border) }
+.history .stack { --gap: 0.375rem; max-width: 46rem; padding-top: 0.3rem }
+.history .headline { font-weight: 600 }
+.history blockquote { margin: 0 }
+.event-icon { display: grid; flex: none; place-items: center; width: 2rem; height: 2rem; border-radius: 50%; background: var(--muted) }
+.event-icon svg { width: 1rem }
+
 /* Signing in */
 .welcome { display: grid; grid-template-columns: repeat(auto-fit, minmax(min(20rem, 100%), 1fr)); gap: 3rem; align-content: center; align-items: center; max-width: 62rem; min-height: 100dvh; margin-inline: auto; padding: 2rem 1.25rem }
 .wordmark { display: flex; align-items: center; gap: 0.5rem; color: var(--primary-text); font: 600 1.5rem var(--font-serif) }

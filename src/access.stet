@@ -5,6 +5,7 @@ import server/backend { Tx, User }
 import server/private_rows { Reader }
 import ../share/prior_art { PriorArt }
 import ./application { Application }
+import ./events { Entry }
 import ./join_code
 import ./roles { Role }
 import ./state { Exercise, State }
@@ -153,6 +154,18 @@ pub fn applications(db: State, seat: Seat) -> Map<Text, Application> {
   var found = Map<Text, Application>()
   for row in db.applications.all().under(seat.exercise_id) {
     if row.value().read(seat.reader) is some(theirs) { found[row.key().1] = theirs }
+  }
+
+  found
+}
+
+// A claim's latest 200 entries, by id and newest first.
+pub fn claim_history(db: State, seat: Seat, author_id: Str, number: Int) -> Map<Text, Entry> {
+  var found = Map<Text, Entry>()
+  if not db.enrollments.has((seat.exercise_id, author_id)) { return found }
+  about = (Text(seat.exercise_id), Text(author_id), number)
+  for row in db.history.all_with_key(it => it.about, about).reversed().limit(200) {
+    if row.value().read(seat.reader) is some(entry) { found[row.key().1] = entry }
   }
 
   found

@@ -2,7 +2,10 @@
 import calls { Edit }
 import server/backend { Tx }
 import ./access
-import ./application { Wording }
+import ./application { Remarks, Wording }
+import ./cases { ClaimId }
+import ./events { Event, Version }
+import ./history
 import ./library
 import ./state { State }
 
@@ -12,12 +15,23 @@ export mutation amend(
   exercise_id: Text,
   number: Int,
   change: Edit<Wording>,
+  remarks: Remarks,
 ) -> Wording {
   seat = access.seat_to(:take_part, db, tx, exercise_id)
+  art = access.prior_art(db, seat)
   var own = access.own_application(db, seat)
-  wording = change.over(own.get(number).wording)
-  library.check_features(access.prior_art(db, seat), wording.features)
-  _ = own.amend(number, wording, tx.now)
+  was = own.get(number).wording
+  wording = change.over(was)
+  library.check_features(art, wording.features)
+  reopened = own.amend(number, wording, tx.now)
   db.put_application(exercise_id, seat.user_id, own)
+
+  amended = Event.amended(Version.of(art.tree, was), Version.of(art.tree, wording))
+  history.record(edit db, edit tx, ClaimId.own(seat, number), amended, remarks: remarks)
+  for other in reopened {
+    if other == number { continue }
+    history.record(edit db, edit tx, ClaimId.own(seat, other), :reopened_by_amendment(number))
+  }
+
   wording
 }

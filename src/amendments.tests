@@ -59,7 +59,7 @@ test "a classmate can't amend or withdraw someone else's claim" {
     room = Classroom.with_claims()
     wording = copy room.claims(room.ann)[3].wording
     change = Edit.of(wording, Wording { ..wording, features: [seat] })
-    expect room.bo.send(Server.amendments.amend(room.id, 4, change)) fails e
+    expect room.bo.send(Server.amendments.amend(room.id, 4, change, "")) fails e
       and e.kind is :not_found
     expect room.bo.send(Server.claims.withdraw(room.id, 4, Seen.of(wording))) fails e
       and e.kind is :not_found

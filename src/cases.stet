@@ -11,6 +11,10 @@ import ./state { State }
 
 pub data ClaimId { exercise_id: Text, author_id: Text, number: Int }
 
+pub fn ClaimId.own(seat: Seat, number: Int) -> ClaimId {
+  ClaimId { exercise_id: seat.exercise_id, author_id: seat.user_id, number }
+}
+
 // All that a ruling rests on. A mutation that's given one refuses if any of it has changed since.
 pub data Case {
   id: ClaimId,
@@ -53,7 +57,8 @@ export query one(user: User, db: State, id: ClaimId) -> CaseFile {
 }
 
 export query own(user: User, db: State, exercise_id: Text, number: Int) -> CaseFile {
-  case_file(db, access.seat(db, user, exercise_id), ClaimId { exercise_id, author_id: user.id, number })
+  seat = access.seat(db, user, exercise_id)
+  case_file(db, seat, ClaimId.own(seat, number))
 }
 
 fn case_file(db: State, seat: Seat, id: ClaimId) -> CaseFile {

@@ -6,6 +6,9 @@ import ../share/prior_art { PriorArt }
 import ../share/terms { TermId }
 import ./access
 import ./application { Application, Status, Wording }
+import ./cases { ClaimId }
+import ./events { Version }
+import ./history
 import ./library
 import ./state { State }
 
@@ -52,10 +55,12 @@ export query mine(user: User, db: State, exercise_id: Text) -> OwnClaims {
 // Returns the new claim's number.
 export mutation file(edit db: State, edit tx: Tx, exercise_id: Text, wording: Wording) -> Int {
   seat = access.seat_to(:take_part, db, tx, exercise_id)
-  library.check_features(access.prior_art(db, seat), wording.features)
+  art = access.prior_art(db, seat)
+  library.check_features(art, wording.features)
   var own = access.own_application(db, seat)
   number = own.file(wording, tx.now)
   db.put_application(exercise_id, seat.user_id, own)
+  history.record(edit db, edit tx, ClaimId.own(seat, number), :filed(Version.of(art.tree, wording)))
   number
 }
 
@@ -72,4 +77,5 @@ export mutation withdraw(
   seen.check_unchanged(own.get(number).wording)
   own.withdraw(number)
   db.put_application(exercise_id, seat.user_id, own)
+  history.record(edit db, edit tx, ClaimId.own(seat, number), :withdrawn)
 }

@@ -168,5 +168,5 @@ pub fn Classroom.rule(self, number: Int, decision: Decision) {
 
 pub fn Classroom.amend(self, number: Int, builds_on: Int?, features: Features) {
   was = copy @claims(@ann)[number - 1].wording
-  _ = @ann.send(Server.amendments.amend(@id, number, Edit.of(was, worded(builds_on, features))))
+  _ = @ann.send(Server.amendments.amend(@id, number, Edit.of(was, worded(builds_on, features)), ""))
 }

@@ -7,6 +7,7 @@ import ./amendments
 import ./cases
 import ./claims
 import ./exercises
+import ./history
 import ./inventions
 import ./library
 import ./people
@@ -29,6 +30,7 @@ pub fn add(edit router: backend.Router) {
   cases.add_routes(edit router)
   claims.add_routes(edit router)
   exercises.add_routes(edit router)
+  history.add_routes(edit router)
   inventions.add_routes(edit router)
   library.add_routes(edit router)
   people.add_routes(edit router)

@@ -6,6 +6,8 @@ import ../share/prior_art { PriorArt }
 import ./access
 import ./application { Remarks, Ruling }
 import ./cases { Case }
+import ./events { Event }
+import ./history
 import ./state { State }
 
 export mutation rule(
@@ -26,6 +28,10 @@ export mutation rule(
   seen.check_unchanged(current)
   check_grounds(art, decision, reasons)
   db.put_application(id.exercise_id, id.author_id, filings)
+
+  is_supported = decision.is_supported(art, filings.features(id.number))
+  ruled = Event.ruled(decision.in_words(art), decision is :allowed, is_supported)
+  history.record(edit db, edit tx, id, ruled, remarks: reasons)
 }
 
 fn check_grounds(art: PriorArt, decision: Decision, reasons: Str) {

@@ -9,6 +9,7 @@ import server/store
 import ../share/prior_art { PriorArt }
 import ../share/terms { Tree }
 import ./application { Application, Ruling }
+import ./events { Entry }
 import ./join_code
 import ./roles { Role }
 
@@ -49,6 +50,19 @@ pub EnrollmentIndexes is store.Indexes<StudentKey, Enrollment> {
   fn add_keys(edit self, key: StudentKey, _enrollment: Enrollment) { @student.add(key.1) }
 }
 
+// An exercise's id, and then the entry's own, which sorts by time.
+pub type HistoryKey = (Text, Text)
+
+// `about` is the exercise, the author and the claim's number.
+pub data HistoryIndexes { about: store.Index<(Text, Text, Int)> }
+
+pub HistoryIndexes is store.Indexes<HistoryKey, Private<Entry>> {
+  fn add_keys(edit self, key: HistoryKey, stored: Private<Entry>) {
+    entry = stored.read_for_index(@about)
+    @about.add((key.0, entry.author_id, entry.number))
+  }
+}
+
 pub type State {
   // By user id. Show these to others, and not email addresses.
   pub names: store.Table<Text, UserName> = store.Table(),
@@ -59,6 +73,8 @@ pub type State {
 
   // The students' work is private to its exercise, whose id is each row's owner.
   pub applications: store.Table<StudentKey, Private<Application>> = store.Table(),
+  pub history: store.Table<HistoryKey, Private<Entry>, store.InMemory, HistoryIndexes> =
+    store.Table(),
 }
 
 pub State is store.Tables
@@ -83,7 +99,7 @@ pub State is saved_state.Stored {
   // This runs after every change, whichever mutation, job or sign-up made it. If a rule is broken,
   // nothing is saved. state.tests breaks each one on purpose.
   fn rules(before: State, after: State, edit tx: saved_state.Tx) {
-    State { names, exercises, enrollments, prior_art, applications: _ } = after
+    State { names, exercises, enrollments, prior_art, applications: _, history } = after
     is_instructor = tx.role >= Role.instructor.rank()
 
     only_own_name = names.all_changes(before.names, (member_id, _, _) => member_id == tx.user_id)
@@ -136,6 +152,10 @@ pub State is saved_state.Stored {
 
     tx.guard_rule("only an amendment, a withdrawal or the instructor ends a ruling", rulings_stand)
     tx.guard_rule("a claim's features are in the tree", keeps_claimed_terms(before, after))
+    tx.guard_rule(
+      "the history is never edited or removed",
+      history.all_old_rows(before.history, _ => false),
+    )
   }
 }
 

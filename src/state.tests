@@ -143,3 +143,22 @@ test "only an amendment, a withdrawal or the instructor ends a ruling" {
     reopen(edit db, 1)
   }) == rule
 }
+
+test "the history is never edited or removed" {
+  entry = Entry {
+    author_id: "ann",
+    number: 1,
+    actor_id: "ann",
+    at: Moment.epoch(),
+    event: :withdrawn,
+    remarks: "",
+  }
+
+  var before = classroom()
+  before.history.insert(("1", "a"), Private("1", entry))
+  edited = Private("1", Entry { ..entry, number: 2 })
+  rule = "the history is never edited or removed"
+  expect broken_rule("ann", before: before, db => db.history.put(("1", "b"), edited)) is none
+  expect broken_rule("ida", before: before, db => db.history.put(("1", "a"), edited)) == rule
+  expect broken_rule("ida", before: before, db => db.history.remove(("1", "a"))) == rule
+}

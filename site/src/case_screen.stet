@@ -4,16 +4,19 @@ import ../../share/prior_art { PriorArt }
 import ../../share/terms { Tree }
 import ../../src/cases { CaseFile, ClaimId, ShownRuling }
 import ../../src/claims { ShownClaim }
+import ../../src/history
 import ../../src/library
 import ./author_buttons { AuthorButtons }
 import ./chart_view { ClaimChart }
 import ./claim_parts { ClaimText, StandingBadge, case_address }
 import ./exercise_layout { ExerciseLayout }
+import ./history_view { History }
 import ./ruling_form { RulingForm }
 
 view CaseScreen(exercise_id: Text, author_id: Text, number: Int) at "/exercises/{exercise_id}/docket/{author_id}/{number}" in ExerciseLayout {
   live art = await Server.library.prior_art(exercise_id)
   live file = await Server.cases.one(ClaimId { exercise_id, author_id, number })
+  live entries = await Server.history.of_claim(ClaimId { exercise_id, author_id, number })
   live whose = if @file.is_mine { "Your" } else { "{@file.author}'s" }
 
   <title>"{@whose} claim {number}"</title>
@@ -36,6 +39,7 @@ view CaseScreen(exercise_id: Text, author_id: Text, number: Int) at "/exercises/
   } else if @file.shown.standing is :waiting {
     <p class="muted">"This claim is waiting for a classmate to examine it."</p>
   }
+  <History entries={@entries}/>
 }
 
 // The claim, under those that it builds on.

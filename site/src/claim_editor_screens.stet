@@ -13,7 +13,7 @@ import ./chart_view { ClaimChart, in_words }
 import ./claim_parts { case_address }
 import ./exercise_layout { ExerciseLayout }
 import ./feature_picker { FeaturePicker, chosen_ids }
-import ./layout { Field, FormButtons }
+import ./layout { Field, FormButtons, TextArea }
 import ./terms_screen { TermChips }
 
 view NewClaimScreen(exercise_id: Text, builds_on: Int? = none) at "/exercises/{exercise_id}/claims/new" in ExerciseLayout {
@@ -56,6 +56,7 @@ view AmendScreen(exercise_id: Text, number: Int) at "/exercises/{exercise_id}/cl
     }
   >
     <WordingFields art={@art} earlier={@own.claims.filter(it => it.number < number)} wording={edit @draft}/>
+    <TextArea label="Remarks" name="remarks" hint="Tell the next examiner why the claim should now be allowed."/>
     <ReopeningNotice file={@file}/>
     <FormButtons accept="File the amendment" on.cancel={router.push(case_address(@file.case.id))}/>
   </form>

@@ -1,0 +1,70 @@
+// What has happened to a claim, with each amendment's changes marked.
+import extra/diff_view
+import extra/prose_diff { Paragraph, Span }
+import icons { Icon }
+import widgets/relative_time { RelativeTime }
+import ../../share/claim_text
+import ../../src/events { Event, Version }
+import ../../src/history { ShownEntry }
+
+pub view History(entries: [ShownEntry]) {
+  <section>
+    <h2>"History"</h2>
+    <ol class="history">
+      for entry in entries {
+        <li>
+          <EventIcon event={entry.event}/>
+          <div class="stack">
+            <p class="row">
+              <span class="headline">{headline(entry, "the claim")}</span>
+              <small class="muted"><RelativeTime at={entry.at} is_past={true}/></small>
+            </p>
+            <EventDetail event={entry.event}/>
+            if not entry.remarks.is_blank() { <blockquote class="prose">{entry.remarks}</blockquote> }
+          </div>
+        </li>
+      }
+    </ol>
+  </section>
+}
+
+// `subject` names the claim.
+pub fn headline(entry: ShownEntry, subject: Str) -> Text {
+  match entry.event {
+    :filed(_) => "{entry.actor} filed {subject}"
+    :amended(_, _) => "{entry.actor} amended {subject}"
+    :withdrawn => "{entry.actor} withdrew {subject}"
+    :ruled(_, is_allowed, _) => "{entry.actor} {if is_allowed { "allowed" } else { "rejected" }} {subject}"
+    :reopened_by_amendment(base) => "The amendment of claim {base} reopened {subject}"
+  }
+}
+
+pub view EventIcon(event: Event) {
+  <span class="event-icon" class.success={event is :ruled(_, true, _)} class.danger={event is :ruled(_, false, _)}>
+    match event {
+      :filed(_) => <Icon name={icons.file_plus}/>
+      :amended(_, _) => <Icon name={icons.pen_line}/>
+      :withdrawn => <Icon name={icons.file_x}/>
+      :ruled(_, _, _) => <Icon name={icons.stamp}/>
+      :reopened_by_amendment(_) => <Icon name={icons.rotate_ccw}/>
+    }
+  </span>
+}
+
+view EventDetail(event: Event) {
+  match event {
+    :filed(version) => <p class="muted">"{claim_text.preamble(version.builds_on)} {version.features.join("; ")}."</p>
+    :amended(was, now) => <diff_view.Prose before={paragraphs(was)} after={paragraphs(now)} whole_text={true}/>
+    :ruled(summary, is_allowed, is_supported) => {
+      if not is_allowed { <p class="muted">"{summary}."</p> }
+      if not is_supported { <p><span class="badge warning">"Against the chart"</span></p> }
+    }
+    else => {}
+  }
+}
+
+fn paragraphs(version: Version) -> List<Paragraph> {
+  title = Paragraph { spans: [Span { text: version.title, marks: [:bold] }] }
+  preamble = Paragraph { spans: [Span { text: claim_text.preamble(version.builds_on) }] }
+  [title, preamble] + version.features.map(name => Paragraph { kind: :bullet(1), spans: [Span { text: name }] })
+}

@@ -1,0 +1,30 @@
+// What can happen to a claim. An event keeps the names that terms and inventions had at the time,
+// so it reads the same after the instructor changes them.
+import ../share/terms { Tree }
+import ./application { Remarks, Wording }
+
+pub data Version { title: Text, builds_on: Int?, features: List<Text> }
+
+pub fn Version.of(tree: Tree, wording: Wording) -> Version {
+  Version {
+    title: wording.title,
+    builds_on: wording.builds_on,
+    features: wording.features.map(term => tree.name(term)),
+  }
+}
+
+pub type Event =
+  | filed(Version)
+  | amended(was: Version, now: Version)
+  | withdrawn
+  | ruled(summary: Text, is_allowed: Bool, is_supported: Bool)
+  | reopened_by_amendment(of_claim: Int)
+
+pub data Entry {
+  author_id: Text,
+  number: Int,
+  actor_id: Text,
+  at: Moment,
+  event: Event,
+  remarks: Remarks,
+}

@@ -1,0 +1,51 @@
+// Each claim's history, which a patent office would call its file wrapper.
+import server/backend { Tx, User }
+import server/private_rows { Private }
+import ./access
+import ./account
+import ./application { Remarks }
+import ./cases { ClaimId }
+import ./events { Entry, Event }
+import ./state { State }
+
+pub fn record(edit db: State, edit tx: Tx, id: ClaimId, take event: Event, remarks: Remarks = "") {
+  entry = Entry {
+    author_id: id.author_id,
+    number: id.number,
+    actor_id: tx.user_id,
+    at: tx.now,
+    event,
+    remarks,
+  }
+
+  db.history.insert((id.exercise_id, tx.new_id()), Private(id.exercise_id, entry))
+}
+
+pub data ShownEntry {
+  key id: Text,
+  about: ClaimId,
+  author: Text,
+  actor: Text,
+  at: Moment,
+  event: Event,
+  remarks: Text,
+}
+
+fn shown(db: State, exercise_id: Str, id: Str, entry: Entry) -> ShownEntry {
+  ShownEntry {
+    id,
+    about: ClaimId { exercise_id, author_id: entry.author_id, number: entry.number },
+    author: account.name_of(db, entry.author_id),
+    actor: account.name_of(db, entry.actor_id),
+    at: entry.at,
+    event: entry.event,
+    remarks: entry.remarks,
+  }
+}
+
+// Gives the newest first.
+export query of_claim(user: User, db: State, id: ClaimId) -> List<ShownEntry> {
+  seat = access.seat(db, user, id.exercise_id)
+  access.claim_history(db, seat, id.author_id, id.number)
+    .map((entry_id, entry) => shown(db, id.exercise_id, entry_id, entry))
+}

@@ -1,0 +1,47 @@
+import calls { Seen }
+import test_tabs { css }
+import server/scenarios
+import ./classroom { Classroom, milking_stool, pick, rivet, seat }
+import ./inventions
+import ./main { play }
+
+with scenarios
+
+test "a claim's history has each step, newest first, with what was said" with test_tabs {
+  play(() => {
+    room = Classroom.with_claims()
+    room.rule(2, :anticipated(milking_stool))
+    tab = room.ann.open_tab(room.address("claims/2/amend"))
+    pick(tab, "Features", ["saddle"])
+    tab.type("Remarks", "It has no saddle.")
+    tab.click("File the amendment")
+    room.rule(2, :allowed)
+    room.amend(1, none, [seat, rivet])
+
+    tab.reload()
+    expect tab.texts(css(".history .headline")) == [
+      "The amendment of claim 1 reopened the claim",
+      "bo allowed the claim",
+      "ann amended the claim",
+      "bo rejected the claim",
+      "ann filed the claim",
+    ]
+    expect tab.texts(css(".history blockquote"))
+      == ["See the chart.", "It has no saddle.", "See the chart."]
+    expect tab.texts(css(".history ins")) == ["saddle"]
+
+    // Claim 3 had no ruling to reopen.
+    tab.visit(room.case_address(3))
+    expect tab.texts(css(".history .headline")) == ["ann filed the claim"]
+  })
+}
+
+test "the history still names an invention that has been deleted" with test_tabs {
+  play(() => {
+    room = Classroom.with_claims()
+    room.rule(2, :anticipated(milking_stool))
+    room.ida.send(Server.inventions.delete(room.id, Seen.of(room.art().inventions[0])))
+    tab = room.ann.open_tab(room.case_address(2))
+    expect tab.has_text(css(".history"), "Rejected as anticipated by Milking stool.")
+  })
+}
