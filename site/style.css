@@ -14,12 +14,14 @@
 .user-links { flex-wrap: nowrap; justify-content: space-between }
 .user-links > a { display: flex; align-items: center; gap: 0.5rem; min-width: 0; color: inherit; text-decoration: none }
 .user-links .wide-only { overflow: hidden; text-overflow: ellipsis; white-space: nowrap }
+.count { margin-inline-start: auto; padding: 0 0.45rem; border-radius: 1rem; background: var(--primary); color: var(--primary-foreground); font-size: 0.75rem; font-weight: 600 }
 
 /* Parts that several screens use */
 .cards { display: grid; grid-template-columns: repeat(auto-fill, minmax(min(19rem, 100%), 1fr)); gap: 1rem }
 .prose { max-width: 46rem; white-space: pre-line; overflow-wrap: anywhere }
 .eyebrow { color: var(--muted-foreground); font-size: 0.75rem; font-weight: 600; letter-spacing: 0.06em; text-transform: uppercase }
 .beside { display: grid; grid-template-columns: repeat(auto-fit, minmax(min(21rem, 100%), 1fr)); gap: 1.5rem; align-items: start }
+.badges { display: inline-flex; flex-wrap: wrap; gap: 0.25rem }
 .chips { display: flex; flex-wrap: wrap; gap: 0.375rem; margin: 0; padding: 0; list-style: none }
 .chips > li { margin: 0; padding: 0.125rem 0.625rem; border-radius: 1rem; background: var(--muted); font-size: 0.875rem; overflow-wrap: anywhere }
 .facts { display: grid; grid-template-columns: 1fr; gap: 0.375rem }

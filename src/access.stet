@@ -149,8 +149,13 @@ pub fn application_to_examine(db: State, seat: Seat, author_id: Str) -> Applicat
   application_of(db, seat, author_id)
 }
 
-// Every application in the exercise, by its author's id.
-pub fn applications(db: State, seat: Seat) -> Map<Text, Application> {
+// Each student's application, by their id and in that order.
+pub fn class_applications(db: State, seat: Seat) -> Map<Text, Application> {
+  Map.of(student_ids(db, seat), id => (copy id, application_of(db, seat, id)))
+}
+
+// The same, but with those of students who have been removed, and who may come back.
+pub fn all_applications(db: State, seat: Seat) -> Map<Text, Application> {
   var found = Map<Text, Application>()
   for row in db.applications.all().under(seat.exercise_id) {
     if row.value().read(seat.reader) is some(theirs) { found[row.key().1] = theirs }

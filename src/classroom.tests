@@ -114,6 +114,12 @@ pub fn chart_rows(tab: BrowserTab) -> List<Text> {
   tab.texts(css(".chart th, .chart td")).chunks(width).map(row => row.join("|"))
 }
 
+// The same for the body of a data table.
+pub fn table_rows(tab: BrowserTab) -> List<Text> {
+  width = tab.count(css("thead th"))
+  tab.texts(css("tbody th, tbody td")).chunks(width).map(row => row.join("|"))
+}
+
 pub fn Classroom.file(self, author: TestClient, builds_on: Int?, features: Features) {
   _ = author.send(Server.claims.file(@id, worded(builds_on, features)))
 }

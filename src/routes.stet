@@ -6,6 +6,7 @@ import ./account_mail
 import ./amendments
 import ./cases
 import ./claims
+import ./docket
 import ./exercises
 import ./history
 import ./inventions
@@ -29,6 +30,7 @@ pub fn add(edit router: backend.Router) {
   amendments.add_routes(edit router)
   cases.add_routes(edit router)
   claims.add_routes(edit router)
+  docket.add_routes(edit router)
   exercises.add_routes(edit router)
   history.add_routes(edit router)
   inventions.add_routes(edit router)

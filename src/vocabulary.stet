@@ -65,7 +65,7 @@ fn check_unused(db: State, seat: Seat, art: PriorArt, id: TermId) {
     )
   }
 
-  for author_id, theirs in access.applications(db, seat) {
+  for author_id, theirs in access.all_applications(db, seat) {
     for number, filed in theirs.claims {
       if not filed.wording.features.has(id) { continue }
       author = account.name_of(db, author_id)

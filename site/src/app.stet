@@ -5,6 +5,7 @@ import ./layout { Layout }
 import ./account_screen
 import ./case_screen
 import ./claim_editor_screens
+import ./docket_screen
 import ./home_screen
 import ./inventions_screen
 import ./my_claims_screen

@@ -4,11 +4,12 @@ import ../../share/prior_art { PriorArt }
 import ../../share/terms { Tree }
 import ../../src/cases { CaseFile, ClaimId, ShownRuling }
 import ../../src/claims { ShownClaim }
+import ../../src/docket
 import ../../src/history
 import ../../src/library
 import ./author_buttons { AuthorButtons }
 import ./chart_view { ClaimChart }
-import ./claim_parts { ClaimText, StandingBadge, case_address }
+import ./claim_parts { ClaimText, ExamineNext, StandingBadge, case_address }
 import ./exercise_layout { ExerciseLayout }
 import ./history_view { History }
 import ./ruling_form { RulingForm }
@@ -17,6 +18,7 @@ view CaseScreen(exercise_id: Text, author_id: Text, number: Int) at "/exercises/
   live art = await Server.library.prior_art(exercise_id)
   live file = await Server.cases.one(ClaimId { exercise_id, author_id, number })
   live entries = await Server.history.of_claim(ClaimId { exercise_id, author_id, number })
+  live queue = await Server.docket.queue(exercise_id)
   live whose = if @file.is_mine { "Your" } else { "{@file.author}'s" }
 
   <title>"{@whose} claim {number}"</title>
@@ -39,6 +41,7 @@ view CaseScreen(exercise_id: Text, author_id: Text, number: Int) at "/exercises/
   } else if @file.shown.standing is :waiting {
     <p class="muted">"This claim is waiting for a classmate to examine it."</p>
   }
+  if not @file.may_rule and not @file.is_mine and @queue.size > 0 { <div class="row"><ExamineNext queue={@queue}/></div> }
   <History entries={@entries}/>
 }
 

@@ -1,9 +1,11 @@
 // The pieces of a claim that several screens show.
+import icons { Icon }
 import ../../share/claim_text
 import ../../share/terms { Tree }
 import ../../src/application { Wording }
 import ../../src/cases { ClaimId }
 import ../../src/claims { Standing }
+import ../../src/docket { Queue }
 
 pub fn case_address(id: ClaimId) -> Href { "/exercises/{id.exercise_id}/docket/{id.author_id}/{id.number}" }
 
@@ -37,4 +39,9 @@ pub view ChartAnswer(is_anticipated: Bool) {
   } else {
     <span class="status success">"New"</span>
   }
+}
+
+pub view ExamineNext(queue: Queue) {
+  next = queue.next else return
+  <a class="button primary" href={case_address(next)}>"Examine the next claim"<Icon name={icons.arrow_right}/></a>
 }

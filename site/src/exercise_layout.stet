@@ -2,6 +2,7 @@
 import icons
 import router
 import ../../src/account
+import ../../src/docket
 import ../../src/exercises
 import ./layout { Brand, Layout, NavLink, UserLinks }
 
@@ -11,6 +12,7 @@ pub view ExerciseLayout(
 ) at "/exercises/{exercise_id}" in Layout {
   live name = await Server.account.my_name()
   live exercise = await Server.exercises.one(exercise_id)
+  live queue = await Server.docket.queue(exercise_id)
   live section = router.segments().get(2) else ""
 
   task live { await Server.follow_changes() }
@@ -42,6 +44,10 @@ pub view ExerciseLayout(
             "My claims"
           </NavLink>
         }
+        <NavLink to="/exercises/{exercise_id}/docket" icon={icons.inbox} is_current={@section == "docket"}>
+          "Docket"
+          if @queue.size > 0 { <span class="count" title="Claims that you could examine">"{@queue.size}"</span> }
+        </NavLink>
       </nav>
       <UserLinks name={@name}/>
     </header>

@@ -1,0 +1,75 @@
+// Every claim in an exercise, and which one to examine next.
+import fields
+import server/backend { User }
+import ../share/chart
+import ../share/prior_art { PriorArt }
+import ./access { Seat }
+import ./account
+import ./application { Application }
+import ./cases { ClaimId }
+import ./claims { Standing }
+import ./state { State }
+
+pub data DocketRow {
+  id: ClaimId,
+  title: Text,
+  author: Text,
+  feature_count: Int,
+  is_anticipated: Bool,
+  standing: Standing,
+  examiner: Text,
+  is_against_chart: Bool,
+}
+
+pub DocketRow is fields.Fields
+
+// Withdrawn claims are left out.
+export query rows(user: User, db: State, exercise_id: Text) -> List<DocketRow> {
+  seat = access.seat(db, user, exercise_id)
+  art = access.prior_art(db, seat)
+  var found = List<DocketRow>()
+  for author_id, filings in access.class_applications(db, seat) {
+    for number, filed in filings.claims {
+      if filed.status is :withdrawn { continue }
+      found.push(row(db, art, filings, ClaimId { exercise_id, author_id, number }))
+    }
+  }
+
+  found
+}
+
+fn row(db: State, art: PriorArt, filings: Application, id: ClaimId) -> DocketRow {
+  (filed, features, ruling) =
+    (filings.get(id.number), filings.features(id.number), filings.ruling(id.number))
+  DocketRow {
+    id,
+    title: filed.wording.title,
+    author: account.name_of(db, id.author_id),
+    feature_count: features.size,
+    is_anticipated: chart.is_anticipated(art, features),
+    standing: claims.standing(filed.status),
+    examiner: ruling.map(it => account.name_of(db, it.examiner_id)) else "",
+    is_against_chart: ruling is some(made) and not made.decision.is_supported(art, features),
+  }
+}
+
+// The claims that this user could examine now.
+pub data Queue { size: Int, next: ClaimId? }
+
+// Each student begins with the classmate who follows them in the roster, so that a class that's
+// examining together doesn't all open the same claim.
+export query queue(user: User, db: State, exercise_id: Text) -> Queue {
+  seat = access.seat(db, user, exercise_id)
+  var waiting = List<ClaimId>()
+  for author_id, filings in access.class_applications(db, seat) {
+    if not seat.may_examine(author_id) { continue }
+    for number, filed in filings.claims {
+      if filed.status is :waiting(_) { waiting.push(ClaimId { exercise_id, author_id, number }) }
+    }
+  }
+
+  Queue {
+    size: waiting.size,
+    next: waiting.first_where(id => id.author_id > user.id) else waiting.first(),
+  }
+}
