@@ -3,7 +3,7 @@
 ## Open questions about the spec
 - **Is an examiner bound by the chart?** The spec has the app show the chart and a classmate decide. So an examiner may rule against the chart. They're warned first, and the ruling is marked for everyone to see.
 - **May one earlier feature cover two claimed ones?** Here it may. An invention with a screw covers a claim that lists both "fastener" and "screw", which is how a claim narrows the one that it builds on.
-- **What if the instructor changes the terms or the inventions after a ruling?** The spec only speaks of amendments. Here such a change reopens each ruling that the chart supported until then and no longer does.
+- **What if the instructor changes the terms or the inventions after a ruling?** The spec only speaks of amendments. Here such a change reopens each ruling that the chart supported until then and no longer does, and each rejection that cites a deleted invention.
 - **Who examines which claim?** Nobody is assigned. Any classmate may take a waiting claim, and the first ruling stands.
 
 ## Rules that must always hold

@@ -19,6 +19,7 @@ pub type Event =
   | withdrawn
   | ruled(summary: Text, is_allowed: Bool, is_supported: Bool)
   | reopened_by_amendment(of_claim: Int)
+  | reopened_by_prior_art
 
 pub data Entry {
   author_id: Text,

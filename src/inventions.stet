@@ -18,7 +18,7 @@ export mutation add(edit db: State, edit tx: Tx, exercise_id: Text, details: Inv
   check_fits(art, invention)
   art.inventions.push(invention)
   art.next_invention_id += 1
-  library.save(edit db, seat, art)
+  library.save(edit db, edit tx, seat, art)
 }
 
 export mutation update(
@@ -34,7 +34,7 @@ export mutation update(
   invention = Invention { id, details: change.over(art.inventions[at].details) }
   check_fits(art, invention)
   art.inventions[at] = invention
-  library.save(edit db, seat, art)
+  library.save(edit db, edit tx, seat, art)
   invention.details
 }
 
@@ -44,7 +44,7 @@ export mutation delete(edit db: State, edit tx: Tx, exercise_id: Text, seen: See
   at = position(art, seen.value.id)
   seen.check_unchanged(art.inventions[at])
   _ = art.inventions.remove(at)
-  library.save(edit db, seat, art)
+  library.save(edit db, edit tx, seat, art)
 }
 
 fn position(art: PriorArt, id: InventionId) -> Size {

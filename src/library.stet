@@ -1,16 +1,43 @@
 // An exercise's prior art, which vocabulary.stet and inventions.stet change.
 import calls
-import server/backend { User }
+import server/backend { Tx, User }
 import ../share/prior_art { PriorArt }
 import ../share/terms { TermId }
 import ./access { Seat }
+import ./application { Application }
+import ./cases { ClaimId }
+import ./history
 import ./state { State }
 
 export query prior_art(user: User, db: State, exercise_id: Text) -> PriorArt {
   access.prior_art(db, access.seat(db, user, exercise_id))
 }
 
-pub fn save(edit db: State, seat: Seat, art: PriorArt) { db.prior_art.put(seat.exercise_id, art) }
+// Saves the instructor's change, and reopens the rulings that it undermines.
+pub fn save(edit db: State, edit tx: Tx, seat: Seat, art: PriorArt) {
+  was = access.prior_art(db, seat)
+  db.prior_art.put(seat.exercise_id, art)
+  for author_id, filings in access.all_applications(db, seat) {
+    undermined = filings.claims.keys().filter(number => is_undermined(filings, number, was, art))
+    if undermined.is_empty() { continue }
+    var reopened = copy filings
+    for number in undermined {
+      reopened.reopen(number, tx.now)
+      id = ClaimId { exercise_id: seat.exercise_id, author_id, number }
+      history.record(edit db, edit tx, id, :reopened_by_prior_art)
+    }
+
+    db.put_application(seat.exercise_id, author_id, reopened)
+  }
+}
+
+// A ruling that was already against the chart stands, unless an invention that it cites has gone.
+fn is_undermined(filings: Application, number: Int, was: PriorArt, now: PriorArt) -> Bool {
+  ruling = filings.ruling(number) else return false
+  (decision, features) = (ruling.decision, filings.features(number))
+  decision.cited().any(id => now.invention(id) is none)
+    or (decision.is_supported(was, features) and not decision.is_supported(now, features))
+}
 
 // Refuses a list of features, for an invention or a claim, that couldn't be charted.
 pub fn check_features(art: PriorArt, features: [TermId]) {

@@ -24,7 +24,7 @@ export mutation add(
   seat = access.seat_to(:teach, db, tx, exercise_id)
   var art = access.prior_art(db, seat)
   art.tree = tree_edits.add_outline(art.tree, parent, outline)
-  library.save(edit db, seat, art)
+  library.save(edit db, edit tx, seat, art)
 }
 
 export mutation update(
@@ -38,7 +38,7 @@ export mutation update(
   var art = access.prior_art(db, seat)
   TermDetails { name, parent } = change.over(details(art.tree, id))
   art.tree = tree_edits.move(tree_edits.rename(art.tree, id, name), id, parent)
-  library.save(edit db, seat, art)
+  library.save(edit db, edit tx, seat, art)
   details(art.tree, id)
 }
 
@@ -54,7 +54,7 @@ export mutation delete(
   seen_name.check_unchanged(details(art.tree, id).name)
   check_unused(db, seat, art, id)
   art.tree = tree_edits.remove(art.tree, id)
-  library.save(edit db, seat, art)
+  library.save(edit db, edit tx, seat, art)
 }
 
 fn check_unused(db: State, seat: Seat, art: PriorArt, id: TermId) {

@@ -36,6 +36,7 @@ pub fn headline(entry: ShownEntry, subject: Str) -> Text {
     :withdrawn => "{entry.actor} withdrew {subject}"
     :ruled(_, is_allowed, _) => "{entry.actor} {if is_allowed { "allowed" } else { "rejected" }} {subject}"
     :reopened_by_amendment(base) => "The amendment of claim {base} reopened {subject}"
+    :reopened_by_prior_art => "{entry.actor}'s change to the terms or the inventions reopened {subject}"
   }
 }
 
@@ -46,7 +47,7 @@ pub view EventIcon(event: Event) {
       :amended(_, _) => <Icon name={icons.pen_line}/>
       :withdrawn => <Icon name={icons.file_x}/>
       :ruled(_, _, _) => <Icon name={icons.stamp}/>
-      :reopened_by_amendment(_) => <Icon name={icons.rotate_ccw}/>
+      :reopened_by_amendment(_) | :reopened_by_prior_art => <Icon name={icons.rotate_ccw}/>
     }
   </span>
 }

@@ -66,6 +66,7 @@ view InventionCard(exercise_id: Str, tree: Tree, invention: Invention, may_teach
 
     if await dialog.confirm(
       "Delete “{@details.name}”?",
+      detail: "Any rejection that cites it will be reopened.",
       accept: "Delete it",
       is_destructive: true,
     ) {
@@ -145,6 +146,7 @@ view InventionFields(tree: Tree, edit invention: Draft<InventionDetails>) {
     <Field label="Year" value={edit @invention.year} inputmode="numeric" autocomplete="off"/>
   </div>
   <FeaturePicker label="Features" tree={tree} features={edit @invention.features}/>
+  <small class="muted">"Saving reopens any ruling that the chart then stops supporting."</small>
   <TextArea
     label="Description"
     hint="Only the features are compared with claims."

@@ -46,7 +46,7 @@ pub view EditTermDialog(exercise_id: Str, tree: Tree, id: TermId, term: Term, on
       <Field label="Name" value={edit @draft.name} required autofocus autocomplete="off"/>
       <label>
         "Is a kind of"
-        <select value={edit @draft.parent}>
+        <select aria-label="Is a kind of" value={edit @draft.parent}>
           <option value="">"(nothing more general)"</option>
           for other in tree.in_order().filter(it => not tree.covers(it, id)) key other {
             <option value={other}>
@@ -54,6 +54,7 @@ pub view EditTermDialog(exercise_id: Str, tree: Tree, id: TermId, term: Term, on
             </option>
           }
         </select>
+        <small>"A move reopens any ruling that the chart then stops supporting."</small>
       </label>
       <FormButtons accept="Save" on.cancel={on.close()}/>
     </form>
