@@ -127,6 +127,10 @@ pub fn Seat.is_author(self, author_id: Str) -> Bool { @user_id == author_id }
 
 pub fn Seat.may_amend(self, author_id: Str) -> Bool { @may(:take_part) and @is_author(author_id) }
 
+pub fn check_may_appeal(seat: Seat, author_id: Str) {
+  if not seat.may_amend(author_id) { fail calls.forbidden("Only a claim's author can appeal.") }
+}
+
 pub fn Seat.may_examine(self, author_id: Str) -> Bool {
   claim result == (@kind is :student and not @is_closed and @user_id != author_id)
 

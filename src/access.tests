@@ -11,6 +11,7 @@ import ./main { play }
 import ./people { invited }
 import ./vocabulary
 import ./inventions
+import ./reviews
 
 // This fails if a user can see or change what's another's, or use what's only for staff. It finds
 // each export by itself.
@@ -48,7 +49,7 @@ const only_for_admins = """
 const only_for_instructors = """
   /_calls/* except /_calls/account/* /_calls/reset/* /_calls/session /_calls/sign_out
   /_calls/exercises/mine /_calls/exercises/one /_calls/exercises/join /_calls/library/prior_art
-  /_calls/amendments/amend /_calls/claims/* /_calls/cases/* /_calls/docket/* /_calls/history/* /_calls/rulings/rule
+  /_calls/amendments/amend /_calls/claims/* /_calls/cases/* /_calls/docket/* /_calls/history/* /_calls/reviews/appeal /_calls/rulings/rule
   """
 
 // This is called for each of two classes, on one server.
@@ -101,4 +102,7 @@ fn use_every_route(room: Classroom, name: Str) {
   room.amend(3, none, [1])
   room.withdraw(room.ann, 3)
   room.rule(1, :anticipated(2))
+  room.ann.send(Server.reviews.appeal(room.seen(1), "Appeal by {name}"))
+  room.ida.send(Server.reviews.uphold(room.seen(1), "Upheld for {name}"))
+  room.ida.send(Server.reviews.reopen(room.seen(1), "Reopened for {name}"))
 }

@@ -18,12 +18,14 @@ pub type Remarks = Text where it.char_count() <= 2_000, "Keep this to 2,000 char
 
 pub data Ruling { examiner_id: Text, decision: Decision, reasons: Remarks, made: Moment }
 
-pub type Status = waiting(since: Moment) | ruled(Ruling) | withdrawn
+pub type Appeal = not_made | pending(argument: Remarks) | dismissed
+
+pub type Status = waiting(since: Moment) | ruled(ruling: Ruling, appeal: Appeal) | withdrawn
 
 pub fn Status.since(self) -> Moment? {
   match self {
     :waiting(since) => since
-    :ruled(ruling) => ruling.made
+    :ruled(ruling, _) => ruling.made
     :withdrawn => none
   }
 }
@@ -180,15 +182,15 @@ fn Application.check_base(self, number: Int, wording: Wording) {
 // ## Rulings
 
 pub fn Application.ruling(self, number: Int) -> Ruling? {
-  if @claims.get(number)?.status is some(:ruled(ruling)) { ruling } else { none }
+  if @claims.get(number)?.status is some(:ruled(ruling, _)) { ruling } else { none }
 }
 
 // The first ruling stands until it's reopened.
 pub fn Application.rule(edit self, number: Int, take ruling: Ruling) {
   filed = @get(number)
   match filed.status {
-    :waiting(_) => @put(number, Claim { ..filed, status: :ruled(ruling) })
-    :ruled(_) => fail calls.invalid("This claim has already been ruled on.")
+    :waiting(_) => @put(number, Claim { ..filed, status: :ruled(ruling, :not_made) })
+    :ruled(_, _) => fail calls.invalid("This claim has already been ruled on.")
     :withdrawn => fail calls.invalid("This claim has been withdrawn.")
   }
 }
@@ -197,6 +199,28 @@ pub fn Application.rule(edit self, number: Int, take ruling: Ruling) {
 pub fn Application.reopen(edit self, number: Int, now: Moment) {
   filed = @claims.get(number) else return
   if filed.status is not :withdrawn { @put(number, Claim { ..filed, status: :waiting(now) }) }
+}
+
+// ## Appeals
+
+pub fn Application.appeal_of(self, number: Int) -> Appeal {
+  if @claims.get(number)?.status is some(:ruled(_, appeal)) { appeal } else { :not_made }
+}
+
+pub fn Application.appeal(edit self, number: Int, argument: Remarks) {
+  if @ruling(number)?.decision is none | some(:allowed) { fail calls.invalid("Only a rejection can be appealed.") }
+  if @appeal_of(number) is not :not_made { fail calls.invalid("This rejection has already been appealed.") }
+  @set_appeal(number, :pending(argument))
+}
+
+pub fn Application.dismiss_appeal(edit self, number: Int) {
+  if @appeal_of(number) is not :pending(_) { fail calls.invalid("There's no appeal waiting on this claim.") }
+  @set_appeal(number, :dismissed)
+}
+
+fn Application.set_appeal(edit self, number: Int, take appeal: Appeal) {
+  ruling = @ruling(number) else panic("only a ruling is appealed")
+  @put(number, Claim { ..@get(number), status: :ruled(ruling, appeal) })
 }
 
 fn Application.put(edit self, number: Int, take filed: Claim) {

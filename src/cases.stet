@@ -5,7 +5,7 @@ import ../share/decision { Decision }
 import ../share/prior_art { PriorArt }
 import ./access { Seat }
 import ./account
-import ./application { Application, Wording }
+import ./application { Appeal, Application, Wording }
 import ./claims { ShownClaim }
 import ./state { State }
 
@@ -38,6 +38,19 @@ pub data ShownRuling {
   reasons: Text,
   made: Moment,
   is_supported: Bool,
+  appeal: Appeal,
+}
+
+fn shown_ruling(db: State, art: PriorArt, filings: Application, number: Int) -> ShownRuling? {
+  ruling = try filings.ruling(number)
+  ShownRuling {
+    examiner: account.name_of(db, ruling.examiner_id),
+    decision: ruling.decision,
+    reasons: ruling.reasons,
+    made: ruling.made,
+    is_supported: ruling.decision.is_supported(art, filings.features(number)),
+    appeal: filings.appeal_of(number),
+  }
 }
 
 pub data CaseFile {
@@ -50,6 +63,8 @@ pub data CaseFile {
   is_mine: Bool,
   may_amend: Bool,
   may_rule: Bool,
+  may_appeal: Bool,
+  may_reopen: Bool,
 }
 
 export query one(user: User, db: State, id: ClaimId) -> CaseFile {
@@ -70,16 +85,12 @@ fn case_file(db: State, seat: Seat, id: ClaimId) -> CaseFile {
     author: account.name_of(db, id.author_id),
     bases: others.filter(it => shown.chain.has(it.number)),
     dependents: others.filter(it => it.chain.has(id.number) and it.standing is not :withdrawn),
-    ruling: filings.ruling(id.number).map(ruling => ShownRuling {
-      examiner: account.name_of(db, ruling.examiner_id),
-      decision: ruling.decision,
-      reasons: ruling.reasons,
-      made: ruling.made,
-      is_supported: ruling.decision.is_supported(art, shown.features),
-    }),
+    ruling: shown_ruling(db, art, filings, id.number),
     is_mine: seat.is_author(id.author_id),
     may_amend: seat.may_amend(id.author_id) and shown.standing is not :withdrawn,
     may_rule: seat.may_examine(id.author_id) and shown.standing is :waiting,
+    may_appeal: seat.may_amend(id.author_id) and shown.standing is :rejected and filings.appeal_of(id.number) is :not_made,
+    may_reopen: seat.may(:teach) and shown.standing is :allowed | :rejected,
     shown,
   }
 }

@@ -17,7 +17,7 @@ pub type Standing = waiting | allowed | rejected | withdrawn
 pub fn standing(status: Status) -> Standing {
   match status {
     :waiting(_) => :waiting
-    :ruled(ruling) => if ruling.decision is :allowed { :allowed } else { :rejected }
+    :ruled(ruling, _) => if ruling.decision is :allowed { :allowed } else { :rejected }
     :withdrawn => :withdrawn
   }
 }

@@ -19,6 +19,7 @@ pub data DocketRow {
   standing: Standing,
   examiner: Text,
   is_against_chart: Bool,
+  is_on_appeal: Bool,
 }
 
 pub DocketRow is fields.Fields
@@ -50,6 +51,7 @@ fn row(db: State, art: PriorArt, filings: Application, id: ClaimId) -> DocketRow
     standing: claims.standing(filed.status),
     examiner: ruling.map(it => account.name_of(db, it.examiner_id)) else "",
     is_against_chart: ruling is some(made) and not made.decision.is_supported(art, features),
+    is_on_appeal: filings.appeal_of(id.number) is :pending(_),
   }
 }
 

@@ -20,6 +20,9 @@ pub type Event =
   | ruled(summary: Text, is_allowed: Bool, is_supported: Bool)
   | reopened_by_amendment(of_claim: Int)
   | reopened_by_prior_art
+  | reopened_by_instructor
+  | appealed
+  | upheld
 
 pub data Entry {
   author_id: Text,

@@ -13,6 +13,7 @@ import ./inventions
 import ./library
 import ./people
 import ./reset
+import ./reviews
 import ./rulings
 import ./state { database }
 import ./vocabulary
@@ -37,6 +38,7 @@ pub fn add(edit router: backend.Router) {
   library.add_routes(edit router)
   people.add_routes(edit router)
   reset.add_routes(edit router)
+  reviews.add_routes(edit router)
   rulings.add_routes(edit router)
   vocabulary.add_routes(edit router)
   backend.add_sign_out(edit router, database)

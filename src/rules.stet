@@ -28,7 +28,7 @@ fn says_the_same(was: Application, now: Application) -> Bool {
 
 fn all_new_rulings(was: Application, now: Application, rule: fn(Ruling) -> Bool) -> Bool {
   now.claims.all((number, filed) => {
-    :ruled(ruling) = filed.status else return true
+    :ruled(ruling, _) = filed.status else return true
     was.ruling(number) == ruling or rule(ruling)
   })
 }
@@ -42,17 +42,23 @@ fn is_amended(was: Application, now: Application, number: Int) -> Bool {
 
 fn has_no_stale_ruling(was: Application, now: Application) -> Bool {
   now.claims.all(
-    (number, filed) => filed.status is not :ruled(_) or not is_amended(was, now, number)
+    (number, filed) => filed.status is not :ruled(_, _) or not is_amended(was, now, number)
   )
 }
 
 // Whether each ruling is still there, unless its claim has been amended or withdrawn.
 fn keeps_other_rulings(was: Application, now: Application) -> Bool {
   was.claims.all((number, filed) => {
-    :ruled(ruling) = filed.status else return true
+    :ruled(ruling, _) = filed.status else return true
     now.ruling(number) == ruling
       or now.claims.get(number)?.status is some(:withdrawn)
       or is_amended(was, now, number)
+  })
+}
+
+fn has_no_new_appeal_step(was: Application, now: Application, is_step: fn(Appeal) -> Bool) -> Bool {
+  now.claims.all((number, _) => {
+    now.appeal_of(number) == was.appeal_of(number) or not is_step(now.appeal_of(number))
   })
 }
 

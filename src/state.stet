@@ -8,7 +8,7 @@ import server/saved_state
 import server/store
 import ../share/prior_art { PriorArt }
 import ../share/terms { Tree }
-import ./application { Application, Ruling }
+import ./application { Appeal, Application, Ruling }
 import ./events { Entry }
 import ./join_code
 import ./roles { Role }
@@ -151,6 +151,17 @@ pub State is saved_state.Stored {
     })
 
     tx.guard_rule("only an amendment, a withdrawal or the instructor ends a ruling", rulings_stand)
+
+    appeals_are_proper = all_application_changes(before, after, (key, was, now) => {
+      (key.1 == tx.user_id or has_no_new_appeal_step(was, now, it => it is :pending(_)))
+        and (after.is_taught_by(key.0, tx.user_id)
+          or has_no_new_appeal_step(was, now, it => it is :dismissed))
+    })
+
+    tx.guard_rule(
+      "only the author appeals, and only the instructor dismisses an appeal",
+      appeals_are_proper,
+    )
     tx.guard_rule("a claim's features are in the tree", keeps_claimed_terms(before, after))
     tx.guard_rule(
       "the history is never edited or removed",

@@ -162,3 +162,28 @@ test "the history is never edited or removed" {
   expect broken_rule("ida", before: before, db => db.history.put(("1", "a"), edited)) == rule
   expect broken_rule("ida", before: before, db => db.history.remove(("1", "a"))) == rule
 }
+
+test "only the author appeals, and only the instructor dismisses an appeal" {
+  rule = "only the author appeals, and only the instructor dismisses an appeal"
+  var before = classroom()
+  edit_claims(edit before, "ann", own => own.rule(1, Ruling {
+    ..allowed_by("bo"),
+    decision: :unclear,
+  }))
+
+  user_id = each("ann", "bo", "ida")
+  appealing = broken_rule(
+    user_id,
+    before: before,
+    db => edit_claims(edit db, "ann", own => own.appeal(1, "No.")),
+  )
+  expect appealing == (if user_id == "ann" { none } else { rule })
+
+  edit_claims(edit before, "ann", own => own.appeal(1, "No."))
+  dismissing = broken_rule(
+    user_id,
+    before: before,
+    db => edit_claims(edit db, "ann", own => own.dismiss_appeal(1)),
+  )
+  expect dismissing == (if user_id == "ida" { none } else { rule })
+}

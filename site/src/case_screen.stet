@@ -12,6 +12,7 @@ import ./chart_view { ClaimChart }
 import ./claim_parts { ClaimText, ExamineNext, StandingBadge, case_address }
 import ./exercise_layout { ExerciseLayout }
 import ./history_view { History }
+import ./review_buttons { ReviewButtons }
 import ./ruling_form { RulingForm }
 
 view CaseScreen(exercise_id: Text, author_id: Text, number: Int) at "/exercises/{exercise_id}/docket/{author_id}/{number}" in ExerciseLayout {
@@ -37,7 +38,7 @@ view CaseScreen(exercise_id: Text, author_id: Text, number: Int) at "/exercises/
   if @file.may_rule {
     <RulingForm art={@art} file={@file}/>
   } else if @file.ruling is some(ruling) {
-    <RulingCard art={@art} ruling={ruling}/>
+    <RulingCard art={@art} ruling={ruling}><ReviewButtons file={@file}/></RulingCard>
   } else if @file.shown.standing is :waiting {
     <p class="muted">"This claim is waiting for a classmate to examine it."</p>
   }
@@ -57,7 +58,7 @@ view ClaimChain(tree: Tree, file: CaseFile) {
   </div>
 }
 
-pub view RulingCard(art: PriorArt, ruling: ShownRuling) {
+pub view RulingCard(art: PriorArt, ruling: ShownRuling, children: view()) {
   is_allowed = ruling.decision is :allowed
   <article class="card ruling" class.allowed={is_allowed}>
     <div class="stack">
@@ -67,6 +68,15 @@ pub view RulingCard(art: PriorArt, ruling: ShownRuling) {
       </hgroup>
       if not ruling.reasons.is_blank() { <p class="prose">{ruling.reasons}</p> }
       if not ruling.is_supported { <p class="alert warning">"The chart doesn't support this ruling."</p> }
+      match ruling.appeal {
+        :not_made => {}
+        :pending(argument) => {
+          <p class="eyebrow">"On appeal to the instructor"</p>
+          <blockquote class="prose">{argument}</blockquote>
+        }
+        :dismissed => <p class="muted">"The instructor upheld this rejection on appeal."</p>
+      }
+      children()
     </div>
     <span class="stamp" aria-hidden="true">if is_allowed { "Allowed" } else { "Rejected" }</span>
   </article>

@@ -62,6 +62,7 @@ view DocketScreen(
 view StandingCell(row: DocketRow) {
   <span class="badges">
     <StandingBadge standing={row.standing}/>
+    if row.is_on_appeal { <span class="badge primary">"On appeal"</span> }
     if row.is_against_chart { <span class="badge">"Against the chart"</span> }
   </span>
 }

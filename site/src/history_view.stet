@@ -37,6 +37,9 @@ pub fn headline(entry: ShownEntry, subject: Str) -> Text {
     :ruled(_, is_allowed, _) => "{entry.actor} {if is_allowed { "allowed" } else { "rejected" }} {subject}"
     :reopened_by_amendment(base) => "The amendment of claim {base} reopened {subject}"
     :reopened_by_prior_art => "{entry.actor}'s change to the terms or the inventions reopened {subject}"
+    :reopened_by_instructor => "{entry.actor} reopened {subject}"
+    :appealed => "{entry.actor} appealed the rejection of {subject}"
+    :upheld => "{entry.actor} upheld the rejection of {subject}"
   }
 }
 
@@ -47,7 +50,8 @@ pub view EventIcon(event: Event) {
       :amended(_, _) => <Icon name={icons.pen_line}/>
       :withdrawn => <Icon name={icons.file_x}/>
       :ruled(_, _, _) => <Icon name={icons.stamp}/>
-      :reopened_by_amendment(_) | :reopened_by_prior_art => <Icon name={icons.rotate_ccw}/>
+      :reopened_by_amendment(_) | :reopened_by_prior_art | :reopened_by_instructor => <Icon name={icons.rotate_ccw}/>
+      :appealed | :upheld => <Icon name={icons.scale}/>
     }
   </span>
 }
