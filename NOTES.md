@@ -24,5 +24,5 @@ Who may see and do what:
 - Only its author changes what a claim says.
 - Nobody rules on a claim that has changed since they read it.
 - A claim's history is never edited or removed.
-- Once an exercise is closed, students change nothing in it.
+- Once an exercise is closed, its terms, inventions, claims and rulings don't change.
 - No term is a kind of itself, and no claim or invention uses a term that isn't in the tree.

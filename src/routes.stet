@@ -11,6 +11,7 @@ import ./exercises
 import ./history
 import ./inventions
 import ./library
+import ./management
 import ./people
 import ./reset
 import ./reviews
@@ -36,6 +37,7 @@ pub fn add(edit router: backend.Router) {
   history.add_routes(edit router)
   inventions.add_routes(edit router)
   library.add_routes(edit router)
+  management.add_routes(edit router)
   people.add_routes(edit router)
   reset.add_routes(edit router)
   reviews.add_routes(edit router)

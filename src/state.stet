@@ -99,7 +99,7 @@ pub State is saved_state.Stored {
   // This runs after every change, whichever mutation, job or sign-up made it. If a rule is broken,
   // nothing is saved. state.tests breaks each one on purpose.
   fn rules(before: State, after: State, edit tx: saved_state.Tx) {
-    State { names, exercises, enrollments, prior_art, applications: _, history } = after
+    State { names, exercises, enrollments, prior_art, applications, history } = after
     is_instructor = tx.role >= Role.instructor.rank()
 
     only_own_name = names.all_changes(before.names, (member_id, _, _) => member_id == tx.user_id)
@@ -162,6 +162,13 @@ pub State is saved_state.Stored {
       "only the author appeals, and only the instructor dismisses an appeal",
       appeals_are_proper,
     )
+
+    only_open = applications.all_changes(before.applications, (key, _, _) => before.is_open(key.0))
+      and prior_art.all_changes(before.prior_art, (id, _, _) => before.is_open(id))
+    tx.guard_rule(
+      "a closed exercise's terms, inventions, claims and rulings don't change",
+      only_open,
+    )
     tx.guard_rule("a claim's features are in the tree", keeps_claimed_terms(before, after))
     tx.guard_rule(
       "the history is never edited or removed",
@@ -173,6 +180,8 @@ pub State is saved_state.Stored {
 fn State.is_taught_by(self, exercise_id: Str, user_id: Str) -> Bool {
   @exercises.get(exercise_id)?.instructor_id == user_id
 }
+
+fn State.is_open(self, exercise_id: Str) -> Bool { @exercises.get(exercise_id)?.is_closed != true }
 
 pub fn State.prior_art_of(self, exercise_id: Str) -> PriorArt {
   @prior_art.get(exercise_id) else PriorArt {}

@@ -187,3 +187,14 @@ test "only the author appeals, and only the instructor dismisses an appeal" {
   )
   expect dismissing == (if user_id == "ida" { none } else { rule })
 }
+
+test "a closed exercise's terms, inventions, claims and rulings don't change" {
+  rule = "a closed exercise's terms, inventions, claims and rulings don't change"
+  var before = classroom()
+  before.exercises.put("1", Exercise { ..stools, is_closed: true })
+  expect broken_rule("ann", before: before, db => file_for(edit db, "ann", 2)) == rule
+  expect broken_rule("bo", before: before, db => allow(edit db, 1, "bo")) == rule
+
+  art = PriorArt { tree: tree_edits.remove(hardware(), 6) }
+  expect broken_rule("ida", before: before, db => db.prior_art.put("1", art)) == rule
+}

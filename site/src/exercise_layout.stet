@@ -54,7 +54,7 @@ pub view ExerciseLayout(
     <main class="flow">
       if @exercise.is_closed {
         <p class="alert">
-          "This exercise is closed. You can read it, but nothing in it can change."
+          "This exercise is closed. You can read it, but its claims and rulings can't change."
         </p>
       }
       children()

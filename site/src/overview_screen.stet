@@ -4,6 +4,7 @@ import icons { Icon }
 import widgets/toasts
 import ../../src/exercises
 import ./exercise_layout { ExerciseLayout }
+import ./exercise_menu { ExerciseMenu }
 
 view OverviewScreen(exercise_id: Text) at "/exercises/{exercise_id}" in ExerciseLayout {
   live exercise = await Server.exercises.one(exercise_id)
@@ -13,6 +14,7 @@ view OverviewScreen(exercise_id: Text) at "/exercises/{exercise_id}" in Exercise
       <h1>{@exercise.details.title}</h1>
       <p>"Taught by {@exercise.instructor}"</p>
     </hgroup>
+    if @exercise.may_manage { <ExerciseMenu exercise={@exercise}/> }
   </header>
   if not @exercise.details.brief.is_blank() { <p class="prose">{@exercise.details.brief}</p> }
   if @exercise.code is some(code) and not @exercise.is_closed { <Invitation code={code}/> }
