@@ -179,3 +179,10 @@ pub fn claim_history(db: State, seat: Seat, author_id: Str, number: Int) -> Map<
 
   found
 }
+
+// Goes through the whole exercise's history, without copying it.
+pub fn for_each_entry(db: State, seat: Seat, visit: fn(Entry)) {
+  for row in db.history.all().under(seat.exercise_id) {
+    if row.value().read(seat.reader) is some(entry) { visit(entry) }
+  }
+}

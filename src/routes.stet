@@ -13,6 +13,7 @@ import ./inventions
 import ./library
 import ./management
 import ./people
+import ./progress
 import ./reset
 import ./reviews
 import ./rulings
@@ -39,6 +40,7 @@ pub fn add(edit router: backend.Router) {
   library.add_routes(edit router)
   management.add_routes(edit router)
   people.add_routes(edit router)
+  progress.add_routes(edit router)
   reset.add_routes(edit router)
   reviews.add_routes(edit router)
   rulings.add_routes(edit router)

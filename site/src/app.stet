@@ -5,6 +5,7 @@ import ./layout { Layout }
 import ./account_screen
 import ./case_screen
 import ./claim_editor_screens
+import ./class_screen
 import ./docket_screen
 import ./home_screen
 import ./inventions_screen

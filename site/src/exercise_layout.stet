@@ -48,6 +48,11 @@ pub view ExerciseLayout(
           "Docket"
           if @queue.size > 0 { <span class="count" title="Claims that you could examine">"{@queue.size}"</span> }
         </NavLink>
+        if @exercise.may_manage {
+          <NavLink to="/exercises/{exercise_id}/class" icon={icons.users} is_current={@section == "class"}>
+            "Class"
+          </NavLink>
+        }
       </nav>
       <UserLinks name={@name}/>
     </header>

@@ -1,0 +1,76 @@
+// The instructor's table of students.
+import browser { File }
+import csv
+import extra/data_table { DataTable }
+import icons { Icon }
+import widgets/dialog
+import ../../src/management
+import ../../src/progress { Progress }
+import ./exercise_layout { ExerciseLayout }
+
+fn figure(field: Str, label: Str) -> data_table.Column {
+  data_table.column(field, label, numeric: true, searchable: false)
+}
+
+fn progress_columns() -> List<data_table.Column> {
+  [
+    data_table.column("name", "Student"),
+    figure("allowed", "Allowed"),
+    figure("rejected", "Rejected"),
+    figure("waiting", "Waiting"),
+    figure("amendments", "Amendments"),
+    figure("rulings", "Rulings made"),
+    figure("rulings_against_chart", "Against the chart"),
+  ]
+}
+
+view ClassScreen(exercise_id: Text) at "/exercises/{exercise_id}/class" in ExerciseLayout {
+  live students = await Server.progress.of_class(exercise_id)
+  live columns = progress_columns() + [data_table.actions_column("Remove")]
+  live table = data_table.table(@students, it => it.student_id, @columns, default_sort: "name")
+
+  fn download() {
+    var sheet = csv.Writer.for_people(',', [:words])
+    sheet.write_row(progress_columns().map(it => copy it.label))
+    for student in @students.sorted_by(it => it.name.lower_ascii()) {
+      sheet.write_row(@table.cell_texts(student, progress_columns()))
+    }
+
+    // Excel needs the mark at the start to read UTF-8.
+    Files.download(File(["\u{feff}{sheet.take_text()}"], "progress.csv"))
+  }
+
+  <title>"Class"</title>
+  <header>
+    <hgroup>
+      <h1>"Class"</h1>
+      <p>"Each student's claims as they stand, and all that they've done as an examiner."</p>
+    </hgroup>
+    if not @students.is_empty() {
+      <button on.click={download()}><Icon name={icons.download}/>"Download as CSV"</button>
+    }
+  </header>
+  <DataTable table={@table} label="Students" empty="Nobody has joined yet. The code is on the overview.">
+    view cell(student, field) {
+      match field {
+        "actions" => <RemoveButton exercise_id={exercise_id} student={student}/>
+        else => "{@table.cell_text(student, field)}"
+      }
+    }
+  </DataTable>
+}
+
+view RemoveButton(exercise_id: Str, student: Progress) {
+  action remove() {
+    skip if running
+
+    detail = "Their claims will be hidden, and the exercise will get a new code. Give them that to let them back in."
+    if await dialog.confirm("Remove {student.name}?", detail: detail, accept: "Remove them", is_destructive: true) {
+      await Server.management.remove_student(exercise_id, student.student_id)
+    }
+  }
+
+  <button class="ghost icon small" aria-label="Remove {student.name}" title="Remove" on.click={remove()}>
+    <Icon name={icons.user_minus}/>
+  </button>
+}
