@@ -8,6 +8,7 @@ import ./cases
 import ./claims
 import ./docket
 import ./exercises
+import ./head_start
 import ./history
 import ./inventions
 import ./library
@@ -35,6 +36,7 @@ pub fn add(edit router: backend.Router) {
   claims.add_routes(edit router)
   docket.add_routes(edit router)
   exercises.add_routes(edit router)
+  head_start.add_routes(edit router)
   history.add_routes(edit router)
   inventions.add_routes(edit router)
   library.add_routes(edit router)

@@ -3,11 +3,14 @@ import browser { window }
 import icons { Icon }
 import widgets/toasts
 import ../../src/exercises
+import ../../src/library
 import ./exercise_layout { ExerciseLayout }
 import ./exercise_menu { ExerciseMenu }
+import ./head_start_card { HeadStartCard }
 
 view OverviewScreen(exercise_id: Text) at "/exercises/{exercise_id}" in ExerciseLayout {
   live exercise = await Server.exercises.one(exercise_id)
+  live art = await Server.library.prior_art(exercise_id)
 
   <header>
     <hgroup>
@@ -17,6 +20,7 @@ view OverviewScreen(exercise_id: Text) at "/exercises/{exercise_id}" in Exercise
     if @exercise.may_manage { <ExerciseMenu exercise={@exercise}/> }
   </header>
   if not @exercise.details.brief.is_blank() { <p class="prose">{@exercise.details.brief}</p> }
+  if @exercise.may_teach and @art.tree.terms.is_empty() { <HeadStartCard exercise_id={exercise_id}/> }
   if @exercise.code is some(code) and not @exercise.is_closed { <Invitation code={code}/> }
 }
 

@@ -1,0 +1,51 @@
+import test_tabs { css }
+import server/scenarios
+import ./classroom { Classroom }
+import ./docket
+import ./exercises { Details }
+import ./main { play }
+import ./people { invited }
+
+with scenarios
+
+const next_term = Details { title: "Next term", brief: "" }
+
+test "an instructor loads the sample" with test_tabs {
+  play(() => {
+    room = Classroom()
+    expect not room.ann.open_tab("/exercises/{room.id}").is_visible("Load the sample")
+    desk = room.ida.open_tab("/exercises/{room.id}")
+    desk.click("Load the sample")
+    expect not desk.is_visible("Load the sample")
+    desk.click("Inventions")
+    expect desk.count(css(".invention")) == 7
+    expect desk.texts(css(".invention:first-child li"))
+      == ["plank seat", "fixed leg", "peg", "handle"]
+  })
+}
+
+test "an instructor copies an exercise's terms and inventions, without its claims" with test_tabs {
+  play(() => {
+    room = Classroom.with_claims()
+    id = room.ida.send(Server.exercises.create(next_term))
+    desk = room.ida.open_tab("/exercises/{id}")
+    desk.click("Copy another exercise")
+    desk.click("Stools")
+    expect room.ida.send(Server.library.prior_art(id)) == room.art()
+    expect room.ida.send(Server.docket.rows(id)).is_empty()
+  })
+}
+
+test "nothing is loaded over existing terms, or copied from someone else's exercise" {
+  play(() => {
+    room = Classroom.with_terms()
+    expect room.ida.send(Server.head_start.load_sample(room.id)) fails e
+      and e.message.contains("already has terms")
+
+    joe = invited("joe", :instructor).0
+    copying = Server.head_start.copy_from(joe.send(Server.exercises.create(next_term)), room.id)
+    expect joe.send(copying) fails e and e.kind is :not_found
+    _ = joe.send(Server.exercises.join(room.code()))
+    expect joe.send(copying) fails e and e.kind is :forbidden
+  })
+}
