@@ -32,6 +32,8 @@
 .exercise-card { color: inherit; text-decoration: none; overflow-wrap: anywhere }
 .exercise-card:hover { border-color: var(--primary) }
 .excerpt { display: -webkit-box; flex: 1; overflow: hidden; -webkit-box-orient: vertical; -webkit-line-clamp: 3 }
+.activity a { color: inherit; text-decoration: none }
+.activity a:hover { text-decoration: underline }
 .join { align-items: start }
 .code { font: 600 1.75rem ui-monospace, monospace; letter-spacing: 0.08em }
 

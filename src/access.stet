@@ -180,6 +180,19 @@ pub fn claim_history(db: State, seat: Seat, author_id: Str, number: Int) -> Map<
   found
 }
 
+// The exercise's latest entries, leaving out the claims of students who have been removed.
+pub fn recent_history(db: State, seat: Seat, limit: Int) -> Map<Text, Entry> {
+  var found = Map<Text, Entry>()
+  for row in db.history.all().under(seat.exercise_id).reversed() {
+    if found.size >= limit { break }
+    if row.value().read(seat.reader) is some(entry) and db.enrollments.has((seat.exercise_id, entry.author_id)) {
+      found[row.key().1] = entry
+    }
+  }
+
+  found
+}
+
 // Goes through the whole exercise's history, without copying it.
 pub fn for_each_entry(db: State, seat: Seat, visit: fn(Entry)) {
   for row in db.history.all().under(seat.exercise_id) {

@@ -49,7 +49,7 @@ const only_for_admins = """
 const only_for_instructors = """
   /_calls/* except /_calls/account/* /_calls/reset/* /_calls/session /_calls/sign_out
   /_calls/exercises/mine /_calls/exercises/one /_calls/exercises/join /_calls/library/prior_art
-  /_calls/amendments/amend /_calls/claims/* /_calls/cases/* /_calls/docket/* /_calls/history/* /_calls/reviews/appeal /_calls/rulings/rule
+  /_calls/amendments/amend /_calls/claims/* /_calls/cases/* /_calls/docket/* /_calls/history/* /_calls/overview/* /_calls/reviews/appeal /_calls/rulings/rule
   """
 
 // This is called for each of two classes, on one server.

@@ -24,16 +24,22 @@ pub data DocketRow {
 
 pub DocketRow is fields.Fields
 
-// Withdrawn claims are left out.
 export query rows(user: User, db: State, exercise_id: Text) -> List<DocketRow> {
-  seat = access.seat(db, user, exercise_id)
+  class_rows(db, access.seat(db, user, exercise_id))
+}
+
+pub fn class_rows(db: State, seat: Seat) -> List<DocketRow> {
   art = access.prior_art(db, seat)
+  access.student_ids(db, seat).flat_map(author_id => rows_by(db, seat, art, author_id))
+}
+
+// Withdrawn claims are left out.
+pub fn rows_by(db: State, seat: Seat, art: PriorArt, author_id: Str) -> List<DocketRow> {
+  filings = access.application_of(db, seat, author_id)
   var found = List<DocketRow>()
-  for author_id, filings in access.class_applications(db, seat) {
-    for number, filed in filings.claims {
-      if filed.status is :withdrawn { continue }
-      found.push(row(db, art, filings, ClaimId { exercise_id, author_id, number }))
-    }
+  for number, filed in filings.claims {
+    if filed.status is :withdrawn { continue }
+    found.push(row(db, art, filings, ClaimId { exercise_id: seat.exercise_id, author_id, number }))
   }
 
   found

@@ -49,3 +49,9 @@ export query of_claim(user: User, db: State, id: ClaimId) -> List<ShownEntry> {
   access.claim_history(db, seat, id.author_id, id.number)
     .map((entry_id, entry) => shown(db, id.exercise_id, entry_id, entry))
 }
+
+// The latest few entries from all of the exercise's claims.
+export query recent(user: User, db: State, exercise_id: Text) -> List<ShownEntry> {
+  entries = access.recent_history(db, access.seat(db, user, exercise_id), 8)
+  entries.map((entry_id, entry) => shown(db, exercise_id, entry_id, entry))
+}

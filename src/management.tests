@@ -72,6 +72,7 @@ test "a student who is removed can't see in or walk back in, but loses no work" 
       and e.message.contains("No exercise")
 
     expect room.bo.send(Server.docket.rows(room.id)).is_empty()
+    expect room.bo.send(Server.history.recent(room.id)).is_empty()
     expect room.bo.send(Server.history.of_claim(id)).is_empty()
     expect room.bo.send(Server.rulings.rule(seen, :allowed, "")) fails e and e.kind is :not_found
 

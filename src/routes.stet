@@ -13,6 +13,7 @@ import ./history
 import ./inventions
 import ./library
 import ./management
+import ./overview
 import ./people
 import ./progress
 import ./reset
@@ -41,6 +42,7 @@ pub fn add(edit router: backend.Router) {
   inventions.add_routes(edit router)
   library.add_routes(edit router)
   management.add_routes(edit router)
+  overview.add_routes(edit router)
   people.add_routes(edit router)
   progress.add_routes(edit router)
   reset.add_routes(edit router)

@@ -2,15 +2,22 @@
 import browser { window }
 import icons { Icon }
 import widgets/toasts
+import ../../src/docket
 import ../../src/exercises
+import ../../src/history
 import ../../src/library
+import ../../src/overview
 import ./exercise_layout { ExerciseLayout }
 import ./exercise_menu { ExerciseMenu }
 import ./head_start_card { HeadStartCard }
+import ./overview_parts { Activity, InstructorTasks, StudentTasks }
 
 view OverviewScreen(exercise_id: Text) at "/exercises/{exercise_id}" in ExerciseLayout {
   live exercise = await Server.exercises.one(exercise_id)
   live art = await Server.library.prior_art(exercise_id)
+  live figures = await Server.overview.of_exercise(exercise_id)
+  live queue = await Server.docket.queue(exercise_id)
+  live entries = await Server.history.recent(exercise_id)
 
   <header>
     <hgroup>
@@ -22,6 +29,22 @@ view OverviewScreen(exercise_id: Text) at "/exercises/{exercise_id}" in Exercise
   if not @exercise.details.brief.is_blank() { <p class="prose">{@exercise.details.brief}</p> }
   if @exercise.may_teach and @art.tree.terms.is_empty() { <HeadStartCard exercise_id={exercise_id}/> }
   if @exercise.code is some(code) and not @exercise.is_closed { <Invitation code={code}/> }
+  <dl class="stats">
+    <div><dt>"Students"</dt><dd>"{@exercise.student_count}"</dd></div>
+    <div><dt>"Waiting"</dt><dd>"{@figures.waiting}"</dd></div>
+    <div><dt>"Allowed"</dt><dd>"{@figures.allowed}"</dd></div>
+    <div><dt>"Rejected"</dt><dd>"{@figures.rejected}"</dd></div>
+  </dl>
+  <div class="beside">
+    if @exercise.may_teach {
+      <InstructorTasks rows={@figures.to_look_at}/>
+    } else if @exercise.may_take_part and @art.tree.terms.is_empty() {
+      <p class="empty">"Your instructor is still setting this exercise up."</p>
+    } else if @exercise.may_take_part {
+      <StudentTasks exercise_id={exercise_id} figures={@figures} queue={@queue}/>
+    }
+    <Activity entries={@entries}/>
+  </div>
 }
 
 view Invitation(code: Str) {
