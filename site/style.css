@@ -14,17 +14,23 @@
 .user-links { flex-wrap: nowrap; justify-content: space-between }
 .user-links > a { display: flex; align-items: center; gap: 0.5rem; min-width: 0; color: inherit; text-decoration: none }
 .user-links .wide-only { overflow: hidden; text-overflow: ellipsis; white-space: nowrap }
+.exercise-name { padding-inline: 0.5rem; font: 600 1rem/1.3 var(--font-serif); overflow-wrap: anywhere }
+.exercise-name a { display: block; margin-bottom: 0.25rem; color: var(--muted-foreground); font: 0.8125rem var(--font-sans); text-decoration: none }
+.shell nav a { position: relative }
 .count { margin-inline-start: auto; padding: 0 0.45rem; border-radius: 1rem; background: var(--primary); color: var(--primary-foreground); font-size: 0.75rem; font-weight: 600 }
+@media (width < 48rem) { .count { position: absolute; inset-block-start: 0.125rem; inset-inline-start: 55% } }
+.refusal { max-width: 40rem; margin: 4rem auto; padding-inline: 1.25rem }
 
 /* Parts that several screens use */
 .cards { display: grid; grid-template-columns: repeat(auto-fill, minmax(min(19rem, 100%), 1fr)); gap: 1rem }
-.prose { max-width: 46rem; white-space: pre-line; overflow-wrap: anywhere }
+.written { max-width: 46rem; white-space: pre-line; overflow-wrap: anywhere }
+blockquote.written { margin: 0; padding-inline-start: 0.75rem; border-inline-start: 2px solid var(--input); color: var(--foreground) }
 .eyebrow { color: var(--muted-foreground); font-size: 0.75rem; font-weight: 600; letter-spacing: 0.06em; text-transform: uppercase }
 .beside { display: grid; grid-template-columns: repeat(auto-fit, minmax(min(21rem, 100%), 1fr)); gap: 1.5rem; align-items: start }
 .badges { display: inline-flex; flex-wrap: wrap; gap: 0.25rem }
 .chips { display: flex; flex-wrap: wrap; gap: 0.375rem; margin: 0; padding: 0; list-style: none }
 .chips > li { margin: 0; padding: 0.125rem 0.625rem; border-radius: 1rem; background: var(--muted); font-size: 0.875rem; overflow-wrap: anywhere }
-.facts { display: grid; grid-template-columns: 1fr; gap: 0.375rem }
+.facts { margin-block: 0; display: grid; grid-template-columns: 1fr; gap: 0.375rem }
 .facts dt { color: var(--muted-foreground); font-size: 0.875rem }
 .facts dd { margin: 0 0 0.625rem }
 
@@ -34,7 +40,11 @@
 .excerpt { display: -webkit-box; flex: 1; overflow: hidden; -webkit-box-orient: vertical; -webkit-line-clamp: 3 }
 .activity a { color: inherit; text-decoration: none }
 .activity a:hover { text-decoration: underline }
-.join { align-items: start }
+.stats { margin-block: 1.75rem }
+.join { max-width: 22rem; align-items: start }
+.brief { margin-bottom: 1.5rem }
+.tasks > li { align-items: center }
+.list:empty { display: none }
 .code { font: 600 1.75rem ui-monospace, monospace; letter-spacing: 0.08em }
 
 /* Terms */
@@ -62,7 +72,7 @@
 .claim-form { max-width: none; grid-template-columns: minmax(0, 1fr) }
 
 /* The claim chart */
-.verdict { --tone: var(--success); padding: 0.75rem 1rem; border-inline-start: 4px solid var(--tone); border-radius: 0.25rem; background: color-mix(in srgb, var(--tone) 10%, var(--card)); overflow-wrap: anywhere }
+.verdict { max-width: none; --tone: var(--success); padding: 0.75rem 1rem; border-inline-start: 4px solid var(--tone); border-radius: 0.25rem; background: color-mix(in srgb, var(--tone) 10%, var(--card)); overflow-wrap: anywhere }
 .verdict.anticipated { --tone: var(--destructive) }
 .chart-scroll { overflow-x: auto; border: 1px solid var(--border); border-radius: var(--radius); background: var(--card) }
 .chart { width: 100%; margin: 0; border-collapse: separate; border-spacing: 0 }
@@ -77,11 +87,14 @@
 .chart .covered svg { flex: none; width: 1rem; color: var(--primary-text) }
 .chart :is(.missing, .too-general) { color: var(--muted-foreground) }
 .chart :is(thead, tfoot) .anticipates { background: color-mix(in srgb, var(--destructive) 16%, var(--card)) }
+@media (width < 48rem) { .chart :is(th, td) { min-width: 6rem; padding-inline: 0.5rem; font-size: 0.8125rem } }
 
 /* Rulings */
 .chain { display: grid; grid-template-columns: auto minmax(0, 1fr); gap: 0.5rem 1rem; align-items: baseline }
 .ruling { --tone: var(--destructive); display: grid; grid-template-columns: minmax(0, 1fr) auto; gap: 1.5rem; align-items: start }
 .ruling.allowed { --tone: var(--success) }
+.ruling > .stack { --gap: 0.75rem; margin: 0 }
+.ruling .alert { width: fit-content }
 .stamp { margin: 0.5rem; padding: 0.25rem 0.875rem; border: 4px double var(--tone); border-radius: 0.375rem; color: var(--tone); font: 700 1.125rem var(--font-serif); letter-spacing: 0.12em; text-transform: uppercase; rotate: -6deg }
 .ruling-form { max-width: none }
 .grounds { display: grid; grid-template-columns: repeat(auto-fit, minmax(12rem, 1fr)); gap: 0.5rem }
@@ -91,12 +104,11 @@
 @media (width < 40rem) { .stamp { display: none } .ruling { gap: 0 } }
 
 /* History */
-.history { display: grid; gap: 1.25rem; margin: 0; padding: 0; list-style: none }
+.history { display: grid; gap: 1.25rem; margin: 1rem 0 0; padding: 0; list-style: none }
 .history > li { position: relative; display: grid; grid-template-columns: auto minmax(0, 1fr); gap: 0.75rem; margin: 0 }
 .history > li:not(:last-child)::before { content: ""; position: absolute; inset-block: 2rem -1.25rem; inset-inline-start: 1rem; border-inline-start: 1px solid var(--border) }
 .history .stack { --gap: 0.375rem; max-width: 46rem; padding-top: 0.3rem }
 .history .headline { font-weight: 600 }
-.history blockquote { margin: 0 }
 .event-icon { display: grid; flex: none; place-items: center; width: 2rem; height: 2rem; border-radius: 50%; background: var(--muted) }
 .event-icon svg { width: 1rem }
 

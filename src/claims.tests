@@ -66,7 +66,7 @@ test "the chart follows what a student chooses, cell by cell" with test_tabs {
     tab.click("Write a claim")
     pick(tab, "Features", ["leg"])
     expect tab.texts(css(".verdict"))
-      == ["Anticipated. Milking stool, Camp stool and Step stool already have every feature."]
+      == ["Anticipated. Milking stool, Camp stool and Step stool each already have every feature."]
 
     pick(tab, "Features", ["screw"])
     expect tab.texts(css(".verdict")) == ["Anticipated. Milking stool already has every feature."]

@@ -28,7 +28,7 @@ test "a claim's history has each step, newest first, with what was said" with te
     ]
     expect tab.texts(css(".history blockquote"))
       == ["See the chart.", "It has no saddle.", "See the chart."]
-    expect tab.texts(css(".history ins")) == ["saddle"]
+    expect tab.texts(css(".history ins")) == ["; saddle"]
 
     // Claim 3 had no ruling to reopen.
     tab.visit(room.case_address(3))

@@ -23,7 +23,8 @@ test "the instructor sees the class's totals, and what to review" with test_tabs
   play(() => {
     room = busy_class()
     desk = room.ida.open_tab("/exercises/{room.id}")
-    expect desk.texts(css(".stats dt")) == ["Students", "Waiting", "Allowed", "Rejected"]
+    expect desk.texts(css(".stats dt"))
+      == ["Students", "Claims waiting", "Claims allowed", "Claims rejected"]
     expect desk.texts(css(".stats dd")) == ["2", "3", "1", "2"]
     expect desk.texts(css(".tasks a, .tasks .badge"))
       == ["ann's claim 3", "On appeal", "ann's claim 1", "Against the chart"]

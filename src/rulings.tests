@@ -102,7 +102,7 @@ test "an examiner reads the chart and rejects a claim, and its author sees why" 
     tab.click("Issue the ruling")
 
     wait(2s)
-    expect authors.texts(css(".ruling h2, .ruling .prose, .standing"))
+    expect authors.texts(css(".ruling h2, .ruling .written, .standing"))
       == ["Rejected", "Rejected as anticipated by Milking stool", "A wood screw is a screw."]
     expect authors.has_text(css(".ruling"), "Examined by bo")
     expect not authors.has_text(css("main"), "doesn't support")

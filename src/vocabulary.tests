@@ -37,11 +37,12 @@ test "an instructor adds, moves and deletes terms, and a student's tree follows"
 
 test "a term's card says what it covers, and what covers it" with test_tabs {
   play(() => {
-    room = Classroom.with_terms()
+    room = Classroom.with_inventions()
     tab = room.ann.open_tab(room.address("terms"))
     tab.click(css("[role=treeitem]", text: "screw"))
     expect tab.texts(css("dd:nth-of-type(1) li")) == ["fastener", "screw"]
     expect tab.texts(css("dd:nth-of-type(2) li")) == ["screw", "wood screw"]
+    expect tab.texts(css("dd:nth-of-type(3)")) == ["Milking stool"]
   })
 }
 

@@ -66,13 +66,13 @@ pub view RulingCard(art: PriorArt, ruling: ShownRuling, children: view()) {
         <h2>{ruling.decision.in_words(art)}</h2>
         <p>"Examined by {ruling.examiner}, " <RelativeTime at={ruling.made} is_past={true}/></p>
       </hgroup>
-      if not ruling.reasons.is_blank() { <p class="prose">{ruling.reasons}</p> }
+      if not ruling.reasons.is_blank() { <p class="written">{ruling.reasons}</p> }
       if not ruling.is_supported { <p class="alert warning">"The chart doesn't support this ruling."</p> }
       match ruling.appeal {
         :not_made => {}
         :pending(argument) => {
           <p class="eyebrow">"On appeal to the instructor"</p>
-          <blockquote class="prose">{argument}</blockquote>
+          <blockquote class="written">{argument}</blockquote>
         }
         :dismissed => <p class="muted">"The instructor upheld this rejection on appeal."</p>
       }

@@ -68,7 +68,7 @@ view Verdict(tree: Tree, features: [TermId], columns: [Column]) {
   <p class="verdict" class.anticipated={not names.is_empty()} role="status">
     if not names.is_empty() {
       <strong>"Anticipated. "</strong>
-      "{in_words(names)} already {if names.size == 1 { "has" } else { "have" }} every feature."
+      "{in_words(names)} {if names.size == 1 { "already has" } else { "each already have" }} every feature."
     } else if columns.first() is some(closest) {
       <strong>"New. "</strong>
       "No single invention has every feature. The closest, {closest.invention.details.name}, lacks {in_words(lacking(tree, features, closest))}."

@@ -1,6 +1,5 @@
 // The pieces of a claim that several screens show.
 import icons { Icon }
-import ../../share/claim_text
 import ../../share/terms { Tree }
 import ../../src/application { Wording }
 import ../../src/cases { ClaimId }
@@ -9,10 +8,15 @@ import ../../src/docket { Queue }
 
 pub fn case_address(id: ClaimId) -> Href { "/exercises/{id.exercise_id}/docket/{id.author_id}/{id.number}" }
 
+pub fn preamble(builds_on: Int?) -> Text {
+  base = builds_on else return "An invention comprising:"
+  "The invention of claim {base}, further comprising:"
+}
+
 // Reads as one sentence, such as "An invention comprising: seat; leg; and screw."
 pub view ClaimText(tree: Tree, wording: Wording) {
   <p class="claim-text">
-    "{claim_text.preamble(wording.builds_on)} "
+    "{preamble(wording.builds_on)} "
     last = wording.features.size - 1
     for i, feature in wording.features key i {
       if i == last and i > 0 { "and " }

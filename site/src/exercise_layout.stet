@@ -21,6 +21,7 @@ pub view ExerciseLayout(
   <div class="shell side">
     <header>
       <Brand/>
+      <p class="exercise-name wide-only"><a href="/">"← All exercises"</a>{@exercise.details.title}</p>
       <nav aria-label={@exercise.details.title}>
         <NavLink to="/exercises/{exercise_id}" icon={icons.house} is_current={@section == ""}>
           "Overview"

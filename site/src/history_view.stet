@@ -3,9 +3,9 @@ import extra/diff_view
 import extra/prose_diff { Paragraph, Span }
 import icons { Icon }
 import widgets/relative_time { RelativeTime }
-import ../../share/claim_text
 import ../../src/events { Event, Version }
 import ../../src/history { ShownEntry }
+import ./claim_parts { preamble }
 
 pub view History(entries: [ShownEntry]) {
   <section>
@@ -20,7 +20,7 @@ pub view History(entries: [ShownEntry]) {
               <small class="muted"><RelativeTime at={entry.at} is_past={true}/></small>
             </p>
             <EventDetail event={entry.event}/>
-            if not entry.remarks.is_blank() { <blockquote class="prose">{entry.remarks}</blockquote> }
+            if not entry.remarks.is_blank() { <blockquote class="written">{entry.remarks}</blockquote> }
           </div>
         </li>
       }
@@ -58,7 +58,7 @@ pub view EventIcon(event: Event) {
 
 view EventDetail(event: Event) {
   match event {
-    :filed(version) => <p class="muted">"{claim_text.preamble(version.builds_on)} {version.features.join("; ")}."</p>
+    :filed(version) => <p class="muted">{sentence(version)}</p>
     :amended(was, now) => <diff_view.Prose before={paragraphs(was)} after={paragraphs(now)} whole_text={true}/>
     :ruled(summary, is_allowed, is_supported) => {
       if not is_allowed { <p class="muted">"{summary}."</p> }
@@ -69,7 +69,12 @@ view EventDetail(event: Event) {
 }
 
 fn paragraphs(version: Version) -> List<Paragraph> {
-  title = Paragraph { spans: [Span { text: version.title, marks: [:bold] }] }
-  preamble = Paragraph { spans: [Span { text: claim_text.preamble(version.builds_on) }] }
-  [title, preamble] + version.features.map(name => Paragraph { kind: :bullet(1), spans: [Span { text: name }] })
+  [
+    Paragraph { spans: [Span { text: version.title, marks: [:bold] }] },
+    Paragraph { spans: [Span { text: sentence(version) }] },
+  ]
+}
+
+fn sentence(version: Version) -> Text {
+  "{preamble(version.builds_on)} {version.features.join("; ")}."
 }

@@ -79,7 +79,7 @@ view InventionCard(exercise_id: Str, tree: Tree, invention: Invention, may_teach
       <h2>{@details.name}</h2>
       if @details.year is some(year) { <span class="muted">"{year}"</span> }
     </div>
-    if not @details.description.is_blank() { <p class="prose muted">{@details.description}</p> }
+    if not @details.description.is_blank() { <p class="written muted">{@details.description}</p> }
     <TermChips tree={tree} ids={@details.features}/>
     if may_teach {
       <div class="row card-buttons">

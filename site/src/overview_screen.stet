@@ -26,14 +26,14 @@ view OverviewScreen(exercise_id: Text) at "/exercises/{exercise_id}" in Exercise
     </hgroup>
     if @exercise.may_manage { <ExerciseMenu exercise={@exercise}/> }
   </header>
-  if not @exercise.details.brief.is_blank() { <p class="prose">{@exercise.details.brief}</p> }
+  if not @exercise.details.brief.is_blank() { <p class="written brief">{@exercise.details.brief}</p> }
   if @exercise.may_teach and @art.tree.terms.is_empty() { <HeadStartCard exercise_id={exercise_id}/> }
   if @exercise.code is some(code) and not @exercise.is_closed { <Invitation code={code}/> }
   <dl class="stats">
     <div><dt>"Students"</dt><dd>"{@exercise.student_count}"</dd></div>
-    <div><dt>"Waiting"</dt><dd>"{@figures.waiting}"</dd></div>
-    <div><dt>"Allowed"</dt><dd>"{@figures.allowed}"</dd></div>
-    <div><dt>"Rejected"</dt><dd>"{@figures.rejected}"</dd></div>
+    <div><dt>"Claims waiting"</dt><dd>"{@figures.waiting}"</dd></div>
+    <div><dt>"Claims allowed"</dt><dd>"{@figures.allowed}"</dd></div>
+    <div><dt>"Claims rejected"</dt><dd>"{@figures.rejected}"</dd></div>
   </dl>
   <div class="beside">
     if @exercise.may_teach {

@@ -4,6 +4,7 @@ import icons { Icon }
 import extra/tree_view
 import extra/viewers/trees
 import widgets/dialog
+import ../../share/chart
 import ../../share/prior_art { PriorArt }
 import ../../share/terms { Term, TermId, Tree }
 import ../../src/exercises
@@ -80,6 +81,9 @@ view TermTree(tree: Tree, selected: TermId?, on.select: TermId?) {
 
 view TermCard(exercise_id: Str, art: PriorArt, id: TermId, term: Term, may_teach: Bool) {
   live all = art.tree.in_order()
+  live covering = art.inventions
+    .filter(it => chart.has_every_feature(art.tree, it.details.features, [id]))
+    .map(it => Text(it.details.name))
 
   <article class="card stack term-card">
     <h2>{term.name}</h2>
@@ -88,6 +92,8 @@ view TermCard(exercise_id: Str, art: PriorArt, id: TermId, term: Term, may_teach
       <dd><TermChips tree={art.tree} ids={@all.filter(other => art.tree.covers(id, other))}/></dd>
       <dt>"In a claim, it's covered by an earlier"</dt>
       <dd><TermChips tree={art.tree} ids={@all.filter(other => art.tree.covers(other, id))}/></dd>
+      <dt>"Earlier inventions that cover it"</dt>
+      <dd>if @covering.is_empty() { "None, so any claim that has it is new." } else { {@covering.join(", ")} }</dd>
     </dl>
     if may_teach {
       <TermButtons exercise_id={exercise_id} tree={art.tree} id={id} term={term}/>
