@@ -100,6 +100,11 @@ pub fn student_ids(db: State, seat: Seat) -> List<Text> {
   db.enrollments.all().under(seat.exercise_id).keys().map(key => key.1)
 }
 
+pub fn student_email(db: State, seat: Seat, student_id: Str) -> Text {
+  seat.permit(:manage)
+  db.enrollments.get((seat.exercise_id, student_id))?.email else fail calls.not_found()
+}
+
 // Returns the id of the exercise that this code lets the caller into.
 pub fn exercise_to_join(db: State, tx: Tx, code: Str) -> Text {
   (id, found) = db.exercises.find(it => it.code, join_code.lookup_key(code))

@@ -54,9 +54,7 @@ export mutation create(_staff: Staff, edit db: State, edit tx: Tx, details: Deta
 // Returns the exercise's id. Joining a second time changes nothing.
 export mutation join(edit db: State, edit tx: Tx, code: Text) -> Text {
   id = access.exercise_to_join(db, tx, code)
-  if not db.enrollments.has((id, tx.user_id)) {
-    db.enrollments.insert((id, tx.user_id), Enrollment { joined: tx.now })
-  }
-
+  member = tx.members.get(tx.user_id) else panic("the caller is signed in")
+  db.enrollments.put((id, tx.user_id), Enrollment { email: member.name })
   id
 }

@@ -10,6 +10,7 @@ import ./state { State }
 pub data Progress {
   key student_id: Text,
   name: Text,
+  email: Text,
 
   // Their claims as they stand now.
   allowed: Int,
@@ -33,6 +34,7 @@ export query of_class(user: User, db: State, exercise_id: Text) -> List<Progress
     by_student[student_id] = Progress {
       student_id,
       name: account.name_of(db, student_id),
+      email: access.student_email(db, seat, student_id),
       allowed: standings.count(it => it is :allowed),
       rejected: standings.count(it => it is :rejected),
       waiting: standings.count(it => it is :waiting),

@@ -25,10 +25,11 @@ test "the instructor sees each student's claims and rulings, and removes one" wi
   play(() => {
     room = busy_class()
     desk = room.ida.open_tab(room.address("class"))
-    expect table_rows(desk) == ["ann|3|1|1|1|0|0|", "bo|0|0|1|0|5|2|"]
+    expect table_rows(desk)
+      == ["ann|ann@example.com|3|1|1|1|0|0|", "bo|bo@example.com|0|0|1|0|5|2|"]
     desk.click("Remove ann")
     desk.click("Remove them")
-    expect table_rows(desk) == ["bo|0|0|1|0|5|2|"]
+    expect table_rows(desk) == ["bo|bo@example.com|0|0|1|0|5|2|"]
   })
 }
 
@@ -38,9 +39,9 @@ test "the spreadsheet has the same figures" with test_tabs {
     desk = room.ida.open_tab(room.address("class"))
     desk.click("Download as CSV")
     expect desk.downloads()[0].text().replace("\"", "").replace("\u{feff}", "").lines() == [
-      "Student,Allowed,Rejected,Waiting,Amendments,Rulings made,Against the chart",
-      "ann,3,1,1,1,0,0",
-      "bo,0,0,1,0,5,2",
+      "Student,Email,Allowed,Rejected,Waiting,Amendments,Rulings made,Against the chart",
+      "ann,ann@example.com,3,1,1,1,0,0",
+      "bo,bo@example.com,0,0,1,0,5,2",
     ]
   })
 }

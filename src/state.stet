@@ -42,7 +42,8 @@ pub ExerciseIndexes is store.Indexes<Text, Exercise> {
 // An exercise's id, and then a student's.
 pub type StudentKey = (Text, Text)
 
-pub data Enrollment { joined: Moment }
+// Students choose their own names, so the instructor tells them apart by their addresses.
+pub data Enrollment { email: Text }
 
 pub data EnrollmentIndexes { student: store.Index<Text> }
 

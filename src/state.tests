@@ -4,7 +4,7 @@ import ./application { allowed_by, worded }
 import ./tree_edits { hardware }
 
 const stools = Exercise { instructor_id: "ida", title: "Stools", brief: "", code: "A" }
-const enrolled = Enrollment { joined: Moment.epoch() }
+const enrolled = Enrollment { email: "student@example.com" }
 
 // Ida teaches the exercise "1", and Ann and Bo are in it. Ann's claim 2 builds on her claim 1.
 fn classroom() -> State {

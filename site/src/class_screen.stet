@@ -15,6 +15,7 @@ fn figure(field: Str, label: Str) -> data_table.Column {
 fn progress_columns() -> List<data_table.Column> {
   [
     data_table.column("name", "Student"),
+    data_table.column("email", "Email"),
     figure("allowed", "Allowed"),
     figure("rejected", "Rejected"),
     figure("waiting", "Waiting"),
