@@ -27,7 +27,9 @@ pub fn Decision.in_words(self, art: PriorArt) -> Text {
   }
 }
 
-fn name(art: PriorArt, id: InventionId) -> Text { art.invention(id)?.details.name else "a deleted invention" }
+fn name(art: PriorArt, id: InventionId) -> Text {
+  art.invention(id)?.details.name else "a deleted invention"
+}
 
 // The chart can't say whether a combination is obvious or a claim is clear. So it supports any
 // rejection whose cited inventions are there, and have the features between them.

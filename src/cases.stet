@@ -20,7 +20,7 @@ pub data Case {
   id: ClaimId,
   wordings: List<Wording>,  // The claim's own, after those of the claims that it builds on.
   chart: List<Column>,
-  since: Moment?,           // When it was last ruled on, or began to wait.
+  since: Moment?,  // When it was last ruled on, or began to wait.
 }
 
 pub fn case_of(art: PriorArt, filings: Application, id: ClaimId) -> Case {
@@ -79,7 +79,8 @@ export query own(user: User, db: State, exercise_id: Text, number: Int) -> CaseF
 fn case_file(db: State, seat: Seat, id: ClaimId) -> CaseFile {
   (art, filings) = (access.prior_art(db, seat), access.application_of(db, seat, id.author_id))
   shown = claims.shown(art, filings, id.number)
-  others = filings.claims.keys().filter(it => it != id.number).map(it => claims.shown(art, filings, it))
+  others =
+    filings.claims.keys().filter(it => it != id.number).map(it => claims.shown(art, filings, it))
   CaseFile {
     case: case_of(art, filings, id),
     author: account.name_of(db, id.author_id),
@@ -89,7 +90,9 @@ fn case_file(db: State, seat: Seat, id: ClaimId) -> CaseFile {
     is_mine: seat.is_author(id.author_id),
     may_amend: seat.may_amend(id.author_id) and shown.standing is not :withdrawn,
     may_rule: seat.may_examine(id.author_id) and shown.standing is :waiting,
-    may_appeal: seat.may_amend(id.author_id) and shown.standing is :rejected and filings.appeal_of(id.number) is :not_made,
+    may_appeal: seat.may_amend(id.author_id)
+      and shown.standing is :rejected
+      and filings.appeal_of(id.number) is :not_made,
     may_reopen: seat.may(:teach) and shown.standing is :allowed | :rejected,
     shown,
   }

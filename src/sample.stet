@@ -1,5 +1,7 @@
 // Terms and earlier inventions about stools, for a first exercise. The inventions are made up.
-import ../share/prior_art { Description, Features, Invention, InventionDetails, InventionName, PriorArt, Year }
+import ../share/prior_art {
+  Description, Features, Invention, InventionDetails, InventionName, PriorArt, Year,
+}
 import ../share/terms { Tree }
 import ./tree_edits
 
@@ -49,23 +51,23 @@ const outline = """
 
 // `features` has the terms' names, with commas between them.
 table Stool | title: InventionName | year: Year | features: Str {
-  milking | "Milking stool" | 1820 | "plank seat, fixed leg, peg, handle"
-  camp | "Camp stool" | 1863 | "canvas sling, folding leg, rivet, shoulder strap"
-  piano | "Piano stool" | 1887 | "padded seat, threaded column, wood screw, caster"
-  shooting | "Shooting stick" | 1908 | "seat, telescoping leg, spike, handle, fastener"
-  cobbler | "Cobbler's stool" | 1924 | "plank seat, fixed leg, wood screw, drawer, footrest"
-  drafting | "Drafting stool" | 1971 | "molded seat, gas column, machine screw, locking caster, backrest, footrest"
-  angler | "Angler's stool" | 1994 | "mesh seat, folding leg, screw, rubber foot, pocket, backrest"
+  milking   | "Milking stool"      | 1820       | "plank seat, fixed leg, peg, handle"
+  camp      | "Camp stool"         | 1863       | "canvas sling, folding leg, rivet, shoulder strap"
+  piano     | "Piano stool"        | 1887       | "padded seat, threaded column, wood screw, caster"
+  shooting  | "Shooting stick"     | 1908       | "seat, telescoping leg, spike, handle, fastener"
+  cobbler   | "Cobbler's stool"    | 1924       | "plank seat, fixed leg, wood screw, drawer, footrest"
+  drafting  | "Drafting stool"     | 1971       | "molded seat, gas column, machine screw, locking caster, backrest, footrest"
+  angler    | "Angler's stool"     | 1994       | "mesh seat, folding leg, screw, rubber foot, pocket, backrest"
 }
 
 table description(stool: Stool) -> Description {
-  :milking => "Three legs are pegged into a plank, which has a handle for carrying it from cow to cow."
-  :camp => "Two riveted frames cross under a strip of canvas, and fold flat to hang from a shoulder."
-  :piano => "A cushion spins up and down on a threaded column, over a base that rolls."
+  :milking  => "Three legs are pegged into a plank, which has a handle for carrying it from cow to cow."
+  :camp     => "Two riveted frames cross under a strip of canvas, and fold flat to hang from a shoulder."
+  :piano    => "A cushion spins up and down on a threaded column, over a base that rolls."
   :shooting => "A walking stick whose handle opens to sit on. The catalog doesn't say what holds it together."
-  :cobbler => "A low bench with a drawer for tacks, and a rail to brace a foot against."
+  :cobbler  => "A low bench with a drawer for tacks, and a rail to brace a foot against."
   :drafting => "A tall seat that rises at the pull of a lever, on casters that lock."
-  :angler => "A folding seat that drains, with a pocket for tackle and feet that grip wet rock."
+  :angler   => "A folding seat that drains, with a pocket for tackle and feet that grip wet rock."
 }
 
 pub fn stools() -> PriorArt {
@@ -85,6 +87,7 @@ pub fn stools() -> PriorArt {
 
 fn named(tree: Tree, names: Str) -> Features {
   names.split(',').list().map(name => {
-    tree.terms.keys().first_where(id => tree.name(id) == name.trim()) else panic("it's in the outline")
+    tree.terms.keys().first_where(id => tree.name(id) == name.trim())
+      else panic("it's in the outline")
   })
 }

@@ -20,7 +20,11 @@ pub view AuthorButtons(file: CaseFile) {
 
   <div class="row">
     <button class="ghost" on.click={withdraw()}>"Withdraw"</button>
-    <a class="button" href="/exercises/{@id.exercise_id}/claims/new?builds_on={@id.number}">"Build on it"</a>
-    <a class="button primary" href="/exercises/{@id.exercise_id}/claims/{@id.number}/amend">"Amend"</a>
+    <a class="button" href="/exercises/{@id.exercise_id}/claims/new?builds_on={@id.number}">
+      "Build on it"
+    </a>
+    <a class="button primary" href="/exercises/{@id.exercise_id}/claims/{@id.number}/amend">
+      "Amend"
+    </a>
   </div>
 }

@@ -15,7 +15,11 @@ import ./history_view { History }
 import ./review_buttons { ReviewButtons }
 import ./ruling_form { RulingForm }
 
-view CaseScreen(exercise_id: Text, author_id: Text, number: Int) at "/exercises/{exercise_id}/docket/{author_id}/{number}" in ExerciseLayout {
+view CaseScreen(
+  exercise_id: Text,
+  author_id: Text,
+  number: Int,
+) at "/exercises/{exercise_id}/docket/{author_id}/{number}" in ExerciseLayout {
   live art = await Server.library.prior_art(exercise_id)
   live file = await Server.cases.one(ClaimId { exercise_id, author_id, number })
   live entries = await Server.history.of_claim(ClaimId { exercise_id, author_id, number })
@@ -34,7 +38,12 @@ view CaseScreen(exercise_id: Text, author_id: Text, number: Int) at "/exercises/
     if @file.may_amend { <AuthorButtons file={@file}/> }
   </header>
   <ClaimChain tree={@art.tree} file={@file}/>
-  <ClaimChart tree={@art.tree} features={@file.shown.features} bases={@file.bases} columns={@file.case.chart}/>
+  <ClaimChart
+    tree={@art.tree}
+    features={@file.shown.features}
+    bases={@file.bases}
+    columns={@file.case.chart}
+  />
   if @file.may_rule {
     <RulingForm art={@art} file={@file}/>
   } else if @file.ruling is some(ruling) {
@@ -42,7 +51,9 @@ view CaseScreen(exercise_id: Text, author_id: Text, number: Int) at "/exercises/
   } else if @file.shown.standing is :waiting {
     <p class="muted">"This claim is waiting for a classmate to examine it."</p>
   }
-  if not @file.may_rule and not @file.is_mine and @queue.size > 0 { <div class="row"><ExamineNext queue={@queue}/></div> }
+  if not @file.may_rule and not @file.is_mine and @queue.size > 0 {
+    <div class="row"><ExamineNext queue={@queue}/></div>
+  }
   <History entries={@entries}/>
 }
 
@@ -50,7 +61,13 @@ view CaseScreen(exercise_id: Text, author_id: Text, number: Int) at "/exercises/
 view ClaimChain(tree: Tree, file: CaseFile) {
   <div class="card chain">
     for base in file.bases {
-      <a class="claim-number" aria-label="Claim {base.number}" href={case_address(ClaimId { ..file.case.id, number: base.number })}>"{base.number}"</a>
+      <a
+        class="claim-number"
+        aria-label="Claim {base.number}"
+        href={case_address(ClaimId { ..file.case.id, number: base.number })}
+      >
+        "{base.number}"
+      </a>
       <div class="muted"><ClaimText tree={tree} wording={base.wording}/></div>
     }
     <span class="claim-number">"{file.shown.number}"</span>
@@ -60,6 +77,7 @@ view ClaimChain(tree: Tree, file: CaseFile) {
 
 pub view RulingCard(art: PriorArt, ruling: ShownRuling, children: view()) {
   is_allowed = ruling.decision is :allowed
+
   <article class="card ruling" class.allowed={is_allowed}>
     <div class="stack">
       <hgroup>
@@ -67,7 +85,9 @@ pub view RulingCard(art: PriorArt, ruling: ShownRuling, children: view()) {
         <p>"Examined by {ruling.examiner}, " <RelativeTime at={ruling.made} is_past={true}/></p>
       </hgroup>
       if not ruling.reasons.is_blank() { <p class="written">{ruling.reasons}</p> }
-      if not ruling.is_supported { <p class="alert warning">"The chart doesn't support this ruling."</p> }
+      if not ruling.is_supported {
+        <p class="alert warning">"The chart doesn't support this ruling."</p>
+      }
       match ruling.appeal {
         :not_made => {}
         :pending(argument) => {
@@ -78,6 +98,8 @@ pub view RulingCard(art: PriorArt, ruling: ShownRuling, children: view()) {
       }
       children()
     </div>
-    <span class="stamp" aria-hidden="true">if is_allowed { "Allowed" } else { "Rejected" }</span>
+    <span class="stamp" aria-hidden="true">
+      if is_allowed { "Allowed" } else { "Rejected" }
+    </span>
   </article>
 }

@@ -36,7 +36,9 @@ pub view ClaimChart(tree: Tree, features: [TermId], bases: [ShownClaim], columns
             <tr>
               <th scope="row">"Features found"</th>
               for column in columns key column.invention.id {
-                <td class.anticipates={column.anticipates()}>"{column.covered_count()} of {features.size}"</td>
+                <td class.anticipates={column.anticipates()}>
+                  "{column.covered_count()} of {features.size}"
+                </td>
               }
             </tr>
           </tfoot>
@@ -48,6 +50,7 @@ pub view ClaimChart(tree: Tree, features: [TermId], bases: [ShownClaim], columns
 
 view InventionHeader(column: Column) {
   details = column.invention.details
+
   <th scope="col" class.anticipates={column.anticipates()} title={details.description}>
     {details.name}
     if details.year is some(year) { <small>"{year}"</small> }
@@ -57,7 +60,9 @@ view InventionHeader(column: Column) {
 view ChartCell(tree: Tree, cell: Cell) {
   match cell {
     :covered(by) => <td class="covered"><span><Icon name={icons.check}/>{tree.name(by)}</span></td>
-    :too_general(nearest) => <td class="too-general">{tree.name(nearest)}<small>"too general"</small></td>
+    :too_general(nearest) => <td class="too-general">
+      {tree.name(nearest)}<small>"too general"</small>
+    </td>
     :missing => <td class="missing"><span role="img" aria-label="Missing">"—"</span></td>
   }
 }
@@ -65,6 +70,7 @@ view ChartCell(tree: Tree, cell: Cell) {
 // The chart's answer in a sentence. The closest invention is in the first column.
 view Verdict(tree: Tree, features: [TermId], columns: [Column]) {
   names = columns.filter(it => it.anticipates()).map(it => Text(it.invention.details.name))
+
   <p class="verdict" class.anticipated={not names.is_empty()} role="status">
     if not names.is_empty() {
       <strong>"Anticipated. "</strong>

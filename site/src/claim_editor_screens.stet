@@ -16,7 +16,10 @@ import ./feature_picker { FeaturePicker, chosen_ids }
 import ./layout { Field, FormButtons, TextArea }
 import ./terms_screen { TermChips }
 
-view NewClaimScreen(exercise_id: Text, builds_on: Int? = none) at "/exercises/{exercise_id}/claims/new" in ExerciseLayout {
+view NewClaimScreen(
+  exercise_id: Text,
+  builds_on: Int? = none,
+) at "/exercises/{exercise_id}/claims/new" in ExerciseLayout {
   live art = await Server.library.prior_art(exercise_id)
   live own = await Server.claims.mine(exercise_id)
   var draft = Draft<Wording>.blank().preset((edit new) => new.builds_on.set(builds_on))
@@ -33,11 +36,17 @@ view NewClaimScreen(exercise_id: Text, builds_on: Int? = none) at "/exercises/{e
     }
   >
     <WordingFields art={@art} earlier={@own.claims} wording={edit @draft}/>
-    <FormButtons accept="File the claim" on.cancel={router.push("/exercises/{exercise_id}/claims")}/>
+    <FormButtons
+      accept="File the claim"
+      on.cancel={router.push("/exercises/{exercise_id}/claims")}
+    />
   </form>
 }
 
-view AmendScreen(exercise_id: Text, number: Int) at "/exercises/{exercise_id}/claims/{number}/amend" in ExerciseLayout {
+view AmendScreen(
+  exercise_id: Text,
+  number: Int,
+) at "/exercises/{exercise_id}/claims/{number}/amend" in ExerciseLayout {
   live art = await Server.library.prior_art(exercise_id)
   live own = await Server.claims.mine(exercise_id)
   live file = await Server.cases.own(exercise_id, number)
@@ -55,8 +64,16 @@ view AmendScreen(exercise_id: Text, number: Int) at "/exercises/{exercise_id}/cl
       router.push(case_address(@file.case.id))
     }
   >
-    <WordingFields art={@art} earlier={@own.claims.filter(it => it.number < number)} wording={edit @draft}/>
-    <TextArea label="Remarks" name="remarks" hint="Tell the next examiner why the claim should now be allowed."/>
+    <WordingFields
+      art={@art}
+      earlier={@own.claims.filter(it => it.number < number)}
+      wording={edit @draft}
+    />
+    <TextArea
+      label="Remarks"
+      name="remarks"
+      hint="Tell the next examiner why the claim should now be allowed."
+    />
     <ReopeningNotice file={@file}/>
     <FormButtons accept="File the amendment" on.cancel={router.push(case_address(@file.case.id))}/>
   </form>
@@ -65,6 +82,7 @@ view AmendScreen(exercise_id: Text, number: Int) at "/exercises/{exercise_id}/cl
 view ReopeningNotice(file: CaseFile) {
   affected = [copy file.shown] + file.dependents
   numbers = affected.filter(it => it.standing is :allowed | :rejected).map(it => "{it.number}")
+
   if numbers.is_empty() { return }
   <p class="alert warning">
     "This will reopen the {if numbers.size == 1 { "ruling on claim" } else { "rulings on claims" }} {in_words(numbers)}."
@@ -79,7 +97,13 @@ view WordingFields(art: PriorArt, earlier: [ShownClaim], edit wording: Draft<Wor
   live features = @inherited + chosen_ids(@wording.features).filter(it => not @inherited.has(it))
 
   <div class="beside">
-    <Field label="Title" value={edit @wording.title} required autocomplete="off" placeholder="A few words to know it by"/>
+    <Field
+      label="Title"
+      value={edit @wording.title}
+      required
+      autocomplete="off"
+      placeholder="A few words to know it by"
+    />
     <label>
       "Builds on"
       <select value={edit @wording.builds_on}>
@@ -96,10 +120,20 @@ view WordingFields(art: PriorArt, earlier: [ShownClaim], edit wording: Draft<Wor
       <TermChips tree={art.tree} ids={@inherited}/>
     </div>
   }
-  <FeaturePicker label="Features" tree={art.tree} features={edit @wording.features} except={@inherited}/>
+  <FeaturePicker
+    label="Features"
+    tree={art.tree}
+    features={edit @wording.features}
+    except={@inherited}
+  />
   if @features.is_empty() {
     <p class="empty">"Choose a feature, and it's charted against the earlier inventions here."</p>
   } else {
-    <ClaimChart tree={art.tree} features={@features} bases={@bases} columns={chart.columns(art, @features)}/>
+    <ClaimChart
+      tree={art.tree}
+      features={@features}
+      bases={@bases}
+      columns={chart.columns(art, @features)}
+    />
   }
 }

@@ -6,7 +6,9 @@ import ../../src/cases { ClaimId }
 import ../../src/claims { Standing }
 import ../../src/docket { Queue }
 
-pub fn case_address(id: ClaimId) -> Href { "/exercises/{id.exercise_id}/docket/{id.author_id}/{id.number}" }
+pub fn case_address(id: ClaimId) -> Href {
+  "/exercises/{id.exercise_id}/docket/{id.author_id}/{id.number}"
+}
 
 pub fn preamble(builds_on: Int?) -> Text {
   base = builds_on else return "An invention comprising:"
@@ -28,13 +30,20 @@ pub view ClaimText(tree: Tree, wording: Wording) {
 
 pub table standing_label(standing: Standing) -> Str {
   :waiting   => "Waiting"
-  :allowed => "Allowed"
-  :rejected => "Rejected"
+  :allowed   => "Allowed"
+  :rejected  => "Rejected"
   :withdrawn => "Withdrawn"
 }
 
 pub view StandingBadge(standing: Standing) {
-  <span class="badge standing" class.warning={standing is :waiting} class.success={standing is :allowed} class.danger={standing is :rejected}>{standing_label(standing)}</span>
+  <span
+    class="badge standing"
+    class.warning={standing is :waiting}
+    class.success={standing is :allowed}
+    class.danger={standing is :rejected}
+  >
+    {standing_label(standing)}
+  </span>
 }
 
 pub view ChartAnswer(is_anticipated: Bool) {
@@ -47,5 +56,8 @@ pub view ChartAnswer(is_anticipated: Bool) {
 
 pub view ExamineNext(queue: Queue) {
   next = queue.next else return
-  <a class="button primary" href={case_address(next)}>"Examine the next claim"<Icon name={icons.arrow_right}/></a>
+
+  <a class="button primary" href={case_address(next)}>
+    "Examine the next claim"<Icon name={icons.arrow_right}/>
+  </a>
 }

@@ -1,8 +1,8 @@
 // The instructor's table of students.
 import browser { File }
 import csv
-import extra/data_table { DataTable }
 import icons { Icon }
+import extra/data_table { DataTable }
 import widgets/dialog
 import ../../src/management
 import ../../src/progress { Progress }
@@ -51,7 +51,11 @@ view ClassScreen(exercise_id: Text) at "/exercises/{exercise_id}/class" in Exerc
       <button on.click={download()}><Icon name={icons.download}/>"Download as CSV"</button>
     }
   </header>
-  <DataTable table={@table} label="Students" empty="Nobody has joined yet. The code is on the overview.">
+  <DataTable
+    table={@table}
+    label="Students"
+    empty="Nobody has joined yet. The code is on the overview."
+  >
     view cell(student, field) {
       match field {
         "actions" => <RemoveButton exercise_id={exercise_id} student={student}/>
@@ -66,12 +70,22 @@ view RemoveButton(exercise_id: Str, student: Progress) {
     skip if running
 
     detail = "Their claims will be hidden, and the exercise will get a new code. Give them that to let them back in."
-    if await dialog.confirm("Remove {student.name}?", detail: detail, accept: "Remove them", is_destructive: true) {
+    if await dialog.confirm(
+      "Remove {student.name}?",
+      detail: detail,
+      accept: "Remove them",
+      is_destructive: true,
+    ) {
       await Server.management.remove_student(exercise_id, student.student_id)
     }
   }
 
-  <button class="ghost icon small" aria-label="Remove {student.name}" title="Remove" on.click={remove()}>
+  <button
+    class="ghost icon small"
+    aria-label="Remove {student.name}"
+    title="Remove"
+    on.click={remove()}
+  >
     <Icon name={icons.user_minus}/>
   </button>
 }

@@ -29,7 +29,14 @@ view DocketScreen(
   live rows = await Server.docket.rows(exercise_id)
   live queue = await Server.docket.queue(exercise_id)
   live columns = docket_columns()
-  live query = Query { search: @search, filter: @filter, sort: @sort, page: @page, page_size: @page_size }
+  live query = Query {
+    search: @search,
+    filter: @filter,
+    sort: @sort,
+    page: @page,
+    page_size: @page_size,
+  }
+
   live table = data_table.table(
     @rows,
     row => "{row.id.author_id}/{row.id.number}",
@@ -43,14 +50,18 @@ view DocketScreen(
   <header>
     <hgroup>
       <h1>"Docket"</h1>
-      <p>"Every claim in the class. Any classmate may examine one that's waiting, but never its author."</p>
+      <p>
+        "Every claim in the class. Any classmate may examine one that's waiting, but never its author."
+      </p>
     </hgroup>
     <ExamineNext queue={@queue}/>
   </header>
   <DataTable table={@table} label="Claims" empty="Nobody has filed a claim yet.">
     view cell(row, field) {
       match field {
-        "title" => <a class="row-link" href={case_address(row.id)}>"{row.id.number}. {row.title}"</a>
+        "title" => <a class="row-link" href={case_address(row.id)}>
+          "{row.id.number}. {row.title}"
+        </a>
         "is_anticipated" => <ChartAnswer is_anticipated={row.is_anticipated}/>
         "standing" => <StandingCell row={row}/>
         else => "{@table.cell_text(row, field)}"

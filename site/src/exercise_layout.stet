@@ -21,7 +21,9 @@ pub view ExerciseLayout(
   <div class="shell side">
     <header>
       <Brand/>
-      <p class="exercise-name wide-only"><a href="/">"← All exercises"</a>{@exercise.details.title}</p>
+      <p class="exercise-name wide-only">
+        <a href="/">"← All exercises"</a>{@exercise.details.title}
+      </p>
       <nav aria-label={@exercise.details.title}>
         <NavLink to="/exercises/{exercise_id}" icon={icons.house} is_current={@section == ""}>
           "Overview"
@@ -41,16 +43,30 @@ pub view ExerciseLayout(
           "Inventions"
         </NavLink>
         if not @exercise.may_manage {
-          <NavLink to="/exercises/{exercise_id}/claims" icon={icons.pen_line} is_current={@section == "claims"}>
+          <NavLink
+            to="/exercises/{exercise_id}/claims"
+            icon={icons.pen_line}
+            is_current={@section == "claims"}
+          >
             "My claims"
           </NavLink>
         }
-        <NavLink to="/exercises/{exercise_id}/docket" icon={icons.inbox} is_current={@section == "docket"}>
+        <NavLink
+          to="/exercises/{exercise_id}/docket"
+          icon={icons.inbox}
+          is_current={@section == "docket"}
+        >
           "Docket"
-          if @queue.size > 0 { <span class="count" title="Claims that you could examine">"{@queue.size}"</span> }
+          if @queue.size > 0 {
+            <span class="count" title="Claims that you could examine">"{@queue.size}"</span>
+          }
         </NavLink>
         if @exercise.may_manage {
-          <NavLink to="/exercises/{exercise_id}/class" icon={icons.users} is_current={@section == "class"}>
+          <NavLink
+            to="/exercises/{exercise_id}/class"
+            icon={icons.users}
+            is_current={@section == "class"}
+          >
             "Class"
           </NavLink>
         }

@@ -22,7 +22,8 @@ pub view ExerciseMenu(exercise: ShownExercise) {
   action close() {
     skip if running
 
-    detail = "Everyone can still read it, but nobody can join, file, amend or rule. You can open it again."
+    detail =
+      "Everyone can still read it, but nobody can join, file, amend or rule. You can open it again."
     if await dialog.confirm("Close the exercise?", detail: detail, accept: "Close it") {
       await Server.management.set_closed(exercise.id, true)
     }
@@ -32,13 +33,17 @@ pub view ExerciseMenu(exercise: ShownExercise) {
     view label() { <Icon name={icons.settings}/> "Settings" }
     <menus.MenuItem on.click={@is_editing = true}>"Edit the title and brief"</menus.MenuItem>
     if exercise.is_closed {
-      <menus.MenuItem on.click={Server.management.set_closed(exercise.id, false)}>"Open the exercise again"</menus.MenuItem>
+      <menus.MenuItem on.click={Server.management.set_closed(exercise.id, false)}>
+        "Open the exercise again"
+      </menus.MenuItem>
     } else {
       <menus.MenuItem on.click={replace_code()}>"Replace the code"</menus.MenuItem>
       <menus.MenuItem on.click={close()}>"Close the exercise"</menus.MenuItem>
     }
   </menus.Menu>
-  if @is_editing { <DetailsDialog exercise={exercise} on.close={@is_editing = false}/> }
+  if @is_editing {
+    <DetailsDialog exercise={exercise} on.close={@is_editing = false}/>
+  }
 }
 
 view DetailsDialog(exercise: ShownExercise, on.close) {

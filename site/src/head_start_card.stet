@@ -19,7 +19,9 @@ pub view HeadStartCard(exercise_id: Str) {
         <menus.Menu>
           view label() { "Copy another exercise" }
           for source in @sources {
-            <menus.MenuItem on.click={Server.head_start.copy_from(exercise_id, source.id)}>{source.details.title}</menus.MenuItem>
+            <menus.MenuItem on.click={Server.head_start.copy_from(exercise_id, source.id)}>
+              {source.details.title}
+            </menus.MenuItem>
           }
         </menus.Menu>
       }

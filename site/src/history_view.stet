@@ -1,7 +1,7 @@
 // What has happened to a claim, with each amendment's changes marked.
+import icons { Icon }
 import extra/diff_view
 import extra/prose_diff { Paragraph, Span }
-import icons { Icon }
 import widgets/relative_time { RelativeTime }
 import ../../src/events { Event, Version }
 import ../../src/history { ShownEntry }
@@ -20,7 +20,9 @@ pub view History(entries: [ShownEntry]) {
               <small class="muted"><RelativeTime at={entry.at} is_past={true}/></small>
             </p>
             <EventDetail event={entry.event}/>
-            if not entry.remarks.is_blank() { <blockquote class="written">{entry.remarks}</blockquote> }
+            if not entry.remarks.is_blank() {
+              <blockquote class="written">{entry.remarks}</blockquote>
+            }
           </div>
         </li>
       }
@@ -34,9 +36,11 @@ pub fn headline(entry: ShownEntry, subject: Str) -> Text {
     :filed(_) => "{entry.actor} filed {subject}"
     :amended(_, _) => "{entry.actor} amended {subject}"
     :withdrawn => "{entry.actor} withdrew {subject}"
-    :ruled(_, is_allowed, _) => "{entry.actor} {if is_allowed { "allowed" } else { "rejected" }} {subject}"
+    :ruled(_, is_allowed, _) =>
+      "{entry.actor} {if is_allowed { "allowed" } else { "rejected" }} {subject}"
     :reopened_by_amendment(base) => "The amendment of claim {base} reopened {subject}"
-    :reopened_by_prior_art => "{entry.actor}'s change to the terms or the inventions reopened {subject}"
+    :reopened_by_prior_art =>
+      "{entry.actor}'s change to the terms or the inventions reopened {subject}"
     :reopened_by_instructor => "{entry.actor} reopened {subject}"
     :appealed => "{entry.actor} appealed the rejection of {subject}"
     :upheld => "{entry.actor} upheld the rejection of {subject}"
@@ -44,13 +48,19 @@ pub fn headline(entry: ShownEntry, subject: Str) -> Text {
 }
 
 pub view EventIcon(event: Event) {
-  <span class="event-icon" class.success={event is :ruled(_, true, _)} class.danger={event is :ruled(_, false, _)}>
+  <span
+    class="event-icon"
+    class.success={event is :ruled(_, true, _)}
+    class.danger={event is :ruled(_, false, _)}
+  >
     match event {
       :filed(_) => <Icon name={icons.file_plus}/>
       :amended(_, _) => <Icon name={icons.pen_line}/>
       :withdrawn => <Icon name={icons.file_x}/>
       :ruled(_, _, _) => <Icon name={icons.stamp}/>
-      :reopened_by_amendment(_) | :reopened_by_prior_art | :reopened_by_instructor => <Icon name={icons.rotate_ccw}/>
+      :reopened_by_amendment(_) | :reopened_by_prior_art | :reopened_by_instructor => <Icon
+        name={icons.rotate_ccw}
+      />
       :appealed | :upheld => <Icon name={icons.scale}/>
     }
   </span>
@@ -59,10 +69,16 @@ pub view EventIcon(event: Event) {
 view EventDetail(event: Event) {
   match event {
     :filed(version) => <p class="muted">{sentence(version)}</p>
-    :amended(was, now) => <diff_view.Prose before={paragraphs(was)} after={paragraphs(now)} whole_text={true}/>
+    :amended(was, now) => <diff_view.Prose
+      before={paragraphs(was)}
+      after={paragraphs(now)}
+      whole_text={true}
+    />
     :ruled(summary, is_allowed, is_supported) => {
       if not is_allowed { <p class="muted">"{summary}."</p> }
-      if not is_supported { <p><span class="badge warning">"Against the chart"</span></p> }
+      if not is_supported {
+        <p><span class="badge warning">"Against the chart"</span></p>
+      }
     }
     else => {}
   }

@@ -21,7 +21,9 @@ view MyClaimsScreen(exercise_id: Text) at "/exercises/{exercise_id}/claims" in E
       <p>"A claim includes every feature of the claims that it builds on."</p>
     </hgroup>
     if @may_write {
-      <a class="button primary" href="/exercises/{exercise_id}/claims/new"><Icon name={icons.plus}/>"Write a claim"</a>
+      <a class="button primary" href="/exercises/{exercise_id}/claims/new">
+        <Icon name={icons.plus}/>"Write a claim"
+      </a>
     }
   </header>
   if @own.claims.is_empty() {
@@ -37,13 +39,19 @@ view MyClaimsScreen(exercise_id: Text) at "/exercises/{exercise_id}/claims" in E
   }
   <ol class="claims">
     for shown in @own.claims.sorted_by(it => copy it.chain) {
-      <ClaimCard id={ClaimId { exercise_id, author_id: @own.author_id, number: shown.number }} tree={@art.tree} shown={shown} may_write={@may_write}/>
+      <ClaimCard
+        id={ClaimId { exercise_id, author_id: @own.author_id, number: shown.number }}
+        tree={@art.tree}
+        shown={shown}
+        may_write={@may_write}
+      />
     }
   </ol>
 }
 
 view ClaimCard(id: ClaimId, tree: Tree, shown: ShownClaim, may_write: Bool) {
   is_withdrawn = shown.standing is :withdrawn
+
   <li
     class="card claim-card"
     class.nested={shown.chain.size > 1}
@@ -60,7 +68,9 @@ view ClaimCard(id: ClaimId, tree: Tree, shown: ShownClaim, may_write: Bool) {
       if not is_withdrawn {
         <div class="row">
           <ChartAnswer is_anticipated={shown.is_anticipated}/>
-          <small class="muted">"{shown.features.size.with_noun("feature", "features")} in all"</small>
+          <small class="muted">
+            "{shown.features.size.with_noun("feature", "features")} in all"
+          </small>
           if may_write {
             <a
               class="button small end"

@@ -12,19 +12,27 @@ pub view StudentTasks(exercise_id: Str, figures: Overview, queue: Queue) {
     <ul class="list tasks">
       if not figures.has_filed {
         <li>
-          <div>"Write your first claim"<small>"Find some features that no earlier invention has together."</small></div>
+          <div>
+            "Write your first claim"
+            <small>"Find some features that no earlier invention has together."</small>
+          </div>
           <a class="button" href="/exercises/{exercise_id}/claims/new">"Write a claim"</a>
         </li>
       }
       for row in figures.to_look_at key row.id.number {
         <li>
-          <div>"Your claim {row.id.number} was rejected"<small>"{row.title}, examined by {row.examiner}"</small></div>
+          <div>
+            "Your claim {row.id.number} was rejected"
+            <small>"{row.title}, examined by {row.examiner}"</small>
+          </div>
           <a class="button" href={case_address(row.id)}>"Answer it"</a>
         </li>
       }
       <li>
         if queue.size == 0 {
-          <div>"No classmate's claim is waiting"<small>"They'll appear here as they're filed."</small></div>
+          <div>
+            "No classmate's claim is waiting"<small>"They'll appear here as they're filed."</small>
+          </div>
         } else {
           <div>"{queue.size.with_noun("claim needs", "claims need")} an examiner"</div>
           <ExamineNext queue={queue}/>
@@ -47,7 +55,11 @@ pub view InstructorTasks(rows: [DocketRow]) {
             <a href={case_address(row.id)}>"{row.author}'s claim {row.id.number}"</a>
             <small>"{row.title}, {row.standing.name} by {row.examiner}"</small>
           </div>
-          if row.is_on_appeal { <span class="badge primary">"On appeal"</span> } else { <span class="badge warning">"Against the chart"</span> }
+          if row.is_on_appeal {
+            <span class="badge primary">"On appeal"</span>
+          } else {
+            <span class="badge warning">"Against the chart"</span>
+          }
         </li>
       }
     </ul>

@@ -26,8 +26,12 @@ view OverviewScreen(exercise_id: Text) at "/exercises/{exercise_id}" in Exercise
     </hgroup>
     if @exercise.may_manage { <ExerciseMenu exercise={@exercise}/> }
   </header>
-  if not @exercise.details.brief.is_blank() { <p class="written brief">{@exercise.details.brief}</p> }
-  if @exercise.may_teach and @art.tree.terms.is_empty() { <HeadStartCard exercise_id={exercise_id}/> }
+  if not @exercise.details.brief.is_blank() {
+    <p class="written brief">{@exercise.details.brief}</p>
+  }
+  if @exercise.may_teach and @art.tree.terms.is_empty() {
+    <HeadStartCard exercise_id={exercise_id}/>
+  }
   if @exercise.code is some(code) and not @exercise.is_closed { <Invitation code={code}/> }
   <dl class="stats">
     <div><dt>"Students"</dt><dd>"{@exercise.student_count}"</dd></div>

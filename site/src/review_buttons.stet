@@ -5,10 +5,10 @@ import ../../src/cases { CaseFile }
 import ../../src/reviews { Explanation }
 import ./layout { FormButtons, TextArea }
 
-table Review | title: Str | hint: Str | accept: Str {
-  appeal | "Appeal" | "The instructor will read this. You can appeal each rejection once." | "Send the appeal"
-  uphold | "Uphold the rejection" | "The author will read this, and can still amend the claim." | "Uphold it"
-  reopen | "Reopen the ruling" | "The claim goes back on the docket, with this in its history." | "Reopen it"
+table Review | title: Str             | hint: Str | accept: Str {
+  appeal     | "Appeal"               | "The instructor will read this. You can appeal each rejection once." | "Send the appeal"
+  uphold     | "Uphold the rejection" | "The author will read this, and can still amend the claim." | "Uphold it"
+  reopen     | "Reopen the ruling"    | "The claim goes back on the docket, with this in its history." | "Reopen it"
 }
 
 pub view ReviewButtons(file: CaseFile) {
@@ -29,7 +29,9 @@ pub view ReviewButtons(file: CaseFile) {
 
   if not offered(file).is_empty() {
     <div class="row">
-      for review in offered(file) key review { <button on.click={@open = review}>{review.title}</button> }
+      for review in offered(file) key review {
+        <button on.click={@open = review}>{review.title}</button>
+      }
     </div>
   }
   if @open is some(review) {

@@ -8,11 +8,11 @@ import ../../src/cases { CaseFile }
 import ../../src/rulings
 import ./layout { TextArea }
 
-table Ground  | label: Str               | hint: Str                                       | cites: Int {
-  allowed     | "Allow"                  | "It's new, and it isn't obvious."               | 0
-  anticipated | "Reject as anticipated"  | "One invention already has every feature."      | 1
-  obvious     | "Reject as obvious"      | "Anyone would think of combining two of them."  | 2
-  unclear     | "Reject as unclear"      | "The features don't add up to an invention."    | 0
+table Ground  | label: Str              | hint: Str                                      | cites: Int {
+  allowed     | "Allow"                 | "It's new, and it isn't obvious."              | 0
+  anticipated | "Reject as anticipated" | "One invention already has every feature."     | 1
+  obvious     | "Reject as obvious"     | "Anyone would think of combining two of them." | 2
+  unclear     | "Reject as unclear"     | "The features don't add up to an invention."   | 0
 }
 
 // It's none until the inventions that the ground needs have been chosen.
@@ -35,7 +35,10 @@ pub view RulingForm(art: PriorArt, file: CaseFile) {
   action send(reasons: Remarks) {
     skip if running
 
-    if @ground is none { fail calls.invalid("Choose whether to allow or reject the claim.") }
+    if @ground is none {
+      fail calls.invalid("Choose whether to allow or reject the claim.")
+    }
+
     chosen = @choice else fail calls.invalid("Choose the inventions that your rejection cites.")
     await Server.rulings.rule(@reading.seen, chosen, reasons)
   }
@@ -45,7 +48,13 @@ pub view RulingForm(art: PriorArt, file: CaseFile) {
     <fieldset class="grounds" aria-label="Decision">
       for option in Ground.all if option.cites <= art.inventions.size {
         <label>
-          <input type="radio" name="ground" aria-label={option.label} checked={@ground == option} on.change={@ground = option}/>
+          <input
+            type="radio"
+            name="ground"
+            aria-label={option.label}
+            checked={@ground == option}
+            on.change={@ground = option}
+          />
           <span><b>{option.label}</b><small>{option.hint}</small></span>
         </label>
       }
@@ -54,7 +63,9 @@ pub view RulingForm(art: PriorArt, file: CaseFile) {
     if cites > 0 {
       <div class="beside">
         <InventionSelect label="Invention cited" chart={file.case.chart} chosen={edit @first}/>
-        if cites > 1 { <InventionSelect label="Combined with" chart={file.case.chart} chosen={edit @second}/> }
+        if cites > 1 {
+          <InventionSelect label="Combined with" chart={file.case.chart} chosen={edit @second}/>
+        }
       </div>
     }
     if @choice is some(choice) and not choice.is_supported(art, file.shown.features) {
@@ -62,7 +73,11 @@ pub view RulingForm(art: PriorArt, file: CaseFile) {
         "The chart doesn't support that. You can still rule this way, but the ruling will be marked."
       </p>
     }
-    <TextArea label="Reasons" name="reasons" hint="A rejection needs reasons, which the author will read."/>
+    <TextArea
+      label="Reasons"
+      name="reasons"
+      hint="A rejection needs reasons, which the author will read."
+    />
     <footer><button class="primary">"Issue the ruling"</button></footer>
   </form>
 }

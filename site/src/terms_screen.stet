@@ -93,7 +93,13 @@ view TermCard(exercise_id: Str, art: PriorArt, id: TermId, term: Term, may_teach
       <dt>"In a claim, it's covered by an earlier"</dt>
       <dd><TermChips tree={art.tree} ids={@all.filter(other => art.tree.covers(other, id))}/></dd>
       <dt>"Earlier inventions that cover it"</dt>
-      <dd>if @covering.is_empty() { "None, so any claim that has it is new." } else { {@covering.join(", ")} }</dd>
+      <dd>
+        if @covering.is_empty() {
+          "None, so any claim that has it is new."
+        } else {
+          {@covering.join(", ")}
+        }
+      </dd>
     </dl>
     if may_teach {
       <TermButtons exercise_id={exercise_id} tree={art.tree} id={id} term={term}/>
