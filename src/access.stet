@@ -19,7 +19,7 @@ pub check Seat {
   pub readonly kind: SeatKind,
   pub readonly is_closed: Bool,
   reader: Reader,
-}
+} where reader.owner == exercise_id
 
 fn find_seat(db: State, user_id: Str, rank: Int, exercise_id: Str) -> Seat? {
   // Its instructor and its students get a seat, and nobody else. It opens only that exercise's
@@ -145,6 +145,12 @@ pub fn Seat.may_examine(self, author_id: Str) -> Bool {
 // It's empty for someone who has written nothing, or who isn't a student here.
 pub fn application_of(db: State, seat: Seat, author_id: Str) -> Application {
   if not db.enrollments.has((seat.exercise_id, author_id)) { return Application {} }
+  application_on_file(db, seat, author_id)
+}
+
+// This finds a removed student's too, so it's for keeping their claims right and not for showing
+// them.
+pub fn application_on_file(db: State, seat: Seat, author_id: Str) -> Application {
   db.applications.get((seat.exercise_id, author_id))?.read(seat.reader) else Application {}
 }
 
@@ -163,14 +169,9 @@ pub fn class_applications(db: State, seat: Seat) -> Map<Text, Application> {
   Map.of(student_ids(db, seat), id => (copy id, application_of(db, seat, id)))
 }
 
-// The same, but with those of students who have been removed, and who may come back.
-pub fn all_applications(db: State, seat: Seat) -> Map<Text, Application> {
-  var found = Map<Text, Application>()
-  for row in db.applications.all().under(seat.exercise_id) {
-    if row.value().read(seat.reader) is some(theirs) { found[row.key().1] = theirs }
-  }
-
-  found
+// Everyone who has written a claim here, including students who were removed and may come back.
+pub fn author_ids(db: State, seat: Seat) -> List<Text> {
+  db.applications.all().under(seat.exercise_id).keys().map(key => key.1)
 }
 
 // A claim's latest 200 entries, by id and newest first.
@@ -190,7 +191,8 @@ pub fn recent_history(db: State, seat: Seat, limit: Int) -> Map<Text, Entry> {
   var found = Map<Text, Entry>()
   for row in db.history.all().under(seat.exercise_id).reversed() {
     if found.size >= limit { break }
-    if row.value().read(seat.reader) is some(entry) and db.enrollments.has((seat.exercise_id, entry.author_id)) {
+    if row.value().read(seat.reader) is some(entry)
+        and db.enrollments.has((seat.exercise_id, entry.author_id)) {
       found[row.key().1] = entry
     }
   }

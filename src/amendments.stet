@@ -24,7 +24,7 @@ export mutation amend(
   wording = change.over(was)
   library.check_features(art, wording.features)
   reopened = own.amend(number, wording, tx.now)
-  db.put_application(exercise_id, seat.user_id, own)
+  db.put_application(tx, exercise_id, seat.user_id, own)
 
   amended = Event.amended(Version.of(art.tree, was), Version.of(art.tree, wording))
   history.record(edit db, edit tx, ClaimId.own(seat, number), amended, remarks: remarks)

@@ -1,5 +1,6 @@
 // One student's claims in one exercise, which a patent office would call their application.
 part application_proofs
+part application_rules
 
 import calls
 import ../share/decision { Decision }
@@ -63,6 +64,7 @@ pub fn Application.rests_on(self, number: Int, base: Int) -> Bool {
 }
 
 pub spec fn Application.descends(self, number: Int, base: Int) -> Bool {
+  claim if result { base <= number }
   decreases max(number, 0)
 
   @claims.get(number) is some(filed)
@@ -105,6 +107,10 @@ fn Application.own_features(self, number: Int) -> List<TermId> {
 
 // Returns the new claim's number.
 pub fn Application.file(edit self, wording: Wording, now: Moment) -> Int {
+  claim if succeeds {
+    is_only_ruled_by(old self, self, none) and has_no_stale_ruling(old self, self)
+  }
+
   if @claims.size >= max_claims {
     fail calls.invalid("You can write up to {max_claims} claims.")
   }
@@ -131,6 +137,10 @@ pub fn Application.amend(edit self, number: Int, wording: Wording, now: Moment) 
     }
   }
 
+  claim if succeeds {
+    is_only_ruled_by(old self, self, none) and has_no_stale_ruling(old self, self)
+  }
+
   filed = @get(number)
   if filed.status is :withdrawn { fail calls.invalid("That claim has been withdrawn.") }
   if filed.wording == wording { fail calls.invalid("You haven't changed anything.") }
@@ -138,23 +148,16 @@ pub fn Application.amend(edit self, number: Int, wording: Wording, now: Moment) 
 
   affected = @claims.keys().filter(other => @rests_on(other, number))
   reopened = affected.filter(other => @ruling(other) is not none)
-  for done, other in affected {
-    invariant @claims.size == (old @claims).size
-    invariant every n, was in old @claims {
-      @claims.get(n) == Claim {
-        wording: was.wording,
-        status: if affected[..done].has(n) and was.status is not :withdrawn {
-          :waiting(now)
-        } else {
-          was.status
-        },
-      }
+  @reopen(affected, now)
+  @put(number, Claim { wording, status: :waiting(now) })
+  prove every other: Int {
+    if not (old self).descends(other, number) { not @descends(other, number) }
+  } by {
+    if not (old self).descends(other, number) {
+      other_claims_keep_their_bases(old self, self, number, other, number)
     }
-
-    @reopen(other, now)
   }
 
-  @put(number, Claim { wording, status: :waiting(now) })
   reopened
 }
 
@@ -186,7 +189,13 @@ pub fn Application.ruling(self, number: Int) -> Ruling? {
 }
 
 // The first ruling stands until it's reopened.
-pub fn Application.rule(edit self, number: Int, take ruling: Ruling) {
+pub fn Application.rule(edit self, number: Int, ruling: Ruling) {
+  claim if succeeds {
+    says_the_same(old self, self)
+      and has_no_stale_ruling(old self, self)
+      and is_only_ruled_by(old self, self, ruling.examiner_id)
+  }
+
   filed = @get(number)
   match filed.status {
     :waiting(_) => @put(number, Claim { ..filed, status: :ruled(ruling, :not_made) })
@@ -195,10 +204,17 @@ pub fn Application.rule(edit self, number: Int, take ruling: Ruling) {
   }
 }
 
-// Sends a claim to the back of the queue, unless it has been withdrawn.
-pub fn Application.reopen(edit self, number: Int, now: Moment) {
-  filed = @claims.get(number) else return
-  if filed.status is not :withdrawn { @put(number, Claim { ..filed, status: :waiting(now) }) }
+// Has each of these claims wait for a new ruling, unless it has been withdrawn.
+pub fn Application.reopen(edit self, numbers: [Int], now: Moment) {
+  claim is_reopened(old self, self, numbers, now)
+  claim is_harmless(old self, self)
+
+  for done, number in numbers {
+    invariant is_reopened(old self, self, numbers[..done], now)
+
+    filed = @claims.get(number) else continue
+    if filed.status is not :withdrawn { @put(number, Claim { ..filed, status: :waiting(now) }) }
+  }
 }
 
 // ## Appeals
@@ -208,13 +224,26 @@ pub fn Application.appeal_of(self, number: Int) -> Appeal {
 }
 
 pub fn Application.appeal(edit self, number: Int, argument: Remarks) {
-  if @ruling(number)?.decision is none | some(:allowed) { fail calls.invalid("Only a rejection can be appealed.") }
-  if @appeal_of(number) is not :not_made { fail calls.invalid("This rejection has already been appealed.") }
+  claim if succeeds { is_harmless(old self, self) }
+
+  if @ruling(number)?.decision is none | some(:allowed) {
+    fail calls.invalid("Only a rejection can be appealed.")
+  }
+
+  if @appeal_of(number) is not :not_made {
+    fail calls.invalid("This rejection has already been appealed.")
+  }
+
   @set_appeal(number, :pending(argument))
 }
 
 pub fn Application.dismiss_appeal(edit self, number: Int) {
-  if @appeal_of(number) is not :pending(_) { fail calls.invalid("There's no appeal waiting on this claim.") }
+  claim if succeeds { is_harmless(old self, self) }
+
+  if @appeal_of(number) is not :pending(_) {
+    fail calls.invalid("There's no appeal waiting on this claim.")
+  }
+
   @set_appeal(number, :dismissed)
 }
 

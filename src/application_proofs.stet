@@ -1,5 +1,27 @@
-// What `Application.amend` may leave alone.
+// The definitions and lemmas that the proofs about an application use.
 part of application
+
+// The change rewords nothing, and makes no ruling.
+pub spec fn is_harmless(was: Application, now: Application) -> Bool {
+  says_the_same(was, now) and is_only_ruled_by(was, now, none) and has_no_stale_ruling(was, now)
+}
+
+pub spec fn is_reopened(was: Application, now: Application, numbers: [Int], at: Moment) -> Bool {
+  now.claims.size == was.claims.size and every number: Int {
+    if was.claims.get(number) is some(filed) {
+      now.claims.get(number) == Claim {
+        wording: filed.wording,
+        status: if numbers.has(number) and filed.status is not :withdrawn {
+          :waiting(at)
+        } else {
+          filed.status
+        },
+      }
+    } else {
+      not now.claims.has(number)
+    }
+  }
+}
 
 // An amendment can't change which features any other claim includes, unless that rests on it. So a
 // ruling that it leaves standing is still about the same features.

@@ -59,7 +59,7 @@ export mutation file(edit db: State, edit tx: Tx, exercise_id: Text, wording: Wo
   library.check_features(art, wording.features)
   var own = access.own_application(db, seat)
   number = own.file(wording, tx.now)
-  db.put_application(exercise_id, seat.user_id, own)
+  db.put_application(tx, exercise_id, seat.user_id, own)
   history.record(edit db, edit tx, ClaimId.own(seat, number), :filed(Version.of(art.tree, wording)))
   number
 }
@@ -76,6 +76,6 @@ export mutation withdraw(
   if own.get(number).status is :withdrawn { return }
   seen.check_unchanged(own.get(number).wording)
   own.withdraw(number)
-  db.put_application(exercise_id, seat.user_id, own)
+  db.put_application(tx, exercise_id, seat.user_id, own)
   history.record(edit db, edit tx, ClaimId.own(seat, number), :withdrawn)
 }

@@ -17,17 +17,16 @@ export query prior_art(user: User, db: State, exercise_id: Text) -> PriorArt {
 pub fn save(edit db: State, edit tx: Tx, seat: Seat, art: PriorArt) {
   was = access.prior_art(db, seat)
   db.prior_art.put(seat.exercise_id, art)
-  for author_id, filings in access.all_applications(db, seat) {
+  for author_id in access.author_ids(db, seat) {
+    var filings = access.application_on_file(db, seat, author_id)
     undermined = filings.claims.keys().filter(number => is_undermined(filings, number, was, art))
     if undermined.is_empty() { continue }
-    var reopened = copy filings
+    filings.reopen(undermined, tx.now)
+    db.put_application(tx, seat.exercise_id, author_id, filings)
     for number in undermined {
-      reopened.reopen(number, tx.now)
       id = ClaimId { exercise_id: seat.exercise_id, author_id, number }
       history.record(edit db, edit tx, id, :reopened_by_prior_art)
     }
-
-    db.put_application(seat.exercise_id, author_id, reopened)
   }
 }
 

@@ -15,7 +15,7 @@ export mutation appeal(edit db: State, edit tx: Tx, seen: Seen<Case>, explanatio
   access.check_may_appeal(seat, id.author_id)
   var own = as_seen(db, seat, seen)
   own.appeal(id.number, explanation)
-  db.put_application(id.exercise_id, id.author_id, own)
+  db.put_application(tx, id.exercise_id, id.author_id, own)
   history.record(edit db, edit tx, id, :appealed, remarks: explanation)
 }
 
@@ -23,7 +23,7 @@ export mutation uphold(edit db: State, edit tx: Tx, seen: Seen<Case>, explanatio
   id = seen.value.id
   var filings = as_seen(db, access.seat_to(:teach, db, tx, id.exercise_id), seen)
   filings.dismiss_appeal(id.number)
-  db.put_application(id.exercise_id, id.author_id, filings)
+  db.put_application(tx, id.exercise_id, id.author_id, filings)
   history.record(edit db, edit tx, id, :upheld, remarks: explanation)
 }
 
@@ -32,8 +32,8 @@ export mutation reopen(edit db: State, edit tx: Tx, seen: Seen<Case>, explanatio
   id = seen.value.id
   var filings = as_seen(db, access.seat_to(:teach, db, tx, id.exercise_id), seen)
   if filings.ruling(id.number) is none { fail calls.invalid("This claim has no ruling to reopen.") }
-  filings.reopen(id.number, tx.now)
-  db.put_application(id.exercise_id, id.author_id, filings)
+  filings.reopen([id.number], tx.now)
+  db.put_application(tx, id.exercise_id, id.author_id, filings)
   history.record(edit db, edit tx, id, :reopened_by_instructor, remarks: explanation)
 }
 

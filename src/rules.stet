@@ -1,5 +1,113 @@
-// The tests that `State.rules` makes of a change to a student's claims.
+// The rules that every change to the saved data has to obey.
 part of state
+
+pub State is saved_state.Stored {
+  keeps_members = true
+  keeps_jobs = true
+  staff_role = Role.instructor.rank()  // The lowest rank for an export that takes `Staff`.
+
+  // This runs after every change, whichever mutation, job or sign-up made it. If a rule is broken,
+  // nothing is saved. state.tests breaks each one on purpose.
+  fn rules(before: State, after: State, edit tx: saved_state.Tx) {
+    State { names, exercises, enrollments, prior_art, applications, history } = after
+    is_instructor = tx.role >= Role.instructor.rank()
+
+    only_own_name = names.all_changes(before.names, (member_id, _, _) => member_id == tx.user_id)
+    tx.guard_rule("only an instructor can set someone else's name", only_own_name or is_instructor)
+
+    only_own_exercises = exercises.all_changes(before.exercises, (_, was, now) => {
+      is_instructor
+        and now?.instructor_id == tx.user_id
+        and (was is none or was?.instructor_id == tx.user_id)
+    })
+
+    kept_only_own_exercises =
+      tx.keeps_rule("only its instructor can create or change an exercise", only_own_exercises)
+    proved require kept_only_own_exercises
+
+    only_own_art =
+      prior_art.all_changes(before.prior_art, (id, _, _) => after.is_taught_by(id, tx.user_id))
+    kept_only_own_art =
+      tx.keeps_rule("only the instructor changes the terms and the inventions", only_own_art)
+    proved require kept_only_own_art
+
+    joins_or_is_removed = enrollments.all_changes(before.enrollments, (key, _, now) => {
+      if now is none { after.is_taught_by(key.0, tx.user_id) } else { key.1 == tx.user_id }
+    })
+
+    kept_joins_or_is_removed = tx.keeps_rule(
+      "students join by themselves, and only the instructor removes one",
+      joins_or_is_removed,
+    )
+    proved require kept_joins_or_is_removed
+
+    only_open = applications.all_changes(before.applications, (key, _, _) => before.is_open(key.0))
+      and prior_art.all_changes(before.prior_art, (id, _, _) => before.is_open(id))
+    kept_only_open = tx.keeps_rule(
+      "a closed exercise's terms, inventions, claims and rulings don't change",
+      only_open,
+    )
+    proved require kept_only_open
+
+    kept_history = tx.keeps_rule(
+      "the history is never edited or removed",
+      history.all_old_rows(before.history, _ => false),
+    )
+    proved require kept_history
+
+    guard_claims_and_rulings(before, after, edit tx)
+  }
+}
+
+// `State.put_application` has its callers prove the heart of the first three as well.
+fn guard_claims_and_rulings(before: State, after: State, edit tx: saved_state.Tx) {
+  only_own_claims = all_application_changes(before, after, (key, was, now) => {
+    application.says_the_same(was, now) or (key.1 == tx.user_id and after.enrollments.has(key))
+  })
+
+  tx.guard_rule("only its author writes or changes a claim", only_own_claims)
+
+  only_classmates_rule = all_application_changes(before, after, (key, was, now) => {
+    is_classmate = key.1 != tx.user_id and after.enrollments.has((key.0, tx.user_id))
+    application.is_only_ruled_by(was, now, if is_classmate { tx.user_id } else { none })
+  })
+
+  tx.guard_rule(
+    "only a classmate of its author rules on a claim, in their own name",
+    only_classmates_rule,
+  )
+
+  rulings_are_fresh = all_application_changes(
+    before,
+    after,
+    (_, was, now) => application.has_no_stale_ruling(was, now),
+  )
+  tx.guard_rule("an amendment reopens every ruling that depended on it", rulings_are_fresh)
+
+  rulings_stand = all_application_changes(before, after, (key, was, now) => {
+    application.keeps_other_rulings(was, now) or after.is_taught_by(key.0, tx.user_id)
+  })
+
+  tx.guard_rule("only an amendment, a withdrawal or the instructor ends a ruling", rulings_stand)
+
+  appeals_are_proper = all_application_changes(before, after, (key, was, now) => {
+    (key.1 == tx.user_id or application.has_no_new_appeal_step(was, now, it => it is :pending(_)))
+      and (after.is_taught_by(key.0, tx.user_id)
+        or application.has_no_new_appeal_step(was, now, it => it is :dismissed))
+  })
+
+  tx.guard_rule(
+    "only the author appeals, and only the instructor dismisses an appeal",
+    appeals_are_proper,
+  )
+  tx.guard_rule("a claim's features are in the tree", keeps_claimed_terms(before, after))
+}
+
+fn State.is_taught_by(self, exercise_id: Str, user_id: Str) -> Bool {
+  @exercises.get(exercise_id)?.instructor_id == user_id
+}
+
+fn State.is_open(self, exercise_id: Str) -> Bool { @exercises.get(exercise_id)?.is_closed != true }
 
 // Tests each application that has changed, given its key, and what it was and is.
 fn all_application_changes(
@@ -15,51 +123,6 @@ fn all_application_changes(
 fn opened(key: StudentKey, stored: Private<Application>?) -> Application {
   row = stored else return Application {}
   row.read(private_rows.read_as(key.0)) else Application {}
-}
-
-// Whether the same claims are there, say the same things, and are still withdrawn or not.
-fn says_the_same(was: Application, now: Application) -> Bool {
-  was.claims.size == now.claims.size and now.claims.all((number, filed) => {
-    was.claims.get(number) is some(earlier)
-      and earlier.wording == filed.wording
-      and (earlier.status is :withdrawn) == (filed.status is :withdrawn)
-  })
-}
-
-fn all_new_rulings(was: Application, now: Application, rule: fn(Ruling) -> Bool) -> Bool {
-  now.claims.all((number, filed) => {
-    :ruled(ruling, _) = filed.status else return true
-    was.ruling(number) == ruling or rule(ruling)
-  })
-}
-
-// Whether this claim has been reworded, or any that it rests on.
-fn is_amended(was: Application, now: Application, number: Int) -> Bool {
-  now.claims.any(
-    (base, filed) => was.claims.get(base)?.wording != filed.wording and now.rests_on(number, base)
-  )
-}
-
-fn has_no_stale_ruling(was: Application, now: Application) -> Bool {
-  now.claims.all(
-    (number, filed) => filed.status is not :ruled(_, _) or not is_amended(was, now, number)
-  )
-}
-
-// Whether each ruling is still there, unless its claim has been amended or withdrawn.
-fn keeps_other_rulings(was: Application, now: Application) -> Bool {
-  was.claims.all((number, filed) => {
-    :ruled(ruling, _) = filed.status else return true
-    now.ruling(number) == ruling
-      or now.claims.get(number)?.status is some(:withdrawn)
-      or is_amended(was, now, number)
-  })
-}
-
-fn has_no_new_appeal_step(was: Application, now: Application, is_step: fn(Appeal) -> Bool) -> Bool {
-  now.claims.all((number, _) => {
-    now.appeal_of(number) == was.appeal_of(number) or not is_step(now.appeal_of(number))
-  })
 }
 
 fn uses_only(tree: Tree, filings: Application) -> Bool {

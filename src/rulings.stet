@@ -27,7 +27,7 @@ export mutation rule(
   filings.rule(id.number, Ruling { examiner_id: seat.user_id, decision, reasons, made: tx.now })
   seen.check_unchanged(current)
   check_grounds(art, decision, reasons)
-  db.put_application(id.exercise_id, id.author_id, filings)
+  db.put_application(tx, id.exercise_id, id.author_id, filings)
 
   is_supported = decision.is_supported(art, filings.features(id.number))
   ruled = Event.ruled(decision.in_words(art), decision is :allowed, is_supported)

@@ -1,6 +1,6 @@
 // These tests break each rule in `State.rules` on purpose. The mutations never do, so nothing else
 // would notice if a rule were weakened or removed.
-import ./application { allowed_by, worded }
+import ./application { Ruling, allowed_by, worded }
 import ./tree_edits { hardware }
 
 const stools = Exercise { instructor_id: "ida", title: "Stools", brief: "", code: "A" }
@@ -24,7 +24,7 @@ fn classroom() -> State {
 fn edit_claims<E>(edit db: State, author_id: Str, change: fn(edit Application) fails E) {
   var theirs = opened(("1", author_id), db.applications.get(("1", author_id)))
   change(edit theirs)
-  db.put_application("1", author_id, theirs)
+  db.applications.put(("1", author_id), Private("1", theirs))
 }
 
 // Returns the name of the rule that stops this edit, if one does. Ida and Joe are instructors.
@@ -128,7 +128,7 @@ test "an amendment reopens every ruling that depended on it" {
 }
 
 fn reopen(edit db: State, number: Int) {
-  edit_claims(edit db, "ann", own => own.reopen(number, Moment.epoch()))
+  edit_claims(edit db, "ann", own => own.reopen([number], Moment.epoch()))
 }
 
 test "only an amendment, a withdrawal or the instructor ends a ruling" {

@@ -65,8 +65,8 @@ fn check_unused(db: State, seat: Seat, art: PriorArt, id: TermId) {
     )
   }
 
-  for author_id, theirs in access.all_applications(db, seat) {
-    for number, filed in theirs.claims {
+  for author_id in access.author_ids(db, seat) {
+    for number, filed in access.application_on_file(db, seat, author_id).claims {
       if not filed.wording.features.has(id) { continue }
       author = account.name_of(db, author_id)
       fail calls.invalid(

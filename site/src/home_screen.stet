@@ -58,6 +58,7 @@ view ExerciseCard(exercise: ShownExercise) {
 view JoinForm(code: Str) {
   <section>
     <h2>"Join an exercise"</h2>
+    // allow(unchecked-edit): the code comes from a link, and replaces nothing.
     <form
       class="row join"
       on.submit={
