@@ -3,15 +3,18 @@ import server/access_test { Customer }
 import server/scenarios { anonymous }
 import server/two_worlds
 import ./account { joined, signed_in }
-import ./application { Wording }
+import ./application { Wording, worded }
+import ./cases
 import ./claims
-import ./classroom { Classroom }
+import ./classroom { Classroom, leg, saddle }
 import ./exercises { Details }
+import ./head_start
+import ./history
+import ./inventions
 import ./main { play }
 import ./people { invited }
-import ./vocabulary
-import ./inventions
 import ./reviews
+import ./vocabulary
 
 // This fails if a user can see or change what's another's, or use what's only for staff. It finds
 // each export by itself.
@@ -40,6 +43,26 @@ test "only staff can tell what a member's email address is" with scenarios {
   })
 }
 
+test "nobody outside an exercise can tell what a student has claimed" with scenarios {
+  set_time_limit(5m)
+  two_worlds.run(
+    play,
+    worlds => {
+      (room, mal) = (Classroom.with_inventions(), joined("mal"))
+      _ = worlds.secretly_either(
+        owner: room.ann,
+        outsiders: [copy mal, invited("joe", :instructor).0, anonymous()],
+        () => room.ann.post_call(Server.claims.file(room.id, worded(none, [leg]))),
+        () => room.ann.post_call(Server.claims.file(room.id, worded(none, [saddle]))),
+      )
+
+      _ = mal.post_call(Server.cases.one(room.claim_id(1)))
+      _ = mal.post_call(Server.history.of_claim(room.claim_id(1)))
+    },
+    except: ["POST /_calls/exercises/join"],
+  )
+}
+
 // Each lists what the lower role may use after `except`, so that a new route is refused too.
 const only_for_admins = """
   /_calls/people/* except /_calls/people/list /_calls/people/invite /_calls/people/withdraw
@@ -49,7 +72,8 @@ const only_for_admins = """
 const only_for_instructors = """
   /_calls/* except /_calls/account/* /_calls/reset/* /_calls/session /_calls/sign_out
   /_calls/exercises/mine /_calls/exercises/one /_calls/exercises/join /_calls/library/prior_art
-  /_calls/amendments/amend /_calls/claims/* /_calls/cases/* /_calls/docket/* /_calls/history/* /_calls/overview/* /_calls/reviews/appeal /_calls/rulings/rule
+  /_calls/claims/* /_calls/amendments/amend /_calls/rulings/rule /_calls/reviews/appeal
+  /_calls/cases/* /_calls/docket/* /_calls/history/* /_calls/overview/*
   """
 
 // This is called for each of two classes, on one server.
@@ -83,11 +107,11 @@ fn set_up_class(name: Str) -> Customer {
 fn use_every_route(room: Classroom, name: Str) {
   room.ida.send(Server.vocabulary.add(room.id, none, "seat {name}\nleg {name}\nstool {name}"))
   room.ida.send(Server.vocabulary.add(room.id, 1, "spare {name}"))
-  room.move_term(3, under: 1)
   room.ida.send(Server.vocabulary.delete(room.id, 4, Seen.of("spare {name}")))
 
   room.add_invention("Spare {name}", [1])
   room.add_invention("Bench {name}", [1])
+  room.add_invention("Perch {name}", [2])
   room.set_features(2, [1, 2])
   room.ida.send(Server.inventions.delete(room.id, Seen.of(room.art().inventions[0])))
 
@@ -105,4 +129,11 @@ fn use_every_route(room: Classroom, name: Str) {
   room.ann.send(Server.reviews.appeal(room.seen(1), "Appeal by {name}"))
   room.ida.send(Server.reviews.uphold(room.seen(1), "Upheld for {name}"))
   room.ida.send(Server.reviews.reopen(room.seen(1), "Reopened for {name}"))
+  room.rule(1, :unclear)
+  room.amend(1, none, [1])
+  room.rule(1, :obvious(2, 3))
+  room.move_term(3, under: 1)
+
+  next_id = room.ida.send(Server.exercises.create(Details { title: "Next {name}", brief: name }))
+  room.ida.send(Server.head_start.copy_from(next_id, room.id))
 }

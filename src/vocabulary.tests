@@ -1,7 +1,8 @@
 import test_tabs { css }
 import server/scenarios { wait }
-import ./classroom { Classroom, rivet, screw }
+import ./classroom { Classroom, handle, rivet, screw }
 import ./main { play }
+import ./people { invited }
 
 with scenarios
 
@@ -75,5 +76,16 @@ test "a student can't change the terms" with test_tabs {
     expect not tab.is_visible(each("Add terms", "Rename or move", "Delete"))
     expect room.ann.send(Server.vocabulary.delete(room.id, rivet, Seen.of("rivet"))) fails e
       and e.message == "Only the instructor can do that."
+  })
+}
+
+test "another exercise's instructor can't change the terms" {
+  play(() => {
+    room = Classroom.with_terms()
+    was = TermDetails { name: "handle", parent: none }
+    renaming =
+      Server.vocabulary.update(room.id, handle, Edit.of(was, TermDetails { ..was, name: "grip" }))
+    expect invited("joe", :instructor).0.send(renaming) fails e and e.kind is :not_found
+    expect room.ida.send(renaming).name == "grip"
   })
 }
