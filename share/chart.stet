@@ -53,29 +53,8 @@ pub fn columns(art: PriorArt, claimed: [TermId]) -> List<Column> {
     .sorted_by(it => -it.covered_count())
 }
 
-// The chart's answer, without its cells.
-pub fn is_anticipated(art: PriorArt, claimed: [TermId]) -> Bool {
-  claim result == (any invention in art.inventions {
-    all_covered(art.tree, invention.details.features, claimed)
-  })
-
-  art.inventions.any(invention => has_every_feature(art.tree, invention.details.features, claimed))
-}
-
-pub fn has_every_feature(tree: Tree, earlier: [TermId], claimed: [TermId]) -> Bool {
-  claim result == all_covered(tree, earlier, claimed)
-
-  claimed.all(wanted => earlier.any(feature => tree.covers(feature, wanted)))
-}
-
 pub spec fn all_covered(tree: Tree, earlier: [TermId], claimed: [TermId]) -> Bool {
   every wanted in claimed {
     any feature in earlier { tree.is_kind_of(feature, wanted) }
   }
-}
-
-// A student can't lose a claim's novelty by adding features to it.
-pub proof fn narrowing_keeps_novelty(art: PriorArt, broad: [TermId], narrow: [TermId]) {
-  require every feature in broad { narrow.has(feature) }
-  claim if not is_anticipated(art, broad) { not is_anticipated(art, narrow) }
 }

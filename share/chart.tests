@@ -33,16 +33,6 @@ test "a screw covers a fastener, but a fastener doesn't cover a screw, and nor d
   expect cell(tree, [fastener, screw], screw) == :covered(screw)
 }
 
-test "features that are spread over two inventions don't anticipate a claim" {
-  expect not is_anticipated(art_with([[seat], [screw]]), [seat, screw])
-  expect is_anticipated(art_with([[seat], [rivet, screw, seat]]), [seat, screw])
-  expect not is_anticipated(art_with([]), [seat])
-}
-
-test "one earlier feature can cover two claimed ones" {
-  expect is_anticipated(art_with([[screw]]), [fastener, screw])
-}
-
 test "the closest invention comes first, and ties keep their order" {
   chart = columns(art_with([[rivet], [seat], [screw, seat], [screw]]), [seat, screw])
   expect chart.map(it => (it.invention.id, it.covered_count())) == [(3, 2), (2, 1), (4, 1), (1, 0)]

@@ -1,6 +1,6 @@
 // What an examiner can decide about a claim, and whether the chart bears that out.
-import ./chart
 import ./prior_art { InventionId, PriorArt }
+import ./search { Search }
 import ./terms { TermId }
 
 // Every case but the first is a rejection.
@@ -33,16 +33,10 @@ fn name(art: PriorArt, id: InventionId) -> Text {
 
 // The chart can't say whether a combination is obvious or a claim is clear. So it supports any
 // rejection whose cited inventions are there, and have the features between them.
-pub fn Decision.is_supported(self, art: PriorArt, claimed: [TermId]) -> Bool {
+pub fn Decision.is_supported(self, found: Search, claimed: [TermId]) -> Bool {
   match self {
-    :allowed => not chart.is_anticipated(art, claimed)
+    :allowed => not found.is_anticipated(claimed)
     :unclear => true
-    else => have_every_feature(art, @cited(), claimed)
+    else => found.have_every_feature(@cited(), claimed)
   }
-}
-
-fn have_every_feature(art: PriorArt, cited: [InventionId], claimed: [TermId]) -> Bool {
-  found = cited.filter_map(id => art.invention(id))
-  pooled = found.flat_map(invention => copy invention.details.features)
-  found.size == cited.size and chart.has_every_feature(art.tree, pooled, claimed)
 }

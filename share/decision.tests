@@ -1,16 +1,16 @@
 import ./chart { art_with, fastener, rivet, screw, seat }
 
 test "the chart supports allowing a claim that no one invention has" {
-  art = art_with([[seat, rivet], [screw]])
-  expect Decision.allowed.is_supported(art, [seat, screw])
-  expect not Decision.allowed.is_supported(art, [seat, fastener])
+  found = Search(art_with([[seat, rivet], [screw]]))
+  expect Decision.allowed.is_supported(found, [seat, screw])
+  expect not Decision.allowed.is_supported(found, [seat, fastener])
 }
 
 test "a rejection is supported only by the inventions that it cites" {
-  art = art_with([[seat, rivet], [screw], [fastener]])
-  expect Decision.anticipated(1).is_supported(art, [seat, fastener])
-  expect not Decision.anticipated(each(2, 3, 99)).is_supported(art, [seat, fastener])
-  expect Decision.obvious(1, 2).is_supported(art, [seat, screw])
-  expect not Decision.obvious(1, 3).is_supported(art, [seat, screw])
-  expect not Decision.obvious(1, 99).is_supported(art, [seat])
+  found = Search(art_with([[seat, rivet], [screw], [fastener]]))
+  expect Decision.anticipated(1).is_supported(found, [seat, fastener])
+  expect not Decision.anticipated(each(2, 3, 99)).is_supported(found, [seat, fastener])
+  expect Decision.obvious(1, 2).is_supported(found, [seat, screw])
+  expect not Decision.obvious(1, 3).is_supported(found, [seat, screw])
+  expect not Decision.obvious(1, 99).is_supported(found, [seat])
 }

@@ -45,6 +45,8 @@ pub fn Tree.covers(self, earlier: TermId, claimed: TermId) -> Bool {
 
 // The ids from the most general term down to this one.
 pub fn Tree.path(self, id: TermId) -> List<TermId> {
+  claim every general: TermId { result.has(general) == @is_kind_of(id, general) }
+
   term = @terms.get(id) else return []
   parent = term.parent else return [id]
 

@@ -3,6 +3,7 @@ import server/backend { User }
 import ../share/chart { Column }
 import ../share/decision { Decision }
 import ../share/prior_art { PriorArt }
+import ../share/search { Search }
 import ./access { Seat }
 import ./account
 import ./application { Appeal, Application, Wording }
@@ -41,14 +42,14 @@ pub data ShownRuling {
   appeal: Appeal,
 }
 
-fn shown_ruling(db: State, art: PriorArt, filings: Application, number: Int) -> ShownRuling? {
+fn shown_ruling(db: State, search: Search, filings: Application, number: Int) -> ShownRuling? {
   ruling = try filings.ruling(number)
   ShownRuling {
     examiner: account.name_of(db, ruling.examiner_id),
     decision: ruling.decision,
     reasons: ruling.reasons,
     made: ruling.made,
-    is_supported: ruling.decision.is_supported(art, filings.features(number)),
+    is_supported: ruling.decision.is_supported(search, filings.features(number)),
     appeal: filings.appeal_of(number),
   }
 }
@@ -77,16 +78,17 @@ export query own(user: User, db: State, exercise_id: Text, number: Int) -> CaseF
 }
 
 fn case_file(db: State, seat: Seat, id: ClaimId) -> CaseFile {
-  (art, filings) = (access.prior_art(db, seat), access.application_of(db, seat, id.author_id))
-  shown = claims.shown(art, filings, id.number)
+  (search, filings) =
+    (Search(access.prior_art(db, seat)), access.application_of(db, seat, id.author_id))
+  shown = claims.shown(search, filings, id.number)
   others =
-    filings.claims.keys().filter(it => it != id.number).map(it => claims.shown(art, filings, it))
+    filings.claims.keys().filter(it => it != id.number).map(it => claims.shown(search, filings, it))
   CaseFile {
-    case: case_of(art, filings, id),
+    case: case_of(search.art, filings, id),
     author: account.name_of(db, id.author_id),
     bases: others.filter(it => shown.chain.has(it.number)),
     dependents: others.filter(it => it.chain.has(id.number) and it.standing is not :withdrawn),
-    ruling: shown_ruling(db, art, filings, id.number),
+    ruling: shown_ruling(db, search, filings, id.number),
     is_mine: seat.is_author(id.author_id),
     may_amend: seat.may_amend(id.author_id) and shown.standing is not :withdrawn,
     may_rule: seat.may_examine(id.author_id) and shown.standing is :waiting,

@@ -1,8 +1,7 @@
 // A student's own claims.
 import calls { Seen }
 import server/backend { Tx, User }
-import ../share/chart
-import ../share/prior_art { PriorArt }
+import ../share/search { Search }
 import ../share/terms { TermId }
 import ./access
 import ./application { Application, Status, Wording }
@@ -31,14 +30,14 @@ pub data ShownClaim {
   is_anticipated: Bool,
 }
 
-pub fn shown(art: PriorArt, filings: Application, number: Int) -> ShownClaim {
+pub fn shown(search: Search, filings: Application, number: Int) -> ShownClaim {
   filed = filings.get(number)
   features = filings.features(number)
   ShownClaim {
     number,
     wording: filed.wording,
     chain: filings.chain(number),
-    is_anticipated: chart.is_anticipated(art, features),
+    is_anticipated: search.is_anticipated(features),
     features,
     standing: standing(filed.status),
   }
@@ -48,8 +47,11 @@ pub data OwnClaims { author_id: Text, claims: List<ShownClaim> }
 
 export query mine(user: User, db: State, exercise_id: Text) -> OwnClaims {
   seat = access.seat(db, user, exercise_id)
-  (art, own) = (access.prior_art(db, seat), access.own_application(db, seat))
-  OwnClaims { author_id: user.id, claims: own.claims.keys().map(number => shown(art, own, number)) }
+  (search, own) = (Search(access.prior_art(db, seat)), access.own_application(db, seat))
+  OwnClaims {
+    author_id: user.id,
+    claims: own.claims.keys().map(number => shown(search, own, number)),
+  }
 }
 
 // Returns the new claim's number.

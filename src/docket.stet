@@ -1,8 +1,7 @@
 // Every claim in an exercise, and which one to examine next.
 import fields
 import server/backend { User }
-import ../share/chart
-import ../share/prior_art { PriorArt }
+import ../share/search { Search }
 import ./access { Seat }
 import ./account
 import ./application { Application }
@@ -29,23 +28,27 @@ export query rows(user: User, db: State, exercise_id: Text) -> List<DocketRow> {
 }
 
 pub fn class_rows(db: State, seat: Seat) -> List<DocketRow> {
-  art = access.prior_art(db, seat)
-  access.student_ids(db, seat).flat_map(author_id => rows_by(db, seat, art, author_id))
+  search = Search(access.prior_art(db, seat))
+  access.student_ids(db, seat).flat_map(author_id => rows_by(db, seat, search, author_id))
 }
 
 // Withdrawn claims are left out.
-pub fn rows_by(db: State, seat: Seat, art: PriorArt, author_id: Str) -> List<DocketRow> {
+pub fn rows_by(db: State, seat: Seat, search: Search, author_id: Str) -> List<DocketRow> {
   filings = access.application_of(db, seat, author_id)
   var found = List<DocketRow>()
   for number, filed in filings.claims {
     if filed.status is :withdrawn { continue }
-    found.push(row(db, art, filings, ClaimId { exercise_id: seat.exercise_id, author_id, number }))
+    found.push(row(db, search, filings, ClaimId {
+      exercise_id: seat.exercise_id,
+      author_id,
+      number,
+    }))
   }
 
   found
 }
 
-fn row(db: State, art: PriorArt, filings: Application, id: ClaimId) -> DocketRow {
+fn row(db: State, search: Search, filings: Application, id: ClaimId) -> DocketRow {
   (filed, features, ruling) =
     (filings.get(id.number), filings.features(id.number), filings.ruling(id.number))
   DocketRow {
@@ -53,10 +56,10 @@ fn row(db: State, art: PriorArt, filings: Application, id: ClaimId) -> DocketRow
     title: filed.wording.title,
     author: account.name_of(db, id.author_id),
     feature_count: features.size,
-    is_anticipated: chart.is_anticipated(art, features),
+    is_anticipated: search.is_anticipated(features),
     standing: claims.standing(filed.status),
     examiner: ruling.map(it => account.name_of(db, it.examiner_id)) else "",
-    is_against_chart: ruling is some(made) and not made.decision.is_supported(art, features),
+    is_against_chart: ruling is some(made) and not made.decision.is_supported(search, features),
     is_on_appeal: filings.appeal_of(id.number) is :pending(_),
   }
 }

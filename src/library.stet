@@ -2,6 +2,7 @@
 import calls
 import server/backend { Tx, User }
 import ../share/prior_art { PriorArt }
+import ../share/search { Search }
 import ../share/terms { TermId }
 import ./access { Seat }
 import ./application { Application }
@@ -15,11 +16,11 @@ export query prior_art(user: User, db: State, exercise_id: Text) -> PriorArt {
 
 // Saves the instructor's change, and reopens the rulings that it undermines.
 pub fn save(edit db: State, edit tx: Tx, seat: Seat, art: PriorArt) {
-  was = access.prior_art(db, seat)
+  (was, now) = (Search(access.prior_art(db, seat)), Search(art))
   db.prior_art.put(seat.exercise_id, art)
   for author_id in access.author_ids(db, seat) {
     var filings = access.application_on_file(db, seat, author_id)
-    undermined = filings.claims.keys().filter(number => is_undermined(filings, number, was, art))
+    undermined = filings.claims.keys().filter(number => is_undermined(filings, number, was, now))
     if undermined.is_empty() { continue }
     filings.reopen(undermined, tx.now)
     db.put_application(tx, seat.exercise_id, author_id, filings)
@@ -31,10 +32,10 @@ pub fn save(edit db: State, edit tx: Tx, seat: Seat, art: PriorArt) {
 }
 
 // A ruling that was already against the chart stands, unless an invention that it cites has gone.
-fn is_undermined(filings: Application, number: Int, was: PriorArt, now: PriorArt) -> Bool {
+fn is_undermined(filings: Application, number: Int, was: Search, now: Search) -> Bool {
   ruling = filings.ruling(number) else return false
   (decision, features) = (ruling.decision, filings.features(number))
-  decision.cited().any(id => now.invention(id) is none)
+  decision.cited().any(id => now.art.invention(id) is none)
     or (decision.is_supported(was, features) and not decision.is_supported(now, features))
 }
 

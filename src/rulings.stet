@@ -3,6 +3,7 @@ import calls { Seen }
 import server/backend { Tx }
 import ../share/decision { Decision }
 import ../share/prior_art { PriorArt }
+import ../share/search { Search }
 import ./access
 import ./application { Remarks, Ruling }
 import ./cases { Case }
@@ -29,7 +30,7 @@ export mutation rule(
   check_grounds(art, decision, reasons)
   db.put_application(tx, id.exercise_id, id.author_id, filings)
 
-  is_supported = decision.is_supported(art, filings.features(id.number))
+  is_supported = decision.is_supported(Search(art), filings.features(id.number))
   ruled = Event.ruled(decision.in_words(art), decision is :allowed, is_supported)
   history.record(edit db, edit tx, id, ruled, remarks: reasons)
 }

@@ -3,6 +3,7 @@ import calls
 import ../../share/chart { Column }
 import ../../share/decision { Decision }
 import ../../share/prior_art { InventionId, PriorArt }
+import ../../share/search { Search }
 import ../../src/application { Remarks }
 import ../../src/cases { CaseFile }
 import ../../src/rulings
@@ -68,7 +69,7 @@ pub view RulingForm(art: PriorArt, file: CaseFile) {
         }
       </div>
     }
-    if @choice is some(choice) and not choice.is_supported(art, file.shown.features) {
+    if @choice is some(choice) and not choice.is_supported(Search(art), file.shown.features) {
       <p class="alert warning" role="status">
         "The chart doesn't support that. You can still rule this way, but the ruling will be marked."
       </p>

@@ -4,7 +4,6 @@ import icons { Icon }
 import extra/tree_view
 import extra/viewers/trees
 import widgets/dialog
-import ../../share/chart
 import ../../share/prior_art { PriorArt }
 import ../../share/terms { Term, TermId, Tree }
 import ../../src/exercises
@@ -82,7 +81,7 @@ view TermTree(tree: Tree, selected: TermId?, on.select: TermId?) {
 view TermCard(exercise_id: Str, art: PriorArt, id: TermId, term: Term, may_teach: Bool) {
   live all = art.tree.in_order()
   live covering = art.inventions
-    .filter(it => chart.has_every_feature(art.tree, it.details.features, [id]))
+    .filter(it => it.details.features.any(feature => art.tree.covers(feature, id)))
     .map(it => Text(it.details.name))
 
   <article class="card stack term-card">

@@ -1,0 +1,57 @@
+// The chart's answers without its cells, for a screen that lists a whole class's claims. What each
+// invention covers is worked out once, and not for every claim.
+import ./chart { all_covered }
+import ./prior_art { InventionId, PriorArt }
+import ./terms { TermId, Tree }
+
+// `covered` has a set of terms for each invention, in the same order.
+pub type Search { pub readonly art: PriorArt, covered: List<Set<TermId>> }
+  claim @covered.size == @art.inventions.size
+  claim every i, invention in @art.inventions {
+    is_all_it_covers(@art.tree, invention.details.features, @covered[i])
+  }
+
+spec fn is_all_it_covers(tree: Tree, earlier: [TermId], covered: Set<TermId>) -> Bool {
+  every term: TermId {
+    covered.has(term) == (any feature in earlier { tree.is_kind_of(feature, term) })
+  }
+}
+
+pub fn Search.new(take art: PriorArt) -> Search {
+  covered = art.inventions.map(invention => covered_terms(art.tree, invention.details.features))
+  Search { art, covered }
+}
+
+fn covered_terms(tree: Tree, earlier: [TermId]) -> Set<TermId> {
+  claim is_all_it_covers(tree, earlier, result)
+
+  var covered = Set<TermId>()
+  for done, feature in earlier {
+    invariant is_all_it_covers(tree, earlier[..done], covered)
+
+    covered.extend(tree.path(feature))
+  }
+
+  covered
+}
+
+// Whether one invention, by itself, has every feature.
+pub fn Search.is_anticipated(self, claimed: [TermId]) -> Bool {
+  claim result == (any invention in @art.inventions {
+    all_covered(@art.tree, invention.details.features, claimed)
+  })
+
+  @covered.any(terms => claimed.all(term => terms.has(term)))
+}
+
+// Whether these inventions all exist, and have every feature between them.
+pub fn Search.have_every_feature(self, cited: [InventionId], claimed: [TermId]) -> Bool {
+  positions = cited.filter_map(id => @art.inventions.find_where(invention => invention.id == id))
+  positions.size == cited.size and claimed.all(term => positions.any(i => @covered[i].has(term)))
+}
+
+// A student can't lose a claim's novelty by adding features to it.
+pub proof fn narrowing_keeps_novelty(search: Search, broad: [TermId], narrow: [TermId]) {
+  require every feature in broad { narrow.has(feature) }
+  claim if not search.is_anticipated(broad) { not search.is_anticipated(narrow) }
+}

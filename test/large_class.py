@@ -1,0 +1,114 @@
+#!/usr/bin/env python3
+"""Runs the built server with every limit of an exercise reached, and a class of 60.
+
+It fails if a request is refused or gives a wrong figure, and prints how long the heavy ones take.
+"""
+import http.client
+import json
+import os
+import re
+import subprocess
+import time
+
+STUDENTS, CLAIMS, INVENTIONS, FEATURES, TERMS, LEVELS = 60, 40, 40, 30, 500, 12
+PASSWORD = "a-long-password"
+
+
+class Client:
+    def __init__(self):
+        self.cookie = ""
+
+    def call(self, name, /, **arguments):
+        connection = http.client.HTTPConnection("127.0.0.1", int(os.environ["PORT"]), timeout=60)
+        headers = {"content-type": "application/json", "origin": os.environ["URL"], "cookie": self.cookie}
+        connection.request("POST", f"/_calls/{name}", json.dumps(arguments), headers)
+        reply = connection.getresponse()
+        body = reply.read()
+        connection.close()
+        assert reply.status == 200, f"{name}: {reply.status} {body[:300]}"
+        if cookies := reply.headers.get_all("set-cookie"):
+            self.cookie = "; ".join(cookie.split(";")[0] for cookie in cookies)
+        return json.loads(body)
+
+    def timed(self, name, /, **arguments):
+        start = time.monotonic()
+        result = self.call(name, **arguments)
+        print(f"{name}: {1000 * (time.monotonic() - start):.0f} ms")
+        return result
+
+
+def wait_for_log(pattern):
+    for _ in range(600):
+        with open("server.log") as log:
+            if found := re.search(pattern, log.read(), re.DOTALL):
+                return found
+        time.sleep(0.05)
+    raise TimeoutError(f"the server never logged {pattern}")
+
+
+def sign_up(count):
+    details = [dict(name=f"Student {n}", email=f"s{n}@example.com", password=PASSWORD) for n in range(count)]
+    for person in details:
+        Client().call("account/join", **person)
+    for person in details:
+        code = wait_for_log(rf"{person['email']}.*?Your code to join.*?(\w{{4}}-\w{{4}}\S*?)(\\n|\s)").group(1)
+        student = Client()
+        student.call("account/join", code=code, **person)
+        yield student
+
+
+def set_up(instructor):
+    """The tree is all chains of the greatest depth, and each invention has the ends of the first 30."""
+    exercise = instructor.call("exercises/create", details={"title": "Large", "brief": ""})
+    outline = "\n".join(" " * (n % LEVELS) + f"term {n + 1}" for n in range(TERMS))
+    instructor.timed("vocabulary/add", exercise_id=exercise, outline=outline)
+    ends = [LEVELS * (chain + 1) for chain in range(FEATURES)]
+    for n in range(INVENTIONS):
+        details = {"name": f"Invention {n}", "description": "x" * 1000, "features": ends}
+        instructor.call("inventions/add", exercise_id=exercise, details=details)
+    return exercise
+
+
+def file_claims(student, exercise):
+    """Each claim builds on the last. From the 13th on, they have a term that no invention has."""
+    for n in range(CLAIMS):
+        features = [LEVELS * chain + n % LEVELS + 1 for chain in range(FEATURES)]
+        if n >= LEVELS:
+            features[-1] = TERMS
+        wording = {"title": f"Claim {n + 1}", "builds_on": n or None, "features": features}
+        student.call("claims/file", exercise_id=exercise, wording=wording)
+
+
+def play():
+    instructor = Client()
+    instructor.call("account/sign_in", email="admin@example.com", password=PASSWORD)
+    exercise = set_up(instructor)
+    code = instructor.call("exercises/one", exercise_id=exercise)["code"]
+    for student in sign_up(STUDENTS):
+        student.call("exercises/join", code=code)
+        file_claims(student, exercise)
+
+    rows = student.timed("docket/rows", exercise_id=exercise)
+    assert len(rows) == STUDENTS * CLAIMS
+    assert sum(row["is_anticipated"] for row in rows) == STUDENTS * LEVELS
+
+    case = student.timed("cases/one", id=rows[CLAIMS - 1]["id"])["case"]
+    student.timed("rulings/rule", seen=case, decision="allowed", reasons="")
+    assert student.timed("docket/queue", exercise_id=exercise)["size"] == (STUDENTS - 1) * CLAIMS - 1
+    assert instructor.timed("overview/of_exercise", exercise_id=exercise)["allowed"] == 1
+    assert len(instructor.timed("progress/of_class", exercise_id=exercise)) == STUDENTS
+
+    was = {"name": f"term {TERMS}", "parent": TERMS - 1}
+    change = {"was": was, "now": {**was, "name": "renamed"}}
+    instructor.timed("vocabulary/update", exercise_id=exercise, id=TERMS, change=change)
+
+
+settings = {"SMTP": "log", "ADMIN_EMAIL": "admin@example.com", "ADMIN_PASSWORD": PASSWORD}
+with open("server.log", "w") as log:
+    server = subprocess.Popen([os.environ["PROGRAM"]], env={**os.environ, **settings}, stdout=log, stderr=log)
+try:
+    wait_for_log("ready")
+    play()
+finally:
+    server.terminate()
+    server.wait()
