@@ -116,3 +116,19 @@ test "an author withdraws a claim, once nothing builds on it" with test_tabs {
     expect room.rule(3, :allowed) fails e and e.message == "This claim has been withdrawn."
   })
 }
+
+test "an amendment may move a claim to an earlier base, and the chart follows" with test_tabs {
+  play(() => {
+    room = Classroom.with_claims()
+    tab = room.ann.open_tab(room.address("claims/3/amend"))
+    expect tab.texts(css("select option"))
+      == ["Nothing (an independent claim)", "Claim 1: A stool", "Claim 2: A stool"]
+    tab.type("Builds on", "Claim 1: A stool")
+    expect tab.texts(css(".chart tbody th"))
+      == ["seat from claim 1", "fastener from claim 1", "handle"]
+    tab.type("Builds on", "Nothing (an independent claim)")
+    expect tab.texts(css(".verdict")) == ["Anticipated. Step stool already has every feature."]
+    tab.click("File the amendment")
+    expect room.claims(room.ann)[2].features == [handle]
+  })
+}

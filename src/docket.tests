@@ -62,3 +62,15 @@ test "an examiner goes from one waiting claim to the next, until there are none"
     expect not tab.is_visible("Examine the next claim") and tab.count(css("nav .count")) == 0
   })
 }
+
+test "the docket can be narrowed to the claims that are waiting" with test_tabs {
+  play(() => {
+    room = Classroom.with_claims()
+    room.rule(1, :unclear)
+    room.rule(3, :allowed)
+    tab = room.bo.open_tab(room.address("docket"))
+    tab.click(css("button:not(th *)", text: "Status"))
+    tab.click(css("[role^=menuitem], [role=option], label", text: "Waiting 2"))
+    expect tab.texts(css(".row-link")) == ["2. A stool", "4. A stool"]
+  })
+}

@@ -45,3 +45,13 @@ test "the history still names an invention that has been deleted" with test_tabs
     expect tab.has_text(css(".history"), "Rejected as anticipated by Milking stool.")
   })
 }
+
+test "the history marks just the rulings that went against the chart" with test_tabs {
+  play(() => {
+    room = Classroom.with_claims()
+    for number in [1, 4] { room.rule(number, :allowed) }
+    expect room.ann.open_tab(room.case_address(1)).texts(css(".history .badge"))
+      == ["Against the chart"]
+    expect room.ann.open_tab(room.case_address(4)).count(css(".history .badge")) == 0
+  })
+}
