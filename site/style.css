@@ -55,6 +55,8 @@ blockquote.written { margin: 0; padding-inline-start: 0.75rem; border-inline-sta
 .title-row { display: flex; align-items: baseline; justify-content: space-between; gap: 1rem; overflow-wrap: anywhere }
 .card-buttons { margin-top: auto }
 .name-and-year { display: grid; grid-template-columns: 1fr 6rem; gap: 1rem }
+/* The widget would make its list as wide as the field, which would hide the chart under it. */
+.feature-picker .floating-panel { min-width: min(20rem, 90vw) !important; max-width: 20rem !important; max-height: 19rem !important }
 .feature-picker { display: grid; gap: 0.375rem }
 
 /* Claims */
