@@ -5,6 +5,7 @@
 - **May one earlier feature cover two claimed ones?** Here it may. An invention with a screw covers a claim that lists both "fastener" and "screw", which is how a claim narrows the one that it builds on.
 - **What if the instructor changes the terms or the inventions after a ruling?** The spec only speaks of amendments. Here such a change reopens each ruling that the chart supported until then and no longer does, and each rejection that cites a deleted invention.
 - **Who examines which claim?** Nobody is assigned. Any classmate may take a waiting claim, and the first ruling stands.
+- **What stops a student examining their own claim from a second account?** Only the instructor, who sees each student's confirmed address and can remove one. Anyone who has an exercise's code can join it.
 
 ## Rules that must always hold
 From the spec:
@@ -18,7 +19,7 @@ From the spec:
 Who may see and do what:
 - **A visitor** can sign in or create an account, and sees nothing else.
 - **A student** joins an exercise with its code. There they see the terms, the inventions and everyone's claims, rulings and history. They write, amend and withdraw their own claims, rule on their classmates', and appeal a rejection of their own.
-- **An instructor** creates exercises. In their own, they alone change the terms and the inventions, see the code and the class's progress, remove students, decide appeals, reopen rulings and close the exercise. They don't write claims or rule there. They can also list, invite and disable students' accounts.
+- **An instructor** creates exercises. In their own, they alone change the terms and the inventions, see the code, the students' addresses and their progress, remove students, decide appeals, reopen rulings and close the exercise. They don't write claims or rule there. They can also list every account, and invite and disable students.
 - **An admin** is an instructor who also gives out roles.
 - Nobody outside an exercise sees anything in it, not even an admin.
 - Only its author changes what a claim says.
@@ -26,3 +27,22 @@ Who may see and do what:
 - A claim's history is never edited or removed.
 - Once an exercise is closed, its terms, inventions, claims and rulings don't change.
 - No term is a kind of itself, and no claim or invention uses a term that isn't in the tree.
+
+## Other rules
+- A feature is one term. A claim's title and an invention's year and description aren't compared.
+- The chart lists the closest inventions first, and shows as "too general" a term that's above the claimed one.
+- A claim is filed as soon as it's written, and the whole class can then read it.
+- A rejection needs reasons and a ground: anticipated by one invention, obvious from two, or unclear.
+- The chart supports an allowance if no one invention has every feature, and a rejection if the inventions that it cites have them all between them. It always supports "unclear".
+- Any change to a claim's title, base or features is an amendment. One that changes nothing is refused.
+- A withdrawn claim keeps its number and history, loses its ruling, and can't come back. A claim can't be withdrawn while another builds on it.
+- An author can appeal each rejection once. Reopening the ruling, in any way, ends the appeal.
+- The instructor can reopen any ruling, with reasons. That doesn't reopen the claims that build on it.
+- "Examine the next claim" begins with a different classmate for each student.
+- A student's count of rulings includes those that were later reopened, each judged by the chart of its day.
+- Terms and inventions need names that differ by more than case. A term can't be deleted while it has kinds, or while an invention or any claim, even a withdrawn one, has it.
+- The sample, or a copy of the instructor's other exercise, can only be loaded into one that has no terms.
+- Removing a student hides their claims and replaces the code. Their rulings stand, and their claims return if they join again.
+- Nobody can join a closed exercise. An exercise can't be deleted or handed to another instructor, and one who is demoted loses sight of theirs.
+- An exercise has up to 500 terms in 12 levels, and 40 inventions. A student has up to 40 claims in it, counting withdrawn ones. A claim or an invention lists 1 to 30 features.
+- A claim's screen shows the latest 200 entries of its history.
