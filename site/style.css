@@ -56,7 +56,7 @@ blockquote.written { margin: 0; padding-inline-start: 0.75rem; border-inline-sta
 .card-buttons { margin-top: auto }
 .name-and-year { display: grid; grid-template-columns: 1fr 6rem; gap: 1rem }
 /* The widget would make its list as wide as the field, which would hide the chart under it. */
-.feature-picker .floating-panel { min-width: min(20rem, 90vw) !important; max-width: 20rem !important; max-height: 19rem !important }
+.feature-picker .floating-panel > * { --anchor-width: min(20rem, 80vw); max-height: min(19rem, var(--available-height)) !important }
 .feature-picker { display: grid; gap: 0.375rem }
 
 /* Claims */
