@@ -1,4 +1,5 @@
 // What an examiner can decide about a claim, and whether the chart bears that out.
+import ./chart { all_covered }
 import ./prior_art { InventionId, PriorArt }
 import ./search { Search }
 import ./terms { TermId }
@@ -34,9 +35,43 @@ fn name(art: PriorArt, id: InventionId) -> Text {
 // The chart can't say whether a combination is obvious or a claim is clear. So it supports any
 // rejection whose cited inventions are there, and have the features between them.
 pub fn Decision.is_supported(self, found: Search, claimed: [TermId]) -> Bool {
+  claim result == chart_supports(found.art, self, claimed)
+
   match self {
     :allowed => not found.is_anticipated(claimed)
     :unclear => true
     else => found.have_every_feature(@cited(), claimed)
   }
+}
+
+// ## What the chart's support means
+
+pub spec fn chart_supports(art: PriorArt, decision: Decision, claimed: [TermId]) -> Bool {
+  match decision {
+    :allowed => every invention in art.inventions {
+      not all_covered(art.tree, invention.details.features, claimed)
+    }
+    :anticipated(by) =>
+      art.invention(by) is some(cited) and all_covered(art.tree, cited.details.features, claimed)
+    :obvious(first, second) => art.invention(first) is some(one)
+      and art.invention(second) is some(other)
+      and all_covered(art.tree, one.details.features + other.details.features, claimed)
+    :unclear => true
+  }
+}
+
+// An examiner who allows or rejects a claim by the columns on their screen is never marked as going
+// against the chart, and one who ignores them always is.
+pub proof fn support_agrees_with_the_columns(found: Search, claimed: [TermId], id: InventionId) {
+  claim Decision.allowed.is_supported(found, claimed)
+    == chart.columns(found.art, claimed).all(column => not column.anticipates())
+  claim Decision.anticipated(id).is_supported(found, claimed)
+    == (found.art.invention(id) is some(cited)
+      and chart.column(found.art.tree, cited, claimed).anticipates())
+}
+
+// The chart never supports both allowing a claim and rejecting it as anticipated.
+pub proof fn support_takes_one_side(found: Search, claimed: [TermId], id: InventionId) {
+  claim not (Decision.allowed.is_supported(found, claimed)
+    and Decision.anticipated(id).is_supported(found, claimed))
 }

@@ -14,3 +14,10 @@ test "a rejection is supported only by the inventions that it cites" {
   expect not Decision.obvious(1, 3).is_supported(found, [seat, screw])
   expect not Decision.obvious(1, 99).is_supported(found, [seat])
 }
+
+test "the chart never supports a citation of an invention that isn't there, but always “unclear”" {
+  found = Search(art_with([[seat, screw]]))
+  expect not Decision.obvious(99, 1).is_supported(found, [seat])
+  expect Decision.unclear.is_supported(found, [each(seat, rivet)])
+  expect Decision.allowed.is_supported(Search(art_with([])), [seat])
+}

@@ -31,5 +31,8 @@ pub data PriorArt {
 pub PriorArt is Json
 
 pub fn PriorArt.invention(self, id: InventionId) -> Invention? {
+  claim if result is some(found) { found.id == id and @inventions.has(found) }
+  claim (result is none) == (every invention in @inventions { invention.id != id })
+
   @inventions.first_where(invention => invention.id == id)
 }

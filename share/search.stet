@@ -46,7 +46,21 @@ pub fn Search.is_anticipated(self, claimed: [TermId]) -> Bool {
 
 // Whether these inventions all exist, and have every feature between them.
 pub fn Search.have_every_feature(self, cited: [InventionId], claimed: [TermId]) -> Bool {
+  claim result
+    == ((every id in cited { @art.invention(id) is not none }) and every wanted in claimed {
+      any id in cited {
+        @art.invention(id) is some(invention)
+          and any feature in invention.details.features { @art.tree.is_kind_of(feature, wanted) }
+      }
+    })
+
   positions = cited.filter_map(id => @art.inventions.find_where(invention => invention.id == id))
+  prove every id in cited {
+    if @art.invention(id) is some(invention) {
+      any i in positions { @art.inventions[i] == invention }
+    }
+  }
+
   positions.size == cited.size and claimed.all(term => positions.any(i => @covered[i].has(term)))
 }
 
