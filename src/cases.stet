@@ -1,7 +1,7 @@
 // One claim as the whole class sees it, with its chart and its ruling.
 import server/backend { User }
 import ../share/chart { Column }
-import ../share/decision { Decision }
+import ../share/decision { Decision, chart_supports }
 import ../share/prior_art { PriorArt }
 import ../share/search { Search }
 import ./access { Seat }
@@ -69,15 +69,38 @@ pub data CaseFile {
 }
 
 export query one(user: User, db: State, id: ClaimId) -> CaseFile {
+  claim if succeeds { is_charted(result, db, id) }
+
   case_file(db, access.seat(db, user, id.exercise_id), id)
 }
 
 export query own(user: User, db: State, exercise_id: Text, number: Int) -> CaseFile {
+  claim if succeeds {
+    is_charted(result, db, ClaimId { exercise_id, author_id: user.id, number })
+  }
+
   seat = access.seat(db, user, exercise_id)
   case_file(db, seat, ClaimId.own(seat, number))
 }
 
+// The chart, its verdict and the mark on the ruling all go by every feature that the saved claim
+// includes, and by its own exercise's terms and inventions.
+spec fn is_charted(file: CaseFile, db: State, id: ClaimId) -> Bool {
+  art = db.prior_art_of(id.exercise_id)
+  filings = db.on_file(id.exercise_id, id.author_id)
+  features = filings.features(id.number)
+  file.shown.features == features
+    and file.case.chart == chart.columns(art, features)
+    and file.shown.is_anticipated == not chart_supports(art, :allowed, features)
+    and file.ruling?.decision == filings.ruling(id.number)?.decision
+    and if file.ruling is some(ruling) {
+      ruling.is_supported == chart_supports(art, ruling.decision, features)
+    }
+}
+
 fn case_file(db: State, seat: Seat, id: ClaimId) -> CaseFile {
+  claim if succeeds and seat.exercise_id == id.exercise_id { is_charted(result, db, id) }
+
   (search, filings) =
     (Search(access.prior_art(db, seat)), access.application_of(db, seat, id.author_id))
   shown = claims.shown(search, filings, id.number)

@@ -1,6 +1,7 @@
 // Every claim in an exercise, and which one to examine next.
 import fields
 import server/backend { User }
+import ../share/decision { chart_supports }
 import ../share/search { Search }
 import ./access { Seat }
 import ./account
@@ -24,19 +25,45 @@ pub data DocketRow {
 pub DocketRow is fields.Fields
 
 export query rows(user: User, db: State, exercise_id: Text) -> List<DocketRow> {
+  claim if succeeds {
+    every listed in result { is_charted(listed, db, exercise_id) }
+  }
+
   class_rows(db, access.seat(db, user, exercise_id))
 }
 
+// A row's verdict and mark go by every feature that the saved claim includes.
+spec fn is_charted(listed: DocketRow, db: State, exercise_id: Str) -> Bool {
+  art = db.prior_art_of(exercise_id)
+  filings = db.on_file(exercise_id, listed.id.author_id)
+  features = filings.features(listed.id.number)
+  listed.is_anticipated == not chart_supports(art, :allowed, features)
+    and listed.is_against_chart
+      == (filings.ruling(listed.id.number) is some(ruling)
+        and not chart_supports(art, ruling.decision, features))
+}
+
 pub fn class_rows(db: State, seat: Seat) -> List<DocketRow> {
+  claim if succeeds {
+    every listed in result { is_charted(listed, db, seat.exercise_id) }
+  }
+
   search = Search(access.prior_art(db, seat))
   access.student_ids(db, seat).flat_map(author_id => rows_by(db, seat, search, author_id))
 }
 
 // Withdrawn claims are left out.
 pub fn rows_by(db: State, seat: Seat, search: Search, author_id: Str) -> List<DocketRow> {
+  proved require identical(search.art, db.prior_art_of(seat.exercise_id))
+  claim if succeeds {
+    every listed in result { is_charted(listed, db, seat.exercise_id) }
+  }
+
   filings = access.application_of(db, seat, author_id)
   var found = List<DocketRow>()
   for number, filed in filings.claims {
+    invariant every listed in found { is_charted(listed, db, seat.exercise_id) }
+
     if filed.status is :withdrawn { continue }
     found.push(row(db, search, filings, ClaimId {
       exercise_id: seat.exercise_id,
@@ -49,6 +76,10 @@ pub fn rows_by(db: State, seat: Seat, search: Search, author_id: Str) -> List<Do
 }
 
 fn row(db: State, search: Search, filings: Application, id: ClaimId) -> DocketRow {
+  proved require identical(search.art, db.prior_art_of(id.exercise_id))
+  proved require identical(filings, db.on_file(id.exercise_id, id.author_id))
+  claim if succeeds { is_charted(result, db, id.exercise_id) }
+
   (filed, features, ruling) =
     (filings.get(id.number), filings.features(id.number), filings.ruling(id.number))
   DocketRow {

@@ -2,8 +2,13 @@ import tasks
 import test_tabs { css }
 import server/scenarios { TestClient, wait }
 import ./account { joined }
-import ./classroom { Classroom, camp_stool, chart_rows, milking_stool, saddle, screw, seat }
+import ./classroom {
+  Classroom, camp_stool, chart_rows, milking_stool, saddle, screw, seat, step_stool,
+}
+import ./docket
 import ./main { play }
+import ./overview
+import ./progress
 
 with scenarios
 
@@ -68,6 +73,25 @@ test "a ruling isn't stopped by one on the claim that it builds on" {
     seen = room.seen(2)
     room.rule(1, :allowed)
     room.bo.send(Server.rulings.rule(seen, :allowed, ""))
+  })
+}
+
+// The step stool has the handle that claim 3 adds, but not the seat or the screw that it inherits.
+test "every mark on a ruling goes by the features that its claim inherits too" {
+  play(() => {
+    room = Classroom.with_claims()
+    (decision, is_sound) = each((Decision.allowed, true), (Decision.anticipated(step_stool), false))
+    room.rule(3, decision)
+    expect room.case_file(room.ann, 3).ruling?.is_supported == is_sound
+    expect room.ann.send(Server.docket.rows(room.id))[2].is_against_chart == not is_sound
+    expect room.ann.send(Server.history.of_claim(room.claim_id(3)))[0].event
+        is :ruled(_, _, is_supported)
+      and is_supported == is_sound
+
+    doubts = if is_sound { 0 } else { 1 }
+    expect room.ida.send(Server.overview.of_exercise(room.id)).to_look_at.size == doubts
+    expect room.ida.send(Server.progress.of_class(room.id)).map(it => it.rulings_against_chart)
+      == [0, doubts]
   })
 }
 

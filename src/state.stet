@@ -96,6 +96,11 @@ pub fn State.prior_art_of(self, exercise_id: Str) -> PriorArt {
   @prior_art.get(exercise_id) else PriorArt {}
 }
 
+// A student's saved claims, as the proofs read them. They may have been removed from the class.
+pub spec fn State.on_file(self, exercise_id: Str, author_id: Str) -> Application {
+  opened((exercise_id, author_id), @applications.row((exercise_id, author_id)))
+}
+
 // This is the only way to save a claim or a ruling, so each caller has to prove these three rules.
 pub fn State.put_application(
   edit self,
@@ -104,7 +109,7 @@ pub fn State.put_application(
   author_id: Str,
   take filings: Application,
 ) {
-  spec was = opened((exercise_id, author_id), (old @applications).row((exercise_id, author_id)))
+  spec was = (old self).on_file(exercise_id, author_id)
 
   // Only its author writes, amends or withdraws a claim.
   proved require tx.user_id == author_id or application.says_the_same(was, filings)
