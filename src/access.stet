@@ -151,6 +151,8 @@ pub fn application_of(db: State, seat: Seat, author_id: Str) -> Application {
 // This finds a removed student's too, so it's for keeping their claims right and not for showing
 // them.
 pub fn application_on_file(db: State, seat: Seat, author_id: Str) -> Application {
+  claim identical(result, db.on_file(seat.exercise_id, author_id))
+
   db.applications.get((seat.exercise_id, author_id))?.read(seat.reader) else Application {}
 }
 

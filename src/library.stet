@@ -1,14 +1,17 @@
 // An exercise's prior art, which vocabulary.stet and inventions.stet change.
+part library_proofs
+
 import calls
 import server/backend { Tx, User }
+import ../share/decision { chart_supports }
 import ../share/prior_art { PriorArt }
 import ../share/search { Search }
 import ../share/terms { TermId }
 import ./access { Seat }
-import ./application { Application }
+import ./application { Application, Claim }
 import ./cases { ClaimId }
 import ./history
-import ./state { State }
+import ./state { HistoryKey, State, StudentKey }
 
 export query prior_art(user: User, db: State, exercise_id: Text) -> PriorArt {
   access.prior_art(db, access.seat(db, user, exercise_id))
@@ -16,23 +19,91 @@ export query prior_art(user: User, db: State, exercise_id: Text) -> PriorArt {
 
 // Saves the instructor's change, and reopens the rulings that it undermines.
 pub fn save(edit db: State, edit tx: Tx, seat: Seat, art: PriorArt) {
+  spec id = seat.exercise_id
+
+  // This goes for every author, including one who has been removed and may come back.
+  claim every author_id: Text { has_followed(art, old db, db, (id, author_id), tx.now) }
+  claim db.prior_art.row(id) == art and db.prior_art.differs_only_at((old db).prior_art, id)
+  claim keeps_the_rest(id, old db, db) and is_same_change(old tx, tx)
+
   (was, now) = (Search(access.prior_art(db, seat)), Search(art))
-  db.prior_art.put(seat.exercise_id, art)
-  for author_id in access.author_ids(db, seat) {
-    var filings = access.application_on_file(db, seat, author_id)
-    undermined = filings.claims.keys().filter(number => is_undermined(filings, number, was, now))
-    if undermined.is_empty() { continue }
-    filings.reopen(undermined, tx.now)
-    db.put_application(tx, seat.exercise_id, author_id, filings)
-    for number in undermined {
-      id = ClaimId { exercise_id: seat.exercise_id, author_id, number }
-      history.record(edit db, edit tx, id, :reopened_by_prior_art)
+  authors = access.author_ids(db, seat)
+  for done, author_id in authors {
+    invariant keeps_the_rest(id, old db, db) and is_same_change(old tx, tx)
+    invariant identical(db.prior_art, (old db).prior_art)
+    invariant every other: Text {
+      if authors[..done].has(other) {
+        has_followed(art, old db, db, (id, other), tx.now)
+      } else {
+        identical(db.on_file(id, other), (old db).on_file(id, other))
+      }
     }
+
+    prove not authors[..done].has(author_id)
+    spec earlier = db
+    update_rulings(edit db, edit tx, seat, author_id, was, now)
+    prove every other: Text {
+      if other != author_id { identical(db.on_file(id, other), earlier.on_file(id, other)) }
+    }
+
+    prove has_followed(art, old db, db, (id, author_id), tx.now)
   }
+
+  prove every other: Text {
+    if not authors.has(other) { (old db).on_file(id, other).claims.size == 0 }
+  }
+
+  db.put_prior_art(seat.exercise_id, art)
+}
+
+fn update_rulings(
+  edit db: State,
+  edit tx: Tx,
+  seat: Seat,
+  author_id: Str,
+  was: Search,
+  now: Search,
+) {
+  spec id = seat.exercise_id
+  proved require identical(was.art, db.prior_art_of(id))
+  claim has_followed(now.art, old db, db, (id, author_id), tx.now)
+  claim db.applications.differs_only_at((old db).applications, (id, author_id))
+  claim identical(db.prior_art, (old db).prior_art)
+  claim keeps_the_rest(id, old db, db) and is_same_change(old tx, tx)
+
+  var filings = access.application_on_file(db, seat, author_id)
+  undermined = reopen_undermined(edit filings, was, now, tx.now)
+  if undermined.is_empty() { return }
+  db.put_application(tx, seat.exercise_id, author_id, filings)
+  record_reopenings(edit db, edit tx, seat, author_id, undermined)
+}
+
+fn record_reopenings(edit db: State, edit tx: Tx, seat: Seat, author_id: Str, numbers: [Int]) {
+  claim only_adds_history(old db, db) and is_same_change(old tx, tx)
+
+  for number in numbers {
+    invariant only_adds_history(old db, db) and is_same_change(old tx, tx)
+
+    id = ClaimId { exercise_id: seat.exercise_id, author_id, number }
+    history.record(edit db, edit tx, id, :reopened_by_prior_art)
+  }
+}
+
+// Returns the numbers of the claims that it reopens.
+fn reopen_undermined(edit filings: Application, was: Search, now: Search, at: Moment) -> List<Int> {
+  claim follows(old filings, filings, was.art, now.art, at)
+  claim application.is_harmless(old filings, filings)
+  claim if result.is_empty() { follows(old filings, old filings, was.art, now.art, at) }
+
+  undermined = filings.claims.keys().filter(number => is_undermined(filings, number, was, now))
+  filings.reopen(undermined, at)
+  undermined
 }
 
 // A ruling that was already against the chart stands, unless an invention that it cites has gone.
 fn is_undermined(filings: Application, number: Int, was: Search, now: Search) -> Bool {
+  claim result == loses_its_ground(filings, number, was.art, now.art)
+
   ruling = filings.ruling(number) else return false
   (decision, features) = (ruling.decision, filings.features(number))
   decision.cited().any(id => now.art.invention(id) is none)

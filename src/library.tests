@@ -1,9 +1,15 @@
 import calls { Seen }
+import tasks
 import server/scenarios
-import ./classroom { Classroom, camp_stool, handle, leg, milking_stool, saddle, seat, wood_screw }
+import ./classroom {
+  Classroom, camp_stool, handle, leg, milking_stool, saddle, seat, step_stool, user_id, wood_screw,
+}
 import ./history
 import ./inventions
 import ./main { play }
+import ./management
+import ./rulings
+import ./exercises
 
 with scenarios
 
@@ -37,6 +43,54 @@ test "a rejection is reopened once the invention that it cites lacks a feature" 
     }
 
     expect room.standings() == [:rejected, :waiting, :allowed, :allowed]
+  })
+}
+
+// Claim 3 adds a handle to the seat and the screw that it inherits.
+test "an allowance is reopened just when an invention gains the inherited features too" {
+  play(() => {
+    room = examined_class()
+    room.set_features(step_stool, [handle, seat])
+    expect room.standings()[2] is :allowed
+    room.set_features(step_stool, [handle, seat, wood_screw])
+    expect room.standings() == [:rejected, :rejected, :waiting, :allowed]
+  })
+}
+
+// Claim 2 adds a screw to the seat that it inherits.
+test "a rejection is reopened once the invention that it cites lacks an inherited feature" {
+  play(() => {
+    room = examined_class()
+    room.set_features(milking_stool, [leg, wood_screw])
+    expect room.standings() == [:rejected, :waiting, :allowed, :allowed]
+  })
+}
+
+test "a student who is removed and joins again doesn't keep an allowance that's undermined" {
+  play(() => {
+    room = examined_class()
+    room.ida.send(Server.management.remove_student(room.id, user_id("ann")))
+    room.add_invention("Bicycle", [saddle, handle])
+    _ = room.ann.send(Server.exercises.join(room.code()))
+    expect room.standings() == [:rejected, :rejected, :allowed, :waiting]
+  })
+}
+
+test "a ruling that races a new invention never leaves an anticipated claim allowed" {
+  play(() => {
+    simulate(only: [], () => {
+      room = Classroom.with_claims()
+      seen = room.seen(4)
+      _ = tasks.map_index(2, i => {
+        if i == 0 {
+          _ = room.bo.post_call(Server.rulings.rule(seen, :allowed, ""))
+        } else {
+          room.add_invention("Bicycle", [saddle])
+        }
+      })
+
+      expect room.standings()[3] is :waiting
+    })
   })
 }
 

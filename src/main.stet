@@ -13,12 +13,16 @@ import server/http
 import server/private_rows
 import server/saved_state
 import ./access
+import ./library
 import ./people
 import ./routes
 import ./state { database }
 
 // Only someone with a seat in an exercise can look inside its private rows.
 claim never uses private_rows.read_as except [access.find_seat, state.State.rules]
+
+// Every change to the terms or the inventions reopens the rulings that it undermines.
+claim never uses state.State.put_prior_art except [library.save]
 
 fn main() {
   system.private_file_modes()  // so that this machine's other users can't read what it saves

@@ -70,7 +70,7 @@ pub type State {
   pub exercises: store.Table<Text, Exercise, store.InMemory, ExerciseIndexes> = store.Table(),
   pub enrollments: store.Table<StudentKey, Enrollment, store.InMemory, EnrollmentIndexes> =
     store.Table(),
-  pub prior_art: store.Table<Text, PriorArt> = store.Table(),  // by exercise id
+  pub readonly prior_art: store.Table<Text, PriorArt> = store.Table(),  // by exercise id
 
   // The students' work is private to its exercise, whose id is each row's owner.
   pub readonly applications: store.Table<StudentKey, Private<Application>> = store.Table(),
@@ -94,6 +94,11 @@ pub const store_options: saved_state.Options = saved_state.Options {
 
 pub fn State.prior_art_of(self, exercise_id: Str) -> PriorArt {
   @prior_art.get(exercise_id) else PriorArt {}
+}
+
+// A claim in main.stet lets only `library.save` call this, so no change can skip reopening rulings.
+pub fn State.put_prior_art(edit self, exercise_id: Str, take art: PriorArt) {
+  @prior_art.put(exercise_id, art)
 }
 
 // A student's saved claims, as the proofs read them. They may have been removed from the class.
