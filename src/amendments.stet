@@ -17,6 +17,10 @@ export mutation amend(
   change: Edit<Wording>,
   remarks: Remarks,
 ) -> Wording {
+  claim if succeeds {
+    db.on_file(exercise_id, tx.user_id).claims.get(number)?.wording == result
+  }
+
   seat = access.seat_to(:take_part, db, tx, exercise_id)
   art = access.prior_art(db, seat)
   var own = access.own_application(db, seat)

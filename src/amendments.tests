@@ -54,6 +54,20 @@ test "a ruling that races an amendment never stands" {
   })
 }
 
+test "an author can't amend or withdraw a claim from a screen that shows its old wording" {
+  play(() => {
+    room = Classroom.with_claims()
+    was = copy room.claims(room.ann)[3].wording
+    room.amend(4, none, [rivet])
+    change = Edit.of(was, Wording { ..was, features: [seat] })
+    expect room.ann.send(Server.amendments.amend(room.id, 4, change, "")) fails e
+      and e.code == "changed_elsewhere"
+    expect room.ann.send(Server.claims.withdraw(room.id, 4, Seen.of(was))) fails e
+      and e.code == "changed_elsewhere"
+    expect room.claims(room.ann)[3].features == [rivet] and room.standings()[3] is :waiting
+  })
+}
+
 test "a classmate can't amend or withdraw someone else's claim" {
   play(() => {
     room = Classroom.with_claims()

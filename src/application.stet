@@ -64,7 +64,7 @@ pub fn Application.rests_on(self, number: Int, base: Int) -> Bool {
 }
 
 pub spec fn Application.descends(self, number: Int, base: Int) -> Bool {
-  claim if result { base <= number }
+  claim if result { base <= number and @claims.has(base) }
   decreases max(number, 0)
 
   @claims.get(number) is some(filed)
@@ -73,6 +73,8 @@ pub spec fn Application.descends(self, number: Int, base: Int) -> Bool {
 
 // The numbers of the claims that this one rests on, ending with its own.
 pub fn Application.chain(self, number: Int) -> List<Int> {
+  claim every base: Int { result.has(base) == @descends(number, base) }
+
   @claims.keys().filter(base => @rests_on(number, base))
 }
 

@@ -33,6 +33,21 @@ pub fn case_of(art: PriorArt, filings: Application, id: ClaimId) -> Case {
   }
 }
 
+// Whether the saved claim is still as this case shows it. By `since`, it also hasn't been amended,
+// ruled on or reopened in between, even if it then came back to the same words and the same chart.
+pub spec fn Case.is_current(self, db: State) -> Bool {
+  filings = db.on_file(@id.exercise_id, @id.author_id)
+  filings.claims.get(@id.number) is some(filed)
+    and @wordings.map(wording => some(wording))
+      == filings.chain(@id.number).map(base => filings.claims.get(base)?.wording)
+    and @chart == chart.columns(db.prior_art_of(@id.exercise_id), filings.features(@id.number))
+    and match filed.status {
+      :waiting(since) => @since == since
+      :ruled(ruling, _) => @since == ruling.made
+      :withdrawn => @since is none
+    }
+}
+
 pub data ShownRuling {
   examiner: Text,
   decision: Decision,

@@ -73,6 +73,11 @@ export mutation withdraw(
   number: Int,
   seen: Seen<Wording>,
 ) {
+  claim if succeeds {
+    (old db).on_file(exercise_id, tx.user_id).claims.get(number) is some(filed)
+      and (filed.status is :withdrawn or filed.wording == seen.value)
+  }
+
   seat = access.seat_to(:take_part, db, tx, exercise_id)
   var own = access.own_application(db, seat)
   if own.get(number).status is :withdrawn { return }

@@ -70,3 +70,17 @@ test "a student reads the inventions, but can't change them" with test_tabs {
     expect room.ann.send(deleting) fails e and e.kind is :forbidden
   })
 }
+
+test "an invention isn't edited or deleted from a screen that shows it as it used to be" {
+  play(() => {
+    room = Classroom.with_inventions()
+    was = copy room.art().inventions[0]
+    room.set_features(was.id, [rivet])
+    change = Edit.of(was.details, described("Milking stool", [seat]))
+    expect room.ida.send(Server.inventions.update(room.id, was.id, change)) fails e
+      and e.code == "changed_elsewhere"
+    expect room.ida.send(Server.inventions.delete(room.id, Seen.of(was))) fails e
+      and e.code == "changed_elsewhere"
+    expect room.art().inventions[0].details.features == [rivet]
+  })
+}

@@ -10,6 +10,8 @@ import ./state { State }
 pub type Explanation = Remarks where not it.is_blank(), "Give your reasons."
 
 export mutation appeal(edit db: State, edit tx: Tx, seen: Seen<Case>, explanation: Explanation) {
+  claim if succeeds { seen.value.is_current(old db) }
+
   id = seen.value.id
   seat = access.seat_to(:take_part, db, tx, id.exercise_id)
   access.check_may_appeal(seat, id.author_id)
@@ -20,6 +22,8 @@ export mutation appeal(edit db: State, edit tx: Tx, seen: Seen<Case>, explanatio
 }
 
 export mutation uphold(edit db: State, edit tx: Tx, seen: Seen<Case>, explanation: Explanation) {
+  claim if succeeds { seen.value.is_current(old db) }
+
   id = seen.value.id
   var filings = as_seen(db, access.seat_to(:teach, db, tx, id.exercise_id), seen)
   filings.dismiss_appeal(id.number)
@@ -29,6 +33,8 @@ export mutation uphold(edit db: State, edit tx: Tx, seen: Seen<Case>, explanatio
 
 // This needs no appeal, since nobody would appeal an allowance that was too kind.
 export mutation reopen(edit db: State, edit tx: Tx, seen: Seen<Case>, explanation: Explanation) {
+  claim if succeeds { seen.value.is_current(old db) }
+
   id = seen.value.id
   var filings = as_seen(db, access.seat_to(:teach, db, tx, id.exercise_id), seen)
   if filings.ruling(id.number) is none { fail calls.invalid("This claim has no ruling to reopen.") }

@@ -96,3 +96,20 @@ test "an amendment ends an appeal, and a late review doesn't touch the next ruli
       and e.code == "changed_elsewhere"
   })
 }
+
+test "an appeal or a review of one ruling isn't taken for the next, on the same words and chart" {
+  play(() => {
+    room = Classroom.with_claims()
+    room.rule(2, :unclear)
+    first = room.seen(2)
+    room.ida.send(Server.reviews.reopen(first, "Look again."))
+    room.rule(2, :unclear)
+
+    stale = "changed_elsewhere"
+    expect room.ann.send(Server.reviews.appeal(first, "Late.")) fails e and e.code == stale
+    room.ann.send(Server.reviews.appeal(room.seen(2), "It's plain."))
+    expect room.ida.send(Server.reviews.uphold(first, "Late.")) fails e and e.code == stale
+    expect room.ida.send(Server.reviews.reopen(first, "Late.")) fails e and e.code == stale
+    expect room.case_file(room.ann, 2).ruling?.appeal == :pending("It's plain.")
+  })
+}

@@ -18,6 +18,8 @@ export mutation rule(
   decision: Decision,
   reasons: Remarks,
 ) {
+  claim if succeeds { seen.value.is_current(old db) }
+
   id = seen.value.id
   seat = access.seat_to(:take_part, db, tx, id.exercise_id)
   art = access.prior_art(db, seat)

@@ -1,14 +1,18 @@
+import calls { Edit }
 import tasks
 import test_tabs { css }
 import server/scenarios { TestClient, wait }
 import ./account { joined }
+import ./amendments
+import ./application { Wording }
 import ./classroom {
-  Classroom, camp_stool, chart_rows, milking_stool, saddle, screw, seat, step_stool,
+  Classroom, camp_stool, chart_rows, fastener, milking_stool, saddle, screw, seat, step_stool,
 }
 import ./docket
 import ./main { play }
 import ./overview
 import ./progress
+import ./reviews
 
 with scenarios
 
@@ -62,6 +66,37 @@ test "nobody rules on a chart that has changed since they read it" {
     room = Classroom.with_claims()
     seen = room.seen(4)
     room.set_features(milking_stool, [saddle, screw])
+    expect room.bo.send(Server.rulings.rule(seen, :allowed, "")) fails e
+      and e.code == "changed_elsewhere"
+  })
+}
+
+test "nobody rules from an old screen, even if the claim has come back to what it showed" {
+  play(() => {
+    room = Classroom.with_claims()
+    seen = room.seen(2)
+    if each(true, false) {
+      room.amend(1, none, [saddle])
+      room.amend(1, none, [seat, fastener])
+    } else {
+      room.rule(2, :unclear)
+      room.ida.send(Server.reviews.reopen(room.seen(2), "Look again."))
+    }
+
+    current = room.seen(2).value
+    expect current.wordings == seen.value.wordings and current.chart == seen.value.chart
+    expect room.bo.send(Server.rulings.rule(seen, :allowed, "")) fails e
+      and e.code == "changed_elsewhere"
+    room.rule(2, :allowed)
+  })
+}
+
+test "nobody rules on a claim whose base has only been retitled since they read it" {
+  play(() => {
+    room = Classroom.with_claims()
+    (seen, was) = (room.seen(2), copy room.claims(room.ann)[0].wording)
+    change = Edit.of(was, Wording { ..was, title: "A bench" })
+    _ = room.ann.send(Server.amendments.amend(room.id, 1, change, ""))
     expect room.bo.send(Server.rulings.rule(seen, :allowed, "")) fails e
       and e.code == "changed_elsewhere"
   })

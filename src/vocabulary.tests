@@ -89,3 +89,18 @@ test "another exercise's instructor can't change the terms" {
     expect room.ida.send(renaming).name == "grip"
   })
 }
+
+test "a term isn't edited or deleted from a screen that shows its old name" {
+  play(() => {
+    room = Classroom.with_terms()
+    was = TermDetails { name: "handle", parent: none }
+    renaming = Edit.of(was, TermDetails { ..was, name: "grip" })
+    _ = room.ida.send(Server.vocabulary.update(room.id, handle, renaming))
+    late = Edit.of(was, TermDetails { ..was, name: "knob" })
+    expect room.ida.send(Server.vocabulary.update(room.id, handle, late)) fails e
+      and e.code == "changed_elsewhere"
+    expect room.ida.send(Server.vocabulary.delete(room.id, handle, Seen.of("handle"))) fails e
+      and e.code == "changed_elsewhere"
+    expect room.art().tree.name(handle) == "grip"
+  })
+}
