@@ -68,6 +68,18 @@ test "an author can't amend or withdraw a claim from a screen that shows its old
   })
 }
 
+test "an amendment lists each term once, and only terms that are in the tree" {
+  play(() => {
+    room = Classroom.with_claims()
+    expect room.amend(4, none, [rivet, seat, rivet]) fails e
+      and e.message == "“rivet” is listed twice."
+    expect room.amend(4, none, [rivet, 99]) fails e
+      and e.message == "One of those terms has been deleted."
+    expect room.file(room.ann, none, [seat, seat]) fails e
+      and e.message == "“seat” is listed twice."
+  })
+}
+
 test "a classmate can't amend or withdraw someone else's claim" {
   play(() => {
     room = Classroom.with_claims()

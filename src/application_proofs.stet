@@ -64,3 +64,21 @@ proof fn other_claims_keep_their_bases(
     other_claims_keep_their_bases(was, now, amended, parent, base)
   }
 }
+
+pub spec fn is_fit(features: [TermId], tree: Tree) -> Bool {
+  every i, term in features {
+    tree.has(term) and every j in 0..i { features[j] != term }
+  }
+}
+
+pub spec fn has_fit_wordings(was: Application, now: Application, tree: Tree) -> Bool {
+  every number, filed in now.claims {
+    was.claims.get(number)?.wording == filed.wording or is_fit(filed.wording.features, tree)
+  }
+}
+
+pub spec fn keeps_the_record(was: Application, now: Application) -> Bool {
+  every number, filed in was.claims {
+    now.claims.has(number) and if filed.status is :withdrawn { now.claims.get(number) == filed }
+  }
+}

@@ -112,7 +112,11 @@ fn is_undermined(filings: Application, number: Int, was: Search, now: Search) ->
 
 // Refuses a list of features, for an invention or a claim, that couldn't be charted.
 pub fn check_features(art: PriorArt, features: [TermId]) {
+  claim succeeds == application.is_fit(features, art.tree)
+
   for i, id in features {
+    invariant application.is_fit(features[..i], art.tree)
+
     if not art.tree.has(id) { fail calls.invalid("One of those terms has been deleted.") }
     if features[..i].has(id) { fail calls.invalid("“{art.tree.name(id)}” is listed twice.") }
   }

@@ -106,7 +106,7 @@ pub spec fn State.on_file(self, exercise_id: Str, author_id: Str) -> Application
   opened((exercise_id, author_id), @applications.row((exercise_id, author_id)))
 }
 
-// This is the only way to save a claim or a ruling, so each caller has to prove these three rules.
+// This is the only way to save a claim or a ruling, so each caller has to prove these rules.
 pub fn State.put_application(
   edit self,
   tx: saved_state.Tx,
@@ -128,6 +128,12 @@ pub fn State.put_application(
 
   // No ruling outlasts an amendment of its claim, or of any that it builds on.
   proved require application.has_no_stale_ruling(was, filings)
+
+  // What's newly written lists only terms that are in the tree, and each of them once.
+  proved require application.has_fit_wordings(was, filings, @prior_art_of(exercise_id).tree)
+
+  // No claim is erased, and a withdrawn one never changes again.
+  proved require application.keeps_the_record(was, filings)
 
   @applications.put((exercise_id, author_id), Private(exercise_id, filings))
 }
