@@ -143,6 +143,8 @@ pub fn Application.amend(edit self, number: Int, wording: Wording, now: Moment) 
     is_only_ruled_by(old self, self, none) and has_no_stale_ruling(old self, self)
   }
 
+  claim if succeeds { keeps_other_rulings(old self, self) }
+
   filed = @get(number)
   if filed.status is :withdrawn { fail calls.invalid("That claim has been withdrawn.") }
   if filed.wording == wording { fail calls.invalid("You haven't changed anything.") }
@@ -153,11 +155,9 @@ pub fn Application.amend(edit self, number: Int, wording: Wording, now: Moment) 
   @reopen(affected, now)
   @put(number, Claim { wording, status: :waiting(now) })
   prove every other: Int {
-    if not (old self).descends(other, number) { not @descends(other, number) }
+    @descends(other, number) == (old self).descends(other, number)
   } by {
-    if not (old self).descends(other, number) {
-      other_claims_keep_their_bases(old self, self, number, other, number)
-    }
+    amendment_keeps_its_dependents(old self, self, number, other)
   }
 
   reopened

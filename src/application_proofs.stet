@@ -65,6 +65,59 @@ proof fn other_claims_keep_their_bases(
   }
 }
 
+// An amendment doesn't change which claims rest on the amended one.
+proof fn amendment_keeps_its_dependents(
+  was: Application,
+  now: Application,
+  amended: Int,
+  number: Int,
+) {
+  decreases max(number, 0)
+  require every n: Int {
+    if n != amended { now.claims.get(n)?.wording == was.claims.get(n)?.wording }
+  }
+
+  require was.claims.has(amended) and now.claims.has(amended)
+  claim now.descends(number, amended) == was.descends(number, amended)
+
+  if was.claims.get(number)?.wording.builds_on is some(parent) {
+    amendment_keeps_its_dependents(was, now, amended, parent)
+  }
+}
+
+// After any change that `State.put_application` accepts, a claim that has a ruling includes the
+// same features as it did before.
+pub proof fn standing_rulings_keep_their_features(was: Application, now: Application, number: Int) {
+  require has_no_stale_ruling(was, now) and keeps_the_record(was, now)
+  require now.ruling(number) is not none
+  claim every term: TermId {
+    now.features(number).has(term) == was.features(number).has(term)
+  }
+
+  prove every base: Int { now.descends(number, base) == was.descends(number, base) } by {
+    same_wordings_give_the_same_bases(was, now, number, base)
+  }
+}
+
+proof fn same_wordings_give_the_same_bases(
+  was: Application,
+  now: Application,
+  number: Int,
+  base: Int,
+) {
+  decreases max(number, 0)
+  require keeps_the_record(was, now)
+  require every n: Int {
+    if now.descends(number, n) { now.claims.get(n)?.wording == was.claims.get(n)?.wording }
+  }
+
+  claim now.descends(number, base) == was.descends(number, base)
+
+  if now.claims.get(number)?.wording.builds_on is some(parent) {
+    same_wordings_give_the_same_bases(was, now, parent, base)
+  }
+}
+
 pub spec fn is_fit(features: [TermId], tree: Tree) -> Bool {
   every i, term in features {
     tree.has(term) and every j in 0..i { features[j] != term }

@@ -21,6 +21,8 @@ export mutation copy_from(edit db: State, edit tx: Tx, exercise_id: Text, source
 }
 
 fn fill(edit db: State, edit tx: Tx, seat: Seat, art: PriorArt) {
+  proved require db.is_taught_by(seat.exercise_id, tx.user_id)
+
   if not access.prior_art(db, seat).tree.terms.is_empty() {
     fail calls.invalid("This exercise already has terms, which that would replace.")
   }

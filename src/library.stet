@@ -20,6 +20,7 @@ export query prior_art(user: User, db: State, exercise_id: Text) -> PriorArt {
 // Saves the instructor's change, and reopens the rulings that it undermines.
 pub fn save(edit db: State, edit tx: Tx, seat: Seat, art: PriorArt) {
   spec id = seat.exercise_id
+  proved require db.is_taught_by(id, tx.user_id)
 
   // This goes for every author, including one who has been removed and may come back.
   claim every author_id: Text { has_followed(art, old db, db, (id, author_id), tx.now) }
@@ -65,7 +66,7 @@ fn update_rulings(
   now: Search,
 ) {
   spec id = seat.exercise_id
-  proved require identical(was.art, db.prior_art_of(id))
+  proved require db.is_taught_by(id, tx.user_id) and identical(was.art, db.prior_art_of(id))
   claim has_followed(now.art, old db, db, (id, author_id), tx.now)
   claim db.applications.differs_only_at((old db).applications, (id, author_id))
   claim identical(db.prior_art, (old db).prior_art)

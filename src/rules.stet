@@ -59,7 +59,7 @@ pub State is saved_state.Stored {
   }
 }
 
-// `State.put_application` has its callers prove the heart of the first three as well.
+// `State.put_application` has its callers prove all of these but the last as well.
 fn guard_claims_and_rulings(before: State, after: State, edit tx: saved_state.Tx) {
   only_own_claims = all_application_changes(before, after, (key, was, now) => {
     application.says_the_same(was, now) or (key.1 == tx.user_id and after.enrollments.has(key))
@@ -103,7 +103,7 @@ fn guard_claims_and_rulings(before: State, after: State, edit tx: saved_state.Tx
   tx.guard_rule("a claim's features are in the tree", keeps_claimed_terms(before, after))
 }
 
-fn State.is_taught_by(self, exercise_id: Str, user_id: Str) -> Bool {
+pub fn State.is_taught_by(self, exercise_id: Str, user_id: Str) -> Bool {
   @exercises.get(exercise_id)?.instructor_id == user_id
 }
 

@@ -115,16 +115,28 @@ pub fn State.put_application(
   take filings: Application,
 ) {
   spec was = (old self).on_file(exercise_id, author_id)
+  spec is_author = tx.user_id == author_id
+  spec is_student = (old @enrollments).row((exercise_id, tx.user_id)) is not none
+  spec is_instructor = (old self).is_taught_by(exercise_id, tx.user_id)
 
-  // Only its author writes, amends or withdraws a claim.
-  proved require tx.user_id == author_id or application.says_the_same(was, filings)
+  // Only its author writes, amends or withdraws a claim, and only while they're in the class.
+  proved require (is_author and is_student) or application.says_the_same(was, filings)
 
-  // A new ruling is in the caller's name, and isn't on a claim of their own.
+  // A new ruling is in the caller's name, and they're a classmate of the author.
   proved require application.is_only_ruled_by(
     was,
     filings,
-    if tx.user_id == author_id { none } else { tx.user_id },
+    if is_student and not is_author { tx.user_id } else { none },
   )
+
+  // Only an amendment, a withdrawal or the instructor ends a ruling.
+  proved require is_instructor or application.keeps_other_rulings(was, filings)
+
+  // Only the author appeals, and only the instructor dismisses an appeal.
+  proved require is_author
+    or application.has_no_new_appeal_step(was, filings, it => it is :pending(_))
+  proved require is_instructor
+    or application.has_no_new_appeal_step(was, filings, it => it is :dismissed)
 
   // No ruling outlasts an amendment of its claim, or of any that it builds on.
   proved require application.has_no_stale_ruling(was, filings)
