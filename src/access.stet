@@ -35,6 +35,12 @@ fn find_seat(db: State, user_id: Str, rank: Int, exercise_id: Str) -> Seat? {
       and ((row.instructor_id == user_id and rank >= Role.instructor.rank())
         or db.enrollments.row((exercise_id, user_id)) is not none))
 
+  claim if result is some(found) and db.exercises.row(exercise_id) is some(row) {
+    found.is_closed == row.is_closed
+      and (found.kind is :instructor)
+        == (row.instructor_id == user_id and rank >= Role.instructor.rank())
+  }
+
   exercise = try db.exercises.get(exercise_id)
   teaches = exercise.instructor_id == user_id and rank >= Role.instructor.rank()
   if not teaches and not db.enrollments.has((exercise_id, user_id)) { return none }

@@ -1,18 +1,21 @@
-import calls { Seen }
+import calls { Edit, Seen }
 import server/access_test { Customer }
-import server/scenarios { anonymous }
+import server/scenarios { Reply, TestClient, anonymous, checkpoint }
 import server/two_worlds
-import ./account { joined, signed_in }
+import ./account { joined, mailed_code, signed_in }
 import ./application { Wording, worded }
-import ./cases
+import ./cases { ClaimId }
 import ./claims
-import ./classroom { Classroom, leg, saddle }
+import ./classroom { Classroom, described, leg, saddle }
+import ./docket
 import ./exercises { Details }
 import ./head_start
 import ./history
 import ./inventions
 import ./main { play }
+import ./management
 import ./people { invited }
+import ./reset
 import ./reviews
 import ./vocabulary
 
@@ -56,11 +59,91 @@ test "nobody outside an exercise can tell what a student has claimed" with scena
         () => room.ann.post_call(Server.claims.file(room.id, worded(none, [saddle]))),
       )
 
-      _ = mal.post_call(Server.cases.one(room.claim_id(1)))
-      _ = mal.post_call(Server.history.of_claim(room.claim_id(1)))
+      pry(room, mal, room.claim_id(1))
     },
     except: ["POST /_calls/exercises/join"],
   )
+}
+
+test "a student can't tell that the exercise has a new code" with scenarios {
+  set_time_limit(5m)
+  two_worlds.run(
+    play,
+    worlds => {
+      room = Classroom.with_inventions()
+      room.file(room.bo, none, [leg])
+      replacing = Server.management.replace_code(room.id)
+      _ = worlds.secretly(
+        owner: room.ida,
+        outsiders: [copy room.ann],
+        () => room.ida.post_call(replacing),
+      )
+
+      pry(room, room.ann, room.ann.send(Server.docket.rows(room.id))[0].id)
+    },
+    except: ["POST /_calls/exercises/join"],
+  )
+}
+
+// Every account in a scene has the same password, so Ann could try signing in to each address.
+test "a student can't tell a classmate's address" with scenarios {
+  set_time_limit(5m)
+  two_worlds.run(
+    play,
+    worlds => {
+      room = Classroom.with_inventions()
+      _ = worlds.secretly_either(
+        owner: room.ida,
+        outsiders: [copy room.ann],
+        () => join_as_cy(room, "cyd"),
+        () => join_as_cy(room, "cyn"),
+      )
+
+      pry(room, room.ann, room.ann.send(Server.docket.rows(room.id))[0].id)
+    },
+    except: ["POST /_calls/account/sign_in"],
+  )
+}
+
+// The name is Cy in both worlds, and only the address differs.
+fn join_as_cy(room: Classroom, mailbox: Str) -> Reply {
+  since = checkpoint()
+  room.ida.send(Server.people.invite("Cy", "{mailbox}@example.com", :student))
+  anonymous().send(Server.reset.set_password(mailed_code(mailbox, since), "a-password"))
+  cy = signed_in(mailbox)
+  _ = cy.send(Server.exercises.join(room.code()))
+  cy.post_call(Server.claims.file(room.id, worded(none, [leg])))
+}
+
+test "classmates can't tell what a student who has been removed had claimed" with scenarios {
+  set_time_limit(5m)
+  two_worlds.run(play, worlds => {
+    room = Classroom.with_inventions()
+    id = room.claim_id(1)
+    _ = worlds.secretly_either(
+      owner: room.ann,
+      outsiders: [copy room.bo],
+      () => room.ann.post_call(Server.claims.file(room.id, worded(none, [leg]))),
+      () => room.ann.post_call(Server.claims.file(room.id, worded(none, [saddle]))),
+    )
+
+    _ = room.claims(room.ann)
+    room.ida.send(Server.management.remove_student(room.id, id.author_id))
+    pry(room, room.bo, id)
+  })
+}
+
+// two_worlds can't make up arguments for these.
+fn pry(room: Classroom, outsider: TestClient, id: ClaimId) {
+  _ = outsider.post_call(Server.cases.one(id))
+  _ = outsider.post_call(Server.history.of_claim(id))
+
+  (first, details) = (copy room.art().inventions[0], described("Bicycle", [saddle]))
+  _ = outsider.post_call(Server.inventions.add(room.id, details))
+  _ = outsider.post_call(
+    Server.inventions.update(room.id, first.id, Edit.of(first.details, details))
+  )
+  _ = outsider.post_call(Server.inventions.delete(room.id, Seen.of(first)))
 }
 
 // Each lists what the lower role may use after `except`, so that a new route is refused too.
@@ -132,8 +215,8 @@ fn use_every_route(room: Classroom, name: Str) {
   room.rule(1, :unclear)
   room.amend(1, none, [1])
   room.rule(1, :obvious(2, 3))
-  room.move_term(3, under: 1)
 
   next_id = room.ida.send(Server.exercises.create(Details { title: "Next {name}", brief: name }))
   room.ida.send(Server.head_start.copy_from(next_id, room.id))
+  room.move_term(3, under: 1)
 }

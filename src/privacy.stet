@@ -1,0 +1,110 @@
+// Proves what the queries keep from people. Nothing calls this code, and main.stet imports it so
+// that it's proved.
+import calls { CallError }
+import server/backend { User }
+import ./cases { ClaimId }
+import ./claims
+import ./docket
+import ./exercises
+import ./history
+import ./library
+import ./overview
+import ./progress
+import ./roles { Role }
+import ./state { Exercise, State }
+
+// Every query that names an exercise, with its other parameters. Add a case for each new one.
+pub type Query =
+  | exercise
+  | prior_art
+  | own_claims
+  | own_case(number: Int)
+  | case(author_id: Text, number: Int)
+  | claim_history(author_id: Text, number: Int)
+  | recent_history
+  | docket
+  | queue
+  | overview
+  | progress
+
+// Returns none if the query is answered, or fails in some other way.
+fn refusal_of(query: Query, user: User, db: State, exercise_id: Text) -> CallError? {
+  ask(query, user, db, exercise_id) catch refusal {
+    return match refusal {
+      CallError(reason) => reason
+      else => none
+    }
+  }
+
+  none
+}
+
+fn ask(query: Query, user: User, db: State, exercise_id: Text) {
+  match query {
+    :exercise => _ = exercises.one(user, db, exercise_id)
+    :prior_art => _ = library.prior_art(user, db, exercise_id)
+    :own_claims => _ = claims.mine(user, db, exercise_id)
+    :own_case(number) => _ = cases.own(user, db, exercise_id, number)
+    :case(author_id, number) => _ = cases.one(user, db, ClaimId { exercise_id, author_id, number })
+    :claim_history(author_id, number) =>
+      _ = history.of_claim(user, db, ClaimId { exercise_id, author_id, number })
+    :recent_history => _ = history.recent(user, db, exercise_id)
+    :docket => _ = docket.rows(user, db, exercise_id)
+    :queue => _ = docket.queue(user, db, exercise_id)
+    :overview => _ = overview.of_exercise(user, db, exercise_id)
+    :progress => _ = progress.of_class(user, db, exercise_id)
+  }
+}
+
+// These two don't call access.stet, or a mistake there would change the rule along with the code.
+fn teaches(user: User, db: State, exercise_id: Str) -> Bool {
+  db.exercises.get(exercise_id)?.instructor_id == user.id and user.role >= Role.instructor.rank()
+}
+
+fn is_inside(user: User, db: State, exercise_id: Str) -> Bool {
+  teaches(user, db, exercise_id) or db.enrollments.has((exercise_id, user.id))
+}
+
+// Whatever is saved, and even if they're an admin, an outsider gets one refusal from every query.
+pub fn outsider_learns_nothing(query: Query, user: User, db: State, exercise_id: Text) -> Bool
+    fails nothing {
+  claim result
+
+  is_inside(user, db, exercise_id)
+    or refusal_of(query, user, db, exercise_id)
+      == calls.not_found("That exercise doesn't exist, or you aren't in it.")
+}
+
+// The class's progress has each student's address. A student gets one refusal, whatever is saved.
+pub fn only_the_instructor_sees_progress(user: User, db: State, exercise_id: Text) -> Bool
+    fails nothing {
+  claim result
+
+  if teaches(user, db, exercise_id) { return true }
+  refusal = refusal_of(:progress, user, db, exercise_id)
+  refusal == calls.forbidden("Only the instructor can do that.")
+    or refusal == calls.not_found("That exercise doesn't exist, or you aren't in it.")
+}
+
+// Changing an exercise's code makes no difference to how anyone but its instructor is shown it.
+pub fn only_the_instructor_sees_the_code(
+  user: User,
+  edit db: State,
+  exercise_id: Text,
+  code: Text,
+) -> ProofOnly<Bool> fails nothing {
+  claim result
+
+  saved = db.exercises.get(exercise_id) else return proof_only(true)
+  if teaches(user, db, exercise_id) { return proof_only(true) }
+  before = outcome(() => exercises.one(user, db, exercise_id))
+  db.exercises.put(exercise_id, Exercise { ..saved, code })
+  after = outcome(() => exercises.one(user, db, exercise_id))
+  proof_only(identical(before, after))
+}
+
+type Outcome<T, E> = replied(T) | refused(E)
+
+fn outcome<T, E>(query: fn() -> T fails E) -> Outcome<T, E> {
+  :replied(query() catch refusal { return :refused(refusal) })
+}
