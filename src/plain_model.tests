@@ -1,171 +1,226 @@
-// Plays generated steps on the server and on a plain model of the spec, and compares the two.
-import calls { Edit, Seen }
-import server/scenarios
-import ./amendments
-import ./application { worded }
-import ./cases
-import ./claims { Standing }
-import ./classroom { Classroom }
-import ./docket
-import ./main { play }
-import ./rulings
+// A slow, plain model of SPEC.md and NOTES.md, which model_check.tests compares the server with. It
+// shares no code with the server.
 
-type Student = Int where 0 <= it <= 1
-type Number = Int where 1 <= it <= 4
-type Term = Int where 1 <= it <= 9
+pub type Student = Int where 0 <= it <= 1
+pub type Number = Int where 1 <= it <= 4
+pub type Term = Int where 1 <= it <= 9
+pub type Terms = List<Term> where 1 <= it.size <= 3
+pub type Cited = Int where 1 <= it <= 5
+pub type Verdict = allowed | anticipated(Cited) | obvious(Cited, Cited) | unclear
 
-type Step =
-  | file(by: Student, base: Number?, term: Term)
-  | amend(by: Student, number: Number, base: Number?, term: Term)
+pub type Step =
+  | file(by: Student, base: Number?, terms: Terms)
+  | amend(by: Student, number: Number, base: Number?, terms: Terms)
   | withdraw(by: Student, number: Number)
-  | allow(by: Student, author: Student, number: Number)
-  | invent(first: Term, second: Term)
+  | rule(by: Student, author: Student, number: Number, verdict: Verdict)
+  | appeal(by: Student, author: Student, number: Number)
+  | uphold(author: Student, number: Number)
+  | reopen(author: Student, number: Number)
+  | invent(terms: Terms)
 
-data Plain { base: Int?, term: Int, standing: Standing = :waiting }
+pub type PlainAppeal = not_made | pending | dismissed
+pub data PlainRuling { examiner: Student, verdict: Verdict, appeal: PlainAppeal = :not_made }
 
-// Each student has a list of claims.
-data Model { claims: List<List<Plain>>, inventions: List<List<Int>> }
+pub data PlainClaim {
+  base: Number?,
+  terms: Terms,
+  is_withdrawn: Bool = false,
+  ruling: PlainRuling? = none,
+  history: List<Text> = ["filed"],
+}
 
-// What each of the classroom's terms covers, by its id.
-const covered: List<List<Int>> = [[], [1], [2, 1], [3, 2, 1], [4, 1], [5], [6, 5], [7], [8, 7], [9]]
+pub data PlainStudent {
+  claims: List<PlainClaim> = [],
+  amendments: Int = 0,
+  rulings: Int = 0,
+  rulings_against_chart: Int = 0,
+}
 
-fn Model.chain(self, author: Int, number: Int) -> List<Int> {
+// The terms are those of `Classroom.with_terms`, each with its parent.
+const first_terms: List<(Int, Int?)> = [
+  (1, none), (2, 1), (3, 2), (4, 1), (5, none), (6, 5), (7, none), (8, 7), (9, none),
+]
+
+pub data Model {
+  students: List<PlainStudent> = [PlainStudent {}, PlainStudent {}],
+  parents: Map<Int, Int?> = Map.of(first_terms, pair => pair),
+  inventions: Map<Int, Terms> = Map(),
+  next_invention: Int = 1,
+}
+
+// ## The comparison
+
+fn Model.covers(self, earlier: Int, claimed: Int) -> Bool {
+  var term = earlier
+  while term != claimed { term = (@parents.get(term) else none) else return false }
+  true
+}
+
+pub fn Model.claim_of(self, author: Student, number: Int) -> PlainClaim? {
+  @students[author].claims.get(number - 1)
+}
+
+fn Model.chain(self, author: Student, number: Int) -> List<Int> {
   var found: List<Int> = [number]
-  while @claims[author][found[0] - 1].base is some(base) { found.insert(0, base) }
+  while @claim_of(author, found[0])?.base is some(base) { found.insert(0, base) }
   found
 }
 
-fn Model.terms(self, author: Int, number: Int) -> Set<Int> {
-  Set.of(@chain(author, number).map(base => @claims[author][base - 1].term))
+// In the order of their ids.
+pub fn Model.features(self, author: Student, number: Int) -> List<Int> {
+  chain = @chain(author, number).map(base => @students[author].claims[base - 1])
+  @parents.keys().filter(term => chain.any(it => it.terms.any(own => own == term))).sorted()
 }
 
-fn Model.is_anticipated(self, author: Int, number: Int) -> Bool {
-  @inventions.any(it => @terms(author, number).all(term => it.any(has => covered[has].has(term))))
+fn Model.have_it_all(self, cited: [Int], author: Student, number: Int) -> Bool {
+  cited.all(id => @inventions.has(id)) and @features(author, number).all(claimed => {
+    @inventions.any((id, terms) => cited.has(id) and terms.any(term => @covers(term, claimed)))
+  })
 }
 
-fn Model.is_live(self, author: Int, number: Int) -> Bool {
-  @claims[author].get(number - 1) is some(found) and found.standing is not :withdrawn
+pub fn Model.is_anticipated(self, author: Student, number: Int) -> Bool {
+  @inventions.keys().any(id => @have_it_all([id], author, number))
 }
 
-fn Model.may_build(self, author: Int, number: Int, base: Int?) -> Bool {
-  earlier = base else return true
-  earlier < number and @is_live(author, earlier)
+fn citations(verdict: Verdict) -> List<Int> {
+  match verdict {
+    :anticipated(id) => [id]
+    :obvious(first, second) => [first, second]
+    :allowed | :unclear => []
+  }
 }
 
-// Returns false if the step should be refused.
-fn Model.take_step(edit self, step: Step) -> Bool {
+pub fn Model.supports(self, verdict: Verdict, author: Student, number: Int) -> Bool {
+  match verdict {
+    :allowed => not @is_anticipated(author, number)
+    :unclear => true
+    else => @have_it_all(citations(verdict), author, number)
+  }
+}
+
+// ## The steps
+// Each returns false if it should be refused, and has then changed nothing.
+
+pub fn Model.take_step(edit self, step: Step) -> Bool {
   match step {
-    :file(by, base, term) => {
-      if not @may_build(by, @claims[by].size + 1, base) { return false }
-      @claims[by].push(Plain { base, term })
-    }
-    :amend(by, number, base, term) => {
-      if not @is_live(by, number) or not @may_build(by, number, base) { return false }
-      if @claims[by][number - 1].base == base and @claims[by][number - 1].term == term {
-        return false
-      }
+    :file(by, base, terms) => @file(by, base, terms)
+    :amend(by, number, base, terms) => @amend(by, number, base, terms)
+    :withdraw(by, number) => @withdraw(by, number)
+    :rule(by, author, number, verdict) => @rule(by, author, number, verdict)
+    :appeal(by, author, number) =>
+      by == author and @move_appeal(author, number, :not_made, :pending, "appealed")
+    :uphold(author, number) => @move_appeal(author, number, :pending, :dismissed, "upheld")
+    :reopen(author, number) => @reopen(author, number, "reopened by the instructor")
+    :invent(terms) => @invent(terms)
+  }
+}
 
-      @claims[by][number - 1] = Plain { base, term }
-      for other in 1..=@claims[by].size {
-        if @is_live(by, other) and @chain(by, other).has(number) {
-          @claims[by][other - 1].standing = :waiting
-        }
-      }
-    }
-    :withdraw(by, number) => {
-      if number > @claims[by].size { return false }
-      if @claims[by].any(it => it.base == number and it.standing is not :withdrawn) { return false }
-      @claims[by][number - 1].standing = :withdrawn
-    }
-    :allow(by, author, number) => {
-      if by == author or @claims[author].get(number - 1)?.standing != :waiting { return false }
-      @claims[author][number - 1].standing = :allowed
-    }
-    :invent(first, second) => {
-      if first == second { return false }
-      @invent([first, second])
-    }
+fn Model.is_live(self, author: Student, number: Int) -> Bool {
+  @claim_of(author, number)?.is_withdrawn == false
+}
+
+fn Model.may_list(self, terms: Terms) -> Bool {
+  terms.all(term => @parents.has(term) and terms.count(it => it == term) == 1)
+}
+
+fn Model.may_write(self, by: Student, number: Int, base: Number?, terms: Terms) -> Bool {
+  @may_list(terms) and (base is none or (base is some(it) and it < number and @is_live(by, it)))
+}
+
+fn Model.file(edit self, by: Student, base: Number?, terms: Terms) -> Bool {
+  if not @may_write(by, @students[by].claims.size + 1, base, terms) { return false }
+  @students[by].claims.push(PlainClaim { base, terms })
+  true
+}
+
+fn Model.amend(edit self, by: Student, number: Int, base: Number?, terms: Terms) -> Bool {
+  if not @is_live(by, number) or not @may_write(by, number, base, terms) { return false }
+  was = copy @students[by].claims[number - 1]
+  if was.base == base and was.terms == terms { return false }
+
+  @students[by].claims[number - 1] = PlainClaim { base, terms, history: was.history + ["amended"] }
+  @students[by].amendments += 1
+  for other in 1..=@students[by].claims.size {
+    if @chain(by, other).has(number) { _ = @reopen(by, other, "reopened by amending {number}") }
   }
 
   true
 }
 
-fn Model.invent(edit self, features: List<Int>) {
+fn Model.withdraw(edit self, by: Student, number: Int) -> Bool {
+  was = @claim_of(by, number) else return false
+  if was.is_withdrawn { return true }
+  if @students[by].claims.any(it => it.base == number and not it.is_withdrawn) { return false }
+  @students[by].claims[number - 1] = PlainClaim {
+    ..was,
+    is_withdrawn: true,
+    ruling: none,
+    history: was.history + ["withdrawn"],
+  }
+
+  true
+}
+
+fn Model.rule(edit self, by: Student, author: Student, number: Int, verdict: Verdict) -> Bool {
+  if by == author or not @is_live(author, number) { return false }
+  if @claim_of(author, number)?.ruling is not none { return false }
+  if citations(verdict).any(id => not @inventions.has(id)) { return false }
+  if verdict is :obvious(first, second) and first == second { return false }
+
+  is_supported = @supports(verdict, author, number)
+  @students[by].rulings += 1
+  if not is_supported { @students[by].rulings_against_chart += 1 }
+  edit ruled = @students[author].claims[number - 1]
+  ruled.ruling = PlainRuling { examiner: by, verdict }
+  ruled.history.push(ruling_in_words(verdict is :allowed, is_supported))
+  true
+}
+
+pub fn ruling_in_words(is_allowed: Bool, is_supported: Bool) -> Text {
+  "{if is_allowed { "allowed" } else { "rejected" }} {if is_supported { "by" } else { "against" }} the chart"
+}
+
+fn Model.move_appeal(
+  edit self,
+  author: Student,
+  number: Int,
+  from: PlainAppeal,
+  to: PlainAppeal,
+  entry: Str,
+) -> Bool {
+  ruling = @claim_of(author, number)?.ruling else return false
+  if ruling.verdict is :allowed or ruling.appeal != from { return false }
+  edit appealed = @students[author].claims[number - 1]
+  appealed.ruling = PlainRuling { ..ruling, appeal: to }
+  appealed.history.push(entry)
+  true
+}
+
+fn Model.reopen(edit self, author: Student, number: Int, entry: Str) -> Bool {
+  if @claim_of(author, number)?.ruling is none { return false }
+  edit reopened = @students[author].claims[number - 1]
+  reopened.ruling = none
+  reopened.history.push(entry)
+  true
+}
+
+fn Model.invent(edit self, terms: Terms) -> Bool {
+  if not @may_list(terms) { return false }
   before = copy self
-  @inventions.push(features)
+  @inventions[@next_invention] = terms
+  @next_invention += 1
+  @reopen_undermined(before)
+  true
+}
+
+fn Model.reopen_undermined(edit self, before: Model) {
   for author in 0..2 {
-    for i, was in before.claims[author] {
-      is_news = @is_anticipated(author, i + 1) and not before.is_anticipated(author, i + 1)
-      if was.standing is :allowed and is_news { @claims[author][i].standing = :waiting }
-    }
-  }
-}
-
-fn Model.docket(self) -> List<(Int, Int, Bool, Standing)> {
-  var found = List<(Int, Int, Bool, Standing)>()
-  for author, own in @claims {
-    for i, it in own {
-      if it.standing is :withdrawn { continue }
-      found.push((i + 1, @terms(author, i + 1).size, @is_anticipated(author, i + 1), it.standing))
-    }
-  }
-
-  found
-}
-
-fn send_step(room: Classroom, step: Step) {
-  students = [copy room.ann, copy room.bo]
-  match step {
-    :file(by, base, term) => room.file(students[by], base, [term])
-    :amend(by, number, base, term) => {
-      was = students[by].send(Server.cases.own(room.id, number)).shown.wording
-      change = Edit.of(was, worded(base, [term]))
-      _ = students[by].send(Server.amendments.amend(room.id, number, change, ""))
-    }
-    :withdraw(by, number) => {
-      seen = Seen.of(students[by].send(Server.cases.own(room.id, number)).shown.wording)
-      students[by].send(Server.claims.withdraw(room.id, number, seen))
-    }
-    :allow(by, author, number) => {
-      seen = Seen.of(students[author].send(Server.cases.own(room.id, number)).case)
-      students[by].send(Server.rulings.rule(seen, :allowed, ""))
-    }
-    :invent(first, second) => {
-      room.add_invention("No. {room.art().next_invention_id}", [first, second])
-    }
-  }
-}
-
-// These give the generated steps something to work on.
-const opening: List<Step> = [
-  :file(0, none, 1),
-  :file(0, 1, 5),
-  :file(0, 2, 2),
-  :file(1, none, 7),
-  :file(1, 1, 8),
-  :allow(1, 0, 2),
-  :allow(1, 0, 3),
-  :allow(0, 1, 2),
-]
-
-type Steps = List<Step> where it.size <= 25
-
-test "the server accepts just what the model does, and has the same docket" (steps: Steps)
-    with scenarios {
-  set_time_limit(2m)
-  play(() => {
-    room = Classroom.with_terms()
-    var model = Model { claims: [[], []], inventions: [] }
-    for step in opening + steps {
-      if model.take_step(step) {
-        send_step(room, step)
-      } else {
-        expect send_step(room, step) fails e and e.kind is :invalid | :forbidden | :not_found
+    for i, was in before.students[author].claims {
+      (number, verdict) = (i + 1, was.ruling?.verdict else continue)
+      if citations(verdict).any(id => not @inventions.has(id))
+          or (before.supports(verdict, author, number) and not @supports(verdict, author, number)) {
+        _ = @reopen(author, number, "reopened by the prior art")
       }
-
-      listed = room.ida.send(Server.docket.rows(room.id))
-      expect listed.map(it => (it.id.number, it.feature_count, it.is_anticipated, it.standing))
-        == model.docket()
     }
-  })
+  }
 }

@@ -1,0 +1,244 @@
+// Plays steps on the server and on the model in plain_model.tests, and compares the two.
+import calls { Edit, Seen }
+import server/scenarios { TestClient }
+import ../share/decision { Decision }
+import ../share/prior_art { Features }
+import ./amendments
+import ./application { Appeal, Wording, worded }
+import ./cases { Case, ClaimId }
+import ./claims { Standing }
+import ./classroom { Classroom }
+import ./docket
+import ./events { Event }
+import ./history
+import ./main { play }
+import ./overview
+import ./plain_model {
+  Model, PlainAppeal, PlainClaim, Step, Student, Terms, Verdict, ruling_in_words,
+}
+import ./progress
+import ./reviews
+import ./rulings
+
+with scenarios
+
+const names: List<Text> = ["ann", "bo"]
+
+// The server's side. `students` and `ids` are in the model's order.
+data Class { room: Classroom, students: List<TestClient>, ids: List<Text> }
+
+fn Class.new() -> Class {
+  room = Classroom.with_terms()
+  students: List<TestClient> = [copy room.ann, copy room.bo]
+  ids = students.map(it => it.send(Server.claims.mine(room.id)).author_id)
+  Class { room, students, ids }
+}
+
+fn Class.claim_id(self, author: Student, number: Int) -> ClaimId {
+  ClaimId { exercise_id: @room.id, author_id: @ids[author], number }
+}
+
+// ## Sending a step
+
+// `model` is as it was before the step, and says what each person's screen would show.
+fn Class.send(self, model: Model, step: Step) {
+  (id, ida) = (@room.id, @room.ida)
+  match step {
+    :file(by, base, terms) => @room.file(@students[by], base, features(terms))
+    :amend(by, number, base, terms) => {
+      change = Edit.of(wording(model, by, number), worded(base, features(terms)))
+      _ = @students[by].send(Server.amendments.amend(id, number, change, ""))
+    }
+    :withdraw(by, number) => {
+      @students[by].send(Server.claims.withdraw(id, number, Seen.of(wording(model, by, number))))
+    }
+    :rule(by, author, number, verdict) => {
+      @students[by].send(Server.rulings.rule(@seen(author, number), decision(verdict), "Why."))
+    }
+    :appeal(by, author, number) =>
+      @students[by].send(Server.reviews.appeal(@seen(author, number), "Why."))
+    :uphold(author, number) => ida.send(Server.reviews.uphold(@seen(author, number), "Why."))
+    :reopen(author, number) => ida.send(Server.reviews.reopen(@seen(author, number), "Why."))
+    :invent(terms) => @room.add_invention("No. {model.next_invention}", features(terms))
+  }
+}
+
+fn Class.seen(self, author: Student, number: Int) -> Seen<Case> {
+  Seen.of(@room.ida.send(Server.cases.one(@claim_id(author, number))).case)
+}
+
+fn features(terms: Terms) -> Features { terms.map(term => Int(term)) }
+
+fn wording(model: Model, author: Student, number: Int) -> Wording {
+  plain = model.claim_of(author, number) else return worded(none, [1])
+  worded(plain.base, features(plain.terms))
+}
+
+fn decision(verdict: Verdict) -> Decision {
+  match verdict {
+    :allowed => :allowed
+    :anticipated(id) => :anticipated(id)
+    :obvious(first, second) => :obvious(first, second)
+    :unclear => :unclear
+  }
+}
+
+// ## Comparing
+
+fn standing(plain: PlainClaim) -> Standing {
+  if plain.is_withdrawn { return :withdrawn }
+  ruling = plain.ruling else return :waiting
+  if ruling.verdict is :allowed { :allowed } else { :rejected }
+}
+
+fn expected_docket(class: Class, model: Model) -> List<docket.DocketRow> {
+  var rows = List<docket.DocketRow>()
+  for author in 0..2 {
+    for i, plain in model.students[author].claims {
+      if plain.is_withdrawn { continue }
+      rows.push(docket.DocketRow {
+        id: class.claim_id(author, i + 1),
+        title: "A stool",
+        author: names[author],
+        feature_count: model.features(author, i + 1).size,
+        is_anticipated: model.is_anticipated(author, i + 1),
+        standing: standing(plain),
+        examiner: plain.ruling.map(it => names[it.examiner]) else "",
+        is_against_chart: plain.ruling is some(it)
+          and not model.supports(it.verdict, author, i + 1),
+        is_on_appeal: plain.ruling?.appeal == :pending,
+      })
+    }
+  }
+
+  rows
+}
+
+fn Class.compare_docket(self, model: Model) {
+  expect @room.ida.send(Server.docket.rows(@room.id)) == expected_docket(self, model)
+}
+
+fn Class.compare_figures(self, model: Model) {
+  rows = expected_docket(self, model)
+  totals = @room.ida.send(Server.overview.of_exercise(@room.id))
+  expect [totals.waiting, totals.allowed, totals.rejected] == counts(rows)
+  expect totals.to_look_at
+    == rows.filter(it => it.is_on_appeal)
+      + rows.filter(it => it.is_against_chart and not it.is_on_appeal)
+
+  listed = @room.ida.send(Server.progress.of_class(@room.id))
+  expect listed.map(it => it.student_id) == @ids
+  for shown in listed {
+    student = @ids.find(shown.student_id) else panic("it's listed")
+    (plain, own) = (model.students[student], rows.filter(it => it.id.author_id == shown.student_id))
+    expect [shown.waiting, shown.allowed, shown.rejected] == counts(own)
+    expect (shown.amendments, shown.rulings, shown.rulings_against_chart)
+      == (plain.amendments, plain.rulings, plain.rulings_against_chart)
+
+    to_examine = rows.count(it => it.standing is :waiting and it.id.author_id != shown.student_id)
+    expect @students[student].send(Server.docket.queue(@room.id)).size == to_examine
+  }
+}
+
+fn counts(rows: [docket.DocketRow]) -> List<Int> {
+  [Standing.waiting, :allowed, :rejected].map(wanted => rows.count(it => it.standing == wanted))
+}
+
+fn Class.compare_claim(self, model: Model, author: Student, number: Int) {
+  (id, plain) = (@claim_id(author, number), model.students[author].claims[number - 1])
+  file = @students[author].send(Server.cases.one(id))
+  expect file.shown.features.sorted() == model.features(author, number)
+  expect file.shown.standing == standing(plain)
+  expect file.case.chart.any(it => it.anticipates()) == model.is_anticipated(author, number)
+  expect file.ruling.map(it => (it.decision, it.is_supported, plain_appeal(it.appeal)))
+    == plain.ruling.map(
+      it => (decision(it.verdict), model.supports(it.verdict, author, number), it.appeal)
+    )
+
+  entries = @students[author].send(Server.history.of_claim(id))
+  expect entries.reversed().map(entry => in_words(entry.event)) == plain.history
+
+  // A button is offered just when pressing it would work.
+  if number > 4 { return }
+  classmate = 1 - author
+  expect not file.may_rule and file.may_appeal == accepts(model, :appeal(author, author, number))
+  expect @students[classmate].send(Server.cases.one(id)).may_rule
+    == accepts(model, :rule(classmate, author, number, :allowed))
+  expect @room.ida.send(Server.cases.one(id)).may_reopen == accepts(model, :reopen(author, number))
+}
+
+fn accepts(model: Model, step: Step) -> Bool {
+  var trial = copy model
+  trial.take_step(step)
+}
+
+fn plain_appeal(appeal: Appeal) -> PlainAppeal {
+  match appeal {
+    :not_made => :not_made
+    :pending(_) => :pending
+    :dismissed => :dismissed
+  }
+}
+
+fn in_words(event: Event) -> Text {
+  match event {
+    :filed(_) => "filed"
+    :amended(_, _) => "amended"
+    :withdrawn => "withdrawn"
+    :ruled(_, is_allowed, is_supported) => ruling_in_words(is_allowed, is_supported)
+    :reopened_by_amendment(number) => "reopened by amending {number}"
+    :reopened_by_prior_art => "reopened by the prior art"
+    :reopened_by_instructor => "reopened by the instructor"
+    :appealed => "appealed"
+    :upheld => "upheld"
+  }
+}
+
+// The docket is compared after each step, and everything else at the end.
+fn compare(steps: [Step]) {
+  play(() => {
+    class = Class()
+    var model = Model {}
+    for step in steps {
+      before = copy model
+      if model.take_step(step) {
+        class.send(before, step)
+      } else {
+        expect class.send(before, step) fails e and e.kind is :invalid | :forbidden | :not_found
+      }
+
+      class.compare_docket(model)
+    }
+
+    class.compare_figures(model)
+    for author in 0..2 {
+      for number in 1..=model.students[author].claims.size {
+        class.compare_claim(model, author, number)
+      }
+    }
+  })
+}
+
+// ## The tests
+
+// These give the other steps something to work on.
+const opening: List<Step> = [
+  :invent([3, 6]),
+  :invent([4, 8]),
+  :file(0, none, [1]),
+  :file(0, 1, [5]),
+  :file(0, 2, [7]),
+  :file(1, none, [7]),
+  :file(1, 1, [2]),
+  :rule(1, 0, 2, :anticipated(1)),
+  :rule(1, 0, 3, :allowed),
+  :rule(0, 1, 2, :obvious(1, 2)),
+  :appeal(0, 0, 2),
+]
+
+type Steps = List<Step> where it.size <= 25
+
+test "the server accepts just what the model does, and shows the same" (steps: Steps) {
+  set_time_limit(5m)
+  compare(opening + steps)
+}
