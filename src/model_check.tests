@@ -1,17 +1,20 @@
 // Plays steps on the server and on the model in plain_model.tests, and compares the two.
 import calls { Edit, Seen }
-import server/scenarios { TestClient }
+import server/scenarios { TestClient, kill, start }
 import ../share/decision { Decision }
-import ../share/prior_art { Features }
+import ../share/prior_art { Features, Invention }
 import ./amendments
 import ./application { Appeal, Wording, worded }
 import ./cases { Case, ClaimId }
 import ./claims { Standing }
-import ./classroom { Classroom }
+import ./classroom { Classroom, described }
 import ./docket
 import ./events { Event }
+import ./exercises
 import ./history
+import ./inventions
 import ./main { play }
+import ./management
 import ./overview
 import ./plain_model {
   Model, PlainAppeal, PlainClaim, Step, Student, Terms, Verdict, ruling_in_words,
@@ -19,6 +22,7 @@ import ./plain_model {
 import ./progress
 import ./reviews
 import ./rulings
+import ./vocabulary { TermDetails }
 
 with scenarios
 
@@ -60,7 +64,38 @@ fn Class.send(self, model: Model, step: Step) {
     :uphold(author, number) => ida.send(Server.reviews.uphold(@seen(author, number), "Why."))
     :reopen(author, number) => ida.send(Server.reviews.reopen(@seen(author, number), "Why."))
     :invent(terms) => @room.add_invention("No. {model.next_invention}", features(terms))
+    :change_invention(number, terms) => {
+      change = Edit.of(invention(model, number).details, described("No. {number}", features(terms)))
+      _ = ida.send(Server.inventions.update(id, number, change))
+    }
+    :delete_invention(number) =>
+      ida.send(Server.inventions.delete(id, Seen.of(invention(model, number))))
+    :add_term(under) => ida.send(Server.vocabulary.add(id, under, "term {model.next_term}"))
+    :move_term(term, under) => {
+      was = TermDetails {
+        name: @room.art().tree.name(term),
+        parent: model.parents.get(term) else none,
+      }
+
+      _ = ida.send(Server.vocabulary.update(id, term, Edit.of(was, TermDetails {
+        ..was,
+        parent: under,
+      })))
+    }
+    :delete_term(term) =>
+      ida.send(Server.vocabulary.delete(id, term, Seen.of(@room.art().tree.name(term))))
+    :remove(student) => ida.send(Server.management.remove_student(id, @ids[student]))
+    :join(student) => _ = @students[student].send(Server.exercises.join(@room.code()))
+    :set_closed(is_closed) => ida.send(Server.management.set_closed(id, is_closed))
+    :restart => {
+      kill()
+      start([])
+    }
   }
+}
+
+fn invention(model: Model, id: Int) -> Invention {
+  Invention { id, details: described("No. {id}", features(model.inventions.get(id) else [1])) }
 }
 
 fn Class.seen(self, author: Student, number: Int) -> Seen<Case> {
@@ -95,7 +130,7 @@ fn expected_docket(class: Class, model: Model) -> List<docket.DocketRow> {
   var rows = List<docket.DocketRow>()
   for author in 0..2 {
     for i, plain in model.students[author].claims {
-      if plain.is_withdrawn { continue }
+      if plain.is_withdrawn or not model.students[author].is_enrolled { continue }
       rows.push(docket.DocketRow {
         id: class.claim_id(author, i + 1),
         title: "A stool",
@@ -118,16 +153,23 @@ fn Class.compare_docket(self, model: Model) {
   expect @room.ida.send(Server.docket.rows(@room.id)) == expected_docket(self, model)
 }
 
+fn Class.compare_prior_art(self, model: Model) {
+  art = @room.art()
+  expect art.tree.terms.map((id, term) => (id, term.parent))
+    == model.parents.map((id, parent) => (id, parent))
+  expect art.inventions == model.inventions.keys().map(id => invention(model, id))
+}
+
 fn Class.compare_figures(self, model: Model) {
   rows = expected_docket(self, model)
   totals = @room.ida.send(Server.overview.of_exercise(@room.id))
   expect [totals.waiting, totals.allowed, totals.rejected] == counts(rows)
-  expect totals.to_look_at
-    == rows.filter(it => it.is_on_appeal)
-      + rows.filter(it => it.is_against_chart and not it.is_on_appeal)
+  to_review = rows.filter(it => it.is_on_appeal)
+    + rows.filter(it => it.is_against_chart and not it.is_on_appeal)
+  expect totals.to_look_at == if model.is_closed { [] } else { to_review }
 
   listed = @room.ida.send(Server.progress.of_class(@room.id))
-  expect listed.map(it => it.student_id) == @ids
+  expect listed.map(it => it.student_id) == enrolled(model).map(student => @ids[student])
   for shown in listed {
     student = @ids.find(shown.student_id) else panic("it's listed")
     (plain, own) = (model.students[student], rows.filter(it => it.id.author_id == shown.student_id))
@@ -136,8 +178,14 @@ fn Class.compare_figures(self, model: Model) {
       == (plain.amendments, plain.rulings, plain.rulings_against_chart)
 
     to_examine = rows.count(it => it.standing is :waiting and it.id.author_id != shown.student_id)
-    expect @students[student].send(Server.docket.queue(@room.id)).size == to_examine
+    expect @students[student].send(Server.docket.queue(@room.id)).size
+      == if model.is_closed { 0 } else { to_examine }
   }
+}
+
+fn enrolled(model: Model) -> List<Student> {
+  both: List<Student> = [0, 1]
+  both.filter(student => model.students[student].is_enrolled)
 }
 
 fn counts(rows: [docket.DocketRow]) -> List<Int> {
@@ -162,8 +210,13 @@ fn Class.compare_claim(self, model: Model, author: Student, number: Int) {
   if number > 4 { return }
   classmate = 1 - author
   expect not file.may_rule and file.may_appeal == accepts(model, :appeal(author, author, number))
-  expect @students[classmate].send(Server.cases.one(id)).may_rule
-    == accepts(model, :rule(classmate, author, number, :allowed))
+  if model.students[classmate].is_enrolled {
+    expect @students[classmate].send(Server.cases.one(id)).may_rule
+      == accepts(model, :rule(classmate, author, number, :allowed))
+  } else {
+    expect @students[classmate].send(Server.cases.one(id)) fails e and e.kind is :not_found
+  }
+
   expect @room.ida.send(Server.cases.one(id)).may_reopen == accepts(model, :reopen(author, number))
 }
 
@@ -210,8 +263,9 @@ fn compare(steps: [Step]) {
       class.compare_docket(model)
     }
 
+    class.compare_prior_art(model)
     class.compare_figures(model)
-    for author in 0..2 {
+    for author in enrolled(model) {
       for number in 1..=model.students[author].claims.size {
         class.compare_claim(model, author, number)
       }
@@ -241,4 +295,36 @@ type Steps = List<Step> where it.size <= 25
 test "the server accepts just what the model does, and shows the same" (steps: Steps) {
   set_time_limit(5m)
   compare(opening + steps)
+}
+
+// With the opening, this has every kind of step, and all of them are accepted.
+const tour: List<Step> = [
+  :uphold(0, 2),
+  :change_invention(1, [3, 8]),
+  :rule(1, 0, 2, :obvious(1, 2)),
+  :add_term(5),
+  :move_term(2, 7),
+  :remove(0),
+  :invent([4, 10, 8]),
+  :restart,
+  :join(0),
+  :rule(1, 0, 3, :anticipated(3)),
+  :move_term(10, none),
+  :rule(1, 0, 3, :anticipated(2)),
+  :delete_invention(2),
+  :delete_term(9),
+  :rule(1, 0, 1, :unclear),
+  :reopen(0, 1),
+  :rule(1, 0, 3, :allowed),
+  :amend(0, 1, none, [4]),
+  :set_closed(true),
+  :set_closed(false),
+  :withdraw(0, 3),
+]
+
+test "the server agrees with the model at each point of a tour through every kind of step" {
+  var model = Model {}
+  for step in opening + tour { expect model.take_step(step) }
+  expect model.students[0].claims[2].history.count(it => it == "reopened by the prior art") == 3
+  compare(opening + tour[..each(0..=tour.size)])
 }

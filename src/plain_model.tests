@@ -3,7 +3,7 @@
 
 pub type Student = Int where 0 <= it <= 1
 pub type Number = Int where 1 <= it <= 4
-pub type Term = Int where 1 <= it <= 9
+pub type Term = Int where 1 <= it <= 10  // The tenth is there once a step has added it.
 pub type Terms = List<Term> where 1 <= it.size <= 3
 pub type Cited = Int where 1 <= it <= 5
 pub type Verdict = allowed | anticipated(Cited) | obvious(Cited, Cited) | unclear
@@ -17,6 +17,15 @@ pub type Step =
   | uphold(author: Student, number: Number)
   | reopen(author: Student, number: Number)
   | invent(terms: Terms)
+  | change_invention(id: Cited, terms: Terms)
+  | delete_invention(id: Cited)
+  | add_term(under: Term?)
+  | move_term(term: Term, under: Term?)
+  | delete_term(term: Term)
+  | remove(student: Student)
+  | join(student: Student)
+  | set_closed(is_closed: Bool)
+  | restart
 
 pub type PlainAppeal = not_made | pending | dismissed
 pub data PlainRuling { examiner: Student, verdict: Verdict, appeal: PlainAppeal = :not_made }
@@ -30,6 +39,7 @@ pub data PlainClaim {
 }
 
 pub data PlainStudent {
+  is_enrolled: Bool = true,
   claims: List<PlainClaim> = [],
   amendments: Int = 0,
   rulings: Int = 0,
@@ -46,6 +56,8 @@ pub data Model {
   parents: Map<Int, Int?> = Map.of(first_terms, pair => pair),
   inventions: Map<Int, Terms> = Map(),
   next_invention: Int = 1,
+  next_term: Int = 10,
+  is_closed: Bool = false,
 }
 
 // ## The comparison
@@ -102,6 +114,8 @@ pub fn Model.supports(self, verdict: Verdict, author: Student, number: Int) -> B
 // Each returns false if it should be refused, and has then changed nothing.
 
 pub fn Model.take_step(edit self, step: Step) -> Bool {
+  if @is_closed and step is not :remove(_) | :set_closed(_) | :restart { return false }
+  if involved(step).any(student => not @students[student].is_enrolled) { return false }
   match step {
     :file(by, base, terms) => @file(by, base, terms)
     :amend(by, number, base, terms) => @amend(by, number, base, terms)
@@ -111,7 +125,26 @@ pub fn Model.take_step(edit self, step: Step) -> Bool {
       by == author and @move_appeal(author, number, :not_made, :pending, "appealed")
     :uphold(author, number) => @move_appeal(author, number, :pending, :dismissed, "upheld")
     :reopen(author, number) => @reopen(author, number, "reopened by the instructor")
-    :invent(terms) => @invent(terms)
+    :invent(_) | :change_invention(_, _) | :delete_invention(_) | :add_term(_) | :move_term(_, _) | :delete_term(_) => @change_prior_art(step)
+    :remove(student) | :join(student) => {
+      @students[student].is_enrolled = step is :join(_)
+      true
+    }
+    :set_closed(is_closed) => {
+      @is_closed = is_closed
+      true
+    }
+    :restart => true
+  }
+}
+
+// The students who take a step, or whose claim it's about.
+fn involved(step: Step) -> List<Student> {
+  match step {
+    :file(by, _, _) | :amend(by, _, _, _) | :withdraw(by, _) => [by]
+    :rule(by, author, _, _) | :appeal(by, author, _) => [by, author]
+    :uphold(author, _) | :reopen(author, _) => [author]
+    else => []
   }
 }
 
@@ -204,13 +237,37 @@ fn Model.reopen(edit self, author: Student, number: Int, entry: Str) -> Bool {
   true
 }
 
-fn Model.invent(edit self, terms: Terms) -> Bool {
-  if not @may_list(terms) { return false }
+fn Model.change_prior_art(edit self, step: Step) -> Bool {
   before = copy self
-  @inventions[@next_invention] = terms
-  @next_invention += 1
+  match step {
+    :invent(terms) if @may_list(terms) => {
+      @inventions[@next_invention] = terms
+      @next_invention += 1
+    }
+    :change_invention(id, terms) if @inventions.has(id) and @may_list(terms) => @inventions[id] = terms
+    :delete_invention(id) if @inventions.has(id) => @inventions.retain((other, _) => other != id)
+    :add_term(under) if @may_put_under(@next_term, under) => {
+      @parents[@next_term] = under
+      @next_term += 1
+    }
+    :move_term(term, under) if @parents.has(term) and @may_put_under(term, under) => @parents[term] = under
+    :delete_term(term) if @parents.has(term) and not @is_used(term) => @parents.retain((other, _) => other != term)
+    else => return false
+  }
+
   @reopen_undermined(before)
   true
+}
+
+fn Model.may_put_under(self, term: Int, under: Term?) -> Bool {
+  parent = under else return true
+  @parents.has(parent) and not @covers(parent, term)
+}
+
+fn Model.is_used(self, term: Term) -> Bool {
+  @parents.any((_, parent) => parent == term)
+    or @inventions.any((_, terms) => terms.has(term))
+    or @students.any(student => student.claims.any(it => it.terms.has(term)))
 }
 
 fn Model.reopen_undermined(edit self, before: Model) {
