@@ -1,5 +1,6 @@
 // Plays steps on the server and on the model in plain_model.tests, and compares the two.
 import calls { Edit, Seen }
+import random { Rng }
 import server/scenarios { TestClient, kill, start }
 import ../share/decision { Decision }
 import ../share/prior_art { Features, Invention }
@@ -17,7 +18,8 @@ import ./main { play }
 import ./management
 import ./overview
 import ./plain_model {
-  Model, PlainAppeal, PlainClaim, Step, Student, Terms, Verdict, ruling_in_words,
+  Model, PlainAppeal, PlainClaim, Cited, Number, Step, Student, Term, Terms, Verdict,
+  ruling_in_words,
 }
 import ./progress
 import ./reviews
@@ -327,4 +329,52 @@ test "the server agrees with the model at each point of a tour through every kin
   for step in opening + tour { expect model.take_step(step) }
   expect model.students[0].claims[2].history.count(it => it == "reopened by the prior art") == 3
   compare(opening + tour[..each(0..=tour.size)])
+}
+
+// ## Long walks
+// Most generated steps are refused, so the first test seldom gets a claim through several rulings.
+
+fn random_step(edit rng: Rng) -> Step {
+  (by, author, number): (Student, Student, Number) = (rng.below(2), rng.below(2), 1 + rng.below(4))
+  (cited, other): (Cited, Cited) = (1 + rng.below(5), 1 + rng.below(5))
+  term: Term = 1 + rng.below(10)
+  base: Number? = Number.of(rng.below(4))
+  under: Term? = Term.of(rng.below(14))
+  terms: Terms = List.filled_by(1 + rng.below(2), _ => Term(1 + rng.below(10)))
+  verdicts: [Verdict] = [:allowed, :allowed, :anticipated(cited), :obvious(cited, other), :unclear]
+  match rng.below(28) {
+    0 => :file(by, base, terms)
+    1..=2 => :amend(by, number, base, terms)
+    3 => if rng.chance(0.3) { :withdraw(by, number) } else { :restart }
+    4..=11 => :rule(by, author, number, verdicts[rng.below(5)])
+    12..=14 => :appeal(by, author, number)
+    15..=16 => :uphold(author, number)
+    17 => :reopen(author, number)
+    18 => :invent(terms)
+    19..=20 => :change_invention(cited, terms)
+    21 => :delete_invention(cited)
+    22 => if rng.chance(0.5) { :add_term(under) } else { :delete_term(term) }
+    23 => :move_term(term, under)
+    24 => if rng.chance(0.4) { :remove(by) } else { :restart }
+    25..=26 => :join(by)
+    else => :set_closed(rng.chance(0.2))
+  }
+}
+
+// It passes over nine in ten of the steps that would be refused, or would change nothing.
+fn long_walk(seed: u32) -> List<Step> {
+  var rng = random.new(seed), model = Model {}, steps = copy opening
+  for step in opening { _ = model.take_step(step) }
+  while steps.size < 100 {
+    (step, before) = (random_step(edit rng), copy model)
+    _ = model.take_step(step)
+    if model != before or rng.chance(0.1) { steps.push(step) }
+  }
+
+  steps
+}
+
+test "the server agrees with the model over a long walk" (seed: u32) {
+  set_time_limit(5m)
+  compare(long_walk(seed))
 }
