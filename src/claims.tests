@@ -1,8 +1,11 @@
 import test_tabs { css }
 import server/scenarios { kill, start, wait }
 import ./application { worded }
-import ./classroom { Classroom, chart_rows, fastener, handle, leg, pick, saddle, screw, seat }
+import ./classroom {
+  Classroom, chart_rows, fastener, handle, leg, pick, saddle, screw, seat, user_id,
+}
 import ./main { play }
+import ./management
 import ./vocabulary
 
 with scenarios
@@ -48,10 +51,15 @@ test "a claim is filed once, even if it's sent again after the server is killed"
   })
 }
 
-test "a term that a claim has can't be deleted" {
+test "a term that a claim has can't be deleted, even if it's withdrawn or its author is removed" {
   play(() => {
     room = Classroom.with_inventions()
     room.file(room.bo, none, [saddle])
+    if each(false, true) { room.withdraw(room.bo, 1) }
+    if each(false, true) {
+      room.ida.send(Server.management.remove_student(room.id, user_id("bo")))
+    }
+
     expect room.ida.send(Server.vocabulary.delete(room.id, saddle, Seen.of("saddle"))) fails e
       and e.message == "“saddle” is a feature of bo's claim 1, so it can't be deleted."
   })

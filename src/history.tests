@@ -2,6 +2,7 @@ import calls { Seen }
 import test_tabs { css }
 import server/scenarios
 import ./classroom { Classroom, milking_stool, pick, rivet, seat }
+import ./events { Version }
 import ./inventions
 import ./main { play }
 
@@ -53,5 +54,29 @@ test "the history marks just the rulings that went against the chart" with test_
     expect room.ann.open_tab(room.case_address(1)).texts(css(".history .badge"))
       == ["Against the chart"]
     expect room.ann.open_tab(room.case_address(4)).count(css(".history .badge")) == 0
+  })
+}
+
+test "an amendment's entry has the base and the terms' names, as they were and as they became" {
+  play(() => {
+    room = Classroom.with_claims()
+    room.amend(3, 1, [rivet, seat])
+    expect room.ann.send(Server.history.of_claim(room.claim_id(3)))[0].event == :amended(
+      Version { title: "A stool", builds_on: 2, features: ["handle"] },
+      Version { title: "A stool", builds_on: 1, features: ["rivet", "seat"] },
+    )
+  })
+}
+
+test "a claim's screen gets the latest 200 entries of a longer history" {
+  play(() => {
+    room = Classroom.with_claims()
+    for i in 0..200 {
+      room.amend(4, none, [if i % 2 == 0 { rivet } else { seat }])
+    }
+
+    room.withdraw(room.ann, 4)
+    events = room.ann.send(Server.history.of_claim(room.claim_id(4))).map(it => it.event)
+    expect events.size == 200 and events[0] is :withdrawn and events[199] is :amended(_, _)
   })
 }

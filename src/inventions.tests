@@ -44,6 +44,21 @@ test "an invention needs its own name, and features that are in the tree, once e
   })
 }
 
+test "an edit of an invention is held to the same rules" {
+  play(() => {
+    room = Classroom.with_inventions()
+    was = copy room.art().inventions[1]
+    for (details, reason) in [
+      (described("milking stool", [seat]), "Another invention has that name."),
+      (described("STEP STOOL", [seat]), "Another invention has that name."),
+      (described("Camp stool", [leg, leg]), "“leg” is listed twice."),
+    ] {
+      editing = Server.inventions.update(room.id, was.id, Edit.of(was.details, details))
+      expect room.ida.send(editing) fails e and e.message == reason
+    }
+  })
+}
+
 test "an exercise has up to 40 inventions" {
   play(() => {
     room = Classroom.with_terms()

@@ -62,6 +62,22 @@ test "nothing changes in a closed exercise, until it's opened again" with test_t
   })
 }
 
+test "editing the brief leaves an exercise closed, and a late edit doesn't undo it" {
+  play(() => {
+    room = Classroom()
+    room.ida.send(Server.management.set_closed(room.id, true))
+    (was, code) = (room.ida.send(Server.exercises.one(room.id)).details, room.code())
+    edited = Details { ..was, brief: "Make it fold." }
+    _ = room.ida.send(Server.management.update(room.id, Edit.of(was, edited)))
+    late = Edit.of(was, Details { ..was, brief: "Make it roll." })
+    expect room.ida.send(Server.management.update(room.id, late)) fails e
+      and e.code == "changed_elsewhere"
+
+    shown = room.ida.send(Server.exercises.one(room.id))
+    expect shown.details == edited and shown.is_closed and shown.code == code
+  })
+}
+
 test "a student who is removed can't see in or walk back in, but loses no work" {
   play(() => {
     room = Classroom.with_claims()

@@ -198,6 +198,8 @@ fn Class.compare_claim(self, model: Model, author: Student, number: Int) {
   (id, plain) = (@claim_id(author, number), model.students[author].claims[number - 1])
   file = @students[author].send(Server.cases.one(id))
   expect file.shown.features.sorted() == model.features(author, number)
+  expect file.bases.map(it => it.number) + [number] == model.chain(author, number)
+  expect file.dependents.map(it => it.number) == model.dependents(author, number)
   expect file.shown.standing == standing(plain)
   expect file.case.chart.any(it => it.anticipates()) == model.is_anticipated(author, number)
   expect file.ruling.map(it => (it.decision, it.is_supported, plain_appeal(it.appeal)))
@@ -208,7 +210,8 @@ fn Class.compare_claim(self, model: Model, author: Student, number: Int) {
   entries = @students[author].send(Server.history.of_claim(id))
   expect entries.reversed().map(entry => in_words(entry.event)) == plain.history
 
-  // A button is offered just when pressing it would work.
+  // A button is offered just when pressing it would work. A step only names claims 1 to 4.
+  expect file.may_amend == (not model.is_closed and not plain.is_withdrawn)
   if number > 4 { return }
   classmate = 1 - author
   expect not file.may_rule and file.may_appeal == accepts(model, :appeal(author, author, number))

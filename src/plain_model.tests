@@ -72,10 +72,16 @@ pub fn Model.claim_of(self, author: Student, number: Int) -> PlainClaim? {
   @students[author].claims.get(number - 1)
 }
 
-fn Model.chain(self, author: Student, number: Int) -> List<Int> {
+pub fn Model.chain(self, author: Student, number: Int) -> List<Int> {
   var found: List<Int> = [number]
   while @claim_of(author, found[0])?.base is some(base) { found.insert(0, base) }
   found
+}
+
+pub fn Model.dependents(self, author: Student, number: Int) -> List<Int> {
+  List.filled_by(@students[author].claims.size, i => i + 1).filter(other => {
+    other != number and @is_live(author, other) and @chain(author, other).has(number)
+  })
 }
 
 // In the order of their ids.
@@ -125,7 +131,12 @@ pub fn Model.take_step(edit self, step: Step) -> Bool {
       by == author and @move_appeal(author, number, :not_made, :pending, "appealed")
     :uphold(author, number) => @move_appeal(author, number, :pending, :dismissed, "upheld")
     :reopen(author, number) => @reopen(author, number, "reopened by the instructor")
-    :invent(_) | :change_invention(_, _) | :delete_invention(_) | :add_term(_) | :move_term(_, _) | :delete_term(_) => @change_prior_art(step)
+    :invent(_)
+      | :change_invention(_, _)
+      | :delete_invention(_)
+      | :add_term(_)
+      | :move_term(_, _)
+      | :delete_term(_) => @change_prior_art(step)
     :remove(student) | :join(student) => {
       @students[student].is_enrolled = step is :join(_)
       true
@@ -244,14 +255,17 @@ fn Model.change_prior_art(edit self, step: Step) -> Bool {
       @inventions[@next_invention] = terms
       @next_invention += 1
     }
-    :change_invention(id, terms) if @inventions.has(id) and @may_list(terms) => @inventions[id] = terms
+    :change_invention(id, terms) if @inventions.has(id) and @may_list(terms) =>
+      @inventions[id] = terms
     :delete_invention(id) if @inventions.has(id) => @inventions.retain((other, _) => other != id)
     :add_term(under) if @may_put_under(@next_term, under) => {
       @parents[@next_term] = under
       @next_term += 1
     }
-    :move_term(term, under) if @parents.has(term) and @may_put_under(term, under) => @parents[term] = under
-    :delete_term(term) if @parents.has(term) and not @is_used(term) => @parents.retain((other, _) => other != term)
+    :move_term(term, under) if @parents.has(term) and @may_put_under(term, under) =>
+      @parents[term] = under
+    :delete_term(term) if @parents.has(term) and not @is_used(term) =>
+      @parents.retain((other, _) => other != term)
     else => return false
   }
 
