@@ -4,6 +4,7 @@
 - **Is an examiner bound by the chart?** The spec has the app show the chart and a classmate decide. So an examiner may rule against the chart. They're warned first, and the ruling is marked for everyone to see.
 - **May one earlier feature cover two claimed ones?** Here it may. An invention with a screw covers a claim that lists both "fastener" and "screw", which is how a claim narrows the one that it builds on.
 - **What if the instructor changes the terms or the inventions after a ruling?** The spec only speaks of amendments. Here such a change reopens each ruling that the chart supported until then and no longer does, and each rejection that cites a deleted invention.
+- **Is renaming a term a change to the claims that have it?** Here it isn't. It reopens no ruling, and an examiner whose screen has the old name can still rule. So an instructor who renames "screw" to "glue" changes how every such claim reads.
 - **Who examines which claim?** Nobody is assigned. Any classmate may take a waiting claim, and the first ruling stands.
 - **What stops a student examining their own claim from a second account?** Only the instructor, who sees each student's confirmed address and can remove one. Anyone who has an exercise's code can join it.
 
@@ -23,7 +24,7 @@ Who may see and do what:
 - **An admin** is an instructor who also gives out roles.
 - Nobody outside an exercise sees anything in it, not even an admin.
 - Only its author changes what a claim says.
-- Nobody rules on a claim that has changed since they read it.
+- Nobody rules on a claim that has changed since they read it, even if it has changed back. The same goes for appealing or reviewing a ruling.
 - A claim's history is never edited or removed.
 - Once an exercise is closed, its terms, inventions, claims and rulings don't change.
 - No term is a kind of itself, and no claim or invention uses a term that isn't in the tree.
@@ -35,6 +36,7 @@ Who may see and do what:
 - A rejection needs reasons and a ground: anticipated by one invention, obvious from two, or unclear.
 - The chart supports an allowance if no one invention has every feature, and a rejection if the inventions that it cites have them all between them. It always supports "unclear".
 - Any change to a claim's title, base or features is an amendment. One that changes nothing is refused.
+- An amendment or a withdrawal is refused if the claim has been reworded since its author's screen showed it.
 - A withdrawn claim keeps its number and history, loses its ruling, and can't come back. A claim can't be withdrawn while another builds on it.
 - An author can appeal each rejection once. Reopening the ruling, in any way, ends the appeal.
 - The instructor can reopen any ruling, with reasons. That doesn't reopen the claims that build on it.
@@ -42,7 +44,7 @@ Who may see and do what:
 - A student's count of rulings includes those that were later reopened, each judged by the chart of its day.
 - Terms and inventions need names that differ by more than case. A term can't be deleted while it has kinds, or while an invention or any claim, even a withdrawn one, has it.
 - The sample, or a copy of the instructor's other exercise, can only be loaded into one that has no terms.
-- Removing a student hides their claims and replaces the code. Their rulings stand, and their claims return if they join again.
+- Removing a student hides their claims and replaces the code. Their rulings stand, and their claims return if they join again, without any ruling that the instructor's changes have undermined meanwhile.
 - Nobody can join a closed exercise. An exercise can't be deleted or handed to another instructor, and one who is demoted loses sight of theirs.
-- An exercise has up to 500 terms in 12 levels, and 40 inventions. A student has up to 40 claims in it, counting withdrawn ones. A claim or an invention lists 1 to 30 features.
+- An exercise has up to 500 terms in 12 levels, and 40 inventions. A student has up to 40 claims in it, counting withdrawn ones. A claim or an invention lists 1 to 30 features, each once.
 - A claim's screen shows the latest 200 entries of its history.

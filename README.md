@@ -13,33 +13,58 @@ It needs Node 22.15 or later. `stet prove` checks the proofs, and `stet test --s
 
 ## What's proved
 About the comparison, for any tree, inventions and claims:
-- An earlier feature covers a claimed one just when it's the same term or a kind of it, however far down. The reverse never holds. That the tree has no loops is checked on every change.
+- An earlier feature covers a claimed one just when it's the same term or a kind of it, however far down. The reverse never holds.
 - A claim includes the features of every claim that it builds on, and no others but its own.
 - A claim is found to be anticipated just when one invention covers all of those. Adding features never turns a new claim into an anticipated one.
+- The chart supports an allowance just when no one invention has every feature. It supports a rejection just when the inventions that it cites exist and have them all between them, and always supports "unclear". It never supports both allowing a claim and rejecting it as anticipated.
 - An amendment sends the claim and all that build on it back to wait for a ruling, unless they're withdrawn. Every other claim keeps its ruling and its features.
 
 About every mutation, including any that's added later:
-- No account rules on its own claim, or in another's name.
-- No ruling outlasts an amendment of its claim, or of one that it builds on.
-- Only its author writes, amends or withdraws a claim.
+- Only a student of the exercise rules on a claim, in their own name, and never on their own claim.
+- No ruling outlasts an amendment of its claim, or of one that it builds on. So a claim's features never change under a ruling.
+- Only an amendment, a withdrawal or the instructor ends a ruling.
+- Only its author writes, amends, withdraws or appeals a claim, and only the instructor dismisses an appeal.
+- A claim that's filed or amended lists only terms that are in the tree, and each once. No claim is erased, and a withdrawn one never changes.
+- A change to the terms or the inventions reopens just those rulings that the chart supported and no longer does, and those that cite a deleted invention. That includes rulings on a removed student's claims.
 - Only an exercise's instructor changes its settings, terms and inventions, or removes a student. Nobody enrolls anyone but themselves.
 - A closed exercise's terms, inventions, claims and rulings don't change.
-- No entry in a claim's history is edited or removed. That each step adds one is only tested.
+- No entry in a claim's history is edited or removed.
 
-Only an exercise's instructor and students can get the key that opens its saved claims and history. That each request asks as its real caller, and that no reply shows them to anyone else, is only tested.
+About today's requests:
+- A claim's screen and each row of the docket get their verdict and their "against the chart" mark from all of the saved claim's features, inherited ones included. So do the screen's chart, and the mark that a ruling gets in the history.
+- A ruling, an appeal or a review is only taken if the screen that it came from has the claim's present wording, that of the claims it builds on, its chart, and the time when it was last ruled on or began to wait. A withdrawal is only taken from a screen that has the present wording.
+- Each query that names an exercise gives an outsider, even an admin, the same refusal, whatever is saved. Only the instructor gets the class's progress, with its addresses, and nobody else's view of an exercise's details depends on its code.
+- Only an exercise's instructor and students can get the key that opens its saved claims and history.
+
+### Where the proofs stop
+- They're about what the server saves and returns, and not what the page draws. They take Stet's store and sign-in on trust.
+- They'd hold for a server that refused everything. That a fair request is accepted, and saves what was asked, is only tested.
+- The rules about claims and rulings are proved of `State.put_application`, and the reopening of `library.save`. The compiler lets no other file write those tables, but a new function in src/state.stet or src/rules.stet could.
+- The proofs about privacy cover the queries that src/privacy.stet lists, and say nothing of mutations' replies or of timing.
+- An out-of-date screen is told by times, so two changes to a claim that undo each other in the millisecond when it was last changed would go unnoticed.
+
+## What's checked as it runs
+A change that breaks one of these saves nothing:
+- The tree has no loops, and an invention has only terms that are in it.
+- A claim builds only on an earlier claim by the same student.
+- No term is deleted while a claim has it.
+
+src/rules.stet also checks most of the proved rules again on every change.
 
 ## What's only tested
-- The rest of src/rules.stet, which the server also checks on every change.
-- That a fair request is accepted, and that one from an out-of-date screen is refused.
-- Whether the chart supports a ruling, and which rulings an instructor's change reopens.
-- Editing the tree, appeals, the docket and the class's figures.
-- That each screen gives the comparison the right claim's features and shows its answer, and everything else about the page.
+- That each step adds an entry to the history, and what the entry says, apart from its mark.
+- Editing the tree and the inventions, the limits, and a rejection's need for reasons.
+- That only a rejection is appealed, and only once, and that nothing builds on a withdrawn claim.
+- Which claims the docket lists, which comes next, the class's figures, and which buttons a screen offers.
+- That an amendment, or an instructor's edit or deletion, is refused from an out-of-date screen.
+- That no other reply tells a student the code, a classmate's address or a removed student's claims, and that no mutation's reply tells an outsider anything. These tests can't make up arguments for every mutation, and print the ones that they missed.
+- Accounts and roles, and everything about the page.
 
-The tests open the page as several people at once, lose replies, restart the server, and compare it with a plain model. test/large_class.py runs a class of 60 with the most terms, inventions and claims that are allowed.
+The tests open the page as several people at once, race requests, lose replies and restart the server. src/model_check.tests compares the server with a plain model of the rules, over generated steps and long walks in which two students file, amend, withdraw, rule and appeal, while the instructor reviews, edits the terms and the inventions, removes them and closes the exercise. test/large_class.py runs a class of 60 with the most terms, inventions and claims that are allowed.
 
 ## The code
 - share/ compares claims with inventions, for both the server and the page. Start at terms.stet and chart.stet.
-- src/ is the server. application.stet is a student's claims, state.stet is what's saved, rules.stet is what every change obeys, and access.stet says who may do what.
+- src/ is the server. application.stet is a student's claims, state.stet is what's saved, rules.stet is what every change obeys, access.stet says who may do what, and privacy.stet proves what the queries hide.
 - site/ is the page, which starts in site/src/app.stet.
 
 The page uses Stet's data table, tree view, diff view, combobox, dialogs, menus and toasts, with two exceptions. The claim chart is a plain table, since it needs row headers, a footer and a column for each invention, and nothing that extra/data_table adds. Terms are moved in a form, and not dragged with extra/tree_view/movable, since a slip would reopen students' rulings.
