@@ -60,7 +60,7 @@ src/rules.stet also checks most of the proved rules again on every change.
 - That no other reply tells a student the code, a classmate's address or a removed student's claims, and that no mutation's reply tells an outsider anything. These tests can't make up arguments for every mutation, and print the ones that they missed.
 - Accounts and roles, and everything about the page.
 
-The tests open the page as several people at once, race requests, lose replies and restart the server. src/model_check.tests compares the server with a plain model of the rules, over generated steps and long walks in which two students file, amend, withdraw, rule and appeal, while the instructor reviews, edits the terms and the inventions, removes them and closes the exercise. test/large_class.py runs a class of 60 with the most terms, inventions and claims that are allowed.
+The tests open the page as several people at once, race requests, lose replies and restart the server. src/model_check.tests compares the server with a plain model of the rules, over generated steps and long walks in which two students file, amend, withdraw, rule and appeal, while the instructor reviews, edits the terms and the inventions, removes students and closes the exercise. test/large_class.py runs a class of 60 with the most terms, inventions and claims that are allowed.
 
 ## The code
 - share/ compares claims with inventions, for both the server and the page. Start at terms.stet and chart.stet.
