@@ -1,7 +1,9 @@
-import calls { Seen }
+import calls { Edit, Seen }
 import test_tabs { css }
 import server/scenarios
-import ./classroom { Classroom, milking_stool, pick, rivet, seat }
+import ./amendments
+import ./application { worded }
+import ./classroom { Classroom, milking_stool, pick, rivet, saddle, seat }
 import ./events { Version }
 import ./inventions
 import ./main { play }
@@ -78,5 +80,28 @@ test "a claim's screen gets the latest 200 entries of a longer history" {
     room.withdraw(room.ann, 4)
     events = room.ann.send(Server.history.of_claim(room.claim_id(4))).map(it => it.event)
     expect events.size == 200 and events[0] is :withdrawn and events[199] is :amended(_, _)
+  })
+}
+
+// This is the longest text that's allowed, and takes 8,000 bytes.
+fn longest_remarks() -> Remarks { "😀".repeat(2_000) }
+
+fn amend_at_length(room: Classroom, times: Int) {
+  var was = copy room.claims(room.ann)[3].wording
+  for _ in 0..times {
+    change = Edit.of(was, worded(none, [if was.features == [rivet] { seat } else { rivet }]))
+    was = room.ann.send(Server.amendments.amend(room.id, 4, change, longest_remarks()))
+  }
+}
+
+const history_is_full = "as much as one student can"
+
+test "a student who amends without end is stopped, and their classmates aren't" {
+  set_time_limit(2m)
+  play(() => {
+    room = Classroom.with_claims()
+    expect amend_at_length(room, 700) fails e and e.message.contains(history_is_full)
+    room.rule(4, :allowed)
+    room.file(room.bo, none, [saddle])
   })
 }
