@@ -1,12 +1,16 @@
 import calls { Edit, Seen }
 import test_tabs { css }
-import server/scenarios
+import server/scenarios { kill, start }
 import ./amendments
 import ./application { worded }
-import ./classroom { Classroom, milking_stool, pick, rivet, saddle, seat }
+import ./classroom { Classroom, milking_stool, pick, rivet, saddle, seat, user_id }
 import ./events { Version }
 import ./inventions
 import ./main { play }
+import ./management
+import ./reviews
+import ./rulings
+import ./exercises
 
 with scenarios
 
@@ -103,5 +107,43 @@ test "a student who amends without end is stopped, and their classmates aren't" 
     expect amend_at_length(room, 700) fails e and e.message.contains(history_is_full)
     room.rule(4, :allowed)
     room.file(room.bo, none, [saddle])
+  })
+}
+
+// What a student can do any number of times, if someone keeps reopening the ruling.
+type Repeatable = amend | rule | appeal
+
+fn write_at_length(room: Classroom, step: Repeatable) {
+  if step is :amend { return amend_at_length(room, 1) }
+  reasons = if step is :rule { longest_remarks() } else { "No." }
+  room.bo.send(Server.rulings.rule(room.seen(4), :unclear, reasons))
+  if step is :appeal {
+    room.ann.send(Server.reviews.appeal(room.seen(4), longest_remarks()))
+  }
+
+  room.ida.send(Server.reviews.reopen(room.seen(4), longest_remarks()))
+}
+
+test "however a student writes, they get about 5 MB of history, and can't start afresh" {
+  set_time_limit(5m)
+  play(() => {
+    (room, step) = (Classroom.with_claims(), each(Repeatable.all))
+    (name, writer) = if step is :rule { ("bo", copy room.bo) } else { ("ann", copy room.ann) }
+    for _ in 0..4_500_000 / 8_000 { write_at_length(room, step) }
+
+    room.ida.send(Server.management.remove_student(room.id, user_id(name)))
+    kill()
+    start([])
+    _ = writer.send(Server.exercises.join(room.code()))
+
+    var refusal = ""
+    for _ in 0..500_000 / 8_000 {
+      write_at_length(room, step) catch error {
+        refusal = error.message
+        break
+      }
+    }
+
+    expect refusal.contains(history_is_full)
   })
 }
