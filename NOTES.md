@@ -47,4 +47,5 @@ Who may see and do what:
 - Removing a student hides their claims and replaces the code. Their rulings stand, and their claims return if they join again, without any ruling that the instructor's changes have undermined meanwhile.
 - Nobody can join a closed exercise. An exercise can't be deleted or handed to another instructor, and one who is demoted loses sight of theirs.
 - An exercise has up to 500 terms in 12 levels, and 40 inventions. A student has up to 40 claims in it, counting withdrawn ones. A claim or an invention lists 1 to 30 features, each once.
+- A student can add up to 5 MB to an exercise's history, which is about 4,000 rulings with 1,000 characters of reasons each. After that they can still read it, but can't file, amend, withdraw, rule or appeal there.
 - A claim's screen shows the latest 200 entries of its history.

@@ -32,3 +32,20 @@ pub data Entry {
   event: Event,
   remarks: Remarks,
 }
+
+// About how many bytes it takes to keep.
+pub fn Entry.size(self) -> Int {
+  200 + @remarks.size + match @event {
+    :filed(version) => version.size()
+    :amended(was, now) => was.size() + now.size()
+    :ruled(summary, _, _) => summary.size
+    :withdrawn
+      | :reopened_by_amendment(_)
+      | :reopened_by_prior_art
+      | :reopened_by_instructor
+      | :appealed
+      | :upheld => 0
+  }
+}
+
+fn Version.size(self) -> Int { @title.size + @features.sum(name => 8 + name.size) }

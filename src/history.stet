@@ -1,6 +1,5 @@
 // Each claim's history, which a patent office would call its file wrapper.
 import server/backend { Tx, User }
-import server/private_rows { Private }
 import ./access
 import ./account
 import ./application { Remarks }
@@ -18,7 +17,7 @@ pub fn record(edit db: State, edit tx: Tx, id: ClaimId, take event: Event, remar
     remarks,
   }
 
-  db.history.insert((id.exercise_id, tx.new_id()), Private(id.exercise_id, entry))
+  db.add_entry((id.exercise_id, tx.new_id()), entry)
 }
 
 pub data ShownEntry {

@@ -9,7 +9,7 @@ pub State is saved_state.Stored {
   // This runs after every change, whichever mutation, job or sign-up made it. If a rule is broken,
   // nothing is saved. state.tests breaks each one on purpose.
   fn rules(before: State, after: State, edit tx: saved_state.Tx) {
-    State { names, exercises, enrollments, prior_art, applications, history } = after
+    State { names, exercises, enrollments, prior_art, applications, history, history_bytes } = after
     is_instructor = tx.role >= Role.instructor.rank()
 
     only_own_name = names.all_changes(before.names, (member_id, _, _) => member_id == tx.user_id)
@@ -54,6 +54,16 @@ pub State is saved_state.Stored {
       history.all_old_rows(before.history, _ => false),
     )
     proved require kept_history
+
+    has_room = history_bytes.all_changes(before.history_bytes, (key, _, bytes) => {
+      (bytes else 0) <= max_history_bytes or after.is_taught_by(key.0, key.1)
+    })
+
+    tx.guard_rule(
+      "a student adds only so much to the history",
+      has_room,
+      message: "You've written as much as one student can in this exercise.",
+    )
 
     guard_claims_and_rulings(before, after, edit tx)
   }

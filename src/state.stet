@@ -74,8 +74,11 @@ pub type State {
 
   // The students' work is private to its exercise, whose id is each row's owner.
   pub readonly applications: store.Table<StudentKey, Private<Application>> = store.Table(),
-  pub history: store.Table<HistoryKey, Private<Entry>, store.InMemory, HistoryIndexes> =
+  pub readonly history: store.Table<HistoryKey, Private<Entry>, store.InMemory, HistoryIndexes> =
     store.Table(),
+
+  // How much each person has added to an exercise's history.
+  pub readonly history_bytes: store.Table<StudentKey, Int> = store.Table(),
 }
 
 pub State is store.Tables
@@ -99,6 +102,16 @@ pub fn State.prior_art_of(self, exercise_id: Str) -> PriorArt {
 // A claim in main.stet lets only `library.save` call this, so no change can skip reopening rulings.
 pub fn State.put_prior_art(edit self, exercise_id: Str, take art: PriorArt) {
   @prior_art.put(exercise_id, art)
+}
+
+// The history is kept in memory for good, so without a limit one student could fill the server.
+const max_history_bytes = 5_000_000
+
+// This is the only way to add to the history, so every entry counts toward its actor's limit.
+pub fn State.add_entry(edit self, key: HistoryKey, take entry: Entry) {
+  actor: StudentKey = (copy key.0, copy entry.actor_id)
+  @history_bytes.put(actor, (@history_bytes.get(actor) else 0) + entry.size())
+  @history.insert(key, Private(key.0, entry))
 }
 
 // A student's saved claims, as the proofs read them. They may have been removed from the class.

@@ -1,6 +1,7 @@
 // These tests break each rule in `State.rules` on purpose. The mutations never do, so nothing else
 // would notice if a rule were weakened or removed.
-import ./application { Ruling, allowed_by, worded }
+import ./application { Remarks, Ruling, allowed_by, worded }
+import ./events { Event, Version }
 import ./tree_edits { hardware }
 
 const stools = Exercise { instructor_id: "ida", title: "Stools", brief: "", code: "A" }
@@ -161,6 +162,43 @@ test "the history is never edited or removed" {
   expect broken_rule("ann", before: before, db => db.history.put(("1", "b"), edited)) is none
   expect broken_rule("ida", before: before, db => db.history.put(("1", "a"), edited)) == rule
   expect broken_rule("ida", before: before, db => db.history.remove(("1", "a"))) == rule
+}
+
+fn write(edit db: State, actor_id: Str, times: Int, event: Event, length: Int) {
+  remarks: Remarks = "x".repeat(length)
+  for _ in 0..times {
+    entry = Entry { author_id: "cy", number: 1, actor_id, at: Moment.epoch(), event, remarks }
+    db.add_entry(("1", "{db.history.size()}"), entry)
+  }
+}
+
+test "only a student's history is limited, even if each entry is small" {
+  user_id = each("ann", "ida")
+  expect broken_rule(user_id, db => write(edit db, user_id, 25_001, :appealed, 0))
+    == if user_id == "ida" {
+      none
+    } else {
+      "You've written as much as one student can in this exercise."
+    }
+}
+
+test "there's room to rule on every claim in a class of 60, and amend each of one's own ten times" {
+  version = Version {
+    title: "x".repeat(80),
+    builds_on: 1,
+    features: List.filled(30, "telescoping leg"),
+  }
+
+  expect broken_rule("ann", db => {
+    write(
+      edit db,
+      "ann",
+      59 * 40,
+      :ruled("Rejected as anticipated by Milking stool", false, true),
+      1_000,
+    )
+    write(edit db, "ann", 40 * 10, :amended(version, version), 2_000)
+  }) is none
 }
 
 test "only the author appeals, and only the instructor dismisses an appeal" {
