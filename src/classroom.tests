@@ -4,6 +4,7 @@ import test_tabs { BrowserTab, css }
 import server/scenarios { TestClient }
 import ../share/decision { Decision }
 import ../share/prior_art { Features, InventionDetails, InventionName, PriorArt }
+import ../share/terms { TermName }
 import ./account { joined, signed_in }
 import ./amendments
 import ./application { worded }
@@ -66,6 +67,12 @@ pub fn Classroom.move_term(self, id: Int, under: Int? = none) {
     ..was,
     parent: under,
   })))
+}
+
+pub fn Classroom.rename_term(self, id: Int, name: TermName) {
+  term = @art().tree.terms.get(id) else panic("no such term")
+  was = TermDetails { name: term.name, parent: term.parent }
+  _ = @ida.send(Server.vocabulary.update(@id, id, Edit.of(was, TermDetails { ..was, name })))
 }
 
 // ## Inventions

@@ -102,6 +102,16 @@ test "nobody rules on a claim whose base has only been retitled since they read 
   })
 }
 
+test "nobody rules on a claim to a screw once it reads as a claim to glue" {
+  play(() => {
+    room = Classroom.with_claims()
+    seen = room.seen(2)
+    room.rename_term(screw, "glue")
+    expect room.bo.send(Server.rulings.rule(seen, :unclear, "A screw can't hold that.")) fails e
+      and e.code == "changed_elsewhere"
+  })
+}
+
 test "a ruling isn't stopped by one on the claim that it builds on" {
   play(() => {
     room = Classroom.with_claims()
