@@ -4,7 +4,7 @@
 - **Is an examiner bound by the chart?** The spec has the app show the chart and a classmate decide. So an examiner may rule against the chart. They're warned first, and the ruling is marked for everyone to see.
 - **May one earlier feature cover two claimed ones?** Here it may. An invention with a screw covers a claim that lists both "fastener" and "screw", which is how a claim narrows the one that it builds on.
 - **What if the instructor changes the terms or the inventions after a ruling?** The spec only speaks of amendments. Here such a change reopens each ruling that the chart supported until then and no longer does, and each rejection that cites a deleted invention.
-- **Is renaming a term a change to the claims that have it?** Here it isn't. It reopens no ruling, and an examiner whose screen has the old name can still rule. So an instructor who renames "screw" to "glue" changes how every such claim reads.
+- **Is renaming a term a change to the claims that have it?** Here it isn't. It reopens no ruling, so that mending a typo doesn't undo a class's work. But an instructor who renames "screw" to "glue" changes how every such claim reads, under its ruling and with nothing in its history. The alternative is to reopen those rulings, or to refuse to rename a term that a claim has.
 - **Who examines which claim?** Nobody is assigned. Any classmate may take a waiting claim, and the first ruling stands.
 - **What stops a student examining their own claim from a second account?** Only the instructor, who sees each student's confirmed address and can remove one. Anyone who has an exercise's code can join it.
 
@@ -24,7 +24,7 @@ Who may see and do what:
 - **An admin** is an instructor who also gives out roles.
 - Nobody outside an exercise sees anything in it, not even an admin.
 - Only its author changes what a claim says.
-- Nobody rules on a claim that has changed since they read it, even if it has changed back. The same goes for appealing or reviewing a ruling.
+- Nobody rules on a claim that has changed since they read it, even if it has changed back, or from a screen that has an old chart or a term's old name. The same goes for appealing or reviewing a ruling.
 - A claim's history is never edited or removed.
 - Once an exercise is closed, its terms, inventions, claims and rulings don't change.
 - No term is a kind of itself, and no claim or invention uses a term that isn't in the tree.

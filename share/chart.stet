@@ -8,6 +8,14 @@ pub type Cell =
   | too_general(nearest: TermId)  // It has "fastener", say, where the claim has "screw".
   | missing
 
+// The invention's feature that the cell shows.
+pub fn Cell.term(self) -> TermId? {
+  match self {
+    :covered(term) | :too_general(term) => term
+    :missing => none
+  }
+}
+
 // One invention, with a cell for each of the claim's features.
 pub data Column { invention: Invention, cells: List<Cell> }
 

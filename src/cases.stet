@@ -4,6 +4,7 @@ import ../share/chart { Column }
 import ../share/decision { Decision, chart_supports }
 import ../share/prior_art { PriorArt }
 import ../share/search { Search }
+import ../share/terms { TermId }
 import ./access { Seat }
 import ./account
 import ./application { Appeal, Application, Wording }
@@ -21,14 +22,19 @@ pub data Case {
   id: ClaimId,
   wordings: List<Wording>,  // The claim's own, after those of the claims that it builds on.
   chart: List<Column>,
-  since: Moment?,  // When it was last ruled on, or began to wait.
+  term_names: List<(TermId, Text)>,  // Of each term in those two.
+  since: Moment?,                    // When it was last ruled on, or began to wait.
 }
 
 pub fn case_of(art: PriorArt, filings: Application, id: ClaimId) -> Case {
+  features = filings.features(id.number)
+  columns = chart.columns(art, features)
+  in_cells = columns.flat_map(column => column.cells.filter_map(cell => cell.term()))
   Case {
     id,
     wordings: filings.chain(id.number).map(base => filings.get(base).wording),
-    chart: chart.columns(art, filings.features(id.number)),
+    chart: columns,
+    term_names: Set.of(features + in_cells).into_list().map(term => (term, art.tree.name(term))),
     since: filings.get(id.number).status.since(),
   }
 }
@@ -36,11 +42,14 @@ pub fn case_of(art: PriorArt, filings: Application, id: ClaimId) -> Case {
 // Whether the saved claim is still as this case shows it. By `since`, it also hasn't been amended,
 // ruled on or reopened in between, even if it then came back to the same words and the same chart.
 pub spec fn Case.is_current(self, db: State) -> Bool {
+  art = db.prior_art_of(@id.exercise_id)
   filings = db.on_file(@id.exercise_id, @id.author_id)
+  features = filings.features(@id.number)
   filings.claims.get(@id.number) is some(filed)
     and @wordings.map(wording => some(wording))
       == filings.chain(@id.number).map(base => filings.claims.get(base)?.wording)
-    and @chart == chart.columns(db.prior_art_of(@id.exercise_id), filings.features(@id.number))
+    and @chart == chart.columns(art, features)
+    and (every term in features { @term_names.has((term, art.tree.name(term))) })
     and match filed.status {
       :waiting(since) => @since == since
       :ruled(ruling, _) => @since == ruling.made
