@@ -1,5 +1,5 @@
 import test_tabs { BrowserTab, css }
-import server/scenarios { wait }
+import server/scenarios { move_clock, wait }
 import ./classroom { Classroom, milking_stool, rivet }
 import ./main { play }
 
@@ -111,5 +111,20 @@ test "an appeal or a review of one ruling isn't taken for the next, on the same 
     expect room.ida.send(Server.reviews.uphold(first, "Late.")) fails e and e.code == stale
     expect room.ida.send(Server.reviews.reopen(first, "Late.")) fails e and e.code == stale
     expect room.case_file(room.ann, 2).ruling?.appeal == :pending("It's plain.")
+  })
+}
+
+// The store's time stands still until the machine's clock has caught up with it.
+test "a late review doesn't undo the next ruling, even if the clock has been set back" {
+  play(() => {
+    room = Classroom.with_claims()
+    room.rule(2, :unclear)
+    first = room.seen(2)
+    move_clock(-30s)
+    room.ida.send(Server.reviews.reopen(first, "Look again."))
+    room.rule(2, :allowed)
+    expect room.ida.send(Server.reviews.reopen(first, "Late.")) fails e
+      and e.code == "changed_elsewhere"
+    expect room.standings()[1] is :allowed
   })
 }
