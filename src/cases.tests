@@ -1,10 +1,11 @@
 // A decision is only taken from a screen that still reads as the claim does now. These tests go by
 // the words that a person sees, and not by what a Case happens to hold.
 import calls { Seen }
-import server/scenarios
+import server/scenarios { move_clock }
 import ../share/chart { Cell }
 import ../share/terms { Tree }
-import ./classroom { Classroom, handle, saddle }
+import ./claims { Standing }
+import ./classroom { Classroom, handle, saddle, wood_screw }
 import ./main { play }
 import ./reviews
 import ./rulings
@@ -62,6 +63,12 @@ fn in_words(tree: Tree, cell: Cell) -> Text {
   }
 }
 
+// What a decision is about. Once this has changed, it's no help if it changes back.
+fn subject(room: Classroom) -> (List<Wording>, Standing) {
+  file = room.case_file(room.bo, 2)
+  ((file.bases + [copy file.shown]).map(it => copy it.wording), file.shown.standing)
+}
+
 // Rules on claim 2 if it's waiting, and otherwise reopens it.
 fn decide(room: Classroom, seen: Seen<Case>) {
   if room.standings()[1] is :waiting {
@@ -74,13 +81,20 @@ fn decide(room: Classroom, seen: Seen<Case>) {
 fn check_old_screen(is_ruled: Bool, changes: [Change]) {
   play(() => {
     room = Classroom.with_claims()
+
+    // From here on, the store's time stands still at that of this amendment.
+    room.amend(2, 1, [wood_screw])
+    move_clock(-50s)
+
     if is_ruled { room.rule(2, :unclear) }
-    (seen, read) = (room.seen(2), reading(room))
+    (seen, read, first) = (room.seen(2), reading(room), subject(room))
+    var has_changed = false
     for change in changes {
       make(room, change) catch _ { continue }
+      if subject(room) != first { has_changed = true }
     }
 
-    if reading(room) != read {
+    if has_changed or reading(room) != read {
       expect decide(room, seen) fails e and e.code == "changed_elsewhere"
     }
 
@@ -95,6 +109,18 @@ test "a screen that no longer reads true decides nothing" (is_ruled: Bool, chang
 
 test "that goes for the name of each term that it shows" {
   check_old_screen(each(false, true), [:rename_term(each(1..=9), true)])
+}
+
+test "it also goes for each change that's undone" {
+  (is_ruled, changes): (Bool, List<Change>) = each(
+    (false, [:amend(1, true), :amend(1, false)]),
+    (false, [:amend(2, true), :amend(2, false)]),
+    (false, [:rule(2), :reopen(2)]),
+    (true, [:reopen(2), :rule(2)]),
+    (true, [:amend(1, true), :amend(1, false), :rule(2)]),
+  )
+
+  check_old_screen(is_ruled, changes)
 }
 
 test "an examiner isn't stopped by a new name for a term that isn't on their screen" {
