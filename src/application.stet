@@ -23,15 +23,12 @@ pub type Appeal = not_made | pending(argument: Remarks) | dismissed
 
 pub type Status = waiting(since: Moment) | ruled(ruling: Ruling, appeal: Appeal) | withdrawn
 
-pub fn Status.since(self) -> Moment? {
-  match self {
-    :waiting(since) => since
-    :ruled(ruling, _) => ruling.made
-    :withdrawn => none
-  }
-}
+// `revision` goes up whenever the claim changes, or one that it builds on is amended.
+pub data Claim { wording: Wording, status: Status, revision: Int = 0 }
 
-pub data Claim { wording: Wording, status: Status }
+pub fn Claim.revised(self, take status: Status) -> Claim {
+  Claim { wording: @wording, status, revision: @revision + 1 }
+}
 
 // Claims are numbered from 1, and each can only build on an earlier one.
 pub data Application { claims: Map<Int, Claim> = Map() }
@@ -128,14 +125,16 @@ pub fn Application.amend(edit self, number: Int, wording: Wording, now: Moment) 
   // Each claim that rests on this one waits for a ruling, and the others are as they were.
   claim if succeeds {
     @claims.size == (old @claims).size and every other, was in old @claims {
-      @claims.get(other) == Claim {
-        wording: if other == number { wording } else { was.wording },
-        status: if (old self).descends(other, number) and was.status is not :withdrawn {
-          :waiting(now)
+      @claims.get(other)
+        == if (old self).descends(other, number) and was.status is not :withdrawn {
+          Claim {
+            wording: if other == number { wording } else { was.wording },
+            status: :waiting(now),
+            revision: was.revision + 1,
+          }
         } else {
-          was.status
-        },
-      }
+          was
+        }
     }
   }
 
@@ -153,7 +152,7 @@ pub fn Application.amend(edit self, number: Int, wording: Wording, now: Moment) 
   affected = @claims.keys().filter(other => @rests_on(other, number))
   reopened = affected.filter(other => @ruling(other) is not none)
   @reopen(affected, now)
-  @put(number, Claim { wording, status: :waiting(now) })
+  @put(number, Claim { ..@get(number), wording })
   prove every other: Int {
     @descends(other, number) == (old self).descends(other, number)
   } by {
@@ -172,7 +171,7 @@ pub fn Application.withdraw(edit self, number: Int) {
     }
   }
 
-  @put(number, Claim { ..filed, status: :withdrawn })
+  @put(number, filed.revised(:withdrawn))
 }
 
 fn Application.check_base(self, number: Int, wording: Wording) {
@@ -200,7 +199,7 @@ pub fn Application.rule(edit self, number: Int, ruling: Ruling) {
 
   filed = @get(number)
   match filed.status {
-    :waiting(_) => @put(number, Claim { ..filed, status: :ruled(ruling, :not_made) })
+    :waiting(_) => @put(number, filed.revised(:ruled(ruling, :not_made)))
     :ruled(_, _) => fail calls.invalid("This claim has already been ruled on.")
     :withdrawn => fail calls.invalid("This claim has been withdrawn.")
   }
@@ -211,11 +210,12 @@ pub fn Application.reopen(edit self, numbers: [Int], now: Moment) {
   claim is_reopened(old self, self, numbers, now)
   claim is_harmless(old self, self)
 
+  before = copy @claims
   for done, number in numbers {
     invariant is_reopened(old self, self, numbers[..done], now)
 
-    filed = @claims.get(number) else continue
-    if filed.status is not :withdrawn { @put(number, Claim { ..filed, status: :waiting(now) }) }
+    filed = before.get(number) else continue
+    if filed.status is not :withdrawn { @put(number, filed.revised(:waiting(now))) }
   }
 }
 
@@ -251,7 +251,7 @@ pub fn Application.dismiss_appeal(edit self, number: Int) {
 
 fn Application.set_appeal(edit self, number: Int, take appeal: Appeal) {
   ruling = @ruling(number) else panic("only a ruling is appealed")
-  @put(number, Claim { ..@get(number), status: :ruled(ruling, appeal) })
+  @put(number, @get(number).revised(:ruled(ruling, appeal)))
 }
 
 fn Application.put(edit self, number: Int, take filed: Claim) {

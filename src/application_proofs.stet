@@ -9,14 +9,12 @@ pub spec fn is_harmless(was: Application, now: Application) -> Bool {
 pub spec fn is_reopened(was: Application, now: Application, numbers: [Int], at: Moment) -> Bool {
   now.claims.size == was.claims.size and every number: Int {
     if was.claims.get(number) is some(filed) {
-      now.claims.get(number) == Claim {
-        wording: filed.wording,
-        status: if numbers.has(number) and filed.status is not :withdrawn {
-          :waiting(at)
+      now.claims.get(number)
+        == if numbers.has(number) and filed.status is not :withdrawn {
+          filed.revised(:waiting(at))
         } else {
-          filed.status
-        },
-      }
+          filed
+        }
     } else {
       not now.claims.has(number)
     }
@@ -133,5 +131,14 @@ pub spec fn has_fit_wordings(was: Application, now: Application, tree: Tree) -> 
 pub spec fn keeps_the_record(was: Application, now: Application) -> Bool {
   every number, filed in was.claims {
     now.claims.has(number) and if filed.status is :withdrawn { now.claims.get(number) == filed }
+  }
+}
+
+// A claim that isn't withdrawn keeps its revision only if nothing has happened to it or its bases.
+pub spec fn has_new_revisions(was: Application, now: Application) -> Bool {
+  every number, filed in was.claims {
+    now.claims.get(number) is some(later)
+      and (later.revision > filed.revision
+        or (later == filed and (filed.status is :withdrawn or not is_amended(was, now, number))))
   }
 }

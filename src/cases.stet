@@ -4,7 +4,7 @@ import ../share/chart { Column }
 import ../share/decision { Decision, chart_supports }
 import ../share/prior_art { PriorArt }
 import ../share/search { Search }
-import ../share/terms { TermId }
+import ../share/terms { TermId, Tree }
 import ./access { Seat }
 import ./account
 import ./application { Appeal, Application, Wording }
@@ -23,10 +23,12 @@ pub data Case {
   wordings: List<Wording>,  // The claim's own, after those of the claims that it builds on.
   chart: List<Column>,
   term_names: List<(TermId, Text)>,  // Of each term in those two.
-  since: Moment?,                    // When it was last ruled on, or began to wait.
+  revision: Int,
 }
 
 pub fn case_of(art: PriorArt, filings: Application, id: ClaimId) -> Case {
+  claim if succeeds { result.id == id and result.shows(art, filings) }
+
   features = filings.features(id.number)
   columns = chart.columns(art, features)
   in_cells = columns.flat_map(column => column.cells.filter_map(cell => cell.term()))
@@ -34,27 +36,30 @@ pub fn case_of(art: PriorArt, filings: Application, id: ClaimId) -> Case {
     id,
     wordings: filings.chain(id.number).map(base => filings.get(base).wording),
     chart: columns,
-    term_names: Set.of(features + in_cells).into_list().map(term => (term, art.tree.name(term))),
-    since: filings.get(id.number).status.since(),
+    term_names: named(art.tree, features + in_cells),
+    revision: filings.get(id.number).revision,
   }
 }
 
-// Whether the saved claim is still as this case shows it. By `since`, it also hasn't been amended,
-// ruled on or reopened in between, even if it then came back to the same words and the same chart.
+fn named(tree: Tree, terms: [TermId]) -> List<(TermId, Text)> {
+  claim every term in terms { result.has((term, tree.name(term))) }
+
+  Set.of(terms).into_list().map(term => (term, tree.name(term)))
+}
+
+// Whether the saved claim is still as this case shows it. By its revision, nothing has happened to
+// it in between, even if it then came back to the same words and the same chart.
 pub spec fn Case.is_current(self, db: State) -> Bool {
-  art = db.prior_art_of(@id.exercise_id)
-  filings = db.on_file(@id.exercise_id, @id.author_id)
+  @shows(db.prior_art_of(@id.exercise_id), db.on_file(@id.exercise_id, @id.author_id))
+}
+
+spec fn Case.shows(self, art: PriorArt, filings: Application) -> Bool {
   features = filings.features(@id.number)
-  filings.claims.get(@id.number) is some(filed)
+  filings.claims.get(@id.number)?.revision == @revision
     and @wordings.map(wording => some(wording))
       == filings.chain(@id.number).map(base => filings.claims.get(base)?.wording)
     and @chart == chart.columns(art, features)
-    and (every term in features { @term_names.has((term, art.tree.name(term))) })
-    and match filed.status {
-      :waiting(since) => @since == since
-      :ruled(ruling, _) => @since == ruling.made
-      :withdrawn => @since is none
-    }
+    and every term in features { @term_names.has((term, art.tree.name(term))) }
 }
 
 pub data ShownRuling {

@@ -23,7 +23,7 @@ spec fn follows(
   after.claims.size == before.claims.size and every number, filed in before.claims {
     after.claims.get(number)
       == if loses_its_ground(before, number, was, now) {
-        Claim { ..filed, status: :waiting(at) }
+        filed.revised(:waiting(at))
       } else {
         filed
       }

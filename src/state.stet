@@ -160,5 +160,8 @@ pub fn State.put_application(
   // No claim is erased, and a withdrawn one never changes again.
   proved require application.keeps_the_record(was, filings)
 
+  // Whatever changes gets a higher revision, by which an out-of-date screen is told.
+  proved require application.has_new_revisions(was, filings)
+
   @applications.put((exercise_id, author_id), Private(exercise_id, filings))
 }
