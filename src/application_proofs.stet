@@ -142,3 +142,16 @@ pub spec fn has_new_revisions(was: Application, now: Application) -> Bool {
         or (later == filed and (filed.status is :withdrawn or not is_amended(was, now, number))))
   }
 }
+
+// Only a rejection is appealed. While it stands, its appeal is made once and then only dismissed.
+pub spec fn keeps_appeals(was: Application, now: Application) -> Bool {
+  every number, filed in now.claims {
+    if filed.status is :ruled(ruling, appeal) and appeal != was.appeal_of(number) {
+      was.ruling(number) == ruling and match appeal {
+        :not_made => false
+        :pending(_) => was.appeal_of(number) is :not_made and ruling.decision is not :allowed
+        :dismissed => was.appeal_of(number) is :pending(_)
+      }
+    }
+  }
+}

@@ -151,6 +151,9 @@ pub fn State.put_application(
   proved require is_instructor
     or application.has_no_new_appeal_step(was, filings, it => it is :dismissed)
 
+  // Nobody erases or rewords an appeal, and no rejection is appealed twice.
+  proved require application.keeps_appeals(was, filings)
+
   // No ruling outlasts an amendment of its claim, or of any that it builds on.
   proved require application.has_no_stale_ruling(was, filings)
 
