@@ -12,6 +12,11 @@ test "an outline may use tabs, dashes, blank lines and uneven indents" {
   expect paths(tree) == ["leg", "Seat", "Seat/bench", "Seat/stool", "Seat/stool/milking stool"]
 }
 
+test "an outline that's pasted with no-break spaces keeps its levels" {
+  tree = add_outline(Tree {}, none, "fastener\n\u{a0}\u{a0}screw")
+  expect paths(tree) == ["fastener", "fastener/screw"]
+}
+
 test "an outline goes under the term that was chosen" {
   expect paths(add_outline(hardware(), 5, "bench\n pew"))[4..]
     == ["seat", "seat/bench", "seat/bench/pew", "seat/saddle"]
