@@ -36,6 +36,13 @@ pub fn Classroom.code(self) -> Text {
 
 pub fn user_id(name: Str) -> Text { id_of(signed_in("admin"), name) }
 
+// Each of Unicode's spaces, apart from those that end a line.
+pub const spaces: List<Text> = [
+  " ", "\t", "\u{a0}", "\u{1680}", "\u{2000}", "\u{2001}", "\u{2002}", "\u{2003}", "\u{2004}",
+  "\u{2005}", "\u{2006}", "\u{2007}", "\u{2008}", "\u{2009}", "\u{200a}", "\u{202f}", "\u{205f}",
+  "\u{3000}",
+]
+
 pub fn Classroom.address(self, screen: Str) -> Text { "/exercises/{@id}/{screen}" }
 
 // ## Terms

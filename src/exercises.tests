@@ -1,7 +1,7 @@
 import test_tabs { css }
 import server/scenarios
 import ./account { joined, signed_in }
-import ./classroom { Classroom, user_id }
+import ./classroom { Classroom, spaces, user_id }
 import ./main { play }
 import ./people { invited }
 
@@ -48,6 +48,15 @@ test "a student joins by the code that the instructor sees, however it's typed"
     expect not tab.screen().contains(code)
     tab.visit("/")
     expect tab.texts(css(".exercise-card small")) == ["ida · 3 students"]
+  })
+}
+
+test "a code works whichever spaces and dashes it's pasted with" with scenarios {
+  play(() => {
+    room = Classroom()
+    for gap in spaces + ["\u{2010}", "\u{2011}", "–", "—", "−"] {
+      expect room.ann.send(Server.exercises.join(room.code().replace("-", gap) + gap)) == room.id
+    }
   })
 }
 

@@ -1,3 +1,5 @@
+import ./classroom { spaces }
+
 // The ids are 1 to 6, in this order.
 pub fn hardware() -> Tree {
   add_outline(Tree {}, none, "fastener\n  screw\n    wood screw\n  rivet\nseat\n  saddle")
@@ -15,6 +17,16 @@ test "an outline may use tabs, dashes, blank lines and uneven indents" {
 test "an outline that's pasted with no-break spaces keeps its levels" {
   tree = add_outline(Tree {}, none, "fastener\n\u{a0}\u{a0}screw")
   expect paths(tree) == ["fastener", "fastener/screw"]
+}
+
+test "an outline gives the same tree whichever spaces it's typed with" {
+  outline = "fastener\n__-_screw_\n____wood screw\n__rivet\n_\nseat\n_saddle"
+  expect add_outline(Tree {}, none, outline.replace("_", each(spaces))) == hardware()
+}
+
+test "a space that looks like any other counts as one" {
+  outline = "fastener\n  screw\n_ _ wood screw\n__rivet\nseat\n_saddle"
+  expect add_outline(Tree {}, none, outline.replace("_", each(" ", "\u{a0}"))) == hardware()
 }
 
 test "an outline goes under the term that was chosen" {
