@@ -15,8 +15,15 @@ pub fn from_fresh_id(id: Str) -> Text {
   code
 }
 
-// What two spellings of a code have in common, so that case, spaces and the hyphen don't matter.
-pub fn lookup_key(code: Str) -> Text { code.upper_ascii().replace("-", "").replace(" ", "") }
+// What two spellings of a code have in common, so that case, spaces and dashes don't matter.
+pub fn lookup_key(code: Str) -> Text {
+  var key = ""
+  for char in code.upper_ascii().chars {
+    if char is 'A'..='Z' | '0'..='9' { key.push_char(char) }
+  }
+
+  key
+}
 
 expect from_fresh_id("ffffff0000000001") == "3222-2222"
 expect from_fresh_id("000000ffffffffff") == "ZZZZ-ZZZZ"

@@ -15,7 +15,7 @@ pub fn add_outline(tree: Tree, parent: TermId?, outline: Str) -> Tree {
     indent = indent_of(line)
     open.retain(((outer_indent, _)) => outer_indent < indent)
     above = if open.last() is some((_, outer_id)) { outer_id } else { parent }
-    add(edit all, next_id, words.strip_prefix("- ") else words, above)
+    add(edit all, next_id, without_dash(words), above)
     open.push((indent, next_id))
     next_id += 1
   }
@@ -24,12 +24,21 @@ pub fn add_outline(tree: Tree, parent: TermId?, outline: Str) -> Tree {
   Tree { terms: all, next_id }
 }
 
-// A tab counts as four spaces.
+// A tab counts as four spaces. Pasted text often has other kinds, such as no-break ones.
 fn indent_of(line: Str) -> Int {
-  line.bytes[..line.bytes.skip(0, blanks)].sum(byte => if byte == '\t' { 4 } else { 1 })
+  var indent = 0
+  for char in line.chars {
+    if not char.is_space() { break }
+    indent += if char == '\t' { 4 } else { 1 }
+  }
+
+  indent
 }
 
-const blanks = ascii_set(" \t")
+// A line may be an item of a list, as in "- screw".
+fn without_dash(words: Str) -> Str {
+  if words.strip_prefix("-") is some(rest) and indent_of(rest) > 0 { rest } else { words }
+}
 
 fn add(edit all: Map<TermId, Term>, id: TermId, typed_name: Str, parent: TermId?) {
   if all.size >= max_terms {
