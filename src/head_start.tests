@@ -1,3 +1,4 @@
+import calls { Seen }
 import test_tabs { css }
 import server/scenarios
 import ./classroom { Classroom }
@@ -5,6 +6,7 @@ import ./docket
 import ./exercises { Details }
 import ./main { play }
 import ./people { invited }
+import ./vocabulary
 
 with scenarios
 
@@ -47,5 +49,17 @@ test "nothing is loaded over existing terms, or copied from someone else's exerc
     expect joe.send(copying) fails e and e.kind is :not_found
     _ = joe.send(Server.exercises.join(room.code()))
     expect joe.send(copying) fails e and e.kind is :forbidden
+  })
+}
+
+test "a student who chose a term that was then deleted doesn't claim one of the sample's" {
+  play(() => {
+    room = Classroom()
+    room.ida.send(Server.vocabulary.add(room.id, none, "glue"))
+    glue = room.art().tree.terms.keys()[0]
+    room.ida.send(Server.vocabulary.delete(room.id, glue, Seen.of("glue")))
+    room.ida.send(Server.head_start.load_sample(room.id))
+    expect room.file(room.ann, none, [glue]) fails e
+      and e.message == "One of those terms has been deleted."
   })
 }
