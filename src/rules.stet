@@ -66,6 +66,12 @@ pub State is saved_state.Stored {
     )
 
     guard_claims_and_rulings(before, after, edit tx)
+
+    ids_are_fresh = prior_art.all_changes(before.prior_art, (id, _, _) => {
+      has_fresh_ids(before.prior_art_of(id), after.prior_art_of(id))
+    })
+
+    tx.guard_rule("a deleted term's or invention's id isn't used again", ids_are_fresh)
   }
 }
 
@@ -152,5 +158,15 @@ fn keeps_claimed_terms(before: State, after: State) -> Bool {
         .under(id)
         .to_list()
         .all(((key, row)) => uses_only(tree, opened(key, row)))
+    })
+}
+
+// An open form may still hold an old id, which mustn't come to mean something else.
+fn has_fresh_ids(was: PriorArt, now: PriorArt) -> Bool {
+  was.tree.next_id <= now.tree.next_id
+    and was.next_invention_id <= now.next_invention_id
+    and now.tree.terms.all((id, _) => was.tree.has(id) or was.tree.next_id <= id < now.tree.next_id)
+    and now.inventions.all(it => {
+      was.invention(it.id) is not none or was.next_invention_id <= it.id < now.next_invention_id
     })
 }

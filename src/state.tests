@@ -1,6 +1,8 @@
 // These tests break each rule in `State.rules` on purpose. The mutations never do, so nothing else
 // would notice if a rule were weakened or removed.
+import ../share/prior_art { Invention }
 import ./application { Remarks, Ruling, allowed_by, worded }
+import ./classroom { described }
 import ./events { Event, Version }
 import ./tree_edits { hardware }
 
@@ -72,6 +74,23 @@ test "only the instructor changes the terms and the inventions" {
   expect broken_rule("ida", db => db.prior_art.put("1", art)) is none
   expect broken_rule(each("ann", "joe"), db => db.prior_art.put("1", art))
     == "only the instructor changes the terms and the inventions"
+}
+
+test "a deleted term's or invention's id isn't used again" {
+  rule = "a deleted term's or invention's id isn't used again"
+  art = PriorArt { tree: tree_edits.remove(hardware(), 6), next_invention_id: 2 }
+  var before = classroom()
+  before.prior_art.put("1", art)
+
+  bench = Invention { id: 1, details: described("Bench", [1]) }
+  reusing = each(
+    PriorArt { ..art, tree: hardware() },
+    PriorArt { ..art, tree: Tree { ..art.tree, next_id: 6 } },
+    PriorArt { ..art, inventions: [copy bench] },
+    PriorArt { ..art, inventions: [Invention { ..bench, id: 2 }] },
+    PriorArt { ..art, next_invention_id: 1 },
+  )
+  expect broken_rule("ida", before: before, db => db.prior_art.put("1", reusing)) == rule
 }
 
 fn file_for(edit db: State, author_id: Str, term: Int) {
