@@ -1,7 +1,8 @@
 // Filling an empty exercise with terms and inventions from elsewhere.
 import calls
 import server/backend { Tx }
-import ../share/prior_art { PriorArt }
+import ../share/prior_art { Invention, InventionDetails, PriorArt }
+import ../share/terms { Term, Tree }
 import ./access { Seat }
 import ./library
 import ./sample
@@ -23,9 +24,31 @@ export mutation copy_from(edit db: State, edit tx: Tx, exercise_id: Text, source
 fn fill(edit db: State, edit tx: Tx, seat: Seat, art: PriorArt) {
   proved require db.is_taught_by(seat.exercise_id, tx.user_id)
 
-  if not access.prior_art(db, seat).tree.terms.is_empty() {
+  emptied = access.prior_art(db, seat)
+  if not emptied.tree.terms.is_empty() {
     fail calls.invalid("This exercise already has terms, which that would replace.")
   }
 
-  library.save(edit db, edit tx, seat, art)
+  library.save(edit db, edit tx, seat, numbered_after(emptied, art))
+}
+
+// The exercise may have had terms and inventions that were deleted, and their ids stay unused.
+fn numbered_after(emptied: PriorArt, art: PriorArt) -> PriorArt {
+  (terms_used, inventions_used) = (emptied.tree.next_id - 1, emptied.next_invention_id - 1)
+  var all = Map<Int, Term>()
+  for id, term in art.tree.terms {
+    all[id + terms_used] = Term { ..term, parent: term.parent.map(it => it + terms_used) }
+  }
+
+  PriorArt {
+    tree: Tree { terms: all, next_id: art.tree.next_id + terms_used },
+    inventions: art.inventions.map(invention => Invention {
+      id: invention.id + inventions_used,
+      details: InventionDetails {
+        ..invention.details,
+        features: invention.details.features.map(it => it + terms_used),
+      },
+    }),
+    next_invention_id: art.next_invention_id + inventions_used,
+  }
 }

@@ -4,6 +4,7 @@ import server/scenarios
 import ./classroom { Classroom }
 import ./docket
 import ./exercises { Details }
+import ./inventions
 import ./main { play }
 import ./people { invited }
 import ./vocabulary
@@ -61,5 +62,30 @@ test "a student who chose a term that was then deleted doesn't claim one of the 
     room.ida.send(Server.head_start.load_sample(room.id))
     expect room.file(room.ann, none, [glue]) fails e
       and e.message == "One of those terms has been deleted."
+  })
+}
+
+// Each term's path, and then each invention's features.
+fn in_words(art: PriorArt) -> List<Text> {
+  lists = art.tree.in_order().map(id => art.tree.path(id))
+    + art.inventions.map(it => it.details.features.map(id => id))
+  lists.map(ids => ids.map(id => art.tree.name(id)).join("/"))
+}
+
+test "the sample reads the same in an exercise that has been emptied, and can be added to" {
+  play(() => {
+    room = Classroom()
+    room.ida.send(Server.vocabulary.add(room.id, none, "glue\ntape"))
+    room.add_invention("Envelope", [1])
+    room.ida.send(Server.inventions.delete(room.id, Seen.of(room.art().inventions[0])))
+    room.ida.send(Server.vocabulary.delete(room.id, 1, Seen.of("glue")))
+    room.ida.send(Server.vocabulary.delete(room.id, 2, Seen.of("tape")))
+    room.ida.send(Server.head_start.load_sample(room.id))
+    expect in_words(room.art()) == in_words(sample.stools())
+
+    room.ida.send(Server.vocabulary.add(room.id, none, "glue"))
+    room.add_invention("Envelope", [room.art().tree.next_id - 1])
+    expect room.art().tree.terms.size == sample.stools().tree.terms.size + 1
+    expect room.art().inventions.map(it => it.id) == [2, 3, 4, 5, 6, 7, 8, 9]
   })
 }
