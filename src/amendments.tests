@@ -5,7 +5,7 @@ import server/scenarios { kill, start, wait }
 import ./classroom {
   Classroom, fastener, folding_leg, handle, milking_stool, pick, rivet, screw, seat,
 }
-import ./claims
+import ./claims { Detour, return_by }
 import ./main { play }
 import ./rulings
 
@@ -156,5 +156,19 @@ test "an amendment may move a claim to an earlier base, and the chart follows" w
     expect tab.texts(css(".verdict")) == ["Anticipated. Step stool already has every feature."]
     tab.click("File the amendment")
     expect room.claims(room.ann)[2].features == [handle]
+  })
+}
+
+test "a half-written amendment is still there after a look at the inventions" with test_tabs {
+  play(() => {
+    room = Classroom.with_claims()
+    tab = room.ann.open_tab(room.address("claims/2/amend"))
+    pick(tab, "Features", ["rivet"])
+    tab.type("Remarks", "No stool has both.")
+    return_by(tab, each(Detour.all))
+    expect tab.value("Remarks") == "No stool has both."
+    tab.click("File the amendment")
+    expect room.claims(room.ann)[1].wording.features == [screw, rivet]
+    expect tab.texts(css(".history blockquote")) == ["No stool has both."]
   })
 }

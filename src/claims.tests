@@ -1,4 +1,4 @@
-import test_tabs { css }
+import test_tabs { BrowserTab, css }
 import server/scenarios { kill, start, wait }
 import ./application { worded }
 import ./classroom {
@@ -131,5 +131,35 @@ test "a claim is filed once, whatever the network does" with test_tabs {
     tab.click("File the claim")
     wait(45s)
     expect room.claims(room.ann).size == 1
+  })
+}
+
+pub type Detour = reload | back | link
+
+// Leaves a form for a look at the inventions, or loses the tab, and then returns to it.
+pub fn return_by(tab: BrowserTab, detour: Detour) {
+  address = tab.address()
+  wait(2s)
+  if detour is not :reload { tab.click("Inventions") }
+  match detour {
+    :reload => tab.reload()
+    :back => tab.back()
+    :link => tab.visit(address)
+  }
+
+  wait(2s)
+}
+
+test "a half-written claim is still there after a look at the inventions" with test_tabs {
+  play(() => {
+    room = Classroom.with_claims()
+    tab = room.ann.open_tab(room.address("claims/new?builds_on=4"))
+    tab.type("Title", "Portable")
+    pick(tab, "Features", ["handle", "leg"])
+    return_by(tab, each(Detour.all))
+    expect tab.texts(css(".chart tbody th")) == ["saddle from claim 4", "handle", "leg"]
+    tab.click("File the claim")
+    expect room.claims(room.ann)[4].wording
+      == Wording { title: "Portable", builds_on: 4, features: [handle, leg] }
   })
 }

@@ -1,6 +1,7 @@
 import test_tabs { css }
 import server/scenarios
-import ./classroom { Classroom, described, leg, pick, rivet, seat }
+import ./claims { return_by }
+import ./classroom { Classroom, described, leg, pick, rivet, saddle, seat, wood_screw }
 import ./main { play }
 import ./vocabulary
 
@@ -97,5 +98,24 @@ test "an invention isn't edited or deleted from a screen that shows it as it use
     expect room.ida.send(Server.inventions.delete(room.id, Seen.of(was))) fails e
       and e.code == "changed_elsewhere"
     expect room.art().inventions[0].details.features == [rivet]
+  })
+}
+
+test "a half-written invention is still there after a reload" with test_tabs {
+  play(() => {
+    room = Classroom.with_inventions()
+    desk = room.ida.open_tab(room.address("inventions"))
+    (opener, accept, at, expected): (Str, Str, Int, List<Int>) = each(
+      ("Add an invention", "Add", 3, [saddle]),
+      ("Edit Milking stool", "Save", 0, [seat, leg, wood_screw, saddle]),
+    )
+
+    desk.click(opener)
+    desk.type("Name", "Bicycle")
+    pick(desk, "Features", ["saddle"])
+    return_by(desk, :reload)
+    desk.click(accept)
+    saved = copy room.art().inventions[at].details
+    expect saved.name == "Bicycle" and saved.features == expected
   })
 }
