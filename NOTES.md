@@ -32,6 +32,7 @@ Who may see and do what:
 ## Other rules
 - A feature is one term. A claim's title and an invention's year and description aren't compared.
 - The chart lists the closest inventions first, and shows as "too general" a term that's above the claimed one.
+- A half-written claim, amendment or invention stays in that browser, for that account, until it's saved, canceled or discarded. Signing out doesn't erase it.
 - A claim is filed as soon as it's written, and the whole class can then read it.
 - A rejection needs reasons and a ground: anticipated by one invention, obvious from two, or unclear.
 - The chart supports an allowance if no one invention has every feature, and a rejection if the inventions that it cites have them all between them. It always supports "unclear".

@@ -9,23 +9,25 @@ import ./history
 import ./library
 import ./state { State }
 
+// The remarks go in the history, so each amendment's begin blank.
+pub data Amendment { wording: Wording, remarks: Remarks = "" }
+
 export mutation amend(
   edit db: State,
   edit tx: Tx,
   exercise_id: Text,
   number: Int,
-  change: Edit<Wording>,
-  remarks: Remarks,
-) -> Wording {
+  change: Edit<Amendment>,
+) -> Amendment {
   claim if succeeds {
-    db.on_file(exercise_id, tx.user_id).claims.get(number)?.wording == result
+    db.on_file(exercise_id, tx.user_id).claims.get(number)?.wording == result.wording
   }
 
   seat = access.seat_to(:take_part, db, tx, exercise_id)
   art = access.prior_art(db, seat)
   var own = access.own_application(db, seat)
   was = own.get(number).wording
-  wording = change.over(was)
+  Amendment { wording, remarks } = change.over(Amendment { wording: was })
   library.check_features(art, wording.features)
   reopened = own.amend(number, wording, tx.now)
   db.put_application(tx, exercise_id, seat.user_id, own)
@@ -37,5 +39,5 @@ export mutation amend(
     history.record(edit db, edit tx, ClaimId.own(seat, other), :reopened_by_amendment(number))
   }
 
-  wording
+  Amendment { wording }
 }

@@ -3,7 +3,7 @@ import tasks
 import test_tabs { css }
 import server/scenarios { kill, start, wait }
 import ./classroom {
-  Classroom, fastener, folding_leg, handle, milking_stool, pick, rivet, screw, seat,
+  Classroom, amending, fastener, folding_leg, handle, milking_stool, pick, rivet, screw, seat,
 }
 import ./claims { Detour, return_by }
 import ./main { play }
@@ -59,8 +59,8 @@ test "an author can't amend or withdraw a claim from a screen that shows its old
     room = Classroom.with_claims()
     was = copy room.claims(room.ann)[3].wording
     room.amend(4, none, [rivet])
-    change = Edit.of(was, Wording { ..was, features: [seat] })
-    expect room.ann.send(Server.amendments.amend(room.id, 4, change, "")) fails e
+    change = amending(was, Wording { ..was, features: [seat] })
+    expect room.ann.send(Server.amendments.amend(room.id, 4, change)) fails e
       and e.code == "changed_elsewhere"
     expect room.ann.send(Server.claims.withdraw(room.id, 4, Seen.of(was))) fails e
       and e.code == "changed_elsewhere"
@@ -84,8 +84,8 @@ test "a classmate can't amend or withdraw someone else's claim" {
   play(() => {
     room = Classroom.with_claims()
     wording = copy room.claims(room.ann)[3].wording
-    change = Edit.of(wording, Wording { ..wording, features: [seat] })
-    expect room.bo.send(Server.amendments.amend(room.id, 4, change, "")) fails e
+    change = amending(wording, Wording { ..wording, features: [seat] })
+    expect room.bo.send(Server.amendments.amend(room.id, 4, change)) fails e
       and e.kind is :not_found
     expect room.bo.send(Server.claims.withdraw(room.id, 4, Seen.of(wording))) fails e
       and e.kind is :not_found
@@ -170,5 +170,34 @@ test "a half-written amendment is still there after a look at the inventions" wi
     tab.click("File the amendment")
     expect room.claims(room.ann)[1].wording.features == [screw, rivet]
     expect tab.texts(css(".history blockquote")) == ["No stool has both."]
+  })
+}
+
+test "an amendment that was filed or canceled doesn't come back in the next form" with test_tabs {
+  play(() => {
+    room = Classroom.with_claims()
+    tab = room.ann.open_tab(room.address("claims/2/amend"))
+    pick(tab, "Features", ["rivet"])
+    tab.type("Remarks", "No stool has both.")
+    wait(2s)
+    tab.click(each("File the amendment", "Cancel"))
+    wait(2s)
+    tab.click("Amend")
+    expect tab.value("Remarks") == "" and not tab.has_text(css("main"), "You typed this earlier")
+  })
+}
+
+test "a half-written amendment doesn't quietly undo one that was filed meanwhile" with test_tabs {
+  play(() => {
+    room = Classroom.with_claims()
+    tab = room.ann.open_tab(room.address("claims/2/amend"))
+    pick(tab, "Features", ["rivet"])
+    wait(2s)
+    tab.click("Inventions")
+    room.amend(2, 1, [handle])
+    tab.back()
+    wait(2s)
+    tab.click("File the amendment")
+    expect room.claims(room.ann)[1].wording.features == [handle]
   })
 }

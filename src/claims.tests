@@ -163,3 +163,28 @@ test "a half-written claim is still there after a look at the inventions" with t
       == Wording { title: "Portable", builds_on: 4, features: [handle, leg] }
   })
 }
+
+test "a claim that was filed or canceled doesn't come back in the next form" with test_tabs {
+  play(() => {
+    room = Classroom.with_claims()
+    tab = room.ann.open_tab(room.address("claims/new"))
+    tab.type("Title", "Portable")
+    pick(tab, "Features", ["handle"])
+    wait(2s)
+    tab.click(each("File the claim", "Cancel"))
+    tab.visit(room.address("claims/new"))
+    expect tab.value("Title") == "" and tab.count(css(".chart")) == 0
+  })
+}
+
+test "a half-written claim doesn't change which claim the next one builds on" with test_tabs {
+  play(() => {
+    room = Classroom.with_claims()
+    tab = room.ann.open_tab(room.address("claims/new?builds_on=4"))
+    pick(tab, "Features", ["handle"])
+    wait(2s)
+    tab.click("My claims")
+    tab.click("Build on claim 1")
+    expect tab.texts(css(".chart tbody th")) == ["seat from claim 1", "fastener from claim 1"]
+  })
+}

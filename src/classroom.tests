@@ -6,8 +6,8 @@ import ../share/decision { Decision }
 import ../share/prior_art { Features, InventionDetails, InventionName, PriorArt }
 import ../share/terms { TermName }
 import ./account { joined, signed_in }
-import ./amendments
-import ./application { worded }
+import ./amendments { Amendment }
+import ./application { Remarks, Wording, worded }
 import ./cases { Case, CaseFile, ClaimId }
 import ./claims { ShownClaim, Standing }
 import ./exercises { Details }
@@ -186,7 +186,11 @@ pub fn Classroom.rule(self, number: Int, decision: Decision) {
   @bo.send(Server.rulings.rule(@seen(number), decision, "See the chart."))
 }
 
+pub fn amending(was: Wording, wording: Wording, remarks: Remarks = "") -> Edit<Amendment> {
+  Edit.of(Amendment { wording: was }, Amendment { wording, remarks })
+}
+
 pub fn Classroom.amend(self, number: Int, builds_on: Int?, features: Features) {
   was = copy @claims(@ann)[number - 1].wording
-  _ = @ann.send(Server.amendments.amend(@id, number, Edit.of(was, worded(builds_on, features)), ""))
+  _ = @ann.send(Server.amendments.amend(@id, number, amending(was, worded(builds_on, features))))
 }

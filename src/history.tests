@@ -3,7 +3,7 @@ import test_tabs { css }
 import server/scenarios { kill, start }
 import ./amendments
 import ./application { worded }
-import ./classroom { Classroom, milking_stool, pick, rivet, saddle, seat, user_id }
+import ./classroom { Classroom, amending, milking_stool, pick, rivet, saddle, seat, user_id }
 import ./events { Version }
 import ./inventions
 import ./main { play }
@@ -93,8 +93,9 @@ fn longest_remarks() -> Remarks { "😀".repeat(2_000) }
 fn amend_at_length(room: Classroom, times: Int) {
   var was = copy room.claims(room.ann)[3].wording
   for _ in 0..times {
-    change = Edit.of(was, worded(none, [if was.features == [rivet] { seat } else { rivet }]))
-    was = room.ann.send(Server.amendments.amend(room.id, 4, change, longest_remarks()))
+    wording = worded(none, [if was.features == [rivet] { seat } else { rivet }])
+    change = amending(was, wording, remarks: longest_remarks())
+    was = room.ann.send(Server.amendments.amend(room.id, 4, change)).wording
   }
 }
 

@@ -119,3 +119,17 @@ test "a half-written invention is still there after a reload" with test_tabs {
     expect saved.name == "Bicycle" and saved.features == expected
   })
 }
+
+test "a form that was saved or canceled doesn't open again" with test_tabs {
+  play(() => {
+    room = Classroom.with_inventions()
+    desk = room.ida.open_tab(room.address("inventions"))
+    (opener, accept) = each(("Add an invention", "Add"), ("Edit Milking stool", "Save"))
+    desk.click(opener)
+    desk.type("Name", "Bicycle")
+    pick(desk, "Features", ["saddle"])
+    desk.click(each(accept, "Cancel"))
+    return_by(desk, :reload)
+    expect desk.count(css("dialog form")) == 0
+  })
+}

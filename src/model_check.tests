@@ -8,7 +8,7 @@ import ./amendments
 import ./application { Appeal, Wording, worded }
 import ./cases { Case, ClaimId }
 import ./claims { Standing }
-import ./classroom { Classroom, described }
+import ./classroom { Classroom, amending, described }
 import ./docket
 import ./events { Event }
 import ./exercises
@@ -52,8 +52,8 @@ fn Class.send(self, model: Model, step: Step) {
   match step {
     :file(by, base, terms) => @room.file(@students[by], base, features(terms))
     :amend(by, number, base, terms) => {
-      change = Edit.of(wording(model, by, number), worded(base, features(terms)))
-      _ = @students[by].send(Server.amendments.amend(id, number, change, ""))
+      change = amending(wording(model, by, number), worded(base, features(terms)))
+      _ = @students[by].send(Server.amendments.amend(id, number, change))
     }
     :withdraw(by, number) => {
       @students[by].send(Server.claims.withdraw(id, number, Seen.of(wording(model, by, number))))

@@ -6,7 +6,8 @@ import ./account { joined }
 import ./amendments
 import ./application { Wording }
 import ./classroom {
-  Classroom, camp_stool, chart_rows, fastener, milking_stool, saddle, screw, seat, step_stool,
+  Classroom, amending, camp_stool, chart_rows, fastener, milking_stool, saddle, screw, seat,
+  step_stool,
 }
 import ./docket
 import ./main { play }
@@ -95,8 +96,8 @@ test "nobody rules on a claim whose base has only been retitled since they read 
   play(() => {
     room = Classroom.with_claims()
     (seen, was) = (room.seen(2), copy room.claims(room.ann)[0].wording)
-    change = Edit.of(was, Wording { ..was, title: "A bench" })
-    _ = room.ann.send(Server.amendments.amend(room.id, 1, change, ""))
+    change = amending(was, Wording { ..was, title: "A bench" })
+    _ = room.ann.send(Server.amendments.amend(room.id, 1, change))
     expect room.bo.send(Server.rulings.rule(seen, :allowed, "")) fails e
       and e.code == "changed_elsewhere"
   })

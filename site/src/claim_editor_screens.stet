@@ -1,9 +1,10 @@
 // Writing or amending a claim, with a chart that follows each choice.
+import drafts
 import editing { Draft }
 import router
 import ../../share/chart
 import ../../share/prior_art { PriorArt }
-import ../../src/amendments
+import ../../src/amendments { Amendment }
 import ../../src/application { Wording }
 import ../../src/cases { CaseFile, ClaimId }
 import ../../src/claims { ShownClaim }
@@ -35,6 +36,7 @@ view NewClaimScreen(
       router.push(case_address(ClaimId { exercise_id, author_id: @own.author_id, number }))
     }
   >
+    <drafts.Autosave name="claim"/>
     <WordingFields art={@art} earlier={@own.claims} wording={edit @draft}/>
     <FormButtons
       accept="File the claim"
@@ -50,7 +52,7 @@ view AmendScreen(
   live art = await Server.library.prior_art(exercise_id)
   live own = await Server.claims.mine(exercise_id)
   live file = await Server.cases.own(exercise_id, number)
-  var draft = Draft.of(@file.shown.wording)
+  var draft = Draft.of(Amendment { wording: @file.shown.wording })
 
   <title>"Amend claim {number}"</title>
   <h1>"Amend claim {number}"</h1>
@@ -64,14 +66,15 @@ view AmendScreen(
       router.push(case_address(@file.case.id))
     }
   >
+    <drafts.Autosave name="amendment"/>
     <WordingFields
       art={@art}
       earlier={@own.claims.filter(it => it.number < number)}
-      wording={edit @draft}
+      wording={edit @draft.wording}
     />
     <TextArea
       label="Remarks"
-      name="remarks"
+      value={edit @draft.remarks}
       hint="Tell the next examiner why the claim should now be allowed."
     />
     <ReopeningNotice file={@file}/>

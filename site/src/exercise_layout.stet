@@ -1,4 +1,5 @@
 // The frame around the screens of one exercise.
+import drafts
 import icons
 import router
 import ../../src/account
@@ -79,6 +80,7 @@ pub view ExerciseLayout(
           "This exercise is closed. You can read it, but its claims and rulings can't change."
         </p>
       }
+      <drafts.UnsavedDrafts/>
       children()
     </main>
   </div>

@@ -1,5 +1,6 @@
 // The earlier inventions, which the instructor describes with the terms.
 import calls
+import drafts
 import editing { Draft }
 import icons { Icon }
 import widgets/dialog
@@ -19,7 +20,7 @@ view InventionsScreen(
   live exercise = await Server.exercises.one(exercise_id)
   live art = await Server.library.prior_art(exercise_id)
   live has_terms = not @art.tree.terms.is_empty()
-  var is_adding = false
+  var is_adding = drafts.exists("new invention")
 
   <title>"Earlier inventions"</title>
   <header>
@@ -51,7 +52,7 @@ view InventionsScreen(
       />
     }
   </div>
-  if @is_adding {
+  if @is_adding and @exercise.may_teach {
     <NewInventionDialog exercise_id={exercise_id} tree={@art.tree} on.close={@is_adding = false}/>
   }
 }
@@ -59,7 +60,7 @@ view InventionsScreen(
 view InventionCard(exercise_id: Str, tree: Tree, invention: Invention, may_teach: Bool) {
   live details = invention.details
   live decision = calls.deciding_on(invention)
-  var is_editing = false
+  var is_editing = drafts.exists("invention {invention.id}")
 
   action delete() {
     skip if running
@@ -91,7 +92,7 @@ view InventionCard(exercise_id: Str, tree: Tree, invention: Invention, may_teach
         </button>
       </div>
     }
-    if @is_editing {
+    if @is_editing and may_teach {
       <EditInventionDialog
         exercise_id={exercise_id}
         tree={tree}
@@ -115,6 +116,7 @@ view NewInventionDialog(exercise_id: Str, tree: Tree, on.close) {
       }
     >
       <h2>"New invention"</h2>
+      <drafts.Autosave name="new invention"/>
       <InventionFields tree={tree} invention={edit @draft}/>
       <FormButtons accept="Add" on.cancel={on.close()}/>
     </form>
@@ -134,6 +136,7 @@ view EditInventionDialog(exercise_id: Str, tree: Tree, invention: Invention, on.
       }
     >
       <h2>"Edit the invention"</h2>
+      <drafts.Autosave name="invention {invention.id}"/>
       <InventionFields tree={tree} invention={edit @draft}/>
       <FormButtons accept="Save" on.cancel={on.close()}/>
     </form>

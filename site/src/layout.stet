@@ -94,10 +94,18 @@ pub view TextArea(label: Str, hint: Str = "", ...textarea) {
   </div>
 }
 
-// The end of a form that can be left unsaved.
+// The end of a form that can be left unsaved. Cancel also erases any draft that it has kept.
 pub view FormButtons(accept: Str, on.cancel) {
   <footer>
-    <button type="button" on.click={on.cancel()}>"Cancel"</button>
+    <button
+      type="button"
+      on.click={
+        form.reset()
+        on.cancel()
+      }
+    >
+      "Cancel"
+    </button>
     <button class="primary">{accept}</button>
   </footer>
 }
