@@ -3,7 +3,7 @@ import server/access_test { Customer }
 import server/scenarios { Reply, TestClient, anonymous, checkpoint }
 import server/two_worlds
 import ./account { joined, mailed_code, signed_in }
-import ./application { Wording, worded }
+import ./application { Application, Wording, worded }
 import ./cases { ClaimId }
 import ./claims
 import ./classroom { Classroom, described, leg, saddle }
@@ -17,7 +17,7 @@ import ./management
 import ./people { invited }
 import ./reset
 import ./reviews
-import ./vocabulary
+import ./vocabulary { TermDetails }
 
 // This fails if a user can see or change what's another's, or use what's only for staff. It finds
 // each export by itself.
@@ -51,15 +51,16 @@ test "nobody outside an exercise can tell what a student has claimed" with scena
   two_worlds.run(
     play,
     worlds => {
-      (room, mal) = (Classroom.with_inventions(), joined("mal"))
+      room = Classroom.with_inventions()
+      outsiders: List<TestClient> = [joined("mal"), invited("joe", :instructor).0, anonymous()]
       _ = worlds.secretly_either(
         owner: room.ann,
-        outsiders: [copy mal, invited("joe", :instructor).0, anonymous()],
+        outsiders: outsiders,
         () => room.ann.post_call(Server.claims.file(room.id, worded(none, [leg]))),
         () => room.ann.post_call(Server.claims.file(room.id, worded(none, [saddle]))),
       )
 
-      pry(room, mal, room.claim_id(1))
+      for outsider in outsiders { pry(room, outsider, room.claim_id(1)) }
     },
     except: ["POST /_calls/exercises/join"],
   )
@@ -144,6 +145,18 @@ fn pry(room: Classroom, outsider: TestClient, id: ClaimId) {
     Server.inventions.update(room.id, first.id, Edit.of(first.details, details))
   )
   _ = outsider.post_call(Server.inventions.delete(room.id, Seen.of(first)))
+
+  term = TermDetails { name: "leg", parent: none }
+  renaming = Edit.of(term, TermDetails { ..term, name: "foot" })
+  _ = outsider.post_call(Server.vocabulary.update(room.id, leg, renaming))
+
+  // This guess at the claim is right in a world where it's to a leg.
+  var guessed = Application {}
+  _ = guessed.file(worded(none, [leg]), Moment.epoch())
+  guess = Seen.of(cases.case_of(room.art(), guessed, id))
+  _ = outsider.post_call(Server.reviews.uphold(guess, "Why."))
+  _ = outsider.post_call(Server.reviews.reopen(guess, "Why."))
+  _ = outsider.post_call(Server.reviews.appeal(guess, "Why."))
 }
 
 // Each lists what the lower role may use after `except`, so that a new route is refused too.
