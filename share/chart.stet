@@ -38,6 +38,12 @@ pub fn column(tree: Tree, invention: Invention, claimed: [TermId]) -> Column {
   claim result.invention == invention
   claim result.anticipates() == all_covered(tree, invention.details.features, claimed)
 
+  // Each tick is in its own feature's row.
+  claim result.cells.size == claimed.size and every row, wanted in claimed {
+    (result.cells[row] is :covered(_))
+      == (any feature in invention.details.features { tree.is_kind_of(feature, wanted) })
+  }
+
   Column {
     invention,
     cells: claimed.map(feature => cell(tree, invention.details.features, feature)),
