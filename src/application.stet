@@ -23,7 +23,8 @@ pub type Appeal = not_made | pending(argument: Remarks) | dismissed
 
 pub type Status = waiting(since: Moment) | ruled(ruling: Ruling, appeal: Appeal) | withdrawn
 
-// `revision` goes up whenever the claim changes, or one that it builds on is amended.
+// `revision` goes up whenever the claim changes, or one that it builds on is amended. An appeal isn't
+// counted, or it would stop the instructor who is answering it.
 pub data Claim { wording: Wording, status: Status, revision: Int = 0 }
 
 pub fn Claim.revised(self, take status: Status) -> Claim {
@@ -251,7 +252,7 @@ pub fn Application.dismiss_appeal(edit self, number: Int) {
 
 fn Application.set_appeal(edit self, number: Int, take appeal: Appeal) {
   ruling = @ruling(number) else panic("only a ruling is appealed")
-  @put(number, @get(number).revised(:ruled(ruling, appeal)))
+  @put(number, Claim { ..@get(number), status: :ruled(ruling, appeal) })
 }
 
 fn Application.put(edit self, number: Int, take filed: Claim) {

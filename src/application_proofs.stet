@@ -134,12 +134,17 @@ pub spec fn keeps_the_record(was: Application, now: Application) -> Bool {
   }
 }
 
-// A claim that isn't withdrawn keeps its revision only if nothing has happened to it or its bases.
+// A claim keeps its revision only if it's withdrawn already, or if nothing but an appeal has happened
+// to it and its bases are as they were.
 pub spec fn has_new_revisions(was: Application, now: Application) -> Bool {
   every number, filed in was.claims {
     now.claims.get(number) is some(later)
-      and (later.revision > filed.revision
-        or (later == filed and (filed.status is :withdrawn or not is_amended(was, now, number))))
+      and later.revision >= filed.revision
+      and if later.revision == filed.revision and filed.status is not :withdrawn {
+        not is_amended(was, now, number)
+          and (later.status == filed.status
+            or (was.ruling(number) is some(ruling) and now.ruling(number) == ruling))
+      }
   }
 }
 

@@ -47,8 +47,9 @@ fn named(tree: Tree, terms: [TermId]) -> List<(TermId, Text)> {
   Set.of(terms).into_list().map(term => (term, tree.name(term)))
 }
 
-// Whether the saved claim is still as this case shows it. By its revision, nothing has happened to
-// it in between, even if it then came back to the same words and the same chart.
+// Whether the saved claim is still as this case shows it. By its revision, it also hasn't been
+// amended, ruled on or reopened in between, even if it then came back to the same words and the
+// same chart.
 pub spec fn Case.is_current(self, db: State) -> Bool {
   @shows(db.prior_art_of(@id.exercise_id), db.on_file(@id.exercise_id, @id.author_id))
 }

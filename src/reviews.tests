@@ -128,3 +128,15 @@ test "a late review doesn't undo the next ruling, even if the clock has been set
     expect room.standings()[1] is :allowed
   })
 }
+
+test "an instructor who is watching a rejection can answer its appeal" with test_tabs {
+  play(() => {
+    room = Classroom.with_claims()
+    room.rule(2, :unclear)
+    desk = room.ida.open_tab(room.case_address(2))
+    room.ann.send(Server.reviews.appeal(room.seen(2), "It's plain."))
+    wait(3s)
+    explain(desk, "Uphold the rejection", "It isn't.", "Uphold it")
+    expect room.case_file(room.ann, 2).ruling?.appeal == :dismissed
+  })
+}
