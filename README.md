@@ -15,7 +15,8 @@ It needs Node 22.15 or later. `stet prove` checks the proofs, and `stet test --s
 About the comparison, for any tree, inventions and claims:
 - An earlier feature covers a claimed one just when it's the same term or a kind of it, however far down. The reverse never holds.
 - A claim includes the features of every claim that it builds on, and no others but its own.
-- A claim is found to be anticipated just when one invention covers all of those. Adding features never turns a new claim into an anticipated one.
+- In a chart, an invention has a tick in a feature's row just when it covers that feature.
+- A claim is found to be anticipated just when one invention covers all of its features. Adding features never turns a new claim into an anticipated one.
 - The chart supports an allowance just when no one invention has every feature. It supports a rejection just when the inventions that it cites exist and have them all between them, and always supports "unclear". It never supports both allowing a claim and rejecting it as anticipated.
 - An amendment sends the claim and all that build on it back to wait for a ruling, unless they're withdrawn. Every other claim keeps its ruling and its features.
 
@@ -24,7 +25,9 @@ About every mutation, including any that's added later:
 - No ruling outlasts an amendment of its claim, or of one that it builds on. So a claim's features never change under a ruling.
 - Only an amendment, a withdrawal or the instructor ends a ruling.
 - Only its author writes, amends, withdraws or appeals a claim, and only the instructor dismisses an appeal.
-- A claim that's filed or amended lists only terms that are in the tree, and each once. No claim is erased, and a withdrawn one never changes.
+- Only a rejection is appealed, and only once. While the rejection stands, its appeal isn't erased or reworded.
+- A claim's revision goes up whenever it's amended, ruled on, reopened or withdrawn, or one that it builds on is amended, unless it has already been withdrawn.
+- A claim that's filed or amended lists only terms that are in the tree, and each once. No claim is erased, and a withdrawn one is never reworded or brought back.
 - A change to the terms or the inventions reopens just those rulings that the chart supported and no longer does, and those that cite a deleted invention. That includes rulings on a removed student's claims.
 - Only an exercise's instructor changes its settings, terms and inventions, or removes a student. Nobody enrolls anyone but themselves.
 - A closed exercise's terms, inventions, claims and rulings don't change.
@@ -32,7 +35,7 @@ About every mutation, including any that's added later:
 
 About today's requests:
 - A claim's screen and each row of the docket get their verdict and their "against the chart" mark from all of the saved claim's features, inherited ones included. So do the screen's chart, and the mark that a ruling gets in the history.
-- A ruling, an appeal or a review is only taken if the screen that it came from has the claim's present wording, that of the claims it builds on, its chart, and the time when it was last ruled on or began to wait. A withdrawal is only taken from a screen that has the present wording.
+- A ruling, an appeal or a review is only taken if the screen that it came from has the claim's present revision and wording, the wording of the claims it builds on, its chart, and its features' names. A withdrawal is only taken from a screen that has the present wording.
 - Each query that names an exercise gives an outsider, even an admin, the same refusal, whatever is saved. Only the instructor gets the class's progress, with its addresses, and nobody else's view of an exercise's details depends on its code.
 - Only an exercise's instructor and students can get the key that opens its saved claims and history.
 
@@ -41,22 +44,23 @@ About today's requests:
 - They'd hold for a server that refused everything. That a fair request is accepted, and saves what was asked, is only tested.
 - The rules about claims and rulings are proved of `State.put_application`, and the reopening of `library.save`. The compiler lets no other file write those tables, but a new function in src/state.stet or src/rules.stet could.
 - The proofs about privacy cover the queries that src/privacy.stet lists, and say nothing of mutations' replies or of timing.
-- An out-of-date screen is told by times, so two changes to a claim that undo each other in the millisecond when it was last changed would go unnoticed.
+- They go by a term's id, so the features that never change under a ruling can still be renamed.
 
 ## What's checked as it runs
 A change that breaks one of these saves nothing:
 - The tree has no loops, and an invention has only terms that are in it.
 - A claim builds only on an earlier claim by the same student.
-- No term is deleted while a claim has it.
+- No term is deleted while a claim has it, and a deleted term's or invention's id isn't used again.
+- A student adds at most 5 MB to an exercise's history.
 
 src/rules.stet also checks most of the proved rules again on every change.
 
 ## What's only tested
 - That each step adds an entry to the history, and what the entry says, apart from its mark.
 - Editing the tree and the inventions, the limits, and a rejection's need for reasons.
-- That only a rejection is appealed, and only once, and that nothing builds on a withdrawn claim.
+- That nothing builds on a withdrawn claim, and which of an invention's features a cell of the chart names.
 - Which claims the docket lists, which comes next, the class's figures, and which buttons a screen offers.
-- That an amendment, or an instructor's edit or deletion, is refused from an out-of-date screen.
+- That an amendment, or an instructor's edit or deletion, is refused from an out-of-date screen, and a ruling from one whose chart has an old name in a cell.
 - That no other reply tells a student the code, a classmate's address or a removed student's claims, and that no mutation's reply tells an outsider anything. These tests can't make up arguments for every mutation, and print the ones that they missed.
 - Accounts and roles, and everything about the page.
 
@@ -76,5 +80,6 @@ For a hosting service, run `stet release --verify --target x86_64-linux-gnu` and
 - HOST=0.0.0.0 serves other machines, and PORT is 8080 by default. HOSTS lists the names that people call it by, separated by commas, such as notes.example.com or a router's nas.lan or nas.fritz.box. The server refuses any other, apart from an address or a local name such as localhost.
 - STET_BEHIND_PROXY=https says that a proxy in front of it handles TLS. With no proxy, as on a local network, set it to `none`. Passwords and cookies then travel unencrypted.
 - DATA is the folder that it saves in, which has to be on a disk that lasts. After the first start, set DATA_THERE=1, so that it won't start empty if that disk is missing. Back it up with `out/backup --from FOLDER --to NEW_FOLDER`, and never with cp.
+- STET_MEMORY limits its memory, as in 2G. Everything that's saved is held there, and no history is ever removed. Once it's three quarters full, students can't save until you raise it.
 - ADMIN_EMAIL and ADMIN_PASSWORD add an admin. Use an address that's yours, since its mail can reset the password. If no admin can sign in, a new address adds another.
 - SMTP is the mail relay's HOST:PORT, and SMTP_LOGIN is user:password@HOST if it needs a login. MAIL_FROM is the sender's address, and SITE_URL is where a mail's links lead.
