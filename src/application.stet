@@ -23,8 +23,8 @@ pub type Appeal = not_made | pending(argument: Remarks) | dismissed
 
 pub type Status = waiting(since: Moment) | ruled(ruling: Ruling, appeal: Appeal) | withdrawn
 
-// `revision` goes up whenever the claim changes, or one that it builds on is amended. An appeal isn't
-// counted, or it would stop the instructor who is answering it.
+// `revision` goes up whenever the claim changes, or one that it builds on is amended. An appeal
+// isn't counted, or it would stop the instructor who is answering it.
 pub data Claim { wording: Wording, status: Status, revision: Int = 0 }
 
 pub fn Claim.revised(self, take status: Status) -> Claim {

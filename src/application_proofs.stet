@@ -134,8 +134,8 @@ pub spec fn keeps_the_record(was: Application, now: Application) -> Bool {
   }
 }
 
-// A claim keeps its revision only if it's withdrawn already, or if nothing but an appeal has happened
-// to it and its bases are as they were.
+// A claim keeps its revision only if it's withdrawn already, or if nothing but an appeal has
+// happened to it and its bases are as they were.
 pub spec fn has_new_revisions(was: Application, now: Application) -> Bool {
   every number, filed in was.claims {
     now.claims.get(number) is some(later)
