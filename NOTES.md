@@ -1,14 +1,8 @@
 # Notes
 
 ## Open questions about the spec
-- **Is an examiner bound by the chart?** The spec has the app show the chart and a classmate decide. So an examiner may rule against the chart. They're warned first, and the ruling is marked for everyone to see.
-- **May one earlier feature cover two claimed ones?** Here it may. An invention with a screw covers a claim that lists both "fastener" and "screw", which is how a claim narrows the one that it builds on.
-- **What if the instructor changes the terms or the inventions after a ruling?** The spec only speaks of amendments. Here such a change reopens each ruling that the chart supported until then and no longer does, and each rejection that cites a deleted invention.
-- **Is renaming a term a change to the claims that have it?** Here it isn't. It reopens no ruling, so that mending a typo doesn't undo a class's work. But an instructor who renames "screw" to "glue" changes how every such claim reads, under its ruling and with nothing in its history. The alternative is to reopen those rulings, or to refuse to rename a term that a claim has.
-- **Who examines which claim?** Nobody is assigned. Any classmate may take a waiting claim, and the first ruling stands.
 - **What stops a student examining their own claim from a second account?** Only the instructor, who sees each student's confirmed address and can remove one. Anyone who has an exercise's code can join it, and ann+2@ counts as a different address from ann@. A ruling shows only its examiner's name, which they choose and can change, even to a classmate's, and it stands after they're removed. Each such account also gets its own 5 MB of history, so dozens of them could fill a small server. The alternative is for the instructor to approve each student.
 - **May an author shake off a rejection by changing only the title?** Here they may, even one that the instructor has upheld, since any change is an amendment. After 200 more entries it's also off the claim's screen, which doesn't say that there are older ones. The alternative is to reopen rulings only when the features change.
-- **Should a withdrawn claim be frozen?** Its own words are. But its screen still inherits from the claim that it built on, so amending that changes its features and its chart. Its history has only its own words.
 
 ## Rules that must always hold
 From the spec:
@@ -33,16 +27,22 @@ Who may see and do what:
 
 ## Other rules
 - A feature is one term. A claim's title and an invention's year and description aren't compared.
+- One earlier feature may cover two claimed ones. An invention with a screw covers a claim that lists both "fastener" and "screw".
 - The chart lists the closest inventions first, and shows as "too general" a term that's above the claimed one.
 - A half-written claim, amendment or invention stays in that browser, for that account, until it's saved, canceled or discarded. Signing out doesn't erase it.
 - A claim is filed as soon as it's written, and the whole class can then read it.
+- Nobody is assigned a claim to examine. Any classmate may take a waiting one, and the first ruling stands.
 - A rejection needs reasons and a ground: anticipated by one invention, obvious from two, or unclear.
 - The chart supports an allowance if no one invention has every feature, and a rejection if the inventions that it cites have them all between them. It always supports "unclear".
+- An examiner may rule against the chart. They're warned first, and the ruling is marked for everyone to see.
 - Any change to a claim's title, base or features is an amendment. One that changes nothing is refused.
 - An amendment or a withdrawal is refused if the claim's wording isn't what its author's screen showed.
 - A withdrawn claim keeps its number and history, loses its ruling, and can't come back. A claim can't be withdrawn while another builds on it.
+- A withdrawn claim still inherits from its base, so amending that changes its features and its chart. Its history has only its own words.
 - An author can appeal each rejection once. Reopening the ruling, in any way, ends the appeal.
 - The instructor can reopen any ruling, with reasons. That doesn't reopen the claims that build on it.
+- An instructor's change to the terms or the inventions reopens each ruling that the chart supported until then and no longer does, and each rejection that cites a deleted invention.
+- Renaming a term reopens nothing and adds nothing to a history, though every claim that has the term then reads differently.
 - "Examine the next claim" begins with a different classmate for each student.
 - A student's count of rulings includes those that were later reopened, each judged by the chart of its day.
 - Terms and inventions need names that differ by more than case. A term can't be deleted while it has kinds, or while an invention or any claim, even a withdrawn one, has it.
