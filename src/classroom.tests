@@ -7,10 +7,11 @@ import ../share/prior_art { Features, InventionDetails, InventionName, PriorArt 
 import ../share/terms { TermName }
 import ./account { joined, signed_in }
 import ./amendments { Amendment }
-import ./application { Remarks, Wording, worded }
+import ./application { ClaimTitle, Remarks, Wording, worded }
 import ./cases { Case, CaseFile, ClaimId }
 import ./claims { ShownClaim, Standing }
 import ./exercises { Details }
+import ./head_start
 import ./inventions
 import ./library
 import ./people { id_of, invited }
@@ -190,7 +191,37 @@ pub fn amending(was: Wording, wording: Wording, remarks: Remarks = "") -> Edit<A
   Edit.of(Amendment { wording: was }, Amendment { wording, remarks })
 }
 
-pub fn Classroom.amend(self, number: Int, builds_on: Int?, features: Features) {
-  was = copy @claims(@ann)[number - 1].wording
-  _ = @ann.send(Server.amendments.amend(@id, number, amending(was, worded(builds_on, features))))
+pub fn Classroom.wording(self, number: Int) -> Wording { copy @claims(@ann)[number - 1].wording }
+
+pub fn Classroom.reword(self, number: Int, wording: Wording) {
+  _ = @ann.send(Server.amendments.amend(@id, number, amending(@wording(number), wording)))
 }
+
+pub fn Classroom.amend(self, number: Int, builds_on: Int?, features: Features) {
+  @reword(number, worded(builds_on, features))
+}
+
+pub fn Classroom.retitle(self, number: Int, title: ClaimTitle) {
+  @reword(number, Wording { ..@wording(number), title })
+}
+
+// ## The sample
+
+// Ann's claim 1 lists seat and folding leg, and her claim 2 adds cup holder. The sample's terms
+// have other ids than those above, but its camp stool has the same one.
+pub fn Classroom.with_sample() -> Classroom {
+  room = Classroom()
+  room.ida.send(Server.head_start.load_sample(room.id))
+  stool = Wording { title: "Stool", builds_on: none, features: room.terms(["seat", "folding leg"]) }
+  _ = room.ann.send(Server.claims.file(room.id, stool))
+  room.file(room.ann, 1, room.terms(["cup holder"]))
+  room
+}
+
+pub fn Classroom.terms(self, names: [Str]) -> Features {
+  tree = @art().tree
+  names.map(name => tree.terms.keys().first_where(id => tree.name(id) == name) else panic("no term"))
+}
+
+// What the history on a claim's screen says, newest first.
+pub fn headlines(tab: BrowserTab) -> List<Text> { tab.texts(css(".history .headline")) }
