@@ -5,6 +5,7 @@ part application_rules
 import calls
 import ../share/decision { Decision }
 import ../share/prior_art { Features }
+import ../share/rewording { are_same_features }
 import ../share/terms { TermId, Tree }
 
 pub const max_claims = 40

@@ -141,7 +141,7 @@ pub spec fn has_new_revisions(was: Application, now: Application) -> Bool {
     now.claims.get(number) is some(later)
       and later.revision >= filed.revision
       and if later.revision == filed.revision and filed.status is not :withdrawn {
-        not is_amended(was, now, number)
+        (every base: Int { if now.descends(number, base) { not is_reworded(was, now, base) } })
           and (later.status == filed.status
             or (was.ruling(number) is some(ruling) and now.ruling(number) == ruling))
       }

@@ -18,11 +18,17 @@ pub fn is_only_ruled_by(was: Application, now: Application, examiner_id: Str?) -
   })
 }
 
-// Whether this claim has been reworded, or any that it rests on.
+fn is_reworded(was: Application, now: Application, number: Int) -> Bool {
+  was.claims.get(number)?.wording != now.claims.get(number)?.wording
+}
+
+// Whether this claim, or any that it rests on, has been reworded to include other features.
 fn is_amended(was: Application, now: Application, number: Int) -> Bool {
-  now.claims.any(
-    (base, filed) => was.claims.get(base)?.wording != filed.wording and now.rests_on(number, base)
-  )
+  now.claims.any((base, _) => {
+    is_reworded(was, now, base)
+      and now.rests_on(number, base)
+      and not are_same_features(was.features(base), now.features(base))
+  })
 }
 
 pub fn has_no_stale_ruling(was: Application, now: Application) -> Bool {
@@ -31,13 +37,15 @@ pub fn has_no_stale_ruling(was: Application, now: Application) -> Bool {
   )
 }
 
-// Whether each ruling is still there, unless its claim has been amended or withdrawn.
+// Whether each ruling is still there, unless its claim has been amended or withdrawn, or it's a
+// rejection as unclear and that claim itself has new words.
 pub fn keeps_other_rulings(was: Application, now: Application) -> Bool {
   was.claims.all((number, filed) => {
     :ruled(ruling, _) = filed.status else return true
     now.ruling(number) == ruling
       or now.claims.get(number)?.status is some(:withdrawn)
       or is_amended(was, now, number)
+      or (ruling.decision is :unclear and is_reworded(was, now, number))
   })
 }
 

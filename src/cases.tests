@@ -16,12 +16,13 @@ type Number = Int where 1 <= it <= 4
 type Term = Int where 1 <= it <= 9
 type Stool = Int where 1 <= it <= 3
 
-// The two that take a Bool can undo themselves.
+// The three that take a Bool can undo themselves.
 type Change =
   | rename_term(Term, Bool)
   | move_term(Term, under: Term?)
   | set_feature(Stool, Term)
   | amend(Number, Bool)
+  | retitle(Number, Bool)
   | rule(Number)
   | reopen(Number)
 
@@ -40,6 +41,8 @@ fn make(room: Classroom, change: Change) {
       features = was.features.filter(it => it != saddle) + if has_saddle { [saddle] } else { [] }
       if not features.is_empty() { room.amend(number, was.builds_on, features) }
     }
+    :retitle(number, is_marked) =>
+      room.retitle(number, if is_marked { "A stool." } else { "A stool" })
     :rule(number) => room.rule(number, :unclear)
     :reopen(number) => room.ida.send(Server.reviews.reopen(room.seen(number), "Look again."))
   }
@@ -115,6 +118,9 @@ test "it also goes for each change that's undone" {
   (is_ruled, changes): (Bool, List<Change>) = each(
     (false, [:amend(1, true), :amend(1, false)]),
     (false, [:amend(2, true), :amend(2, false)]),
+    (false, [:retitle(1, true), :retitle(1, false)]),
+    (false, [:retitle(2, true), :retitle(2, false)]),
+    (true, [:retitle(1, true), :retitle(1, false)]),
     (false, [:rule(2), :reopen(2)]),
     (true, [:reopen(2), :rule(2)]),
     (true, [:amend(1, true), :amend(1, false), :rule(2)]),

@@ -18,7 +18,7 @@ import ./main { play }
 import ./management
 import ./overview
 import ./plain_model {
-  Model, PlainAppeal, PlainClaim, Cited, Number, Step, Student, Term, Terms, Verdict,
+  Model, PlainAppeal, PlainClaim, Cited, Number, Step, Student, Term, Terms, Verdict, next_title,
   ruling_in_words,
 }
 import ./progress
@@ -52,7 +52,13 @@ fn Class.send(self, model: Model, step: Step) {
   match step {
     :file(by, base, terms) => @room.file(@students[by], base, features(terms))
     :amend(by, number, base, terms) => {
-      change = amending(wording(model, by, number), worded(base, features(terms)))
+      was = wording(model, by, number)
+      change = amending(was, Wording { ..was, builds_on: base, features: features(terms) })
+      _ = @students[by].send(Server.amendments.amend(id, number, change))
+    }
+    :retitle(by, number) => {
+      was = wording(model, by, number)
+      change = amending(was, Wording { ..was, title: next_title(was.title) })
       _ = @students[by].send(Server.amendments.amend(id, number, change))
     }
     :withdraw(by, number) => {
@@ -108,7 +114,7 @@ fn features(terms: Terms) -> Features { terms.map(term => Int(term)) }
 
 fn wording(model: Model, author: Student, number: Int) -> Wording {
   plain = model.claim_of(author, number) else return worded(none, [1])
-  worded(plain.base, features(plain.terms))
+  Wording { title: plain.title, builds_on: plain.base, features: features(plain.terms) }
 }
 
 fn decision(verdict: Verdict) -> Decision {
@@ -135,7 +141,7 @@ fn expected_docket(class: Class, model: Model) -> List<docket.DocketRow> {
       if plain.is_withdrawn or not model.students[author].is_enrolled { continue }
       rows.push(docket.DocketRow {
         id: class.claim_id(author, i + 1),
-        title: "A stool",
+        title: plain.title,
         author: names[author],
         feature_count: model.features(author, i + 1).size,
         is_anticipated: model.is_anticipated(author, i + 1),
@@ -321,6 +327,9 @@ const tour: List<Step> = [
   :rule(1, 0, 1, :unclear),
   :reopen(0, 1),
   :rule(1, 0, 3, :allowed),
+  :rule(1, 0, 1, :unclear),
+  :retitle(0, 1),
+  :amend(0, 3, 1, [7, 5]),
   :amend(0, 1, none, [4]),
   :set_closed(true),
   :set_closed(false),
@@ -337,7 +346,7 @@ test "the server agrees with the model at each point of a tour through every kin
 // ## Long walks
 // Most generated steps are refused, so the first test seldom gets a claim through several rulings.
 
-fn random_step(edit rng: Rng) -> Step {
+fn random_step(edit rng: Rng, model: Model) -> Step {
   (by, author, number): (Student, Student, Number) = (rng.below(2), rng.below(2), 1 + rng.below(4))
   (cited, other): (Cited, Cited) = (1 + rng.below(5), 1 + rng.below(5))
   term: Term = 1 + rng.below(10)
@@ -345,7 +354,7 @@ fn random_step(edit rng: Rng) -> Step {
   under: Term? = Term.of(rng.below(14))
   terms: Terms = List.filled_by(1 + rng.below(2), _ => Term(1 + rng.below(10)))
   verdicts: [Verdict] = [:allowed, :allowed, :anticipated(cited), :obvious(cited, other), :unclear]
-  match rng.below(28) {
+  match rng.below(32) {
     0 => :file(by, base, terms)
     1..=2 => :amend(by, number, base, terms)
     3 => if rng.chance(0.3) { :withdraw(by, number) } else { :restart }
@@ -360,8 +369,17 @@ fn random_step(edit rng: Rng) -> Step {
     23 => :move_term(term, under)
     24 => if rng.chance(0.4) { :remove(by) } else { :restart }
     25..=26 => :join(by)
+    27..=28 => :retitle(by, number)
+    29..=30 => :amend(by, number, base, restated(model, by, number) else terms)
     else => :set_closed(rng.chance(0.2))
   }
+}
+
+// All that a claim includes, in another order. Listing that is a correction, unless the new base
+// brings more.
+fn restated(model: Model, author: Student, number: Int) -> Terms? {
+  if model.claim_of(author, number) is none { return none }
+  Terms.of(model.features(author, number).reversed().map(term => Term(term)))
 }
 
 // It passes over nine in ten of the steps that would be refused, or would change nothing.
@@ -369,7 +387,7 @@ fn long_walk(seed: u32) -> List<Step> {
   var rng = random.new(seed), model = Model {}, steps = copy opening
   for step in opening { _ = model.take_step(step) }
   while steps.size < 100 {
-    (step, before) = (random_step(edit rng), copy model)
+    (step, before) = (random_step(edit rng, model), copy model)
     _ = model.take_step(step)
     if model != before or rng.chance(0.1) { steps.push(step) }
   }

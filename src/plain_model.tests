@@ -11,6 +11,7 @@ pub type Verdict = allowed | anticipated(Cited) | obvious(Cited, Cited) | unclea
 pub type Step =
   | file(by: Student, base: Number?, terms: Terms)
   | amend(by: Student, number: Number, base: Number?, terms: Terms)
+  | retitle(by: Student, number: Number)
   | withdraw(by: Student, number: Number)
   | rule(by: Student, author: Student, number: Number, verdict: Verdict)
   | appeal(by: Student, author: Student, number: Number)
@@ -33,6 +34,7 @@ pub data PlainRuling { examiner: Student, verdict: Verdict, appeal: PlainAppeal 
 pub data PlainClaim {
   base: Number?,
   terms: Terms,
+  title: Text = "A stool",
   is_withdrawn: Bool = false,
   ruling: PlainRuling? = none,
   history: List<Text> = ["filed"],
@@ -125,6 +127,7 @@ pub fn Model.take_step(edit self, step: Step) -> Bool {
   match step {
     :file(by, base, terms) => @file(by, base, terms)
     :amend(by, number, base, terms) => @amend(by, number, base, terms)
+    :retitle(by, number) => @retitle(by, number)
     :withdraw(by, number) => @withdraw(by, number)
     :rule(by, author, number, verdict) => @rule(by, author, number, verdict)
     :appeal(by, author, number) =>
@@ -152,7 +155,7 @@ pub fn Model.take_step(edit self, step: Step) -> Bool {
 // The students who take a step, or whose claim it's about.
 fn involved(step: Step) -> List<Student> {
   match step {
-    :file(by, _, _) | :amend(by, _, _, _) | :withdraw(by, _) => [by]
+    :file(by, _, _) | :amend(by, _, _, _) | :retitle(by, _) | :withdraw(by, _) => [by]
     :rule(by, author, _, _) | :appeal(by, author, _) => [by, author]
     :uphold(author, _) | :reopen(author, _) => [author]
     else => []
@@ -182,13 +185,37 @@ fn Model.amend(edit self, by: Student, number: Int, base: Number?, terms: Terms)
   was = copy @students[by].claims[number - 1]
   if was.base == base and was.terms == terms { return false }
 
-  @students[by].claims[number - 1] = PlainClaim { base, terms, history: was.history + ["amended"] }
+  included = @features(by, number)
+  @students[by].claims[number - 1] = PlainClaim { ..was, base, terms }
+  if @features(by, number) == included {
+    @note_correction(by, number)
+    return true
+  }
+
+  @students[by].claims[number - 1].ruling = none
+  @students[by].claims[number - 1].history.push("amended")
   @students[by].amendments += 1
   for other in 1..=@students[by].claims.size {
     if @chain(by, other).has(number) { _ = @reopen(by, other, "reopened by amending {number}") }
   }
 
   true
+}
+
+pub fn next_title(title: Str) -> Text { if title == "A stool" { "A stool." } else { "A stool" } }
+
+fn Model.retitle(edit self, by: Student, number: Int) -> Bool {
+  if not @is_live(by, number) { return false }
+  edit retitled = @students[by].claims[number - 1]
+  retitled.title = next_title(retitled.title)
+  @note_correction(by, number)
+  true
+}
+
+fn Model.note_correction(edit self, by: Student, number: Int) {
+  edit corrected = @students[by].claims[number - 1]
+  corrected.history.push("corrected")
+  if corrected.ruling?.verdict == :unclear { corrected.ruling = none }
 }
 
 fn Model.withdraw(edit self, by: Student, number: Int) -> Bool {

@@ -142,7 +142,8 @@ pub fn State.put_application(
     if is_student and not is_author { tx.user_id } else { none },
   )
 
-  // Only an amendment, a withdrawal or the instructor ends a ruling.
+  // Only an amendment, a withdrawal or the instructor ends a ruling. A correction ends none but its
+  // own claim's rejection as unclear.
   proved require is_instructor or application.keeps_other_rulings(was, filings)
 
   // Only the author appeals, and only the instructor dismisses an appeal.

@@ -1,7 +1,8 @@
 // These tests break each rule in `State.rules` on purpose. The mutations never do, so nothing else
 // would notice if a rule were weakened or removed.
+import ../share/decision { Decision }
 import ../share/prior_art { Invention }
-import ./application { Remarks, Ruling, allowed_by, worded }
+import ./application { Remarks, Ruling, Wording, allowed_by, worded }
 import ./classroom { described }
 import ./events { Event, Version }
 import ./tree_edits { hardware }
@@ -162,6 +163,35 @@ test "only an amendment, a withdrawal or the instructor ends a ruling" {
     edit_claims(edit db, "ann", own => { _ = own.amend(2, worded(1, [6]), Moment.epoch()) })
     reopen(edit db, 1)
   }) == rule
+}
+
+fn correct_claim_1(edit db: State) {
+  edit_claims(edit db, "ann", own => {
+    own.claims[1] = application.Claim {
+      ..own.get(1),
+      wording: Wording { ..worded(none, [1]), title: "A stool." },
+    }
+  })
+}
+
+test "a correction ends no ruling but its own claim's rejection as unclear" {
+  number = each(1, 2)
+  decision = each(Decision.allowed, :anticipated(1), :obvious(1, 2), :unclear)
+  var before = classroom()
+  edit_claims(edit before, "ann", own => own.rule(number, Ruling { ..allowed_by("bo"), decision }))
+  expect broken_rule("ann", before: before, db => correct_claim_1(edit db)) is none
+
+  reopening = broken_rule("ann", before: before, db => {
+    correct_claim_1(edit db)
+    reopen(edit db, number)
+  })
+
+  expect reopening
+    == if number == 1 and decision is :unclear {
+      none
+    } else {
+      "only an amendment, a withdrawal or the instructor ends a ruling"
+    }
 }
 
 test "the history is never edited or removed" {

@@ -1,0 +1,10 @@
+// What tells a correction from an amendment, for the server and for the form that warns of each.
+import ./terms { TermId }
+
+// Neither their order nor a repeat matters.
+pub fn are_same_features(was: [TermId], now: [TermId]) -> Bool {
+  claim result == (every term: TermId { was.has(term) == now.has(term) })
+
+  (earlier, later) = (Set.of(was), Set.of(now))
+  was.all(term => later.has(term)) and now.all(term => earlier.has(term))
+}
