@@ -2,7 +2,6 @@
 
 ## Open questions about the spec
 - **What stops a student examining their own claim from a second account?** Only the instructor, who sees each student's confirmed address and can remove one. Anyone who has an exercise's code can join it, and ann+2@ counts as a different address from ann@. A ruling shows only its examiner's name, which they choose and can change, even to a classmate's, and it stands after they're removed. Each such account also gets its own 5 MB of history, so dozens of them could fill a small server. The alternative is for the instructor to approve each student.
-- **May an author shake off a rejection by changing only the title?** Here they may, even one that the instructor has upheld, since any change is an amendment. After 200 more entries it's also off the claim's screen, which doesn't say that there are older ones. The alternative is to reopen rulings only when the features change.
 
 ## Rules that must always hold
 From the spec:
@@ -12,6 +11,8 @@ From the spec:
 - A claim is called anticipated only if one invention, by itself, has every feature.
 - Nobody rules on their own claim.
 - An amendment reopens the ruling on that claim and on every claim that builds on it, and no other.
+- The features that a claim includes never change under a ruling.
+- A correction ends no ruling but its own claim's rejection as unclear.
 
 Who may see and do what:
 - **A visitor** can sign in or create an account, and sees nothing else.
@@ -35,8 +36,10 @@ Who may see and do what:
 - A rejection needs reasons and a ground: anticipated by one invention, obvious from two, or unclear.
 - The chart supports an allowance if no one invention has every feature, and a rejection if the inventions that it cites have them all between them. It always supports "unclear".
 - An examiner may rule against the chart. They're warned first, and the ruling is marked for everyone to see.
-- Any change to a claim's title, base or features is an amendment. One that changes nothing is refused.
-- An amendment or a withdrawal is refused if the claim's wording isn't what its author's screen showed.
+- A change to a claim is a correction if the claim includes the same features before and after, counting inherited ones and in any order, whatever happens to its title, its base or its own list. Any other change is an amendment, and one that changes nothing is refused.
+- A correction reopens its own claim's rejection as unclear, even an upheld one. It leaves every other ruling and appeal as it was, on that claim and on those that build on it.
+- A correction is one entry in its own claim's history, with what changed marked, and the class's figures don't count it as an amendment. Entries from before there were corrections still read, and count, as amendments.
+- An amendment, a correction or a withdrawal is refused if the claim's wording isn't what its author's screen showed.
 - A withdrawn claim keeps its number and history, loses its ruling, and can't come back. A claim can't be withdrawn while another builds on it.
 - A withdrawn claim still inherits from its base, so amending that changes its features and its chart. Its history has only its own words.
 - An author can appeal each rejection once. Reopening the ruling, in any way, ends the appeal.
@@ -50,5 +53,5 @@ Who may see and do what:
 - Removing a student hides their claims and replaces the code. Their rulings stand, and their claims return if they join again, without any ruling that the instructor's changes have undermined meanwhile.
 - Nobody can join a closed exercise. An exercise can't be deleted or handed to another instructor, and one who is demoted loses sight of theirs.
 - An exercise has up to 500 terms in 12 levels, and 40 inventions. A student has up to 40 claims in it, counting withdrawn ones. A claim or an invention lists 1 to 30 features, each once.
-- A student can add up to 5 MB to an exercise's history, which is about 4,000 rulings with 1,000 characters of reasons each. After that they can still read it, but can't file, amend, withdraw, rule or appeal there.
+- A student can add up to 5 MB to an exercise's history, which is about 4,000 rulings with 1,000 characters of reasons each. After that they can still read it, but can't file, amend, correct, withdraw, rule or appeal there.
 - A claim's screen shows the latest 200 entries of its history.

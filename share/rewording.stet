@@ -1,4 +1,5 @@
 // What tells a correction from an amendment, for the server and for the form that warns of each.
+import ./decision { Decision }
 import ./terms { TermId }
 
 // Neither their order nor a repeat matters.
@@ -8,3 +9,6 @@ pub fn are_same_features(was: [TermId], now: [TermId]) -> Bool {
   (earlier, later) = (Set.of(was), Set.of(now))
   was.all(term => later.has(term)) and now.all(term => earlier.has(term))
 }
+
+// Whether a correction of a claim reopens this decision on it.
+pub fn is_answered_by_wording(decision: Decision) -> Bool { decision is :unclear }

@@ -1,4 +1,5 @@
-// An author's change to a claim, which sends it back to be examined.
+// An author's change to a claim. It's a correction if the claim still includes the same features,
+// and otherwise an amendment, which sends it back to be examined.
 import calls { Edit }
 import server/backend { Tx }
 import ./access
@@ -29,11 +30,16 @@ export mutation amend(
   was = own.get(number).wording
   Amendment { wording, remarks } = change.over(Amendment { wording: was })
   library.check_features(art, wording.features)
-  reopened = own.amend(number, wording, tx.now)
+  rewording = own.reword(number, wording, tx.now)
   db.put_application(tx, exercise_id, seat.user_id, own)
 
-  amended = Event.amended(Version.of(art.tree, was), Version.of(art.tree, wording))
-  history.record(edit db, edit tx, ClaimId.own(seat, number), amended, remarks: remarks)
+  (before, after) = (Version.of(art.tree, was), Version.of(art.tree, wording))
+  (event, reopened): (Event, List<Int>) = match rewording {
+    :correction => (:corrected(before, after), [])
+    :amendment(numbers) => (:amended(before, after), numbers)
+  }
+
+  history.record(edit db, edit tx, ClaimId.own(seat, number), event, remarks: remarks)
   for other in reopened {
     if other == number { continue }
     history.record(edit db, edit tx, ClaimId.own(seat, other), :reopened_by_amendment(number))

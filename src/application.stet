@@ -5,7 +5,7 @@ part application_rules
 import calls
 import ../share/decision { Decision }
 import ../share/prior_art { Features }
-import ../share/rewording { are_same_features }
+import ../share/rewording { are_same_features, is_answered_by_wording }
 import ../share/terms { TermId, Tree }
 
 pub const max_claims = 40
@@ -24,7 +24,7 @@ pub type Appeal = not_made | pending(argument: Remarks) | dismissed
 
 pub type Status = waiting(since: Moment) | ruled(ruling: Ruling, appeal: Appeal) | withdrawn
 
-// `revision` goes up whenever the claim changes, or one that it builds on is amended. An appeal
+// `revision` goes up whenever the claim changes, or one that it builds on is reworded. An appeal
 // isn't counted, or it would stop the instructor who is answering it.
 pub data Claim { wording: Wording, status: Status, revision: Int = 0 }
 
@@ -122,21 +122,14 @@ pub fn Application.file(edit self, wording: Wording, now: Moment) -> Int {
   number
 }
 
-// Returns the numbers of the claims whose rulings this reopens.
-pub fn Application.amend(edit self, number: Int, wording: Wording, now: Moment) -> List<Int> {
-  // Each claim that rests on this one waits for a ruling, and the others are as they were.
+// `reopened` has the numbers of the claims that lost their rulings.
+pub type Rewording = correction | amendment(reopened: List<Int>)
+
+pub fn Application.reword(edit self, number: Int, wording: Wording, now: Moment) -> Rewording {
   claim if succeeds {
-    @claims.size == (old @claims).size and every other, was in old @claims {
-      @claims.get(other)
-        == if (old self).descends(other, number) and was.status is not :withdrawn {
-          Claim {
-            wording: if other == number { wording } else { was.wording },
-            status: :waiting(now),
-            revision: was.revision + 1,
-          }
-        } else {
-          was
-        }
+    (result is :correction) == has_same_features(old self, self, number) and match result {
+      :correction => is_corrected_to(old self, self, number, wording, now)
+      :amendment(_) => is_amended_to(old self, self, number, wording, now)
     }
   }
 
@@ -152,16 +145,44 @@ pub fn Application.amend(edit self, number: Int, wording: Wording, now: Moment) 
   @check_base(number, wording)
 
   affected = @claims.keys().filter(other => @rests_on(other, number))
-  reopened = affected.filter(other => @ruling(other) is not none)
-  @reopen(affected, now)
-  @put(number, Claim { ..@get(number), wording })
+  included = @features(number)
+  @put(number, Claim { ..filed, wording })
+  spec reworded = self
+  rewording: Rewording = if are_same_features(included, @features(number)) {
+    @note_correction(number, affected, now)
+    :correction
+  } else {
+    reopened = affected.filter(other => @ruling(other) is not none)
+    @reopen(affected, now)
+    :amendment(reopened)
+  }
+
+  proof same_wordings_give_the_same_features(reworded, self, number)
   prove every other: Int {
     @descends(other, number) == (old self).descends(other, number)
   } by {
-    amendment_keeps_its_dependents(old self, self, number, other)
+    rewording_keeps_its_dependents(old self, self, number, other)
   }
 
-  reopened
+  rewording
+}
+
+// Each claim that shows the corrected words gets a new revision, even if it keeps its ruling.
+fn Application.note_correction(edit self, corrected: Int, affected: [Int], now: Moment) {
+  claim has_noted_correction(old self, self, corrected, affected, now)
+
+  before = copy @claims
+  for done, number in affected {
+    invariant has_noted_correction(old self, self, corrected, affected[..done], now)
+
+    filed = before.get(number) else continue
+    match filed.status {
+      :withdrawn => {}
+      :ruled(ruling, _) if number == corrected and is_answered_by_wording(ruling.decision) =>
+        @put(number, filed.revised(:waiting(now)))
+      else => @put(number, filed.revised(filed.status))
+    }
+  }
 }
 
 // A withdrawn claim keeps its number and its history.

@@ -60,29 +60,47 @@ fn ruled(application: Application) -> List<Int> {
 
 test "an amendment reopens the claims that rest on it, and no others" {
   var application = allowed_family()
-  expect application.amend(2, worded(1, [21]), now) == [2, 3] and ruled(application) == [1, 4, 5]
+  expect application.reword(2, worded(1, [21]), now) == :amendment([2, 3])
+    and ruled(application) == [1, 4, 5]
   expect application.features(3) == [10, 21, 30]
-  expect application.amend(1, worded(none, [11]), now) == [1, 4] and ruled(application) == [5]
+  expect application.reword(1, worded(none, [11]), now) == :amendment([1, 4])
+    and ruled(application) == [5]
 }
 
 test "a claim that's moved to another base takes its dependents with it" {
   var application = allowed_family()
-  expect application.amend(2, worded(none, [20]), now) == [2, 3]
+  expect application.reword(2, worded(none, [20]), now) == :amendment([2, 3])
   expect application.features(3) == [20, 30]
   application.rule(3, allowed_by("bo"))
-  expect application.amend(1, worded(none, [11]), now) == [1, 4] and ruled(application) == [3, 5]
+  expect application.reword(1, worded(none, [11]), now) == :amendment([1, 4])
+    and ruled(application) == [3, 5]
 }
 
 test "an amendment has to change something, and can't make a loop or revive a claim" {
   var application = allowed_family()
-  expect application.amend(2, worded(1, [20]), now) fails e
+  expect application.reword(2, worded(1, [20]), now) fails e
     and e.message.contains("haven't changed")
-  expect application.amend(2, worded(each(2, 3, 5), [20]), now) fails e
+  expect application.reword(2, worded(each(2, 3, 5), [20]), now) fails e
     and e.message.contains("earlier claim")
   application.withdraw(3)
-  expect application.amend(3, worded(2, [31]), now) fails e and e.message.contains("withdrawn")
-  expect application.amend(2, worded(1, [21]), now) == [2]
+  expect application.reword(3, worded(2, [31]), now) fails e and e.message.contains("withdrawn")
+  expect application.reword(2, worded(1, [21]), now) == :amendment([2])
     and application.get(3).status is :withdrawn
+}
+
+test "a claim that moves to another base with the same features is only corrected" {
+  var application = allowed_family()
+  expect application.reword(4, worded(2, [40]), now) == :amendment([4])
+  application.rule(4, allowed_by("bo"))
+  wording = each(worded(1, [20, 40]), worded(none, [40, 20, 10]), worded(2, [10, 40]))
+  expect application.reword(4, wording, now) == :correction
+    and ruled(application) == [1, 2, 3, 4, 5]
+}
+
+test "the same list on another base is an amendment, as is adding what a later claim lists" {
+  var application = allowed_family()
+  expect application.reword(3, worded(1, [30]), now) == :amendment([3])
+  expect application.reword(1, worded(none, [10, 40]), now) == :amendment([1, 2, 4])
 }
 
 test "only a waiting claim can be ruled on" {
@@ -98,18 +116,21 @@ type Step = file(Small?, Small) | amend(Small, Small?, Small) | withdraw(Small) 
 
 test "a ruling that stands was made on the features that its claim has now" (steps: List<Step>) {
   var application = allowed_family()
-  var examined = Map.of(ruled(application), number => (number, application.features(number)))
+  var examined =
+    Map.of(ruled(application), number => (number, application.features(number).sorted()))
   for step in steps {
     _ = take_step(edit application, step) catch _ { continue }
-    if step is :rule(number) { examined[number] = application.features(number) }
-    for number in ruled(application) { expect examined.get(number) == application.features(number) }
+    if step is :rule(number) { examined[number] = application.features(number).sorted() }
+    for number in ruled(application) {
+      expect examined.get(number) == application.features(number).sorted()
+    }
   }
 }
 
 fn take_step(edit application: Application, step: Step) {
   match step {
     :file(base, term) => _ = application.file(worded(base, [term]), now)
-    :amend(number, base, term) => _ = application.amend(number, worded(base, [term]), now)
+    :amend(number, base, term) => _ = application.reword(number, worded(base, [term]), now)
     :withdraw(number) => application.withdraw(number)
     :rule(number) => application.rule(number, allowed_by("bo"))
   }

@@ -21,6 +21,85 @@ pub spec fn is_reopened(was: Application, now: Application, numbers: [Int], at: 
   }
 }
 
+spec fn has_same_features(was: Application, now: Application, number: Int) -> Bool {
+  every term: TermId {
+    now.features(number).has(term) == was.features(number).has(term)
+  }
+}
+
+// Each claim that rests on this one waits for a ruling, and the others are as they were.
+spec fn is_amended_to(
+  was: Application,
+  now: Application,
+  number: Int,
+  wording: Wording,
+  at: Moment,
+) -> Bool {
+  now.claims.size == was.claims.size and every other, filed in was.claims {
+    now.claims.get(other)
+      == if was.descends(other, number) and filed.status is not :withdrawn {
+        Claim {
+          wording: if other == number { wording } else { filed.wording },
+          status: :waiting(at),
+          revision: filed.revision + 1,
+        }
+      } else {
+        filed
+      }
+  }
+}
+
+// Every ruling and appeal is as it was, apart from this claim's own rejection as unclear.
+spec fn is_corrected_to(
+  was: Application,
+  now: Application,
+  number: Int,
+  wording: Wording,
+  at: Moment,
+) -> Bool {
+  now.claims.size == was.claims.size and every other, filed in was.claims {
+    now.claims.get(other)
+      == if other == number {
+        Claim {
+          wording,
+          status: if was.ruling(number)?.decision == :unclear {
+            :waiting(at)
+          } else {
+            filed.status
+          },
+          revision: filed.revision + 1,
+        }
+      } else if was.descends(other, number) and filed.status is not :withdrawn {
+        filed.revised(filed.status)
+      } else {
+        filed
+      }
+  }
+}
+
+spec fn has_noted_correction(
+  was: Application,
+  now: Application,
+  corrected: Int,
+  numbers: [Int],
+  at: Moment,
+) -> Bool {
+  now.claims.size == was.claims.size and every number: Int {
+    if was.claims.get(number) is some(filed) {
+      now.claims.get(number)
+        == if not numbers.has(number) or filed.status is :withdrawn {
+          filed
+        } else if number == corrected and was.ruling(number)?.decision == :unclear {
+          filed.revised(:waiting(at))
+        } else {
+          filed.revised(filed.status)
+        }
+    } else {
+      not now.claims.has(number)
+    }
+  }
+}
+
 // An amendment can't change which features any other claim includes, unless that rests on it. So a
 // ruling that it leaves standing is still about the same features.
 pub proof fn other_claims_keep_their_features(
@@ -63,8 +142,8 @@ proof fn other_claims_keep_their_bases(
   }
 }
 
-// An amendment doesn't change which claims rest on the amended one.
-proof fn amendment_keeps_its_dependents(
+// Rewording a claim doesn't change which claims rest on it.
+proof fn rewording_keeps_its_dependents(
   was: Application,
   now: Application,
   amended: Int,
@@ -79,7 +158,7 @@ proof fn amendment_keeps_its_dependents(
   claim now.descends(number, amended) == was.descends(number, amended)
 
   if was.claims.get(number)?.wording.builds_on is some(parent) {
-    amendment_keeps_its_dependents(was, now, amended, parent)
+    rewording_keeps_its_dependents(was, now, amended, parent)
   }
 }
 
@@ -92,28 +171,39 @@ pub proof fn standing_rulings_keep_their_features(was: Application, now: Applica
     now.features(number).has(term) == was.features(number).has(term)
   }
 
-  prove every base: Int { now.descends(number, base) == was.descends(number, base) } by {
-    same_wordings_give_the_same_bases(was, now, number, base)
+  unamended_claims_keep_their_features(was, now, number)
+}
+
+proof fn unamended_claims_keep_their_features(was: Application, now: Application, number: Int) {
+  decreases max(number, 0)
+  require keeps_the_record(was, now)
+  require now.claims.has(number) and not is_amended(was, now, number)
+  claim has_same_features(was, now, number)
+
+  if not is_reworded(was, now, number) {
+    includes_its_own_and_its_bases(was, number)
+    includes_its_own_and_its_bases(now, number)
+    if now.claims.get(number)?.wording.builds_on is some(parent) and now.claims.has(parent) {
+      unamended_claims_keep_their_features(was, now, parent)
+    }
   }
 }
 
-proof fn same_wordings_give_the_same_bases(
-  was: Application,
-  now: Application,
-  number: Int,
-  base: Int,
-) {
-  decreases max(number, 0)
-  require keeps_the_record(was, now)
-  require every n: Int {
-    if now.descends(number, n) { now.claims.get(n)?.wording == was.claims.get(n)?.wording }
+proof fn includes_its_own_and_its_bases(filings: Application, number: Int) {
+  claim if filings.claims.get(number) is some(filed) {
+    every term: TermId {
+      filings.features(number).has(term)
+        == (filed.wording.features.has(term)
+          or (filed.wording.builds_on is some(parent) and filings.features(parent).has(term)))
+    }
   }
+}
 
-  claim now.descends(number, base) == was.descends(number, base)
+proof fn same_wordings_give_the_same_features(was: Application, now: Application, number: Int) {
+  require keeps_the_record(was, now) and every n: Int { not is_reworded(was, now, n) }
+  claim has_same_features(was, now, number)
 
-  if now.claims.get(number)?.wording.builds_on is some(parent) {
-    same_wordings_give_the_same_bases(was, now, parent, base)
-  }
+  if now.claims.has(number) { unamended_claims_keep_their_features(was, now, number) }
 }
 
 pub spec fn is_fit(features: [TermId], tree: Tree) -> Bool {
@@ -141,7 +231,9 @@ pub spec fn has_new_revisions(was: Application, now: Application) -> Bool {
     now.claims.get(number) is some(later)
       and later.revision >= filed.revision
       and if later.revision == filed.revision and filed.status is not :withdrawn {
-        (every base: Int { if now.descends(number, base) { not is_reworded(was, now, base) } })
+        (every base: Int {
+          if now.descends(number, base) { not is_reworded(was, now, base) }
+        })
           and (later.status == filed.status
             or (was.ruling(number) is some(ruling) and now.ruling(number) == ruling))
       }

@@ -48,7 +48,7 @@ fn named(tree: Tree, terms: [TermId]) -> List<(TermId, Text)> {
 }
 
 // Whether the saved claim is still as this case shows it. By its revision, it also hasn't been
-// amended, ruled on or reopened in between, even if it then came back to the same words and the
+// reworded, ruled on or reopened in between, even if it then came back to the same words and the
 // same chart.
 pub spec fn Case.is_current(self, db: State) -> Bool {
   @shows(db.prior_art_of(@id.exercise_id), db.on_file(@id.exercise_id, @id.author_id))

@@ -220,7 +220,9 @@ pub fn Classroom.with_sample() -> Classroom {
 
 pub fn Classroom.terms(self, names: [Str]) -> Features {
   tree = @art().tree
-  names.map(name => tree.terms.keys().first_where(id => tree.name(id) == name) else panic("no term"))
+  names.map(
+    name => tree.terms.keys().first_where(id => tree.name(id) == name) else panic("no term")
+  )
 }
 
 // What the history on a claim's screen says, newest first.

@@ -16,6 +16,7 @@ pub fn Version.of(tree: Tree, wording: Wording) -> Version {
 pub type Event =
   | filed(Version)
   | amended(was: Version, now: Version)
+  | corrected(was: Version, now: Version)
   | withdrawn
   | ruled(summary: Text, is_allowed: Bool, is_supported: Bool)
   | reopened_by_amendment(of_claim: Int)
@@ -37,7 +38,7 @@ pub data Entry {
 pub fn Entry.size(self) -> Int {
   200 + @remarks.size + match @event {
     :filed(version) => version.size()
-    :amended(was, now) => was.size() + now.size()
+    :amended(was, now) | :corrected(was, now) => was.size() + now.size()
     :ruled(summary, _, _) => summary.size
     :withdrawn
       | :reopened_by_amendment(_)

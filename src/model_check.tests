@@ -248,6 +248,7 @@ fn in_words(event: Event) -> Text {
   match event {
     :filed(_) => "filed"
     :amended(_, _) => "amended"
+    :corrected(_, _) => "corrected"
     :withdrawn => "withdrawn"
     :ruled(_, is_allowed, is_supported) => ruling_in_words(is_allowed, is_supported)
     :reopened_by_amendment(number) => "reopened by amending {number}"

@@ -202,7 +202,9 @@ fn Model.amend(edit self, by: Student, number: Int, base: Number?, terms: Terms)
   true
 }
 
-pub fn next_title(title: Str) -> Text { if title == "A stool" { "A stool." } else { "A stool" } }
+pub fn next_title(title: Str) -> Text {
+  if title == "A stool" { "A stool." } else { "A stool" }
+}
 
 fn Model.retitle(edit self, by: Student, number: Int) -> Bool {
   if not @is_live(by, number) { return false }

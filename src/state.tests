@@ -140,7 +140,7 @@ test "an amendment reopens every ruling that depended on it" {
   before = with_ruling(each(1, 2))
   amend = worded(none, [2])
   expect broken_rule("ann", before: before, db => edit_claims(edit db, "ann", own => {
-    _ = own.amend(1, amend, Moment.epoch())
+    _ = own.reword(1, amend, Moment.epoch())
   })) is none
 
   expect broken_rule("ann", before: before, db => edit_claims(edit db, "ann", own => {
@@ -160,7 +160,7 @@ test "only an amendment, a withdrawal or the instructor ends a ruling" {
 
   // Claim 1 doesn't rest on claim 2.
   expect broken_rule("ann", before: with_ruling(1), db => {
-    edit_claims(edit db, "ann", own => { _ = own.amend(2, worded(1, [6]), Moment.epoch()) })
+    edit_claims(edit db, "ann", own => { _ = own.reword(2, worded(1, [6]), Moment.epoch()) })
     reopen(edit db, 1)
   }) == rule
 }

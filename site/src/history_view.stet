@@ -1,4 +1,4 @@
-// What has happened to a claim, with each amendment's changes marked.
+// What has happened to a claim, with each amendment's and correction's changes marked.
 import icons { Icon }
 import extra/diff_view
 import extra/prose_diff { Paragraph, Span }
@@ -35,6 +35,7 @@ pub fn headline(entry: ShownEntry, subject: Str) -> Text {
   match entry.event {
     :filed(_) => "{entry.actor} filed {subject}"
     :amended(_, _) => "{entry.actor} amended {subject}"
+    :corrected(_, _) => "{entry.actor} corrected {subject}"
     :withdrawn => "{entry.actor} withdrew {subject}"
     :ruled(_, is_allowed, _) =>
       "{entry.actor} {if is_allowed { "allowed" } else { "rejected" }} {subject}"
@@ -56,6 +57,7 @@ pub view EventIcon(event: Event) {
     match event {
       :filed(_) => <Icon name={icons.file_plus}/>
       :amended(_, _) => <Icon name={icons.pen_line}/>
+      :corrected(_, _) => <Icon name={icons.spell_check}/>
       :withdrawn => <Icon name={icons.file_x}/>
       :ruled(_, _, _) => <Icon name={icons.stamp}/>
       :reopened_by_amendment(_) | :reopened_by_prior_art | :reopened_by_instructor => <Icon
@@ -69,7 +71,7 @@ pub view EventIcon(event: Event) {
 view EventDetail(event: Event) {
   match event {
     :filed(version) => <p class="muted">{sentence(version)}</p>
-    :amended(was, now) => <diff_view.Prose
+    :amended(was, now) | :corrected(was, now) => <diff_view.Prose
       before={paragraphs(was)}
       after={paragraphs(now)}
       whole_text={true}

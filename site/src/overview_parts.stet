@@ -85,7 +85,7 @@ pub view Activity(entries: [ShownEntry]) {
 }
 
 fn subject(entry: ShownEntry) -> Text {
-  if entry.event is :filed(_) | :amended(_, _) | :withdrawn | :appealed {
+  if entry.event is :filed(_) | :amended(_, _) | :corrected(_, _) | :withdrawn | :appealed {
     "their claim {entry.about.number}"
   } else {
     "{entry.author}'s claim {entry.about.number}"
