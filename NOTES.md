@@ -39,6 +39,7 @@ Who may see and do what:
 - A change to a claim is a correction if the claim includes the same features before and after, counting inherited ones and in any order, whatever happens to its title, its base or its own list. Any other change is an amendment, and one that changes nothing is refused.
 - A correction reopens its own claim's rejection as unclear, even an upheld one. It leaves every other ruling and appeal as it was, on that claim and on those that build on it.
 - A correction is one entry in its own claim's history, with what changed marked, and the class's figures don't count it as an amendment. Entries from before there were corrections still read, and count, as amendments.
+- Once the author has changed something, the form says whether it's a correction or an amendment, and which rulings will reopen, if any.
 - An amendment, a correction or a withdrawal is refused if the claim's wording isn't what its author's screen showed.
 - A withdrawn claim keeps its number and history, loses its ruling, and can't come back. A claim can't be withdrawn while another builds on it.
 - A withdrawn claim still inherits from its base, so amending that changes its features and its chart. Its history has only its own words.

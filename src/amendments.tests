@@ -101,12 +101,13 @@ test "an author is told which rulings an amendment will reopen, and then it does
     room.rule(4, :allowed)
     tab = room.ann.open_tab(room.case_address(1))
     tab.click("Amend")
-    expect tab.is_visible("This will reopen the rulings on claims 1 and 3.")
+    expect tab.count(css(".reopening")) == 0
     expect tab.has_text(css(".ruling"), "See the chart.")
     tab.click("File the amendment")
     expect tab.is_visible("You haven't changed anything.")
 
     pick(tab, "Features", ["saddle"])
+    expect tab.has_text(css(".reopening"), "It will reopen the rulings on claims 1 and 3.")
     tab.click("File the amendment")
     expect tab.address() == room.case_address(1) and tab.has_text(css(".verdict"), "New.")
     tab.click("My claims")

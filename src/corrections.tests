@@ -1,8 +1,9 @@
 // A change that leaves a claim with the same features is a correction, and not an amendment.
-import test_tabs { css }
-import server/scenarios { kill, start }
+import test_tabs { BrowserTab, css }
+import server/scenarios { kill, start, wait }
+import ../share/decision { Decision }
 import ./application { Wording }
-import ./classroom { Classroom, camp_stool, headlines }
+import ./classroom { Classroom, camp_stool, headlines, pick }
 import ./main { play }
 import ./progress
 import ./reviews
@@ -91,5 +92,67 @@ test "a correction reopens its own claim's rejection as unclear, and no other" {
     room.ida.send(Server.reviews.uphold(room.seen(2), "It isn't."))
     room.retitle(2, "Stool for a drink")
     expect room.standings() == [:waiting, :waiting] and anns_amendments(room) == 0
+  })
+}
+
+// ## What the form says
+
+fn notice(tab: BrowserTab) -> Text { tab.texts(css(".reopening")).join("") }
+
+const is_a_correction = "This is a correction, since the features are the same."
+const is_an_amendment = "This is an amendment, since the features have changed."
+
+test "a new title and a new feature together are an amendment, as the form says" with test_tabs {
+  play(() => {
+    room = after_an_appeal()
+    tab = room.ann.open_tab(room.address("claims/1/amend"))
+    tab.type("Title", "Saddle stool")
+    expect notice(tab) == "{is_a_correction} It won't reopen any ruling."
+    tab.click(css(".chip:first-child .chip-remove"))
+    pick(tab, "Features", ["saddle"])
+    expect notice(tab) == "{is_an_amendment} It will reopen the rulings on claims 1 and 2."
+    tab.click("File the amendment")
+    expect room.standings() == [:waiting, :waiting] and anns_amendments(room) == 1
+    expect headlines(tab)[0] == "ann amended the claim"
+  })
+}
+
+test "the form names just the rulings that a new title then reopens" with test_tabs {
+  play(() => {
+    room = Classroom.with_sample()
+    decision = each(Decision.allowed, :anticipated(camp_stool), :obvious(1, 2), :unclear)
+    room.rule(2, :unclear)
+    tab = room.ann.open_tab(room.address("claims/1/amend"))
+    tab.type("Title", "Stool.")
+    expect notice(tab) == "{is_a_correction} It won't reopen any ruling."
+
+    // It follows a ruling that's made while the form is open.
+    room.rule(1, decision)
+    wait(2s)
+    is_reopened = decision is :unclear
+    outcome = if is_reopened {
+      "will reopen the ruling on claim 1"
+    } else {
+      "won't reopen any ruling"
+    }
+
+    expect notice(tab) == "{is_a_correction} It {outcome}."
+    tab.click("File the correction")
+    expect room.wording(1).title == "Stool."
+    expect room.standings().map(it => it is :waiting) == [is_reopened, false]
+  })
+}
+
+test "the form counts what the chosen base would bring" with test_tabs {
+  play(() => {
+    room = after_an_appeal()
+    tab = room.ann.open_tab(room.address("claims/2/amend"))
+    tab.type("Builds on", "Nothing (an independent claim)")
+    expect notice(tab) == "{is_an_amendment} It will reopen the ruling on claim 2."
+    pick(tab, "Features", ["folding leg", "seat"])
+    expect notice(tab) == "{is_a_correction} It won't reopen any ruling."
+    if each(true, false) { tab.type("Builds on", "Claim 1: Stool") }
+    tab.click("File the correction")
+    expect room.wording(2).features.size == 3 and room.standings() == [:rejected, :allowed]
   })
 }

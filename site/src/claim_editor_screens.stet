@@ -4,6 +4,8 @@ import editing { Draft }
 import router
 import ../../share/chart
 import ../../share/prior_art { PriorArt }
+import ../../share/rewording { are_same_features, is_answered_by_wording }
+import ../../share/terms { TermId }
 import ../../src/amendments { Amendment }
 import ../../src/application { Wording }
 import ../../src/cases { CaseFile, ClaimId }
@@ -53,6 +55,10 @@ view AmendScreen(
   live own = await Server.claims.mine(exercise_id)
   live file = await Server.cases.own(exercise_id, number)
   var draft = Draft.of(Amendment { wording: @file.shown.wording })
+  live earlier = @own.claims.filter(it => it.number < number)
+  live is_changed = @draft.wording.value() != @file.shown.wording
+  live is_correction = @is_changed
+    and are_same_features(@file.shown.features, included_features(@earlier, @draft.wording))
 
   <title>"Amend claim {number}"</title>
   <h1>"Amend claim {number}"</h1>
@@ -67,37 +73,60 @@ view AmendScreen(
     }
   >
     <drafts.Autosave name="amendment"/>
-    <WordingFields
-      art={@art}
-      earlier={@own.claims.filter(it => it.number < number)}
-      wording={edit @draft.wording}
-    />
+    <WordingFields art={@art} earlier={@earlier} wording={edit @draft.wording}/>
     <TextArea
       label="Remarks"
       value={edit @draft.remarks}
       hint="Tell the next examiner why the claim should now be allowed."
     />
-    <ReopeningNotice file={@file}/>
-    <FormButtons accept="File the amendment" on.cancel={router.push(case_address(@file.case.id))}/>
+    if @is_changed { <ReopeningNotice file={@file} is_correction={@is_correction}/> }
+    <FormButtons accept={if @is_correction { "File the correction" } else { "File the amendment" }} on.cancel={router.push(case_address(@file.case.id))}/>
   </form>
 }
 
-view ReopeningNotice(file: CaseFile) {
-  affected = [copy file.shown] + file.dependents
-  numbers = affected.filter(it => it.standing is :allowed | :rejected).map(it => "{it.number}")
+view ReopeningNotice(file: CaseFile, is_correction: Bool) {
+  numbers = reopened_claims(file, is_correction).map(number => "{number}")
+  kind = if is_correction {
+    "This is a correction, since the features are the same."
+  } else {
+    "This is an amendment, since the features have changed."
+  }
 
-  if numbers.is_empty() { return }
-  <p class="alert warning">
-    "This will reopen the {if numbers.size == 1 { "ruling on claim" } else { "rulings on claims" }} {in_words(numbers)}."
-  </p>
+  outcome = match numbers.size {
+    0 => "It won't reopen any ruling."
+    1 => "It will reopen the ruling on claim {numbers[0]}."
+    else => "It will reopen the rulings on claims {in_words(numbers)}."
+  }
+
+  <p class="alert reopening" class.warning={not numbers.is_empty()} role="status">"{kind} {outcome}"</p>
+}
+
+fn reopened_claims(file: CaseFile, is_correction: Bool) -> List<Int> {
+  if is_correction {
+    is_answered = file.ruling is some(ruling) and is_answered_by_wording(ruling.decision)
+    return if is_answered { [file.shown.number] } else { [] }
+  }
+
+  affected = [copy file.shown] + file.dependents
+  affected.filter(it => it.standing is :allowed | :rejected).map(it => it.number)
+}
+
+fn chosen_base(earlier: [ShownClaim], wording: Draft<Wording>) -> ShownClaim? {
+  earlier.first_where(it => "{it.number}" == wording.builds_on.text())
+}
+
+// Every feature that the claim would include, with the inherited ones first.
+fn included_features(earlier: [ShownClaim], wording: Draft<Wording>) -> List<TermId> {
+  inherited = chosen_base(earlier, wording)?.features else []
+  inherited + chosen_ids(wording.features).filter(it => not inherited.has(it))
 }
 
 // `earlier` has the claims that this one could build on.
 view WordingFields(art: PriorArt, earlier: [ShownClaim], edit wording: Draft<Wording>) {
-  live base = earlier.first_where(it => "{it.number}" == @wording.builds_on.text())
+  live base = chosen_base(earlier, @wording)
   live bases = earlier.filter(it => @base?.chain.has(it.number) == true)
   live inherited = @base?.features else []
-  live features = @inherited + chosen_ids(@wording.features).filter(it => not @inherited.has(it))
+  live features = included_features(earlier, @wording)
 
   <div class="beside">
     <Field
