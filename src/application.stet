@@ -126,10 +126,29 @@ pub fn Application.file(edit self, wording: Wording, now: Moment) -> Int {
 pub type Rewording = correction | amendment(reopened: List<Int>)
 
 pub fn Application.reword(edit self, number: Int, wording: Wording, now: Moment) -> Rewording {
+  claim if succeeds { is_reworded_to(old self, self, number, wording) }
   claim if succeeds {
-    (result is :correction) == has_same_features(old self, self, number) and match result {
-      :correction => is_corrected_to(old self, self, number, wording, now)
-      :amendment(_) => is_amended_to(old self, self, number, wording, now)
+    (result is :correction) == has_same_features(old self, self, number)
+  }
+
+  // After an amendment, each claim that rests on this one waits for a ruling.
+  claim if succeeds and result is :amendment(_) {
+    every other, was in old @claims {
+      if (old self).descends(other, number) and was.status is not :withdrawn {
+        @claims.get(other)?.status == :waiting(now)
+      }
+    }
+  }
+
+  // A correction leaves every ruling and appeal, apart from this claim's own rejection as unclear.
+  claim if succeeds and result is :correction {
+    every other, was in old @claims {
+      @claims.get(other)?.status
+        == if other == number and (old self).ruling(number)?.decision == :unclear {
+          Status.waiting(now)
+        } else {
+          was.status
+        }
     }
   }
 
@@ -137,7 +156,9 @@ pub fn Application.reword(edit self, number: Int, wording: Wording, now: Moment)
     is_only_ruled_by(old self, self, none) and has_no_stale_ruling(old self, self)
   }
 
-  claim if succeeds { keeps_other_rulings(old self, self) }
+  claim if succeeds {
+    keeps_other_rulings(old self, self) and has_new_revisions(old self, self)
+  }
 
   filed = @get(number)
   if filed.status is :withdrawn { fail calls.invalid("That claim has been withdrawn.") }
@@ -146,9 +167,19 @@ pub fn Application.reword(edit self, number: Int, wording: Wording, now: Moment)
 
   affected = @claims.keys().filter(other => @rests_on(other, number))
   included = @features(number)
+  prove every term: TermId { included.has(term) == (old self).includes(number, term) }
   @put(number, Claim { ..filed, wording })
   spec reworded = self
-  rewording: Rewording = if are_same_features(included, @features(number)) {
+  prove every other: Int { affected.has(other) == (old self).descends(other, number) }
+  prove every other: Int {
+    if other != number { @claims.get(other) == (old @claims).get(other) }
+  }
+
+  now_included = @features(number)
+  prove every term: TermId { now_included.has(term) == @includes(number, term) }
+  is_correction = are_same_features(included, now_included)
+  prove is_correction == has_same_features(old self, reworded, number)
+  rewording: Rewording = if is_correction {
     @note_correction(number, affected, now)
     :correction
   } else {
@@ -158,10 +189,11 @@ pub fn Application.reword(edit self, number: Int, wording: Wording, now: Moment)
   }
 
   proof same_wordings_give_the_same_features(reworded, self, number)
-  prove every other: Int {
-    @descends(other, number) == (old self).descends(other, number)
-  } by {
-    rewording_keeps_its_dependents(old self, self, number, other)
+  prove is_reworded_to(old self, self, number, wording)
+  prove (rewording is :correction) == has_same_features(old self, self, number)
+  proof rewording_amends_its_dependents(old self, self, number, wording)
+  prove every other, later in @claims {
+    if is_amended(old self, self, other) { later.status is not :ruled(_, _) }
   }
 
   rewording

@@ -22,58 +22,22 @@ pub spec fn is_reopened(was: Application, now: Application, numbers: [Int], at: 
 }
 
 spec fn has_same_features(was: Application, now: Application, number: Int) -> Bool {
-  every term: TermId {
-    now.features(number).has(term) == was.features(number).has(term)
-  }
+  every term: TermId { now.includes(number, term) == was.includes(number, term) }
 }
 
-// Each claim that rests on this one waits for a ruling, and the others are as they were.
-spec fn is_amended_to(
-  was: Application,
-  now: Application,
-  number: Int,
-  wording: Wording,
-  at: Moment,
-) -> Bool {
-  now.claims.size == was.claims.size and every other, filed in was.claims {
-    now.claims.get(other)
-      == if was.descends(other, number) and filed.status is not :withdrawn {
-        Claim {
-          wording: if other == number { wording } else { filed.wording },
-          status: :waiting(at),
-          revision: filed.revision + 1,
-        }
-      } else {
-        filed
-      }
-  }
-}
-
-// Every ruling and appeal is as it was, apart from this claim's own rejection as unclear.
-spec fn is_corrected_to(
-  was: Application,
-  now: Application,
-  number: Int,
-  wording: Wording,
-  at: Moment,
-) -> Bool {
-  now.claims.size == was.claims.size and every other, filed in was.claims {
-    now.claims.get(other)
-      == if other == number {
-        Claim {
-          wording,
-          status: if was.ruling(number)?.decision == :unclear {
-            :waiting(at)
-          } else {
-            filed.status
-          },
-          revision: filed.revision + 1,
-        }
-      } else if was.descends(other, number) and filed.status is not :withdrawn {
-        filed.revised(filed.status)
-      } else {
-        filed
-      }
+// The claim has its new wording, and it and each that rests on it has a new revision, unless that's
+// withdrawn. The others are as they were.
+spec fn is_reworded_to(was: Application, now: Application, number: Int, wording: Wording) -> Bool {
+  now.claims.size == was.claims.size and every other: Int {
+    if was.claims.get(other) is some(filed)
+        and was.descends(other, number)
+        and filed.status is not :withdrawn {
+      now.claims.get(other) is some(later)
+        and later.wording == (if other == number { wording } else { filed.wording })
+        and later.revision == filed.revision + 1
+    } else {
+      now.claims.get(other) == was.claims.get(other)
+    }
   }
 }
 
@@ -162,6 +126,29 @@ proof fn rewording_keeps_its_dependents(
   }
 }
 
+// Rewording a claim amends just the claims that rest on it, and only if its features change.
+proof fn rewording_amends_its_dependents(
+  was: Application,
+  now: Application,
+  number: Int,
+  wording: Wording,
+) {
+  require is_reworded_to(was, now, number, wording)
+  require was.claims.get(number) is some(filed)
+    and filed.status is not :withdrawn
+    and filed.wording != wording
+  claim has_new_revisions(was, now)
+  claim every other: Int {
+    is_amended(was, now, other)
+      == (was.descends(other, number) and not has_same_features(was, now, number))
+  }
+
+  prove every n: Int { is_reworded(was, now, n) == (n == number) }
+  prove every other: Int { now.descends(other, number) == was.descends(other, number) } by {
+    rewording_keeps_its_dependents(was, now, number, other)
+  }
+}
+
 // After any change that `State.put_application` accepts, a claim that has a ruling includes the
 // same features as it did before.
 pub proof fn standing_rulings_keep_their_features(was: Application, now: Application, number: Int) {
@@ -184,6 +171,10 @@ proof fn unamended_claims_keep_their_features(was: Application, now: Application
     includes_its_own_and_its_bases(was, number)
     includes_its_own_and_its_bases(now, number)
     if now.claims.get(number)?.wording.builds_on is some(parent) and now.claims.has(parent) {
+      prove every base: Int {
+        if now.descends(parent, base) { now.descends(number, base) }
+      }
+
       unamended_claims_keep_their_features(was, now, parent)
     }
   }
@@ -192,9 +183,9 @@ proof fn unamended_claims_keep_their_features(was: Application, now: Application
 proof fn includes_its_own_and_its_bases(filings: Application, number: Int) {
   claim if filings.claims.get(number) is some(filed) {
     every term: TermId {
-      filings.features(number).has(term)
+      filings.includes(number, term)
         == (filed.wording.features.has(term)
-          or (filed.wording.builds_on is some(parent) and filings.features(parent).has(term)))
+          or (filed.wording.builds_on is some(parent) and filings.includes(parent, term)))
     }
   }
 }

@@ -27,8 +27,23 @@ fn is_amended(was: Application, now: Application, number: Int) -> Bool {
   now.claims.any((base, _) => {
     is_reworded(was, now, base)
       and now.rests_on(number, base)
-      and not are_same_features(was.features(base), now.features(base))
+      and not (loses_no_feature(was, now, base) and loses_no_feature(now, was, base))
   })
+}
+
+// This builds no list, as `features` does, so the prover knows that it returns.
+fn loses_no_feature(was: Application, now: Application, number: Int) -> Bool {
+  claim result == (every term: TermId {
+    if was.includes(number, term) { now.includes(number, term) }
+  })
+
+  was.claims.all((base, filed) => {
+    not was.rests_on(number, base) or filed.wording.features.all(term => now.includes(number, term))
+  })
+}
+
+fn Application.includes(self, number: Int, term: TermId) -> Bool {
+  @claims.any((base, filed) => filed.wording.features.has(term) and @rests_on(number, base))
 }
 
 pub fn has_no_stale_ruling(was: Application, now: Application) -> Bool {

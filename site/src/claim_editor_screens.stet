@@ -79,8 +79,13 @@ view AmendScreen(
       value={edit @draft.remarks}
       hint="Tell the next examiner why the claim should now be allowed."
     />
-    if @is_changed { <ReopeningNotice file={@file} is_correction={@is_correction}/> }
-    <FormButtons accept={if @is_correction { "File the correction" } else { "File the amendment" }} on.cancel={router.push(case_address(@file.case.id))}/>
+    if @is_changed {
+      <ReopeningNotice file={@file} is_correction={@is_correction}/>
+    }
+    <FormButtons
+      accept={if @is_correction { "File the correction" } else { "File the amendment" }}
+      on.cancel={router.push(case_address(@file.case.id))}
+    />
   </form>
 }
 
@@ -98,7 +103,9 @@ view ReopeningNotice(file: CaseFile, is_correction: Bool) {
     else => "It will reopen the rulings on claims {in_words(numbers)}."
   }
 
-  <p class="alert reopening" class.warning={not numbers.is_empty()} role="status">"{kind} {outcome}"</p>
+  <p class="alert reopening" class.warning={not numbers.is_empty()} role="status">
+    "{kind} {outcome}"
+  </p>
 }
 
 fn reopened_claims(file: CaseFile, is_correction: Bool) -> List<Int> {
