@@ -17,6 +17,7 @@ import ./management
 import ./people { invited }
 import ./reset
 import ./reviews
+import ./rulings
 import ./vocabulary { TermDetails }
 
 // This fails if a user can see or change what's another's, or use what's only for staff. It finds
@@ -93,6 +94,7 @@ test "a student can't tell a classmate's address" with scenarios {
     play,
     worlds => {
       room = Classroom.with_inventions()
+      room.file(room.ann, none, [saddle])
       _ = worlds.secretly_either(
         owner: room.ida,
         outsiders: [copy room.ann],
@@ -100,19 +102,22 @@ test "a student can't tell a classmate's address" with scenarios {
         () => join_as_cy(room, "cyn"),
       )
 
-      pry(room, room.ann, room.ann.send(Server.docket.rows(room.id))[0].id)
+      _ = room.ann.send(Server.cases.own(room.id, 1))
+      for row in room.ann.send(Server.docket.rows(room.id)) { pry(room, room.ann, row.id) }
     },
     except: ["POST /_calls/account/sign_in"],
   )
 }
 
-// The name is Cy in both worlds, and only the address differs.
+// The name is Cy in both worlds, and only the address differs. Cy rules on Ann's claim, and files
+// one.
 fn join_as_cy(room: Classroom, mailbox: Str) -> Reply {
   since = checkpoint()
   room.ida.send(Server.people.invite("Cy", "{mailbox}@example.com", :student))
   anonymous().send(Server.reset.set_password(mailed_code(mailbox, since), "a-password"))
   cy = signed_in(mailbox)
   _ = cy.send(Server.exercises.join(room.code()))
+  cy.send(Server.rulings.rule(room.seen(1), :allowed, ""))
   cy.post_call(Server.claims.file(room.id, worded(none, [leg])))
 }
 

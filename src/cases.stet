@@ -63,8 +63,12 @@ spec fn Case.shows(self, art: PriorArt, filings: Application) -> Bool {
     and every term in features { @term_names.has((term, art.tree.name(term))) }
 }
 
+// An examiner can take any name, so the instructor is shown this beside it.
+pub type ExaminerAddress = hidden | listed(Text) | removed
+
 pub data ShownRuling {
   examiner: Text,
+  address: ExaminerAddress,
   decision: Decision,
   reasons: Text,
   made: Moment,
@@ -76,6 +80,7 @@ fn shown_ruling(db: State, search: Search, filings: Application, number: Int) ->
   ruling = try filings.ruling(number)
   ShownRuling {
     examiner: account.name_of(db, ruling.examiner_id),
+    address: :hidden,
     decision: ruling.decision,
     reasons: ruling.reasons,
     made: ruling.made,

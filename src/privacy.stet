@@ -2,7 +2,7 @@
 // that it's proved.
 import calls { CallError }
 import server/backend { User }
-import ./cases { ClaimId }
+import ./cases { ClaimId, ExaminerAddress }
 import ./claims
 import ./docket
 import ./exercises
@@ -11,7 +11,7 @@ import ./library
 import ./overview
 import ./progress
 import ./roles { Role }
-import ./state { Exercise, State }
+import ./state { Enrollment, Exercise, State }
 
 // Every query that names an exercise, with its other parameters. Add a case for each new one.
 pub type Query =
@@ -100,6 +100,52 @@ pub fn only_the_instructor_sees_the_code(
   before = outcome(() => exercises.one(user, db, exercise_id))
   db.exercises.put(exercise_id, Exercise { ..saved, code })
   after = outcome(() => exercises.one(user, db, exercise_id))
+  proof_only(identical(before, after))
+}
+
+// On a claim's ruling, the instructor gets the address that its examiner is enrolled with, or hears
+// that they no longer are. Nobody else gets either.
+pub fn only_the_instructor_sees_who_ruled(user: User, db: State, id: ClaimId) -> ProofOnly<Bool>
+    fails nothing {
+  claim result
+
+  file = cases.one(user, db, id) catch _ { return proof_only(true) }
+  proof_only(file.ruling?.address == address_for(user, db, id))
+}
+
+spec fn address_for(user: User, db: State, id: ClaimId) -> ExaminerAddress? {
+  ruling = try db.on_file(id.exercise_id, id.author_id).ruling(id.number)
+  if not teaches(user, db, id.exercise_id) { return ExaminerAddress.hidden }
+  enrollment =
+    db.enrollments.row((id.exercise_id, ruling.examiner_id)) else return ExaminerAddress.removed
+  ExaminerAddress.listed(enrollment.email)
+}
+
+// Changing a student's address makes no difference to how anyone but the instructor is shown a
+// claim.
+pub fn no_claim_shows_a_student_an_address(
+  user: User,
+  edit db: State,
+  id: ClaimId,
+  student_id: Text,
+  email: Text,
+) -> ProofOnly<Bool> fails nothing {
+  claim result
+
+  (exercise_id, number) = (id.exercise_id, id.number)
+  if teaches(user, db, exercise_id) or not db.enrollments.has((exercise_id, student_id)) {
+    return proof_only(true)
+  }
+
+  before = (
+    outcome(() => cases.one(user, db, id)),
+    outcome(() => cases.own(user, db, exercise_id, number)),
+  )
+  db.enrollments.put((exercise_id, student_id), Enrollment { email })
+  after = (
+    outcome(() => cases.one(user, db, id)),
+    outcome(() => cases.own(user, db, exercise_id, number)),
+  )
   proof_only(identical(before, after))
 }
 
