@@ -20,6 +20,7 @@ Who may see and do what:
 - **An instructor** creates exercises. In their own, they alone change the terms and the inventions, see the code, the students' addresses and their progress, remove students, decide appeals, reopen rulings and close the exercise. They don't write claims or rule there. They can also list every account, and invite and disable students.
 - **An admin** is an instructor who also gives out roles.
 - Nobody outside an exercise sees anything in it, not even an admin.
+- No student is shown a classmate's address.
 - Only its author changes what a claim says.
 - Nobody rules on a claim that has changed since they read it, even if it has changed back, or from a screen that has an old chart or a term's old name. The same goes for appealing or reviewing a ruling.
 - A claim's history is never edited or removed.
@@ -43,6 +44,7 @@ Who may see and do what:
 - An amendment, a correction or a withdrawal is refused if the claim's wording isn't what its author's screen showed.
 - A withdrawn claim keeps its number and history, loses its ruling, and can't come back. A claim can't be withdrawn while another builds on it.
 - A withdrawn claim still inherits from its base, so amending that changes its features and its chart. Its history has only its own words.
+- Beside the examiner's name on a claim's ruling, the instructor sees the address that the Class screen lists for them, or that they've been removed.
 - An author can appeal each rejection once. Reopening the ruling, in any way, ends the appeal.
 - The instructor can reopen any ruling, with reasons. That doesn't reopen the claims that build on it.
 - An instructor's change to the terms or the inventions reopens each ruling that the chart supported until then and no longer does, and each rejection that cites a deleted invention.

@@ -96,6 +96,7 @@ blockquote.written { margin: 0; padding-inline-start: 0.75rem; border-inline-sta
 .ruling { --tone: var(--destructive); display: grid; grid-template-columns: minmax(0, 1fr) auto; gap: 1.5rem; align-items: start }
 .ruling.allowed { --tone: var(--success) }
 .ruling > .stack { --gap: 0.75rem; margin: 0 }
+.ruling .address { white-space: normal; overflow-wrap: anywhere }
 .ruling .alert { width: fit-content }
 .stamp { margin: 0.5rem; padding: 0.25rem 0.875rem; border: 4px double var(--tone); border-radius: 0.375rem; color: var(--tone); font: 700 1.125rem var(--font-serif); letter-spacing: 0.12em; text-transform: uppercase; rotate: -6deg }
 .ruling-form { max-width: none }

@@ -111,6 +111,15 @@ pub fn student_email(db: State, seat: Seat, student_id: Str) -> Text {
   db.enrollments.get((seat.exercise_id, student_id))?.email else fail calls.not_found()
 }
 
+// An examiner can take any name, so the instructor is shown this beside it.
+pub type ExaminerAddress = hidden | listed(Text) | removed
+
+pub fn examiner_address(db: State, seat: Seat, examiner_id: Str) -> ExaminerAddress {
+  if not seat.may(:manage) { return :hidden }
+  enrollment = db.enrollments.get((seat.exercise_id, examiner_id)) else return :removed
+  :listed(enrollment.email)
+}
+
 // Returns the id of the exercise that this code lets the caller into.
 pub fn exercise_to_join(db: State, tx: Tx, code: Str) -> Text {
   (id, found) = db.exercises.find(it => it.code, join_code.lookup_key(code))

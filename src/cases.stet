@@ -5,7 +5,7 @@ import ../share/decision { Decision, chart_supports }
 import ../share/prior_art { PriorArt }
 import ../share/search { Search }
 import ../share/terms { TermId, Tree }
-import ./access { Seat }
+import ./access { ExaminerAddress, Seat }
 import ./account
 import ./application { Appeal, Application, Wording }
 import ./claims { ShownClaim }
@@ -63,9 +63,6 @@ spec fn Case.shows(self, art: PriorArt, filings: Application) -> Bool {
     and every term in features { @term_names.has((term, art.tree.name(term))) }
 }
 
-// An examiner can take any name, so the instructor is shown this beside it.
-pub type ExaminerAddress = hidden | listed(Text) | removed
-
 pub data ShownRuling {
   examiner: Text,
   address: ExaminerAddress,
@@ -76,11 +73,11 @@ pub data ShownRuling {
   appeal: Appeal,
 }
 
-fn shown_ruling(db: State, search: Search, filings: Application, number: Int) -> ShownRuling? {
+fn shown_ruling(db: State, seat: Seat, search: Search, filings: Application, number: Int) -> ShownRuling? {
   ruling = try filings.ruling(number)
   ShownRuling {
     examiner: account.name_of(db, ruling.examiner_id),
-    address: :hidden,
+    address: access.examiner_address(db, seat, ruling.examiner_id),
     decision: ruling.decision,
     reasons: ruling.reasons,
     made: ruling.made,
@@ -146,7 +143,7 @@ fn case_file(db: State, seat: Seat, id: ClaimId) -> CaseFile {
     author: account.name_of(db, id.author_id),
     bases: others.filter(it => shown.chain.has(it.number)),
     dependents: others.filter(it => it.chain.has(id.number) and it.standing is not :withdrawn),
-    ruling: shown_ruling(db, search, filings, id.number),
+    ruling: shown_ruling(db, seat, search, filings, id.number),
     is_mine: seat.is_author(id.author_id),
     may_amend: seat.may_amend(id.author_id) and shown.standing is not :withdrawn,
     may_rule: seat.may_examine(id.author_id) and shown.standing is :waiting,

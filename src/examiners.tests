@@ -29,8 +29,8 @@ test "the instructor sees each examiner's address, and no student does" with tes
   play(() => {
     (room, double) = with_a_faked_ruling()
     room.rule(2, :allowed)
-    expect examined_by(room, room.ida, 1) == "Examined by bo (ann+2@example.com), now"
-    expect examined_by(room, room.ida, 2) == "Examined by bo (bo@example.com), now"
+    expect examined_by(room, room.ida, 1) == "Examined by bo ann+2@example.com, now"
+    expect examined_by(room, room.ida, 2) == "Examined by bo bo@example.com, now"
 
     for student in [copy room.ann, copy room.bo, double] {
       for number in [1, 2] {
@@ -45,10 +45,19 @@ test "the instructor sees that an examiner has been removed, until they're back"
   play(() => {
     (room, double) = with_a_faked_ruling()
     room.ida.send(Server.management.remove_student(room.id, user_id("ann+2")))
-    expect examined_by(room, room.ida, 1) == "Examined by bo (removed from the class), now"
+    expect examined_by(room, room.ida, 1) == "Examined by bo Removed from the class, now"
     expect examined_by(room, room.ann, 1) == "Examined by bo, now"
 
     _ = double.send(Server.exercises.join(room.code()))
-    expect examined_by(room, room.ida, 1) == "Examined by bo (ann+2@example.com), now"
+    expect examined_by(room, room.ida, 1) == "Examined by bo ann+2@example.com, now"
+  })
+}
+
+test "a name that's made to look like an address doesn't take the real one's place" with test_tabs {
+  play(() => {
+    (room, double) = with_a_faked_ruling()
+    _ = double.send(Server.account.rename(Edit.of("bo", "bo bo@example.com")))
+    expect room.ida.open_tab(room.case_address(1)).texts(css(".ruling .address"))
+      == ["ann+2@example.com"]
   })
 }

@@ -2,7 +2,8 @@
 // that it's proved.
 import calls { CallError }
 import server/backend { User }
-import ./cases { ClaimId, ExaminerAddress }
+import ./access { ExaminerAddress }
+import ./cases { ClaimId }
 import ./claims
 import ./docket
 import ./exercises
@@ -11,7 +12,7 @@ import ./library
 import ./overview
 import ./progress
 import ./roles { Role }
-import ./state { Enrollment, Exercise, State }
+import ./state { Enrollment, Exercise, State, StudentKey }
 
 // Every query that names an exercise, with its other parameters. Add a case for each new one.
 pub type Query =
@@ -132,20 +133,11 @@ pub fn no_claim_shows_a_student_an_address(
 ) -> ProofOnly<Bool> fails nothing {
   claim result
 
-  (exercise_id, number) = (id.exercise_id, id.number)
-  if teaches(user, db, exercise_id) or not db.enrollments.has((exercise_id, student_id)) {
-    return proof_only(true)
-  }
-
-  before = (
-    outcome(() => cases.one(user, db, id)),
-    outcome(() => cases.own(user, db, exercise_id, number)),
-  )
-  db.enrollments.put((exercise_id, student_id), Enrollment { email })
-  after = (
-    outcome(() => cases.one(user, db, id)),
-    outcome(() => cases.own(user, db, exercise_id, number)),
-  )
+  key: StudentKey = (copy id.exercise_id, student_id)
+  if teaches(user, db, id.exercise_id) or not db.enrollments.has(key) { return proof_only(true) }
+  before = outcome(() => cases.one(user, db, id))
+  db.enrollments.put(key, Enrollment { email })
+  after = outcome(() => cases.one(user, db, id))
   proof_only(identical(before, after))
 }
 

@@ -82,7 +82,7 @@ pub view RulingCard(art: PriorArt, ruling: ShownRuling, children: view()) {
     <div class="stack">
       <hgroup>
         <h2>{ruling.decision.in_words(art)}</h2>
-        <p>"Examined by {ruling.examiner}, " <RelativeTime at={ruling.made} is_past={true}/></p>
+        <p>"Examined by " <Examiner ruling={ruling}/> ", " <RelativeTime at={ruling.made} is_past={true}/></p>
       </hgroup>
       if not ruling.reasons.is_blank() { <p class="written">{ruling.reasons}</p> }
       if not ruling.is_supported {
@@ -102,4 +102,14 @@ pub view RulingCard(art: PriorArt, ruling: ShownRuling, children: view()) {
       if is_allowed { "Allowed" } else { "Rejected" }
     </span>
   </article>
+}
+
+// The address is set apart from the name, which could be made to look like one.
+view Examiner(ruling: ShownRuling) {
+  <bdi>{ruling.examiner}</bdi>
+  match ruling.address {
+    :hidden => {}
+    :listed(email) => { " " <span class="badge address">{email}</span> }
+    :removed => { " " <span class="badge address warning">"Removed from the class"</span> }
+  }
 }
