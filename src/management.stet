@@ -2,6 +2,7 @@
 import calls { Edit }
 import server/backend { Tx }
 import ./access { Seat }
+import ./application
 import ./exercises { Details }
 import ./join_code
 import ./state { Exercise, State }
@@ -27,8 +28,19 @@ export mutation replace_code(edit db: State, edit tx: Tx, exercise_id: Text) {
   give_new_code(edit db, edit tx, access.seat_to(:manage, db, tx, exercise_id))
 }
 
-// Their claims are kept out of sight, in case they're let back in. Their rulings stand.
-export mutation remove_student(edit db: State, edit tx: Tx, exercise_id: Text, student_id: Text) {
+// Their claims are kept out of sight, in case they're let back in.
+export mutation remove_student(edit db: State, edit tx: Tx, exercise_id: Text, student_id: Text, reopens_rulings: Bool = false) {
+  claim if succeeds and not reopens_rulings { identical(db.applications, (old db).applications) }
+
+  // This goes for every author, including one who has been removed and may come back.
+  claim if succeeds and reopens_rulings {
+    every author_id: Text {
+      application.has_lost_rulings_by((old db).on_file(exercise_id, author_id), db.on_file(exercise_id, author_id), student_id, tx.now)
+    }
+  }
+
+  claim if succeeds and reopens_rulings { (old db).exercises.row(exercise_id)?.is_closed == false }
+
   seat = access.seat_to(:manage, db, tx, exercise_id)
   if not access.student_ids(db, seat).has(student_id) { return }
   db.enrollments.remove((exercise_id, student_id))

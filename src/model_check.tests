@@ -93,6 +93,8 @@ fn Class.send(self, model: Model, step: Step) {
     :delete_term(term) =>
       ida.send(Server.vocabulary.delete(id, term, Seen.of(@room.art().tree.name(term))))
     :remove(student) => ida.send(Server.management.remove_student(id, @ids[student]))
+    :remove_and_reopen(student) =>
+      ida.send(Server.management.remove_student(id, @ids[student], reopens_rulings: true))
     :join(student) => _ = @students[student].send(Server.exercises.join(@room.code()))
     :set_closed(is_closed) => ida.send(Server.management.set_closed(id, is_closed))
     :restart => {
@@ -335,6 +337,12 @@ const tour: List<Step> = [
   :set_closed(true),
   :set_closed(false),
   :withdraw(0, 3),
+  :rule(1, 0, 2, :unclear),
+  :appeal(0, 0, 2),
+  :remove(0),
+  :remove_and_reopen(1),
+  :join(0),
+  :join(1),
 ]
 
 test "the server agrees with the model at each point of a tour through every kind of step" {
@@ -355,7 +363,7 @@ fn random_step(edit rng: Rng, model: Model) -> Step {
   under: Term? = Term.of(rng.below(14))
   terms: Terms = List.filled_by(1 + rng.below(2), _ => Term(1 + rng.below(10)))
   verdicts: [Verdict] = [:allowed, :allowed, :anticipated(cited), :obvious(cited, other), :unclear]
-  match rng.below(32) {
+  match rng.below(33) {
     0 => :file(by, base, terms)
     1..=2 => :amend(by, number, base, terms)
     3 => if rng.chance(0.3) { :withdraw(by, number) } else { :restart }
@@ -372,6 +380,7 @@ fn random_step(edit rng: Rng, model: Model) -> Step {
     25..=26 => :join(by)
     27..=28 => :retitle(by, number)
     29..=30 => :amend(by, number, base, restated(model, by, number) else terms)
+    31 => if rng.chance(0.4) { :remove_and_reopen(by) } else { :join(by) }
     else => :set_closed(rng.chance(0.2))
   }
 }

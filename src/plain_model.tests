@@ -24,6 +24,7 @@ pub type Step =
   | move_term(term: Term, under: Term?)
   | delete_term(term: Term)
   | remove(student: Student)
+  | remove_and_reopen(student: Student)
   | join(student: Student)
   | set_closed(is_closed: Bool)
   | restart
@@ -144,6 +145,7 @@ pub fn Model.take_step(edit self, step: Step) -> Bool {
       @students[student].is_enrolled = step is :join(_)
       true
     }
+    :remove_and_reopen(student) => @remove_and_reopen(student)
     :set_closed(is_closed) => {
       @is_closed = is_closed
       true
@@ -274,6 +276,19 @@ fn Model.reopen(edit self, author: Student, number: Int, entry: Str) -> Bool {
   edit reopened = @students[author].claims[number - 1]
   reopened.ruling = none
   reopened.history.push(entry)
+  true
+}
+
+fn Model.remove_and_reopen(edit self, student: Student) -> Bool {
+  @students[student].is_enrolled = false
+  for author in 0..2 {
+    for number in 1..=@students[author].claims.size {
+      if @claim_of(author, number)?.ruling?.examiner == student {
+        _ = @reopen(author, number, "reopened by a removal")
+      }
+    }
+  }
+
   true
 }
 
