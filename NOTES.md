@@ -1,7 +1,7 @@
 # Notes
 
 ## Open questions about the spec
-- **What stops a student examining their own claim from a second account?** Only the instructor, who sees each student's confirmed address and can remove one. Anyone who has an exercise's code can join it, and ann+2@ counts as a different address from ann@. A ruling shows only its examiner's name, which they choose and can change, even to a classmate's, and it stands after they're removed. Each such account also gets its own 5 MB of history, so dozens of them could fill a small server. The alternative is for the instructor to approve each student.
+- **Should the docket and the history give an examiner's address too?** The instructor sees it on the ruling, on the claim's screen. The docket, the overview and the history still give only the name, so a second account reads there as the classmate that it's named after.
 
 ## Rules that must always hold
 From the spec:
@@ -53,7 +53,10 @@ Who may see and do what:
 - A student's count of rulings includes those that were later reopened, each judged by the chart of its day.
 - Terms and inventions need names that differ by more than case. A term can't be deleted while it has kinds, or while an invention or any claim, even a withdrawn one, has it.
 - The sample, or a copy of the instructor's other exercise, can only be loaded into one that has no terms.
-- Removing a student hides their claims and replaces the code. Their rulings stand, and their claims return if they join again, without any ruling that the instructor's changes have undermined meanwhile.
+- Removing a student hides their claims and replaces the code. Their claims return if they join again, without any ruling that the instructor has reopened or undermined meanwhile.
+- A removed student's rulings stand, unless the instructor chooses to reopen them, which starts off. That reopens each one that still stands, even an upheld one or one on a removed student's claim, and no other examiner's. Each such claim's history says why.
+- A closed exercise doesn't offer that choice, and refuses the whole of a request for it. In an open one it's carried out even if the student has already been removed, as from another tab.
+- Nobody waits for approval to join an exercise.
 - Nobody can join a closed exercise. An exercise can't be deleted or handed to another instructor, and one who is demoted loses sight of theirs.
 - An exercise has up to 500 terms in 12 levels, and 40 inventions. A student has up to 40 claims in it, counting withdrawn ones. A claim or an invention lists 1 to 30 features, each once.
 - A student can add up to 5 MB to an exercise's history, which is about 4,000 rulings with 1,000 characters of reasons each. After that they can still read it, but can't file, amend, correct, withdraw, rule or appeal there.

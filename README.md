@@ -9,6 +9,8 @@ SPEC.md is the brief, and NOTES.md has the rules and the questions that it left 
 
 Open http://127.0.0.1:8081 and sign in. Create an exercise, press "Load the sample", and give the code to your students. They create their own accounts, with a code that's mailed to them, which `stet run` prints instead. An admin makes other instructors under People, and can demote or disable any other admin.
 
+**The program can't know that two addresses are one person.** Anyone who has the code can join, under any name, so a student could examine their own claims from a second account such as ann+2@example.com. Check the addresses on the Class screen once the class has joined, and then replace the code, under Settings. On a claim's ruling you see its examiner's address, and when you remove an account you can reopen its rulings.
+
 It needs Node 22.15 or later. `stet prove` checks the proofs, and `stet test --scripts` runs the tests, which need Chromium and Python 3 too.
 
 ## What's proved

@@ -22,9 +22,19 @@ pub spec fn is_reopened(was: Application, now: Application, numbers: [Int], at: 
 }
 
 // The claims that this examiner had ruled on are waiting again, and the others are as they were.
-pub spec fn has_lost_rulings_by(was: Application, now: Application, examiner_id: Str, at: Moment) -> Bool {
+pub spec fn has_lost_rulings_by(
+  was: Application,
+  now: Application,
+  examiner_id: Str,
+  at: Moment,
+) -> Bool {
   now.claims.size == was.claims.size and every number, filed in was.claims {
-    now.claims.get(number) == if was.ruling(number)?.examiner_id == examiner_id { filed.revised(:waiting(at)) } else { filed }
+    now.claims.get(number)
+      == if was.ruling(number)?.examiner_id == examiner_id {
+        filed.revised(:waiting(at))
+      } else {
+        filed
+      }
   }
 }
 

@@ -73,7 +73,13 @@ pub data ShownRuling {
   appeal: Appeal,
 }
 
-fn shown_ruling(db: State, seat: Seat, search: Search, filings: Application, number: Int) -> ShownRuling? {
+fn shown_ruling(
+  db: State,
+  seat: Seat,
+  search: Search,
+  filings: Application,
+  number: Int,
+) -> ShownRuling? {
   ruling = try filings.ruling(number)
   ShownRuling {
     examiner: account.name_of(db, ruling.examiner_id),

@@ -22,6 +22,7 @@ pub type Event =
   | reopened_by_amendment(of_claim: Int)
   | reopened_by_prior_art
   | reopened_by_instructor
+  | reopened_by_removal  // of its examiner
   | appealed
   | upheld
 
@@ -44,6 +45,7 @@ pub fn Entry.size(self) -> Int {
       | :reopened_by_amendment(_)
       | :reopened_by_prior_art
       | :reopened_by_instructor
+      | :reopened_by_removal
       | :appealed
       | :upheld => 0
   }

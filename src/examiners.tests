@@ -1,9 +1,11 @@
 // Ann has a second account, under Bo's name, from which she examines her own claims.
 import calls { Edit }
+import tasks
 import test_tabs { BrowserTab, css }
-import server/scenarios { TestClient }
+import server/scenarios { TestClient, wait }
 import ./account
 import ./classroom { Classroom, headlines, user_id }
+import ./history
 import ./main { play }
 import ./management
 import ./rulings
@@ -66,12 +68,16 @@ test "a name that's made to look like an address doesn't take the real one's pla
 
 const reopening_choice = "Reopen their rulings"
 
-// Two of them have the same name, so this goes by the address.
+fn addresses(desk: BrowserTab) -> List<Text> { desk.texts(css("tbody tr > :nth-child(2)")) }
+
+// Two students have the same name, so this goes by the address.
+fn row_of(desk: BrowserTab, mailbox: Str) -> Int {
+  1 + (addresses(desk).find("{mailbox}@example.com") else panic("they aren't listed"))
+}
+
 fn begin_removing(room: Classroom, mailbox: Str) -> BrowserTab {
   desk = room.ida.open_tab(room.address("class"))
-  addresses = desk.texts(css("tbody tr > :nth-child(2)"))
-  row = addresses.find("{mailbox}@example.com") else panic("they aren't listed")
-  desk.click(css("tbody tr:nth-child({row + 1}) button"))
+  desk.click(css("tbody tr:nth-child({row_of(desk, mailbox)}) button"))
   desk
 }
 
@@ -85,7 +91,7 @@ test "the instructor removes a second account, and reopens its rulings alone" wi
     desk.click(reopening_choice)
     desk.click("Remove them")
     expect room.standings() == [:waiting, :allowed]
-    expect desk.texts(css("tbody tr > :nth-child(2)")) == ["ann@example.com", "bo@example.com"]
+    expect addresses(desk) == ["ann@example.com", "bo@example.com"]
 
     expect headlines(room.ann.open_tab(room.case_address(1))) == [
       "ida reopened the claim on removing its examiner from the class",
@@ -105,5 +111,86 @@ test "that reopens a ruling on the claim of a student who has been removed too" 
     desk.click("Remove them")
     _ = room.ann.send(Server.exercises.join(room.code()))
     expect room.standings() == [:waiting, :waiting]
+  })
+}
+
+test "the choice starts off each time, and without it their rulings stand" with test_tabs {
+  play(() => {
+    room = with_a_faked_ruling().0
+    desk = begin_removing(room, "ann+2")
+    desk.click(reopening_choice)
+    if each(true, false) { desk.click("Cancel") } else { desk.reload() }
+    desk.click(css("tbody tr:nth-child({row_of(desk, "ann+2")}) button"))
+    expect not desk.is_checked(reopening_choice)
+    desk.click("Remove them")
+    expect addresses(desk).size == 2 and room.standings() == [:allowed, :waiting]
+  })
+}
+
+fn remove_and_reopen(room: Classroom, caller: TestClient, student_id: Str) {
+  caller.send(Server.management.remove_student(room.id, student_id, reopens_rulings: true))
+}
+
+test "a closed exercise refuses that choice whole, and plain removal works" with test_tabs {
+  play(() => {
+    room = with_a_faked_ruling().0
+    room.ida.send(Server.management.set_closed(room.id, true))
+    code = room.code()
+
+    // The real Bo has no rulings to reopen.
+    for name in ["ann+2", "bo"] {
+      expect remove_and_reopen(room, room.ida, user_id(name)) fails e
+        and e.message == "This exercise is closed."
+    }
+
+    desk = begin_removing(room, "ann+2")
+    expect addresses(desk).size == 3 and room.code() == code
+    expect examined_by(room, room.ida, 1) == "Examined by bo ann+2@example.com, now"
+    expect not desk.has_text(css("dialog"), reopening_choice)
+    desk.click("Remove them")
+    expect addresses(desk).size == 2 and room.standings() == [:allowed, :waiting]
+    expect examined_by(room, room.ida, 1) == "Examined by bo Removed from the class, now"
+  })
+}
+
+test "a choice that was ticked before the exercise closed isn't quietly dropped" with test_tabs {
+  play(() => {
+    room = with_a_faked_ruling().0
+    desk = begin_removing(room, "ann+2")
+    desk.click(reopening_choice)
+    room.ida.send(Server.management.set_closed(room.id, true))
+    wait(2s)
+    desk.click("Remove them")
+    expect desk.has_text(css("dialog"), "This exercise is closed.") and addresses(desk).size == 3
+  })
+}
+
+test "only the instructor can ask for it, and it works even if a plain removal got there first" {
+  play(() => {
+    (room, double_id) = (with_a_faked_ruling().0, user_id("ann+2"))
+    expect remove_and_reopen(room, room.bo, double_id) fails e and e.kind is :forbidden
+    room.ida.send(Server.management.remove_student(room.id, double_id))
+    code = room.code()
+    for _ in 0..2 { remove_and_reopen(room, room.ida, double_id) }
+    expect room.standings() == [:waiting, :waiting] and room.code() == code
+    expect room.ann.send(Server.history.of_claim(room.claim_id(1))).size == 3
+  })
+}
+
+test "no ruling gets in while its examiner is being removed and their rulings reopened" {
+  play(() => {
+    simulate(only: [], () => {
+      (room, double) = with_a_faked_ruling()
+      (seen, double_id) = (room.seen(2), user_id("ann+2"))
+      _ = tasks.map_index(3, i => {
+        match i {
+          0 => _ = double.post_call(Server.rulings.rule(seen, :allowed, ""))
+          1 => remove_and_reopen(room, room.ida, double_id)
+          else => room.retitle(1, "Stool.")
+        }
+      })
+
+      expect room.standings() == [:waiting, :waiting] and room.wording(1).title == "Stool."
+    })
   })
 }

@@ -1,11 +1,12 @@
 // Each claim's history, which a patent office would call its file wrapper.
 import server/backend { Tx, User }
-import ./access
+import ./access { Seat }
 import ./account
 import ./application { Remarks }
 import ./cases { ClaimId }
 import ./events { Entry, Event }
 import ./state { State }
+import ./untouched { is_same_change, only_adds_history }
 
 pub fn record(edit db: State, edit tx: Tx, id: ClaimId, take event: Event, remarks: Remarks = "") {
   entry = Entry {
@@ -18,6 +19,23 @@ pub fn record(edit db: State, edit tx: Tx, id: ClaimId, take event: Event, remar
   }
 
   db.add_entry((id.exercise_id, tx.new_id()), entry)
+}
+
+pub fn record_on_each(
+  edit db: State,
+  edit tx: Tx,
+  seat: Seat,
+  author_id: Str,
+  numbers: [Int],
+  event: Event,
+) {
+  claim only_adds_history(old db, db) and is_same_change(old tx, tx)
+
+  for number in numbers {
+    invariant only_adds_history(old db, db) and is_same_change(old tx, tx)
+
+    record(edit db, edit tx, ClaimId { exercise_id: seat.exercise_id, author_id, number }, event)
+  }
 }
 
 pub data ShownEntry {

@@ -9,9 +9,9 @@ import ../share/search { Search }
 import ../share/terms { TermId }
 import ./access { Seat }
 import ./application { Application, Claim }
-import ./cases { ClaimId }
 import ./history
-import ./state { HistoryKey, State, StudentKey }
+import ./state { State, StudentKey }
+import ./untouched { is_same_change, keeps_the_rest }
 
 export query prior_art(user: User, db: State, exercise_id: Text) -> PriorArt {
   access.prior_art(db, access.seat(db, user, exercise_id))
@@ -76,18 +76,7 @@ fn update_rulings(
   undermined = reopen_undermined(edit filings, was, now, tx.now)
   if undermined.is_empty() { return }
   db.put_application(tx, seat.exercise_id, author_id, filings)
-  record_reopenings(edit db, edit tx, seat, author_id, undermined)
-}
-
-fn record_reopenings(edit db: State, edit tx: Tx, seat: Seat, author_id: Str, numbers: [Int]) {
-  claim only_adds_history(old db, db) and is_same_change(old tx, tx)
-
-  for number in numbers {
-    invariant only_adds_history(old db, db) and is_same_change(old tx, tx)
-
-    id = ClaimId { exercise_id: seat.exercise_id, author_id, number }
-    history.record(edit db, edit tx, id, :reopened_by_prior_art)
-  }
+  history.record_on_each(edit db, edit tx, seat, author_id, undermined, :reopened_by_prior_art)
 }
 
 // Returns the numbers of the claims that it reopens.

@@ -256,6 +256,7 @@ fn in_words(event: Event) -> Text {
     :reopened_by_amendment(number) => "reopened by amending {number}"
     :reopened_by_prior_art => "reopened by the prior art"
     :reopened_by_instructor => "reopened by the instructor"
+    :reopened_by_removal => "reopened by a removal"
     :appealed => "appealed"
     :upheld => "upheld"
   }

@@ -82,7 +82,11 @@ pub view RulingCard(art: PriorArt, ruling: ShownRuling, children: view()) {
     <div class="stack">
       <hgroup>
         <h2>{ruling.decision.in_words(art)}</h2>
-        <p>"Examined by " <Examiner ruling={ruling}/> ", " <RelativeTime at={ruling.made} is_past={true}/></p>
+        <p>
+          "Examined by "
+          <Examiner ruling={ruling}/> ", "
+          <RelativeTime at={ruling.made} is_past={true}/>
+        </p>
       </hgroup>
       if not ruling.reasons.is_blank() { <p class="written">{ruling.reasons}</p> }
       if not ruling.is_supported {
@@ -110,6 +114,8 @@ view Examiner(ruling: ShownRuling) {
   match ruling.address {
     :hidden => {}
     :listed(email) => { " " <span class="badge address">{email}</span> }
-    :removed => { " " <span class="badge address warning">"Removed from the class"</span> }
+    :removed => {
+      " " <span class="badge address warning">"Removed from the class"</span>
+    }
   }
 }

@@ -4,6 +4,7 @@ import csv
 import icons { Icon }
 import extra/data_table { DataTable }
 import widgets/dialog
+import ../../src/exercises { ShownExercise }
 import ../../src/management
 import ../../src/progress { Progress }
 import ./exercise_layout { ExerciseLayout }
@@ -26,6 +27,7 @@ fn progress_columns() -> List<data_table.Column> {
 }
 
 view ClassScreen(exercise_id: Text) at "/exercises/{exercise_id}/class" in ExerciseLayout {
+  live exercise = await Server.exercises.one(exercise_id)
   live students = await Server.progress.of_class(exercise_id)
   live columns = progress_columns() + [data_table.actions_column("Remove")]
   live table = data_table.table(@students, it => it.student_id, @columns, default_sort: "name")
@@ -58,34 +60,65 @@ view ClassScreen(exercise_id: Text) at "/exercises/{exercise_id}/class" in Exerc
   >
     view cell(student, field) {
       match field {
-        "actions" => <RemoveButton exercise_id={exercise_id} student={student}/>
+        "actions" => <RemoveButton exercise={@exercise} student={student}/>
         else => "{@table.cell_text(student, field)}"
       }
     }
   </DataTable>
 }
 
-view RemoveButton(exercise_id: Str, student: Progress) {
-  action remove() {
-    skip if running
-
-    detail = "Their claims will be hidden, and the exercise will get a new code. Give them that to let them back in."
-    if await dialog.confirm(
-      "Remove {student.name}?",
-      detail: detail,
-      accept: "Remove them",
-      is_destructive: true,
-    ) {
-      await Server.management.remove_student(exercise_id, student.student_id)
-    }
-  }
+view RemoveButton(exercise: ShownExercise, student: Progress) {
+  var is_asking = false
 
   <button
     class="ghost icon small"
     aria-label="Remove {student.name}"
     title="Remove"
-    on.click={remove()}
+    on.click={@is_asking = true}
   >
     <Icon name={icons.user_minus}/>
   </button>
+  if @is_asking {
+    <RemoveDialog exercise={exercise} student={student} on.close={@is_asking = false}/>
+  }
+}
+
+// It gives the address too, since two students may have the same name.
+view RemoveDialog(exercise: ShownExercise, student: Progress, on.close) {
+  var reopens_rulings = false
+
+  action remove() {
+    skip if running
+
+    await Server.management.remove_student(
+      exercise.id,
+      student.student_id,
+      reopens_rulings: @reopens_rulings,
+    )
+    await on.close()
+  }
+
+  <dialog.AlertDialog aria-label="Remove a student" on.close={on.close()}>
+    <form data-never-store="" on.submit={remove()}>
+      <hgroup><h2>"Remove {student.name}?"</h2><p class="written">{student.email}</p></hgroup>
+      <p>
+        "Their claims will be hidden, and the exercise will get a new code. Give them that to let them back in."
+      </p>
+      if exercise.may_teach {
+        <label>
+          <input type="checkbox" aria-label="Reopen their rulings" checked={edit @reopens_rulings}/>
+          <span>
+            "Reopen their rulings"
+            <small>
+              "Each claim on which their ruling still stands will wait for another examiner."
+            </small>
+          </span>
+        </label>
+      }
+      <footer>
+        <button type="button" autofocus on.click={on.close()}>"Cancel"</button>
+        <button class="danger">"Remove them"</button>
+      </footer>
+    </form>
+  </dialog.AlertDialog>
 }

@@ -43,6 +43,8 @@ pub fn headline(entry: ShownEntry, subject: Str) -> Text {
     :reopened_by_prior_art =>
       "{entry.actor}'s change to the terms or the inventions reopened {subject}"
     :reopened_by_instructor => "{entry.actor} reopened {subject}"
+    :reopened_by_removal =>
+      "{entry.actor} reopened {subject} on removing its examiner from the class"
     :appealed => "{entry.actor} appealed the rejection of {subject}"
     :upheld => "{entry.actor} upheld the rejection of {subject}"
   }
@@ -60,9 +62,10 @@ pub view EventIcon(event: Event) {
       :corrected(_, _) => <Icon name={icons.spell_check}/>
       :withdrawn => <Icon name={icons.file_x}/>
       :ruled(_, _, _) => <Icon name={icons.stamp}/>
-      :reopened_by_amendment(_) | :reopened_by_prior_art | :reopened_by_instructor => <Icon
-        name={icons.rotate_ccw}
-      />
+      :reopened_by_amendment(_)
+        | :reopened_by_prior_art
+        | :reopened_by_instructor
+        | :reopened_by_removal => <Icon name={icons.rotate_ccw}/>
       :appealed | :upheld => <Icon name={icons.scale}/>
     }
   </span>
