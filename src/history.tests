@@ -1,9 +1,11 @@
 import calls { Edit, Seen }
-import test_tabs { css }
+import test_tabs { BrowserTab, css }
 import server/scenarios { kill, start }
 import ./amendments
-import ./application { worded }
-import ./classroom { Classroom, amending, milking_stool, pick, rivet, saddle, seat, user_id }
+import ./application { Wording, worded }
+import ./classroom {
+  Classroom, amending, camp_stool, headlines, milking_stool, pick, rivet, saddle, seat, user_id,
+}
 import ./events { Version }
 import ./inventions
 import ./main { play }
@@ -84,6 +86,41 @@ test "a claim's screen gets the latest 200 entries of a longer history" {
     room.withdraw(room.ann, 4)
     events = room.ann.send(Server.history.of_claim(room.claim_id(4))).map(it => it.event)
     expect events.size == 200 and events[0] is :withdrawn and events[199] is :amended(_, _)
+  })
+}
+
+fn retitle_claim_1(room: Classroom, times: Int) {
+  var was = room.wording(1)
+  for _ in 0..times {
+    wording = Wording { ..was, title: if was.title == "Stool" { "Stool." } else { "Stool" } }
+    was = room.ann.send(Server.amendments.amend(room.id, 1, amending(was, wording))).wording
+  }
+}
+
+fn older_notice(tab: BrowserTab) -> List<Text> { tab.texts(css(".older p")) }
+
+const show_older = "Show older entries"
+
+test "a ruling that's over 200 entries back is counted, and can be brought up" with test_tabs {
+  set_time_limit(2m)
+  play(() => {
+    room = Classroom.with_sample()
+    room.rule(1, :anticipated(camp_stool))
+    retitle_claim_1(room, 198)
+    tab = room.bo.open_tab(room.case_address(1))
+    expect headlines(tab).size == 200 and headlines(tab)[199] == "ann filed the claim"
+    expect older_notice(tab).is_empty() and not tab.is_visible(show_older)
+
+    retitle_claim_1(room, 7)
+    tab.reload()
+    expect headlines(tab) == List<Text>.filled(200, "ann corrected the claim")
+    expect older_notice(tab) == ["There are 7 older entries."]
+
+    tab.click(show_older)
+    expect headlines(tab)
+      == List<Text>.filled(205, "ann corrected the claim")
+        + ["bo rejected the claim", "ann filed the claim"]
+    expect older_notice(tab).is_empty() and not tab.is_visible(show_older)
   })
 }
 
