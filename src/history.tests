@@ -1,6 +1,6 @@
 import calls { Edit, Seen }
 import test_tabs { BrowserTab, css }
-import server/scenarios { kill, start }
+import server/scenarios { kill, start, wait }
 import ./amendments
 import ./application { Wording, worded }
 import ./classroom {
@@ -89,11 +89,13 @@ test "a claim's screen gets the latest 200 entries of a longer history" {
   })
 }
 
-fn retitle_claim_1(room: Classroom, times: Int) {
+// Each entry's remarks are its number, counting from `first`.
+fn retitle_claim_1(room: Classroom, times: Int, first: Int = 0) {
   var was = room.wording(1)
-  for _ in 0..times {
+  for i in 0..times {
     wording = Wording { ..was, title: if was.title == "Stool" { "Stool." } else { "Stool" } }
-    was = room.ann.send(Server.amendments.amend(room.id, 1, amending(was, wording))).wording
+    change = amending(was, wording, remarks: "{first + i}")
+    was = room.ann.send(Server.amendments.amend(room.id, 1, change)).wording
   }
 }
 
@@ -121,6 +123,54 @@ test "a ruling that's over 200 entries back is counted, and can be brought up" w
       == List<Text>.filled(205, "ann corrected the claim")
         + ["bo rejected the claim", "ann filed the claim"]
     expect older_notice(tab).is_empty() and not tab.is_visible(show_older)
+  })
+}
+
+// The screen has the newest entries, each once and with no gap, and counts all the rest. The filing
+// is entry 1, and has no remarks. Returns how many it shows.
+fn check_history(tab: BrowserTab, total: Int) -> Int {
+  shown = headlines(tab).size
+  expect tab.texts(css(".history blockquote"))
+    == List.filled_by(min(shown, total - 1), i => "{total - i}")
+
+  counted: List<Text> = match total - shown {
+    0 => []
+    1 => ["There is 1 older entry."]
+    else => ["There are {total - shown} older entries."]
+  }
+
+  expect older_notice(tab) == counted and tab.is_visible(show_older) == (shown < total)
+  shown
+}
+
+test "every entry is shown or counted, even as more arrive, and each can be reached"
+    with test_tabs {
+  set_time_limit(5m)
+  play(() => {
+    (length, arriving) = each((201, 0), (400, 1), (401, 3), (201, 200), (201, 201))
+    room = Classroom.with_sample()
+    retitle_claim_1(room, length - 1, first: 2)
+    tab = room.bo.open_tab(room.case_address(1))
+    expect check_history(tab, length) == 200
+    tab.click(show_older)
+    expect check_history(tab, length) == min(length, 400)
+
+    tab.set_network(:offline)
+    retitle_claim_1(room, arriving, first: length + 1)
+    tab.set_network(:ok)
+    wait(1m)
+    total = length + arriving
+    var shown = check_history(tab, total)
+
+    // What was brought up stays, unless more than a screenful has come in above it.
+    expect shown == if arriving <= 200 { min(length, 400) + arriving } else { 200 }
+    while shown < total {
+      tab.click(show_older)
+      shown = min(shown + 200, total)
+      expect check_history(tab, total) == shown
+    }
+
+    expect headlines(tab).last() == "ann filed the claim"
   })
 }
 
