@@ -60,4 +60,4 @@ Who may see and do what:
 - Nobody can join a closed exercise. An exercise can't be deleted or handed to another instructor, and one who is demoted loses sight of theirs.
 - An exercise has up to 500 terms in 12 levels, and 40 inventions. A student has up to 40 claims in it, counting withdrawn ones. A claim or an invention lists 1 to 30 features, each once.
 - A student can add up to 5 MB to an exercise's history, which is about 4,000 rulings with 1,000 characters of reasons each. After that they can still read it, but can't file, amend, correct, withdraw, rule or appeal there.
-- A claim's screen shows the latest 200 entries of its history.
+- A claim's screen opens with the latest 200 entries of its history. If there are older ones it says how many, and whoever may read the claim can bring them up, 200 at a time, back to its filing. If over 200 more arrive meanwhile, it goes back to the latest 200, and counts the rest.

@@ -112,6 +112,7 @@ blockquote.written { margin: 0; padding-inline-start: 0.75rem; border-inline-sta
 .history > li:not(:last-child)::before { content: ""; position: absolute; inset-block: 2rem -1.25rem; inset-inline-start: 1rem; border-inline-start: 1px solid var(--border) }
 .history .stack { --gap: 0.375rem; max-width: 46rem; padding-top: 0.3rem }
 .history .headline { font-weight: 600 }
+.older { margin-top: 1.25rem }
 .event-icon { display: grid; flex: none; place-items: center; width: 2rem; height: 2rem; border-radius: 50%; background: var(--muted) }
 .event-icon svg { width: 1rem }
 

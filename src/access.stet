@@ -8,7 +8,7 @@ import ./application { Application }
 import ./events { Entry }
 import ./join_code
 import ./roles { Role }
-import ./state { Exercise, State }
+import ./state { Exercise, HistoryKey, State }
 
 pub type SeatKind = instructor | student
 
@@ -191,16 +191,25 @@ pub fn author_ids(db: State, seat: Seat) -> List<Text> {
   db.applications.all().under(seat.exercise_id).keys().map(key => key.1)
 }
 
-// A claim's latest 200 entries, by id and newest first.
-pub fn claim_history(db: State, seat: Seat, author_id: Str, number: Int) -> Map<Text, Entry> {
+// A claim's latest 200 entries, by id and newest first, and how many are older still. With
+// `before`, it only looks at those that are older than the entry with that id.
+pub fn claim_history(
+  db: State,
+  seat: Seat,
+  author_id: Str,
+  number: Int,
+  before: Str?,
+) -> (Map<Text, Entry>, Int) {
   var found = Map<Text, Entry>()
-  if not db.enrollments.has((seat.exercise_id, author_id)) { return found }
+  if not db.enrollments.has((seat.exercise_id, author_id)) { return (found, 0) }
   about = (Text(seat.exercise_id), Text(author_id), number)
-  for row in db.history.all_with_key(it => it.about, about).reversed().limit(200) {
+  end: HistoryKey? = before.map(id => (Text(seat.exercise_id), Text(id)))
+  for row in db.history.all_with_key(it => it.about, about).before(end).reversed().limit(200) {
     if row.value().read(seat.reader) is some(entry) { found[row.key().1] = entry }
   }
 
-  found
+  older_count = db.history.all_with_key(it => it.about, about).before(end).count() - found.size
+  (found, older_count)
 }
 
 // The exercise's latest entries, leaving out the claims of students who have been removed.

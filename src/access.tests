@@ -143,6 +143,7 @@ test "classmates can't tell what a student who has been removed had claimed" wit
 fn pry(room: Classroom, outsider: TestClient, id: ClaimId) {
   _ = outsider.post_call(Server.cases.one(id))
   _ = outsider.post_call(Server.history.of_claim(id))
+  _ = outsider.post_call(Server.history.of_claim(id, before: "z"))
 
   (first, details) = (copy room.art().inventions[0], described("Bicycle", [saddle]))
   _ = outsider.post_call(Server.inventions.add(room.id, details))

@@ -173,7 +173,7 @@ test "only the instructor can ask for it, and it works even if a plain removal g
     code = room.code()
     for _ in 0..2 { remove_and_reopen(room, room.ida, double_id) }
     expect room.standings() == [:waiting, :waiting] and room.code() == code
-    expect room.ann.send(Server.history.of_claim(room.claim_id(1))).size == 3
+    expect room.ann.send(Server.history.of_claim(room.claim_id(1))).entries.size == 3
   })
 }
 

@@ -60,11 +60,17 @@ fn shown(db: State, exercise_id: Str, id: Str, entry: Entry) -> ShownEntry {
   }
 }
 
-// Gives the newest first.
-export query of_claim(user: User, db: State, id: ClaimId) -> List<ShownEntry> {
+// Consecutive entries of one claim's history, newest first, and how many came before them.
+pub data Excerpt { entries: List<ShownEntry>, older_count: Int }
+
+// To go further back, pass the id of the last entry that it gave as `before`.
+export query of_claim(user: User, db: State, id: ClaimId, before: Text? = none) -> Excerpt {
   seat = access.seat(db, user, id.exercise_id)
-  access.claim_history(db, seat, id.author_id, id.number)
-    .map((entry_id, entry) => shown(db, id.exercise_id, entry_id, entry))
+  (found, older_count) = access.claim_history(db, seat, id.author_id, id.number, before)
+  Excerpt {
+    entries: found.map((entry_id, entry) => shown(db, id.exercise_id, entry_id, entry)),
+    older_count,
+  }
 }
 
 // The latest few entries from all of the exercise's claims.

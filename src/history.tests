@@ -1,6 +1,7 @@
 import calls { Edit, Seen }
 import test_tabs { BrowserTab, css }
 import server/scenarios { kill, start, wait }
+import ./account { joined, signed_in }
 import ./amendments
 import ./application { Wording, worded }
 import ./classroom {
@@ -69,7 +70,7 @@ test "an amendment's entry has the base and the terms' names, as they were and a
   play(() => {
     room = Classroom.with_claims()
     room.amend(3, 1, [rivet, seat])
-    expect room.ann.send(Server.history.of_claim(room.claim_id(3)))[0].event == :amended(
+    expect room.ann.send(Server.history.of_claim(room.claim_id(3))).entries[0].event == :amended(
       Version { title: "A stool", builds_on: 2, features: ["handle"] },
       Version { title: "A stool", builds_on: 1, features: ["rivet", "seat"] },
     )
@@ -84,7 +85,7 @@ test "a claim's screen gets the latest 200 entries of a longer history" {
     }
 
     room.withdraw(room.ann, 4)
-    events = room.ann.send(Server.history.of_claim(room.claim_id(4))).map(it => it.event)
+    events = room.ann.send(Server.history.of_claim(room.claim_id(4))).entries.map(it => it.event)
     expect events.size == 200 and events[0] is :withdrawn and events[199] is :amended(_, _)
   })
 }
@@ -123,6 +124,45 @@ test "a ruling that's over 200 entries back is counted, and can be brought up" w
       == List<Text>.filled(205, "ann corrected the claim")
         + ["bo rejected the claim", "ann filed the claim"]
     expect older_notice(tab).is_empty() and not tab.is_visible(show_older)
+  })
+}
+
+test "older entries go to whoever may read the claim, and to nobody else" {
+  play(() => {
+    room = Classroom.with_sample()
+    retitle_claim_1(room, 206)
+    id = room.claim_id(1)
+    latest = room.bo.send(Server.history.of_claim(id))
+    asking = Server.history.of_claim(id, before: latest.entries.last()?.id)
+    room.ida.send(Server.management.set_closed(room.id, true))
+    for reader in [copy room.ann, copy room.bo, copy room.ida] {
+      older = reader.send(asking)
+      expect older.entries.size == 7 and older.older_count == 0
+    }
+
+    for outsider in [joined("mal"), signed_in("admin")] {
+      expect outsider.send(asking) fails e and e.kind is :not_found
+    }
+
+    // A removed student's history isn't even counted.
+    room.ida.send(Server.management.remove_student(room.id, id.author_id))
+    expect room.ann.send(asking) fails e and e.kind is :not_found
+    for call in [asking, Server.history.of_claim(id)] {
+      expect room.bo.send(call) == Excerpt { entries: [], older_count: 0 }
+    }
+  })
+}
+
+test "what was brought up for one claim isn't shown with the next" with test_tabs {
+  set_time_limit(2m)
+  play(() => {
+    room = Classroom.with_sample()
+    for i in 0..202 { room.retitle(2, "Stool {i}") }
+    retitle_claim_1(room, 203, first: 2)
+    tab = room.bo.open_tab(room.case_address(2))
+    tab.click(show_older)
+    tab.click("Claim 1")
+    expect check_history(tab, 204) == 200
   })
 }
 

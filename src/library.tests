@@ -28,7 +28,7 @@ test "a new invention reopens the allowed claims that it anticipates, and says w
     room = examined_class()
     room.add_invention("Bicycle", [saddle, handle])
     expect room.standings() == [:rejected, :rejected, :allowed, :waiting]
-    expect room.ann.send(Server.history.of_claim(room.claim_id(4)))[0].event
+    expect room.ann.send(Server.history.of_claim(room.claim_id(4))).entries[0].event
       is :reopened_by_prior_art
   })
 }

@@ -89,7 +89,8 @@ test "a student who is removed can't see in or walk back in, but loses no work" 
 
     expect room.bo.send(Server.docket.rows(room.id)).is_empty()
     expect room.bo.send(Server.history.recent(room.id)).is_empty()
-    expect room.bo.send(Server.history.of_claim(id)).is_empty()
+    expect room.bo.send(Server.history.of_claim(id))
+      == history.Excerpt { entries: [], older_count: 0 }
     expect room.bo.send(Server.rulings.rule(seen, :allowed, "")) fails e and e.kind is :not_found
 
     _ = room.ann.send(Server.exercises.join(room.code()))

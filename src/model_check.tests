@@ -215,7 +215,7 @@ fn Class.compare_claim(self, model: Model, author: Student, number: Int) {
       it => (decision(it.verdict), model.supports(it.verdict, author, number), it.appeal)
     )
 
-  entries = @students[author].send(Server.history.of_claim(id))
+  entries = @students[author].send(Server.history.of_claim(id)).entries
   expect entries.reversed().map(entry => in_words(entry.event)) == plain.history
 
   // A button is offered just when pressing it would work. A step only names claims 1 to 4.

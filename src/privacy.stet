@@ -21,7 +21,7 @@ pub type Query =
   | own_claims
   | own_case(number: Int)
   | case(author_id: Text, number: Int)
-  | claim_history(author_id: Text, number: Int)
+  | claim_history(author_id: Text, number: Int, before: Text?)
   | recent_history
   | docket
   | queue
@@ -47,8 +47,8 @@ fn ask(query: Query, user: User, db: State, exercise_id: Text) {
     :own_claims => _ = claims.mine(user, db, exercise_id)
     :own_case(number) => _ = cases.own(user, db, exercise_id, number)
     :case(author_id, number) => _ = cases.one(user, db, ClaimId { exercise_id, author_id, number })
-    :claim_history(author_id, number) =>
-      _ = history.of_claim(user, db, ClaimId { exercise_id, author_id, number })
+    :claim_history(author_id, number, before) =>
+      _ = history.of_claim(user, db, ClaimId { exercise_id, author_id, number }, before: before)
     :recent_history => _ = history.recent(user, db, exercise_id)
     :docket => _ = docket.rows(user, db, exercise_id)
     :queue => _ = docket.queue(user, db, exercise_id)

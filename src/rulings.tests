@@ -130,7 +130,7 @@ test "every mark on a ruling goes by the features that its claim inherits too" {
     room.rule(3, decision)
     expect room.case_file(room.ann, 3).ruling?.is_supported == is_sound
     expect room.ann.send(Server.docket.rows(room.id))[2].is_against_chart == not is_sound
-    expect room.ann.send(Server.history.of_claim(room.claim_id(3)))[0].event
+    expect room.ann.send(Server.history.of_claim(room.claim_id(3))).entries[0].event
         is :ruled(_, _, is_supported)
       and is_supported == is_sound
 

@@ -22,7 +22,7 @@ view CaseScreen(
 ) at "/exercises/{exercise_id}/docket/{author_id}/{number}" in ExerciseLayout {
   live art = await Server.library.prior_art(exercise_id)
   live file = await Server.cases.one(ClaimId { exercise_id, author_id, number })
-  live entries = await Server.history.of_claim(ClaimId { exercise_id, author_id, number })
+  live latest = await Server.history.of_claim(ClaimId { exercise_id, author_id, number })
   live queue = await Server.docket.queue(exercise_id)
   live whose = if @file.is_mine { "Your" } else { "{@file.author}'s" }
 
@@ -54,7 +54,7 @@ view CaseScreen(
   if not @file.may_rule and not @file.is_mine and @queue.size > 0 {
     <div class="row"><ExamineNext queue={@queue}/></div>
   }
-  <History entries={@entries}/>
+  <History id={@file.case.id} latest={@latest}/>
 }
 
 // The claim, under those that it builds on.

@@ -3,15 +3,31 @@ import icons { Icon }
 import extra/diff_view
 import extra/prose_diff { Paragraph, Span }
 import widgets/relative_time { RelativeTime }
+import ../../src/cases { ClaimId }
 import ../../src/events { Event, Version }
-import ../../src/history { ShownEntry }
+import ../../src/history { Excerpt, ShownEntry }
 import ./claim_parts { preamble }
 
-pub view History(entries: [ShownEntry]) {
+pub view History(id: ClaimId, latest: Excerpt) {
+  var brought_up: Excerpt? = none
+  live shown = if @brought_up is some(brought_up) {
+    joined(latest, brought_up)
+  } else {
+    copy latest
+  }
+
+  action show_older() {
+    skip if running
+
+    newer = copy @shown.entries
+    older = await Server.history.of_claim(id, before: newer.last()?.id)
+    @brought_up = Excerpt { ..older, entries: newer + older.entries }
+  }
+
   <section>
     <h2>"History"</h2>
     <ol class="history">
-      for entry in entries {
+      for entry in @shown.entries {
         <li>
           <EventIcon event={entry.event}/>
           <div class="stack">
@@ -27,7 +43,23 @@ pub view History(entries: [ShownEntry]) {
         </li>
       }
     </ol>
+    if @shown.older_count > 0 {
+      <div class="row older">
+        <p class="muted">
+          "There {if @shown.older_count == 1 { "is" } else { "are" }} {@shown.older_count.with_noun("older entry", "older entries")}."
+        </p>
+        <button on.click={show_older()}>"Show older entries"</button>
+      </div>
+    }
   </section>
+}
+
+// `latest` moves on as entries are added. If it has left `earlier` behind altogether, that's
+// dropped, so that the list never has a gap.
+fn joined(latest: Excerpt, earlier: Excerpt) -> Excerpt {
+  wanted = latest.older_count - earlier.older_count
+  if not (0 < wanted <= earlier.entries.size) { return copy latest }
+  Excerpt { ..earlier, entries: latest.entries + earlier.entries[earlier.entries.size - wanted..] }
 }
 
 // `subject` names the claim.
