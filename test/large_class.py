@@ -11,6 +11,7 @@ import subprocess
 import time
 
 STUDENTS, CLAIMS, INVENTIONS, FEATURES, TERMS, LEVELS = 60, 40, 40, 30, 500, 12
+RETITLINGS = 450
 PASSWORD = "a-long-password"
 
 
@@ -79,12 +80,63 @@ def file_claims(student, exercise):
         student.call("claims/file", exercise_id=exercise, wording=wording)
 
 
+def reword(author, exercise, number, call=Client.call, **changes):
+    was = author.call("cases/own", exercise_id=exercise, number=number)["shown"]["wording"]
+    change = {"was": {"wording": was}, "now": {"wording": {**was, **changes}}}
+    call(author, "amendments/amend", exercise_id=exercise, number=number, change=change)
+
+
+def allow(examiner, rows):
+    for row in rows:
+        case = examiner.call("cases/one", id=row["id"])["case"]
+        examiner.call("rulings/rule", seen=case, decision="allowed", reasons="")
+
+
+def correct_and_remove(instructor, author, examiner, exercise):
+    """The examiner allows all of the author's claims, and the first of everyone else's."""
+
+    def allowed():
+        return instructor.call("overview/of_exercise", exercise_id=exercise)["allowed"]
+
+    author_id, examiner_id = (it.call("claims/mine", exercise_id=exercise)["author_id"] for it in (author, examiner))
+    rows = instructor.call("docket/rows", exercise_id=exercise)
+    own = [row for row in rows if row["id"]["author_id"] == author_id]
+    firsts = [row for row in rows[::CLAIMS] if row["id"]["author_id"] not in (author_id, examiner_id)]
+    before = allowed()
+    allow(examiner, own + firsts)
+
+    reword(author, exercise, CLAIMS // 2, Client.timed, title="Corrected")
+    assert allowed() == before + CLAIMS + len(firsts)
+    reword(author, exercise, CLAIMS // 2, Client.timed, features=[TERMS - 1])
+    assert allowed() == before + CLAIMS // 2 - 1 + len(firsts)
+
+    instructor.timed("management/remove_student", exercise_id=exercise, student_id=examiner_id, reopens_rulings=True)
+    assert allowed() == before
+
+
+def read_long_history(author, reader, exercise):
+    claim = {"exercise_id": exercise, "author_id": author.call("claims/mine", exercise_id=exercise)["author_id"], "number": 1}
+    before = len(reader.call("history/of_claim", id=claim)["entries"])
+    for n in range(RETITLINGS):
+        reword(author, exercise, 1, title=f"Title {n}")
+
+    excerpt = reader.timed("history/of_claim", id=claim)
+    entries = excerpt["entries"]
+    while excerpt["older_count"] > 0:
+        assert len(entries) + excerpt["older_count"] == before + RETITLINGS
+        excerpt = reader.call("history/of_claim", id=claim, before=entries[-1]["id"])
+        entries += excerpt["entries"]
+    assert len({entry["id"] for entry in entries}) == len(entries) == before + RETITLINGS
+    assert "filed" in entries[-1]["event"]
+
+
 def play():
     instructor = Client()
     instructor.call("account/sign_in", email="admin@example.com", password=PASSWORD)
     exercise = set_up(instructor)
     code = instructor.call("exercises/one", exercise_id=exercise)["code"]
-    for student in sign_up(STUDENTS):
+    students = list(sign_up(STUDENTS))
+    for student in students:
         student.call("exercises/join", code=code)
         file_claims(student, exercise)
 
@@ -101,6 +153,9 @@ def play():
     was = {"name": f"term {TERMS}", "parent": TERMS - 1}
     change = {"was": was, "now": {**was, "name": "renamed"}}
     instructor.timed("vocabulary/update", exercise_id=exercise, id=TERMS, change=change)
+
+    correct_and_remove(instructor, students[1], students[2], exercise)
+    read_long_history(students[1], student, exercise)
 
 
 settings = {"SMTP": "log", "ADMIN_EMAIL": "admin@example.com", "ADMIN_PASSWORD": PASSWORD}
