@@ -31,6 +31,7 @@ view ClassScreen(exercise_id: Text) at "/exercises/{exercise_id}/class" in Exerc
   live students = await Server.progress.of_class(exercise_id)
   live columns = progress_columns() + [data_table.actions_column("Remove")]
   live table = data_table.table(@students, it => it.student_id, @columns, default_sort: "name")
+  var leaving: Progress? = none
 
   fn download() {
     var sheet = csv.Writer.for_people(',', [:words])
@@ -60,27 +61,25 @@ view ClassScreen(exercise_id: Text) at "/exercises/{exercise_id}/class" in Exerc
   >
     view cell(student, field) {
       match field {
-        "actions" => <RemoveButton exercise={@exercise} student={student}/>
+        "actions" => <RemoveButton student={student} on.press={@leaving = student}/>
         else => "{@table.cell_text(student, field)}"
       }
     }
   </DataTable>
+  if @leaving is some(student) {
+    <RemoveDialog exercise={@exercise} student={student} on.close={@leaving = none}/>
+  }
 }
 
-view RemoveButton(exercise: ShownExercise, student: Progress) {
-  var is_asking = false
-
+view RemoveButton(student: Progress, on.press) {
   <button
     class="ghost icon small"
     aria-label="Remove {student.name}"
     title="Remove"
-    on.click={@is_asking = true}
+    on.click={on.press()}
   >
     <Icon name={icons.user_minus}/>
   </button>
-  if @is_asking {
-    <RemoveDialog exercise={exercise} student={student} on.close={@is_asking = false}/>
-  }
 }
 
 // It gives the address too, since two students may have the same name.
@@ -107,12 +106,10 @@ view RemoveDialog(exercise: ShownExercise, student: Progress, on.close) {
       if exercise.may_teach {
         <label>
           <input type="checkbox" aria-label="Reopen their rulings" checked={edit @reopens_rulings}/>
-          <span>
-            "Reopen their rulings"
-            <small>
-              "Each claim on which their ruling still stands will wait for another examiner."
-            </small>
-          </span>
+          "Reopen their rulings"
+          <small>
+            "Each claim on which their ruling still stands will wait for another examiner."
+          </small>
         </label>
       }
       <footer>
