@@ -166,19 +166,9 @@ pub fn Application.reword(edit self, number: Int, wording: Wording, now: Moment)
   @check_base(number, wording)
 
   affected = @claims.keys().filter(other => @rests_on(other, number))
-  included = @features(number)
-  prove every term: TermId { included.has(term) == (old self).includes(number, term) }
-  @put(number, Claim { ..filed, wording })
-  spec reworded = self
   prove every other: Int { affected.has(other) == (old self).descends(other, number) }
-  prove every other: Int {
-    if other != number { @claims.get(other) == (old @claims).get(other) }
-  }
-
-  now_included = @features(number)
-  prove every term: TermId { now_included.has(term) == @includes(number, term) }
-  is_correction = are_same_features(included, now_included)
-  prove is_correction == has_same_features(old self, reworded, number)
+  is_correction = @put_wording(number, wording)
+  spec reworded = self
   rewording: Rewording = if is_correction {
     @note_correction(number, affected, now)
     :correction
@@ -197,6 +187,29 @@ pub fn Application.reword(edit self, number: Int, wording: Wording, now: Moment)
   }
 
   rewording
+}
+
+// Returns whether the claim includes the same features as before.
+fn Application.put_wording(edit self, number: Int, wording: Wording) -> Bool {
+  require @claims.has(number) and is_earlier(wording.builds_on, number)
+  claim if succeeds { result == has_same_features(old self, self, number) }
+  claim if succeeds {
+    @claims.size == (old @claims).size
+      and @claims.get(number) == Claim { ..(old self).get(number), wording }
+      and every other: Int {
+        if other != number { @claims.get(other) == (old @claims).get(other) }
+      }
+  }
+
+  before = @features(number)
+  @put(number, Claim { ..@get(number), wording })
+  after = @features(number)
+  prove every term: TermId {
+    before.has(term) == (old self).includes(number, term)
+      and after.has(term) == @includes(number, term)
+  }
+
+  are_same_features(before, after)
 }
 
 // Each claim that shows the corrected words gets a new revision, even if it keeps its ruling.
