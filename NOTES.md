@@ -2,6 +2,7 @@
 
 ## Open questions about the spec
 - **Should the docket and the history give an examiner's address too?** The instructor sees it on the ruling, on the claim's screen. The docket, the overview and the history still give only the name, so a second account reads there as the classmate that it's named after.
+- **May an author shake off a rejection by amending and then amending back?** Here they may, even an upheld one. Adding a feature and taking it out again are two amendments, so the claim waits with the features that were rejected. Both are in its history and in the class's figures. The same goes for amending a base by a feature that the rejected claim already lists.
 
 ## Rules that must always hold
 From the spec:
@@ -11,12 +12,14 @@ From the spec:
 - A claim is called anticipated only if one invention, by itself, has every feature.
 - Nobody rules on their own claim.
 - An amendment reopens the ruling on that claim and on every claim that builds on it, and no other.
+
+From the owner:
 - The features that a claim includes never change under a ruling.
 - A correction ends no ruling but its own claim's rejection as unclear.
 
 Who may see and do what:
 - **A visitor** can sign in or create an account, and sees nothing else.
-- **A student** joins an exercise with its code. There they see the terms, the inventions and everyone's claims, rulings and history. They write, amend and withdraw their own claims, rule on their classmates', and appeal a rejection of their own.
+- **A student** joins an exercise with its code. There they see the terms, the inventions and everyone's claims, rulings and history. They write, amend, correct and withdraw their own claims, rule on their classmates', and appeal a rejection of their own.
 - **An instructor** creates exercises. In their own, they alone change the terms and the inventions, see the code, the students' addresses and their progress, remove students, decide appeals, reopen rulings and close the exercise. They don't write claims or rule there. They can also list every account, and invite and disable students.
 - **An admin** is an instructor who also gives out roles.
 - Nobody outside an exercise sees anything in it, not even an admin.
@@ -31,7 +34,7 @@ Who may see and do what:
 - A feature is one term. A claim's title and an invention's year and description aren't compared.
 - One earlier feature may cover two claimed ones. An invention with a screw covers a claim that lists both "fastener" and "screw".
 - The chart lists the closest inventions first, and shows as "too general" a term that's above the claimed one.
-- A half-written claim, amendment or invention stays in that browser, for that account, until it's saved, canceled or discarded. Signing out doesn't erase it.
+- A half-written claim, amendment, correction or invention stays in that browser, for that account, until it's saved, canceled or discarded. Signing out doesn't erase it.
 - A claim is filed as soon as it's written, and the whole class can then read it.
 - Nobody is assigned a claim to examine. Any classmate may take a waiting one, and the first ruling stands.
 - A rejection needs reasons and a ground: anticipated by one invention, obvious from two, or unclear.

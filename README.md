@@ -1,6 +1,6 @@
 # Novelty
 
-A classroom patent office. An instructor sets up a tree of terms and describes earlier inventions with them. Students write claims that build on one another, see each one charted against those inventions, and allow or reject their classmates' claims. An author can amend a claim or appeal its rejection, and every step stays in the claim's history.
+A classroom patent office. An instructor sets up a tree of terms and describes earlier inventions with them. Students write claims that build on one another, see each one charted against those inventions, and allow or reject their classmates' claims. An author can amend or correct a claim, or appeal its rejection, and every step stays in the claim's history.
 
 SPEC.md is the brief, and NOTES.md has the rules and the questions that it left open.
 
@@ -9,7 +9,7 @@ SPEC.md is the brief, and NOTES.md has the rules and the questions that it left 
 
 Open http://127.0.0.1:8081 and sign in. Create an exercise, press "Load the sample", and give the code to your students. They create their own accounts, with a code that's mailed to them, which `stet run` prints instead. An admin makes other instructors under People, and can demote or disable any other admin.
 
-**The program can't know that two addresses are one person.** Anyone who has the code can join, under any name, so a student could examine their own claims from a second account such as ann+2@example.com. Check the addresses on the Class screen once the class has joined, and then replace the code, under Settings. On a claim's ruling you see its examiner's address, and when you remove an account you can reopen its rulings.
+**The program can't know that two addresses are one person.** Anyone who has the code can join, under any name, so a student could examine their own claims from a second account such as ann+2@example.com. Each account also gets its own 5 MB of history, so dozens could fill a small server. Check the addresses on the Class screen once the class has joined, and then replace the code, under Settings. On a claim's ruling you see its examiner's address, and when you remove an account you can reopen its rulings.
 
 It needs Node 22.15 or later. `stet prove` checks the proofs, and `stet test --scripts` runs the tests, which need Chromium and Python 3 too.
 
@@ -20,16 +20,17 @@ About the comparison, for any tree, inventions and claims:
 - In a chart, an invention has a tick in a feature's row just when it covers that feature.
 - A claim is found to be anticipated just when one invention covers all of its features. Adding features never turns a new claim into an anticipated one.
 - The chart supports an allowance just when no one invention has every feature. It supports a rejection just when the inventions that it cites exist and have them all between them, and always supports "unclear". It never supports both allowing a claim and rejecting it as anticipated.
-- An amendment sends the claim and all that build on it back to wait for a ruling, unless they're withdrawn. Every other claim keeps its ruling and its features.
+- A change to a claim is a correction just when the claim includes the same features afterwards, counting inherited ones. It reopens that claim's own rejection as unclear, and leaves every other ruling and appeal as it was.
+- Any other change is an amendment, which sends the claim and all that build on it back to wait for a ruling, unless they're withdrawn. Every other claim keeps its ruling and its features.
 
 About every mutation, including any that's added later:
 - Only a student of the exercise rules on a claim, in their own name, and never on their own claim.
-- No ruling outlasts an amendment of its claim, or of one that it builds on. So a claim's features never change under a ruling.
-- Only an amendment, a withdrawal or the instructor ends a ruling.
-- Only its author writes, amends, withdraws or appeals a claim, and only the instructor dismisses an appeal.
+- No ruling outlasts an amendment of its claim, or of one that it builds on. The features that a claim includes never change under a ruling.
+- Only an amendment, a withdrawal or the instructor ends a ruling, except that a correction may end its own claim's rejection as unclear.
+- Only its author writes, amends, corrects, withdraws or appeals a claim, and only the instructor dismisses an appeal.
 - Only a rejection is appealed, and only once. While the rejection stands, its appeal isn't erased or reworded.
-- A claim's revision goes up whenever it's amended, ruled on, reopened or withdrawn, or one that it builds on is amended, unless it has already been withdrawn.
-- A claim that's filed or amended lists only terms that are in the tree, and each once. No claim is erased, and a withdrawn one is never reworded or brought back.
+- A claim's revision goes up whenever it's amended, corrected, ruled on, reopened or withdrawn, or one that it builds on is amended or corrected, unless it has already been withdrawn.
+- A claim that's filed, amended or corrected lists only terms that are in the tree, and each once. No claim is erased, and a withdrawn one is never reworded or brought back.
 - A change to the terms or the inventions reopens just those rulings that the chart supported and no longer does, and those that cite a deleted invention. That includes rulings on a removed student's claims.
 - Only an exercise's instructor changes its settings, terms and inventions, or removes a student. Nobody enrolls anyone but themselves.
 - A closed exercise's terms, inventions, claims and rulings don't change.
@@ -38,6 +39,8 @@ About every mutation, including any that's added later:
 About today's requests:
 - A claim's screen and each row of the docket get their verdict and their "against the chart" mark from all of the saved claim's features, inherited ones included. So do the screen's chart, and the mark that a ruling gets in the history.
 - A ruling, an appeal or a review is only taken if the screen that it came from has the claim's present revision and wording, the wording of the claims it builds on, its chart, and its features' names. A withdrawal is only taken from a screen that has the present wording.
+- On a claim's screen, a ruling gives the instructor the address that its examiner is enrolled with, or says that they no longer are. No student's address makes any difference to the claim and the ruling that anyone else is sent there.
+- Removing a student and reopening their rulings reopens all of those that stand, on anyone's claims, and changes no other claim. A closed exercise refuses it, and a plain removal changes no claim.
 - Each query that names an exercise gives an outsider, even an admin, the same refusal, whatever is saved. Only the instructor gets the class's progress, with its addresses, and nobody else's view of an exercise's details depends on its code.
 - Only an exercise's instructor and students can get the key that opens its saved claims and history.
 
@@ -58,15 +61,17 @@ A change that breaks one of these saves nothing:
 src/rules.stet also checks most of the proved rules again on every change.
 
 ## What's only tested
-- That each step adds an entry to the history, and what the entry says, apart from its mark.
+- That each step adds an entry to the history, and what the entry says, apart from its mark. That includes calling a correction one.
+- That a claim's older entries are counted, and can all be brought up.
+- That the form says which rulings a change will reopen.
 - Editing the tree and the inventions, the limits, and a rejection's need for reasons.
 - That nothing builds on a withdrawn claim, and which of an invention's features a cell of the chart names.
 - Which claims the docket lists, which comes next, the class's figures, and which buttons a screen offers.
-- That an amendment, or an instructor's edit or deletion, is refused from an out-of-date screen, and a ruling from one whose chart has an old name in a cell.
+- That an amendment, a correction, or an instructor's edit or deletion, is refused from an out-of-date screen, and a ruling from one whose chart has an old name in a cell.
 - That no other reply tells a student the code, a classmate's address or a removed student's claims, and that no mutation's reply tells an outsider anything. These tests can't make up arguments for every mutation, and print the ones that they missed.
 - Accounts and roles, and everything about the page.
 
-The tests open the page as several people at once, race requests, lose replies and restart the server. src/model_check.tests compares the server with a plain model of the rules, over generated steps and long walks in which two students file, amend, withdraw, rule and appeal, while the instructor reviews, edits the terms and the inventions, removes students and closes the exercise. test/large_class.py runs a class of 60 with the most terms, inventions and claims that are allowed.
+The tests open the page as several people at once, race requests, lose replies and restart the server. src/model_check.tests compares the server with a plain model of the rules, over generated steps and long walks in which two students file, amend, correct, withdraw, rule and appeal, while the instructor reviews, edits the terms and the inventions, removes students with or without their rulings, and closes the exercise. test/large_class.py runs a class of 60 with the most terms, inventions and claims that are allowed.
 
 ## The code
 - share/ compares claims with inventions, for both the server and the page. Start at terms.stet and chart.stet.

@@ -22,7 +22,7 @@ pub type Event =
   | reopened_by_amendment(of_claim: Int)
   | reopened_by_prior_art
   | reopened_by_instructor
-  | reopened_by_removal  // of its examiner
+  | reopened_by_removal  // Its examiner was removed from the class.
   | appealed
   | upheld
 

@@ -100,6 +100,7 @@ fn guard_claims_and_rulings(before: State, after: State, edit tx: saved_state.Tx
   )
   tx.guard_rule("an amendment reopens every ruling that depended on it", rulings_are_fresh)
 
+  // The one exception is a correction, which ends its own claim's rejection as unclear.
   rulings_stand = all_application_changes(before, after, (key, was, now) => {
     application.keeps_other_rulings(was, now) or after.is_taught_by(key.0, tx.user_id)
   })
