@@ -39,7 +39,7 @@ About every mutation, including any that's added later:
 About today's requests:
 - A claim's screen and each row of the docket get their verdict and their "against the chart" mark from all of the saved claim's features, inherited ones included. So do the screen's chart, and the mark that a ruling gets in the history.
 - A ruling, an appeal or a review is only taken if the screen that it came from has the claim's present revision and wording, the wording of the claims it builds on, its chart, and its features' names. A withdrawal is only taken from a screen that has the present wording.
-- On a claim's screen, a ruling gives the instructor the address that its examiner is enrolled with, or says that they no longer are. No student's address makes any difference to the claim and the ruling that anyone else is sent there.
+- On a claim's screen, a ruling gives the instructor the address that its examiner is enrolled with, or says that they no longer are. No student's address makes any difference to the claim and the ruling that anyone but the instructor is sent there.
 - Removing a student and reopening their rulings reopens all of those that stand, on anyone's claims, and changes no other claim. A closed exercise refuses it, and a plain removal changes no claim.
 - Each query that names an exercise gives an outsider, even an admin, the same refusal, whatever is saved. Only the instructor gets the class's progress, with its addresses, and nobody else's view of an exercise's details depends on its code.
 - Only an exercise's instructor and students can get the key that opens its saved claims and history.
