@@ -22,13 +22,24 @@ pub data InventionDetails {
 pub type InventionId = Int
 pub data Invention { key id: InventionId, details: InventionDetails }
 
+// `client` is the client's invention. It's numbered with the earlier ones, but it isn't one of
+// them, so it anticipates nothing and can't be cited.
 pub data PriorArt {
   tree: Tree = Tree {},
   inventions: List<Invention> = [],
   next_invention_id: InventionId = 1,
-} where inventions.all(invention => invention.details.features.all(id => tree.has(id)))
+  client: Invention? = none,
+}
+  where inventions.all(invention => invention.details.features.all(id => tree.has(id)))
+    and client?.details.features.all(id => tree.has(id)) != false
 
 pub PriorArt is Json
+
+// The earlier inventions, and then the client's.
+pub fn PriorArt.described(self) -> List<Invention> {
+  client = @client else return @inventions
+  @inventions + [client]
+}
 
 pub fn PriorArt.invention(self, id: InventionId) -> Invention? {
   claim if result is some(found) { found.id == id and @inventions.has(found) }

@@ -53,6 +53,7 @@ blockquote.written { margin: 0; padding-inline-start: 0.75rem; border-inline-sta
 
 /* Inventions */
 .title-row { display: flex; align-items: baseline; justify-content: space-between; gap: 1rem; overflow-wrap: anywhere }
+.client { --gap: 0.5rem }
 .card-buttons { margin-top: auto }
 .name-and-year { display: grid; grid-template-columns: 1fr 6rem; gap: 1rem }
 /* The widget would make its list as wide as the field, which would hide the chart under it. */

@@ -7,6 +7,7 @@ import ./application { Application, Wording, worded }
 import ./cases { ClaimId }
 import ./claims
 import ./classroom { Classroom, described, leg, saddle }
+import ./client_invention
 import ./docket
 import ./exercises { Details }
 import ./head_start
@@ -151,6 +152,11 @@ fn pry(room: Classroom, outsider: TestClient, id: ClaimId) {
     Server.inventions.update(room.id, first.id, Edit.of(first.details, details))
   )
   _ = outsider.post_call(Server.inventions.delete(room.id, Seen.of(first)))
+  _ = outsider.post_call(Server.client_invention.add(room.id, details))
+  _ = outsider.post_call(
+    Server.client_invention.update(room.id, first.id, Edit.of(first.details, details))
+  )
+  _ = outsider.post_call(Server.client_invention.delete(room.id, Seen.of(first)))
 
   term = TermDetails { name: "leg", parent: none }
   renaming = Edit.of(term, TermDetails { ..term, name: "foot" })
@@ -217,6 +223,9 @@ fn use_every_route(room: Classroom, name: Str) {
   room.set_features(2, [1, 2])
   room.ida.send(Server.inventions.delete(room.id, Seen.of(room.art().inventions[0])))
 
+  room.ida.send(Server.client_invention.add(room.id, described("Client {name}", [1])))
+  room.set_client([1, 2])
+
   for base in [none, some(1), some(1)] {
     _ = room.ann.send(Server.claims.file(room.id, Wording {
       title: "By {name}",
@@ -238,4 +247,5 @@ fn use_every_route(room: Classroom, name: Str) {
   next_id = room.ida.send(Server.exercises.create(Details { title: "Next {name}", brief: name }))
   room.ida.send(Server.head_start.copy_from(next_id, room.id))
   room.move_term(3, under: 1)
+  Classroom { ..room, id: next_id }.delete_client()
 }

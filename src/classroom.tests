@@ -3,13 +3,14 @@ import calls { Edit, Seen }
 import test_tabs { BrowserTab, css }
 import server/scenarios { TestClient }
 import ../share/decision { Decision }
-import ../share/prior_art { Features, InventionDetails, InventionName, PriorArt }
+import ../share/prior_art { Features, Invention, InventionDetails, InventionName, PriorArt }
 import ../share/terms { TermName }
 import ./account { joined, signed_in }
 import ./amendments { Amendment }
 import ./application { ClaimTitle, Remarks, Wording, worded }
 import ./cases { Case, CaseFile, ClaimId }
 import ./claims { ShownClaim, Standing }
+import ./client_invention
 import ./exercises { Details }
 import ./head_start
 import ./inventions
@@ -111,6 +112,22 @@ pub fn Classroom.set_features(self, id: Int, features: Features) {
     ..was,
     features,
   })))
+}
+
+pub fn Classroom.client(self) -> Invention { @art().client else panic("there's no client") }
+
+pub fn Classroom.add_client(self, features: Features) {
+  @ida.send(Server.client_invention.add(@id, described("Festival stool", features)))
+}
+
+pub fn Classroom.set_client(self, features: Features) {
+  was = @client()
+  change = Edit.of(was.details, InventionDetails { ..was.details, features })
+  _ = @ida.send(Server.client_invention.update(@id, was.id, change))
+}
+
+pub fn Classroom.delete_client(self) {
+  @ida.send(Server.client_invention.delete(@id, Seen.of(@client())))
 }
 
 // Chooses each of these terms in a feature picker.

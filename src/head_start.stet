@@ -42,13 +42,18 @@ fn numbered_after(emptied: PriorArt, art: PriorArt) -> PriorArt {
 
   PriorArt {
     tree: Tree { terms: all, next_id: art.tree.next_id + terms_used },
-    inventions: art.inventions.map(invention => Invention {
-      id: invention.id + inventions_used,
-      details: InventionDetails {
-        ..invention.details,
-        features: invention.details.features.map(it => it + terms_used),
-      },
-    }),
+    inventions: art.inventions.map(it => renumbered(it, inventions_used, terms_used)),
     next_invention_id: art.next_invention_id + inventions_used,
+    client: art.client.map(it => renumbered(it, inventions_used, terms_used)),
+  }
+}
+
+fn renumbered(invention: Invention, ids_used: Int, terms_used: Int) -> Invention {
+  Invention {
+    id: invention.id + ids_used,
+    details: InventionDetails {
+      ..invention.details,
+      features: invention.details.features.map(it => it + terms_used),
+    },
   }
 }

@@ -1,7 +1,7 @@
 import calls { Seen }
 import test_tabs { css }
 import server/scenarios
-import ./classroom { Classroom }
+import ./classroom { Classroom, saddle }
 import ./docket
 import ./exercises { Details }
 import ./inventions
@@ -30,6 +30,7 @@ test "an instructor loads the sample" with test_tabs {
 test "an instructor copies an exercise's terms and inventions, without its claims" with test_tabs {
   play(() => {
     room = Classroom.with_claims()
+    room.add_client([saddle])
     id = room.ida.send(Server.exercises.create(next_term))
     desk = room.ida.open_tab("/exercises/{id}")
     desk.click("Copy another exercise")
@@ -68,7 +69,7 @@ test "a student who chose a term that was then deleted doesn't claim one of the 
 // Each term's path, and then each invention's features.
 fn in_words(art: PriorArt) -> List<Text> {
   lists = art.tree.in_order().map(id => art.tree.path(id))
-    + art.inventions.map(it => it.details.features.map(id => id))
+    + art.described().map(it => it.details.features.map(id => id))
   lists.map(ids => ids.map(id => art.tree.name(id)).join("/"))
 }
 

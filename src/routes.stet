@@ -6,6 +6,7 @@ import ./account_mail
 import ./amendments
 import ./cases
 import ./claims
+import ./client_invention
 import ./docket
 import ./exercises
 import ./head_start
@@ -35,6 +36,7 @@ pub fn add(edit router: backend.Router) {
   amendments.add_routes(edit router)
   cases.add_routes(edit router)
   claims.add_routes(edit router)
+  client_invention.add_routes(edit router)
   docket.add_routes(edit router)
   exercises.add_routes(edit router)
   head_start.add_routes(edit router)

@@ -170,4 +170,7 @@ fn has_fresh_ids(was: PriorArt, now: PriorArt) -> Bool {
     and now.inventions.all(it => {
       was.invention(it.id) is not none or was.next_invention_id <= it.id < now.next_invention_id
     })
+    and (now.client is none
+      or now.client?.id == was.client?.id
+      or (now.client is some(it) and was.next_invention_id <= it.id < now.next_invention_id))
 }

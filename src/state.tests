@@ -89,6 +89,7 @@ test "a deleted term's or invention's id isn't used again" {
     PriorArt { ..art, tree: Tree { ..art.tree, next_id: 6 } },
     PriorArt { ..art, inventions: [copy bench] },
     PriorArt { ..art, inventions: [Invention { ..bench, id: 2 }] },
+    PriorArt { ..art, client: bench },
     PriorArt { ..art, next_invention_id: 1 },
   )
   expect broken_rule("ida", before: before, db => db.prior_art.put("1", reusing)) == rule

@@ -7,6 +7,7 @@ import ../../src/exercises
 import ../../src/history
 import ../../src/library
 import ../../src/overview
+import ./client_view { ClientSection }
 import ./exercise_layout { ExerciseLayout }
 import ./exercise_menu { ExerciseMenu }
 import ./head_start_card { HeadStartCard }
@@ -33,6 +34,7 @@ view OverviewScreen(exercise_id: Text) at "/exercises/{exercise_id}" in Exercise
     <HeadStartCard exercise_id={exercise_id}/>
   }
   if @exercise.code is some(code) and not @exercise.is_closed { <Invitation code={code}/> }
+  <ClientSection exercise_id={exercise_id} art={@art} may_teach={@exercise.may_teach}/>
   <dl class="stats">
     <div><dt>"Students"</dt><dd>"{@exercise.student_count}"</dd></div>
     <div><dt>"Claims waiting"</dt><dd>"{@figures.waiting}"</dd></div>

@@ -1,0 +1,133 @@
+// The card and the forms for anything that the instructor describes with the terms.
+import calls
+import drafts
+import editing { Draft }
+import widgets/dialog
+import ../../share/prior_art { Invention, InventionDetails }
+import ../../share/terms { Tree }
+import ../../src/client_invention
+import ../../src/inventions
+import ./feature_picker { FeaturePicker }
+import ./layout { Field, FormButtons, TextArea }
+import ./terms_screen { TermChips }
+
+pub table Kind | noun: Str            | on_deleting: Str {
+  earlier      | "invention"          | "Any rejection that cites it will be reopened."
+  client       | "client's invention" | "Every rejection as undisclosed will be reopened."
+}
+
+pub view InventionCard(
+  kind: Kind,
+  exercise_id: Str,
+  tree: Tree,
+  invention: Invention,
+  may_teach: Bool,
+) {
+  live details = invention.details
+  live decision = calls.deciding_on(invention)
+  var is_editing = drafts.exists("{kind.noun} {invention.id}")
+
+  action delete() {
+    skip if running
+
+    if await dialog.confirm(
+      "Delete “{@details.name}”?",
+      detail: kind.on_deleting,
+      accept: "Delete it",
+      is_destructive: true,
+    ) {
+      match kind {
+        :earlier => await Server.inventions.delete(exercise_id, @decision.seen)
+        :client => await Server.client_invention.delete(exercise_id, @decision.seen)
+      }
+    }
+  }
+
+  <article class="card stack invention">
+    <div class="title-row">
+      <h2>{@details.name}</h2>
+      if @details.year is some(year) { <span class="muted">"{year}"</span> }
+    </div>
+    if not @details.description.is_blank() { <p class="written muted">{@details.description}</p> }
+    <TermChips tree={tree} ids={@details.features}/>
+    if may_teach {
+      <div class="row card-buttons">
+        <button class="small" aria-label="Edit {@details.name}" on.click={@is_editing = true}>
+          "Edit"
+        </button>
+        <button class="small ghost" aria-label="Delete {@details.name}" on.click={delete()}>
+          "Delete"
+        </button>
+      </div>
+    }
+    if @is_editing and may_teach {
+      <EditInventionDialog
+        kind={kind}
+        exercise_id={exercise_id}
+        tree={tree}
+        invention={invention}
+        on.close={@is_editing = false}
+      />
+    }
+  </article>
+}
+
+pub view NewInventionDialog(kind: Kind, exercise_id: Str, tree: Tree, on.close) {
+  var draft = Draft<InventionDetails>.blank()
+
+  <dialog.Dialog aria-label="New {kind.noun}" on.close={on.close()}>
+    <form
+      edits={edit @draft}
+      key={exercise_id}
+      on.submit={
+        match kind {
+          :earlier => await Server.inventions.add(exercise_id, form)
+          :client => await Server.client_invention.add(exercise_id, form)
+        }
+        on.close()
+      }
+    >
+      <h2>"New {kind.noun}"</h2>
+      <drafts.Autosave name="new {kind.noun}"/>
+      <InventionFields tree={tree} invention={edit @draft}/>
+      <FormButtons accept="Add" on.cancel={on.close()}/>
+    </form>
+  </dialog.Dialog>
+}
+
+view EditInventionDialog(kind: Kind, exercise_id: Str, tree: Tree, invention: Invention, on.close) {
+  var draft = Draft.of(invention.details)
+
+  <dialog.Dialog aria-label="Edit the {kind.noun}" on.close={on.close()}>
+    <form
+      edits={edit @draft}
+      key={invention.id}
+      on.submit={
+        match kind {
+          :earlier => await Server.inventions.update(exercise_id, invention.id, form)
+          :client => await Server.client_invention.update(exercise_id, invention.id, form)
+        }
+        on.close()
+      }
+    >
+      <h2>"Edit the {kind.noun}"</h2>
+      <drafts.Autosave name="{kind.noun} {invention.id}"/>
+      <InventionFields tree={tree} invention={edit @draft}/>
+      <FormButtons accept="Save" on.cancel={on.close()}/>
+    </form>
+  </dialog.Dialog>
+}
+
+view InventionFields(tree: Tree, edit invention: Draft<InventionDetails>) {
+  <div class="name-and-year">
+    <Field label="Name" value={edit @invention.name} required autofocus autocomplete="off"/>
+    <Field label="Year" value={edit @invention.year} inputmode="numeric" autocomplete="off"/>
+  </div>
+  <FeaturePicker label="Features" tree={tree} features={edit @invention.features}/>
+  <small class="muted">"Saving reopens any ruling that the chart then stops supporting."</small>
+  <TextArea
+    label="Description"
+    hint="Only the features are compared with claims."
+    value={edit @invention.description}
+  />
+}

@@ -1,0 +1,103 @@
+import test_tabs { css }
+import server/scenarios
+import ./claims { return_by }
+import ./classroom { Classroom, described, handle, leg, pick, saddle, seat }
+import ./main { play }
+import ./management
+import ./vocabulary
+
+with scenarios
+
+test "an instructor describes the client's invention, edits it and deletes it" with test_tabs {
+  play(() => {
+    room = Classroom.with_inventions()
+    desk = room.ida.open_tab("/exercises/{room.id}")
+    desk.click("Describe the client's invention")
+    desk.type("Name", "Festival stool")
+    pick(desk, "Features", ["saddle", "handle"])
+    return_by(desk, :reload)
+    desk.click("Add")
+    expect desk.texts(css(".client h2, .client li")) == ["Festival stool", "saddle", "handle"]
+
+    desk.click("Edit Festival stool")
+    pick(desk, "Features", ["rivet"])
+    desk.click("Save")
+    tab = room.ann.open_tab("/exercises/{room.id}")
+    expect tab.texts(css(".client li")) == ["saddle", "handle", "rivet"]
+    expect tab.count(css(".client button")) == 0
+
+    desk.click("Delete Festival stool")
+    desk.click("Delete it")
+    expect desk.is_visible("Describe the client's invention")
+    tab.reload()
+    expect tab.count(css(".client")) == 0
+  })
+}
+
+test "the client's invention anticipates nothing, and can't be cited" {
+  play(() => {
+    room = Classroom.with_claims()
+    room.add_client([saddle])
+    file = room.case_file(room.bo, 4)
+    expect not file.shown.is_anticipated and file.case.chart.size == 3
+    expect room.rule(4, :anticipated(room.client().id)) fails e and e.kind is :invalid
+  })
+}
+
+test "there's one client's invention, with features that are in the tree, once each" {
+  play(() => {
+    room = Classroom.with_terms()
+    (features, reason): (List<Int>, Text) = each(
+      ([seat, 99], "One of those terms has been deleted."),
+      ([leg, leg], "“leg” is listed twice."),
+    )
+    expect room.add_client(features) fails e and e.message == reason
+    room.add_client([saddle])
+    expect room.set_client(features) fails e and e.message == reason
+    expect room.add_client([handle]) fails e and e.message.contains("already been described")
+  })
+}
+
+test "a term that the client's invention has can't be deleted" {
+  play(() => {
+    room = Classroom.with_terms()
+    room.add_client([saddle])
+    expect room.ida.send(Server.vocabulary.delete(room.id, saddle, Seen.of("saddle"))) fails e
+      and e.message == "“saddle” is a feature of “Festival stool”, so it can't be deleted."
+  })
+}
+
+test "the client's invention isn't changed from an old screen" {
+  play(() => {
+    room = Classroom.with_terms()
+    room.add_client([saddle])
+    was = room.client()
+    if each(true, false) {
+      room.set_client([handle])
+    } else {
+      room.delete_client()
+      room.add_client([saddle])
+    }
+
+    (now, change) = (room.client(), Edit.of(was.details, described("Bench", [seat])))
+    expect room.ida.send(Server.client_invention.update(room.id, was.id, change)) fails _
+    expect room.ida.send(Server.client_invention.delete(room.id, Seen.of(was))) fails _
+    expect room.client() == now
+  })
+}
+
+test "a student can't change the client's invention, and nor can anyone in a closed exercise" {
+  play(() => {
+    room = Classroom.with_terms()
+    room.add_client([saddle])
+    is_closed = each(false, true)
+    room.ida.send(Server.management.set_closed(room.id, is_closed))
+    caller = if is_closed { room.ida } else { room.ann }
+    (was, bench) = (room.client(), described("Bench", [seat]))
+    editing = Server.client_invention.update(room.id, was.id, Edit.of(was.details, bench))
+    expect caller.send(editing) fails e and e.kind is :forbidden
+    expect caller.send(Server.client_invention.add(room.id, bench)) fails e and e.kind is :forbidden
+    expect caller.send(Server.client_invention.delete(room.id, Seen.of(was))) fails e
+      and e.kind is :forbidden
+  })
+}
