@@ -67,6 +67,39 @@ pub fn columns(art: PriorArt, claimed: [TermId]) -> List<Column> {
     .sorted_by(it => -it.covered_count())
 }
 
+// The claimed features that an invention doesn't cover, in the claim's order.
+pub fn lacking(tree: Tree, invention: Invention, claimed: [TermId]) -> List<TermId> {
+  claim every wanted: TermId {
+    result.has(wanted)
+      == (claimed.has(wanted)
+        and not any feature in invention.details.features { tree.is_kind_of(feature, wanted) })
+  }
+
+  claimed.filter(wanted => not invention.details.features.any(it => tree.covers(it, wanted)))
+}
+
+// The client's invention, and the claimed features that it lacks.
+pub data Disclosure { client: Invention, lacking: List<TermId> }
+
+pub fn disclosure(art: PriorArt, claimed: [TermId]) -> Disclosure? {
+  claim result?.client == art.client
+  claim (result?.lacking.is_empty() == false) == is_undisclosed(art, claimed)
+
+  client = try art.client
+  Disclosure { client, lacking: lacking(art.tree, client, claimed) }
+}
+
+// ## What a chart means
+
+pub spec fn is_anticipated(art: PriorArt, claimed: [TermId]) -> Bool {
+  any invention in art.inventions { all_covered(art.tree, invention.details.features, claimed) }
+}
+
+pub spec fn is_undisclosed(art: PriorArt, claimed: [TermId]) -> Bool {
+  art.client is some(client) and not all_covered(art.tree, client.details.features, claimed)
+}
+
+// Whether a product that has the `earlier` features falls within the claim.
 pub spec fn all_covered(tree: Tree, earlier: [TermId], claimed: [TermId]) -> Bool {
   every wanted in claimed {
     any feature in earlier { tree.is_kind_of(feature, wanted) }

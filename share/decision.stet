@@ -10,12 +10,13 @@ pub type Decision =
   | anticipated(by: InventionId)
   | obvious(first: InventionId, second: InventionId)  // It only combines these two.
   | unclear
+  | undisclosed  // The client's invention lacks one of its features.
 
 pub fn Decision.cited(self) -> List<InventionId> {
   match self {
     :anticipated(by) => [by]
     :obvious(first, second) => [first, second]
-    :allowed | :unclear => []
+    :allowed | :unclear | :undisclosed => []
   }
 }
 
@@ -25,6 +26,7 @@ pub fn Decision.in_words(self, art: PriorArt) -> Text {
     :anticipated(by) => "Rejected as anticipated by {name(art, by)}"
     :obvious(first, second) => "Rejected as obvious from {name(art, first)} and {name(art, second)}"
     :unclear => "Rejected as unclear"
+    :undisclosed => "Rejected as undisclosed"
   }
 }
 
@@ -38,7 +40,8 @@ pub fn Decision.is_supported(self, found: Search, claimed: [TermId]) -> Bool {
   claim result == chart_supports(found.art, self, claimed)
 
   match self {
-    :allowed => not found.is_anticipated(claimed)
+    :allowed => not found.is_anticipated(claimed) and not found.is_undisclosed(claimed)
+    :undisclosed => found.is_undisclosed(claimed)
     :unclear => true
     else => found.have_every_feature(@cited(), claimed)
   }
@@ -48,9 +51,8 @@ pub fn Decision.is_supported(self, found: Search, claimed: [TermId]) -> Bool {
 
 pub spec fn chart_supports(art: PriorArt, decision: Decision, claimed: [TermId]) -> Bool {
   match decision {
-    :allowed => every invention in art.inventions {
-      not all_covered(art.tree, invention.details.features, claimed)
-    }
+    :allowed => not chart.is_anticipated(art, claimed) and not chart.is_undisclosed(art, claimed)
+    :undisclosed => chart.is_undisclosed(art, claimed)
     :anticipated(by) =>
       art.invention(by) is some(cited) and all_covered(art.tree, cited.details.features, claimed)
     :obvious(first, second) => art.invention(first) is some(one)
@@ -60,11 +62,14 @@ pub spec fn chart_supports(art: PriorArt, decision: Decision, claimed: [TermId])
   }
 }
 
-// An examiner who allows or rejects a claim by the columns on their screen is never marked as going
+// An examiner who allows or rejects a claim by what's on their screen is never marked as going
 // against the chart, and one who ignores them always is.
 pub proof fn support_agrees_with_the_columns(found: Search, claimed: [TermId], id: InventionId) {
+  spec lacks_a_feature = chart.disclosure(found.art, claimed)?.lacking.is_empty() == false
   claim Decision.allowed.is_supported(found, claimed)
-    == chart.columns(found.art, claimed).all(column => not column.anticipates())
+    == (chart.columns(found.art, claimed).all(column => not column.anticipates())
+      and not lacks_a_feature)
+  claim Decision.undisclosed.is_supported(found, claimed) == lacks_a_feature
   claim Decision.anticipated(id).is_supported(found, claimed)
     == (found.art.invention(id) is some(cited)
       and chart.column(found.art.tree, cited, claimed).anticipates())
@@ -74,4 +79,17 @@ pub proof fn support_agrees_with_the_columns(found: Search, claimed: [TermId], i
 pub proof fn support_takes_one_side(found: Search, claimed: [TermId], id: InventionId) {
   claim not (Decision.allowed.is_supported(found, claimed)
     and Decision.anticipated(id).is_supported(found, claimed))
+}
+
+// The chart never supports allowing a claim to something that the client hasn't invented.
+pub proof fn no_support_for_allowing_the_undisclosed(
+  found: Search,
+  claimed: [TermId],
+  wanted: TermId,
+) {
+  claim if found.art.client is some(client)
+      and claimed.has(wanted)
+      and Decision.allowed.is_supported(found, claimed) {
+    any feature in client.details.features { found.art.tree.is_kind_of(feature, wanted) }
+  }
 }

@@ -21,3 +21,21 @@ test "the chart never supports a citation of an invention that isn't there, but 
   expect Decision.unclear.is_supported(found, [each(seat, rivet)])
   expect Decision.allowed.is_supported(Search(art_with([])), [seat])
 }
+
+test "the chart supports allowing a claim just when it's new, and the client's invention has it all" {
+  art = art_with([[rivet], [seat, screw]])
+  found = Search(PriorArt { ..art, inventions: art.inventions[..1], client: art.inventions[1] })
+  (claimed, supported): (List<TermId>, List<Decision>) = each(
+    ([seat, fastener], [:allowed]),
+    ([fastener], [:anticipated(1)]),
+    ([seat, rivet], [:undisclosed]),
+    ([rivet], [:anticipated(1), :undisclosed]),
+  )
+
+  decisions: [Decision] = [:allowed, :anticipated(1), :anticipated(2), :undisclosed]
+  expect decisions.filter(it => it.is_supported(found, claimed)) == supported
+}
+
+test "with no client's invention, nothing is undisclosed" {
+  expect not Decision.undisclosed.is_supported(Search(art_with([[rivet]])), [seat])
+}

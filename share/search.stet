@@ -4,8 +4,12 @@ import ./chart { all_covered }
 import ./prior_art { InventionId, PriorArt }
 import ./terms { TermId, Tree }
 
-// `covered` has a set of terms for each invention, in the same order.
-pub type Search { pub readonly art: PriorArt, covered: List<Set<TermId>> }
+// `covered` has a set of terms for each earlier invention, in the same order, and `disclosed` has
+// one for the client's.
+pub type Search { pub readonly art: PriorArt, covered: List<Set<TermId>>, disclosed: Set<TermId> }
+  claim if @art.client is some(client) {
+    is_all_it_covers(@art.tree, client.details.features, @disclosed)
+  }
   claim @covered.size == @art.inventions.size
   claim every i, invention in @art.inventions {
     is_all_it_covers(@art.tree, invention.details.features, @covered[i])
@@ -19,7 +23,13 @@ spec fn is_all_it_covers(tree: Tree, earlier: [TermId], covered: Set<TermId>) ->
 
 pub fn Search.new(take art: PriorArt) -> Search {
   covered = art.inventions.map(invention => covered_terms(art.tree, invention.details.features))
-  Search { art, covered }
+  disclosed = if art.client is some(client) {
+    covered_terms(art.tree, client.details.features)
+  } else {
+    Set<TermId>()
+  }
+
+  Search { art, covered, disclosed }
 }
 
 fn covered_terms(tree: Tree, earlier: [TermId]) -> Set<TermId> {
@@ -42,6 +52,13 @@ pub fn Search.is_anticipated(self, claimed: [TermId]) -> Bool {
   })
 
   @covered.any(terms => claimed.all(term => terms.has(term)))
+}
+
+// Whether there's a client's invention, and it lacks a feature.
+pub fn Search.is_undisclosed(self, claimed: [TermId]) -> Bool {
+  claim result == chart.is_undisclosed(@art, claimed)
+
+  @art.client is not none and not claimed.all(term => @disclosed.has(term))
 }
 
 // Whether these inventions all exist, and have every feature between them.

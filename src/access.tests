@@ -246,6 +246,7 @@ fn use_every_route(room: Classroom, name: Str) {
 
   next_id = room.ida.send(Server.exercises.create(Details { title: "Next {name}", brief: name }))
   room.ida.send(Server.head_start.copy_from(next_id, room.id))
+  room.delete_client()
+  room.add_client([1])
   room.move_term(3, under: 1)
-  Classroom { ..room, id: next_id }.delete_client()
 }

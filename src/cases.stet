@@ -1,6 +1,6 @@
 // One claim as the whole class sees it, with its chart and its ruling.
 import server/backend { User }
-import ../share/chart { Column }
+import ../share/chart { Column, Disclosure }
 import ../share/decision { Decision, chart_supports }
 import ../share/prior_art { PriorArt }
 import ../share/search { Search }
@@ -22,7 +22,8 @@ pub data Case {
   id: ClaimId,
   wordings: List<Wording>,  // The claim's own, after those of the claims that it builds on.
   chart: List<Column>,
-  term_names: List<(TermId, Text)>,  // Of each term in those two.
+  disclosure: Disclosure?,
+  term_names: List<(TermId, Text)>,  // Of each term in the wordings and the chart.
   revision: Int,
 }
 
@@ -36,6 +37,7 @@ pub fn case_of(art: PriorArt, filings: Application, id: ClaimId) -> Case {
     id,
     wordings: filings.chain(id.number).map(base => filings.get(base).wording),
     chart: columns,
+    disclosure: chart.disclosure(art, features),
     term_names: named(art.tree, features + in_cells),
     revision: filings.get(id.number).revision,
   }
@@ -60,6 +62,7 @@ spec fn Case.shows(self, art: PriorArt, filings: Application) -> Bool {
     and @wordings.map(wording => some(wording))
       == filings.chain(@id.number).map(base => filings.claims.get(base)?.wording)
     and @chart == chart.columns(art, features)
+    and @disclosure == chart.disclosure(art, features)
     and every term in features { @term_names.has((term, art.tree.name(term))) }
 }
 
@@ -129,7 +132,9 @@ spec fn is_charted(file: CaseFile, db: State, id: ClaimId) -> Bool {
   features = filings.features(id.number)
   file.shown.features == features
     and file.case.chart == chart.columns(art, features)
-    and file.shown.is_anticipated == not chart_supports(art, :allowed, features)
+    and file.case.disclosure == chart.disclosure(art, features)
+    and file.shown.is_anticipated == chart.is_anticipated(art, features)
+    and file.shown.is_undisclosed == chart.is_undisclosed(art, features)
     and file.ruling?.decision == filings.ruling(id.number)?.decision
     and if file.ruling is some(ruling) {
       ruling.is_supported == chart_supports(art, ruling.decision, features)

@@ -28,6 +28,7 @@ pub data ShownClaim {
   features: List<TermId>,  // With those that it inherits.
   standing: Standing,
   is_anticipated: Bool,
+  is_undisclosed: Bool,
 }
 
 pub fn shown(search: Search, filings: Application, number: Int) -> ShownClaim {
@@ -38,6 +39,7 @@ pub fn shown(search: Search, filings: Application, number: Int) -> ShownClaim {
     wording: filed.wording,
     chain: filings.chain(number),
     is_anticipated: search.is_anticipated(features),
+    is_undisclosed: search.is_undisclosed(features),
     features,
     standing: standing(filed.status),
   }

@@ -4,6 +4,7 @@ import ./claims { return_by }
 import ./classroom { Classroom, described, handle, leg, pick, saddle, seat }
 import ./main { play }
 import ./management
+import ./rulings
 import ./vocabulary
 
 with scenarios
@@ -99,5 +100,26 @@ test "a student can't change the client's invention, and nor can anyone in a clo
     expect caller.send(Server.client_invention.add(room.id, bench)) fails e and e.kind is :forbidden
     expect caller.send(Server.client_invention.delete(room.id, Seen.of(was))) fails e
       and e.kind is :forbidden
+  })
+}
+
+test "nobody rules from a screen that has the client's invention as it used to be" {
+  play(() => {
+    room = Classroom.with_claims()
+    change = each("add", "edit", "delete", "move a term")
+    if change != "add" { room.add_client([saddle, leg]) }
+    room.file(room.ann, none, [handle])
+    room.move_term(saddle, under: handle)
+    seen = room.seen(5)
+    match change {
+      "add" => room.add_client([saddle])
+      "edit" => room.set_client([seat])
+      "delete" => room.delete_client()
+      else => room.move_term(saddle, under: seat)
+    }
+
+    expect room.seen(5).value.chart == seen.value.chart
+    expect room.bo.send(Server.rulings.rule(seen, :allowed, "")) fails e
+      and e.code == "changed_elsewhere"
   })
 }

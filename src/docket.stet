@@ -1,6 +1,7 @@
 // Every claim in an exercise, and which one to examine next.
 import fields
 import server/backend { User }
+import ../share/chart
 import ../share/decision { chart_supports }
 import ../share/search { Search }
 import ./access { Seat }
@@ -16,6 +17,7 @@ pub data DocketRow {
   author: Text,
   feature_count: Int,
   is_anticipated: Bool,
+  is_undisclosed: Bool,
   standing: Standing,
   examiner: Text,
   is_against_chart: Bool,
@@ -37,7 +39,8 @@ spec fn is_charted(listed: DocketRow, db: State, exercise_id: Str) -> Bool {
   art = db.prior_art_of(exercise_id)
   filings = db.on_file(exercise_id, listed.id.author_id)
   features = filings.features(listed.id.number)
-  listed.is_anticipated == not chart_supports(art, :allowed, features)
+  listed.is_anticipated == chart.is_anticipated(art, features)
+    and listed.is_undisclosed == chart.is_undisclosed(art, features)
     and listed.is_against_chart
       == (filings.ruling(listed.id.number) is some(ruling)
         and not chart_supports(art, ruling.decision, features))
@@ -88,6 +91,7 @@ fn row(db: State, search: Search, filings: Application, id: ClaimId) -> DocketRo
     author: account.name_of(db, id.author_id),
     feature_count: features.size,
     is_anticipated: search.is_anticipated(features),
+    is_undisclosed: search.is_undisclosed(features),
     standing: claims.standing(filed.status),
     examiner: ruling.map(it => account.name_of(db, it.examiner_id)) else "",
     is_against_chart: ruling is some(made) and not made.decision.is_supported(search, features),

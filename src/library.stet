@@ -90,13 +90,14 @@ fn reopen_undermined(edit filings: Application, was: Search, now: Search, at: Mo
   undermined
 }
 
-// A ruling that was already against the chart stands, unless an invention that it cites has gone.
+// A ruling that was already against the chart stands, unless an invention that it needs has gone.
 fn is_undermined(filings: Application, number: Int, was: Search, now: Search) -> Bool {
   claim result == loses_its_ground(filings, number, was.art, now.art)
 
   ruling = filings.ruling(number) else return false
   (decision, features) = (ruling.decision, filings.features(number))
   decision.cited().any(id => now.art.invention(id) is none)
+    or (decision is :undisclosed and now.art.client is none)
     or (decision.is_supported(was, features) and not decision.is_supported(now, features))
 }
 

@@ -6,6 +6,7 @@ spec fn loses_its_ground(filings: Application, number: Int, was: PriorArt, now: 
   features = filings.features(number)
   filings.ruling(number) is some(ruling)
     and ((any id in ruling.decision.cited() { now.invention(id) is none })
+      or (ruling.decision is :undisclosed and now.client is none)
       or (chart_supports(was, ruling.decision, features)
         and not chart_supports(now, ruling.decision, features)))
 }

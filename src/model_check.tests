@@ -9,6 +9,7 @@ import ./application { Appeal, Wording, worded }
 import ./cases { Case, ClaimId }
 import ./claims { Standing }
 import ./classroom { Classroom, amending, described }
+import ./client_invention
 import ./docket
 import ./events { Event }
 import ./exercises
@@ -78,6 +79,16 @@ fn Class.send(self, model: Model, step: Step) {
     }
     :delete_invention(number) =>
       ida.send(Server.inventions.delete(id, Seen.of(invention(model, number))))
+    :add_client(terms) => @room.add_client(features(terms))
+    :change_client(terms) => {
+      was = @room.art().client else invention(model, 1)
+      change = Edit.of(was.details, described("Festival stool", features(terms)))
+      _ = ida.send(Server.client_invention.update(id, was.id, change))
+    }
+    :delete_client => {
+      was = @room.art().client else invention(model, 1)
+      ida.send(Server.client_invention.delete(id, Seen.of(was)))
+    }
     :add_term(under) => ida.send(Server.vocabulary.add(id, under, "term {model.next_term}"))
     :move_term(term, under) => {
       was = TermDetails {
@@ -125,6 +136,7 @@ fn decision(verdict: Verdict) -> Decision {
     :anticipated(id) => :anticipated(id)
     :obvious(first, second) => :obvious(first, second)
     :unclear => :unclear
+    :undisclosed => :undisclosed
   }
 }
 
@@ -147,6 +159,7 @@ fn expected_docket(class: Class, model: Model) -> List<docket.DocketRow> {
         author: names[author],
         feature_count: model.features(author, i + 1).size,
         is_anticipated: model.is_anticipated(author, i + 1),
+        is_undisclosed: model.is_undisclosed(author, i + 1),
         standing: standing(plain),
         examiner: plain.ruling.map(it => names[it.examiner]) else "",
         is_against_chart: plain.ruling is some(it)
@@ -168,6 +181,7 @@ fn Class.compare_prior_art(self, model: Model) {
   expect art.tree.terms.map((id, term) => (id, term.parent))
     == model.parents.map((id, parent) => (id, parent))
   expect art.inventions == model.inventions.keys().map(id => invention(model, id))
+  expect art.client?.details.features == model.client.map(terms => features(terms))
 }
 
 fn Class.compare_figures(self, model: Model) {
@@ -210,6 +224,7 @@ fn Class.compare_claim(self, model: Model, author: Student, number: Int) {
   expect file.dependents.map(it => it.number) == model.dependents(author, number)
   expect file.shown.standing == standing(plain)
   expect file.case.chart.any(it => it.anticipates()) == model.is_anticipated(author, number)
+  expect (file.case.disclosure?.lacking.is_empty() == false) == model.is_undisclosed(author, number)
   expect file.ruling.map(it => (it.decision, it.is_supported, plain_appeal(it.appeal)))
     == plain.ruling.map(
       it => (decision(it.verdict), model.supports(it.verdict, author, number), it.appeal)
@@ -344,6 +359,12 @@ const tour: List<Step> = [
   :remove_and_reopen(1),
   :join(0),
   :join(1),
+  :rule(1, 0, 2, :allowed),
+  :add_client([4]),
+  :rule(1, 0, 1, :undisclosed),
+  :rule(1, 0, 2, :undisclosed),
+  :change_client([4, 6]),
+  :delete_client,
 ]
 
 test "the server agrees with the model at each point of a tour through every kind of step" {
@@ -363,12 +384,20 @@ fn random_step(edit rng: Rng, model: Model) -> Step {
   base: Number? = Number.of(rng.below(4))
   under: Term? = Term.of(rng.below(14))
   terms: Terms = List.filled_by(1 + rng.below(2), _ => Term(1 + rng.below(10)))
-  verdicts: [Verdict] = [:allowed, :allowed, :anticipated(cited), :obvious(cited, other), :unclear]
-  match rng.below(33) {
+  product = restated(model, author, number) else terms  // It falls within that claim.
+  verdicts: [Verdict] = [
+    :allowed,
+    :allowed,
+    :anticipated(cited),
+    :obvious(cited, other),
+    :unclear,
+    :undisclosed,
+  ]
+  match rng.below(36) {
     0 => :file(by, base, terms)
     1..=2 => :amend(by, number, base, terms)
     3 => if rng.chance(0.3) { :withdraw(by, number) } else { :restart }
-    4..=11 => :rule(by, author, number, verdicts[rng.below(5)])
+    4..=11 => :rule(by, author, number, verdicts[rng.below(6)])
     12..=14 => :appeal(by, author, number)
     15..=16 => :uphold(author, number)
     17 => :reopen(author, number)
@@ -382,6 +411,9 @@ fn random_step(edit rng: Rng, model: Model) -> Step {
     27..=28 => :retitle(by, number)
     29..=30 => :amend(by, number, base, restated(model, by, number) else terms)
     31 => if rng.chance(0.4) { :remove_and_reopen(by) } else { :join(by) }
+    32 => :add_client(product)
+    33 => :change_client(product)
+    34 => if rng.chance(0.5) { :delete_client } else { :change_client(terms) }
     else => :set_closed(rng.chance(0.2))
   }
 }

@@ -6,7 +6,7 @@ pub type Number = Int where 1 <= it <= 4
 pub type Term = Int where 1 <= it <= 10  // The tenth is there once a step has added it.
 pub type Terms = List<Term> where 1 <= it.size <= 3
 pub type Cited = Int where 1 <= it <= 5
-pub type Verdict = allowed | anticipated(Cited) | obvious(Cited, Cited) | unclear
+pub type Verdict = allowed | anticipated(Cited) | obvious(Cited, Cited) | unclear | undisclosed
 
 pub type Step =
   | file(by: Student, base: Number?, terms: Terms)
@@ -20,6 +20,9 @@ pub type Step =
   | invent(terms: Terms)
   | change_invention(id: Cited, terms: Terms)
   | delete_invention(id: Cited)
+  | add_client(terms: Terms)
+  | change_client(terms: Terms)
+  | delete_client
   | add_term(under: Term?)
   | move_term(term: Term, under: Term?)
   | delete_term(term: Term)
@@ -58,6 +61,7 @@ pub data Model {
   students: List<PlainStudent> = [PlainStudent {}, PlainStudent {}],
   parents: Map<Int, Int?> = Map.of(first_terms, pair => pair),
   inventions: Map<Int, Terms> = Map(),
+  client: Terms? = none,
   next_invention: Int = 1,
   next_term: Int = 10,
   is_closed: Bool = false,
@@ -103,17 +107,26 @@ pub fn Model.is_anticipated(self, author: Student, number: Int) -> Bool {
   @inventions.keys().any(id => @have_it_all([id], author, number))
 }
 
+fn Model.falls_within(self, product: Terms, author: Student, number: Int) -> Bool {
+  @features(author, number).all(claimed => product.any(term => @covers(term, claimed)))
+}
+
+pub fn Model.is_undisclosed(self, author: Student, number: Int) -> Bool {
+  @client is some(client) and not @falls_within(client, author, number)
+}
+
 fn citations(verdict: Verdict) -> List<Int> {
   match verdict {
     :anticipated(id) => [id]
     :obvious(first, second) => [first, second]
-    :allowed | :unclear => []
+    :allowed | :unclear | :undisclosed => []
   }
 }
 
 pub fn Model.supports(self, verdict: Verdict, author: Student, number: Int) -> Bool {
   match verdict {
-    :allowed => not @is_anticipated(author, number)
+    :allowed => not @is_anticipated(author, number) and not @is_undisclosed(author, number)
+    :undisclosed => @is_undisclosed(author, number)
     :unclear => true
     else => @have_it_all(citations(verdict), author, number)
   }
@@ -138,6 +151,9 @@ pub fn Model.take_step(edit self, step: Step) -> Bool {
     :invent(_)
       | :change_invention(_, _)
       | :delete_invention(_)
+      | :add_client(_)
+      | :change_client(_)
+      | :delete_client
       | :add_term(_)
       | :move_term(_, _)
       | :delete_term(_) => @change_prior_art(step)
@@ -240,6 +256,7 @@ fn Model.rule(edit self, by: Student, author: Student, number: Int, verdict: Ver
   if by == author or not @is_live(author, number) { return false }
   if @claim_of(author, number)?.ruling is not none { return false }
   if citations(verdict).any(id => not @inventions.has(id)) { return false }
+  if verdict is :undisclosed and @client is none { return false }
   if verdict is :obvious(first, second) and first == second { return false }
 
   is_supported = @supports(verdict, author, number)
@@ -302,6 +319,12 @@ fn Model.change_prior_art(edit self, step: Step) -> Bool {
     :change_invention(id, terms) if @inventions.has(id) and @may_list(terms) =>
       @inventions[id] = terms
     :delete_invention(id) if @inventions.has(id) => @inventions.retain((other, _) => other != id)
+    :add_client(terms) if @client is none and @may_list(terms) => {
+      @client = terms
+      @next_invention += 1
+    }
+    :change_client(terms) if @client is not none and @may_list(terms) => @client = terms
+    :delete_client if @client is not none => @client = none
     :add_term(under) if @may_put_under(@next_term, under) => {
       @parents[@next_term] = under
       @next_term += 1
@@ -325,6 +348,7 @@ fn Model.may_put_under(self, term: Int, under: Term?) -> Bool {
 fn Model.is_used(self, term: Term) -> Bool {
   @parents.any((_, parent) => parent == term)
     or @inventions.any((_, terms) => terms.has(term))
+    or @client?.has(term) == true
     or @students.any(student => student.claims.any(it => it.terms.has(term)))
 }
 
@@ -333,6 +357,7 @@ fn Model.reopen_undermined(edit self, before: Model) {
     for i, was in before.students[author].claims {
       (number, verdict) = (i + 1, was.ruling?.verdict else continue)
       if citations(verdict).any(id => not @inventions.has(id))
+          or (verdict is :undisclosed and @client is none)
           or (before.supports(verdict, author, number) and not @supports(verdict, author, number)) {
         _ = @reopen(author, number, "reopened by the prior art")
       }

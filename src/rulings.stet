@@ -50,6 +50,10 @@ fn check_grounds(art: PriorArt, decision: Decision, reasons: Str) {
     fail calls.invalid("Give your reasons, so that the author can answer them.", field: "reasons")
   }
 
+  if decision is :undisclosed and art.client is none {
+    fail calls.invalid("There's no client's invention for the claim to describe.")
+  }
+
   if decision.cited().any(id => art.invention(id) is none) {
     fail calls.invalid("That invention has been deleted.")
   }

@@ -36,6 +36,8 @@ test "a rejection needs reasons, and cites inventions that exist" {
     refused: List<(Decision, Remarks, Text)> = [
       (:unclear, " ", "Give your reasons"),
       (:anticipated(99), "See it.", "has been deleted"),
+      (:undisclosed, " ", "Give your reasons"),
+      (:undisclosed, "See it.", "no client's invention"),
       (:obvious(camp_stool, camp_stool), "See it.", "two different inventions"),
     ]
 

@@ -177,7 +177,7 @@ fn correct_claim_1(edit db: State) {
 
 test "a correction ends no ruling but its own claim's rejection as unclear" {
   number = each(1, 2)
-  decision = each(Decision.allowed, :anticipated(1), :obvious(1, 2), :unclear)
+  decision = each(Decision.allowed, :anticipated(1), :obvious(1, 2), :unclear, :undisclosed)
   var before = classroom()
   edit_claims(edit before, "ann", own => own.rule(number, Ruling { ..allowed_by("bo"), decision }))
   expect broken_rule("ann", before: before, db => correct_claim_1(edit db)) is none
