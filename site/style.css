@@ -28,6 +28,7 @@ blockquote.written { margin: 0; padding-inline-start: 0.75rem; border-inline-sta
 .eyebrow { color: var(--muted-foreground); font-size: 0.75rem; font-weight: 600; letter-spacing: 0.06em; text-transform: uppercase }
 .beside { display: grid; grid-template-columns: repeat(auto-fit, minmax(min(21rem, 100%), 1fr)); gap: 1.5rem; align-items: start }
 .badges { display: inline-flex; flex-wrap: wrap; gap: 0.25rem }
+.answers { display: inline-flex; flex-wrap: wrap; gap: 0 0.75rem }
 .chips { display: flex; flex-wrap: wrap; gap: 0.375rem; margin: 0; padding: 0; list-style: none }
 .chips > li { margin: 0; padding: 0.125rem 0.625rem; border-radius: 1rem; background: var(--muted); font-size: 0.875rem; overflow-wrap: anywhere }
 .facts { margin-block: 0; display: grid; grid-template-columns: 1fr; gap: 0.375rem }
@@ -53,7 +54,7 @@ blockquote.written { margin: 0; padding-inline-start: 0.75rem; border-inline-sta
 
 /* Inventions */
 .title-row { display: flex; align-items: baseline; justify-content: space-between; gap: 1rem; overflow-wrap: anywhere }
-.client { --gap: 0.5rem }
+.client { --gap: 0.5rem; overflow-wrap: anywhere }
 .card-buttons { margin-top: auto }
 .name-and-year { display: grid; grid-template-columns: 1fr 6rem; gap: 1rem }
 /* The widget would make its list as wide as the field, which would hide the chart under it. */
@@ -75,8 +76,8 @@ blockquote.written { margin: 0; padding-inline-start: 0.75rem; border-inline-sta
 .claim-form { max-width: none; grid-template-columns: minmax(0, 1fr) }
 
 /* The claim chart */
-.verdict { max-width: none; --tone: var(--success); padding: 0.75rem 1rem; border-inline-start: 4px solid var(--tone); border-radius: 0.25rem; background: color-mix(in srgb, var(--tone) 10%, var(--card)); overflow-wrap: anywhere }
-.verdict.anticipated { --tone: var(--destructive) }
+.verdict, .disclosure { max-width: none; --tone: var(--success); padding: 0.75rem 1rem; border-inline-start: 4px solid var(--tone); border-radius: 0.25rem; background: color-mix(in srgb, var(--tone) 10%, var(--card)); overflow-wrap: anywhere }
+.verdict.anticipated, .disclosure.undisclosed { --tone: var(--destructive) }
 .chart-scroll { overflow-x: auto; border: 1px solid var(--border); border-radius: var(--radius); background: var(--card) }
 .chart { width: 100%; margin: 0; border-collapse: separate; border-spacing: 0 }
 .chart :is(th, td) { min-width: 7.5rem; padding: 0.5rem 0.75rem; border: 0; border-block-end: 1px solid var(--border); border-inline-end: 1px solid var(--border); color: var(--foreground); text-align: start; vertical-align: middle; white-space: normal }

@@ -1,7 +1,7 @@
 import test_tabs { css }
 import server/scenarios
 import ./claims { return_by }
-import ./classroom { Classroom, described, handle, leg, pick, saddle, seat }
+import ./classroom { Classroom, described, handle, leg, pick, rivet, saddle, seat, table_rows }
 import ./main { play }
 import ./management
 import ./rulings
@@ -121,5 +121,62 @@ test "nobody rules from a screen that has the client's invention as it used to b
     expect room.seen(5).value.chart == seen.value.chart
     expect room.bo.send(Server.rulings.rule(seen, :allowed, "")) fails e
       and e.code == "changed_elsewhere"
+  })
+}
+
+// ## Undisclosed claims
+
+test "the form shows the client's invention, and names what it lacks" with test_tabs {
+  play(() => {
+    room = Classroom.with_inventions()
+    room.add_client([saddle, leg])
+    room.file(room.ann, none, [handle])
+    tab = room.ann.open_tab(room.address("claims/new"))
+    expect tab.texts(css(".client b, .client li")) == ["Festival stool", "saddle", "leg"]
+    tab.type("Title", "Perch")
+    pick(tab, "Features", ["seat"])
+    expect tab.texts(css(".disclosure"))
+      == ["Disclosed. The client's invention, Festival stool, has every feature."]
+
+    tab.type("Builds on", "Claim 1: A stool")
+    pick(tab, "Features", ["folding leg"])
+    verdict =
+      "Undisclosed. The client's invention, Festival stool, lacks “handle” and “folding leg”."
+    expect tab.texts(css(".disclosure")) == [verdict]
+    tab.click("File the claim")
+    expect tab.address() == room.case_address(2) and tab.texts(css(".disclosure")) == [verdict]
+  })
+}
+
+test "the docket and the author's list mark each undisclosed claim" with test_tabs {
+  play(() => {
+    room = Classroom.with_claims()
+    room.add_client([saddle, rivet])
+    expect table_rows(room.bo.open_tab(room.address("docket"))) == [
+      "1. A stool|ann|2|Anticipated|Waiting|",
+      "2. A stool|ann|3|Anticipated Undisclosed|Waiting|",
+      "3. A stool|ann|4|New Undisclosed|Waiting|",
+      "4. A stool|ann|1|New|Waiting|",
+    ]
+    expect room.ann.open_tab(room.address("claims")).texts(css(".answers"))
+      == ["Anticipated", "Anticipated Undisclosed", "New Undisclosed", "New"]
+  })
+}
+
+test "an examiner is warned against allowing an undisclosed claim, and rejects it" with test_tabs {
+  play(() => {
+    room = Classroom.with_claims()
+    tab = room.bo.open_tab(room.case_address(4))
+    expect not tab.is_visible("Reject as undisclosed") and tab.count(css(".disclosure")) == 0
+    room.add_client([seat])
+    tab.reload()
+    tab.click("Allow")
+    expect tab.has_text(css(".ruling-form"), "The chart doesn't support that.")
+    tab.click("Reject as undisclosed")
+    tab.type("Reasons", "The client has no saddle.")
+    expect not tab.has_text(css("main"), "doesn't support")
+    tab.click("Issue the ruling")
+    expect tab.texts(css(".ruling h2")) == ["Rejected as undisclosed"]
+    expect not tab.has_text(css("main"), "doesn't support")
   })
 }

@@ -8,7 +8,7 @@ import ../../src/docket
 import ../../src/history
 import ../../src/library
 import ./author_buttons { AuthorButtons }
-import ./chart_view { ClaimChart }
+import ./chart_view { ClaimChart, DisclosureVerdict }
 import ./claim_parts { ClaimText, ExamineNext, StandingBadge, case_address }
 import ./exercise_layout { ExerciseLayout }
 import ./history_view { History }
@@ -38,6 +38,7 @@ view CaseScreen(
     if @file.may_amend { <AuthorButtons file={@file}/> }
   </header>
   <ClaimChain tree={@art.tree} file={@file}/>
+  <DisclosureVerdict tree={@art.tree} disclosure={@file.case.disclosure}/>
   <ClaimChart
     tree={@art.tree}
     features={@file.shown.features}

@@ -1,6 +1,6 @@
 // A claim chart has a row for each claimed feature, and a column for each earlier invention.
 import icons { Icon }
-import ../../share/chart { Cell, Column }
+import ../../share/chart { Cell, Column, Disclosure }
 import ../../share/terms { TermId, Tree }
 import ../../src/claims { ShownClaim }
 
@@ -77,7 +77,7 @@ view Verdict(tree: Tree, features: [TermId], columns: [Column]) {
       "{in_words(names)} {if names.size == 1 { "already has" } else { "each already have" }} every feature."
     } else if columns.first() is some(closest) {
       <strong>"New. "</strong>
-      "No single invention has every feature. The closest, {closest.invention.details.name}, lacks {in_words(lacking(tree, features, closest))}."
+      "No single invention has every feature. The closest, {closest.invention.details.name}, lacks {quoted(tree, lacking(features, closest))}."
     } else {
       <strong>"New. "</strong>
       "There are no earlier inventions to compare it with."
@@ -85,14 +85,32 @@ view Verdict(tree: Tree, features: [TermId], columns: [Column]) {
   </p>
 }
 
-fn lacking(tree: Tree, features: [TermId], column: Column) -> List<Text> {
-  var names = List<Text>()
+// Whether the claim describes the client's invention, if there is one.
+pub view DisclosureVerdict(tree: Tree, disclosure: Disclosure?) {
+  found = disclosure else return
+  name = found.client.details.name
+
+  <p class="disclosure" class.undisclosed={not found.lacking.is_empty()} role="status">
+    if found.lacking.is_empty() {
+      <strong>"Disclosed. "</strong>
+      "The client's invention, {name}, has every feature."
+    } else {
+      <strong>"Undisclosed. "</strong>
+      "The client's invention, {name}, lacks {quoted(tree, found.lacking)}."
+    }
+  </p>
+}
+
+fn lacking(features: [TermId], column: Column) -> List<TermId> {
+  var terms = List<TermId>()
   for row, feature in features {
-    if column.cells.get(row) is not some(:covered(_)) { names.push("“{tree.name(feature)}”") }
+    if column.cells.get(row) is not some(:covered(_)) { terms.push(feature) }
   }
 
-  names
+  terms
 }
+
+fn quoted(tree: Tree, terms: [TermId]) -> Text { in_words(terms.map(it => "“{tree.name(it)}”")) }
 
 // Joins names as in "A, B and C".
 pub fn in_words(names: [Text]) -> Text {

@@ -12,8 +12,9 @@ import ../../src/cases { CaseFile, ClaimId }
 import ../../src/claims { ShownClaim }
 import ../../src/library
 import ./case_screen { RulingCard }
-import ./chart_view { ClaimChart, in_words }
+import ./chart_view { ClaimChart, DisclosureVerdict, in_words }
 import ./claim_parts { case_address }
+import ./client_view { ClientSummary }
 import ./exercise_layout { ExerciseLayout }
 import ./feature_picker { FeaturePicker, chosen_ids }
 import ./layout { Field, FormButtons, TextArea }
@@ -135,6 +136,7 @@ view WordingFields(art: PriorArt, earlier: [ShownClaim], edit wording: Draft<Wor
   live inherited = @base?.features else []
   live features = included_features(earlier, @wording)
 
+  <ClientSummary art={art}/>
   <div class="beside">
     <Field
       label="Title"
@@ -168,6 +170,7 @@ view WordingFields(art: PriorArt, earlier: [ShownClaim], edit wording: Draft<Wor
   if @features.is_empty() {
     <p class="empty">"Choose a feature, and it's charted against the earlier inventions here."</p>
   } else {
+    <DisclosureVerdict tree={art.tree} disclosure={chart.disclosure(art, @features)}/>
     <ClaimChart
       tree={art.tree}
       features={@features}

@@ -46,12 +46,15 @@ pub view StandingBadge(standing: Standing) {
   </span>
 }
 
-pub view ChartAnswer(is_anticipated: Bool) {
-  if is_anticipated {
-    <span class="status danger">"Anticipated"</span>
-  } else {
-    <span class="status success">"New"</span>
-  }
+pub view ChartAnswer(is_anticipated: Bool, is_undisclosed: Bool) {
+  <span class="answers">
+    if is_anticipated {
+      <span class="status danger">"Anticipated"</span>
+    } else {
+      <span class="status success">"New"</span>
+    }
+    if is_undisclosed { <span class="status danger">"Undisclosed"</span> }
+  </span>
 }
 
 pub view ExamineNext(queue: Queue) {

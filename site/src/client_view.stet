@@ -3,6 +3,7 @@ import drafts
 import icons { Icon }
 import ../../share/prior_art { PriorArt }
 import ./invention_parts { InventionCard, NewInventionDialog }
+import ./terms_screen { TermChips }
 
 pub view ClientSection(exercise_id: Str, art: PriorArt, may_teach: Bool) {
   var is_adding = drafts.exists("new client's invention")
@@ -35,4 +36,15 @@ pub view ClientSection(exercise_id: Str, art: PriorArt, may_teach: Bool) {
       on.close={@is_adding = false}
     />
   }
+}
+
+// A shorter card, for the form in which a claim is written.
+pub view ClientSummary(art: PriorArt) {
+  details = art.client?.details else return
+
+  <div class="card stack client">
+    <p><span class="muted">"The client's invention: "</span><b>{details.name}</b></p>
+    if not details.description.is_blank() { <p class="written muted">{details.description}</p> }
+    <TermChips tree={art.tree} ids={details.features}/>
+  </div>
 }

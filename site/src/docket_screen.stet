@@ -62,7 +62,10 @@ view DocketScreen(
         "title" => <a class="row-link" href={case_address(row.id)}>
           "{row.id.number}. {row.title}"
         </a>
-        "is_anticipated" => <ChartAnswer is_anticipated={row.is_anticipated}/>
+        "is_anticipated" => <ChartAnswer
+          is_anticipated={row.is_anticipated}
+          is_undisclosed={row.is_undisclosed}
+        />
         "standing" => <StandingCell row={row}/>
         else => "{@table.cell_text(row, field)}"
       }

@@ -67,7 +67,7 @@ view ClaimCard(id: ClaimId, tree: Tree, shown: ShownClaim, may_write: Bool) {
       <ClaimText tree={tree} wording={shown.wording}/>
       if not is_withdrawn {
         <div class="row">
-          <ChartAnswer is_anticipated={shown.is_anticipated}/>
+          <ChartAnswer is_anticipated={shown.is_anticipated} is_undisclosed={shown.is_undisclosed}/>
           <small class="muted">
             "{shown.features.size.with_noun("feature", "features")} in all"
           </small>

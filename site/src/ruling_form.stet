@@ -14,6 +14,11 @@ table Ground  | label: Str              | hint: Str                             
   anticipated | "Reject as anticipated" | "One invention already has every feature."     | 1
   obvious     | "Reject as obvious"     | "Anyone would think of combining two of them." | 2
   unclear     | "Reject as unclear"     | "The features don't add up to an invention."   | 0
+  undisclosed | "Reject as undisclosed" | "The client's invention lacks a feature."      | 0
+}
+
+fn Ground.is_offered(self, art: PriorArt) -> Bool {
+  @cites <= art.inventions.size and (self is not :undisclosed or art.client is not none)
 }
 
 // It's none until the inventions that the ground needs have been chosen.
@@ -23,6 +28,7 @@ fn decided(ground: Ground, first: InventionId?, second: InventionId?) -> Decisio
     :anticipated => :anticipated(try first)
     :obvious => :obvious(try first, try second)
     :unclear => :unclear
+    :undisclosed => :undisclosed
   }
 }
 
@@ -47,7 +53,7 @@ pub view RulingForm(art: PriorArt, file: CaseFile) {
   <form class="card ruling-form" on.submit={send(form)}>
     <h2>"Your ruling"</h2>
     <fieldset class="grounds" aria-label="Decision">
-      for option in Ground.all if option.cites <= art.inventions.size {
+      for option in Ground.all if option.is_offered(art) {
         <label>
           <input
             type="radio"
