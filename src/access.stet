@@ -8,7 +8,7 @@ import ./application { Application }
 import ./events { Entry }
 import ./join_code
 import ./roles { Role }
-import ./state { Exercise, HistoryKey, State }
+import ./state { Exercise, HistoryKey, Rivals, State }
 
 pub type SeatKind = instructor | student
 
@@ -18,6 +18,7 @@ pub check Seat {
   pub readonly user_id: Text,
   pub readonly kind: SeatKind,
   pub readonly is_closed: Bool,
+  pub readonly may_see_rivals: Bool,
   reader: Reader,
 } where reader.owner == exercise_id
 
@@ -39,6 +40,7 @@ fn find_seat(db: State, user_id: Str, rank: Int, exercise_id: Str) -> Seat? {
     found.is_closed == row.is_closed
       and (found.kind is :instructor)
         == (row.instructor_id == user_id and rank >= Role.instructor.rank())
+      and found.may_see_rivals == (found.kind is :instructor or row.are_rivals_revealed)
   }
 
   exercise = try db.exercises.get(exercise_id)
@@ -50,6 +52,7 @@ fn find_seat(db: State, user_id: Str, rank: Int, exercise_id: Str) -> Seat? {
     user_id,
     kind,
     is_closed: exercise.is_closed,
+    may_see_rivals: teaches or exercise.are_rivals_revealed,
     reader: private_rows.read_as(exercise_id),
   }
 }
@@ -78,8 +81,8 @@ pub fn seats(db: State, user: User) -> List<Seat> {
 }
 
 pub type Action =
-  | manage     // See the code and the class's progress, and change the settings and the roster.
-  | teach      // Change the terms and the inventions, and review rulings.
+  | manage     // See the code and the progress, change the settings and roster, and reveal rivals.
+  | teach      // Change the terms, the inventions and the rivals, and review rulings.
   | take_part  // Write claims, and rule on other people's.
 
 // The first row that matches wins.
@@ -139,6 +142,17 @@ pub fn exercise_to_join(db: State, tx: Tx, code: Str) -> Text {
 }
 
 pub fn prior_art(db: State, seat: Seat) -> PriorArt { db.prior_art_of(seat.exercise_id) }
+
+// The refusal is the same whether or not there are any.
+pub fn rivals(db: State, seat: Seat) -> Rivals {
+  claim succeeds == seat.may_see_rivals
+
+  if not seat.may_see_rivals {
+    fail calls.forbidden("Any rivals are secret until the instructor reveals them.")
+  }
+
+  db.rivals_of(seat.exercise_id)
+}
 
 // ## Claims
 // Everyone in an exercise may read all of its claims.

@@ -18,6 +18,7 @@ import ./management
 import ./people { invited }
 import ./reset
 import ./reviews
+import ./rivals
 import ./rulings
 import ./vocabulary { TermDetails }
 
@@ -157,6 +158,9 @@ fn pry(room: Classroom, outsider: TestClient, id: ClaimId) {
     Server.client_invention.update(room.id, first.id, Edit.of(first.details, details))
   )
   _ = outsider.post_call(Server.client_invention.delete(room.id, Seen.of(first)))
+  _ = outsider.post_call(Server.rivals.add(room.id, details))
+  _ = outsider.post_call(Server.rivals.update(room.id, first.id, Edit.of(first.details, details)))
+  _ = outsider.post_call(Server.rivals.delete(room.id, Seen.of(first)))
 
   term = TermDetails { name: "leg", parent: none }
   renaming = Edit.of(term, TermDetails { ..term, name: "foot" })
@@ -223,8 +227,10 @@ fn use_every_route(room: Classroom, name: Str) {
   room.set_features(2, [1, 2])
   room.ida.send(Server.inventions.delete(room.id, Seen.of(room.art().inventions[0])))
 
-  room.ida.send(Server.client_invention.add(room.id, described("Client {name}", [1])))
-  room.set_client([1, 2])
+  room.add_rival("Spare {name}", [1])
+  room.add_rival("Rival {name}", [1])
+  room.edit_rival("Rival {name}", described("Rival {name}", [1, 2]))
+  room.delete_rival("Spare {name}")
 
   for base in [none, some(1), some(1)] {
     _ = room.ann.send(Server.claims.file(room.id, Wording {
@@ -246,7 +252,9 @@ fn use_every_route(room: Classroom, name: Str) {
 
   next_id = room.ida.send(Server.exercises.create(Details { title: "Next {name}", brief: name }))
   room.ida.send(Server.head_start.copy_from(next_id, room.id))
+  room.ida.send(Server.rivals.reveal_all(next_id))
+  room.ida.send(Server.client_invention.add(room.id, described("Client {name}", [1])))
+  room.set_client([1, 2])
   room.delete_client()
-  room.add_client([1])
   room.move_term(3, under: 1)
 }

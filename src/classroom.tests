@@ -16,6 +16,7 @@ import ./head_start
 import ./inventions
 import ./library
 import ./people { id_of, invited }
+import ./rivals
 import ./rulings
 import ./vocabulary { TermDetails }
 
@@ -129,6 +130,27 @@ pub fn Classroom.set_client(self, features: Features) {
 pub fn Classroom.delete_client(self) {
   @ida.send(Server.client_invention.delete(@id, Seen.of(@client())))
 }
+
+pub fn Classroom.rivals(self) -> List<Invention> { @ida.send(Server.rivals.list(@id)) }
+
+pub fn Classroom.rival(self, name: Str) -> Invention {
+  @rivals().first_where(it => it.details.name == name) else panic("no such rival")
+}
+
+pub fn Classroom.add_rival(self, name: InventionName, features: Features) {
+  @ida.send(Server.rivals.add(@id, described(name, features)))
+}
+
+pub fn Classroom.edit_rival(self, name: Str, details: InventionDetails) {
+  was = @rival(name)
+  _ = @ida.send(Server.rivals.update(@id, was.id, Edit.of(was.details, details)))
+}
+
+pub fn Classroom.delete_rival(self, name: Str) {
+  @ida.send(Server.rivals.delete(@id, Seen.of(@rival(name))))
+}
+
+pub fn Classroom.reveal_rivals(self) { @ida.send(Server.rivals.reveal_all(@id)) }
 
 // Chooses each of these terms in a feature picker.
 pub fn pick(tab: BrowserTab, label: Str, names: [Str]) {

@@ -18,6 +18,8 @@ pub data ShownExercise {
   may_manage: Bool,
   may_teach: Bool,
   may_take_part: Bool,
+  may_see_rivals: Bool,
+  are_rivals_revealed: Bool,
 }
 
 fn shown(db: State, seat: Seat) -> ShownExercise {
@@ -32,6 +34,8 @@ fn shown(db: State, seat: Seat) -> ShownExercise {
     may_manage: seat.may(:manage),
     may_teach: seat.may(:teach),
     may_take_part: seat.may(:take_part),
+    may_see_rivals: seat.may_see_rivals,
+    are_rivals_revealed: exercise.are_rivals_revealed,
   }
 }
 

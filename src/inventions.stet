@@ -55,10 +55,12 @@ fn position(art: PriorArt, id: InventionId) -> Size {
 // A ruling cites an invention by its name, so two can't share one.
 fn check_fits(art: PriorArt, invention: Invention) {
   library.check_features(art, invention.details.features)
-  name_key = unicode.name_key(invention.details.name)
-  if art.inventions.any(
-    it => it.id != invention.id and unicode.name_key(it.details.name) == name_key
-  ) {
+  if has_taken_name(invention, art.inventions) {
     fail calls.invalid("Another invention has that name.", field: "name")
   }
+}
+
+pub fn has_taken_name(invention: Invention, others: [Invention]) -> Bool {
+  name_key = unicode.name_key(invention.details.name)
+  others.any(it => it.id != invention.id and unicode.name_key(it.details.name) == name_key)
 }

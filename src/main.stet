@@ -22,6 +22,9 @@ import ./state { database }
 // Only someone with a seat in an exercise can look inside its private rows.
 claim never uses private_rows.read_as except [access.find_seat, state.State.rules]
 
+// The rivals are only read by a function that refuses a student until they're revealed.
+claim never uses state.State.rivals_of except [access.rivals, state.State.rules]
+
 // Every change to the terms or the inventions reopens the rulings that it undermines.
 claim never uses state.State.put_prior_art except [library.save]
 

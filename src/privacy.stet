@@ -11,6 +11,7 @@ import ./history
 import ./library
 import ./overview
 import ./progress
+import ./rivals
 import ./roles { Role }
 import ./state { Enrollment, Exercise, State, StudentKey }
 
@@ -27,6 +28,7 @@ pub type Query =
   | queue
   | overview
   | progress
+  | rivals
 
 // Returns none if the query is answered, or fails in some other way.
 fn refusal_of(query: Query, user: User, db: State, exercise_id: Text) -> CallError? {
@@ -54,6 +56,7 @@ fn ask(query: Query, user: User, db: State, exercise_id: Text) {
     :queue => _ = docket.queue(user, db, exercise_id)
     :overview => _ = overview.of_exercise(user, db, exercise_id)
     :progress => _ = progress.of_class(user, db, exercise_id)
+    :rivals => _ = rivals.list(user, db, exercise_id)
   }
 }
 

@@ -19,6 +19,7 @@ import ./people
 import ./progress
 import ./reset
 import ./reviews
+import ./rivals
 import ./rulings
 import ./state { database }
 import ./vocabulary
@@ -49,6 +50,7 @@ pub fn add(edit router: backend.Router) {
   progress.add_routes(edit router)
   reset.add_routes(edit router)
   reviews.add_routes(edit router)
+  rivals.add_routes(edit router)
   rulings.add_routes(edit router)
   vocabulary.add_routes(edit router)
   backend.add_sign_out(edit router, database)

@@ -9,7 +9,17 @@ pub State is saved_state.Stored {
   // This runs after every change, whichever mutation, job or sign-up made it. If a rule is broken,
   // nothing is saved. state.tests breaks each one on purpose.
   fn rules(before: State, after: State, edit tx: saved_state.Tx) {
-    State { names, exercises, enrollments, prior_art, applications, history, history_bytes } = after
+    State {
+      names,
+      exercises,
+      enrollments,
+      prior_art,
+      applications,
+      history,
+      history_bytes,
+      rivals,
+    } = after
+
     is_instructor = tx.role >= Role.instructor.rank()
 
     only_own_name = names.all_changes(before.names, (member_id, _, _) => member_id == tx.user_id)
@@ -66,6 +76,28 @@ pub State is saved_state.Stored {
     )
 
     guard_claims_and_rulings(before, after, edit tx)
+
+    only_own_rivals = rivals.all_changes(before.rivals, (id, _, _) => {
+      after.is_taught_by(id, tx.user_id) and before.is_open(id)
+    })
+
+    kept_only_own_rivals =
+      tx.keeps_rule("only the instructor of an open exercise changes its rivals", only_own_rivals)
+    proved require kept_only_own_rivals
+
+    // An exercise that has been emptied can start afresh, with secret rivals.
+    stay_revealed = exercises.all_changes(before.exercises, (id, was, now) => {
+      was?.are_rivals_revealed != true
+        or now?.are_rivals_revealed == true
+        or before.rivals_of(id).products.is_empty()
+    })
+
+    kept_revealed = tx.keeps_rule("a rival that has been revealed stays so", stay_revealed)
+    proved require kept_revealed
+
+    rivals_fit = rivals.all_changes(before.rivals, (id, _, _) => after.has_rivals_terms(id))
+      and prior_art.all_changes(before.prior_art, (id, _, _) => after.has_rivals_terms(id))
+    tx.guard_rule("a rival's features are in the tree", rivals_fit)
 
     ids_are_fresh = prior_art.all_changes(before.prior_art, (id, _, _) => {
       has_fresh_ids(before.prior_art_of(id), after.prior_art_of(id))
@@ -125,6 +157,11 @@ pub fn State.is_taught_by(self, exercise_id: Str, user_id: Str) -> Bool {
 }
 
 fn State.is_open(self, exercise_id: Str) -> Bool { @exercises.get(exercise_id)?.is_closed != true }
+
+fn State.has_rivals_terms(self, exercise_id: Str) -> Bool {
+  tree = @prior_art_of(exercise_id).tree
+  @rivals_of(exercise_id).products.all(rival => rival.details.features.all(term => tree.has(term)))
+}
 
 // Tests each application that has changed, given its key, and what it was and is.
 fn all_application_changes(

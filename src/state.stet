@@ -6,7 +6,7 @@ import server/members
 import server/private_rows { Private }
 import server/saved_state
 import server/store
-import ../share/prior_art { PriorArt }
+import ../share/prior_art { Invention, InventionId, PriorArt }
 import ../share/terms { Tree }
 import ./application { Application }
 import ./events { Entry }
@@ -28,6 +28,7 @@ pub data Exercise {
   brief: Brief,
   code: Text,
   is_closed: Bool = false,
+  are_rivals_revealed: Bool = false,
 }
 
 pub data ExerciseIndexes { instructor: store.Index<Text>, code: store.Index<Text> }
@@ -38,6 +39,10 @@ pub ExerciseIndexes is store.Indexes<Text, Exercise> {
     @code.add_unique(join_code.lookup_key(exercise.code))
   }
 }
+
+// The products that claims are meant to catch. They're numbered apart from the inventions, whose
+// ids would otherwise have gaps that a student could count.
+pub data Rivals { products: List<Invention> = [], next_id: InventionId = 1 }
 
 // An exercise's id, and then a student's.
 pub type StudentKey = (Text, Text)
@@ -79,6 +84,9 @@ pub type State {
 
   // How much each person has added to an exercise's history.
   pub readonly history_bytes: store.Table<StudentKey, Int> = store.Table(),
+
+  // By exercise id. They may be secret, so no other module can read this field.
+  rivals: store.Table<Text, Rivals> = store.Table(),
 }
 
 pub State is store.Tables
@@ -103,6 +111,15 @@ pub fn State.prior_art_of(self, exercise_id: Str) -> PriorArt {
 pub fn State.put_prior_art(edit self, exercise_id: Str, take art: PriorArt) {
   @prior_art.put(exercise_id, art)
 }
+
+// A claim in main.stet lets only `access.rivals` call this, so no export can skip its check.
+pub fn State.rivals_of(self, exercise_id: Str) -> Rivals { @rivals.get(exercise_id) else Rivals {} }
+
+pub fn State.put_rivals(edit self, exercise_id: Str, take rivals: Rivals) {
+  @rivals.put(exercise_id, rivals)
+}
+
+pub spec fn State.has_same_rivals(self, other: State) -> Bool { identical(@rivals, other.rivals) }
 
 // The history is kept in memory for good, so without a limit one student could fill the server.
 const max_history_bytes = 5_000_000

@@ -286,3 +286,38 @@ test "a closed exercise's terms, inventions, claims and rulings don't change" {
   art = PriorArt { tree: tree_edits.remove(hardware(), 6) }
   expect broken_rule("ida", before: before, db => db.prior_art.put("1", art)) == rule
 }
+
+fn perch(term: Int) -> Rivals {
+  Rivals { products: [Invention { id: 1, details: described("Perch", [term]) }], next_id: 2 }
+}
+
+test "only the instructor of an open exercise changes its rivals" {
+  (user_id, is_closed) = (each("ida", "ann", "joe"), each(false, true))
+  var before = classroom()
+  before.exercises.put("1", Exercise { ..stools, is_closed })
+  expect broken_rule(user_id, before: before, db => db.rivals.put("1", perch(6)))
+    == if user_id == "ida" and not is_closed {
+      none
+    } else {
+      "only the instructor of an open exercise changes its rivals"
+    }
+}
+
+test "a rival that has been revealed stays so" {
+  var before = classroom()
+  before.exercises.put("1", Exercise { ..stools, are_rivals_revealed: true })
+  expect broken_rule("ida", before: before, db => db.exercises.put("1", stools)) is none
+  before.rivals.put("1", perch(6))
+  expect broken_rule("ida", before: before, db => db.exercises.put("1", stools))
+    == "a rival that has been revealed stays so"
+}
+
+test "a rival's features are in the tree" {
+  rule = "a rival's features are in the tree"
+  expect broken_rule("ida", db => db.rivals.put("1", perch(99))) == rule
+
+  var before = classroom()
+  before.rivals.put("1", perch(6))
+  art = PriorArt { tree: tree_edits.remove(hardware(), 6) }
+  expect broken_rule("ida", before: before, db => db.prior_art.put("1", art)) == rule
+}

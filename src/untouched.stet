@@ -7,6 +7,7 @@ pub spec fn keeps_the_rest(exercise_id: Str, before: State, after: State) -> Boo
   identical(after.names, before.names)
     and identical(after.exercises, before.exercises)
     and identical(after.enrollments, before.enrollments)
+    and after.has_same_rivals(before)
     and (every key: StudentKey {
       if key.0 != exercise_id {
         identical(after.applications.row(key), before.applications.row(key))

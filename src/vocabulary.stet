@@ -59,7 +59,8 @@ export mutation delete(
 
 fn check_unused(db: State, seat: Seat, art: PriorArt, id: TermId) {
   name = art.tree.name(id)
-  if art.described().first_where(it => it.details.features.has(id)) is some(invention) {
+  described = art.described() + access.rivals(db, seat).products
+  if described.first_where(it => it.details.features.has(id)) is some(invention) {
     fail calls.invalid(
       "“{name}” is a feature of “{invention.details.name}”, so it can't be deleted."
     )

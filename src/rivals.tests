@@ -1,0 +1,112 @@
+import tasks
+import server/scenarios { kill, start }
+import ./account { joined }
+import ./classroom { Classroom, described, handle, leg, saddle, seat }
+import ./main { play }
+import ./management
+import ./vocabulary
+
+with scenarios
+
+test "a student is refused the rivals in the same words, whether or not there are any" {
+  play(() => {
+    room = Classroom.with_terms()
+    if each(false, true) { room.add_rival("Perch", [saddle]) }
+    expect room.ann.send(Server.rivals.list(room.id)) fails e
+      and e.kind is :forbidden
+      and e.message == "Any rivals are secret until the instructor reveals them."
+  })
+}
+
+test "once the rivals are revealed, the class sees them and each later change" {
+  play(() => {
+    room = Classroom.with_terms()
+    room.add_rival("Perch", [saddle])
+    room.reveal_rivals()
+    kill()
+    start([])
+    room.add_rival("Bench", [seat])
+    expect room.ann.send(Server.rivals.list(room.id)).map(it => Text(it.details.name))
+      == ["Perch", "Bench"]
+    expect joined("mal").send(Server.rivals.list(room.id)) fails e and e.kind is :not_found
+  })
+}
+
+test "a student can't change the rivals, and nor can anyone in a closed exercise" {
+  play(() => {
+    room = Classroom.with_terms()
+    room.add_rival("Perch", [saddle])
+    if each(false, true) { room.reveal_rivals() }
+    is_closed = each(false, true)
+    room.ida.send(Server.management.set_closed(room.id, is_closed))
+    caller = if is_closed { room.ida } else { room.ann }
+    (was, bench) = (room.rival("Perch"), described("Bench", [seat]))
+    expect caller.send(Server.rivals.update(room.id, was.id, Edit.of(was.details, bench))) fails e
+      and e.kind is :forbidden
+    expect caller.send(Server.rivals.add(room.id, bench)) fails e and e.kind is :forbidden
+    expect caller.send(Server.rivals.delete(room.id, Seen.of(was))) fails e and e.kind is :forbidden
+    expect room.ann.send(Server.rivals.reveal_all(room.id)) fails e and e.kind is :forbidden
+  })
+}
+
+test "a rival needs its own name, and features that are in the tree, once each" {
+  play(() => {
+    room = Classroom.with_inventions()
+    room.add_rival("Perch", [saddle])
+    room.add_rival("Camp stool", [seat])  // An earlier invention's name is no bar.
+    for (details, reason) in [
+      (described("PERCH", [seat]), "Another rival has that name."),
+      (described("Bench", [seat, 99]), "One of those terms has been deleted."),
+      (described("Bench", [leg, leg]), "“leg” is listed twice."),
+    ] {
+      expect room.ida.send(Server.rivals.add(room.id, details)) fails e and e.message == reason
+      expect room.edit_rival("Camp stool", details) fails e and e.message == reason
+    }
+  })
+}
+
+test "of four rivals that are added at once to 18, two are taken" {
+  play(() => {
+    simulate(only: [], () => {
+      room = Classroom.with_terms()
+      for n in 1..=18 { room.add_rival("No. {n}", [seat]) }
+      replies = tasks.map_index(4, i => {
+        room.ida.post_call(Server.rivals.add(room.id, described("Late {i}", [seat])))
+      })
+
+      expect replies.count(reply => reply.contains("up to 20 rivals")) == 2
+      expect Set.of(room.rivals().map(it => it.id)).size == 20
+    })
+  })
+}
+
+test "a rival isn't edited or deleted from an old screen" {
+  play(() => {
+    room = Classroom.with_terms()
+    room.add_rival("Perch", [saddle])
+    was = room.rival("Perch")
+    if each(true, false) {
+      room.edit_rival("Perch", described("Perch", [handle]))
+    } else {
+      room.delete_rival("Perch")
+      room.add_rival("Perch", [saddle])
+    }
+
+    (now, change) = (room.rivals(), Edit.of(was.details, described("Bench", [seat])))
+    expect room.ida.send(Server.rivals.update(room.id, was.id, change)) fails _
+    expect room.ida.send(Server.rivals.delete(room.id, Seen.of(was))) fails _
+    expect room.rivals() == now
+  })
+}
+
+test "a term can't be deleted while a rival has it" {
+  play(() => {
+    room = Classroom.with_terms()
+    room.add_rival("Perch", [saddle])
+    deleting = Server.vocabulary.delete(room.id, saddle, Seen.of("saddle"))
+    expect room.ida.send(deleting) fails e
+      and e.message == "“saddle” is a feature of “Perch”, so it can't be deleted."
+    room.delete_rival("Perch")
+    room.ida.send(deleting)
+  })
+}
