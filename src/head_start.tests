@@ -7,6 +7,7 @@ import ./exercises { Details }
 import ./inventions
 import ./main { play }
 import ./people { invited }
+import ./rivals
 import ./vocabulary
 
 with scenarios
@@ -87,6 +88,49 @@ test "the sample reads the same in an exercise that has been emptied, and can be
     room.ida.send(Server.vocabulary.add(room.id, none, "glue"))
     room.add_invention("Envelope", [room.art().tree.next_id - 1])
     expect room.art().tree.terms.size == sample.stools().tree.terms.size + 1
-    expect room.art().inventions.map(it => it.id) == [2, 3, 4, 5, 6, 7, 8, 9]
+    expect room.art().inventions.map(it => it.id) == [2, 3, 4, 5, 6, 7, 8, 10]
+    expect room.client().id == 9
+  })
+}
+
+fn products(room: Classroom) -> List<Text> {
+  tree = room.art().tree
+  ([room.client()] + room.rivals()).map(it => {
+    "{it.details.name}: {it.details.features.map(id => tree.name(id)).join(", ")}"
+  })
+}
+
+const sample_products: List<Text> = [
+  "Festival stool: saddle, folding leg, thumbscrew, rubber foot, shoulder strap, cup holder",
+  "Copycat stool: saddle, folding leg, thumbscrew, rubber foot, shoulder strap, cup holder, backrest",
+  "Stadium stool: molded seat, folding leg, rivet, handle, cup holder",
+  "Hiker's stool: mesh seat, telescoping leg, machine screw, spike, shoulder strap, pocket",
+  "Painter's stool: padded seat, folding leg, magnet, caster",
+  "Budget stool: canvas sling, folding leg, rivet",
+]
+
+test "the sample has a client's invention and five rivals" {
+  play(() => { expect products(Classroom.with_sample()) == sample_products })
+}
+
+test "a copy's rivals are secret, even in an exercise that was emptied after its own reveal" {
+  play(() => {
+    source = Classroom.with_sample()
+    source.reveal_rivals()
+    room = Classroom { ..source, id: source.ida.send(Server.exercises.create(next_term)) }
+    _ = room.ann.send(Server.exercises.join(room.code()))
+    room.ida.send(Server.vocabulary.add(room.id, none, "glue"))
+    room.add_rival("Envelope", [1])
+    room.reveal_rivals()
+    room.delete_rival("Envelope")
+    room.ida.send(Server.vocabulary.delete(room.id, 1, Seen.of("glue")))
+
+    room.ida.send(Server.head_start.copy_from(room.id, source.id))
+    expect products(room) == sample_products
+    expect room.ann.send(Server.rivals.list(room.id)) fails e and e.kind is :forbidden
+    expect source.ann.send(Server.rivals.list(source.id)).size == 5
+
+    room.add_rival("Bench", room.terms(["seat"]))
+    expect room.rivals().map(it => it.id) == [2, 3, 4, 5, 6, 7]
   })
 }

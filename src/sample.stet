@@ -1,8 +1,9 @@
-// Terms and earlier inventions about stools, for a first exercise. The inventions are made up.
+// Terms, inventions and rivals about stools, for a first exercise. The products are made up.
 import ../share/prior_art {
   Description, Features, Invention, InventionDetails, InventionName, PriorArt, Year,
 }
 import ../share/terms { Tree }
+import ./state { Rivals }
 import ./tree_edits
 
 const outline = """
@@ -70,6 +71,16 @@ table description(stool: Stool) -> Description {
   :angler   => "A folding seat that drains, with a pocket for tackle and feet that grip wet rock."
 }
 
+const festival_stool = "saddle, folding leg, thumbscrew, rubber foot, shoulder strap, cup holder"
+
+table Rival | title: InventionName | features: Str {
+  copycat   | "Copycat stool"      | "saddle, folding leg, thumbscrew, rubber foot, shoulder strap, cup holder, backrest"
+  stadium   | "Stadium stool"      | "molded seat, folding leg, rivet, handle, cup holder"
+  hiker     | "Hiker's stool"      | "mesh seat, telescoping leg, machine screw, spike, shoulder strap, pocket"
+  painter   | "Painter's stool"    | "padded seat, folding leg, magnet, caster"
+  budget    | "Budget stool"       | "canvas sling, folding leg, rivet"
+}
+
 pub fn stools() -> PriorArt {
   tree = tree_edits.add_outline(Tree {}, none, outline)
   inventions = Stool.all.map(stool => Invention {
@@ -82,7 +93,18 @@ pub fn stools() -> PriorArt {
     },
   })
 
-  PriorArt { tree, inventions, next_invention_id: inventions.size + 1 }
+  client = product(inventions.size + 1, "Festival stool", named(tree, festival_stool))
+  PriorArt { tree, inventions, next_invention_id: client.id + 1, client }
+}
+
+pub fn rivals() -> Rivals {
+  tree = stools().tree
+  products = Rival.all.map(it => product(Int(it) + 1, it.title, named(tree, it.features)))
+  Rivals { products, next_id: products.size + 1 }
+}
+
+fn product(id: Int, name: InventionName, features: Features) -> Invention {
+  Invention { id, details: InventionDetails { name, year: none, description: "", features } }
 }
 
 fn named(tree: Tree, names: Str) -> Features {

@@ -10,7 +10,7 @@ pub view HeadStartCard(exercise_id: Str) {
   <div class="card stack">
     <h2>"Set up the exercise"</h2>
     <p class="written">
-      "Your students need a tree of terms to write claims with, and some earlier inventions to get around. The sample has both, about stools, and you can change any of it."
+      "Your students need a tree of terms to write claims with, and some earlier inventions to get around. The sample has both, about stools, with a client's invention and some rivals. You can change any of it."
     </p>
     <div class="row">
       <a class="button primary" href="/exercises/{exercise_id}/terms">"Write my own terms"</a>
