@@ -1,7 +1,9 @@
 import tasks
-import server/scenarios { kill, start }
+import test_tabs { css }
+import server/scenarios { kill, start, wait }
 import ./account { joined }
-import ./classroom { Classroom, described, handle, leg, saddle, seat }
+import ./claims { return_by }
+import ./classroom { Classroom, described, handle, leg, pick, saddle, seat }
 import ./main { play }
 import ./management
 import ./vocabulary
@@ -108,5 +110,54 @@ test "a term can't be deleted while a rival has it" {
       and e.message == "“saddle” is a feature of “Perch”, so it can't be deleted."
     room.delete_rival("Perch")
     room.ida.send(deleting)
+  })
+}
+
+// ## Through the page
+
+test "an instructor describes a rival, edits it and deletes it" with test_tabs {
+  play(() => {
+    room = Classroom.with_inventions()
+    desk = room.ida.open_tab("/exercises/{room.id}")
+    desk.click("Rivals")
+    expect desk.is_visible("There are no rivals yet.") and not desk.is_visible("Reveal the rivals")
+    desk.click("Add a rival")
+    desk.type("Name", "Perch")
+    pick(desk, "Features", ["saddle"])
+    return_by(desk, :reload)
+    desk.click("Add")
+    expect desk.texts(css(".invention h2, .invention li")) == ["Perch", "saddle"]
+
+    desk.click("Edit Perch")
+    pick(desk, "Features", ["rivet"])
+    desk.click("Save")
+    expect desk.texts(css(".invention li")) == ["saddle", "rivet"]
+    expect room.art().inventions.size == 3
+
+    desk.click("Delete Perch")
+    desk.click("Delete it")
+    expect desk.count(css(".invention")) == 0
+  })
+}
+
+test "the reveal asks first, and then a student's page has the rivals" with test_tabs {
+  play(() => {
+    room = Classroom.with_terms()
+    room.add_rival("Perch", [saddle])
+    room.ida.send(Server.management.set_closed(room.id, each(false, true)))
+    (desk, tab) =
+      (room.ida.open_tab(room.address("rivals")), room.ann.open_tab("/exercises/{room.id}"))
+    desk.click("Reveal the rivals")
+    desk.click("Cancel")
+    wait(2s)
+    expect not tab.screen().contains("ival")
+
+    desk.click("Reveal the rivals")
+    desk.click("Reveal them")
+    wait(2s)
+    expect desk.texts(css(".secrecy"))
+      == ["The rivals have been revealed, so the class sees any change to them."]
+    tab.click("Rivals")
+    expect tab.texts(css(".invention h2")) == ["Perch"] and tab.count(css("main button")) == 0
   })
 }

@@ -13,6 +13,7 @@ import ./my_claims_screen
 import ./overview_screen
 import ./people_screen
 import ./reset_screens
+import ./rivals_screen
 import ./terms_screen
 import ./welcome { Welcome }
 

@@ -43,6 +43,15 @@ pub view ExerciseLayout(
         >
           "Inventions"
         </NavLink>
+        if @exercise.may_see_rivals {
+          <NavLink
+            to="/exercises/{exercise_id}/rivals"
+            icon={icons.target}
+            is_current={@section == "rivals"}
+          >
+            "Rivals"
+          </NavLink>
+        }
         if not @exercise.may_manage {
           <NavLink
             to="/exercises/{exercise_id}/claims"

@@ -7,6 +7,7 @@ import ../../share/prior_art { Invention, InventionDetails }
 import ../../share/terms { Tree }
 import ../../src/client_invention
 import ../../src/inventions
+import ../../src/rivals
 import ./feature_picker { FeaturePicker }
 import ./layout { Field, FormButtons, TextArea }
 import ./terms_screen { TermChips }
@@ -14,6 +15,7 @@ import ./terms_screen { TermChips }
 pub table Kind | noun: Str            | on_deleting: Str {
   earlier      | "invention"          | "Any rejection that cites it will be reopened."
   client       | "client's invention" | "Every rejection as undisclosed will be reopened."
+  rival        | "rival"              | "It will stop counting for anyone who has caught it."
 }
 
 pub view InventionCard(
@@ -39,6 +41,7 @@ pub view InventionCard(
       match kind {
         :earlier => await Server.inventions.delete(exercise_id, @decision.seen)
         :client => await Server.client_invention.delete(exercise_id, @decision.seen)
+        :rival => await Server.rivals.delete(exercise_id, @decision.seen)
       }
     }
   }
@@ -83,13 +86,14 @@ pub view NewInventionDialog(kind: Kind, exercise_id: Str, tree: Tree, on.close) 
         match kind {
           :earlier => await Server.inventions.add(exercise_id, form)
           :client => await Server.client_invention.add(exercise_id, form)
+          :rival => await Server.rivals.add(exercise_id, form)
         }
         on.close()
       }
     >
       <h2>"New {kind.noun}"</h2>
       <drafts.Autosave name="new {kind.noun}"/>
-      <InventionFields tree={tree} invention={edit @draft}/>
+      <InventionFields kind={kind} tree={tree} invention={edit @draft}/>
       <FormButtons accept="Add" on.cancel={on.close()}/>
     </form>
   </dialog.Dialog>
@@ -106,25 +110,28 @@ view EditInventionDialog(kind: Kind, exercise_id: Str, tree: Tree, invention: In
         match kind {
           :earlier => await Server.inventions.update(exercise_id, invention.id, form)
           :client => await Server.client_invention.update(exercise_id, invention.id, form)
+          :rival => await Server.rivals.update(exercise_id, invention.id, form)
         }
         on.close()
       }
     >
       <h2>"Edit the {kind.noun}"</h2>
       <drafts.Autosave name="{kind.noun} {invention.id}"/>
-      <InventionFields tree={tree} invention={edit @draft}/>
+      <InventionFields kind={kind} tree={tree} invention={edit @draft}/>
       <FormButtons accept="Save" on.cancel={on.close()}/>
     </form>
   </dialog.Dialog>
 }
 
-view InventionFields(tree: Tree, edit invention: Draft<InventionDetails>) {
+view InventionFields(kind: Kind, tree: Tree, edit invention: Draft<InventionDetails>) {
   <div class="name-and-year">
     <Field label="Name" value={edit @invention.name} required autofocus autocomplete="off"/>
     <Field label="Year" value={edit @invention.year} inputmode="numeric" autocomplete="off"/>
   </div>
   <FeaturePicker label="Features" tree={tree} features={edit @invention.features}/>
-  <small class="muted">"Saving reopens any ruling that the chart then stops supporting."</small>
+  if kind is not :rival {
+    <small class="muted">"Saving reopens any ruling that the chart then stops supporting."</small>
+  }
   <TextArea
     label="Description"
     hint="Only the features are compared with claims."
