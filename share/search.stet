@@ -15,7 +15,7 @@ pub type Search { pub readonly art: PriorArt, covered: List<Set<TermId>>, disclo
     is_all_it_covers(@art.tree, invention.details.features, @covered[i])
   }
 
-spec fn is_all_it_covers(tree: Tree, earlier: [TermId], covered: Set<TermId>) -> Bool {
+pub spec fn is_all_it_covers(tree: Tree, earlier: [TermId], covered: Set<TermId>) -> Bool {
   every term: TermId {
     covered.has(term) == (any feature in earlier { tree.is_kind_of(feature, term) })
   }
@@ -32,7 +32,7 @@ pub fn Search.new(take art: PriorArt) -> Search {
   Search { art, covered, disclosed }
 }
 
-fn covered_terms(tree: Tree, earlier: [TermId]) -> Set<TermId> {
+pub fn covered_terms(tree: Tree, earlier: [TermId]) -> Set<TermId> {
   claim is_all_it_covers(tree, earlier, result)
 
   var covered = Set<TermId>()

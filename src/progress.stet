@@ -1,8 +1,11 @@
 // How each student is getting on, as an author and as an examiner. Only the instructor sees this.
 import fields
 import server/backend { User }
-import ./access
+import ../share/prior_art { Invention }
+import ../share/search { Search }
+import ./access { Seat }
 import ./account
+import ./catches
 import ./claims
 import ./events { Event }
 import ./state { State }
@@ -16,6 +19,7 @@ pub data Progress {
   allowed: Int,
   rejected: Int,
   waiting: Int,
+  rivals_caught: Int? = none,  // It's none if there are no rivals.
 
   // What they've done over the whole exercise. A ruling still counts once it has been reopened.
   amendments: Int = 0,
@@ -26,6 +30,12 @@ pub data Progress {
 pub Progress is fields.Fields
 
 export query of_class(user: User, db: State, exercise_id: Text) -> List<Progress> {
+  claim if succeeds {
+    every listed in result {
+      has_true_catch(db, exercise_id, listed.student_id, listed.rivals_caught)
+    }
+  }
+
   seat = access.seat(db, user, exercise_id)
   seat.permit(:manage)
   var by_student = Map<Text, Progress>()
@@ -45,7 +55,35 @@ export query of_class(user: User, db: State, exercise_id: Text) -> List<Progress
     if edit by_student.get(entry.actor_id) is some(actor) { actor.count(entry.event) }
   })
 
-  by_student.values()
+  (search, rivals) = (Search(access.prior_art(db, seat)), access.rivals(db, seat).products)
+  by_student.values().map(listed => Progress {
+    ..listed,
+    rivals_caught: rivals_caught(db, seat, search, rivals, listed.student_id),
+  })
+}
+
+fn rivals_caught(
+  db: State,
+  seat: Seat,
+  search: Search,
+  rivals: [Invention],
+  student_id: Str,
+) -> Int? {
+  if rivals.is_empty() { return none }
+  filings = access.application_of(db, seat, student_id)
+  catches.by_claims(search, filings, rivals).count(it => it.is_caught())
+}
+
+spec fn has_true_catch(db: State, exercise_id: Str, student_id: Str, shown: Int?) -> Bool {
+  rivals = db.rivals_of(exercise_id).products
+  (shown is none) == rivals.is_empty()
+    and if shown is some(count) and db.enrollments.has((exercise_id, student_id)) {
+      count == catches.number_caught(
+        db.prior_art_of(exercise_id),
+        db.on_file(exercise_id, student_id),
+        rivals,
+      )
+    }
 }
 
 fn Progress.count(edit self, event: Event) {

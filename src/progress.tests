@@ -1,6 +1,6 @@
 import test_tabs
 import server/scenarios
-import ./classroom { Classroom, handle, leg, milking_stool, saddle, table_rows }
+import ./classroom { Classroom, handle, leg, milking_stool, saddle, seat, table_rows, wood_screw }
 import ./main { play }
 
 with scenarios
@@ -51,5 +51,26 @@ test "a student can't see the class's progress" with test_tabs {
     room = Classroom()
     tab = room.ann.open_tab(room.address("class"))
     expect tab.is_visible("Only the instructor can do that.") and not tab.is_visible("Class")
+  })
+}
+
+// Claim 1 is allowed against the chart, and so catches nothing. Claims 4 and 5 are to a saddle, and
+// to a saddle and a leg. Claim 6, with the handle, has been withdrawn, and claim 3 is waiting.
+test "while there are rivals, the screen and the spreadsheet count each one once" with test_tabs {
+  play(() => {
+    room = busy_class()
+    room.add_rival("Within claim 1", [seat, wood_screw])
+    room.add_rival("Within claims 4 and 5", [saddle, leg])
+    room.add_rival("Within claims 1, 3, 4 and 6", [saddle, wood_screw, handle])
+    room.add_rival("Within Bo's waiting claim", [leg])
+    desk = room.ida.open_tab(room.address("class"))
+    expect table_rows(desk)
+      == ["ann|ann@example.com|3|1|1|2|1|0|0|", "bo|bo@example.com|0|0|1|0|0|5|2|"]
+    desk.click("Download as CSV")
+    expect desk.downloads()[0].text().replace("\"", "").replace("\u{feff}", "").lines() == [
+      "Student,Email,Allowed,Rejected,Waiting,Rivals caught,Amendments,Rulings made,Against the chart",
+      "ann,ann@example.com,3,1,1,2,1,0,0",
+      "bo,bo@example.com,0,0,1,0,0,5,2",
+    ]
   })
 }

@@ -13,31 +13,36 @@ fn figure(field: Str, label: Str) -> data_table.Column {
   data_table.column(field, label, numeric: true, searchable: false)
 }
 
-fn progress_columns() -> List<data_table.Column> {
-  [
+fn progress_columns(students: [Progress]) -> List<data_table.Column> {
+  has_rivals = students.any(it => it.rivals_caught is not none)
+  all: List<data_table.Column> = [
     data_table.column("name", "Student"),
     data_table.column("email", "Email"),
     figure("allowed", "Allowed"),
     figure("rejected", "Rejected"),
     figure("waiting", "Waiting"),
+    figure("rivals_caught", "Rivals caught"),
     figure("amendments", "Amendments"),
     figure("rulings", "Rulings made"),
     figure("rulings_against_chart", "Against the chart"),
   ]
+
+  all.filter(it => has_rivals or it.field != "rivals_caught")
 }
 
 view ClassScreen(exercise_id: Text) at "/exercises/{exercise_id}/class" in ExerciseLayout {
   live exercise = await Server.exercises.one(exercise_id)
   live students = await Server.progress.of_class(exercise_id)
-  live columns = progress_columns() + [data_table.actions_column("Remove")]
+  live figures = progress_columns(@students)
+  live columns = @figures + [data_table.actions_column("Remove")]
   live table = data_table.table(@students, it => it.student_id, @columns, default_sort: "name")
   var leaving: Progress? = none
 
   fn download() {
     var sheet = csv.Writer.for_people(',', [:words])
-    sheet.write_row(progress_columns().map(it => copy it.label))
+    sheet.write_row(@figures.map(it => copy it.label))
     for student in @students.sorted_by(it => it.name.lower_ascii()) {
-      sheet.write_row(@table.cell_texts(student, progress_columns()))
+      sheet.write_row(@table.cell_texts(student, @figures))
     }
 
     // Excel needs the mark at the start to read UTF-8.
