@@ -55,7 +55,7 @@ blockquote.written { margin: 0; padding-inline-start: 0.75rem; border-inline-sta
 /* Inventions */
 .title-row { display: flex; align-items: baseline; justify-content: space-between; gap: 1rem; overflow-wrap: anywhere }
 .client { --gap: 0.5rem; overflow-wrap: anywhere }
-.card-buttons { margin-top: auto }
+.card-buttons, .caught-by { margin-top: auto }
 .name-and-year { display: grid; grid-template-columns: 1fr 6rem; gap: 1rem }
 /* The widget would make its list as wide as the field, which would hide the chart under it. */
 .feature-picker .floating-panel > * { --anchor-width: min(20rem, 80vw); max-height: min(19rem, var(--available-height)) !important }

@@ -9,8 +9,6 @@ import ./application { Application }
 // A rival, and the numbers of one student's claims that catch it.
 pub data Catch { rival: Invention, by: List<Int> }
 
-pub fn Catch.is_caught(self) -> Bool { not @by.is_empty() }
-
 pub fn by_claims(search: Search, filings: Application, rivals: [Invention]) -> List<Catch> {
   claim are_listed(result, search.art, filings, rivals)
 

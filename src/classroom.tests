@@ -131,7 +131,9 @@ pub fn Classroom.delete_client(self) {
   @ida.send(Server.client_invention.delete(@id, Seen.of(@client())))
 }
 
-pub fn Classroom.rivals(self) -> List<Invention> { @ida.send(Server.rivals.list(@id)) }
+pub fn Classroom.rivals(self) -> List<Invention> {
+  @ida.send(Server.rivals.list(@id)).map(it => copy it.rival)
+}
 
 pub fn Classroom.rival(self, name: Str) -> Invention {
   @rivals().first_where(it => it.details.name == name) else panic("no such rival")

@@ -71,7 +71,7 @@ fn rivals_caught(
 ) -> Int? {
   if rivals.is_empty() { return none }
   filings = access.application_of(db, seat, student_id)
-  catches.by_claims(search, filings, rivals).count(it => it.is_caught())
+  catches.by_claims(search, filings, rivals).count(it => not it.by.is_empty())
 }
 
 spec fn has_true_catch(db: State, exercise_id: Str, student_id: Str, shown: Int?) -> Bool {

@@ -2,15 +2,29 @@
 import calls { Edit, Seen }
 import server/backend { Tx, User }
 import ../share/prior_art { Invention, InventionDetails, InventionId }
+import ../share/search { Search }
 import ./access { Seat }
+import ./catches { Catch }
 import ./inventions
 import ./library
 import ./state { Exercise, Rivals, State }
 
 const max_rivals = 20
 
-export query list(user: User, db: State, exercise_id: Text) -> List<Invention> {
-  access.rivals(db, access.seat(db, user, exercise_id)).products
+// Each rival, with the user's own claims that catch it.
+export query list(user: User, db: State, exercise_id: Text) -> List<Catch> {
+  claim if succeeds and db.enrollments.has((exercise_id, user.id)) {
+    catches.are_listed(
+      result,
+      db.prior_art_of(exercise_id),
+      db.on_file(exercise_id, user.id),
+      db.rivals_of(exercise_id).products,
+    )
+  }
+
+  seat = access.seat(db, user, exercise_id)
+  rivals = access.rivals(db, seat).products
+  catches.by_claims(Search(access.prior_art(db, seat)), access.own_application(db, seat), rivals)
 }
 
 export mutation add(edit db: State, edit tx: Tx, exercise_id: Text, details: InventionDetails) {

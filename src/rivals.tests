@@ -3,7 +3,7 @@ import test_tabs { css }
 import server/scenarios { kill, start, wait }
 import ./account { joined }
 import ./claims { return_by }
-import ./classroom { Classroom, described, handle, leg, pick, saddle, seat }
+import ./classroom { Classroom, described, handle, wood_screw, leg, pick, saddle, seat }
 import ./main { play }
 import ./management
 import ./vocabulary
@@ -28,7 +28,7 @@ test "once the rivals are revealed, the class sees them and each later change" {
     kill()
     start([])
     room.add_rival("Bench", [seat])
-    expect room.ann.send(Server.rivals.list(room.id)).map(it => Text(it.details.name))
+    expect room.ann.send(Server.rivals.list(room.id)).map(it => Text(it.rival.details.name))
       == ["Perch", "Bench"]
     expect joined("mal").send(Server.rivals.list(room.id)) fails e and e.kind is :not_found
   })
@@ -159,5 +159,29 @@ test "the reveal asks first, and then a student's page has the rivals" with test
       == ["The rivals have been revealed, so the class sees any change to them."]
     tab.click("Rivals")
     expect tab.texts(css(".invention h2")) == ["Perch"] and tab.count(css("main button")) == 0
+  })
+}
+
+test "each student sees what their own claims have caught" with test_tabs {
+  play(() => {
+    room = Classroom.with_claims()
+    for number in 1..=4 { room.rule(number, :allowed) }  // Claims 1 and 2 are anticipated.
+    room.add_rival("Bench", [seat, wood_screw])
+    room.add_rival("Perch", [saddle])
+    room.add_rival("Throne", [saddle, wood_screw, handle])
+    room.reveal_rivals()
+    tab = room.ann.open_tab(room.address("rivals"))
+    expect tab.texts(css(".score, .caught-by")) == [
+      "You've caught 2 of 3 rivals.",
+      "Not caught",
+      "Caught by your claim 4",
+      "Caught by your claims 3 and 4",
+    ]
+    tab.click("Claim 3")
+    expect tab.address() == room.case_address(3)
+
+    expect room.bo.open_tab(room.address("rivals")).texts(css(".score, .caught-by"))
+      == ["You've caught 0 of 3 rivals.", "Not caught", "Not caught", "Not caught"]
+    expect room.ida.open_tab(room.address("rivals")).count(css(".score, .caught-by")) == 0
   })
 }

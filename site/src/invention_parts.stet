@@ -24,6 +24,7 @@ pub view InventionCard(
   tree: Tree,
   invention: Invention,
   may_teach: Bool,
+  children: view() = view() {},
 ) {
   live details = invention.details
   live decision = calls.deciding_on(invention)
@@ -53,6 +54,7 @@ pub view InventionCard(
     </div>
     if not @details.description.is_blank() { <p class="written muted">{@details.description}</p> }
     <TermChips tree={tree} ids={@details.features}/>
+    children()
     if may_teach {
       <div class="row card-buttons">
         <button class="small" aria-label="Edit {@details.name}" on.click={@is_editing = true}>

@@ -2,9 +2,13 @@
 import drafts
 import icons { Icon }
 import widgets/dialog
+import ../../src/cases { ClaimId }
+import ../../src/catches { Catch }
+import ../../src/claims
 import ../../src/exercises
 import ../../src/library
 import ../../src/rivals
+import ./claim_parts { case_address }
 import ./exercise_layout { ExerciseLayout }
 import ./invention_parts { InventionCard, NewInventionDialog }
 
@@ -12,6 +16,7 @@ view RivalsScreen(exercise_id: Text) at "/exercises/{exercise_id}/rivals" in Exe
   live exercise = await Server.exercises.one(exercise_id)
   live art = await Server.library.prior_art(exercise_id)
   live listed = await Server.rivals.list(exercise_id)
+  live own = await Server.claims.mine(exercise_id)
   live has_terms = not @art.tree.terms.is_empty()
   var is_adding = drafts.exists("new rival")
 
@@ -35,6 +40,10 @@ view RivalsScreen(exercise_id: Text) at "/exercises/{exercise_id}/rivals" in Exe
     </p>
   } else if @exercise.may_manage and not @listed.is_empty() {
     <RevealCard exercise_id={exercise_id}/>
+  } else if not @listed.is_empty() {
+    <p class="alert score" role="status">
+      "You've caught {@listed.count(it => not it.by.is_empty())} of {@listed.size.with_noun("rival", "rivals")}."
+    </p>
   }
   if @listed.is_empty() {
     <p class="empty">
@@ -45,14 +54,18 @@ view RivalsScreen(exercise_id: Text) at "/exercises/{exercise_id}/rivals" in Exe
     </p>
   }
   <div class="cards">
-    for rival in @listed {
+    for found in @listed key found.rival.id {
       <InventionCard
         kind={:rival}
         exercise_id={exercise_id}
         tree={@art.tree}
-        invention={rival}
+        invention={found.rival}
         may_teach={@exercise.may_teach}
-      />
+      >
+        if not @exercise.may_manage {
+          <CaughtBy exercise_id={exercise_id} author_id={@own.author_id} found={found}/>
+        }
+      </InventionCard>
     }
   </div>
   if @is_adding and @exercise.may_teach {
@@ -63,6 +76,28 @@ view RivalsScreen(exercise_id: Text) at "/exercises/{exercise_id}/rivals" in Exe
       on.close={@is_adding = false}
     />
   }
+}
+
+view CaughtBy(exercise_id: Str, author_id: Str, found: Catch) {
+  <p class="caught-by">
+    if not found.by.is_empty() {
+      <span class="badge success">"Caught"</span>
+      " by your {if found.by.size == 1 { "claim" } else { "claims" }} "
+      for i, number in found.by key number {
+        if i > 0 {
+          {if i == found.by.size - 1 { " and " } else { ", " }}
+        }
+        <a
+          aria-label="Claim {number}"
+          href={case_address(ClaimId { exercise_id, author_id, number })}
+        >
+          "{number}"
+        </a>
+      }
+    } else {
+      <span class="badge">"Not caught"</span>
+    }
+  </p>
 }
 
 view RevealCard(exercise_id: Str) {
