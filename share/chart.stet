@@ -55,16 +55,21 @@ pub fn Column.anticipates(self) -> Bool { @cells.all(it => it is :covered(_)) }
 
 pub fn Column.covered_count(self) -> Int { @cells.count(it => it is :covered(_)) }
 
-// A column for each invention, with those that have the most features first.
+// A column for each earlier invention.
 pub fn columns(art: PriorArt, claimed: [TermId]) -> List<Column> {
   claim is_permutation(
     result,
     art.inventions.map(invention => column(art.tree, invention, claimed)),
   )
 
-  art.inventions
-    .map(invention => column(art.tree, invention, claimed))
-    .sorted_by(it => -it.covered_count())
+  closest_first(art.tree, art.inventions, claimed)
+}
+
+// A column for each product, with those that have the most features first.
+pub fn closest_first(tree: Tree, products: [Invention], claimed: [TermId]) -> List<Column> {
+  claim is_permutation(result, products.map(product => column(tree, product, claimed)))
+
+  products.map(product => column(tree, product, claimed)).sorted_by(it => -it.covered_count())
 }
 
 // The claimed features that an invention doesn't cover, in the claim's order.

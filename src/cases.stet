@@ -8,6 +8,7 @@ import ../share/terms { TermId, Tree }
 import ./access { ExaminerAddress, Seat }
 import ./account
 import ./application { Appeal, Application, Wording }
+import ./catches
 import ./claims { ShownClaim }
 import ./state { State }
 
@@ -95,6 +96,26 @@ fn shown_ruling(
   }
 }
 
+// This isn't part of the Case, since no ruling rests on the rivals.
+pub data RivalChart { columns: List<Column>, counts: Bool }
+
+// It's none if there are no rivals, and just the same if they're secret.
+fn rival_chart(
+  db: State,
+  seat: Seat,
+  search: Search,
+  filings: Application,
+  number: Int,
+) -> RivalChart? {
+  if not seat.may_see_rivals { return none }
+  rivals = access.rivals(db, seat).products
+  if rivals.is_empty() { return none }
+  RivalChart {
+    columns: chart.closest_first(search.art.tree, rivals, filings.features(number)),
+    counts: catches.counts(search, filings, number),
+  }
+}
+
 pub data CaseFile {
   case: Case,
   author: Text,
@@ -102,6 +123,7 @@ pub data CaseFile {
   bases: List<ShownClaim>,       // The claims that it builds on, however far back.
   dependents: List<ShownClaim>,  // Those that build on it.
   ruling: ShownRuling?,
+  rivals: RivalChart?,
   is_mine: Bool,
   may_amend: Bool,
   may_rule: Bool,
@@ -136,6 +158,11 @@ spec fn is_charted(file: CaseFile, db: State, id: ClaimId) -> Bool {
     and file.shown.is_anticipated == chart.is_anticipated(art, features)
     and file.shown.is_undisclosed == chart.is_undisclosed(art, features)
     and file.ruling?.decision == filings.ruling(id.number)?.decision
+    and (if file.rivals is some(shown) {
+      shown.columns
+          == chart.closest_first(art.tree, db.rivals_of(id.exercise_id).products, features)
+        and shown.counts == catches.is_sound(art, filings, id.number)
+    })
     and if file.ruling is some(ruling) {
       ruling.is_supported == chart_supports(art, ruling.decision, features)
     }
@@ -155,6 +182,7 @@ fn case_file(db: State, seat: Seat, id: ClaimId) -> CaseFile {
     bases: others.filter(it => shown.chain.has(it.number)),
     dependents: others.filter(it => it.chain.has(id.number) and it.standing is not :withdrawn),
     ruling: shown_ruling(db, seat, search, filings, id.number),
+    rivals: rival_chart(db, seat, search, filings, id.number),
     is_mine: seat.is_author(id.author_id),
     may_amend: seat.may_amend(id.author_id) and shown.standing is not :withdrawn,
     may_rule: seat.may_examine(id.author_id) and shown.standing is :waiting,

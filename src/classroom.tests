@@ -170,6 +170,12 @@ pub fn chart_rows(tab: BrowserTab) -> List<Text> {
   tab.texts(css(".chart th, .chart td")).chunks(width).map(row => row.join("|"))
 }
 
+// The same for the chart of the rivals.
+pub fn rival_rows(tab: BrowserTab) -> List<Text> {
+  width = tab.count(css(".rival-chart thead th"))
+  tab.texts(css(".rival-chart th, .rival-chart td")).chunks(width).map(row => row.join("|"))
+}
+
 // The same for the body of a data table.
 pub fn table_rows(tab: BrowserTab) -> List<Text> {
   width = tab.count(css("thead th"))

@@ -3,7 +3,9 @@ import test_tabs { css }
 import server/scenarios { kill, start, wait }
 import ./account { joined }
 import ./claims { return_by }
-import ./classroom { Classroom, described, handle, wood_screw, leg, pick, saddle, seat }
+import ./classroom {
+  Classroom, described, fastener, handle, leg, pick, rival_rows, saddle, seat, wood_screw,
+}
 import ./main { play }
 import ./management
 import ./vocabulary
@@ -183,5 +185,58 @@ test "each student sees what their own claims have caught" with test_tabs {
     expect room.bo.open_tab(room.address("rivals")).texts(css(".score, .caught-by"))
       == ["You've caught 0 of 3 rivals.", "Not caught", "Not caught", "Not caught"]
     expect room.ida.open_tab(room.address("rivals")).count(css(".score, .caught-by")) == 0
+  })
+}
+
+test "a claim's second chart shows how each rival escapes, and students see it after the reveal"
+    with test_tabs {
+  play(() => {
+    room = Classroom.with_claims()
+    desk = room.ida.open_tab(room.case_address(3))
+    expect desk.count(css(".rival-chart")) == 0
+    room.add_rival("Bench", [seat, fastener])
+    room.add_rival("Throne", [saddle, wood_screw, handle])
+    room.rule(3, :allowed)
+    rows: List<Text> = [
+      "Claimed feature|Throne|Bench",
+      "seat from claim 1|saddle|seat",
+      "fastener from claim 1|wood screw|fastener",
+      "screw from claim 2|wood screw|fastener too general",
+      "handle|handle|—",
+      "Features found|4 of 4|2 of 4",
+      "Outcome|Caught|Escapes lacks “screw” and “handle”",
+    ]
+
+    desk.reload()
+    expect rival_rows(desk) == rows
+    tab = room.bo.open_tab(room.case_address(3))
+    expect not tab.screen().contains("ival") and room.case_file(room.bo, 3).rivals is none
+    room.reveal_rivals()
+    wait(2s)
+    expect rival_rows(tab) == rows
+  })
+}
+
+test "the second chart says whether the claim counts" with test_tabs {
+  play(() => {
+    room = Classroom.with_claims()
+    room.file(room.ann, 4, [leg])
+    room.file(room.ann, 4, [handle])
+    room.add_rival("Perch", [saddle, wood_screw])
+    for number in [1, 4, 6] { room.rule(number, :allowed) }
+    room.rule(3, :unclear)
+    room.withdraw(room.ann, 5)
+    said = [1, 2, 3, 4, 5, 6].flat_map(number => {
+      room.ida.open_tab(room.case_address(number)).texts(css(".rival-chart .alert, .outcomes td"))
+    })
+
+    expect said.chunks(2).map(it => it.join("|")) == [
+      "This claim doesn't count, since the chart doesn't support allowing it. Perch falls within it.|Falls within it",
+      "This claim doesn't count, since it's waiting for a ruling. Perch falls within it.|Falls within it",
+      "This claim doesn't count, since it has been rejected. No rival falls within it.|Escapes lacks “handle”",
+      "This claim counts. Perch falls within it.|Caught",
+      "This claim doesn't count, since it has been withdrawn. No rival falls within it.|Escapes lacks “leg”",
+      "This claim counts. No rival falls within it.|Escapes lacks “handle”",
+    ]
   })
 }

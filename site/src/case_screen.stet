@@ -13,6 +13,7 @@ import ./claim_parts { ClaimText, ExamineNext, StandingBadge, case_address }
 import ./exercise_layout { ExerciseLayout }
 import ./history_view { History }
 import ./review_buttons { ReviewButtons }
+import ./rival_chart_view { RivalSection }
 import ./ruling_form { RulingForm }
 
 view CaseScreen(
@@ -55,6 +56,7 @@ view CaseScreen(
   if not @file.may_rule and not @file.is_mine and @queue.size > 0 {
     <div class="row"><ExamineNext queue={@queue}/></div>
   }
+  <RivalSection tree={@art.tree} file={@file}/>
   <History id={@file.case.id} latest={@latest}/>
 }
 

@@ -9,42 +9,61 @@ pub view ClaimChart(tree: Tree, features: [TermId], bases: [ShownClaim], columns
   <div class="stack">
     <Verdict tree={tree} features={features} columns={columns}/>
     if not columns.is_empty() {
-      <div class="chart-scroll" tabindex="0" role="region" aria-label="Claim chart">
-        <table class="chart">
-          <thead>
-            <tr>
-              <th scope="col">"Claimed feature"</th>
-              for column in columns key column.invention.id { <InventionHeader column={column}/> }
-            </tr>
-          </thead>
-          <tbody>
-            for row, feature in features key feature {
-              <tr>
-                <th scope="row">
-                  {tree.name(feature)}
-                  if bases.first_where(it => it.features.has(feature)) is some(base) {
-                    <small>"from claim {base.number}"</small>
-                  }
-                </th>
-                for column in columns key column.invention.id {
-                  <ChartCell tree={tree} cell={column.cells.get(row) else :missing}/>
-                }
-              </tr>
-            }
-          </tbody>
-          <tfoot>
-            <tr>
-              <th scope="row">"Features found"</th>
-              for column in columns key column.invention.id {
-                <td class.anticipates={column.anticipates()}>
-                  "{column.covered_count()} of {features.size}"
-                </td>
-              }
-            </tr>
-          </tfoot>
-        </table>
-      </div>
+      <ChartTable
+        label="Claim chart"
+        tree={tree}
+        features={features}
+        bases={bases}
+        columns={columns}
+      />
     }
+  </div>
+}
+
+// `children` are any more rows for the footer.
+pub view ChartTable(
+  label: Str,
+  tree: Tree,
+  features: [TermId],
+  bases: [ShownClaim],
+  columns: [Column],
+  children: view() = view() {},
+) {
+  <div class="chart-scroll" tabindex="0" role="region" aria-label={label}>
+    <table class="chart">
+      <thead>
+        <tr>
+          <th scope="col">"Claimed feature"</th>
+          for column in columns key column.invention.id { <InventionHeader column={column}/> }
+        </tr>
+      </thead>
+      <tbody>
+        for row, feature in features key feature {
+          <tr>
+            <th scope="row">
+              {tree.name(feature)}
+              if bases.first_where(it => it.features.has(feature)) is some(base) {
+                <small>"from claim {base.number}"</small>
+              }
+            </th>
+            for column in columns key column.invention.id {
+              <ChartCell tree={tree} cell={column.cells.get(row) else :missing}/>
+            }
+          </tr>
+        }
+      </tbody>
+      <tfoot>
+        <tr>
+          <th scope="row">"Features found"</th>
+          for column in columns key column.invention.id {
+            <td class.anticipates={column.anticipates()}>
+              "{column.covered_count()} of {features.size}"
+            </td>
+          }
+        </tr>
+        children()
+      </tfoot>
+    </table>
   </div>
 }
 
@@ -101,7 +120,7 @@ pub view DisclosureVerdict(tree: Tree, disclosure: Disclosure?) {
   </p>
 }
 
-fn lacking(features: [TermId], column: Column) -> List<TermId> {
+pub fn lacking(features: [TermId], column: Column) -> List<TermId> {
   var terms = List<TermId>()
   for row, feature in features {
     if column.cells.get(row) is not some(:covered(_)) { terms.push(feature) }
@@ -110,7 +129,9 @@ fn lacking(features: [TermId], column: Column) -> List<TermId> {
   terms
 }
 
-fn quoted(tree: Tree, terms: [TermId]) -> Text { in_words(terms.map(it => "“{tree.name(it)}”")) }
+pub fn quoted(tree: Tree, terms: [TermId]) -> Text {
+  in_words(terms.map(it => "“{tree.name(it)}”"))
+}
 
 // Joins names as in "A, B and C".
 pub fn in_words(names: [Text]) -> Text {

@@ -1,0 +1,59 @@
+// A claim's second chart, which has a column for each rival.
+import ../../share/terms { Tree }
+import ../../src/cases { CaseFile }
+import ../../src/claims { ShownClaim }
+import ./chart_view { ChartTable, in_words, lacking, quoted }
+
+pub view RivalSection(tree: Tree, file: CaseFile) {
+  rivals = file.rivals else return
+  (columns, counts) = (rivals.columns, rivals.counts)
+  features = file.shown.features
+  within = columns.filter(it => it.anticipates()).map(it => Text(it.invention.details.name))
+  reach = match within.size {
+    0 => "No rival falls within it."
+    1 => "{within[0]} falls within it."
+    else => "{in_words(within)} fall within it."
+  }
+
+  <section class="stack rival-chart">
+    <h2>"Against the rivals"</h2>
+    <p class="alert" class.success={counts} role="status">
+      if counts {
+        <span><strong>"This claim counts. "</strong>{reach}</span>
+      } else {
+        <span>
+          <strong>"This claim doesn't count, since {why_not(file.shown)}. "</strong>{reach}
+        </span>
+      }
+    </p>
+    <ChartTable
+      label="Chart of the rivals"
+      tree={tree}
+      features={features}
+      bases={file.bases}
+      columns={columns}
+    >
+      <tr class="outcomes">
+        <th scope="row">"Outcome"</th>
+        for column in columns key column.invention.id {
+          <td class.anticipates={column.anticipates()}>
+            if column.anticipates() {
+              if counts { "Caught" } else { "Falls within it" }
+            } else {
+              "Escapes"<small>"lacks {quoted(tree, lacking(features, column))}"</small>
+            }
+          </td>
+        }
+      </tr>
+    </ChartTable>
+  </section>
+}
+
+fn why_not(shown: ShownClaim) -> Str {
+  match shown.standing {
+    :waiting => "it's waiting for a ruling"
+    :rejected => "it has been rejected"
+    :withdrawn => "it has been withdrawn"
+    :allowed => "the chart doesn't support allowing it"
+  }
+}
