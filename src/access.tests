@@ -141,6 +141,28 @@ test "classmates can't tell what a student who has been removed had claimed" wit
   })
 }
 
+test "a student can't tell that there's a rival, even one that she has caught" with scenarios {
+  set_time_limit(5m)
+  two_worlds.run(play, worlds => {
+    room = Classroom.with_inventions()
+    room.file(room.ann, none, [saddle])
+    room.rule(1, :allowed)
+    adding = Server.rivals.add(room.id, described("Perch", [saddle]))
+    _ = worlds.secretly(
+      owner: room.ida,
+      outsiders: [copy room.ann],
+      () => room.ida.post_call(adding),
+    )
+
+    // Whatever is made afterwards has the same id, and may have the same name.
+    room.add_invention("Perch", [leg])
+    room.add_client([saddle])
+    room.file(room.bo, none, [saddle])
+    _ = room.ann.post_call(Server.cases.own(room.id, 1))
+    for row in room.ann.send(Server.docket.rows(room.id)) { pry(room, room.ann, row.id) }
+  })
+}
+
 // two_worlds can't make up arguments for these.
 fn pry(room: Classroom, outsider: TestClient, id: ClaimId) {
   _ = outsider.post_call(Server.cases.one(id))

@@ -24,6 +24,7 @@ import ./plain_model {
 }
 import ./progress
 import ./reviews
+import ./rivals
 import ./rulings
 import ./vocabulary { TermDetails }
 
@@ -89,6 +90,13 @@ fn Class.send(self, model: Model, step: Step) {
       was = @room.art().client else invention(model, 1)
       ida.send(Server.client_invention.delete(id, Seen.of(was)))
     }
+    :add_rival(terms) => @room.add_rival("Rival {model.next_rival}", features(terms))
+    :change_rival(number, terms) => {
+      change = Edit.of(rival(model, number).details, described("Rival {number}", features(terms)))
+      _ = ida.send(Server.rivals.update(id, number, change))
+    }
+    :delete_rival(number) => ida.send(Server.rivals.delete(id, Seen.of(rival(model, number))))
+    :reveal_rivals => @room.reveal_rivals()
     :add_term(under) => ida.send(Server.vocabulary.add(id, under, "term {model.next_term}"))
     :move_term(term, under) => {
       was = TermDetails {
@@ -117,6 +125,10 @@ fn Class.send(self, model: Model, step: Step) {
 
 fn invention(model: Model, id: Int) -> Invention {
   Invention { id, details: described("No. {id}", features(model.inventions.get(id) else [1])) }
+}
+
+fn rival(model: Model, id: Int) -> Invention {
+  Invention { id, details: described("Rival {id}", features(model.rivals.get(id) else [1])) }
 }
 
 fn Class.seen(self, author: Student, number: Int) -> Seen<Case> {
@@ -182,6 +194,7 @@ fn Class.compare_prior_art(self, model: Model) {
     == model.parents.map((id, parent) => (id, parent))
   expect art.inventions == model.inventions.keys().map(id => invention(model, id))
   expect art.client?.details.features == model.client.map(terms => features(terms))
+  expect @room.rivals() == model.rivals.keys().map(id => rival(model, id))
 }
 
 fn Class.compare_figures(self, model: Model) {
@@ -200,6 +213,16 @@ fn Class.compare_figures(self, model: Model) {
     expect [shown.waiting, shown.allowed, shown.rejected] == counts(own)
     expect (shown.amendments, shown.rulings, shown.rulings_against_chart)
       == (plain.amendments, plain.rulings, plain.rulings_against_chart)
+
+    catches = model.catches(student)
+    expect shown.rivals_caught
+      == if catches.is_empty() { none } else { catches.count(it => not it.is_empty()) }
+    asking = Server.rivals.list(@room.id)
+    if model.are_revealed {
+      expect @students[student].send(asking).map(it => copy it.by) == catches
+    } else {
+      expect @students[student].send(asking) fails e and e.kind is :forbidden
+    }
 
     to_examine = rows.count(it => it.standing is :waiting and it.id.author_id != shown.student_id)
     expect @students[student].send(Server.docket.queue(@room.id)).size
@@ -229,6 +252,13 @@ fn Class.compare_claim(self, model: Model, author: Student, number: Int) {
     == plain.ruling.map(
       it => (decision(it.verdict), model.supports(it.verdict, author, number), it.appeal)
     )
+
+  charted = @room.ida.send(Server.cases.one(id)).rivals
+  expect file.rivals == if model.are_revealed { charted } else { none }
+  expect charted?.counts
+    == if model.rivals.is_empty() { none } else { model.counts(author, number) }
+  expect (charted?.columns else []).map(it => (it.invention.id, it.anticipates())).sorted()
+    == model.rivals.map((rival_id, terms) => (rival_id, model.falls_within(terms, author, number)))
 
   entries = @students[author].send(Server.history.of_claim(id)).entries
   expect entries.reversed().map(entry => in_words(entry.event)) == plain.history
@@ -318,6 +348,7 @@ const opening: List<Step> = [
   :rule(1, 0, 3, :allowed),
   :rule(0, 1, 2, :obvious(1, 2)),
   :appeal(0, 0, 2),
+  :add_rival([3, 6, 8]),
 ]
 
 type Steps = List<Step> where it.size <= 25
@@ -365,12 +396,18 @@ const tour: List<Step> = [
   :rule(1, 0, 2, :undisclosed),
   :change_client([4, 6]),
   :delete_client,
+  :rule(1, 0, 2, :allowed),
+  :add_rival([4, 6]),
+  :change_rival(1, [4, 5]),
+  :reveal_rivals,
+  :delete_rival(2),
 ]
 
 test "the server agrees with the model at each point of a tour through every kind of step" {
   var model = Model {}
   for step in opening + tour { expect model.take_step(step) }
   expect model.students[0].claims[2].history.count(it => it == "reopened by the prior art") == 3
+  expect model.catches(0) == [[2]]
   compare(opening + tour[..each(0..=tour.size)])
 }
 
@@ -393,7 +430,7 @@ fn random_step(edit rng: Rng, model: Model) -> Step {
     :unclear,
     :undisclosed,
   ]
-  match rng.below(36) {
+  match rng.below(40) {
     0 => :file(by, base, terms)
     1..=2 => :amend(by, number, base, terms)
     3 => if rng.chance(0.3) { :withdraw(by, number) } else { :restart }
@@ -414,6 +451,9 @@ fn random_step(edit rng: Rng, model: Model) -> Step {
     32 => :add_client(product)
     33 => :change_client(product)
     34 => if rng.chance(0.5) { :delete_client } else { :change_client(terms) }
+    35..=36 => :add_rival(product)
+    37 => :change_rival(cited, product)
+    38 => if rng.chance(0.6) { :delete_rival(cited) } else { :reveal_rivals }
     else => :set_closed(rng.chance(0.2))
   }
 }

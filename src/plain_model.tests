@@ -23,6 +23,10 @@ pub type Step =
   | add_client(terms: Terms)
   | change_client(terms: Terms)
   | delete_client
+  | add_rival(terms: Terms)
+  | change_rival(id: Cited, terms: Terms)
+  | delete_rival(id: Cited)
+  | reveal_rivals
   | add_term(under: Term?)
   | move_term(term: Term, under: Term?)
   | delete_term(term: Term)
@@ -62,6 +66,9 @@ pub data Model {
   parents: Map<Int, Int?> = Map.of(first_terms, pair => pair),
   inventions: Map<Int, Terms> = Map(),
   client: Terms? = none,
+  rivals: Map<Int, Terms> = Map(),
+  are_revealed: Bool = false,
+  next_rival: Int = 1,
   next_invention: Int = 1,
   next_term: Int = 10,
   is_closed: Bool = false,
@@ -107,7 +114,7 @@ pub fn Model.is_anticipated(self, author: Student, number: Int) -> Bool {
   @inventions.keys().any(id => @have_it_all([id], author, number))
 }
 
-fn Model.falls_within(self, product: Terms, author: Student, number: Int) -> Bool {
+pub fn Model.falls_within(self, product: Terms, author: Student, number: Int) -> Bool {
   @features(author, number).all(claimed => product.any(term => @covers(term, claimed)))
 }
 
@@ -132,11 +139,26 @@ pub fn Model.supports(self, verdict: Verdict, author: Student, number: Int) -> B
   }
 }
 
+pub fn Model.counts(self, author: Student, number: Int) -> Bool {
+  @claim_of(author, number)?.ruling?.verdict == :allowed and @supports(:allowed, author, number)
+}
+
+// For each rival, the numbers of this student's claims that catch it.
+pub fn Model.catches(self, author: Student) -> List<List<Int>> {
+  numbers = List.filled_by(@students[author].claims.size, i => i + 1)
+  @rivals.values().map(rival => {
+    numbers.filter(number => @counts(author, number) and @falls_within(rival, author, number))
+  })
+}
+
 // ## The steps
 // Each returns false if it should be refused, and has then changed nothing.
 
 pub fn Model.take_step(edit self, step: Step) -> Bool {
-  if @is_closed and step is not :remove(_) | :set_closed(_) | :restart { return false }
+  if @is_closed and step is not :remove(_) | :reveal_rivals | :set_closed(_) | :restart {
+    return false
+  }
+
   if involved(step).any(student => not @students[student].is_enrolled) { return false }
   match step {
     :file(by, base, terms) => @file(by, base, terms)
@@ -157,6 +179,7 @@ pub fn Model.take_step(edit self, step: Step) -> Bool {
       | :add_term(_)
       | :move_term(_, _)
       | :delete_term(_) => @change_prior_art(step)
+    :add_rival(_) | :change_rival(_, _) | :delete_rival(_) | :reveal_rivals => @change_rivals(step)
     :remove(student) | :join(student) => {
       @students[student].is_enrolled = step is :join(_)
       true
@@ -340,6 +363,21 @@ fn Model.change_prior_art(edit self, step: Step) -> Bool {
   true
 }
 
+fn Model.change_rivals(edit self, step: Step) -> Bool {
+  match step {
+    :add_rival(terms) if @rivals.size < 20 and @may_list(terms) => {
+      @rivals[@next_rival] = terms
+      @next_rival += 1
+    }
+    :change_rival(id, terms) if @rivals.has(id) and @may_list(terms) => @rivals[id] = terms
+    :delete_rival(id) if @rivals.has(id) => @rivals.retain((other, _) => other != id)
+    :reveal_rivals => @are_revealed = true
+    else => return false
+  }
+
+  true
+}
+
 fn Model.may_put_under(self, term: Int, under: Term?) -> Bool {
   parent = under else return true
   @parents.has(parent) and not @covers(parent, term)
@@ -349,6 +387,7 @@ fn Model.is_used(self, term: Term) -> Bool {
   @parents.any((_, parent) => parent == term)
     or @inventions.any((_, terms) => terms.has(term))
     or @client?.has(term) == true
+    or @rivals.any((_, terms) => terms.has(term))
     or @students.any(student => student.claims.any(it => it.terms.has(term)))
 }
 
