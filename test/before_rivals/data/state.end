@@ -1,0 +1,2 @@
+
+1895968259 22850 33 2 5656

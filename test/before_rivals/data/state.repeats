@@ -1,0 +1,1 @@
+5ְלVֵ¬|x:hְ&¶û¬ֻ0l®‘¾׀†ײ•}Û–יPÞû
