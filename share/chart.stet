@@ -88,6 +88,7 @@ pub data Disclosure { client: Invention, lacking: List<TermId> }
 
 pub fn disclosure(art: PriorArt, claimed: [TermId]) -> Disclosure? {
   claim result?.client == art.client
+  claim if result is some(found) { found.lacking == lacking(art.tree, found.client, claimed) }
   claim (result?.lacking.is_empty() == false) == is_undisclosed(art, claimed)
 
   client = try art.client

@@ -40,7 +40,7 @@ pub fn Decision.is_supported(self, found: Search, claimed: [TermId]) -> Bool {
   claim result == chart_supports(found.art, self, claimed)
 
   match self {
-    :allowed => not found.is_anticipated(claimed) and not found.is_undisclosed(claimed)
+    :allowed => not found.is_undisclosed(claimed) and not found.is_anticipated(claimed)
     :undisclosed => found.is_undisclosed(claimed)
     :unclear => true
     else => found.have_every_feature(@cited(), claimed)

@@ -18,8 +18,30 @@ pub fn by_claims(search: Search, filings: Application, rivals: [Invention]) -> L
   rivals.map(rival => Catch { rival, by: catching(search.art.tree, rival, counting) })
 }
 
+// Each rival is counted once, however many claims catch it.
+pub fn total(search: Search, filings: Application, rivals: [Invention]) -> Int {
+  claim result == number_caught(search.art, filings, rivals)
+
+  listed = by_claims(search, filings, rivals)
+  var caught = 0
+  for done, found in listed {
+    invariant caught == number_caught(search.art, filings, rivals[..done])
+
+    prove found.by.is_empty() == not is_caught(search.art, filings, rivals[done])
+    if not found.by.is_empty() { caught += 1 }
+  }
+
+  caught
+}
+
 // Of these claims, each with its number and its features, those that the rival falls within.
 fn catching(tree: Tree, rival: Invention, claims: [(Int, List<TermId>)]) -> List<Int> {
+  claim every number: Int {
+    result.has(number) == (any listed in claims {
+      listed.0 == number and chart.all_covered(tree, rival.details.features, listed.1)
+    })
+  }
+
   covered = covered_terms(tree, rival.details.features)
   claims.filter(((_, features)) => features.all(term => covered.has(term))).map(it => it.0)
 }
@@ -64,6 +86,10 @@ pub spec fn are_listed(
   }
 }
 
+spec fn is_caught(art: PriorArt, filings: Application, rival: Invention) -> Bool {
+  any number: Int { is_caught_by(art, filings, number, rival) }
+}
+
 pub spec fn number_caught(art: PriorArt, filings: Application, rivals: [Invention]) -> Int {
-  rivals.count(rival => any number: Int { is_caught_by(art, filings, number, rival) })
+  rivals.count(rival => is_caught(art, filings, rival))
 }

@@ -13,7 +13,7 @@ import ./overview
 import ./progress
 import ./rivals
 import ./roles { Role }
-import ./state { Enrollment, Exercise, State, StudentKey }
+import ./state { Enrollment, Exercise, Rivals, State, StudentKey }
 
 // Every query that names an exercise, with its other parameters. Add a case for each new one.
 pub type Query =
@@ -142,6 +142,45 @@ pub fn no_claim_shows_a_student_an_address(
   db.enrollments.put(key, Enrollment { email })
   after = outcome(() => cases.one(user, db, id))
   proof_only(identical(before, after))
+}
+
+// Until an exercise's rivals are revealed, swapping them for any others, or for none, makes no
+// difference to how a query about it answers or refuses anyone but its instructor.
+pub fn secret_rivals_make_no_difference(
+  query: Query,
+  user: User,
+  edit db: State,
+  exercise_id: Text,
+  others: Rivals,
+) -> ProofOnly<Bool> fails nothing {
+  claim result
+
+  is_revealed = db.exercises.get(exercise_id)?.are_rivals_revealed == true
+  if teaches(user, db, exercise_id) or is_revealed { return proof_only(true) }
+  was = copy db
+  db.put_rivals(exercise_id, others)
+  match query {
+    :exercise => agrees(was, db, it => exercises.one(user, it, exercise_id))
+    :prior_art => agrees(was, db, it => library.prior_art(user, it, exercise_id))
+    :own_claims => agrees(was, db, it => claims.mine(user, it, exercise_id))
+    :own_case(number) => agrees(was, db, it => cases.own(user, it, exercise_id, number))
+    :case(author_id, number) =>
+      agrees(was, db, it => cases.one(user, it, ClaimId { exercise_id, author_id, number }))
+    :claim_history(author_id, number, before) => agrees(was, db, it => {
+      history.of_claim(user, it, ClaimId { exercise_id, author_id, number }, before: before)
+    })
+    :recent_history => agrees(was, db, it => history.recent(user, it, exercise_id))
+    :docket => agrees(was, db, it => docket.rows(user, it, exercise_id))
+    :queue => agrees(was, db, it => docket.queue(user, it, exercise_id))
+    :overview => agrees(was, db, it => overview.of_exercise(user, it, exercise_id))
+    :progress => agrees(was, db, it => progress.of_class(user, it, exercise_id))
+    :rivals => agrees(was, db, it => rivals.list(user, it, exercise_id))
+  }
+}
+
+fn agrees<T, E>(one: State, other: State, query: fn(State) -> T fails E) -> ProofOnly<Bool> {
+  (first, second) = (outcome(() => query(one)), outcome(() => query(other)))
+  proof_only(identical(first, second))
 }
 
 type Outcome<T, E> = replied(T) | refused(E)

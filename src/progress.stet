@@ -69,9 +69,12 @@ fn rivals_caught(
   rivals: [Invention],
   student_id: Str,
 ) -> Int? {
+  proved require identical(search.art, db.prior_art_of(seat.exercise_id))
+  proved require identical(rivals, db.rivals_of(seat.exercise_id).products)
+  claim has_true_catch(db, seat.exercise_id, student_id, result)
+
   if rivals.is_empty() { return none }
-  filings = access.application_of(db, seat, student_id)
-  catches.by_claims(search, filings, rivals).count(it => not it.by.is_empty())
+  catches.total(search, access.application_of(db, seat, student_id), rivals)
 }
 
 spec fn has_true_catch(db: State, exercise_id: Str, student_id: Str, shown: Int?) -> Bool {
