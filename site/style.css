@@ -48,6 +48,9 @@ blockquote.written { margin: 0; padding-inline-start: 0.75rem; border-inline-sta
 .list:empty { display: none }
 .code { font: 600 1.75rem ui-monospace, monospace; letter-spacing: 0.08em }
 
+/* The class. Its headings wrap, so that the last column stays in sight. */
+.students th button { height: auto; padding-block: 0.25rem; text-align: end; white-space: normal }
+
 /* Terms */
 .term-tree { max-height: 72dvh; padding: 0.5rem; border: 1px solid var(--border); border-radius: var(--radius); background: var(--card) }
 .outline { min-height: 10rem; font-family: ui-monospace, monospace }
@@ -55,7 +58,8 @@ blockquote.written { margin: 0; padding-inline-start: 0.75rem; border-inline-sta
 /* Inventions */
 .title-row { display: flex; align-items: baseline; justify-content: space-between; gap: 1rem; overflow-wrap: anywhere }
 .client { --gap: 0.5rem; overflow-wrap: anywhere }
-.card-buttons, .caught-by { margin-top: auto }
+.card-buttons { margin-top: auto }
+.caught-by { margin-block: auto 0 }
 .name-and-year { display: grid; grid-template-columns: 1fr 6rem; gap: 1rem }
 /* The widget would make its list as wide as the field, which would hide the chart under it. */
 .feature-picker .floating-panel > * { --anchor-width: min(20rem, 80vw); max-height: min(19rem, var(--available-height)) !important }
@@ -77,6 +81,7 @@ blockquote.written { margin: 0; padding-inline-start: 0.75rem; border-inline-sta
 
 /* The claim chart */
 .verdict, .disclosure { max-width: none; --tone: var(--success); padding: 0.75rem 1rem; border-inline-start: 4px solid var(--tone); border-radius: 0.25rem; background: color-mix(in srgb, var(--tone) 10%, var(--card)); overflow-wrap: anywhere }
+.claim-form > .disclosure { margin-block: 0 }
 .verdict.anticipated, .disclosure.undisclosed { --tone: var(--destructive) }
 .chart-scroll { overflow-x: auto; border: 1px solid var(--border); border-radius: var(--radius); background: var(--card) }
 .chart { width: 100%; margin: 0; border-collapse: separate; border-spacing: 0 }
@@ -104,7 +109,7 @@ blockquote.written { margin: 0; padding-inline-start: 0.75rem; border-inline-sta
 .ruling .alert { width: fit-content }
 .stamp { margin: 0.5rem; padding: 0.25rem 0.875rem; border: 4px double var(--tone); border-radius: 0.375rem; color: var(--tone); font: 700 1.125rem var(--font-serif); letter-spacing: 0.12em; text-transform: uppercase; rotate: -6deg }
 .ruling-form { max-width: none }
-.grounds { display: grid; grid-template-columns: repeat(auto-fit, minmax(12rem, 1fr)); gap: 0.5rem }
+.grounds { display: grid; grid-template-columns: repeat(auto-fit, minmax(11rem, 1fr)); gap: 0.5rem }
 .grounds label { align-items: start; padding: 0.75rem; border: 1px solid var(--border); border-radius: var(--radius); cursor: pointer }
 .grounds label:has(:checked) { border-color: var(--primary); background: color-mix(in srgb, var(--primary) 8%, var(--card)) }
 .grounds small { display: block }

@@ -62,6 +62,7 @@ view ClassScreen(exercise_id: Text) at "/exercises/{exercise_id}/class" in Exerc
   <DataTable
     table={@table}
     label="Students"
+    class="students"
     empty="Nobody has joined yet. The code is on the overview."
   >
     view cell(student, field) {
