@@ -32,6 +32,7 @@ export mutation amend(
   library.check_features(art, wording.features)
   rewording = own.reword(number, wording, tx.now)
   db.put_application(tx, exercise_id, seat.user_id, own)
+  prove db.on_file(exercise_id, tx.user_id).claims.get(number)?.wording == wording
 
   (before, after) = (Version.of(art.tree, was), Version.of(art.tree, wording))
   (event, reopened): (Event, List<Int>) = match rewording {
