@@ -1,7 +1,7 @@
 # Notes
 
 ## Open questions about the spec
-- **Are rivals secret when they're loaded into an exercise that has already had its reveal?** Here they are. The instructor would first have to delete every rival, invention and term. The sample or a copy then starts the exercise afresh, so its rivals need a reveal of their own. No rival that has been revealed is ever hidden again.
+None.
 
 ## Rules that must always hold
 From the spec:
@@ -18,6 +18,8 @@ From the owner:
 - Until they're revealed, the rivals make no difference to anything that a student is sent.
 - A student has caught a rival just when it falls within an allowed claim of theirs that's neither anticipated nor undisclosed.
 - The chart never supports allowing an undisclosed claim.
+- Allowing claims together never replaces a ruling, and never touches a claim that doesn't build on the examined one.
+- A claim is allowed along with another only if the chart supports allowing it.
 
 Who may see and do what:
 - **A visitor** can sign in or create an account, and sees nothing else.
@@ -59,7 +61,7 @@ Who may see and do what:
 - A student's count of rulings includes those that were later reopened, each judged by the chart of its day.
 - Terms need names that differ by more than case, and so do earlier inventions, and so do rivals. The client's invention may have any name.
 - A term can't be deleted while it has kinds, or while an invention, the client's invention, a rival or any claim, even a withdrawn one, has it.
-- The sample, or a copy of the instructor's other exercise, can only be loaded into one that has no terms. It brings the client's invention and the rivals, which are secret again.
+- The sample, or a copy of the instructor's other exercise, can only be loaded into one that has no terms. It brings the client's invention and the rivals, which are secret, even if the exercise had a reveal before it was emptied.
 - Removing a student hides their claims and replaces the code. Their claims return if they join again, without any ruling that the instructor has reopened or undermined meanwhile.
 - A removed student's rulings stand, unless the instructor chooses to reopen them, which starts off. That reopens each one that still stands, even an upheld one or one on a removed student's claim, and no other examiner's. Each such claim's history says why.
 - A closed exercise doesn't offer that choice, and refuses the whole of a request for it. In an open one it's carried out even if the student has already been removed, as from another tab.
@@ -69,10 +71,19 @@ Who may see and do what:
 - A student can add up to 5 MB to an exercise's history, which is about 4,000 rulings with 1,000 characters of reasons each. After that they can still read it, but can't file, amend, correct, withdraw, rule or appeal there.
 - A claim's screen opens with the latest 200 entries of its history. If there are older ones it says how many, and whoever may read the claim can bring them up, 200 at a time, back to its filing. If over 200 more arrive meanwhile, it goes back to the latest 200, and counts the rest.
 
+Allowing claims together:
+- Choosing Allow offers a box, "Also allow the claims that build on it", which starts unticked each time. It's for every claim that builds on the examined one, however far down, that's waiting, and that the chart supports allowing. A claim in between may be in any state, and the examined one may be allowed against the chart.
+- The form lists those claims in order, each with its number, its title, its base and the features that it adds. If there are none, there's no box.
+- Each becomes an ordinary allowance by that examiner, with the same reasons. It has its own entry in its own history, counts as one ruling in the class's figures and toward the examiner's 5 MB, and is reopened by the usual rules, whatever happens to the others.
+- With the box ticked, the ruling is refused if the list has changed since the examiner read it: a claim has joined it, left it or changed, or one of its features has been renamed. With the box unticked, the list doesn't matter.
+- If the ruling is refused, no claim is allowed.
+- A rejection is always of one claim, and a request to reject several together is refused.
+
 The client's invention and the rivals:
 - A product falls within a claim if it covers every feature that the claim includes, by the chart's rule.
 - The class sees the client's invention on the overview, where the instructor describes it, and while writing a claim. It anticipates nothing, and no rejection can cite it.
 - If there is one, a claim that it doesn't fall within is undisclosed. Such a claim can be filed. The docket and its author's list mark it, and the form and its screen name the features that the client's invention lacks.
+- While there is one, the words under Allow also say that it has every feature of the claim.
 - The rivals never affect a ruling or a claim's history, and a change to them puts nobody's open claim out of date.
 - They're secret, even their number, until the instructor confirms revealing them all. That can't be undone, and works in a closed exercise too. Later changes to them are public.
 - A claim counts while it's allowed and the chart supports that. A student has caught each rival that falls within a claim of theirs that counts, once however many do, and whoever else has caught it. That goes by the claims, rulings, terms and products as they stand now.
