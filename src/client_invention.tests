@@ -180,3 +180,24 @@ test "an examiner is warned against allowing an undisclosed claim, and rejects i
     expect not tab.has_text(css("main"), "doesn't support")
   })
 }
+
+test "the words under Allow speak of the client's invention only while there is one"
+    with test_tabs {
+  play(() => {
+    room = Classroom.with_claims()
+    tab = room.bo.open_tab(room.case_address(4))
+    without = tab.texts(css(".grounds small"))
+    expect without[0] == "It's new, and it isn't obvious."
+
+    room.add_client([saddle])
+    tab.reload()
+    expect tab.texts(css(".grounds small"))
+      == ["It's new, and it isn't obvious. The client's invention has every feature of the claim."]
+        + without[1..]
+        + ["The client's invention lacks a feature."]
+
+    room.delete_client()
+    tab.reload()
+    expect tab.texts(css(".grounds small")) == without
+  })
+}

@@ -21,6 +21,14 @@ fn Ground.is_offered(self, art: PriorArt) -> Bool {
   @cites <= art.inventions.size and (self is not :undisclosed or art.client is not none)
 }
 
+fn Ground.explained(self, art: PriorArt) -> Text {
+  if self is :allowed and art.client is not none {
+    return "{@hint} The client's invention has every feature of the claim."
+  }
+
+  @hint
+}
+
 // It's none until the inventions that the ground needs have been chosen.
 fn decided(ground: Ground, first: InventionId?, second: InventionId?) -> Decision? {
   match ground {
@@ -62,7 +70,7 @@ pub view RulingForm(art: PriorArt, file: CaseFile) {
             checked={@ground == option}
             on.change={@ground = option}
           />
-          <span><b>{option.label}</b><small>{option.hint}</small></span>
+          <span><b>{option.label}</b><small>{option.explained(art)}</small></span>
         </label>
       }
     </fieldset>
