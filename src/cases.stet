@@ -10,6 +10,7 @@ import ./account
 import ./application { Appeal, Application, Wording }
 import ./catches
 import ./claims { ShownClaim }
+import ./narrower { Narrower }
 import ./state { State }
 
 pub data ClaimId { exercise_id: Text, author_id: Text, number: Int }
@@ -44,7 +45,7 @@ pub fn case_of(art: PriorArt, filings: Application, id: ClaimId) -> Case {
   }
 }
 
-fn named(tree: Tree, terms: [TermId]) -> List<(TermId, Text)> {
+pub fn named(tree: Tree, terms: [TermId]) -> List<(TermId, Text)> {
   claim every term in terms { result.has((term, tree.name(term))) }
 
   Set.of(terms).into_list().map(term => (term, tree.name(term)))
@@ -122,6 +123,7 @@ pub data CaseFile {
   shown: ShownClaim,
   bases: List<ShownClaim>,       // The claims that it builds on, however far back.
   dependents: List<ShownClaim>,  // Those that build on it.
+  narrower: Narrower?,           // Those that could be allowed with it, if the reader may rule.
   ruling: ShownRuling?,
   rivals: RivalChart?,
   is_mine: Bool,
@@ -176,16 +178,18 @@ fn case_file(db: State, seat: Seat, id: ClaimId) -> CaseFile {
   shown = claims.shown(search, filings, id.number)
   others =
     filings.claims.keys().filter(it => it != id.number).map(it => claims.shown(search, filings, it))
+  may_rule = seat.may_examine(id.author_id) and shown.standing is :waiting
   CaseFile {
     case: case_of(search.art, filings, id),
     author: account.name_of(db, id.author_id),
     bases: others.filter(it => shown.chain.has(it.number)),
     dependents: others.filter(it => it.chain.has(id.number) and it.standing is not :withdrawn),
+    narrower: if may_rule { narrower.than(search, filings, id.number) } else { none },
     ruling: shown_ruling(db, seat, search, filings, id.number),
     rivals: rival_chart(db, seat, search, filings, id.number),
     is_mine: seat.is_author(id.author_id),
     may_amend: seat.may_amend(id.author_id) and shown.standing is not :withdrawn,
-    may_rule: seat.may_examine(id.author_id) and shown.standing is :waiting,
+    may_rule,
     may_appeal: seat.may_amend(id.author_id)
       and shown.standing is :rejected
       and filings.appeal_of(id.number) is :not_made,

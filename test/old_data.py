@@ -14,7 +14,7 @@ from harness import running_server, sign_up, signed_in
 SAVED = pathlib.Path(__file__).resolve().parent / "before_rivals"
 
 # Each of these is new, and has to be false or none.
-NEW_FIELDS = {"client", "disclosure", "is_undisclosed", "rivals", "rivals_caught"}
+NEW_FIELDS = {"client", "disclosure", "is_undisclosed", "narrower", "rivals", "rivals_caught"}
 
 
 def hold_a_class(instructor):
