@@ -15,6 +15,7 @@ import ./exercises { Details }
 import ./head_start
 import ./inventions
 import ./library
+import ./narrower { Narrower }
 import ./people { id_of, invited }
 import ./rivals
 import ./rulings
@@ -232,6 +233,15 @@ pub fn Classroom.standings(self) -> List<Standing> { @claims(@ann).map(it => it.
 
 pub fn Classroom.rule(self, number: Int, decision: Decision) {
   @bo.send(Server.rulings.rule(@seen(number), decision, "See the chart."))
+}
+
+// What Bo's form would list under the box.
+pub fn Classroom.listed(self, number: Int) -> Seen<Narrower?> {
+  Seen.of(@case_file(@bo, number).narrower)
+}
+
+pub fn Classroom.allow_together(self, number: Int, reasons: Remarks = "") {
+  @bo.send(Server.rulings.rule(@seen(number), :allowed, reasons, along: @listed(number)))
 }
 
 pub fn amending(was: Wording, wording: Wording, remarks: Remarks = "") -> Edit<Amendment> {

@@ -28,13 +28,15 @@ pub fn record_on_each(
   author_id: Str,
   numbers: [Int],
   event: Event,
+  remarks: Remarks = "",
 ) {
   claim only_adds_history(old db, db) and is_same_change(old tx, tx)
 
   for number in numbers {
     invariant only_adds_history(old db, db) and is_same_change(old tx, tx)
 
-    record(edit db, edit tx, ClaimId { exercise_id: seat.exercise_id, author_id, number }, event)
+    id = ClaimId { exercise_id: seat.exercise_id, author_id, number }
+    record(edit db, edit tx, id, event, remarks: remarks)
   }
 }
 

@@ -275,3 +275,17 @@ test "however a student writes, they get about 5 MB of history, and can't start 
     expect refusal.contains(history_is_full)
   })
 }
+
+test "if the history has room for only some of the claims, none is allowed" {
+  set_time_limit(5m)
+  play(() => {
+    room = Classroom.with_claims()
+    for _ in 0..20 { room.file(room.ann, 3, [saddle]) }
+    for _ in 0..4_900_000 / 8_200 { write_at_length(room, :rule) }
+
+    expect room.allow_together(3, reasons: longest_remarks()) fails e
+      and e.message.contains(history_is_full)
+    expect room.standings().all(it => it is :waiting)
+    room.bo.send(Server.rulings.rule(room.seen(3), :allowed, longest_remarks()))
+  })
+}

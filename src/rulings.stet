@@ -5,18 +5,21 @@ import ../share/decision { Decision, chart_supports }
 import ../share/prior_art { PriorArt }
 import ../share/search { Search }
 import ./access
-import ./application { Remarks, Ruling }
+import ./application { Application, Remarks, Ruling }
 import ./cases { Case }
 import ./events { Event }
 import ./history
+import ./narrower { Narrower }
 import ./state { State }
 
+// If `along` has the claims that the examiner's form listed, those are allowed as well.
 export mutation rule(
   edit db: State,
   edit tx: Tx,
   seen: Seen<Case>,
   decision: Decision,
   reasons: Remarks,
+  along: Seen<Narrower?> = Seen.of(none),
 ) {
   claim if succeeds { seen.value.is_current(old db) }
 
@@ -30,19 +33,43 @@ export mutation rule(
 
   id = seen.value.id
   seat = access.seat_to(:take_part, db, tx, id.exercise_id)
-  art = access.prior_art(db, seat)
+  search = Search(access.prior_art(db, seat))
   var filings = access.application_to_examine(db, seat, id.author_id)
-  current = cases.case_of(art, filings, id)
-  is_supported = decision.is_supported(Search(art), filings.features(id.number))
+  current = cases.case_of(search.art, filings, id)
+  is_supported = decision.is_supported(search, filings.features(id.number))
+  ruling = Ruling { examiner_id: seat.user_id, decision, reasons, made: tx.now }
 
   // This comes before the comparison, since "already ruled on" says more than "it has changed".
-  filings.rule(id.number, Ruling { examiner_id: seat.user_id, decision, reasons, made: tx.now })
+  filings.rule(id.number, ruling)
   seen.check_unchanged(current)
-  check_grounds(art, decision, reasons)
+  others = allowed_along(search, filings, id.number, decision, along)
+  check_grounds(search.art, decision, reasons)
+  for number in others { filings.rule(number, ruling) }
   db.put_application(tx, id.exercise_id, id.author_id, filings)
 
-  ruled = Event.ruled(decision.in_words(art), decision is :allowed, is_supported)
+  summary = decision.in_words(search.art)
+  ruled = Event.ruled(summary, decision is :allowed, is_supported)
   history.record(edit db, edit tx, id, ruled, remarks: reasons)
+  followed = Event.ruled(summary, is_allowed: true, is_supported: true)
+  history.record_on_each(edit db, edit tx, seat, id.author_id, others, followed, remarks: reasons)
+}
+
+// The numbers of the claims to allow with claim `base`, if they're still as they were listed.
+fn allowed_along(
+  search: Search,
+  filings: Application,
+  base: Int,
+  decision: Decision,
+  along: Seen<Narrower?>,
+) -> List<Int> {
+  if along.value is none { return [] }
+  if decision is not :allowed {
+    fail calls.invalid("Claims can only be rejected one at a time.")
+  }
+
+  current = narrower.than(search, filings, base)
+  along.check_unchanged(current)
+  current.claims.map(it => it.number)
 }
 
 fn check_grounds(art: PriorArt, decision: Decision, reasons: Str) {
