@@ -113,6 +113,10 @@ blockquote.written { margin: 0; padding-inline-start: 0.75rem; border-inline-sta
 .grounds label { align-items: start; padding: 0.75rem; border: 1px solid var(--border); border-radius: var(--radius); cursor: pointer }
 .grounds label:has(:checked) { border-color: var(--primary); background: color-mix(in srgb, var(--primary) 8%, var(--card)) }
 .grounds small { display: block }
+.together ul { display: grid; grid-template-columns: auto minmax(0, 1fr); gap: 0.75rem 1rem; margin: 0.75rem 0 0; padding-inline-start: 1.5rem }
+.together li { display: grid; grid-column: span 2; grid-template-columns: subgrid; align-items: baseline; margin: 0 }
+.together h3 { margin: 0; font-size: 1rem; overflow-wrap: anywhere }
+.together .claim-text { margin: 0; font-size: 1rem }
 @media (width < 40rem) { .stamp { display: none } .ruling { gap: 0 } }
 
 /* History */

@@ -1,10 +1,12 @@
 import calls { Seen }
 import tasks
-import server/scenarios
+import test_tabs { BrowserTab, css }
+import server/scenarios { wait }
 import ./account { joined }
 import ./application { worded }
 import ./claims { Standing }
-import ./classroom { Classroom }
+import ./classroom { Classroom, headlines, table_rows }
+import ./docket
 import ./history
 import ./main { play }
 import ./management
@@ -215,5 +217,196 @@ test "when examiners and the author act at once, each ruling is whole, and none 
       examiners = [1, 2, 3, 6].map(it => room.case_file(room.ann, it).ruling?.examiner else "-")
       expect examiners.join(" ") == ["bo bo bo -", "- cy cy -", "- - di -"][winner]
     })
+  })
+}
+
+// ## Through the page
+
+const box = "Also allow the claims that build on it"
+
+// Bo opens this claim of Ann's, and chooses Allow.
+fn allowing(room: Classroom, number: Int) -> BrowserTab {
+  tab = room.bo.open_tab(room.case_address(number))
+  tab.click("Allow")
+  tab
+}
+
+fn under_the_box(tab: BrowserTab) -> List<Text> { tab.texts(css(".together .claim-number")) }
+
+fn tick_and_issue(tab: BrowserTab) {
+  tab.click(box)
+  tab.click("Issue the ruling")
+}
+
+test "an examiner allows three claims with one ruling" with test_tabs {
+  play(() => {
+    room = Classroom.with_five_claims()
+    room.retitle(3, "A stool that comes apart")
+    expect not room.bo.open_tab(room.case_address(1)).is_visible(box)
+    (tab, before) = (allowing(room, 1), history_sizes(room))
+    expect not tab.is_checked(box)
+    expect tab.texts(css(".together :is(.claim-number, h3, .claim-text)")) == [
+      "2",
+      "A stool",
+      "The invention of claim 1, further comprising: cup holder.",
+      "3",
+      "A stool that comes apart",
+      "The invention of claim 2, further comprising: thumbscrew.",
+    ]
+
+    tab.type("Reasons", "Nothing earlier has both.")
+    tab.set_network(each(:ok, :lost_reply(1)))
+    tick_and_issue(tab)
+    wait(45s)
+    expect tab.texts(css(".ruling h2")) == ["Allowed"]
+    for number in 1..=3 {
+      authors = room.ann.open_tab(room.case_address(number))
+      expect authors.texts(css(".ruling h2, .ruling .written, .history .written"))
+        == ["Allowed", "Nothing earlier has both.", "Nothing earlier has both."]
+      expect authors.has_text(css(".ruling"), "Examined by bo")
+      expect headlines(authors)[0] == "bo allowed the claim"
+    }
+
+    expect before == [1, 1, 2, 1, 1] and history_sizes(room) == [2, 2, 3, 1, 1]
+    expect room.standings() == [:allowed, :allowed, :allowed, :waiting, :waiting]
+    expect table_rows(room.ida.open_tab(room.address("class")))
+      == ["ann|ann@example.com|3|0|2|3|0|0|0|", "bo|bo@example.com|0|0|0|0|0|3|0|"]
+  })
+}
+
+test "an unticked box allows just the one claim, and there's no box with nothing to list"
+    with test_tabs {
+  play(() => {
+    room = Classroom.with_five_claims()
+    allowing(room, 1).click("Issue the ruling")
+    expect room.standings() == [:allowed, :waiting, :waiting, :waiting, :waiting]
+    expect under_the_box(allowing(room, 2)) == ["3"]
+    for number in 3..=5 { expect not allowing(room, number).is_visible(box) }
+  })
+}
+
+test "a claim in between keeps its rejection and its appeal" with test_tabs {
+  play(() => {
+    room = Classroom.with_five_claims()
+    room.enroll("cy").send(Server.rulings.rule(room.seen(2), :unclear, "Which cup?"))
+    room.ann.send(Server.reviews.appeal(room.seen(2), "Any cup."))
+    (tab, rejected) = (allowing(room, 1), room.case_file(room.ann, 2))
+    expect under_the_box(tab) == ["3"]
+    tick_and_issue(tab)
+    expect room.standings() == [:allowed, :rejected, :allowed, :waiting, :waiting]
+    expect room.case_file(room.ann, 2).ruling == rejected.ruling
+      and rejected.ruling?.appeal == :pending("Any cup.")
+  })
+}
+
+test "a withdrawn claim is left out, and with no client's invention none is undisclosed"
+    with test_tabs {
+  play(() => {
+    room = Classroom.with_five_claims()
+    room.withdraw(room.ann, 3)
+    room.delete_client()
+    tab = allowing(room, 1)
+    expect under_the_box(tab) == ["2", "4"]
+    tick_and_issue(tab)
+    expect room.standings() == [:allowed, :allowed, :withdrawn, :allowed, :waiting]
+  })
+}
+
+test "only the examined claim can be allowed against the chart" with test_tabs {
+  play(() => {
+    room = Classroom.with_five_claims()
+    room.add_invention("Tool stool", room.terms(["plank seat", "handle", "drawer"]))
+    room.file(room.ann, 1, room.terms(["seat"]))
+    expect room.claims(room.ann).filter(it => it.is_anticipated).map(it => it.number) == [1, 6]
+    tab = allowing(room, 1)
+    expect tab.has_text(css(".ruling-form"), "The chart doesn't support that.")
+    expect under_the_box(tab) == ["2", "3"]
+    tick_and_issue(tab)
+
+    expect room.standings() == [:allowed, :allowed, :allowed, :waiting, :waiting, :waiting]
+    expect room.ann.send(Server.docket.rows(room.id)).map(it => it.is_against_chart)
+      == [true, false, false, false, false, false]
+    expect table_rows(room.ida.open_tab(room.address("class")))
+      == ["ann|ann@example.com|3|0|3|2|0|0|0|", "bo|bo@example.com|0|0|0|0|0|3|1|"]
+  })
+}
+
+test "the box goes when a rejection is chosen, and comes back unticked" with test_tabs {
+  play(() => {
+    room = Classroom.with_five_claims()
+    tab = allowing(room, 1)
+    tab.click(box)
+    tab.click("Reject as unclear")
+    expect not tab.is_visible(box) and under_the_box(tab).is_empty()
+    is_allowed = each(false, true)
+    if is_allowed {
+      tab.click("Allow")
+      expect not tab.is_checked(box)
+    }
+
+    tab.type("Reasons", "Which carrier?")
+    tab.click("Issue the ruling")
+    expect room.standings()
+      == [if is_allowed { :allowed } else { :rejected }, :waiting, :waiting, :waiting, :waiting]
+  })
+}
+
+test "a claim that joins the list unnoticed stops one press, if the box is ticked" with test_tabs {
+  play(() => {
+    room = Classroom.with_five_claims()
+    (tab, is_ticked) = (allowing(room, 1), each(true, false))
+    if is_ticked { tab.click(box) }
+    room.file(room.ann, 3, room.terms(["saddle"]))
+    wait(5s)
+    expect under_the_box(tab) == ["2", "3", "6"]
+    if is_ticked {
+      tab.click("Issue the ruling")
+      expect is_untouched(room) and tab.is_checked(box)
+      expect tab.has_text(css("[role=alert]"), "this has changed since you opened it")
+    }
+
+    tab.click("Issue the ruling")
+    expect figures(room, "ann").allowed == if is_ticked { 4 } else { 1 }
+  })
+}
+
+test "a change to both the claim and its list stops just one press" with test_tabs {
+  play(() => {
+    room = Classroom.with_five_claims()
+    tab = allowing(room, 1)
+    room.retitle(1, "A bench")
+    wait(5s)
+    tick_and_issue(tab)
+    expect is_untouched(room)
+    tab.click("Issue the ruling")
+    expect figures(room, "ann").allowed == 3
+  })
+}
+
+test "if a ticked box loses its whole list, the ruling is of the one claim" with test_tabs {
+  play(() => {
+    room = Classroom.with_five_claims()
+    tab = allowing(room, 2)
+    tab.click(box)
+    room.withdraw(room.ann, 3)
+    wait(5s)
+    expect not tab.is_visible(box)
+    tab.click("Issue the ruling")
+    expect room.standings() == [:waiting, :allowed, :withdrawn, :waiting, :waiting]
+  })
+}
+
+test "one ruling allows a chain of 40 claims, and nobody else's" with test_tabs {
+  play(() => {
+    room = Classroom.with_five_claims()
+    (cy, cup_holder) = (room.enroll("cy"), room.terms(["cup holder"]))
+    room.file(cy, none, room.terms(["saddle"]))
+    for base in 1..40 { room.file(cy, base, cup_holder) }
+    tab = room.bo.open_tab(room.address("docket/{figures(room, "cy").student_id}/1"))
+    tab.click("Allow")
+    expect under_the_box(tab) == List.filled_by(39, i => "{i + 2}")
+    tick_and_issue(tab)
+    expect figures(room, "cy").allowed == 40 and figures(room, "bo").rulings == 40
+    expect room.standings().all(it => it is :waiting)
   })
 }

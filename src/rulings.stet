@@ -19,6 +19,7 @@ export mutation rule(
   seen: Seen<Case>,
   decision: Decision,
   reasons: Remarks,
+  // allow(unchecked-edit): the default lists no claims, so nothing in it can have changed.
   along: Seen<Narrower?> = Seen.of(none),
 ) {
   claim if succeeds { seen.value.is_current(old db) }

@@ -4,9 +4,12 @@ import ../../share/chart { Column }
 import ../../share/decision { Decision }
 import ../../share/prior_art { InventionId, PriorArt }
 import ../../share/search { Search }
+import ../../share/terms { Tree }
 import ../../src/application { Remarks }
 import ../../src/cases { CaseFile }
+import ../../src/narrower { NarrowerClaim }
 import ../../src/rulings
+import ./claim_parts { ClaimText }
 import ./layout { TextArea }
 
 table Ground  | label: Str              | hint: Str                                      | cites: Int {
@@ -42,10 +45,17 @@ fn decided(ground: Ground, first: InventionId?, second: InventionId?) -> Decisio
 
 pub view RulingForm(art: PriorArt, file: CaseFile) {
   live reading = calls.deciding_on(file.case)
+  live listing = calls.deciding_on(file.narrower)
   var ground: Ground? = none
+  var is_together = false
   var first: InventionId? = none
   var second: InventionId? = none
   live choice = if @ground is some(ground) { decided(ground, @first, @second) } else { none }
+  live offered: List<NarrowerClaim> = if @ground == :allowed {
+    file.narrower?.claims else []
+  } else {
+    []
+  }
 
   action send(reasons: Remarks) {
     skip if running
@@ -55,7 +65,11 @@ pub view RulingForm(art: PriorArt, file: CaseFile) {
     }
 
     chosen = @choice else fail calls.invalid("Choose the inventions that your rejection cites.")
-    await Server.rulings.rule(@reading.seen, chosen, reasons)
+    if @is_together and not @offered.is_empty() {
+      await Server.rulings.rule(@reading.seen, chosen, reasons, along: @listing.seen)
+    } else {
+      await Server.rulings.rule(@reading.seen, chosen, reasons)
+    }
   }
 
   <form class="card ruling-form" on.submit={send(form)}>
@@ -68,7 +82,10 @@ pub view RulingForm(art: PriorArt, file: CaseFile) {
             name="ground"
             aria-label={option.label}
             checked={@ground == option}
-            on.change={@ground = option}
+            on.change={
+              @ground = option
+              @is_together = false
+            }
           />
           <span><b>{option.label}</b><small>{option.explained(art)}</small></span>
         </label>
@@ -88,6 +105,9 @@ pub view RulingForm(art: PriorArt, file: CaseFile) {
         "The chart doesn't support that. You can still rule this way, but the ruling will be marked."
       </p>
     }
+    if not @offered.is_empty() {
+      <AllowTogether tree={art.tree} claims={@offered} is_ticked={edit @is_together}/>
+    }
     <TextArea
       label="Reasons"
       name="reasons"
@@ -95,6 +115,26 @@ pub view RulingForm(art: PriorArt, file: CaseFile) {
     />
     <footer><button class="primary">"Issue the ruling"</button></footer>
   </form>
+}
+
+view AllowTogether(tree: Tree, claims: [NarrowerClaim], edit is_ticked: Bool) {
+  <div class="together">
+    <label>
+      <input type="checkbox" checked={edit @is_ticked}/>
+      "Also allow the claims that build on it"
+    </label>
+    <ul>
+      for listed in claims {
+        <li>
+          <span class="claim-number">"{listed.number}"</span>
+          <div>
+            <h3>{listed.wording.title}</h3>
+            <ClaimText tree={tree} wording={listed.wording}/>
+          </div>
+        </li>
+      }
+    </ul>
+  </div>
 }
 
 view InventionSelect(label: Str, chart: [Column], edit chosen: InventionId?) {
