@@ -17,6 +17,7 @@ import ./history
 import ./inventions
 import ./main { play }
 import ./management
+import ./narrower { Narrower }
 import ./overview
 import ./plain_model {
   Model, PlainAppeal, PlainClaim, Cited, Number, Step, Student, Term, Terms, Verdict, next_title,
@@ -68,6 +69,13 @@ fn Class.send(self, model: Model, step: Step) {
     }
     :rule(by, author, number, verdict) => {
       @students[by].send(Server.rulings.rule(@seen(author, number), decision(verdict), "Why."))
+    }
+    :rule_together(by, author, number, verdict) => {
+      file = @students[by].send(Server.cases.one(@claim_id(author, number)))
+      along = Seen.of(some(file.narrower else Narrower {}))
+      @students[by].send(
+        Server.rulings.rule(Seen.of(file.case), decision(verdict), "Why.", along: along)
+      )
     }
     :appeal(by, author, number) =>
       @students[by].send(Server.reviews.appeal(@seen(author, number), "Why."))
@@ -269,8 +277,10 @@ fn Class.compare_claim(self, model: Model, author: Student, number: Int) {
   classmate = 1 - author
   expect not file.may_rule and file.may_appeal == accepts(model, :appeal(author, author, number))
   if model.students[classmate].is_enrolled {
-    expect @students[classmate].send(Server.cases.one(id)).may_rule
-      == accepts(model, :rule(classmate, author, number, :allowed))
+    examined = @students[classmate].send(Server.cases.one(id))
+    expect examined.may_rule == accepts(model, :rule(classmate, author, number, :allowed))
+    expect examined.narrower?.claims.map(it => it.number)
+      == if examined.may_rule { model.under_the_box(author, number) } else { none }
   } else {
     expect @students[classmate].send(Server.cases.one(id)) fails e and e.kind is :not_found
   }
@@ -401,6 +411,8 @@ const tour: List<Step> = [
   :change_rival(1, [4, 5]),
   :reveal_rivals,
   :delete_rival(2),
+  :file(1, 2, [6]),
+  :rule_together(0, 1, 1, :allowed),
 ]
 
 test "the server agrees with the model at each point of a tour through every kind of step" {
@@ -408,6 +420,8 @@ test "the server agrees with the model at each point of a tour through every kin
   for step in opening + tour { expect model.take_step(step) }
   expect model.students[0].claims[2].history.count(it => it == "reopened by the prior art") == 3
   expect model.catches(0) == [[2]]
+  expect model.is_anticipated(1, 2)
+    and model.students[1].claims.map(it => it.ruling?.verdict == :allowed) == [true, false, true]
   compare(opening + tour[..each(0..=tour.size)])
 }
 
@@ -430,7 +444,7 @@ fn random_step(edit rng: Rng, model: Model) -> Step {
     :unclear,
     :undisclosed,
   ]
-  match rng.below(40) {
+  match rng.below(44) {
     0 => :file(by, base, terms)
     1..=2 => :amend(by, number, base, terms)
     3 => if rng.chance(0.3) { :withdraw(by, number) } else { :restart }
@@ -454,6 +468,8 @@ fn random_step(edit rng: Rng, model: Model) -> Step {
     35..=36 => :add_rival(product)
     37 => :change_rival(cited, product)
     38 => if rng.chance(0.6) { :delete_rival(cited) } else { :reveal_rivals }
+    39..=41 => :rule_together(by, author, number, :allowed)
+    42 => :rule_together(by, author, number, verdicts[rng.below(6)])
     else => :set_closed(rng.chance(0.2))
   }
 }

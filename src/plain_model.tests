@@ -14,6 +14,7 @@ pub type Step =
   | retitle(by: Student, number: Number)
   | withdraw(by: Student, number: Number)
   | rule(by: Student, author: Student, number: Number, verdict: Verdict)
+  | rule_together(by: Student, author: Student, number: Number, verdict: Verdict)
   | appeal(by: Student, author: Student, number: Number)
   | uphold(author: Student, number: Number)
   | reopen(author: Student, number: Number)
@@ -139,6 +140,13 @@ pub fn Model.supports(self, verdict: Verdict, author: Student, number: Int) -> B
   }
 }
 
+// What the form lists under "Also allow the claims that build on it".
+pub fn Model.under_the_box(self, author: Student, number: Int) -> List<Int> {
+  @dependents(author, number).filter(other => {
+    @claim_of(author, other)?.ruling is none and @supports(:allowed, author, other)
+  })
+}
+
 pub fn Model.counts(self, author: Student, number: Int) -> Bool {
   @claim_of(author, number)?.ruling?.verdict == :allowed and @supports(:allowed, author, number)
 }
@@ -166,6 +174,7 @@ pub fn Model.take_step(edit self, step: Step) -> Bool {
     :retitle(by, number) => @retitle(by, number)
     :withdraw(by, number) => @withdraw(by, number)
     :rule(by, author, number, verdict) => @rule(by, author, number, verdict)
+    :rule_together(by, author, number, verdict) => @rule_together(by, author, number, verdict)
     :appeal(by, author, number) =>
       by == author and @move_appeal(author, number, :not_made, :pending, "appealed")
     :uphold(author, number) => @move_appeal(author, number, :pending, :dismissed, "upheld")
@@ -197,7 +206,7 @@ pub fn Model.take_step(edit self, step: Step) -> Bool {
 fn involved(step: Step) -> List<Student> {
   match step {
     :file(by, _, _) | :amend(by, _, _, _) | :retitle(by, _) | :withdraw(by, _) => [by]
-    :rule(by, author, _, _) | :appeal(by, author, _) => [by, author]
+    :rule(by, author, _, _) | :rule_together(by, author, _, _) | :appeal(by, author, _) => [by, author]
     :uphold(author, _) | :reopen(author, _) => [author]
     else => []
   }
@@ -288,6 +297,12 @@ fn Model.rule(edit self, by: Student, author: Student, number: Int, verdict: Ver
   edit ruled = @students[author].claims[number - 1]
   ruled.ruling = PlainRuling { examiner: by, verdict }
   ruled.history.push(ruling_in_words(verdict is :allowed, is_supported))
+  true
+}
+
+fn Model.rule_together(edit self, by: Student, author: Student, number: Int, verdict: Verdict) -> Bool {
+  if verdict is not :allowed or not @rule(by, author, number, verdict) { return false }
+  for other in @under_the_box(author, number) { _ = @rule(by, author, other, :allowed) }
   true
 }
 
