@@ -273,6 +273,21 @@ pub fn Application.rule(edit self, number: Int, ruling: Ruling) {
   }
 }
 
+pub fn Application.rule_on_each(edit self, numbers: [Int], ruling: Ruling) {
+  claim if succeeds { is_ruled_on(old self, self, numbers, ruling) }
+  claim if succeeds {
+    says_the_same(old self, self)
+      and has_no_stale_ruling(old self, self)
+      and is_only_ruled_by(old self, self, ruling.examiner_id)
+  }
+
+  for done, number in numbers {
+    invariant is_ruled_on(old self, self, numbers[..done], ruling)
+
+    @rule(number, ruling)
+  }
+}
+
 // Has each of these claims wait for a new ruling, unless it has been withdrawn.
 pub fn Application.reopen(edit self, numbers: [Int], now: Moment) {
   claim is_reopened(old self, self, numbers, now)

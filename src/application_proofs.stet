@@ -21,6 +21,24 @@ pub spec fn is_reopened(was: Application, now: Application, numbers: [Int], at: 
   }
 }
 
+// Each of these claims was waiting and now has the ruling, and the others are as they were.
+pub spec fn is_ruled_on(
+  was: Application,
+  now: Application,
+  numbers: [Int],
+  ruling: Ruling,
+) -> Bool {
+  now.claims.size == was.claims.size and every number: Int {
+    if numbers.has(number) {
+      was.claims.get(number) is some(filed)
+        and filed.status is :waiting(_)
+        and now.claims.get(number) == filed.revised(:ruled(ruling, :not_made))
+    } else {
+      now.claims.get(number) == was.claims.get(number)
+    }
+  }
+}
+
 // The claims that this examiner had ruled on are waiting again, and the others are as they were.
 pub spec fn has_lost_rulings_by(
   was: Application,

@@ -148,8 +148,8 @@ export query own(user: User, db: State, exercise_id: Text, number: Int) -> CaseF
   case_file(db, seat, ClaimId.own(seat, number))
 }
 
-// The chart, its verdict and the mark on the ruling all go by every feature that the saved claim
-// includes, and by its own exercise's terms and inventions.
+// The chart, its verdict, the mark on the ruling and the list of narrower claims all go by every
+// feature that a saved claim includes, and by its own exercise's terms and inventions.
 spec fn is_charted(file: CaseFile, db: State, id: ClaimId) -> Bool {
   art = db.prior_art_of(id.exercise_id)
   filings = db.on_file(id.exercise_id, id.author_id)
@@ -160,6 +160,7 @@ spec fn is_charted(file: CaseFile, db: State, id: ClaimId) -> Bool {
     and file.shown.is_anticipated == chart.is_anticipated(art, features)
     and file.shown.is_undisclosed == chart.is_undisclosed(art, features)
     and file.ruling?.decision == filings.ruling(id.number)?.decision
+    and (if file.narrower is some(listed) { listed.is_current(art, filings, id.number) })
     and (if file.rivals is some(shown) {
       shown.columns
           == chart.closest_first(art.tree, db.rivals_of(id.exercise_id).products, features)

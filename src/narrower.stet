@@ -1,5 +1,6 @@
 // The claims that an examiner can allow together with one that they build on.
-import ../share/decision { Decision }
+import ../share/decision { Decision, chart_supports }
+import ../share/prior_art { PriorArt }
 import ../share/search { Search }
 import ../share/terms { TermId }
 import ./application { Application, Wording }
@@ -16,14 +17,32 @@ pub data Narrower {
 
 // Each waiting claim that builds on `base`, however far down, and that the chart supports allowing.
 pub fn than(search: Search, filings: Application, base: Int) -> Narrower {
-  numbers = filings.claims.keys().filter(number => can_follow(search, filings, number, base))
-  Narrower {
-    claims: numbers.map(number => listed(filings, number)),
-    term_names: cases.named(search.art.tree, numbers.flat_map(number => filings.features(number))),
+  claim result.is_current(search.art, filings, base)
+
+  found = filings.claims.keys().filter(number => can_follow(search, filings, number, base))
+  prove every number: Int {
+    found.has(number) == is_offered(search.art, filings, number, base)
   }
+
+  claims = found.map(number => listed(filings, number))
+  prove every shown in claims { found.has(shown.number) }
+  prove every number in found {
+    any shown in claims { shown.number == number }
+  }
+
+  included = found.flat_map(number => filings.features(number))
+  prove every number in found {
+    every term in filings.features(number) { included.has(term) }
+  }
+
+  Narrower { claims, term_names: cases.named(search.art.tree, included) }
 }
 
+pub fn numbers(offered: Narrower?) -> List<Int> { offered?.claims.map(it => it.number) else [] }
+
 fn can_follow(search: Search, filings: Application, number: Int, base: Int) -> Bool {
+  claim result == is_offered(search.art, filings, number, base)
+
   number != base
     and filings.claims.get(number)?.status is some(:waiting(_))
     and filings.rests_on(number, base)
@@ -31,6 +50,34 @@ fn can_follow(search: Search, filings: Application, number: Int, base: Int) -> B
 }
 
 fn listed(filings: Application, number: Int) -> NarrowerClaim {
-  filed = filings.get(number)
+  claim result.number == number
+    and filings.claims.get(number)?.wording == result.wording
+    and filings.claims.get(number)?.revision == result.revision
+
+  filed = filings.claims.get(number) else panic("only a saved claim is listed")
   NarrowerClaim { number, wording: filed.wording, revision: filed.revision }
+}
+
+// ## What the list means
+
+spec fn is_offered(art: PriorArt, filings: Application, number: Int, base: Int) -> Bool {
+  number != base
+    and filings.descends(number, base)
+    and filings.claims.get(number)?.status is some(:waiting(_))
+    and chart_supports(art, :allowed, filings.features(number))
+}
+
+// Whether this lists just the claims that could be allowed with `base`, each as it's saved.
+pub spec fn Narrower.is_current(self, art: PriorArt, filings: Application, base: Int) -> Bool {
+  (every number: Int {
+    (any shown in @claims { shown.number == number }) == is_offered(art, filings, number, base)
+  })
+    and every shown in @claims {
+      filings.claims.get(shown.number) is some(filed)
+        and filed.wording == shown.wording
+        and filed.revision == shown.revision
+        and every term in filings.features(shown.number) {
+          @term_names.has((term, art.tree.name(term)))
+        }
+    }
 }

@@ -18,7 +18,7 @@ with scenarios
 
 // The claims that Bo could allow together with this one of Ann's.
 fn offered(room: Classroom, number: Int) -> List<Int> {
-  room.case_file(room.bo, number).narrower?.claims.map(it => it.number) else []
+  numbers(room.case_file(room.bo, number).narrower)
 }
 
 // ## Which claims are offered

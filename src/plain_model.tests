@@ -206,7 +206,10 @@ pub fn Model.take_step(edit self, step: Step) -> Bool {
 fn involved(step: Step) -> List<Student> {
   match step {
     :file(by, _, _) | :amend(by, _, _, _) | :retitle(by, _) | :withdraw(by, _) => [by]
-    :rule(by, author, _, _) | :rule_together(by, author, _, _) | :appeal(by, author, _) => [by, author]
+    :rule(by, author, _, _) | :rule_together(by, author, _, _) | :appeal(by, author, _) => [
+      by,
+      author,
+    ]
     :uphold(author, _) | :reopen(author, _) => [author]
     else => []
   }
@@ -300,7 +303,13 @@ fn Model.rule(edit self, by: Student, author: Student, number: Int, verdict: Ver
   true
 }
 
-fn Model.rule_together(edit self, by: Student, author: Student, number: Int, verdict: Verdict) -> Bool {
+fn Model.rule_together(
+  edit self,
+  by: Student,
+  author: Student,
+  number: Int,
+  verdict: Verdict,
+) -> Bool {
   if verdict is not :allowed or not @rule(by, author, number, verdict) { return false }
   for other in @under_the_box(author, number) { _ = @rule(by, author, other, :allowed) }
   true

@@ -22,14 +22,36 @@ export mutation rule(
   // allow(unchecked-edit): the default lists no claims, so nothing in it can have changed.
   along: Seen<Narrower?> = Seen.of(none),
 ) {
+  spec about = seen.value.id
+  spec art = (old db).prior_art_of(about.exercise_id)
+  spec was = (old db).on_file(about.exercise_id, about.author_id)
   claim if succeeds { seen.value.is_current(old db) }
+  claim if succeeds and along.value is some(listed) {
+    decision is :allowed and listed.is_current(art, was, about.number)
+  }
+
+  // The examined claim and each listed one get the same ruling, and no other claim changes.
+  claim if succeeds {
+    application.is_ruled_on(
+      was,
+      db.on_file(about.exercise_id, about.author_id),
+      [about.number] + narrower.numbers(along.value),
+      Ruling { examiner_id: tx.user_id, decision, reasons, made: tx.now },
+    )
+      and db.applications.differs_only_at(
+        (old db).applications,
+        (about.exercise_id, about.author_id),
+      )
+  }
+
+  claim if succeeds {
+    does_no_harm(art, was, db.on_file(about.exercise_id, about.author_id), about.number)
+  }
 
   // The history's mark, which the instructor's figures count, goes by the chart of the day.
-  spec about = seen.value.id
-  spec features = (old db).on_file(about.exercise_id, about.author_id).features(about.number)
-  spec is_sound = chart_supports((old db).prior_art_of(about.exercise_id), decision, features)
-  claim before history.record(_, _, _, event, _) {
-    event is :ruled(_, _, mark) and mark == is_sound
+  claim before history.record(_, _, ruled_id, event, _) {
+    event is :ruled(_, _, mark)
+      and mark == chart_supports(art, decision, was.features(ruled_id.number))
   }
 
   id = seen.value.id
@@ -38,14 +60,18 @@ export mutation rule(
   var filings = access.application_to_examine(db, seat, id.author_id)
   current = cases.case_of(search.art, filings, id)
   is_supported = decision.is_supported(search, filings.features(id.number))
-  ruling = Ruling { examiner_id: seat.user_id, decision, reasons, made: tx.now }
+  offered = if along.value is none { none } else { narrower.than(search, filings, id.number) }
+  if offered is not none and decision is not :allowed {
+    fail calls.invalid("Claims can only be rejected one at a time.")
+  }
 
-  // This comes before the comparison, since "already ruled on" says more than "it has changed".
-  filings.rule(id.number, ruling)
+  // This comes before the comparisons, since "already ruled on" says more than "it has changed".
+  others = narrower.numbers(offered)
+  ruling = Ruling { examiner_id: seat.user_id, decision, reasons, made: tx.now }
+  filings.rule_on_each([id.number] + others, ruling)
   seen.check_unchanged(current)
-  others = allowed_along(search, filings, id.number, decision, along)
+  along.check_unchanged(offered)
   check_grounds(search.art, decision, reasons)
-  for number in others { filings.rule(number, ruling) }
   db.put_application(tx, id.exercise_id, id.author_id, filings)
 
   summary = decision.in_words(search.art)
@@ -55,22 +81,17 @@ export mutation rule(
   history.record_on_each(edit db, edit tx, seat, id.author_id, others, followed, remarks: reasons)
 }
 
-// The numbers of the claims to allow with claim `base`, if they're still as they were listed.
-fn allowed_along(
-  search: Search,
-  filings: Application,
-  base: Int,
-  decision: Decision,
-  along: Seen<Narrower?>,
-) -> List<Int> {
-  if along.value is none { return [] }
-  if decision is not :allowed {
-    fail calls.invalid("Claims can only be rejected one at a time.")
+// No ruling or appeal is replaced. Any claim that changes besides the examined one builds on it,
+// and is now allowed, with the chart's support.
+spec fn does_no_harm(art: PriorArt, was: Application, now: Application, examined: Int) -> Bool {
+  every number, filed in was.claims {
+    now.claims.get(number) == filed
+      or (filed.status is :waiting(_)
+        and (number == examined
+          or (was.descends(number, examined)
+            and now.ruling(number)?.decision == :allowed
+            and chart_supports(art, :allowed, was.features(number)))))
   }
-
-  current = narrower.than(search, filings, base)
-  along.check_unchanged(current)
-  current.claims.map(it => it.number)
 }
 
 fn check_grounds(art: PriorArt, decision: Decision, reasons: Str) {
