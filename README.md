@@ -1,6 +1,6 @@
 # Novelty
 
-A classroom patent office. An instructor sets up a tree of terms and describes earlier inventions with them. Students write claims that build on one another, see each one charted against those inventions, and allow or reject their classmates' claims. An author can amend or correct a claim, or appeal its rejection, and every step stays in the claim's history.
+A classroom patent office. An instructor sets up a tree of terms and describes earlier inventions with them. Students write claims that build on one another, see each one charted against those inventions, and allow or reject their classmates' claims. An examiner who allows a claim can allow those that build on it at the same time. An author can amend or correct a claim, or appeal its rejection, and every step stays in the claim's history.
 
 The instructor can also describe a client's invention, which each claim has to describe, and some secret rivals. A student scores for each rival that falls within a sound, allowed claim of theirs, so piling on features doesn't pay.
 
@@ -43,7 +43,10 @@ About every mutation, including any that's added later:
 
 About today's requests:
 - A claim's screen and each row of the docket get their verdicts and their "against the chart" mark from all of the saved claim's features, inherited ones included. So do the screen's chart, and the mark that a ruling gets in the history.
-- A ruling, an appeal or a review is only taken if the screen that it came from has the claim's present revision and wording, the wording of the claims it builds on, its chart, the client's invention and what that lacks, and its features' names. A withdrawal is only taken from a screen that has the present wording.
+- A ruling, an appeal or a review is only taken if the screen that it came from has the examined claim's present revision and wording, the wording of the claims it builds on, its chart, the client's invention and what that lacks, and its features' names. A withdrawal is only taken from a screen that has the present wording.
+- The list of claims to allow together with one has just those that build on it, however far down, that are waiting, and that the chart supports allowing.
+- A ruling is given to the examined claim and to each claim in the list that's sent with it, in the same name and with the same reasons, and changes no other claim. A list is only taken with an allowance, and only if it's the present one, with each claim's present revision and wording and its features' names.
+- Allowing claims together never replaces a ruling or an appeal, and never touches a claim that doesn't build on the examined one. A claim is allowed along with another only if the chart supports allowing it.
 - A student's "Rivals caught" is the number of rivals that fall within an allowed claim of theirs that's neither anticipated nor undisclosed. Their own list of the rivals gives just the claims that catch each one, and a claim's second chart says that it counts just when it's such a claim.
 - Adding, editing, deleting or revealing rivals changes no claim, ruling or history.
 - Until the reveal, having other rivals, or none, makes no difference to how a query that names the exercise answers or refuses a student.
@@ -72,6 +75,7 @@ src/rules.stet also checks most of the proved rules again on every change.
 - That each step adds an entry to the history, and what the entry says, apart from its mark. That includes calling a correction one.
 - That a claim's older entries are counted, and can all be brought up.
 - That the form says which rulings a change will reopen.
+- That an examiner is sent the list of claims to allow together, in order, and that a refused ruling allows none of them.
 - Editing the tree, the inventions and the rivals, that a copy's rivals are secret, the limits, and a rejection's need for reasons.
 - That nothing builds on a withdrawn claim, and which of an invention's features a cell of the chart names.
 - Which claims the docket lists, which comes next, the class's other figures, that a claim's screen has its second chart, and which buttons a screen offers.
@@ -79,11 +83,11 @@ src/rules.stet also checks most of the proved rules again on every change.
 - That no other reply tells a student the code, a classmate's address, a removed student's claims or anything of the secret rivals, and that no mutation's reply tells an outsider anything. These tests can't make up arguments for every mutation, and print the ones that they missed.
 - Accounts and roles, and everything about the page.
 
-The tests open the page as several people at once, race requests, lose replies and restart the server. src/model_check.tests compares the server with a plain model of the rules, over generated steps and long walks in which two students file, amend, correct, withdraw, rule and appeal, while the instructor reviews, edits the terms, the inventions, the client's invention and the rivals, reveals those, removes students with or without their rulings, and closes the exercise. test/large_class.py runs a class of 60 with the most terms, inventions and claims that are allowed, and test/large_rivals.py times one with a client and 20 rivals. test/old_data.py opens an exercise that was saved before there were either.
+The tests open the page as several people at once, race requests, lose replies and restart the server. src/model_check.tests compares the server with a plain model of the rules, over generated steps and long walks in which two students file, amend, correct, withdraw, rule, allow claims together and appeal, while the instructor reviews, edits the terms, the inventions, the client's invention and the rivals, reveals those, removes students with or without their rulings, and closes the exercise. test/large_class.py runs a class of 60 with the most terms, inventions and claims that are allowed, and test/large_rivals.py times one with a client and 20 rivals. test/old_data.py opens an exercise that was saved before there were either. test/large_ruling.py times one ruling on 40 of the largest claims.
 
 ## The code
 - share/ compares claims with inventions, for both the server and the page. Start at terms.stet and chart.stet.
-- src/ is the server. application.stet is a student's claims, catches.stet is which rivals they catch, state.stet is what's saved, rules.stet is what every change obeys, access.stet says who may do what, and privacy.stet proves what the queries hide.
+- src/ is the server. application.stet is a student's claims, narrower.stet is which of them can be allowed together, catches.stet is which rivals they catch, state.stet is what's saved, rules.stet is what every change obeys, access.stet says who may do what, and privacy.stet proves what the queries hide.
 - site/ is the page, which starts in site/src/app.stet.
 
 The page uses Stet's data table, tree view, diff view, combobox, dialogs, menus and toasts, with two exceptions. The claim charts are plain tables, since they need row headers, a footer and a column for each product, and nothing that extra/data_table adds. Terms are moved in a form, and not dragged with extra/tree_view/movable, since a slip would reopen students' rulings.
