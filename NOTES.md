@@ -72,7 +72,7 @@ Who may see and do what:
 - A claim's screen opens with the latest 200 entries of its history. If there are older ones it says how many, and whoever may read the claim can bring them up, 200 at a time, back to its filing. If over 200 more arrive meanwhile, it goes back to the latest 200, and counts the rest.
 
 Allowing claims together:
-- Choosing Allow offers a box, "Also allow the claims that build on it", which starts unticked each time. It's for every claim that builds on the examined one, however far down, that's waiting, and that the chart supports allowing. A claim in between may be in any state, and the examined one may be allowed against the chart.
+- Choosing Allow offers a box, "Also allow the claims that build on it", which starts unticked each time, though a reload keeps a tick. It's for every claim that builds on the examined one, however far down, that's waiting, and that the chart supports allowing. A claim in between may be in any state, and the examined one may be allowed against the chart.
 - The form lists those claims in order, each with its number, its title, its base and the features that it adds. If there are none, there's no box.
 - Each becomes an ordinary allowance by that examiner, with the same reasons. It has its own entry in its own history, counts as one ruling in the class's figures and toward the examiner's 5 MB, and is reopened by the usual rules, whatever happens to the others.
 - With the box ticked, the ruling is refused if the list has changed since the examiner read it: a claim has joined it, left it or changed, or one of its features has been renamed. With the box unticked, or gone because the list has emptied, the ruling is of the one claim, and the list doesn't matter.

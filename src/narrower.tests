@@ -410,3 +410,16 @@ test "one ruling allows a chain of 40 claims, and nobody else's" with test_tabs 
     expect room.standings().all(it => it is :waiting)
   })
 }
+
+test "a reload keeps the choice, the tick and the reasons" with test_tabs {
+  play(() => {
+    room = Classroom.with_five_claims()
+    tab = allowing(room, 1)
+    tab.click(box)
+    tab.type("Reasons", "Nothing earlier has both.")
+    tab.reload()
+    expect tab.is_checked(box) and tab.value("Reasons") == "Nothing earlier has both."
+    tab.click("Issue the ruling")
+    expect figures(room, "ann").allowed == 3
+  })
+}
