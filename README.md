@@ -9,58 +9,76 @@ SPEC.md is the brief, and NOTES.md has the rules and the questions that it left 
 ## Starting it
     ADMIN_EMAIL=you@example.com ADMIN_PASSWORD=… stet run --watch
 
-Open http://127.0.0.1:8081 and sign in. Create an exercise, press "Load the sample", and give the code to your students. The client's invention is on the overview, and you reveal the rivals from the Rivals screen. They create their own accounts, with a code that's mailed to them, which `stet run` prints instead. An admin makes other instructors under People, and can demote or disable any other admin.
+Open http://127.0.0.1:8081 and sign in. Create an exercise, press "Load the sample", and give the code to your students. They create their own accounts, with a code that's mailed to them, which `stet run` prints instead. The client's invention is on the overview, and you reveal the rivals from the Rivals screen. An admin makes other instructors under People, and can demote or disable any other admin.
 
 **The program can't know that two addresses are one person.** Anyone who has the code can join, under any name, so a student could examine their own claims from a second account such as ann+2@example.com. Each account also gets its own 5 MB of history, so dozens could fill a small server. Check the addresses on the Class screen once the class has joined, and then replace the code, under Settings. On a claim's ruling you see its examiner's address, and when you remove an account you can reopen its rulings.
 
 It needs Node 22.15 or later. `stet prove` checks the proofs, and `stet test --scripts` runs the tests, which need Chromium and Python 3 too.
 
 ## What's proved
-About the comparison, for any tree, inventions and claims:
-- An earlier feature covers a claimed one just when it's the same term or a kind of it, however far down. The reverse never holds.
+These are proved of the server. "Where the proofs stop", below, has the gaps that they share.
+
+### Comparing a claim with inventions
 - A claim includes the features of every claim that it builds on, and no others but its own.
+- An earlier feature covers a claimed one just when it's the same term or a kind of it, however far down. A general term never covers a more specific one.
 - In a chart, an invention has a tick in a feature's row just when it covers that feature.
-- A claim is found to be anticipated just when one earlier invention covers all of its features. Adding features never turns a new claim into an anticipated one.
-- A claim is found to be undisclosed just when there's a client's invention, and it fails to cover one of the claim's features. The features that it's said to lack are just those.
-- The chart supports an allowance just when the claim is neither anticipated nor undisclosed, and "undisclosed" just when it is. It supports a rejection that cites inventions just when they exist and have every feature between them, and always supports "unclear". It never supports both allowing a claim and rejecting it as anticipated.
-- A change to a claim is a correction just when the claim includes the same features afterwards, counting inherited ones. It reopens that claim's own rejection as unclear, and leaves every other ruling and appeal as it was.
-- Any other change is an amendment, which sends the claim and all that build on it back to wait for a ruling, unless they're withdrawn. Every other claim keeps its ruling and its features.
+- A claim is *anticipated* just when one earlier invention covers all of its features. Adding features never turns a new claim into an anticipated one.
+- A claim is *undisclosed* just when there's a client's invention, and that fails to cover one of the claim's features. The features that it's said to lack are just those.
+- The chart *supports* allowing a claim just when it's neither anticipated nor undisclosed.
+- The chart supports a rejection as anticipated or obvious just when the cited inventions exist and have every feature between them. It supports one as undisclosed just when the claim is, and one as unclear always.
+- The chart never supports both allowing a claim and rejecting it as anticipated.
 
-About every mutation, including any that's added later:
+### Amending and correcting
+- A change to a claim is a *correction* just when the claim includes the same features afterwards, counting inherited ones. It reopens that claim's own rejection as unclear, and leaves every other ruling and appeal as it was.
+- Any other change is an *amendment*. It sends the claim and all that build on it back to wait for a ruling, unless they're withdrawn. Every other claim keeps its ruling and its features.
+
+### What no change can break
+These also hold for any request that's added to the server later.
+- Only its author writes, changes, withdraws or appeals a claim.
 - Only a student of the exercise rules on a claim, in their own name, and never on their own claim.
-- No ruling outlasts an amendment of its claim, or of one that it builds on. The features that a claim includes never change under a ruling.
+- The features that a claim includes never change under a ruling. No ruling outlasts an amendment of its claim, or of one that it builds on.
 - Only an amendment, a withdrawal or the instructor ends a ruling, except that a correction may end its own claim's rejection as unclear.
-- Only its author writes, amends, corrects, withdraws or appeals a claim, and only the instructor dismisses an appeal.
-- Only a rejection is appealed, and only once. While the rejection stands, its appeal isn't erased or reworded.
-- A claim's revision goes up whenever it's amended, corrected, ruled on, reopened or withdrawn, or one that it builds on is amended or corrected, unless it has already been withdrawn.
-- A claim that's filed, amended or corrected lists only terms that are in the tree, and each once. No claim is erased, and a withdrawn one is never reworded or brought back.
-- A change to the terms, the inventions or the client's invention reopens just those rulings that the chart supported and no longer does, those that cite a deleted invention, and each rejection as undisclosed once there's no client's invention. That includes rulings on a removed student's claims.
-- Only an exercise's instructor changes its settings, terms, inventions, client's invention and rivals, reveals the rivals, or removes a student. Nobody enrolls anyone but themselves.
-- A closed exercise's terms, inventions, client's invention, rivals, claims and rulings don't change.
-- A reveal isn't undone while the exercise has any rivals.
-- The saved rivals are only given out by one function, which refuses anyone but the instructor until they're revealed.
-- No entry in a claim's history is edited or removed.
+- Only a rejection is appealed, and only once. While it stands, its appeal isn't erased or reworded, and only the instructor dismisses it.
+- A claim that's filed or changed lists only terms that are in the tree, and each once.
+- No claim is erased, and a withdrawn one is never reworded or brought back. No entry in a claim's history is edited or removed.
+- Until it's withdrawn, a claim gets a higher revision number whenever it's reworded, ruled on, reopened or withdrawn, or one that it builds on is reworded. That's how the server can tell an old screen, even if the claim has changed back.
+- Only an exercise's instructor changes its settings, terms, inventions, client's invention and rivals, reveals the rivals, or removes a student.
+- Nobody enrolls anyone but themselves. That joining takes the right code is only tested.
+- When the instructor changes the terms, the inventions or the client's invention, just these rulings reopen, even on a removed student's claims: those that the chart supported and no longer does, those that cite a deleted invention, and rejections as undisclosed once there's no client's invention.
+- While an exercise is closed, its terms, inventions, client's invention, rivals, claims and rulings don't change.
+- Until the reveal, the one function that gives out the saved rivals refuses anyone but the instructor. A reveal isn't undone while the exercise has any rivals.
 
-About today's requests:
-- A claim's screen and each row of the docket get their verdicts and their "against the chart" mark from all of the saved claim's features, inherited ones included. So do the screen's chart, and the mark that a ruling gets in the history.
-- A ruling, an appeal or a review is only taken if the screen that it came from has the examined claim's present revision and wording, the wording of the claims it builds on, its chart, the client's invention and what that lacks, and its features' names. A withdrawal is only taken from a screen that has the present wording.
-- The list of claims to allow together with one has just those that build on it, however far down, that are waiting, and that the chart supports allowing.
-- A ruling is given to the examined claim and to each claim in the list that's sent with it, in the same name and with the same reasons, and changes no other claim. A list is only taken with an allowance, and only if it's the present one, with each claim's present revision and wording and its features' names.
+### What today's requests do
+Ruling:
+- On a claim's screen and in the docket, the verdicts and the "against the chart" mark go by all of the claim's features, inherited ones included. So do the screen's chart, and a ruling's mark in the history.
+- A ruling, an appeal or the instructor's review is refused from an out-of-date screen. That's one with an old revision of the claim, old words for it or a claim that it builds on, an old chart, an old client's invention, or an old name for one of its features.
+- A withdrawal is refused from a screen that has the claim's old words.
+- Removing a student and reopening their rulings reopens all of those that stand, and changes no other claim. A closed exercise refuses that. A plain removal changes no claim.
+
+Allowing claims together:
+- The list under the box has just the claims that build on the examined one, however far down, that are waiting, and that the chart supports allowing.
+- With the box ticked, the examined claim and each listed one get the same ruling, examiner and reasons. With it unticked, only the examined claim does. No other claim changes.
+- Only an allowance can be of several claims. It's refused if the list is out of date: a claim has joined it, left it or changed, or one of their features has been renamed.
 - Allowing claims together never replaces a ruling or an appeal, and never touches a claim that doesn't build on the examined one. A claim is allowed along with another only if the chart supports allowing it.
-- A student's "Rivals caught" is the number of rivals that fall within an allowed claim of theirs that's neither anticipated nor undisclosed. Their own list of the rivals gives just the claims that catch each one, and a claim's second chart says that it counts just when it's such a claim.
+
+Rivals:
+- A claim *counts* while it's allowed, and is neither anticipated nor undisclosed. While it counts, it *catches* each rival that covers all of its features.
+- On the Class screen, "Rivals caught" is the number of rivals that the student's claims catch. A student's own list gives just the claims that catch each rival, and a claim's chart of the rivals says rightly whether it counts.
 - Adding, editing, deleting or revealing rivals changes no claim, ruling or history.
-- Until the reveal, having other rivals, or none, makes no difference to how a query that names the exercise answers or refuses a student.
-- On a claim's screen, a ruling gives the instructor the address that its examiner is enrolled with, or says that they no longer are. No student's address makes any difference to the claim and the ruling that anyone but the instructor is sent there.
-- Removing a student and reopening their rulings reopens all of those that stand, on anyone's claims, and changes no other claim. A closed exercise refuses it, and a plain removal changes no claim.
-- Each query that names an exercise gives an outsider, even an admin, the same refusal, whatever is saved. Only the instructor gets the class's progress, with its addresses, and nobody else's view of an exercise's details depends on its code.
-- Only an exercise's instructor and students can get the key that opens its saved claims and history.
+
+Who can read what:
+- Only an exercise's instructor and students can read its claims and their history. Anyone else who asks to read any part of it, even an admin, gets the same refusal whether or not it exists.
+- Until the reveal, a student who reads any part of an exercise gets the same answer whatever the rivals are, and whether or not there are any.
+- Only its instructor gets the Class screen's figures and addresses, or the code that comes with an exercise's details.
+- On a claim's screen, the instructor gets the address of the ruling's examiner, or is told that they've been removed. Nobody else gets a student's address there.
 
 ### Where the proofs stop
-- They're about what the server saves and returns, and not what the page draws. They take Stet's store and sign-in on trust.
+- They're about what the server saves and returns, and not what the page draws or sends. They take Stet's store and sign-in on trust.
 - They'd hold for a server that refused everything. That a fair request is accepted, and saves what was asked, is only tested.
-- The rules about claims and rulings are proved of `State.put_application`, and the reopening of `library.save`. The compiler lets no other file write those tables, or read the rivals' table, but a new function in src/state.stet or src/rules.stet could.
-- The proofs about privacy cover the queries that src/privacy.stet lists, and say nothing of mutations' replies or of timing.
-- They go by a term's id, so the features that never change under a ruling can still be renamed.
+- They go by accounts, and not people. So they don't stop a student from examining their own claim from a second account, and a history shows each account's present name.
+- They go by which term a feature is, and not by its name. So renaming a term changes how a claim reads, even under a ruling.
+- "Who can read what" covers the requests that read one exercise, which src/privacy.stet lists. It leaves out the replies to changes, how long a reply takes, the list of your own exercises, and the People screen, where any instructor or admin sees every account's address.
+- A new function in src/state.stet or src/rules.stet could get around the rules about claims, rulings, reopening and the rivals' secrecy. The compiler holds every other file to them.
 
 ## What's checked as it runs
 A change that breaks one of these saves nothing:
