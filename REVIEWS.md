@@ -29,3 +29,29 @@ I saw each of these. Most are as README.md or NOTES.md describes, but could hurt
 - **Rivals typed into an emptied exercise are public at once, if it once had a reveal.** Only those that come from the sample or a copy are secret again.
 - **A student whose account has the instructor's role,** as a teaching assistant's might, sees every classmate's address under People, and can disable their accounts. NOTES.md says that no student is shown a classmate's address.
 - **A ruling can be refused for a change from before the list was shown.** Bo opens claim 1, and Ann files a claim on claim 3. Only then does he choose Allow, read the new list and tick the box. His first press is refused as out of date, and he has to press again.
+
+## 2027-01-09, second review, at 0f9780e
+
+The code is the same as at the review above, so I looked where that one didn't. In Chromium, against the built server, I tried the dialogs, the picker's search, double clicks, competing drafts, the docket's sorting and filters, a phone's width, filing while offline, a session that ends, an exercise that closes under an open form, and joining and resetting a password over plain HTTP. I also watched a student's network traffic while secret rivals were added. By HTTP, I tried invitations and roles, pasted outlines, invisible titles and reasons, killing the server during writes, a data file cut short, and 60 students following a docket of 2,340 claims. I found no wrong chart, ruling or score, no panic, and nothing saved that was then lost. Both bugs are in the page.
+
+The examples begin with the sample loaded, and Ann's claim 1, which lists carrier and storage.
+
+### Bugs
+
+**1. One click beside a dialog erases an appeal, an outline of terms or a brief, with no warning.**
+- Input: Bo rejects claim 1 as unclear. Ann presses Appeal, and writes 1,800 characters. She then clicks once on the chart, which shows beside the dialog.
+- Right answer: she still has her text, or is asked first. She didn't press Cancel. After the same click a half-written invention is kept, and after a reload this same appeal is quoted back to her.
+- What it did: the dialog closed, with no question and no notice. Pressing Appeal again gave an empty field, and a reload brought nothing back.
+- The instructor's dialogs do the same. I lost a 50-line outline in "Add terms", a brief in "New exercise" and in "Edit the title and brief", and the reasons in "Reopen the ruling".
+
+**2. The picker says that no term matches, if a space comes before or after the term's name.** This one is small.
+- Input: in Features, Ann types "cup holder" and then a space. A phone's keyboard usually adds one when a suggested word is tapped.
+- Right answer: cup holder is offered, as it is without the space. It's in the tree, and she can't see the difference.
+- What it did: it offered nothing, and said "No term matches that." So a correct spelling can set off the first review's bug 1. With a title and saddle already in the form, Enter then filed a claim of saddle alone.
+
+### For the owner to decide
+I saw each of these. None breaks a rule in README.md or NOTES.md, but each could hurt someone.
+- **An examiner who has been overruled can make the same ruling again at once.** Bo rejects claim 1 as unclear, Ann appeals, and the instructor reopens it. "Examine the next claim" leads Bo back to it, and he rejects it again. The chart always supports "unclear", so neither ruling is marked, and the instructor's "To review" doesn't list it unless Ann appeals each time.
+- **Typing a term's whole name and pressing Enter can pick another term.** The instructor adds the terms "strap", "table" and "adjustable arm". Typing "strap" then picks shoulder strap, and "table" picks adjustable arm. Enter takes the first in the list, which the exact match may not be, and only the list and the new chip show it.
+- **A half-written secret rival stays on a shared computer.** The instructor begins one, closes the dialog with Escape, and signs out. Ann signs in on that browser. The page doesn't show it to her, but its name and its features' ids are in the browser's local storage, unencrypted.
+- **An exercise goes on with nobody in charge once its instructor's account is disabled.** The code still lets people join and file claims. An admin can't close it or get its figures.
