@@ -276,13 +276,19 @@ pub fn Classroom.with_sample() -> Classroom {
 }
 
 // Ann's claim 1 lists carrier and storage. Her claim 2 adds cup holder, and her claim 3 adds
-// thumbscrew to that. Claim 4 adds spike to claim 1, so it's undisclosed, and claim 5 stands alone.
-pub fn Classroom.with_five_claims() -> Classroom {
+// thumbscrew to that.
+pub fn Classroom.with_three_claims() -> Classroom {
   room = Classroom()
   room.ida.send(Server.head_start.load_sample(room.id))
   room.file(room.ann, none, room.terms(["carrier", "storage"]))
   room.file(room.ann, 1, room.terms(["cup holder"]))
   room.file(room.ann, 2, room.terms(["thumbscrew"]))
+  room
+}
+
+// Her claim 4 adds spike to claim 1, so it's undisclosed, and claim 5 stands alone.
+pub fn Classroom.with_five_claims() -> Classroom {
+  room = Classroom.with_three_claims()
   room.file(room.ann, 1, room.terms(["spike"]))
   room.file(room.ann, none, room.terms(["padded seat", "leg"]))
   room
