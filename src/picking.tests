@@ -81,3 +81,85 @@ test "a claim isn't filed by a second Enter, or with a feature that's only typed
     expect room.wording(4).features == room.terms(["saddle", "cup holder"])
   })
 }
+
+// Every form that has the field. Ann's begin with /claims, and the rest are the instructor's.
+table Form      | screen: Str       | opener: Str                       | first: Str | accept: Str {
+  new_claim     | "/claims/new"     | ""                                | "Title"    | "File the claim"
+  amendment     | "/claims/3/amend" | ""                                | "Title"    | "File the amendment"
+  new_invention | "/inventions"     | "Add an invention"                | "Name"     | "Add"
+  invention     | "/inventions"     | "Edit Milking stool"              | "Name"     | "Save"
+  new_client    | ""                | "Describe the client's invention" | "Name"     | "Add"
+  client        | ""                | "Edit Festival stool"             | "Name"     | "Save"
+  new_rival     | "/rivals"         | "Add a rival"                     | "Name"     | "Add"
+  rival         | "/rivals"         | "Edit Budget stool"               | "Name"     | "Save"
+}
+
+// Opens the form, and fills in enough that it could be saved.
+fn begin(room: Classroom, form: Form) -> BrowserTab {
+  if form is :new_client { room.delete_client() }
+  person = if form.screen.starts_with("/claims") { room.ann } else { room.ida }
+  tab = person.open_tab("/exercises/{room.id}{form.screen}")
+  if not form.opener.is_empty() { tab.click(form.opener) }
+  tab.type(form.first, "Perch")
+  pick(tab, "Features", ["magnet"])
+  tab
+}
+
+// The features of the claim, the invention or the rival that `begin` named, once it's been saved.
+fn saved_features(room: Classroom) -> List<Text>? {
+  art = room.art()
+  product = (art.described() + room.rivals()).first_where(it => it.details.name == "Perch")
+  filed = room.claims(room.ann).first_where(it => it.wording.title == "Perch")
+  features = product?.details.features else try filed?.wording.features
+  features.map(id => art.tree.name(id))
+}
+
+table Typed  | text: Str {
+  nothing    | ""
+  spaces     | "  "
+  whole_name | "drawer"
+  part       | "poc"
+  misspelled | "cupholder"
+  taken      | "magnet"
+}
+
+table Key     | keys: Str {
+  enter       | "enter"
+  shift_enter | "shift+enter"
+  ctrl_enter  | "ctrl+enter"
+  down        | "down"
+}
+
+type Step = type_in(Typed) | press(Key) | press_button | enter_in_first_field
+type Steps = List<Step> where it.size <= 8
+
+test "a form is saved just when it's sent with nothing typed in Features, and with what it shows" (
+  steps: Steps,
+) with test_tabs {
+  set_time_limit(120s)
+  play(() => {
+    room = Classroom.with_three_claims()
+    form = each(Form.all)
+    tab = begin(room, form)
+    for step in steps + [Step.press(:enter), :press_button, :type_in(:spaces), :press_button] {
+      (text, shown) = (tab.value("Features"), chosen(tab))
+      match step {
+        :type_in(typed) => tab.type("Features", typed.text)
+        :press(key) => tab.press_in("Features", key.keys)
+        :press_button => tab.press_in(form.accept, "space")
+        :enter_in_first_field => tab.press_in(form.first, "enter")
+      }
+
+      is_sent = step is :press_button | :enter_in_first_field
+      if is_sent and text.is_blank() {
+        expect saved_features(room) == shown
+        return
+      }
+
+      expect saved_features(room) is none
+      if is_sent {
+        expect tab.is_visible(pick_or_clear) and tab.value("Features") == text
+      }
+    }
+  })
+}
