@@ -20,6 +20,7 @@ From the owner:
 - The chart never supports allowing an undisclosed claim.
 - Allowing claims together never replaces a ruling, and never touches a claim that doesn't build on the examined one.
 - A claim is allowed along with another only if the chart supports allowing it.
+- No claim, invention or rival is saved by Enter in Features, or while a feature is typed there but not picked.
 
 Who may see and do what:
 - **A visitor** can sign in or create an account, and sees nothing else.
@@ -70,6 +71,10 @@ Who may see and do what:
 - An exercise has up to 500 terms in 12 levels, 40 earlier inventions, one client's invention and 20 rivals. A student has up to 40 claims in it, counting withdrawn ones. A claim, an invention or a rival lists 1 to 30 features, each once.
 - A student can add up to 5 MB to an exercise's history, which is about 4,000 rulings with 1,000 characters of reasons each. After that they can still read it, but can't file, amend, correct, withdraw, rule or appeal there.
 - A claim's screen opens with the latest 200 entries of its history. If there are older ones it says how many, and whoever may read the claim can bring them up, 200 at a time, back to its filing. If over 200 more arrive meanwhile, it goes back to the latest 200, and counts the rest.
+
+The Features field:
+- Enter picks the highlighted term, if there is one, and otherwise does nothing.
+- While it holds anything but spaces, sending its form keeps that text, and says to pick a term or clear it.
 
 Allowing claims together:
 - Choosing Allow offers a box, "Also allow the claims that build on it", which starts unticked each time, though a reload keeps a tick. It's for every claim that builds on the examined one, however far down, that's waiting, and that the chart supports allowing. A claim in between may be in any state, and the examined one may be allowed against the chart.

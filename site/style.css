@@ -64,6 +64,7 @@ blockquote.written { margin: 0; padding-inline-start: 0.75rem; border-inline-sta
 /* The widget would make its list as wide as the field, which would hide the chart under it. */
 .feature-picker .floating-panel > * { --anchor-width: min(20rem, 80vw); max-height: min(19rem, var(--available-height)) !important }
 .feature-picker { display: grid; gap: 0.375rem }
+.feature-picker .field-error { flex-basis: 100% }
 
 /* Claims */
 .claims { display: grid; gap: 0.75rem; margin: 0; padding: 0; list-style: none }

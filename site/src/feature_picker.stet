@@ -5,7 +5,7 @@ import widgets/combobox { Option }
 import ../../share/prior_art { Features }
 import ../../share/terms { TermId, Tree }
 
-// The terms in `except` aren't offered.
+// The terms in `except` aren't offered. Its form can't be sent while a term is only typed.
 pub view FeaturePicker(
   label: Str,
   tree: Tree,
@@ -29,10 +29,14 @@ pub view FeaturePicker(
     <combobox.MultiSelect
       id="features"
       form-part={edit @features}
+      form-problem={if not @search.is_blank() { "Pick a term, or clear this text." }}
       placeholder="Find a term…"
       no_options="No term matches that."
       chosen={@chosen}
       options={@offered}
+      // With nothing to pick, Enter would send the form. So would Shift+Enter, which
+      // on.keydown.enter doesn't hear.
+      on.keydown={if event.key == "Enter" { event.prevent_default() }}
       on.search={@search = value}
       on.change={choose(edit @features, value)}
     >
