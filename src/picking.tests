@@ -133,33 +133,46 @@ table Key     | keys: Str {
 type Step = type_in(Typed) | press(Key) | press_button | enter_in_first_field
 type Steps = List<Step> where it.size <= 8
 
-test "a form is saved just when it's sent with nothing typed in Features, and with what it shows" (
+// The form is saved just when it's sent with nothing typed in Features, and with what it shows.
+fn check_saving(form: Form, steps: [Step]) {
+  room = Classroom.with_three_claims()
+  tab = begin(room, form)
+  for step in steps + [Step.press(:enter), :press_button, :type_in(:spaces), :press_button] {
+    (text, shown) = (tab.value("Features"), chosen(tab))
+    match step {
+      :type_in(typed) => tab.type("Features", typed.text)
+      :press(key) => tab.press_in("Features", key.keys)
+      :press_button => tab.press_in(form.accept, "space")
+      :enter_in_first_field => tab.press_in(form.first, "enter")
+    }
+
+    is_sent = step is :press_button | :enter_in_first_field
+    if is_sent and text.is_blank() {
+      expect saved_features(room) == shown
+      return
+    }
+
+    expect saved_features(room) is none
+    if is_sent {
+      expect tab.is_visible(pick_or_clear) and tab.value("Features") == text
+    }
+  }
+}
+
+test "no form is saved by Enter in Features, or while a term is only typed" with test_tabs {
+  play(() => check_saving(each(Form.all), [
+    :press(:enter),
+    :press(:shift_enter),
+    :type_in(:whole_name),
+    :enter_in_first_field,
+    :type_in(:misspelled),
+  ]))
+}
+
+test "whatever keys are pressed, a form saves only the features that were picked" (
+  form: Form,
   steps: Steps,
 ) with test_tabs {
   set_time_limit(120s)
-  play(() => {
-    room = Classroom.with_three_claims()
-    form = each(Form.all)
-    tab = begin(room, form)
-    for step in steps + [Step.press(:enter), :press_button, :type_in(:spaces), :press_button] {
-      (text, shown) = (tab.value("Features"), chosen(tab))
-      match step {
-        :type_in(typed) => tab.type("Features", typed.text)
-        :press(key) => tab.press_in("Features", key.keys)
-        :press_button => tab.press_in(form.accept, "space")
-        :enter_in_first_field => tab.press_in(form.first, "enter")
-      }
-
-      is_sent = step is :press_button | :enter_in_first_field
-      if is_sent and text.is_blank() {
-        expect saved_features(room) == shown
-        return
-      }
-
-      expect saved_features(room) is none
-      if is_sent {
-        expect tab.is_visible(pick_or_clear) and tab.value("Features") == text
-      }
-    }
-  })
+  play(() => check_saving(form, steps))
 }
