@@ -3,6 +3,10 @@ import test_tabs { BrowserTab, css }
 import server/scenarios
 import ./classroom { Classroom }
 import ./main { play }
+import ./reviews
+import ./exercises { ShownExercise }
+import ../share/prior_art { Invention, PriorArt }
+import ./cases { CaseFile }
 
 with scenarios
 
@@ -43,5 +47,100 @@ test "a long appeal outlasts a click beside it and Escape, and isn't taken for a
     tab.click(css("a[href='{room.case_address(2)}']"))
     tab.click("Appeal")
     expect argument.size == 1_800 and tab.value("Why?") == ""
+  })
+}
+
+// ## Every dialog that can be typed in
+
+table Dialog    | opener: Str                       | fields: [Str] {
+  new_exercise  | "New exercise"                    | ["Title", "Brief"]
+  exercise      | "Edit the title and brief"        | ["Title", "Brief"]
+  new_terms     | "Add terms"                       | [outline_field]
+  new_kinds     | "Add kinds of it"                 | [outline_field]
+  term          | "Rename or move"                  | ["Name"]
+  appeal        | "Appeal"                          | ["Why?"]
+  uphold        | "Uphold the rejection"            | ["Why?"]
+  reopen        | "Reopen the ruling"               | ["Why?"]
+  new_invention | "Add an invention"                | product_fields
+  invention     | "Edit Milking stool"              | product_fields
+  new_client    | "Describe the client's invention" | product_fields
+  client        | "Edit Festival stool"             | product_fields
+  new_rival     | "Add a rival"                     | product_fields
+  rival         | "Edit Budget stool"               | product_fields
+}
+
+const outline_field = "One term on each line"
+const product_fields: [Str] = ["Name", "Year", "Features", "Description"]
+
+// Opens the screen that has the dialog's button.
+fn screen_for(room: Classroom, dialog: Dialog) -> BrowserTab {
+  room.rule(1, :unclear)
+  if dialog is :uphold {
+    room.ann.send(Server.reviews.appeal(room.seen(1), "It's plain."))
+  }
+
+  if dialog is :new_client { room.delete_client() }
+  address: Text = match dialog {
+    :new_exercise => "/"
+    :exercise | :new_client | :client => "/exercises/{room.id}"
+    :new_terms | :new_kinds | :term => room.address("terms?term=1")
+    :appeal | :uphold | :reopen => room.case_address(1)
+    :new_invention | :invention => room.address("inventions")
+    :new_rival | :rival => room.address("rivals")
+  }
+
+  (if dialog is :appeal { room.ann } else { room.ida }).open_tab(address)
+}
+
+fn open(tab: BrowserTab, dialog: Dialog) {
+  if dialog is :exercise { tab.click("Settings") }
+  tab.click(dialog.opener)
+}
+
+fn entries(tab: BrowserTab, dialog: Dialog) -> List<Text> {
+  dialog.fields.map(field => tab.value(field))
+}
+
+fn all_that_is_saved(
+  room: Classroom,
+) -> (List<ShownExercise>, PriorArt, List<Invention>, CaseFile) {
+  (room.ida.send(Server.exercises.mine()), room.art(), room.rivals(), room.case_file(room.ida, 1))
+}
+
+fn long_outline() -> Text { List.filled_by(50, i => "term {i}").join("\n") }
+
+test "no slip loses or saves what's typed in any field of a dialog, and Cancel discards it"
+    with test_tabs {
+  set_time_limit(120s)
+  play(() => {
+    (room, dialog) = (Classroom.with_three_claims(), each(Dialog.all))
+    tab = screen_for(room, dialog)
+    open(tab, dialog)
+    (saved, at_first) = (all_that_is_saved(room), entries(tab, dialog))
+    for field in dialog.fields {
+      tab.paste(field, if field == outline_field { long_outline() } else { "cupholder" })
+      typed = entries(tab, dialog)
+      expect typed != at_first
+
+      // The first Escape may only close the list under Features.
+      for slip in [Slip.escape, :escape, :click_beside] {
+        make(tab, slip)
+        if open_dialogs(tab) == 2 { tab.click("Keep editing") }
+        if open_dialogs(tab) == 0 { open(tab, dialog) }
+        expect entries(tab, dialog) == typed
+      }
+
+      tab.click("Cancel")
+      open(tab, dialog)
+      expect entries(tab, dialog) == at_first
+    }
+
+    for slip in Slip.all {
+      make(tab, slip)
+      expect open_dialogs(tab) == 0
+      open(tab, dialog)
+    }
+
+    expect all_that_is_saved(room) == saved
   })
 }
