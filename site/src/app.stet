@@ -1,6 +1,7 @@
 // The page. Each screen is a view with an address.
 import calls { CallError }
 import site
+import widgets/dialog
 import ./layout { Layout }
 import ./account_screen
 import ./case_screen
@@ -16,6 +17,9 @@ import ./reset_screens
 import ./rivals_screen
 import ./terms_screen
 import ./welcome { Welcome }
+
+// Escape and a click beside a dialog only close it by way of a view that asks about unsaved typing.
+claim never uses dialog.Dialog except [layout.FormDialog]
 
 const config = site.Config {}
 

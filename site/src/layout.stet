@@ -94,6 +94,32 @@ pub view TextArea(label: Str, hint: Str = "", ...textarea) {
   </div>
 }
 
+// A dialog that has a form. While closing it would lose something, Escape and a click beside it ask
+// first.
+pub view FormDialog(
+  label: Str,
+  would_lose_typing: Bool,
+  question: Str = "Discard what you typed?",
+  on.close,
+  children: view(),
+) {
+  action dismiss() {
+    skip if running
+
+    if not would_lose_typing
+        or await dialog.confirm(
+          question,
+          accept: "Discard it",
+          decline: "Keep editing",
+          is_destructive: true,
+        ) {
+      await on.close()
+    }
+  }
+
+  <dialog.Dialog aria-label={label} on.close={dismiss()}>children()</dialog.Dialog>
+}
+
 // The end of a form that can be left unsaved. Cancel also erases any draft that it has kept.
 pub view FormButtons(accept: Str, on.cancel) {
   <footer>
