@@ -21,6 +21,7 @@ From the owner:
 - Allowing claims together never replaces a ruling, and never touches a claim that doesn't build on the examined one.
 - A claim is allowed along with another only if the chart supports allowing it.
 - No claim, invention or rival is saved by Enter in Features, or while a feature is typed there but not picked.
+- Neither Escape nor a click beside a dialog loses what someone typed in it without asking.
 
 Who may see and do what:
 - **A visitor** can sign in or create an account, and sees nothing else.
@@ -75,6 +76,11 @@ Who may see and do what:
 The Features field:
 - Enter picks the highlighted term, if there is one, and otherwise does nothing.
 - While it holds anything but spaces, sending its form keeps that text, and says to pick a term or clear it.
+
+Dialogs:
+- Once something has been changed in a dialog, Escape or a click beside it asks whether to discard that. Cancel discards it without asking.
+- A dialog for an invention or a rival closes instead, since its draft is kept. It only asks while there's text in Features, which isn't part of the draft.
+- Escape closes the question about removing a student even if its box is ticked, since nothing is typed there.
 
 Allowing claims together:
 - Choosing Allow offers a box, "Also allow the claims that build on it", which starts unticked each time, though a reload keeps a tick. It's for every claim that builds on the examined one, however far down, that's waiting, and that the chart supports allowing. A claim in between may be in any state, and the examined one may be allowed against the chart.

@@ -1,12 +1,15 @@
 // A slip of the hand doesn't lose what was typed in a dialog.
 import test_tabs { BrowserTab, css }
-import server/scenarios
-import ./classroom { Classroom }
+import server/scenarios { wait }
+import ./classroom { Classroom, user_id }
 import ./main { play }
 import ./reviews
-import ./exercises { ShownExercise }
+import ./exercises { Details, ShownExercise }
 import ../share/prior_art { Invention, PriorArt }
+import ./account { signed_in }
 import ./cases { CaseFile }
+import ./people
+import ./head_start
 
 with scenarios
 
@@ -142,5 +145,81 @@ test "no slip loses or saves what's typed in any field of a dialog, and Cancel d
     }
 
     expect all_that_is_saved(room) == saved
+  })
+}
+
+// ## The question
+
+test "the question is asked about a move or a refused save too, and can discard them"
+    with test_tabs {
+  play(() => {
+    room = Classroom.with_three_claims()
+    desk = screen_for(room, :term)
+    open(desk, :term)
+    if each(true, false) {
+      desk.type("Is a kind of", "support")
+    } else {
+      desk.type("Name", "rivet")
+      desk.click("Save")
+      expect desk.is_visible("There's already a term called “rivet”.")
+    }
+
+    desk.press("escape")
+    desk.click("Discard it")
+    expect open_dialogs(desk) == 0
+    open(desk, :term)
+    expect desk.value("Name") == "seat" and desk.value("Is a kind of") == ""
+  })
+}
+
+// A browser only lets a page refuse the first Escape, and then closes its dialogs itself.
+test "pressing Escape over and over loses nothing" with test_tabs {
+  play(() => {
+    room = Classroom.with_three_claims()
+    tab = screen_for(room, :appeal)
+    open(tab, :appeal)
+    tab.type("Why?", "It's plain.")
+    make(tab, :click_beside)
+    for _ in 0..6 { tab.press("escape") }
+    expect tab.is_focused("Keep editing")
+    tab.press("enter")
+    tab.click("Send the appeal")
+    expect room.case_file(room.ann, 1).ruling?.appeal == :pending("It's plain.")
+  })
+}
+
+test "no slip closes the dialog for signing in again" with test_tabs {
+  play(() => {
+    room = Classroom.with_three_claims()
+    tab = room.ann.open_tab(room.address("claims"))
+    signed_in("admin").send(Server.people.set_disabled(user_id("ann"), true))
+    wait(5s)
+    tab.type("Email", "ann@example.com")
+    for slip in [Slip.click_beside, :escape, :escape, :escape] { make(tab, slip) }
+    expect open_dialogs(tab) == 1 and tab.value("Email") == "ann@example.com"
+  })
+}
+
+test "a closed dialog's draft isn't taken for another invention, or another exercise's"
+    with test_tabs {
+  play(() => {
+    room = Classroom.with_three_claims()
+    other = room.ida.send(Server.exercises.create(Details { title: "Benches", brief: "" }))
+    room.ida.send(Server.head_start.load_sample(other))
+    desk = screen_for(room, :invention)
+    open(desk, :invention)
+    desk.type("Name", "Perch")
+    desk.type("Features", "cupholder")
+    make(desk, :click_beside)
+    expect desk.is_visible("Discard what you typed in Features?")
+    desk.click("Discard it")
+
+    desk.click("Edit Camp stool")
+    expect desk.value("Name") == "Camp stool" and desk.value("Features") == ""
+    desk.visit("/exercises/{other}/inventions")
+    open(desk, :invention)
+    expect desk.value("Name") == "Milking stool"
+    desk.visit(room.address("inventions"))
+    expect desk.value("Name") == "Perch"
   })
 }

@@ -1,11 +1,12 @@
 // The instructor's settings for an exercise.
 import editing { Draft }
+import form_state
 import icons { Icon }
 import widgets/dialog
 import widgets/menus
 import ../../src/exercises { ShownExercise }
 import ../../src/management
-import ./layout { Field, FormButtons, TextArea }
+import ./layout { Field, FormButtons, FormDialog, TextArea }
 
 pub view ExerciseMenu(exercise: ShownExercise) {
   var is_editing = false
@@ -49,8 +50,8 @@ pub view ExerciseMenu(exercise: ShownExercise) {
 view DetailsDialog(exercise: ShownExercise, on.close) {
   var draft = Draft.of(exercise.details)
 
-  <dialog.Dialog aria-label="Edit the exercise" on.close={on.close()}>
-    <form
+  <FormDialog label="Edit the exercise" would_lose_typing={form_state.is_dirty("exercise")} on.close={on.close()}>
+    <form id="exercise"
       edits={edit @draft}
       key={exercise.id}
       on.submit={
@@ -63,5 +64,5 @@ view DetailsDialog(exercise: ShownExercise, on.close) {
       <TextArea label="Brief" value={edit @draft.brief}/>
       <FormButtons accept="Save" on.cancel={on.close()}/>
     </form>
-  </dialog.Dialog>
+  </FormDialog>
 }

@@ -6,13 +6,14 @@ import ../../share/prior_art { Features }
 import ../../share/terms { TermId, Tree }
 
 // The terms in `except` aren't offered. Its form can't be sent while a term is only typed.
+// `search` follows the text in the field.
 pub view FeaturePicker(
   label: Str,
   tree: Tree,
   edit features: Draft<Features>,
   except: [TermId] = [],
+  edit search: Text = "",
 ) {
-  var search = ""
   live all = tree.in_order()
   live chosen = chosen_ids(@features).map(id => option(tree, id))
 

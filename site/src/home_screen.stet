@@ -1,10 +1,10 @@
 // The first screen has the user's exercises.
+import form_state
 import icons { Icon }
 import router
-import widgets/dialog
 import ../../src/account
 import ../../src/exercises { ShownExercise }
-import ./layout { AccountLayout, Field, FormButtons, TextArea }
+import ./layout { AccountLayout, Field, FormButtons, FormDialog, TextArea }
 
 // An invitation's link has the exercise's `code`.
 view HomeScreen(code: Text = "") at "/" in AccountLayout {
@@ -82,8 +82,8 @@ view JoinForm(code: Str) {
 }
 
 view NewExerciseDialog(on.close) {
-  <dialog.Dialog aria-label="New exercise" on.close={on.close()}>
-    <form
+  <FormDialog label="New exercise" would_lose_typing={form_state.is_dirty("new-exercise")} on.close={on.close()}>
+    <form id="new-exercise"
       on.submit={
         id = await Server.exercises.create(form)
         router.push("/exercises/{id}")
@@ -94,5 +94,5 @@ view NewExerciseDialog(on.close) {
       <TextArea label="Brief" name="brief" hint="What should your students invent?"/>
       <FormButtons accept="Create" on.cancel={on.close()}/>
     </form>
-  </dialog.Dialog>
+  </FormDialog>
 }

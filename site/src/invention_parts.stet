@@ -9,7 +9,7 @@ import ../../src/client_invention
 import ../../src/inventions
 import ../../src/rivals
 import ./feature_picker { FeaturePicker }
-import ./layout { Field, FormButtons, TextArea }
+import ./layout { Field, FormButtons, FormDialog, TextArea }
 import ./terms_screen { TermChips }
 
 pub table Kind | noun: Str            | on_deleting: Str {
@@ -77,10 +77,14 @@ pub view InventionCard(
   </article>
 }
 
+// A closed dialog's draft is kept, and that has everything but the text in Features.
+const about_the_search = "Discard what you typed in Features?"
+
 pub view NewInventionDialog(kind: Kind, exercise_id: Str, tree: Tree, on.close) {
   var draft = Draft<InventionDetails>.blank()
+  var search = ""
 
-  <dialog.Dialog aria-label="New {kind.noun}" on.close={on.close()}>
+  <FormDialog label="New {kind.noun}" would_lose_typing={not @search.is_blank()} question={about_the_search} on.close={on.close()}>
     <form
       edits={edit @draft}
       key={exercise_id}
@@ -95,16 +99,17 @@ pub view NewInventionDialog(kind: Kind, exercise_id: Str, tree: Tree, on.close) 
     >
       <h2>"New {kind.noun}"</h2>
       <drafts.Autosave name="new {kind.noun}"/>
-      <InventionFields kind={kind} tree={tree} invention={edit @draft}/>
+      <InventionFields kind={kind} tree={tree} invention={edit @draft} search={edit @search}/>
       <FormButtons accept="Add" on.cancel={on.close()}/>
     </form>
-  </dialog.Dialog>
+  </FormDialog>
 }
 
 view EditInventionDialog(kind: Kind, exercise_id: Str, tree: Tree, invention: Invention, on.close) {
   var draft = Draft.of(invention.details)
+  var search = ""
 
-  <dialog.Dialog aria-label="Edit the {kind.noun}" on.close={on.close()}>
+  <FormDialog label="Edit the {kind.noun}" would_lose_typing={not @search.is_blank()} question={about_the_search} on.close={on.close()}>
     <form
       edits={edit @draft}
       key={invention.id}
@@ -119,18 +124,18 @@ view EditInventionDialog(kind: Kind, exercise_id: Str, tree: Tree, invention: In
     >
       <h2>"Edit the {kind.noun}"</h2>
       <drafts.Autosave name="{kind.noun} {invention.id}"/>
-      <InventionFields kind={kind} tree={tree} invention={edit @draft}/>
+      <InventionFields kind={kind} tree={tree} invention={edit @draft} search={edit @search}/>
       <FormButtons accept="Save" on.cancel={on.close()}/>
     </form>
-  </dialog.Dialog>
+  </FormDialog>
 }
 
-view InventionFields(kind: Kind, tree: Tree, edit invention: Draft<InventionDetails>) {
+view InventionFields(kind: Kind, tree: Tree, edit invention: Draft<InventionDetails>, edit search: Text) {
   <div class="name-and-year">
     <Field label="Name" value={edit @invention.name} required autofocus autocomplete="off"/>
     <Field label="Year" value={edit @invention.year} inputmode="numeric" autocomplete="off"/>
   </div>
-  <FeaturePicker label="Features" tree={tree} features={edit @invention.features}/>
+  <FeaturePicker label="Features" tree={tree} features={edit @invention.features} search={edit @search}/>
   if kind is not :rival {
     <small class="muted">"Saving reopens any ruling that the chart then stops supporting."</small>
   }

@@ -1,9 +1,9 @@
 // The buttons under a ruling, with which its author appeals and the instructor reviews it.
 import calls
-import widgets/dialog
+import form_state
 import ../../src/cases { CaseFile }
 import ../../src/reviews { Explanation }
-import ./layout { FormButtons, TextArea }
+import ./layout { FormButtons, FormDialog, TextArea }
 
 table Review | title: Str             | hint: Str | accept: Str {
   appeal     | "Appeal"               | "The instructor will read this. You can appeal each rejection once." | "Send the appeal"
@@ -35,13 +35,13 @@ pub view ReviewButtons(file: CaseFile) {
     </div>
   }
   if @open is some(review) {
-    <dialog.Dialog aria-label="Your reasons" on.close={@open = none}>
-      <form on.submit={send(review, form)}>
+    <FormDialog label="Your reasons" would_lose_typing={form_state.is_dirty("review")} on.close={@open = none}>
+      <form id="review" on.submit={send(review, form)}>
         <h2>{review.title}</h2>
         <TextArea label="Why?" name="explanation" hint={review.hint} required autofocus/>
         <FormButtons accept={review.accept} on.cancel={@open = none}/>
       </form>
-    </dialog.Dialog>
+    </FormDialog>
   }
 }
 

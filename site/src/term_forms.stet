@@ -1,13 +1,13 @@
 // The instructor's forms for the tree of terms.
 import editing { Draft }
-import widgets/dialog
+import form_state
 import ../../share/terms { Term, TermId, Tree }
 import ../../src/vocabulary { TermDetails }
-import ./layout { Field, FormButtons, TextArea }
+import ./layout { Field, FormButtons, FormDialog, TextArea }
 
 pub view AddTermsDialog(exercise_id: Str, tree: Tree, parent: TermId?, on.close) {
-  <dialog.Dialog aria-label="New terms" on.close={on.close()}>
-    <form
+  <FormDialog label="New terms" would_lose_typing={form_state.is_dirty("new-terms")} on.close={on.close()}>
+    <form id="new-terms"
       on.submit={
         await Server.vocabulary.add(exercise_id, parent, form)
         on.close()
@@ -27,14 +27,14 @@ pub view AddTermsDialog(exercise_id: Str, tree: Tree, parent: TermId?, on.close)
       />
       <FormButtons accept="Add" on.cancel={on.close()}/>
     </form>
-  </dialog.Dialog>
+  </FormDialog>
 }
 
 pub view EditTermDialog(exercise_id: Str, tree: Tree, id: TermId, term: Term, on.close) {
   var draft = Draft.of(TermDetails { name: term.name, parent: term.parent })
 
-  <dialog.Dialog aria-label="Edit {term.name}" on.close={on.close()}>
-    <form
+  <FormDialog label="Edit {term.name}" would_lose_typing={form_state.is_dirty("term")} on.close={on.close()}>
+    <form id="term"
       edits={edit @draft}
       key={id}
       on.submit={
@@ -58,5 +58,5 @@ pub view EditTermDialog(exercise_id: Str, tree: Tree, id: TermId, term: Term, on
       </label>
       <FormButtons accept="Save" on.cancel={on.close()}/>
     </form>
-  </dialog.Dialog>
+  </FormDialog>
 }
