@@ -5,6 +5,7 @@ import ./classroom { Classroom, pick }
 import ./history
 import ./main { play }
 import ./progress
+import ./vocabulary
 
 with scenarios
 
@@ -175,4 +176,31 @@ test "whatever keys are pressed, a form saves only the features that were picked
 ) with test_tabs {
   set_time_limit(120s)
   play(() => check_saving(form, steps))
+}
+
+// ## What's offered
+
+fn offered(tab: BrowserTab, text: Str) -> List<Text> {
+  tab.type("Features", text)
+  tab.texts(css("[role=option] .term-name"))
+}
+
+fn with_a_strap_and_a_table() -> Classroom {
+  room = Classroom.with_three_claims()
+  room.ida.send(Server.vocabulary.add(room.id, none, "strap\ntable\nadjustable arm"))
+  room
+}
+
+test "a term's whole name comes first, and the other matches keep their order" with test_tabs {
+  play(() => {
+    room = with_a_strap_and_a_table()
+    tab = room.ann.open_tab(room.address("claims/new"))
+    expect offered(tab, "strap") == ["strap", "shoulder strap"]
+    tab.press("enter")
+    expect offered(tab, "Table") == ["table", "adjustable arm"]
+    tab.press("enter")
+    expect offered(tab, "leg") == ["leg", "fixed leg", "folding leg", "telescoping leg"]
+    enter(tab, "fold")
+    expect chosen(tab) == ["strap", "table", "folding leg"]
+  })
 }
