@@ -204,3 +204,39 @@ test "a term's whole name comes first, and the other matches keep their order" w
     expect chosen(tab) == ["strap", "table", "folding leg"]
   })
 }
+
+// Each of these is part of another, at least once accents are ignored. `typed` is the same name in
+// another case.
+table Word | listed: Str          | typed: Str {
+  arm      | "arm"                | "ARM"
+  alarm    | "Alarm"              | "alarm"
+  armrest  | "alarm armrest"      | "Alarm Armrest"
+  rose     | "rose"               | "Rose"
+  rosy     | "rosé"               | "ROSÉ"
+  pasted   | "rose\u{301} arm"    | "rosé arm"
+  street   | "Straße"             | "STRASSE"
+  corner   | "a strasse rosé arm" | "A Strasse Rosé Arm"
+}
+
+type Indent = Int where 0 <= it <= 2
+type Lines = List<(Word, Indent)> where it.size <= 8
+
+test "in any tree, typing a term's whole name and pressing Enter picks that term" (lines: Lines)
+    with test_tabs {
+  set_time_limit(120s)
+  play(() => {
+    var words = Set<Word>(), outline = ""
+    for (word, indent) in lines + Word.all.map(word => (word, 0)) {
+      if words.add(word) { outline.add("{" ".repeat(indent)}{word.listed}\n") }
+    }
+
+    room = Classroom()
+    room.ida.send(Server.vocabulary.add(room.id, none, outline))
+    tab = room.ann.open_tab(room.address("claims/new"))
+    for word in words {
+      enter(tab, word.typed)
+      expect chosen(tab) == [Text(word.listed)]
+      tab.click("Remove: {word.listed}")
+    }
+  })
+}
