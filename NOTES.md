@@ -22,6 +22,7 @@ From the owner:
 - A claim is allowed along with another only if the chart supports allowing it.
 - No claim, invention or rival is saved by Enter in Features, or while a feature is typed there but not picked.
 - Neither Escape nor a click beside a dialog loses what someone typed in it without asking.
+- Typing the whole name of an offered term and pressing Enter picks that term.
 
 Who may see and do what:
 - **A visitor** can sign in or create an account, and sees nothing else.
@@ -74,6 +75,7 @@ Who may see and do what:
 - A claim's screen opens with the latest 200 entries of its history. If there are older ones it says how many, and whoever may read the claim can bring them up, 200 at a time, back to its filing. If over 200 more arrive meanwhile, it goes back to the latest 200, and counts the rest.
 
 The Features field:
+- It offers each term whose name has the text in it, ignoring case and accents, and that term's kinds, in the tree's order. But a term whose whole name is the text, ignoring case, comes first.
 - Enter picks the highlighted term, if there is one, and otherwise does nothing.
 - While it holds anything but spaces, sending its form keeps that text, and says to pick a term or clear it.
 

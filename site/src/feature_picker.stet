@@ -1,6 +1,7 @@
 // The field for choosing features, which inventions and claims share.
 import editing { Draft }
 import text_search
+import unicode
 import widgets/combobox { Option }
 import ../../share/prior_art { Features }
 import ../../share/terms { TermId, Tree }
@@ -17,12 +18,14 @@ pub view FeaturePicker(
   live all = tree.in_order()
   live chosen = chosen_ids(@features).map(id => option(tree, id))
 
-  // A search for a general term finds its kinds too.
+  // A search for a general term finds its kinds too. A term whose whole name was typed comes first,
+  // by the comparison that keeps two terms from having the same name.
   live offered = @all
     .filter(
       id => not except.has(id)
         and tree.path(id).any(it => text_search.contains(tree.name(it), @search))
     )
+    .sorted_by(id => unicode.name_key(tree.name(id)) != unicode.name_key(@search))
     .map(id => option(tree, id))
 
   <div class="feature-picker">
