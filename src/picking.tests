@@ -1,7 +1,7 @@
 // The Features field, which claims, inventions and rivals share.
 import test_tabs { BrowserTab, css }
 import server/scenarios
-import ./classroom { Classroom, pick }
+import ./classroom { Classroom, pick, spaces }
 import ./history
 import ./main { play }
 import ./progress
@@ -202,6 +202,32 @@ test "a term's whole name comes first, and the other matches keep their order" w
     expect offered(tab, "leg") == ["leg", "fixed leg", "folding leg", "telescoping leg"]
     enter(tab, "fold")
     expect chosen(tab) == ["strap", "table", "folding leg"]
+  })
+}
+
+test "spaces around the text make no difference to what's offered or picked" with test_tabs {
+  play(() => {
+    room = with_a_strap_and_a_table()
+    tab = begin(room, each(Form.new_claim, :new_rival))
+    for text in ["cup holder ", " cup holder", " cup holder "] {
+      expect offered(tab, text) == ["cup holder"]
+      tab.press("enter")
+      expect chosen(tab) == ["magnet", "cup holder"]
+      tab.click("Remove: cup holder")
+    }
+
+    expect offered(tab, "cupholder").is_empty()
+      and tab.has_text(css(".feature-picker"), "No term matches that.")
+    expect offered(tab, "  ") == offered(tab, "")
+    expect offered(tab, "Table ") == ["table", "adjustable arm"]
+    tab.press("enter")
+    expect chosen(tab) == ["magnet", "table"]
+
+    for space in spaces {
+      tab.type("Features", "")
+      tab.paste("Features", "{space}strap{space}")
+      expect tab.texts(css("[role=option] .term-name")) == ["strap", "shoulder strap"]
+    }
   })
 }
 
