@@ -76,6 +76,7 @@ Who may see and do what:
 
 The Features field:
 - It offers each term whose name has the text in it, ignoring case and accents, and that term's kinds, in the tree's order. But a term whose whole name is the text, ignoring case, comes first.
+- Spaces before or after the text make no difference.
 - Enter picks the highlighted term, if there is one, and otherwise does nothing.
 - While it holds anything but spaces, sending its form keeps that text, and says to pick a term or clear it.
 

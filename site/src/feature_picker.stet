@@ -15,6 +15,7 @@ pub view FeaturePicker(
   except: [TermId] = [],
   edit search: Text = "",
 ) {
+  live wanted = Text(unicode.trim(@search))
   live all = tree.in_order()
   live chosen = chosen_ids(@features).map(id => option(tree, id))
 
@@ -23,9 +24,9 @@ pub view FeaturePicker(
   live offered = @all
     .filter(
       id => not except.has(id)
-        and tree.path(id).any(it => text_search.contains(tree.name(it), @search))
+        and tree.path(id).any(it => text_search.contains(tree.name(it), @wanted))
     )
-    .sorted_by(id => unicode.name_key(tree.name(id)) != unicode.name_key(@search))
+    .sorted_by(id => unicode.name_key(tree.name(id)) != unicode.name_key(@wanted))
     .map(id => option(tree, id))
 
   <div class="feature-picker">
