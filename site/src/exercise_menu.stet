@@ -50,8 +50,13 @@ pub view ExerciseMenu(exercise: ShownExercise) {
 view DetailsDialog(exercise: ShownExercise, on.close) {
   var draft = Draft.of(exercise.details)
 
-  <FormDialog label="Edit the exercise" would_lose_typing={form_state.is_dirty("exercise")} on.close={on.close()}>
-    <form id="exercise"
+  <FormDialog
+    label="Edit the exercise"
+    would_lose_typing={form_state.is_dirty("exercise")}
+    on.close={on.close()}
+  >
+    <form
+      id="exercise"
       edits={edit @draft}
       key={exercise.id}
       on.submit={

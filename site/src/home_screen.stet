@@ -82,8 +82,13 @@ view JoinForm(code: Str) {
 }
 
 view NewExerciseDialog(on.close) {
-  <FormDialog label="New exercise" would_lose_typing={form_state.is_dirty("new-exercise")} on.close={on.close()}>
-    <form id="new-exercise"
+  <FormDialog
+    label="New exercise"
+    would_lose_typing={form_state.is_dirty("new-exercise")}
+    on.close={on.close()}
+  >
+    <form
+      id="new-exercise"
       on.submit={
         id = await Server.exercises.create(form)
         router.push("/exercises/{id}")

@@ -84,7 +84,12 @@ pub view NewInventionDialog(kind: Kind, exercise_id: Str, tree: Tree, on.close) 
   var draft = Draft<InventionDetails>.blank()
   var search = ""
 
-  <FormDialog label="New {kind.noun}" would_lose_typing={not @search.is_blank()} question={about_the_search} on.close={on.close()}>
+  <FormDialog
+    label="New {kind.noun}"
+    would_lose_typing={not @search.is_blank()}
+    question={about_the_search}
+    on.close={on.close()}
+  >
     <form
       edits={edit @draft}
       key={exercise_id}
@@ -109,7 +114,12 @@ view EditInventionDialog(kind: Kind, exercise_id: Str, tree: Tree, invention: In
   var draft = Draft.of(invention.details)
   var search = ""
 
-  <FormDialog label="Edit the {kind.noun}" would_lose_typing={not @search.is_blank()} question={about_the_search} on.close={on.close()}>
+  <FormDialog
+    label="Edit the {kind.noun}"
+    would_lose_typing={not @search.is_blank()}
+    question={about_the_search}
+    on.close={on.close()}
+  >
     <form
       edits={edit @draft}
       key={invention.id}
@@ -130,12 +140,22 @@ view EditInventionDialog(kind: Kind, exercise_id: Str, tree: Tree, invention: In
   </FormDialog>
 }
 
-view InventionFields(kind: Kind, tree: Tree, edit invention: Draft<InventionDetails>, edit search: Text) {
+view InventionFields(
+  kind: Kind,
+  tree: Tree,
+  edit invention: Draft<InventionDetails>,
+  edit search: Text,
+) {
   <div class="name-and-year">
     <Field label="Name" value={edit @invention.name} required autofocus autocomplete="off"/>
     <Field label="Year" value={edit @invention.year} inputmode="numeric" autocomplete="off"/>
   </div>
-  <FeaturePicker label="Features" tree={tree} features={edit @invention.features} search={edit @search}/>
+  <FeaturePicker
+    label="Features"
+    tree={tree}
+    features={edit @invention.features}
+    search={edit @search}
+  />
   if kind is not :rival {
     <small class="muted">"Saving reopens any ruling that the chart then stops supporting."</small>
   }

@@ -35,7 +35,11 @@ pub view ReviewButtons(file: CaseFile) {
     </div>
   }
   if @open is some(review) {
-    <FormDialog label="Your reasons" would_lose_typing={form_state.is_dirty("review")} on.close={@open = none}>
+    <FormDialog
+      label="Your reasons"
+      would_lose_typing={form_state.is_dirty("review")}
+      on.close={@open = none}
+    >
       <form id="review" on.submit={send(review, form)}>
         <h2>{review.title}</h2>
         <TextArea label="Why?" name="explanation" hint={review.hint} required autofocus/>

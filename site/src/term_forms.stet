@@ -6,8 +6,13 @@ import ../../src/vocabulary { TermDetails }
 import ./layout { Field, FormButtons, FormDialog, TextArea }
 
 pub view AddTermsDialog(exercise_id: Str, tree: Tree, parent: TermId?, on.close) {
-  <FormDialog label="New terms" would_lose_typing={form_state.is_dirty("new-terms")} on.close={on.close()}>
-    <form id="new-terms"
+  <FormDialog
+    label="New terms"
+    would_lose_typing={form_state.is_dirty("new-terms")}
+    on.close={on.close()}
+  >
+    <form
+      id="new-terms"
       on.submit={
         await Server.vocabulary.add(exercise_id, parent, form)
         on.close()
@@ -33,8 +38,13 @@ pub view AddTermsDialog(exercise_id: Str, tree: Tree, parent: TermId?, on.close)
 pub view EditTermDialog(exercise_id: Str, tree: Tree, id: TermId, term: Term, on.close) {
   var draft = Draft.of(TermDetails { name: term.name, parent: term.parent })
 
-  <FormDialog label="Edit {term.name}" would_lose_typing={form_state.is_dirty("term")} on.close={on.close()}>
-    <form id="term"
+  <FormDialog
+    label="Edit {term.name}"
+    would_lose_typing={form_state.is_dirty("term")}
+    on.close={on.close()}
+  >
+    <form
+      id="term"
       edits={edit @draft}
       key={id}
       on.submit={
