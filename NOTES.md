@@ -41,11 +41,12 @@ Who may see and do what:
 - A feature is one term. A claim's title and an invention's year and description aren't compared.
 - One earlier feature may cover two claimed ones. An invention with a screw covers a claim that lists both "fastener" and "screw".
 - The chart lists the closest inventions first, and shows as "too general" a term that's above the claimed one.
-- A half-written claim, amendment, correction, invention or rival stays in that browser, for that account, until it's saved, canceled or discarded. Signing out doesn't erase it.
+- A half-written claim, amendment, correction, ruling, invention or rival stays in that browser, for that account, until it's saved, canceled or discarded. Signing out doesn't erase it.
 - A claim is filed as soon as it's written, and the whole class can then read it.
 - Nobody is assigned a claim to examine. Any classmate may take a waiting one, and the first ruling stands.
 - A rejection needs reasons and a ground: anticipated by one invention, obvious from two, unclear, or, while there's a client's invention, undisclosed.
 - The chart supports an allowance if no one earlier invention has every feature and the claim isn't undisclosed. It supports a rejection if the inventions that it cites have them all between them, "undisclosed" just when the claim is, and "unclear" always.
+- A reload keeps an examiner's decision, the inventions that it cites and the reasons, whatever has happened to unrelated claims. But if the claim, its chart or the name of one of its terms has changed since they began, nothing is chosen, and the form only quotes what they had entered.
 - An examiner may rule against the chart. They're warned first, and the ruling is marked for everyone to see.
 - A change to a claim is a correction if the claim includes the same features before and after, counting inherited ones and in any order, whatever happens to its title, its base or its own list. Any other change is an amendment, and one that changes nothing is refused.
 - An author may amend and amend back, which clears even an upheld rejection. Those are two amendments, in the history and in the class's figures.
@@ -86,7 +87,7 @@ Dialogs:
 - Escape closes the question about removing a student even if its box is ticked, since nothing is typed there.
 
 Allowing claims together:
-- Choosing Allow offers a box, "Also allow the claims that build on it", which starts unticked each time, though a reload keeps a tick. It's for every claim that builds on the examined one, however far down, that's waiting, and that the chart supports allowing. A claim in between may be in any state, and the examined one may be allowed against the chart.
+- Choosing Allow offers a box, "Also allow the claims that build on it", which starts unticked each time, though a reload keeps a tick if the list hasn't changed. It's for every claim that builds on the examined one, however far down, that's waiting, and that the chart supports allowing. A claim in between may be in any state, and the examined one may be allowed against the chart.
 - The form lists those claims in order, each with its number, its title, its base and the features that it adds. If there are none, there's no box.
 - Each becomes an ordinary allowance by that examiner, with the same reasons. It has its own entry in its own history, counts as one ruling in the class's figures and toward the examiner's 5 MB, and is reopened by the usual rules, whatever happens to the others.
 - With the box ticked, the ruling is refused if the list has changed since the examiner read it: a claim has joined it, left it or changed, or one of its features has been renamed. With the box unticked, or gone because the list has emptied, the ruling is of the one claim, and the list doesn't matter.

@@ -8,6 +8,7 @@ import ./cases { ClaimId }
 import ./claims
 import ./classroom { Classroom, amending }
 import ./main { play }
+import ./reviews
 import ./rulings
 
 with scenarios
@@ -165,9 +166,13 @@ test "once the examined claim has changed, a reload chooses nothing, and quotes 
     wait(each(0s, 5s))
     expect filled_in(tab) == before
     tab.reload()
-    expect filled_in(tab) == [""] and tab.has_text(css("#notices"), "“Good.”")
+    expect filled_in(tab) == [""] and tab.has_text(css("body"), "Good.")
+
     tab.click("Allow")
     expect not tab.is_checked(box)
+    tab.type("Reasons", "Still good.")
+    tab.reload()
+    expect tab.is_checked("Allow") and tab.value("Reasons") == "Still good."
   })
 }
 
@@ -200,5 +205,46 @@ test "a reload doesn't bring a tick back for a list that has changed" with test_
     expect not tab.is_checked(box)
     tab.click("Issue the ruling")
     expect room.standings()[..3] == [:allowed, :waiting, :waiting]
+  })
+}
+
+// ## The draft
+
+test "a reload keeps the last ground that was chosen" with test_tabs {
+  play(() => {
+    room = Classroom.with_three_claims()
+    tab = about_to_allow(room)
+    tab.click("Reject as unclear")
+    tab.reload()
+    expect tab.is_checked("Reject as unclear") and tab.value("Reasons") == "Good."
+    tab.click("Allow")
+    tab.reload()
+    expect tab.is_checked("Allow") and not tab.is_checked(box)
+  })
+}
+
+test "a decision isn't taken for another claim's, and is gone once it's issued" with test_tabs {
+  play(() => {
+    room = Classroom.with_three_claims()
+    tab = about_to_allow(room)
+    tab.visit(room.case_address(2))
+    tab.reload()
+    expect filled_in(tab) == [""] and not tab.is_visible("Discard")
+
+    tab.visit(room.case_address(1))
+    tab.click("Issue the ruling")
+    room.ida.send(Server.reviews.reopen(room.seen(1), "Look again."))
+    tab.reload()
+    expect filled_in(tab) == [""] and not tab.is_visible("Discard")
+  })
+}
+
+test "if a classmate rules first, the reasons can still be read" with test_tabs {
+  play(() => {
+    room = Classroom.with_three_claims()
+    tab = about_to_allow(room)
+    room.enroll("cy").send(Server.rulings.rule(room.seen(1), :allowed, ""))
+    wait(5s)
+    expect not tab.is_visible("Issue the ruling") and tab.has_text(css("body"), "Good.")
   })
 }

@@ -1,5 +1,8 @@
 // An examiner's decision on a classmate's claim.
 import calls
+import drafts
+import editing { Draft }
+import xxh
 import ../../share/chart { Column }
 import ../../share/decision { Decision }
 import ../../share/prior_art { InventionId, PriorArt }
@@ -7,7 +10,7 @@ import ../../share/search { Search }
 import ../../share/terms { Tree }
 import ../../src/application { Remarks }
 import ../../src/cases { CaseFile }
-import ../../src/narrower { NarrowerClaim }
+import ../../src/narrower { Narrower, NarrowerClaim }
 import ../../src/rulings
 import ./claim_parts { ClaimText }
 import ./layout { TextArea }
@@ -43,37 +46,73 @@ fn decided(ground: Ground, first: InventionId?, second: InventionId?) -> Decisio
   }
 }
 
+fn digest(shown: Str) -> Text { "{xxh.xxh32(shown)}" }
+
+// What the form holds. Its digests say what the examiner was shown, so that a reload doesn't bring
+// a choice back for something else.
+data Entries {
+  case_digest: Text = "",
+  ground: Ground? = none,
+  first: InventionId? = none,
+  second: InventionId? = none,
+  is_together: Bool = false,
+  list_digest: Text = "",
+  reasons: Remarks = "",
+}
+
 pub view RulingForm(art: PriorArt, file: CaseFile) {
   live reading = calls.deciding_on(file.case)
   live listing = calls.deciding_on(file.narrower)
-  var ground: Ground? = none
-  var is_together = false
-  var first: InventionId? = none
-  var second: InventionId? = none
-  live choice = if @ground is some(ground) { decided(ground, @first, @second) } else { none }
+  live case_digest = digest("{file.case}")
+  live list_digest = digest("{file.narrower else Narrower {}}")
+
+  // A kept draft only goes back in the form if its preset is the same. Otherwise it's quoted.
+  var draft = Draft.of(Entries {}).preset((edit new) => new.case_digest.set(@case_digest))
+  live ground = @draft.ground.value() else none
+  live choice = if @ground is some(ground) {
+    decided(ground, @draft.first.value() else none, @draft.second.value() else none)
+  } else {
+    none
+  }
+
   live offered: List<NarrowerClaim> = if @ground == :allowed {
     file.narrower?.claims else []
   } else {
     []
   }
 
-  action send(reasons: Remarks) {
-    skip if running
+  // The draft may come back with a tick that was for another list.
+  task untick_if_out_of_date {
+    restart on @draft.list_digest.text()
 
-    if @ground is none {
+    if @draft.list_digest.text() != @list_digest { @draft.is_together.set(false) }
+  }
+
+  fn send(entries: Entries) {
+    if entries.ground is none {
       fail calls.invalid("Choose whether to allow or reject the claim.")
     }
 
-    chosen = @choice else fail calls.invalid("Choose the inventions that your rejection cites.")
-    if @is_together and not @offered.is_empty() {
-      await Server.rulings.rule(@reading.seen, chosen, reasons, along: @listing.seen)
+    chosen =
+      copy (@choice else fail calls.invalid("Choose the inventions that your rejection cites."))
+    if entries.is_together and not @offered.is_empty() {
+      await Server.rulings.rule(@reading.seen, chosen, entries.reasons, along: @listing.seen)
     } else {
-      await Server.rulings.rule(@reading.seen, chosen, reasons)
+      await Server.rulings.rule(@reading.seen, chosen, entries.reasons)
     }
   }
 
-  <form class="card ruling-form" on.submit={send(form)}>
+  <form
+    class="card ruling-form"
+    edits={edit @draft}
+    key={file.case.id}
+    on.submit={
+      await send(form)
+      form.reset()
+    }
+  >
     <h2>"Your ruling"</h2>
+    <drafts.Autosave name="ruling"/>
     <fieldset class="grounds" aria-label="Decision">
       for option in Ground.all if option.is_offered(art) {
         <label>
@@ -81,11 +120,9 @@ pub view RulingForm(art: PriorArt, file: CaseFile) {
             type="radio"
             name="ground"
             aria-label={option.label}
-            checked={@ground == option}
-            on.change={
-              @ground = option
-              @is_together = false
-            }
+            value={option}
+            checked={edit @draft.ground}
+            on.change={@draft.is_together.set(false)}
           />
           <span><b>{option.label}</b><small>{option.explained(art)}</small></span>
         </label>
@@ -94,9 +131,17 @@ pub view RulingForm(art: PriorArt, file: CaseFile) {
     cites = @ground?.cites else 0
     if cites > 0 {
       <div class="beside">
-        <InventionSelect label="Invention cited" chart={file.case.chart} chosen={edit @first}/>
+        <InventionSelect
+          label="Invention cited"
+          chart={file.case.chart}
+          chosen={edit @draft.first}
+        />
         if cites > 1 {
-          <InventionSelect label="Combined with" chart={file.case.chart} chosen={edit @second}/>
+          <InventionSelect
+            label="Combined with"
+            chart={file.case.chart}
+            chosen={edit @draft.second}
+          />
         }
       </div>
     }
@@ -106,21 +151,26 @@ pub view RulingForm(art: PriorArt, file: CaseFile) {
       </p>
     }
     if not @offered.is_empty() {
-      <AllowTogether tree={art.tree} claims={@offered} is_ticked={edit @is_together}/>
+      <AllowTogether
+        tree={art.tree}
+        claims={@offered}
+        is_ticked={edit @draft.is_together}
+        on.change={@draft.list_digest.set(@list_digest)}
+      />
     }
     <TextArea
       label="Reasons"
-      name="reasons"
+      value={edit @draft.reasons}
       hint="A rejection needs reasons, which the author will read."
     />
     <footer><button class="primary">"Issue the ruling"</button></footer>
   </form>
 }
 
-view AllowTogether(tree: Tree, claims: [NarrowerClaim], edit is_ticked: Bool) {
+view AllowTogether(tree: Tree, claims: [NarrowerClaim], edit is_ticked: Draft<Bool>, on.change) {
   <div class="together">
     <label>
-      <input type="checkbox" checked={edit @is_ticked}/>
+      <input type="checkbox" checked={edit @is_ticked} on.change={on.change()}/>
       "Also allow the claims that build on it"
     </label>
     <ul>
@@ -137,7 +187,7 @@ view AllowTogether(tree: Tree, claims: [NarrowerClaim], edit is_ticked: Bool) {
   </div>
 }
 
-view InventionSelect(label: Str, chart: [Column], edit chosen: InventionId?) {
+view InventionSelect(label: Str, chart: [Column], edit chosen: Draft<InventionId?>) {
   <label>
     {label}
     <select value={edit @chosen}>
