@@ -19,14 +19,17 @@ pub view FeaturePicker(
   live all = tree.in_order()
   live chosen = chosen_ids(@features).map(id => option(tree, id))
 
-  // A search for a general term finds its kinds too. A term whose whole name was typed comes first,
-  // by the comparison that keeps two terms from having the same name.
+  // No two terms have the same name_key.
+  live by_name = Map.of(@all, id => (unicode.name_key(tree.name(id)), id))
+  live named = @by_name.get(unicode.name_key(@wanted))
+
+  // A search for a general term finds its kinds too. A term whose whole name was typed comes first.
   live offered = @all
     .filter(
       id => not except.has(id)
         and tree.path(id).any(it => text_search.contains(tree.name(it), @wanted))
     )
-    .sorted_by(id => unicode.name_key(tree.name(id)) != unicode.name_key(@wanted))
+    .sorted_by(id => id != @named)
     .map(id => option(tree, id))
 
   <div class="feature-picker">
