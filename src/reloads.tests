@@ -2,6 +2,7 @@
 import calls { Seen }
 import test_tabs { BrowserTab, css }
 import server/scenarios { TestClient, wait }
+import ./account { sign_in_by_form }
 import ./amendments
 import ./application { worded }
 import ./cases { ClaimId }
@@ -236,6 +237,18 @@ test "a decision isn't taken for another claim's, and is gone once it's issued" 
     room.ida.send(Server.reviews.reopen(room.seen(1), "Look again."))
     tab.reload()
     expect filled_in(tab) == [""] and not tab.is_visible("Discard")
+  })
+}
+
+test "a decision isn't shown to the next person at that browser" with test_tabs {
+  play(() => {
+    room = Classroom.with_three_claims()
+    _ = room.enroll("cy")
+    tab = about_to_allow(room)
+    tab.click("Sign out")
+    sign_in_by_form(tab, "cy", "a-password")
+    tab.visit(room.case_address(1))
+    expect filled_in(tab) == [""] and not tab.has_text(css("body"), "Good.")
   })
 }
 
