@@ -41,7 +41,7 @@ Who may see and do what:
 - A feature is one term. A claim's title and an invention's year and description aren't compared.
 - One earlier feature may cover two claimed ones. An invention with a screw covers a claim that lists both "fastener" and "screw".
 - The chart lists the closest inventions first, and shows as "too general" a term that's above the claimed one.
-- A half-written claim, amendment, correction, ruling, invention or rival stays in that browser, for that account, until it's saved, canceled or discarded. Signing out doesn't erase it.
+- A half-written claim, amendment, correction, ruling, invention or rival stays in that browser, for that account, until it's saved, canceled or discarded. Signing out doesn't erase it, and it never turns up for another claim, invention, exercise or account.
 - A claim is filed as soon as it's written, and the whole class can then read it.
 - Nobody is assigned a claim to examine. Any classmate may take a waiting one, and the first ruling stands.
 - A rejection needs reasons and a ground: anticipated by one invention, obvious from two, unclear, or, while there's a client's invention, undisclosed.

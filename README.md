@@ -99,7 +99,10 @@ src/rules.stet also checks most of the proved rules again on every change.
 - Which claims the docket lists, which comes next, the class's other figures, that a claim's screen has its second chart, and which buttons a screen offers.
 - That an amendment, a correction, or an instructor's edit or deletion, is refused from an out-of-date screen, and a ruling from one whose chart has an old name in a cell.
 - That no other reply tells a student the code, a classmate's address, a removed student's claims or anything of the secret rivals, and that no mutation's reply tells an outsider anything. These tests can't make up arguments for every mutation, and print the ones that they missed.
-- Accounts and roles, and everything about the page.
+- That a form isn't saved by Enter in Features, or while a term is only typed there, and that a term's whole name picks that term. src/picking.tests tries drawn keys in every form that has the field, and drawn trees of terms.
+- That Escape or a click beside a dialog loses nothing without asking. src/dialogs.tests tries both in each dialog that can be typed in. The compiler only checks that Stet's `Dialog` is always drawn through `FormDialog`, which has to be told when to ask.
+- That a reload keeps an examiner's decision, unless the claim or its chart has changed, and keeps the tick unless the list has.
+- Accounts and roles, and everything else about the page.
 
 The tests open the page as several people at once, race requests, lose replies and restart the server. src/model_check.tests compares the server with a plain model of the rules, over generated steps and long walks in which two students file, amend, correct, withdraw, rule, allow claims together and appeal, while the instructor reviews, edits the terms, the inventions, the client's invention and the rivals, reveals those, removes students with or without their rulings, and closes the exercise. test/large_class.py runs a class of 60 with the most terms, inventions and claims that are allowed, and test/large_rivals.py times one with a client and 20 rivals. test/old_data.py opens an exercise that was saved before there were either. test/large_ruling.py times one ruling on 40 of the largest claims.
 
