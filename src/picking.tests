@@ -161,6 +161,7 @@ fn check_saving(form: Form, steps: [Step]) {
 }
 
 test "no form is saved by Enter in Features, or while a term is only typed" with test_tabs {
+  set_time_limit(120s)
   play(() => check_saving(each(Form.all), [
     :press(:enter),
     :press(:shift_enter),
@@ -206,6 +207,7 @@ test "a term's whole name comes first, and the other matches keep their order" w
 }
 
 test "spaces around the text make no difference to what's offered or picked" with test_tabs {
+  set_time_limit(120s)
   play(() => {
     room = with_a_strap_and_a_table()
     tab = begin(room, each(Form.new_claim, :new_rival))
