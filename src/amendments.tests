@@ -3,7 +3,8 @@ import tasks
 import test_tabs { css }
 import server/scenarios { kill, start, wait }
 import ./classroom {
-  Classroom, amending, fastener, folding_leg, handle, milking_stool, pick, rivet, screw, seat,
+  Classroom, amending, fastener, folding_leg, handle, headlines, milking_stool, pick, rivet, screw,
+  seat,
 }
 import ./claims { Detour, return_by }
 import ./main { play }
@@ -141,6 +142,25 @@ test "an author withdraws a claim, once nothing builds on it" with test_tabs {
     tab.click("Withdraw it")
     expect tab.texts(css(".standing")) == ["Withdrawn"] and not tab.is_visible("Amend")
     expect room.rule(3, :allowed) fails e and e.message == "This claim has been withdrawn."
+  })
+}
+
+test "a withdrawn claim's chart follows an amendment of its base, but its history doesn't"
+    with test_tabs {
+  play(() => {
+    room = Classroom.with_three_claims()
+    room.withdraw(room.ann, 3)
+    room.amend(1, none, room.terms(["carrier", "storage", "saddle"]))
+    tab = room.ann.open_tab(room.case_address(3))
+    expect tab.texts(css(".standing")) == ["Withdrawn"]
+    expect tab.texts(css(".chart tbody th")) == [
+      "carrier from claim 1",
+      "storage from claim 1",
+      "saddle from claim 1",
+      "cup holder from claim 2",
+      "thumbscrew",
+    ]
+    expect headlines(tab) == ["ann withdrew the claim", "ann filed the claim"]
   })
 }
 

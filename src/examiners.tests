@@ -114,6 +114,26 @@ test "that reopens a ruling on the claim of a student who has been removed too" 
   })
 }
 
+test "each claim's history says whether an invention or a removal reopened it" with test_tabs {
+  play(() => {
+    room = Classroom.with_three_claims()
+    room.allow_together(1)
+    room.add_invention("Tool stool", room.terms(["handle", "drawer"]))
+    expect room.standings() == [:waiting, :allowed, :allowed]
+    remove_and_reopen(room, room.ida, user_id("bo"))
+    expect room.standings() == [:waiting, :waiting, :waiting]
+
+    for (number, latest) in [
+      (1, "ida's change to the terms or the inventions reopened the claim"),
+      (2, "ida reopened the claim on removing its examiner from the class"),
+      (3, "ida reopened the claim on removing its examiner from the class"),
+    ] {
+      expect headlines(room.ann.open_tab(room.case_address(number)))
+        == [Text(latest), "bo allowed the claim", "ann filed the claim"]
+    }
+  })
+}
+
 test "the choice starts off each time, and without it their rulings stand" with test_tabs {
   play(() => {
     room = with_a_faked_ruling().0

@@ -133,3 +133,57 @@ test "a form that was saved or canceled doesn't open again" with test_tabs {
     expect desk.count(css("dialog form")) == 0
   })
 }
+
+// ## Each kind of product
+
+test "the instructor is told what deleting or editing a product does to the rulings"
+    with test_tabs {
+  play(() => {
+    room = Classroom.with_three_claims()
+    (screen, name, on_deleting, may_reopen): (Str, Str, Str, Bool) = each(
+      ("/inventions", "Milking stool", "Any rejection that cites it will be reopened.", true),
+      ("", "Festival stool", "Every rejection as undisclosed will be reopened.", true),
+      ("/rivals", "Budget stool", "It will stop counting for anyone who has caught it.", false),
+    )
+
+    desk = room.ida.open_tab("/exercises/{room.id}{screen}")
+    desk.click("Delete {name}")
+    expect desk.is_visible(on_deleting)
+    desk.click("Cancel")
+    desk.click("Edit {name}")
+    expect desk.is_visible("Saving reopens any ruling that the chart then stops supporting.")
+      == may_reopen
+  })
+}
+
+// The Copycat stool and the Milking stool have the same id.
+test "a rival's draft reopens its own dialog, and not an invention's" with test_tabs {
+  play(() => {
+    room = Classroom.with_three_claims()
+    (desk, was) = (room.ida.open_tab(room.address("rivals")), room.rivals())
+    desk.click("Edit Copycat stool")
+    desk.type("Name", "Perch")
+    desk.press("escape")
+    desk.click("Inventions")
+    expect desk.count(css("dialog[open]")) == 0
+    desk.click("Edit Milking stool")
+    expect desk.value("Name") == "Milking stool"
+    desk.click("Cancel")
+
+    desk.click("Rivals")
+    expect desk.value("Name") == "Perch"
+    desk.reload()
+    expect desk.value("Name") == "Perch" and room.rivals() == was
+  })
+}
+
+test "a reload reopens the dialog for the client's invention, and saves nothing" with test_tabs {
+  play(() => {
+    room = Classroom.with_three_claims()
+    (desk, was) = (room.ida.open_tab("/exercises/{room.id}"), room.client())
+    desk.click("Edit Festival stool")
+    desk.type("Name", "Fair stool")
+    desk.reload()
+    expect desk.value("Name") == "Fair stool" and room.client() == was
+  })
+}

@@ -252,6 +252,28 @@ test "a decision isn't shown to the next person at that browser" with test_tabs 
   })
 }
 
+test "a rejection that cites too little is refused, and outlasts signing out" with test_tabs {
+  play(() => {
+    room = Classroom.with_three_claims()
+    tab = room.bo.open_tab(room.case_address(1))
+    tab.click("Reject as obvious")
+    tab.type("Invention cited", "Milking stool")
+    tab.type("Reasons", "Obvious.")
+    tab.click("Issue the ruling")
+    expect tab.is_visible("Choose the inventions that your rejection cites.")
+
+    before = filled_in(tab)
+    tab.click("Sign out")
+    sign_in_by_form(tab, "bo", "a-password")
+    tab.visit(room.case_address(1))
+    expect filled_in(tab) == before and tab.is_checked("Reject as obvious")
+    tab.type("Combined with", "Angler's stool")
+    tab.click("Issue the ruling")
+    expect tab.texts(css(".ruling :is(h2, .written, .warning)"))
+      == ["Rejected as obvious from Milking stool and Angler's stool", "Obvious."]
+  })
+}
+
 test "if a classmate rules first, the reasons can still be read" with test_tabs {
   play(() => {
     room = Classroom.with_three_claims()

@@ -211,3 +211,18 @@ test "a new claim can be rejected as an obvious combination" with test_tabs {
       and not tab.has_text(css("body"), "already been")
   })
 }
+
+test "with no inventions there's no chart, and a claim can only be allowed or called unclear"
+    with test_tabs {
+  play(() => {
+    room = Classroom.with_terms()
+    room.file(room.ann, none, [saddle])
+    tab = room.bo.open_tab(room.case_address(1))
+    expect tab.texts(css(".verdict, .disclosure, .chart"))
+      == ["New. There are no earlier inventions to compare it with."]
+    expect tab.texts(css(".grounds b")) == ["Allow", "Reject as unclear"]
+    tab.click("Allow")
+    tab.click("Issue the ruling")
+    expect tab.texts(css(".ruling :is(h2, .warning)")) == ["Allowed"]
+  })
+}

@@ -74,6 +74,23 @@ test "a student's catch follows her claims and their rulings" with test_tabs {
   })
 }
 
+test "claims that were allowed together each catch rivals, as the reveal shows" with test_tabs {
+  play(() => {
+    room = Classroom.with_three_claims()
+    room.allow_together(1)
+    room.reveal_rivals()
+    tab = room.ann.open_tab(room.address("rivals"))
+    expect tab.texts(css(".score, .invention h2, .caught-by"))[..3]
+      == ["You've caught 3 of 5 rivals.", "Copycat stool", "Caught by your claims 1, 2 and 3"]
+
+    tab.visit(room.case_address(1))
+    expect tab.texts(css(".rival-chart .alert"))
+      == ["This claim counts. Copycat stool, Stadium stool and Hiker's stool fall within it."]
+    expect tab.texts(css(".rival-chart :is(thead th, .outcomes > *):nth-child(5)"))
+      == ["Painter's stool", "Escapes lacks “carrier” and “storage”"]
+  })
+}
+
 test "an anticipated claim catches nothing, even if it's allowed" {
   play(() => {
     room = with_two_allowed()

@@ -47,6 +47,17 @@ test "a term's card says what it covers, and what covers it" with test_tabs {
   })
 }
 
+test "a term's card names neither the client's invention nor a rival" with test_tabs {
+  play(() => {
+    room = Classroom.with_three_claims()
+    tab = each(room.ida, room.ann).open_tab(room.address("terms"))
+    tab.click(css("[role=treeitem]", text: "storage"))
+    expect tab.texts(css("dd:nth-of-type(3)")) == ["Cobbler's stool, Angler's stool"]
+    tab.click(css("[role=treeitem]", text: "cup holder"))
+    expect tab.texts(css("dd:nth-of-type(3)")) == ["None, so any claim that has it is new."]
+  })
+}
+
 test "an outline that has a mistake adds nothing, and stays in the form" with test_tabs {
   play(() => {
     room = Classroom.with_terms()
