@@ -1,14 +1,15 @@
-// Compares a claim with the earlier inventions, feature by feature.
+// Compares a claim with products, feature by feature. A product is an earlier invention, the
+// client's invention or a rival.
 import ./prior_art { Invention, PriorArt }
 import ./terms { TermId, Tree }
 
-// What one invention has for one claimed feature.
+// What one product has for one claimed feature.
 pub type Cell =
   | covered(by: TermId)
   | too_general(nearest: TermId)  // It has "fastener", say, where the claim has "screw".
   | missing
 
-// The invention's feature that the cell shows.
+// The product's feature that the cell shows.
 pub fn Cell.term(self) -> TermId? {
   match self {
     :covered(term) | :too_general(term) => term
@@ -16,42 +17,43 @@ pub fn Cell.term(self) -> TermId? {
   }
 }
 
-// One invention, with a cell for each of the claim's features.
+// One product, with a cell for each of the claim's features.
 pub data Column { invention: Invention, cells: List<Cell> }
 
-pub fn cell(tree: Tree, earlier: [TermId], claimed: TermId) -> Cell {
-  claim (result is :covered(_)) == (any feature in earlier { tree.is_kind_of(feature, claimed) })
-  claim if result is :covered(by) { earlier.has(by) and tree.is_kind_of(by, claimed) }
+pub fn cell(tree: Tree, features: [TermId], claimed: TermId) -> Cell {
+  claim (result is :covered(_)) == (any feature in features { tree.is_kind_of(feature, claimed) })
+  claim if result is :covered(by) { features.has(by) and tree.is_kind_of(by, claimed) }
 
-  if earlier.first_where(feature => tree.covers(feature, claimed)) is some(by) {
+  if features.first_where(feature => tree.covers(feature, claimed)) is some(by) {
     return :covered(by)
   }
 
-  if earlier.first_where(feature => tree.covers(claimed, feature)) is some(nearest) {
+  if features.first_where(feature => tree.covers(claimed, feature)) is some(nearest) {
     return :too_general(nearest)
   }
 
   :missing
 }
 
-pub fn column(tree: Tree, invention: Invention, claimed: [TermId]) -> Column {
-  claim result.invention == invention
-  claim result.anticipates() == all_covered(tree, invention.details.features, claimed)
+pub fn column(tree: Tree, product: Invention, claimed: [TermId]) -> Column {
+  claim result.invention == product
+  claim result.has_every_feature() == all_covered(tree, product.details.features, claimed)
 
   // Each tick is in its own feature's row.
   claim result.cells.size == claimed.size and every row, wanted in claimed {
     (result.cells[row] is :covered(_))
-      == (any feature in invention.details.features { tree.is_kind_of(feature, wanted) })
+      == (any feature in product.details.features { tree.is_kind_of(feature, wanted) })
   }
 
   Column {
-    invention,
-    cells: claimed.map(feature => cell(tree, invention.details.features, feature)),
+    invention: product,
+    cells: claimed.map(feature => cell(tree, product.details.features, feature)),
   }
 }
 
-// Whether this invention, by itself, has every feature of the claim.
-pub fn Column.anticipates(self) -> Bool { @cells.all(it => it is :covered(_)) }
+// An earlier invention that has every feature anticipates the claim, and a rival that does falls
+// within it.
+pub fn Column.has_every_feature(self) -> Bool { @cells.all(it => it is :covered(_)) }
 
 pub fn Column.covered_count(self) -> Int { @cells.count(it => it is :covered(_)) }
 
@@ -72,15 +74,15 @@ pub fn closest_first(tree: Tree, products: [Invention], claimed: [TermId]) -> Li
   products.map(product => column(tree, product, claimed)).sorted_by(it => -it.covered_count())
 }
 
-// The claimed features that an invention doesn't cover, in the claim's order.
-pub fn lacking(tree: Tree, invention: Invention, claimed: [TermId]) -> List<TermId> {
+// The claimed features that a product doesn't cover, in the claim's order.
+pub fn lacking(tree: Tree, product: Invention, claimed: [TermId]) -> List<TermId> {
   claim every wanted: TermId {
     result.has(wanted)
       == (claimed.has(wanted)
-        and not any feature in invention.details.features { tree.is_kind_of(feature, wanted) })
+        and not any feature in product.details.features { tree.is_kind_of(feature, wanted) })
   }
 
-  claimed.filter(wanted => not invention.details.features.any(it => tree.covers(it, wanted)))
+  claimed.filter(wanted => not product.details.features.any(it => tree.covers(it, wanted)))
 }
 
 // The client's invention, and the claimed features that it lacks.
@@ -105,9 +107,9 @@ pub spec fn is_undisclosed(art: PriorArt, claimed: [TermId]) -> Bool {
   art.client is some(client) and not all_covered(art.tree, client.details.features, claimed)
 }
 
-// Whether a product that has the `earlier` features falls within the claim.
-pub spec fn all_covered(tree: Tree, earlier: [TermId], claimed: [TermId]) -> Bool {
+// Whether a product that has these features falls within the claim.
+pub spec fn all_covered(tree: Tree, features: [TermId], claimed: [TermId]) -> Bool {
   every wanted in claimed {
-    any feature in earlier { tree.is_kind_of(feature, wanted) }
+    any feature in features { tree.is_kind_of(feature, wanted) }
   }
 }

@@ -36,5 +36,5 @@ test "a screw covers a fastener, but a fastener doesn't cover a screw, and nor d
 test "the closest invention comes first, and ties keep their order" {
   chart = columns(art_with([[rivet], [seat], [screw, seat], [screw]]), [seat, screw])
   expect chart.map(it => (it.invention.id, it.covered_count())) == [(3, 2), (2, 1), (4, 1), (1, 0)]
-  expect chart.map(it => it.anticipates()) == [true, false, false, false]
+  expect chart.map(it => it.has_every_feature()) == [true, false, false, false]
 }

@@ -67,12 +67,12 @@ pub spec fn chart_supports(art: PriorArt, decision: Decision, claimed: [TermId])
 pub proof fn support_agrees_with_the_columns(found: Search, claimed: [TermId], id: InventionId) {
   spec lacks_a_feature = chart.disclosure(found.art, claimed)?.lacking.is_empty() == false
   claim Decision.allowed.is_supported(found, claimed)
-    == (chart.columns(found.art, claimed).all(column => not column.anticipates())
+    == (chart.columns(found.art, claimed).all(column => not column.has_every_feature())
       and not lacks_a_feature)
   claim Decision.undisclosed.is_supported(found, claimed) == lacks_a_feature
   claim Decision.anticipated(id).is_supported(found, claimed)
     == (found.art.invention(id) is some(cited)
-      and chart.column(found.art.tree, cited, claimed).anticipates())
+      and chart.column(found.art.tree, cited, claimed).has_every_feature())
 }
 
 // The chart never supports both allowing a claim and rejecting it as anticipated.

@@ -20,6 +20,8 @@ pub data InventionDetails {
 }
 
 pub type InventionId = Int
+
+// Any product that's described with the terms: an earlier invention, the client's or a rival.
 pub data Invention { key id: InventionId, details: InventionDetails }
 
 // `client` is the client's invention. It's numbered with the earlier ones, but it isn't one of

@@ -26,15 +26,15 @@ pub fn Tree.has(self, id: TermId) -> Bool { @terms.has(id) }
 // A screen can be a moment behind, and still hold the id of a term that has gone.
 pub fn Tree.name(self, id: TermId) -> Text { @terms.get(id)?.name else "(deleted term)" }
 
-// Whether an earlier invention's feature covers a claimed one.
-pub fn Tree.covers(self, earlier: TermId, claimed: TermId) -> Bool {
-  claim result == @is_kind_of(earlier, claimed)
+// Whether a product's feature covers a claimed one.
+pub fn Tree.covers(self, feature: TermId, claimed: TermId) -> Bool {
+  claim result == @is_kind_of(feature, claimed)
   claim terminates
 
-  var id = earlier
+  var id = feature
   while @terms.get(id) is some(term) {
     decreases @level(id)
-    invariant @is_kind_of(id, claimed) == @is_kind_of(earlier, claimed)
+    invariant @is_kind_of(id, claimed) == @is_kind_of(feature, claimed)
 
     if id == claimed { return true }
     id = term.parent else return false

@@ -96,8 +96,8 @@ blockquote.written { margin: 0; padding-inline-start: 0.75rem; border-inline-sta
 .chart .covered > span { display: flex; align-items: center; gap: 0.375rem }
 .chart .covered svg { flex: none; width: 1rem; color: var(--primary-text) }
 .chart :is(.missing, .too-general) { color: var(--muted-foreground) }
-.chart :is(thead, tfoot) .anticipates { background: color-mix(in srgb, var(--destructive) 16%, var(--card)) }
-.rival-chart .chart :is(thead, tfoot) .anticipates { background: color-mix(in srgb, var(--success) 16%, var(--card)) }
+.chart :is(thead, tfoot) .has-every-feature { background: color-mix(in srgb, var(--destructive) 16%, var(--card)) }
+.rival-chart .chart :is(thead, tfoot) .has-every-feature { background: color-mix(in srgb, var(--success) 16%, var(--card)) }
 .rival-chart .outcomes > * { border-block-start: 1px solid var(--border); vertical-align: top }
 @media (width < 48rem) { .chart :is(th, td) { min-width: 6rem; padding-inline: 0.5rem; font-size: 0.8125rem } }
 

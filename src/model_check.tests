@@ -254,7 +254,7 @@ fn Class.compare_claim(self, model: Model, author: Student, number: Int) {
   expect file.bases.map(it => it.number) + [number] == model.chain(author, number)
   expect file.dependents.map(it => it.number) == model.dependents(author, number)
   expect file.shown.standing == standing(plain)
-  expect file.case.chart.any(it => it.anticipates()) == model.is_anticipated(author, number)
+  expect file.case.chart.any(it => it.has_every_feature()) == model.is_anticipated(author, number)
   expect (file.case.disclosure?.lacking.is_empty() == false) == model.is_undisclosed(author, number)
   expect file.ruling.map(it => (it.decision, it.is_supported, plain_appeal(it.appeal)))
     == plain.ruling.map(
@@ -265,7 +265,7 @@ fn Class.compare_claim(self, model: Model, author: Student, number: Int) {
   expect file.rivals == if model.are_revealed { charted } else { none }
   expect charted?.counts
     == if model.rivals.is_empty() { none } else { model.counts(author, number) }
-  expect (charted?.columns else []).map(it => (it.invention.id, it.anticipates())).sorted()
+  expect (charted?.columns else []).map(it => (it.invention.id, it.has_every_feature())).sorted()
     == model.rivals.map((rival_id, terms) => (rival_id, model.falls_within(terms, author, number)))
 
   entries = @students[author].send(Server.history.of_claim(id)).entries

@@ -44,7 +44,7 @@ fn caught(room: Classroom) -> List<Int> {
 // The rivals that fall within a claim of Ann's.
 fn within(room: Classroom, number: Int) -> List<Text> {
   columns = room.case_file(room.ida, number).rivals?.columns else []
-  columns.filter(it => it.anticipates()).map(it => Text(it.invention.details.name))
+  columns.filter(it => it.has_every_feature()).map(it => Text(it.invention.details.name))
 }
 
 fn marks(room: Classroom) -> List<Bool> {

@@ -1,4 +1,4 @@
-// A claim chart has a row for each claimed feature, and a column for each earlier invention.
+// A claim chart has a row for each claimed feature, and a column for each product.
 import icons { Icon }
 import ../../share/chart { Cell, Column, Disclosure }
 import ../../share/terms { TermId, Tree }
@@ -34,7 +34,7 @@ pub view ChartTable(
       <thead>
         <tr>
           <th scope="col">"Claimed feature"</th>
-          for column in columns key column.invention.id { <InventionHeader column={column}/> }
+          for column in columns key column.invention.id { <ProductHeader column={column}/> }
         </tr>
       </thead>
       <tbody>
@@ -56,7 +56,7 @@ pub view ChartTable(
         <tr>
           <th scope="row">"Features found"</th>
           for column in columns key column.invention.id {
-            <td class.anticipates={column.anticipates()}>
+            <td class.has-every-feature={column.has_every_feature()}>
               "{column.covered_count()} of {features.size}"
             </td>
           }
@@ -67,10 +67,10 @@ pub view ChartTable(
   </div>
 }
 
-view InventionHeader(column: Column) {
+view ProductHeader(column: Column) {
   details = column.invention.details
 
-  <th scope="col" class.anticipates={column.anticipates()} title={details.description}>
+  <th scope="col" class.has-every-feature={column.has_every_feature()} title={details.description}>
     {details.name}
     if details.year is some(year) { <small>"{year}"</small> }
   </th>
@@ -88,7 +88,7 @@ view ChartCell(tree: Tree, cell: Cell) {
 
 // The chart's answer in a sentence. The closest invention is in the first column.
 view Verdict(tree: Tree, features: [TermId], columns: [Column]) {
-  names = columns.filter(it => it.anticipates()).map(it => Text(it.invention.details.name))
+  names = columns.filter(it => it.has_every_feature()).map(it => Text(it.invention.details.name))
 
   <p class="verdict" class.anticipated={not names.is_empty()} role="status">
     if not names.is_empty() {

@@ -8,7 +8,7 @@ pub view RivalSection(tree: Tree, file: CaseFile) {
   rivals = file.rivals else return
   (columns, counts) = (rivals.columns, rivals.counts)
   features = file.shown.features
-  within = columns.filter(it => it.anticipates()).map(it => Text(it.invention.details.name))
+  within = columns.filter(it => it.has_every_feature()).map(it => Text(it.invention.details.name))
   reach = match within.size {
     0 => "No rival falls within it."
     1 => "{within[0]} falls within it."
@@ -36,8 +36,8 @@ pub view RivalSection(tree: Tree, file: CaseFile) {
       <tr class="outcomes">
         <th scope="row">"Outcome"</th>
         for column in columns key column.invention.id {
-          <td class.anticipates={column.anticipates()}>
-            if column.anticipates() {
+          <td class.has-every-feature={column.has_every_feature()}>
+            if column.has_every_feature() {
               if counts { "Caught" } else { "Falls within it" }
             } else {
               "Escapes"<small>"lacks {quoted(tree, lacking(features, column))}"</small>
