@@ -1,7 +1,7 @@
 // What an examiner can decide about a claim, and whether the chart bears that out.
 import ./chart { all_covered }
+import ./coverage { Coverage }
 import ./prior_art { InventionId, PriorArt }
-import ./search { Search }
 import ./terms { TermId }
 
 // Every case but the first is a rejection.
@@ -36,14 +36,14 @@ fn name(art: PriorArt, id: InventionId) -> Text {
 
 // The chart can't say whether a combination is obvious or a claim is clear. So it supports any
 // rejection whose cited inventions are there, and have the features between them.
-pub fn Decision.is_supported(self, found: Search, claimed: [TermId]) -> Bool {
-  claim result == chart_supports(found.art, self, claimed)
+pub fn Decision.is_supported(self, coverage: Coverage, claimed: [TermId]) -> Bool {
+  claim result == chart_supports(coverage.art, self, claimed)
 
   match self {
-    :allowed => not found.is_undisclosed(claimed) and not found.is_anticipated(claimed)
-    :undisclosed => found.is_undisclosed(claimed)
+    :allowed => not coverage.is_undisclosed(claimed) and not coverage.is_anticipated(claimed)
+    :undisclosed => coverage.is_undisclosed(claimed)
     :unclear => true
-    else => found.have_every_feature(@cited(), claimed)
+    else => coverage.have_every_feature(@cited(), claimed)
   }
 }
 
@@ -64,32 +64,36 @@ pub spec fn chart_supports(art: PriorArt, decision: Decision, claimed: [TermId])
 
 // An examiner who allows or rejects a claim by what's on their screen is never marked as going
 // against the chart, and one who ignores them always is.
-pub proof fn support_agrees_with_the_columns(found: Search, claimed: [TermId], id: InventionId) {
-  spec lacks_a_feature = chart.disclosure(found.art, claimed)?.lacking.is_empty() == false
-  claim Decision.allowed.is_supported(found, claimed)
-    == (chart.columns(found.art, claimed).all(column => not column.has_every_feature())
+pub proof fn support_agrees_with_the_columns(
+  coverage: Coverage,
+  claimed: [TermId],
+  id: InventionId,
+) {
+  spec lacks_a_feature = chart.disclosure(coverage.art, claimed)?.lacking.is_empty() == false
+  claim Decision.allowed.is_supported(coverage, claimed)
+    == (chart.columns(coverage.art, claimed).all(column => not column.has_every_feature())
       and not lacks_a_feature)
-  claim Decision.undisclosed.is_supported(found, claimed) == lacks_a_feature
-  claim Decision.anticipated(id).is_supported(found, claimed)
-    == (found.art.invention(id) is some(cited)
-      and chart.column(found.art.tree, cited, claimed).has_every_feature())
+  claim Decision.undisclosed.is_supported(coverage, claimed) == lacks_a_feature
+  claim Decision.anticipated(id).is_supported(coverage, claimed)
+    == (coverage.art.invention(id) is some(cited)
+      and chart.column(coverage.art.tree, cited, claimed).has_every_feature())
 }
 
 // The chart never supports both allowing a claim and rejecting it as anticipated.
-pub proof fn support_takes_one_side(found: Search, claimed: [TermId], id: InventionId) {
-  claim not (Decision.allowed.is_supported(found, claimed)
-    and Decision.anticipated(id).is_supported(found, claimed))
+pub proof fn support_takes_one_side(coverage: Coverage, claimed: [TermId], id: InventionId) {
+  claim not (Decision.allowed.is_supported(coverage, claimed)
+    and Decision.anticipated(id).is_supported(coverage, claimed))
 }
 
 // The chart never supports allowing a claim to something that the client hasn't invented.
 pub proof fn no_support_for_allowing_the_undisclosed(
-  found: Search,
+  coverage: Coverage,
   claimed: [TermId],
   wanted: TermId,
 ) {
-  claim if found.art.client is some(client)
+  claim if coverage.art.client is some(client)
       and claimed.has(wanted)
-      and Decision.allowed.is_supported(found, claimed) {
-    any feature in client.details.features { found.art.tree.is_kind_of(feature, wanted) }
+      and Decision.allowed.is_supported(coverage, claimed) {
+    any feature in client.details.features { coverage.art.tree.is_kind_of(feature, wanted) }
   }
 }

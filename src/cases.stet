@@ -1,9 +1,9 @@
 // One claim as the whole class sees it, with its chart and its ruling.
 import server/backend { User }
 import ../share/chart { Column, Disclosure }
+import ../share/coverage { Coverage }
 import ../share/decision { Decision, chart_supports }
 import ../share/prior_art { PriorArt }
-import ../share/search { Search }
 import ../share/terms { TermId, Tree }
 import ./access { ExaminerAddress, Seat }
 import ./account
@@ -81,7 +81,7 @@ pub data ShownRuling {
 fn shown_ruling(
   db: State,
   seat: Seat,
-  search: Search,
+  coverage: Coverage,
   filings: Application,
   number: Int,
 ) -> ShownRuling? {
@@ -92,7 +92,7 @@ fn shown_ruling(
     decision: ruling.decision,
     reasons: ruling.reasons,
     made: ruling.made,
-    is_supported: ruling.decision.is_supported(search, filings.features(number)),
+    is_supported: ruling.decision.is_supported(coverage, filings.features(number)),
     appeal: filings.appeal_of(number),
   }
 }
@@ -104,7 +104,7 @@ pub data RivalChart { columns: List<Column>, counts: Bool }
 fn rival_chart(
   db: State,
   seat: Seat,
-  search: Search,
+  coverage: Coverage,
   filings: Application,
   number: Int,
 ) -> RivalChart? {
@@ -112,8 +112,8 @@ fn rival_chart(
   rivals = access.rivals(db, seat).products
   if rivals.is_empty() { return none }
   RivalChart {
-    columns: chart.closest_first(search.art.tree, rivals, filings.features(number)),
-    counts: catches.counts(search, filings, number),
+    columns: chart.closest_first(coverage.art.tree, rivals, filings.features(number)),
+    counts: catches.counts(coverage, filings, number),
   }
 }
 
@@ -174,20 +174,21 @@ spec fn is_charted(file: CaseFile, db: State, id: ClaimId) -> Bool {
 fn case_file(db: State, seat: Seat, id: ClaimId) -> CaseFile {
   claim if succeeds and seat.exercise_id == id.exercise_id { is_charted(result, db, id) }
 
-  (search, filings) =
-    (Search(access.prior_art(db, seat)), access.application_of(db, seat, id.author_id))
-  shown = claims.shown(search, filings, id.number)
-  others =
-    filings.claims.keys().filter(it => it != id.number).map(it => claims.shown(search, filings, it))
+  (coverage, filings) =
+    (Coverage(access.prior_art(db, seat)), access.application_of(db, seat, id.author_id))
+  shown = claims.shown(coverage, filings, id.number)
+  others = filings.claims.keys()
+    .filter(it => it != id.number)
+    .map(it => claims.shown(coverage, filings, it))
   may_rule = seat.may_examine(id.author_id) and shown.standing is :waiting
   CaseFile {
-    case: case_of(search.art, filings, id),
+    case: case_of(coverage.art, filings, id),
     author: account.name_of(db, id.author_id),
     bases: others.filter(it => shown.chain.has(it.number)),
     dependents: others.filter(it => it.chain.has(id.number) and it.standing is not :withdrawn),
-    narrower: if may_rule { narrower.than(search, filings, id.number) } else { none },
-    ruling: shown_ruling(db, seat, search, filings, id.number),
-    rivals: rival_chart(db, seat, search, filings, id.number),
+    narrower: if may_rule { narrower.than(coverage, filings, id.number) } else { none },
+    ruling: shown_ruling(db, seat, coverage, filings, id.number),
+    rivals: rival_chart(db, seat, coverage, filings, id.number),
     is_mine: seat.is_author(id.author_id),
     may_amend: seat.may_amend(id.author_id) and shown.standing is not :withdrawn,
     may_rule,

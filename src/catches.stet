@@ -1,33 +1,33 @@
 // Which rivals a student's claims catch. None of it is saved, so it goes by things as they stand.
 import ../share/chart
+import ../share/coverage { Coverage, covered_terms }
 import ../share/decision { Decision }
 import ../share/prior_art { Invention, PriorArt }
-import ../share/search { Search, covered_terms }
 import ../share/terms { TermId, Tree }
 import ./application { Application }
 
 // A rival, and the numbers of one student's claims that catch it.
 pub data Catch { rival: Invention, by: List<Int> }
 
-pub fn by_claims(search: Search, filings: Application, rivals: [Invention]) -> List<Catch> {
-  claim are_listed(result, search.art, filings, rivals)
+pub fn by_claims(coverage: Coverage, filings: Application, rivals: [Invention]) -> List<Catch> {
+  claim are_listed(result, coverage.art, filings, rivals)
 
   counting = filings.claims.keys()
-    .filter(number => counts(search, filings, number))
+    .filter(number => counts(coverage, filings, number))
     .map(number => (number, filings.features(number)))
-  rivals.map(rival => Catch { rival, by: catching(search.art.tree, rival, counting) })
+  rivals.map(rival => Catch { rival, by: catching(coverage.art.tree, rival, counting) })
 }
 
 // Each rival is counted once, however many claims catch it.
-pub fn total(search: Search, filings: Application, rivals: [Invention]) -> Int {
-  claim result == number_caught(search.art, filings, rivals)
+pub fn total(coverage: Coverage, filings: Application, rivals: [Invention]) -> Int {
+  claim result == number_caught(coverage.art, filings, rivals)
 
-  listed = by_claims(search, filings, rivals)
+  listed = by_claims(coverage, filings, rivals)
   var caught = 0
   for done, found in listed {
-    invariant caught == number_caught(search.art, filings, rivals[..done])
+    invariant caught == number_caught(coverage.art, filings, rivals[..done])
 
-    prove found.by.is_empty() == not is_caught(search.art, filings, rivals[done])
+    prove found.by.is_empty() == not is_caught(coverage.art, filings, rivals[done])
     if not found.by.is_empty() { caught += 1 }
   }
 
@@ -47,11 +47,11 @@ fn catching(tree: Tree, rival: Invention, claims: [(Int, List<TermId>)]) -> List
 }
 
 // A claim counts while it's allowed, and the chart supports that.
-pub fn counts(search: Search, filings: Application, number: Int) -> Bool {
-  claim result == is_sound(search.art, filings, number)
+pub fn counts(coverage: Coverage, filings: Application, number: Int) -> Bool {
+  claim result == is_sound(coverage.art, filings, number)
 
   filings.ruling(number)?.decision == :allowed
-    and Decision.allowed.is_supported(search, filings.features(number))
+    and Decision.allowed.is_supported(coverage, filings.features(number))
 }
 
 // ## What catching means

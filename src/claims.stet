@@ -1,7 +1,7 @@
 // A student's own claims.
 import calls { Seen }
 import server/backend { Tx, User }
-import ../share/search { Search }
+import ../share/coverage { Coverage }
 import ../share/terms { TermId }
 import ./access
 import ./application { Application, Status, Wording }
@@ -31,15 +31,15 @@ pub data ShownClaim {
   is_undisclosed: Bool,
 }
 
-pub fn shown(search: Search, filings: Application, number: Int) -> ShownClaim {
+pub fn shown(coverage: Coverage, filings: Application, number: Int) -> ShownClaim {
   filed = filings.get(number)
   features = filings.features(number)
   ShownClaim {
     number,
     wording: filed.wording,
     chain: filings.chain(number),
-    is_anticipated: search.is_anticipated(features),
-    is_undisclosed: search.is_undisclosed(features),
+    is_anticipated: coverage.is_anticipated(features),
+    is_undisclosed: coverage.is_undisclosed(features),
     features,
     standing: standing(filed.status),
   }
@@ -49,10 +49,10 @@ pub data OwnClaims { author_id: Text, claims: List<ShownClaim> }
 
 export query mine(user: User, db: State, exercise_id: Text) -> OwnClaims {
   seat = access.seat(db, user, exercise_id)
-  (search, own) = (Search(access.prior_art(db, seat)), access.own_application(db, seat))
+  (coverage, own) = (Coverage(access.prior_art(db, seat)), access.own_application(db, seat))
   OwnClaims {
     author_id: user.id,
-    claims: own.claims.keys().map(number => shown(search, own, number)),
+    claims: own.claims.keys().map(number => shown(coverage, own, number)),
   }
 }
 

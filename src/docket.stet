@@ -2,8 +2,8 @@
 import fields
 import server/backend { User }
 import ../share/chart
+import ../share/coverage { Coverage }
 import ../share/decision { chart_supports }
-import ../share/search { Search }
 import ./access { Seat }
 import ./account
 import ./application { Application }
@@ -51,13 +51,13 @@ pub fn class_rows(db: State, seat: Seat) -> List<DocketRow> {
     every listed in result { is_charted(listed, db, seat.exercise_id) }
   }
 
-  search = Search(access.prior_art(db, seat))
-  access.student_ids(db, seat).flat_map(author_id => rows_by(db, seat, search, author_id))
+  coverage = Coverage(access.prior_art(db, seat))
+  access.student_ids(db, seat).flat_map(author_id => rows_by(db, seat, coverage, author_id))
 }
 
 // Withdrawn claims are left out.
-pub fn rows_by(db: State, seat: Seat, search: Search, author_id: Str) -> List<DocketRow> {
-  proved require identical(search.art, db.prior_art_of(seat.exercise_id))
+pub fn rows_by(db: State, seat: Seat, coverage: Coverage, author_id: Str) -> List<DocketRow> {
+  proved require identical(coverage.art, db.prior_art_of(seat.exercise_id))
   claim if succeeds {
     every listed in result { is_charted(listed, db, seat.exercise_id) }
   }
@@ -68,7 +68,7 @@ pub fn rows_by(db: State, seat: Seat, search: Search, author_id: Str) -> List<Do
     invariant every listed in found { is_charted(listed, db, seat.exercise_id) }
 
     if filed.status is :withdrawn { continue }
-    found.push(row(db, search, filings, ClaimId {
+    found.push(row(db, coverage, filings, ClaimId {
       exercise_id: seat.exercise_id,
       author_id,
       number,
@@ -78,8 +78,8 @@ pub fn rows_by(db: State, seat: Seat, search: Search, author_id: Str) -> List<Do
   found
 }
 
-fn row(db: State, search: Search, filings: Application, id: ClaimId) -> DocketRow {
-  proved require identical(search.art, db.prior_art_of(id.exercise_id))
+fn row(db: State, coverage: Coverage, filings: Application, id: ClaimId) -> DocketRow {
+  proved require identical(coverage.art, db.prior_art_of(id.exercise_id))
   proved require identical(filings, db.on_file(id.exercise_id, id.author_id))
   claim if succeeds { is_charted(result, db, id.exercise_id) }
 
@@ -90,11 +90,11 @@ fn row(db: State, search: Search, filings: Application, id: ClaimId) -> DocketRo
     title: filed.wording.title,
     author: account.name_of(db, id.author_id),
     feature_count: features.size,
-    is_anticipated: search.is_anticipated(features),
-    is_undisclosed: search.is_undisclosed(features),
+    is_anticipated: coverage.is_anticipated(features),
+    is_undisclosed: coverage.is_undisclosed(features),
     standing: claims.standing(filed.status),
     examiner: ruling.map(it => account.name_of(db, it.examiner_id)) else "",
-    is_against_chart: ruling is some(made) and not made.decision.is_supported(search, features),
+    is_against_chart: ruling is some(made) and not made.decision.is_supported(coverage, features),
     is_on_appeal: filings.appeal_of(id.number) is :pending(_),
   }
 }

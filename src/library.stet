@@ -3,9 +3,9 @@ part library_proofs
 
 import calls
 import server/backend { Tx, User }
+import ../share/coverage { Coverage }
 import ../share/decision { chart_supports }
 import ../share/prior_art { PriorArt }
-import ../share/search { Search }
 import ../share/terms { TermId }
 import ./access { Seat }
 import ./application { Application, Claim }
@@ -27,7 +27,7 @@ pub fn save(edit db: State, edit tx: Tx, seat: Seat, art: PriorArt) {
   claim db.prior_art.row(id) == art and db.prior_art.differs_only_at((old db).prior_art, id)
   claim keeps_the_rest(id, old db, db) and is_same_change(old tx, tx)
 
-  (was, now) = (Search(access.prior_art(db, seat)), Search(art))
+  (was, now) = (Coverage(access.prior_art(db, seat)), Coverage(art))
   authors = access.author_ids(db, seat)
   for done, author_id in authors {
     invariant keeps_the_rest(id, old db, db) and is_same_change(old tx, tx)
@@ -62,8 +62,8 @@ fn update_rulings(
   edit tx: Tx,
   seat: Seat,
   author_id: Str,
-  was: Search,
-  now: Search,
+  was: Coverage,
+  now: Coverage,
 ) {
   spec id = seat.exercise_id
   proved require db.is_taught_by(id, tx.user_id) and identical(was.art, db.prior_art_of(id))
@@ -80,7 +80,12 @@ fn update_rulings(
 }
 
 // Returns the numbers of the claims that it reopens.
-fn reopen_undermined(edit filings: Application, was: Search, now: Search, at: Moment) -> List<Int> {
+fn reopen_undermined(
+  edit filings: Application,
+  was: Coverage,
+  now: Coverage,
+  at: Moment,
+) -> List<Int> {
   claim follows(old filings, filings, was.art, now.art, at)
   claim application.is_harmless(old filings, filings)
   claim if result.is_empty() { follows(old filings, old filings, was.art, now.art, at) }
@@ -91,7 +96,7 @@ fn reopen_undermined(edit filings: Application, was: Search, now: Search, at: Mo
 }
 
 // A ruling that was already against the chart stands, unless an invention that it needs has gone.
-fn is_undermined(filings: Application, number: Int, was: Search, now: Search) -> Bool {
+fn is_undermined(filings: Application, number: Int, was: Coverage, now: Coverage) -> Bool {
   claim result == loses_its_ground(filings, number, was.art, now.art)
 
   ruling = filings.ruling(number) else return false

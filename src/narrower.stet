@@ -1,7 +1,7 @@
 // The claims that an examiner can allow together with one that they build on.
+import ../share/coverage { Coverage }
 import ../share/decision { Decision, chart_supports }
 import ../share/prior_art { PriorArt }
-import ../share/search { Search }
 import ../share/terms { TermId }
 import ./application { Application, Wording }
 import ./cases
@@ -16,12 +16,12 @@ pub data Narrower {
 }
 
 // Each waiting claim that builds on `base`, however far down, and that the chart supports allowing.
-pub fn than(search: Search, filings: Application, base: Int) -> Narrower {
-  claim result.is_current(search.art, filings, base)
+pub fn than(coverage: Coverage, filings: Application, base: Int) -> Narrower {
+  claim result.is_current(coverage.art, filings, base)
 
-  found = filings.claims.keys().filter(number => can_follow(search, filings, number, base))
+  found = filings.claims.keys().filter(number => can_follow(coverage, filings, number, base))
   prove every number: Int {
-    found.has(number) == is_offered(search.art, filings, number, base)
+    found.has(number) == is_offered(coverage.art, filings, number, base)
   }
 
   claims = found.map(number => listed(filings, number))
@@ -35,18 +35,18 @@ pub fn than(search: Search, filings: Application, base: Int) -> Narrower {
     every term in filings.features(number) { included.has(term) }
   }
 
-  Narrower { claims, term_names: cases.named(search.art.tree, included) }
+  Narrower { claims, term_names: cases.named(coverage.art.tree, included) }
 }
 
 pub fn numbers(offered: Narrower?) -> List<Int> { offered?.claims.map(it => it.number) else [] }
 
-fn can_follow(search: Search, filings: Application, number: Int, base: Int) -> Bool {
-  claim result == is_offered(search.art, filings, number, base)
+fn can_follow(coverage: Coverage, filings: Application, number: Int, base: Int) -> Bool {
+  claim result == is_offered(coverage.art, filings, number, base)
 
   number != base
     and filings.claims.get(number)?.status is some(:waiting(_))
     and filings.rests_on(number, base)
-    and Decision.allowed.is_supported(search, filings.features(number))
+    and Decision.allowed.is_supported(coverage, filings.features(number))
 }
 
 fn listed(filings: Application, number: Int) -> NarrowerClaim {

@@ -1,6 +1,6 @@
 // The figures on an exercise's first screen, and the claims that need the user's attention.
 import server/backend { User }
-import ../share/search { Search }
+import ../share/coverage { Coverage }
 import ./access { Seat }
 import ./claims
 import ./docket { DocketRow }
@@ -37,7 +37,7 @@ fn to_look_at(db: State, seat: Seat) -> List<DocketRow> {
       .filter(row => row.is_on_appeal or row.is_against_chart)
       .sorted_by(row => not row.is_on_appeal)
   } else if seat.may(:take_part) {
-    docket.rows_by(db, seat, Search(access.prior_art(db, seat)), seat.user_id)
+    docket.rows_by(db, seat, Coverage(access.prior_art(db, seat)), seat.user_id)
       .filter(row => row.standing is :rejected and not row.is_on_appeal)
   } else {
     []

@@ -1,8 +1,8 @@
 // How each student is getting on, as an author and as an examiner. Only the instructor sees this.
 import fields
 import server/backend { User }
+import ../share/coverage { Coverage }
 import ../share/prior_art { Invention }
-import ../share/search { Search }
 import ./access { Seat }
 import ./account
 import ./catches
@@ -55,26 +55,26 @@ export query of_class(user: User, db: State, exercise_id: Text) -> List<Progress
     if edit by_student.get(entry.actor_id) is some(actor) { actor.count(entry.event) }
   })
 
-  (search, rivals) = (Search(access.prior_art(db, seat)), access.rivals(db, seat).products)
+  (coverage, rivals) = (Coverage(access.prior_art(db, seat)), access.rivals(db, seat).products)
   by_student.values().map(listed => Progress {
     ..listed,
-    rivals_caught: rivals_caught(db, seat, search, rivals, listed.student_id),
+    rivals_caught: rivals_caught(db, seat, coverage, rivals, listed.student_id),
   })
 }
 
 fn rivals_caught(
   db: State,
   seat: Seat,
-  search: Search,
+  coverage: Coverage,
   rivals: [Invention],
   student_id: Str,
 ) -> Int? {
-  proved require identical(search.art, db.prior_art_of(seat.exercise_id))
+  proved require identical(coverage.art, db.prior_art_of(seat.exercise_id))
   proved require identical(rivals, db.rivals_of(seat.exercise_id).products)
   claim has_true_catch(db, seat.exercise_id, student_id, result)
 
   if rivals.is_empty() { return none }
-  catches.total(search, access.application_of(db, seat, student_id), rivals)
+  catches.total(coverage, access.application_of(db, seat, student_id), rivals)
 }
 
 spec fn has_true_catch(db: State, exercise_id: Str, student_id: Str, shown: Int?) -> Bool {

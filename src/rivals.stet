@@ -1,8 +1,8 @@
 // The rival products, which the instructor describes in secret and then reveals.
 import calls { Edit, Seen }
 import server/backend { Tx, User }
+import ../share/coverage { Coverage }
 import ../share/prior_art { Invention, InventionDetails, InventionId }
-import ../share/search { Search }
 import ./access { Seat }
 import ./catches { Catch }
 import ./inventions
@@ -24,7 +24,7 @@ export query list(user: User, db: State, exercise_id: Text) -> List<Catch> {
 
   seat = access.seat(db, user, exercise_id)
   rivals = access.rivals(db, seat).products
-  catches.by_claims(Search(access.prior_art(db, seat)), access.own_application(db, seat), rivals)
+  catches.by_claims(Coverage(access.prior_art(db, seat)), access.own_application(db, seat), rivals)
 }
 
 export mutation add(edit db: State, edit tx: Tx, exercise_id: Text, details: InventionDetails) {

@@ -1,9 +1,9 @@
 // Examining a classmate's claim.
 import calls { Seen }
 import server/backend { Tx }
+import ../share/coverage { Coverage }
 import ../share/decision { Decision, chart_supports }
 import ../share/prior_art { PriorArt }
-import ../share/search { Search }
 import ./access
 import ./application { Application, Remarks, Ruling }
 import ./cases { Case }
@@ -56,11 +56,11 @@ export mutation rule(
 
   id = seen.value.id
   seat = access.seat_to(:take_part, db, tx, id.exercise_id)
-  search = Search(access.prior_art(db, seat))
+  coverage = Coverage(access.prior_art(db, seat))
   var filings = access.application_to_examine(db, seat, id.author_id)
-  current = cases.case_of(search.art, filings, id)
-  is_supported = decision.is_supported(search, filings.features(id.number))
-  offered = if along.value is none { none } else { narrower.than(search, filings, id.number) }
+  current = cases.case_of(coverage.art, filings, id)
+  is_supported = decision.is_supported(coverage, filings.features(id.number))
+  offered = if along.value is none { none } else { narrower.than(coverage, filings, id.number) }
   if offered is not none and decision is not :allowed {
     fail calls.invalid("Claims can only be rejected one at a time.")
   }
@@ -71,10 +71,10 @@ export mutation rule(
   filings.rule_on_each([id.number] + others, ruling)
   seen.check_unchanged(current)
   along.check_unchanged(offered)
-  check_grounds(search.art, decision, reasons)
+  check_grounds(coverage.art, decision, reasons)
   db.put_application(tx, id.exercise_id, id.author_id, filings)
 
-  summary = decision.in_words(search.art)
+  summary = decision.in_words(coverage.art)
   ruled = Event.ruled(summary, decision is :allowed, is_supported)
   history.record(edit db, edit tx, id, ruled, remarks: reasons)
   followed = Event.ruled(summary, is_allowed: true, is_supported: true)

@@ -4,9 +4,9 @@ import drafts
 import editing { Draft }
 import xxh
 import ../../share/chart { Column }
+import ../../share/coverage { Coverage }
 import ../../share/decision { Decision }
 import ../../share/prior_art { InventionId, PriorArt }
-import ../../share/search { Search }
 import ../../share/terms { Tree }
 import ../../src/application { Remarks }
 import ../../src/cases { CaseFile }
@@ -145,7 +145,7 @@ pub view RulingForm(art: PriorArt, file: CaseFile) {
         }
       </div>
     }
-    if @choice is some(choice) and not choice.is_supported(Search(art), file.shown.features) {
+    if @choice is some(choice) and not choice.is_supported(Coverage(art), file.shown.features) {
       <p class="alert warning" role="status">
         "The chart doesn't support that. You can still rule this way, but the ruling will be marked."
       </p>

@@ -1,12 +1,12 @@
-// The chart's answers without its cells, for a screen that lists a whole class's claims. What each
-// invention covers is worked out once, and not for every claim.
+// The terms that each invention covers, worked out once and not for every claim. It gives the
+// chart's answers without its cells, so a screen can list a whole class's claims.
 import ./chart { all_covered }
 import ./prior_art { InventionId, PriorArt }
 import ./terms { TermId, Tree }
 
 // `covered` has a set of terms for each earlier invention, in the same order, and `disclosed` has
 // one for the client's.
-pub type Search { pub readonly art: PriorArt, covered: List<Set<TermId>>, disclosed: Set<TermId> }
+pub type Coverage { pub readonly art: PriorArt, covered: List<Set<TermId>>, disclosed: Set<TermId> }
   claim if @art.client is some(client) {
     is_all_it_covers(@art.tree, client.details.features, @disclosed)
   }
@@ -15,13 +15,13 @@ pub type Search { pub readonly art: PriorArt, covered: List<Set<TermId>>, disclo
     is_all_it_covers(@art.tree, invention.details.features, @covered[i])
   }
 
-pub spec fn is_all_it_covers(tree: Tree, earlier: [TermId], covered: Set<TermId>) -> Bool {
+pub spec fn is_all_it_covers(tree: Tree, features: [TermId], covered: Set<TermId>) -> Bool {
   every term: TermId {
-    covered.has(term) == (any feature in earlier { tree.is_kind_of(feature, term) })
+    covered.has(term) == (any feature in features { tree.is_kind_of(feature, term) })
   }
 }
 
-pub fn Search.new(take art: PriorArt) -> Search {
+pub fn Coverage.new(take art: PriorArt) -> Coverage {
   covered = art.inventions.map(invention => covered_terms(art.tree, invention.details.features))
   disclosed = if art.client is some(client) {
     covered_terms(art.tree, client.details.features)
@@ -29,15 +29,15 @@ pub fn Search.new(take art: PriorArt) -> Search {
     Set<TermId>()
   }
 
-  Search { art, covered, disclosed }
+  Coverage { art, covered, disclosed }
 }
 
-pub fn covered_terms(tree: Tree, earlier: [TermId]) -> Set<TermId> {
-  claim is_all_it_covers(tree, earlier, result)
+pub fn covered_terms(tree: Tree, features: [TermId]) -> Set<TermId> {
+  claim is_all_it_covers(tree, features, result)
 
   var covered = Set<TermId>()
-  for done, feature in earlier {
-    invariant is_all_it_covers(tree, earlier[..done], covered)
+  for done, feature in features {
+    invariant is_all_it_covers(tree, features[..done], covered)
 
     covered.extend(tree.path(feature))
   }
@@ -46,7 +46,7 @@ pub fn covered_terms(tree: Tree, earlier: [TermId]) -> Set<TermId> {
 }
 
 // Whether one invention, by itself, has every feature.
-pub fn Search.is_anticipated(self, claimed: [TermId]) -> Bool {
+pub fn Coverage.is_anticipated(self, claimed: [TermId]) -> Bool {
   claim result == (any invention in @art.inventions {
     all_covered(@art.tree, invention.details.features, claimed)
   })
@@ -55,14 +55,14 @@ pub fn Search.is_anticipated(self, claimed: [TermId]) -> Bool {
 }
 
 // Whether there's a client's invention, and it lacks a feature.
-pub fn Search.is_undisclosed(self, claimed: [TermId]) -> Bool {
+pub fn Coverage.is_undisclosed(self, claimed: [TermId]) -> Bool {
   claim result == chart.is_undisclosed(@art, claimed)
 
   @art.client is not none and not claimed.all(term => @disclosed.has(term))
 }
 
 // Whether these inventions all exist, and have every feature between them.
-pub fn Search.have_every_feature(self, cited: [InventionId], claimed: [TermId]) -> Bool {
+pub fn Coverage.have_every_feature(self, cited: [InventionId], claimed: [TermId]) -> Bool {
   claim result
     == ((every id in cited { @art.invention(id) is not none }) and every wanted in claimed {
       any id in cited {
@@ -82,7 +82,7 @@ pub fn Search.have_every_feature(self, cited: [InventionId], claimed: [TermId]) 
 }
 
 // A student can't lose a claim's novelty by adding features to it.
-pub proof fn narrowing_keeps_novelty(search: Search, broad: [TermId], narrow: [TermId]) {
+pub proof fn narrowing_keeps_novelty(coverage: Coverage, broad: [TermId], narrow: [TermId]) {
   require every feature in broad { narrow.has(feature) }
-  claim if not search.is_anticipated(broad) { not search.is_anticipated(narrow) }
+  claim if not coverage.is_anticipated(broad) { not coverage.is_anticipated(narrow) }
 }

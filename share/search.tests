@@ -1,11 +1,0 @@
-import ./chart { art_with, fastener, rivet, screw, seat }
-
-test "features that are spread over two inventions don't anticipate a claim" {
-  expect not Search(art_with([[seat], [screw]])).is_anticipated([seat, screw])
-  expect Search(art_with([[seat], [rivet, screw, seat]])).is_anticipated([seat, screw])
-  expect not Search(art_with([])).is_anticipated([seat])
-}
-
-test "one earlier feature can cover two claimed ones" {
-  expect Search(art_with([[screw]])).is_anticipated([fastener, screw])
-}
