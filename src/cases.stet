@@ -123,7 +123,7 @@ pub data CaseFile {
   shown: ShownClaim,
   bases: List<ShownClaim>,       // The claims that it builds on, however far back.
   dependents: List<ShownClaim>,  // Those that build on it.
-  narrower: Narrower?,           // Those that could be allowed with it, if the reader may rule.
+  narrower: Narrower?,           // Those to allow together with it, if the reader may rule.
   ruling: ShownRuling?,
   rivals: RivalChart?,
   is_mine: Bool,
@@ -186,7 +186,11 @@ fn case_file(db: State, seat: Seat, id: ClaimId) -> CaseFile {
     author: account.name_of(db, id.author_id),
     bases: others.filter(it => shown.chain.has(it.number)),
     dependents: others.filter(it => it.chain.has(id.number) and it.standing is not :withdrawn),
-    narrower: if may_rule { narrower.than(coverage, filings, id.number) } else { none },
+    narrower: if may_rule {
+      narrower.to_allow_together(coverage, filings, id.number)
+    } else {
+      none
+    },
     ruling: shown_ruling(db, seat, coverage, filings, id.number),
     rivals: rival_chart(db, seat, coverage, filings, id.number),
     is_mine: seat.is_author(id.author_id),

@@ -1,4 +1,5 @@
-// An exercise's prior art, which vocabulary.stet and inventions.stet change.
+// An exercise's terms, earlier inventions and client's invention. vocabulary.stet, inventions.stet,
+// client_invention.stet and head_start.stet all save their changes here.
 part library_proofs
 
 import calls

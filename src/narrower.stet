@@ -16,12 +16,13 @@ pub data Narrower {
 }
 
 // Each waiting claim that builds on `base`, however far down, and that the chart supports allowing.
-pub fn than(coverage: Coverage, filings: Application, base: Int) -> Narrower {
+pub fn to_allow_together(coverage: Coverage, filings: Application, base: Int) -> Narrower {
   claim result.is_current(coverage.art, filings, base)
 
-  found = filings.claims.keys().filter(number => can_follow(coverage, filings, number, base))
+  found =
+    filings.claims.keys().filter(number => can_allow_together(coverage, filings, number, base))
   prove every number: Int {
-    found.has(number) == is_offered(coverage.art, filings, number, base)
+    found.has(number) == is_allowable_together(coverage.art, filings, number, base)
   }
 
   claims = found.map(number => listed(filings, number))
@@ -38,10 +39,10 @@ pub fn than(coverage: Coverage, filings: Application, base: Int) -> Narrower {
   Narrower { claims, term_names: cases.named(coverage.art.tree, included) }
 }
 
-pub fn numbers(offered: Narrower?) -> List<Int> { offered?.claims.map(it => it.number) else [] }
+pub fn numbers(together: Narrower?) -> List<Int> { together?.claims.map(it => it.number) else [] }
 
-fn can_follow(coverage: Coverage, filings: Application, number: Int, base: Int) -> Bool {
-  claim result == is_offered(coverage.art, filings, number, base)
+fn can_allow_together(coverage: Coverage, filings: Application, number: Int, base: Int) -> Bool {
+  claim result == is_allowable_together(coverage.art, filings, number, base)
 
   number != base
     and filings.claims.get(number)?.status is some(:waiting(_))
@@ -60,7 +61,7 @@ fn listed(filings: Application, number: Int) -> NarrowerClaim {
 
 // ## What the list means
 
-spec fn is_offered(art: PriorArt, filings: Application, number: Int, base: Int) -> Bool {
+spec fn is_allowable_together(art: PriorArt, filings: Application, number: Int, base: Int) -> Bool {
   number != base
     and filings.descends(number, base)
     and filings.claims.get(number)?.status is some(:waiting(_))
@@ -70,7 +71,8 @@ spec fn is_offered(art: PriorArt, filings: Application, number: Int, base: Int) 
 // Whether this lists just the claims that could be allowed with `base`, each as it's saved.
 pub spec fn Narrower.is_current(self, art: PriorArt, filings: Application, base: Int) -> Bool {
   (every number: Int {
-    (any shown in @claims { shown.number == number }) == is_offered(art, filings, number, base)
+    (any shown in @claims { shown.number == number })
+      == is_allowable_together(art, filings, number, base)
   })
     and every shown in @claims {
       filings.claims.get(shown.number) is some(filed)

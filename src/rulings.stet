@@ -12,7 +12,7 @@ import ./history
 import ./narrower { Narrower }
 import ./state { State }
 
-// If `along` has the claims that the examiner's form listed, those are allowed as well.
+// To allow claims together, `along` has the narrower ones that the examiner's form listed.
 export mutation rule(
   edit db: State,
   edit tx: Tx,
@@ -60,25 +60,30 @@ export mutation rule(
   var filings = access.application_to_examine(db, seat, id.author_id)
   current = cases.case_of(coverage.art, filings, id)
   is_supported = decision.is_supported(coverage, filings.features(id.number))
-  offered = if along.value is none { none } else { narrower.than(coverage, filings, id.number) }
-  if offered is not none and decision is not :allowed {
+  together = if along.value is none {
+    none
+  } else {
+    narrower.to_allow_together(coverage, filings, id.number)
+  }
+
+  if together is not none and decision is not :allowed {
     fail calls.invalid("Claims can only be rejected one at a time.")
   }
 
   // This comes before the comparisons, since "already ruled on" says more than "it has changed".
-  others = narrower.numbers(offered)
+  others = narrower.numbers(together)
   ruling = Ruling { examiner_id: seat.user_id, decision, reasons, made: tx.now }
   filings.rule_on_each([id.number] + others, ruling)
   seen.check_unchanged(current)
-  along.check_unchanged(offered)
+  along.check_unchanged(together)
   check_grounds(coverage.art, decision, reasons)
   db.put_application(tx, id.exercise_id, id.author_id, filings)
 
   summary = decision.in_words(coverage.art)
   ruled = Event.ruled(summary, decision is :allowed, is_supported)
   history.record(edit db, edit tx, id, ruled, remarks: reasons)
-  followed = Event.ruled(summary, is_allowed: true, is_supported: true)
-  history.record_on_each(edit db, edit tx, seat, id.author_id, others, followed, remarks: reasons)
+  allowed = Event.ruled(summary, is_allowed: true, is_supported: true)
+  history.record_on_each(edit db, edit tx, seat, id.author_id, others, allowed, remarks: reasons)
 }
 
 // No ruling or appeal is replaced. Any claim that changes besides the examined one builds on it,
