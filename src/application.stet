@@ -302,16 +302,6 @@ pub fn Application.reopen(edit self, numbers: [Int], now: Moment) {
   }
 }
 
-// Returns the numbers of the claims that it reopens.
-pub fn Application.reopen_rulings_by(edit self, examiner_id: Str, now: Moment) -> List<Int> {
-  claim has_lost_rulings_by(old self, self, examiner_id, now) and is_harmless(old self, self)
-  claim if result.is_empty() { has_lost_rulings_by(old self, old self, examiner_id, now) }
-
-  theirs = @claims.keys().filter(number => @ruling(number)?.examiner_id == examiner_id)
-  @reopen(theirs, now)
-  theirs
-}
-
 // ## Appeals
 
 pub fn Application.appeal_of(self, number: Int) -> Appeal {

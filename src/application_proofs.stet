@@ -39,23 +39,6 @@ pub spec fn is_ruled_on(
   }
 }
 
-// The claims that this examiner had ruled on are waiting again, and the others are as they were.
-pub spec fn has_lost_rulings_by(
-  was: Application,
-  now: Application,
-  examiner_id: Str,
-  at: Moment,
-) -> Bool {
-  now.claims.size == was.claims.size and every number, filed in was.claims {
-    now.claims.get(number)
-      == if was.ruling(number)?.examiner_id == examiner_id {
-        filed.revised(:waiting(at))
-      } else {
-        filed
-      }
-  }
-}
-
 spec fn has_same_features(was: Application, now: Application, number: Int) -> Bool {
   every term: TermId { now.includes(number, term) == was.includes(number, term) }
 }

@@ -2,12 +2,10 @@
 import calls { Edit }
 import server/backend { Tx }
 import ./access { Seat }
-import ./application
 import ./exercises { Details }
-import ./history
 import ./join_code
-import ./state { Exercise, State, StudentKey }
-import ./untouched { is_same_change, keeps_the_rest }
+import ./reopening
+import ./state { Exercise, State }
 
 export mutation update(
   edit db: State,
@@ -40,10 +38,15 @@ export mutation remove_student(
 ) {
   claim if succeeds and not reopens_rulings { identical(db.applications, (old db).applications) }
 
-  // This goes for every author, including one who has been removed and may come back.
+  // Just their rulings are reopened, even those on a removed student's claims.
   claim if succeeds and reopens_rulings {
     every author_id: Text {
-      has_reopened(student_id, old db, db, (exercise_id, author_id), tx.now)
+      reopening.has_reopened(
+        (old db).on_file(exercise_id, author_id),
+        db.on_file(exercise_id, author_id),
+        tx.now,
+        (filings, number) => filings.ruling(number)?.examiner_id == student_id,
+      )
     }
   }
 
@@ -52,7 +55,7 @@ export mutation remove_student(
   seat = access.seat_to(:manage, db, tx, exercise_id)
   if reopens_rulings {
     seat.permit(:teach)
-    reopen_rulings_by(edit db, edit tx, seat, student_id)
+    reopening.in_exercise(edit db, edit tx, seat, :examiner_removed(student_id))
   }
 
   if not access.student_ids(db, seat).has(student_id) { return }
@@ -60,73 +63,6 @@ export mutation remove_student(
 
   // They know the old code, and could walk straight back in.
   give_new_code(edit db, edit tx, seat)
-}
-
-fn reopen_rulings_by(edit db: State, edit tx: Tx, seat: Seat, examiner_id: Str) {
-  spec id = seat.exercise_id
-  proved require db.is_taught_by(id, tx.user_id)
-  claim every author_id: Text {
-    has_reopened(examiner_id, old db, db, (id, author_id), tx.now)
-  }
-
-  claim keeps_the_rest(id, old db, db) and is_same_change(old tx, tx)
-  claim identical(db.prior_art, (old db).prior_art)
-
-  authors = access.author_ids(db, seat)
-  for done, author_id in authors {
-    invariant keeps_the_rest(id, old db, db) and is_same_change(old tx, tx)
-    invariant identical(db.prior_art, (old db).prior_art)
-    invariant every other: Text {
-      if authors[..done].has(other) {
-        has_reopened(examiner_id, old db, db, (id, other), tx.now)
-      } else {
-        identical(db.on_file(id, other), (old db).on_file(id, other))
-      }
-    }
-
-    prove not authors[..done].has(author_id)
-    spec earlier = db
-    reopen_for_author(edit db, edit tx, seat, examiner_id, author_id)
-    prove every other: Text {
-      if other != author_id { identical(db.on_file(id, other), earlier.on_file(id, other)) }
-    }
-
-    prove has_reopened(examiner_id, old db, db, (id, author_id), tx.now)
-  }
-
-  prove every other: Text {
-    if not authors.has(other) { (old db).on_file(id, other).claims.size == 0 }
-  }
-}
-
-fn reopen_for_author(edit db: State, edit tx: Tx, seat: Seat, examiner_id: Str, author_id: Str) {
-  spec id = seat.exercise_id
-  proved require db.is_taught_by(id, tx.user_id)
-  claim has_reopened(examiner_id, old db, db, (id, author_id), tx.now)
-  claim db.applications.differs_only_at((old db).applications, (id, author_id))
-  claim keeps_the_rest(id, old db, db) and is_same_change(old tx, tx)
-  claim identical(db.prior_art, (old db).prior_art)
-
-  var filings = access.application_on_file(db, seat, author_id)
-  reopened = filings.reopen_rulings_by(examiner_id, tx.now)
-  if reopened.is_empty() { return }
-  db.put_application(tx, seat.exercise_id, author_id, filings)
-  history.record_on_each(edit db, edit tx, seat, author_id, reopened, :reopened_by_removal)
-}
-
-spec fn has_reopened(
-  examiner_id: Str,
-  before: State,
-  after: State,
-  key: StudentKey,
-  at: Moment,
-) -> Bool {
-  application.has_lost_rulings_by(
-    before.on_file(key.0, key.1),
-    after.on_file(key.0, key.1),
-    examiner_id,
-    at,
-  )
 }
 
 fn give_new_code(edit db: State, edit tx: Tx, seat: Seat) {
