@@ -140,6 +140,13 @@ pub fn Application.reword(edit self, number: Int, wording: Wording, now: Moment)
     }
   }
 
+  // Every other claim keeps its features, so a ruling that's left standing is about the same ones.
+  claim if succeeds {
+    every other, _ in old @claims {
+      if not (old self).descends(other, number) { has_same_features(old self, self, other) }
+    }
+  }
+
   // A correction leaves every ruling and appeal, apart from this claim's own rejection as unclear.
   claim if succeeds and result is :correction {
     every other, was in old @claims {
@@ -184,6 +191,14 @@ pub fn Application.reword(edit self, number: Int, wording: Wording, now: Moment)
   proof rewording_amends_its_dependents(old self, self, number, wording)
   prove every other, later in @claims {
     if is_amended(old self, self, other) { later.status is not :ruled(_, _) }
+  }
+
+  prove every other, _ in old @claims {
+    if not (old self).descends(other, number) { has_same_features(old self, self, other) }
+  } by {
+    if not (old self).descends(other, number) {
+      unamended_claims_keep_their_features(old self, self, other)
+    }
   }
 
   rewording

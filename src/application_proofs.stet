@@ -1,5 +1,8 @@
-// The definitions and lemmas that the proofs about an application use.
+// The definitions and lemmas that the proofs about an application use. The rules that they lead to
+// are in application_rules.stet.
 part of application
+
+// ## What a method does to the claims
 
 // The change rewords nothing, and makes no ruling.
 pub spec fn is_harmless(was: Application, now: Application) -> Bool {
@@ -82,47 +85,7 @@ spec fn has_noted_correction(
   }
 }
 
-// An amendment can't change which features any other claim includes, unless that rests on it. So a
-// ruling that it leaves standing is still about the same features.
-pub proof fn other_claims_keep_their_features(
-  was: Application,
-  now: Application,
-  amended: Int,
-  number: Int,
-) {
-  require every n: Int {
-    if n != amended { now.claims.get(n)?.wording == was.claims.get(n)?.wording }
-  }
-
-  require was.claims.has(amended) and not was.descends(number, amended)
-  claim every term: TermId {
-    now.features(number).has(term) == was.features(number).has(term)
-  }
-
-  prove every base: Int { now.descends(number, base) == was.descends(number, base) } by {
-    other_claims_keep_their_bases(was, now, amended, number, base)
-  }
-}
-
-proof fn other_claims_keep_their_bases(
-  was: Application,
-  now: Application,
-  amended: Int,
-  number: Int,
-  base: Int,
-) {
-  decreases max(number, 0)
-  require every n: Int {
-    if n != amended { now.claims.get(n)?.wording == was.claims.get(n)?.wording }
-  }
-
-  require was.claims.has(amended) and not was.descends(number, amended)
-  claim now.descends(number, base) == was.descends(number, base)
-
-  if was.claims.get(number)?.wording.builds_on is some(parent) {
-    other_claims_keep_their_bases(was, now, amended, parent, base)
-  }
-}
+// ## Lemmas
 
 // Rewording a claim doesn't change which claims rest on it.
 proof fn rewording_keeps_its_dependents(
@@ -179,6 +142,8 @@ pub proof fn standing_rulings_keep_their_features(was: Application, now: Applica
   unamended_claims_keep_their_features(was, now, number)
 }
 
+// Whatever else has changed, a claim keeps its features unless it or one that it rests on has been
+// amended.
 proof fn unamended_claims_keep_their_features(was: Application, now: Application, number: Int) {
   decreases max(number, 0)
   require keeps_the_record(was, now)
@@ -213,51 +178,4 @@ proof fn same_wordings_give_the_same_features(was: Application, now: Application
   claim has_same_features(was, now, number)
 
   if now.claims.has(number) { unamended_claims_keep_their_features(was, now, number) }
-}
-
-pub spec fn is_fit(features: [TermId], tree: Tree) -> Bool {
-  every i, term in features {
-    tree.has(term) and every j in 0..i { features[j] != term }
-  }
-}
-
-pub spec fn has_fit_wordings(was: Application, now: Application, tree: Tree) -> Bool {
-  every number, filed in now.claims {
-    was.claims.get(number)?.wording == filed.wording or is_fit(filed.wording.features, tree)
-  }
-}
-
-pub spec fn keeps_the_record(was: Application, now: Application) -> Bool {
-  every number, filed in was.claims {
-    now.claims.has(number) and if filed.status is :withdrawn { now.claims.get(number) == filed }
-  }
-}
-
-// A claim keeps its revision only if it's withdrawn already, or if nothing but an appeal has
-// happened to it and its bases are as they were.
-pub spec fn has_new_revisions(was: Application, now: Application) -> Bool {
-  every number, filed in was.claims {
-    now.claims.get(number) is some(later)
-      and later.revision >= filed.revision
-      and if later.revision == filed.revision and filed.status is not :withdrawn {
-        (every base: Int {
-          if now.descends(number, base) { not is_reworded(was, now, base) }
-        })
-          and (later.status == filed.status
-            or (was.ruling(number) is some(ruling) and now.ruling(number) == ruling))
-      }
-  }
-}
-
-// Only a rejection is appealed. While it stands, its appeal is made once and then only dismissed.
-pub spec fn keeps_appeals(was: Application, now: Application) -> Bool {
-  every number, filed in now.claims {
-    if filed.status is :ruled(ruling, appeal) and appeal != was.appeal_of(number) {
-      was.ruling(number) == ruling and match appeal {
-        :not_made => false
-        :pending(_) => was.appeal_of(number) is :not_made and ruling.decision is not :allowed
-        :dismissed => was.appeal_of(number) is :pending(_)
-      }
-    }
-  }
 }
