@@ -1,8 +1,6 @@
 // One claim, with its chart and its ruling. This is where a classmate examines it.
-import widgets/relative_time { RelativeTime }
-import ../../share/prior_art { PriorArt }
 import ../../share/terms { Tree }
-import ../../src/cases { CaseFile, ClaimId, ShownRuling }
+import ../../src/cases { CaseFile, ClaimId }
 import ../../src/claims { ShownClaim }
 import ../../src/docket
 import ../../src/history
@@ -14,6 +12,7 @@ import ./exercise_layout { ExerciseLayout }
 import ./history_view { History }
 import ./review_buttons { ReviewButtons }
 import ./rival_chart_view { RivalSection }
+import ./ruling_card { RulingCard }
 import ./ruling_form { RulingForm }
 
 view CaseScreen(
@@ -76,49 +75,4 @@ view ClaimChain(tree: Tree, file: CaseFile) {
     <span class="claim-number">"{file.shown.number}"</span>
     <div><ClaimText tree={tree} wording={file.shown.wording}/></div>
   </div>
-}
-
-pub view RulingCard(art: PriorArt, ruling: ShownRuling, children: view()) {
-  is_allowed = ruling.decision is :allowed
-
-  <article class="card ruling" class.allowed={is_allowed}>
-    <div class="stack">
-      <hgroup>
-        <h2>{ruling.decision.in_words(art)}</h2>
-        <p>
-          "Examined by "
-          <Examiner ruling={ruling}/> ", "
-          <RelativeTime at={ruling.made} is_past={true}/>
-        </p>
-      </hgroup>
-      if not ruling.reasons.is_blank() { <p class="written">{ruling.reasons}</p> }
-      if not ruling.is_supported {
-        <p class="alert warning">"The chart doesn't support this ruling."</p>
-      }
-      match ruling.appeal {
-        :not_made => {}
-        :pending(argument) => {
-          <p class="eyebrow">"On appeal to the instructor"</p>
-          <blockquote class="written">{argument}</blockquote>
-        }
-        :dismissed => <p class="muted">"The instructor upheld this rejection on appeal."</p>
-      }
-      children()
-    </div>
-    <span class="stamp" aria-hidden="true">
-      if is_allowed { "Allowed" } else { "Rejected" }
-    </span>
-  </article>
-}
-
-// The address is set apart from the name, which could be made to look like one.
-view Examiner(ruling: ShownRuling) {
-  <bdi>{ruling.examiner}</bdi>
-  match ruling.address {
-    :hidden => {}
-    :listed(email) => { " " <span class="badge address">{email}</span> }
-    :removed => {
-      " " <span class="badge address warning">"Removed from the class"</span>
-    }
-  }
 }

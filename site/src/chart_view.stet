@@ -3,6 +3,7 @@ import icons { Icon }
 import ../../share/chart { Cell, Column, Disclosure }
 import ../../share/terms { TermId, Tree }
 import ../../src/claims { ShownClaim }
+import ./phrases { joined_with_and, quoted }
 
 // `bases` are the claims that this one builds on, which say where each inherited feature is from.
 pub view ClaimChart(tree: Tree, features: [TermId], bases: [ShownClaim], columns: [Column]) {
@@ -93,10 +94,10 @@ view Verdict(tree: Tree, features: [TermId], columns: [Column]) {
   <p class="verdict" class.anticipated={not names.is_empty()} role="status">
     if not names.is_empty() {
       <strong>"Anticipated. "</strong>
-      "{in_words(names)} {if names.size == 1 { "already has" } else { "each already have" }} every feature."
+      "{joined_with_and(names)} {if names.size == 1 { "already has" } else { "each already have" }} every feature."
     } else if columns.first() is some(closest) {
       <strong>"New. "</strong>
-      "No single invention has every feature. The closest, {closest.invention.details.name}, lacks {quoted(tree, lacking(features, closest))}."
+      "No single invention has every feature. The closest, {closest.invention.details.name}, lacks {quoted(tree, unticked(features, closest))}."
     } else {
       <strong>"New. "</strong>
       "There are no earlier inventions to compare it with."
@@ -120,21 +121,13 @@ pub view DisclosureVerdict(tree: Tree, disclosure: Disclosure?) {
   </p>
 }
 
-pub fn lacking(features: [TermId], column: Column) -> List<TermId> {
+// The features whose rows have no tick in this column. It reads the cells, so that a sentence about
+// a chart agrees with that chart.
+pub fn unticked(features: [TermId], column: Column) -> List<TermId> {
   var terms = List<TermId>()
   for row, feature in features {
     if column.cells.get(row) is not some(:covered(_)) { terms.push(feature) }
   }
 
   terms
-}
-
-pub fn quoted(tree: Tree, terms: [TermId]) -> Text {
-  in_words(terms.map(it => "“{tree.name(it)}”"))
-}
-
-// Joins names as in "A, B and C".
-pub fn in_words(names: [Text]) -> Text {
-  if names.size < 2 { return names.join("") }
-  "{names[..names.size - 1].join(", ")} and {names[names.size - 1]}"
 }

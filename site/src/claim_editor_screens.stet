@@ -11,14 +11,15 @@ import ../../src/application { Wording }
 import ../../src/cases { CaseFile, ClaimId }
 import ../../src/claims { ShownClaim }
 import ../../src/library
-import ./case_screen { RulingCard }
-import ./chart_view { ClaimChart, DisclosureVerdict, in_words }
+import ./chart_view { ClaimChart, DisclosureVerdict }
 import ./claim_parts { case_address }
 import ./client_view { ClientSummary }
 import ./exercise_layout { ExerciseLayout }
 import ./feature_picker { FeaturePicker, chosen_ids }
 import ./layout { Field, FormButtons, TextArea }
-import ./terms_screen { TermChips }
+import ./phrases { joined_with_and }
+import ./ruling_card { RulingCard }
+import ./term_chips { TermChips }
 
 view NewClaimScreen(
   exercise_id: Text,
@@ -101,7 +102,7 @@ view ReopeningNotice(file: CaseFile, is_correction: Bool) {
   outcome = match numbers.size {
     0 => "It won't reopen any ruling."
     1 => "It will reopen the ruling on claim {numbers[0]}."
-    else => "It will reopen the rulings on claims {in_words(numbers)}."
+    else => "It will reopen the rulings on claims {joined_with_and(numbers)}."
   }
 
   <p class="alert reopening" class.warning={not numbers.is_empty()} role="status">

@@ -3,7 +3,7 @@ import drafts
 import icons { Icon }
 import ../../share/prior_art { PriorArt }
 import ./invention_parts { InventionCard, NewInventionDialog }
-import ./terms_screen { TermChips }
+import ./term_chips { TermChips }
 
 pub view ClientSection(exercise_id: Str, art: PriorArt, may_teach: Bool) {
   var is_adding = drafts.exists("new client's invention")

@@ -10,7 +10,7 @@ import ../../src/inventions
 import ../../src/rivals
 import ./feature_picker { FeaturePicker }
 import ./layout { Field, FormButtons, FormDialog, TextArea }
-import ./terms_screen { TermChips }
+import ./term_chips { TermChips }
 
 pub table Kind | noun: Str            | on_deleting: Str {
   earlier      | "invention"          | "Any rejection that cites it will be reopened."

@@ -2,7 +2,8 @@
 import ../../share/terms { Tree }
 import ../../src/cases { CaseFile }
 import ../../src/claims { ShownClaim }
-import ./chart_view { ChartTable, in_words, lacking, quoted }
+import ./chart_view { ChartTable, unticked }
+import ./phrases { joined_with_and, quoted }
 
 pub view RivalSection(tree: Tree, file: CaseFile) {
   rivals = file.rivals else return
@@ -12,7 +13,7 @@ pub view RivalSection(tree: Tree, file: CaseFile) {
   reach = match within.size {
     0 => "No rival falls within it."
     1 => "{within[0]} falls within it."
-    else => "{in_words(within)} fall within it."
+    else => "{joined_with_and(within)} fall within it."
   }
 
   <section class="stack rival-chart">
@@ -40,7 +41,7 @@ pub view RivalSection(tree: Tree, file: CaseFile) {
             if column.has_every_feature() {
               if counts { "Caught" } else { "Falls within it" }
             } else {
-              "Escapes"<small>"lacks {quoted(tree, lacking(features, column))}"</small>
+              "Escapes"<small>"lacks {quoted(tree, unticked(features, column))}"</small>
             }
           </td>
         }

@@ -10,6 +10,7 @@ import ../../src/exercises
 import ../../src/library
 import ../../src/vocabulary
 import ./exercise_layout { ExerciseLayout }
+import ./term_chips { TermChips }
 import ./term_forms { AddTermsDialog, EditTermDialog }
 
 view TermsScreen(
@@ -104,12 +105,6 @@ view TermCard(exercise_id: Str, art: PriorArt, id: TermId, term: Term, may_teach
       <TermButtons exercise_id={exercise_id} tree={art.tree} id={id} term={term}/>
     }
   </article>
-}
-
-pub view TermChips(tree: Tree, ids: [TermId]) {
-  <ul class="chips">
-    for id in ids key id { <li>{tree.name(id)}</li> }
-  </ul>
 }
 
 view TermButtons(exercise_id: Str, tree: Tree, id: TermId, term: Term) {
