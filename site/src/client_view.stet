@@ -1,12 +1,12 @@
 // The client's invention, which the class writes its claims for.
-import drafts
 import icons { Icon }
 import ../../share/prior_art { PriorArt }
+import ./invention_kinds { Kind }
 import ./invention_parts { InventionCard, NewInventionDialog }
 import ./term_chips { TermChips }
 
 pub view ClientSection(exercise_id: Str, art: PriorArt, may_teach: Bool) {
-  var is_adding = drafts.exists("new client's invention")
+  var is_adding = Kind.client.has_draft(none)
 
   if art.client is some(client) {
     <div class="stack client">

@@ -9,14 +9,9 @@ import ../../src/client_invention
 import ../../src/inventions
 import ../../src/rivals
 import ./feature_picker { FeaturePicker }
+import ./invention_kinds { Kind }
 import ./layout { Field, FormButtons, FormDialog, TextArea }
 import ./term_chips { TermChips }
-
-pub table Kind | noun: Str            | on_deleting: Str {
-  earlier      | "invention"          | "Any rejection that cites it will be reopened."
-  client       | "client's invention" | "Every rejection as undisclosed will be reopened."
-  rival        | "rival"              | "It will stop counting for anyone who has caught it."
-}
 
 pub view InventionCard(
   kind: Kind,
@@ -28,7 +23,7 @@ pub view InventionCard(
 ) {
   live details = invention.details
   live decision = calls.deciding_on(invention)
-  var is_editing = drafts.exists("{kind.noun} {invention.id}")
+  var is_editing = kind.has_draft(invention.id)
 
   action delete() {
     skip if running
@@ -77,19 +72,13 @@ pub view InventionCard(
   </article>
 }
 
-// A closed dialog's draft is kept, and that has everything but the text in Features.
-const about_the_search = "Discard what you typed in Features?"
-
+// Each of these two has only its own draft and its own request. One form for both would need a
+// draft of an optional, which isn't the shape that browsers have kept.
 pub view NewInventionDialog(kind: Kind, exercise_id: Str, tree: Tree, on.close) {
   var draft = Draft<InventionDetails>.blank()
   var search = ""
 
-  <FormDialog
-    label="New {kind.noun}"
-    would_lose_typing={not @search.is_blank()}
-    question={about_the_search}
-    on.close={on.close()}
-  >
+  <DraftDialog label="New {kind.noun}" search={@search} on.close={on.close()}>
     <form
       edits={edit @draft}
       key={exercise_id}
@@ -103,23 +92,18 @@ pub view NewInventionDialog(kind: Kind, exercise_id: Str, tree: Tree, on.close) 
       }
     >
       <h2>"New {kind.noun}"</h2>
-      <drafts.Autosave name="new {kind.noun}"/>
+      <drafts.Autosave name={kind.draft_name(none)}/>
       <InventionFields kind={kind} tree={tree} invention={edit @draft} search={edit @search}/>
       <FormButtons accept="Add" on.cancel={on.close()}/>
     </form>
-  </FormDialog>
+  </DraftDialog>
 }
 
 view EditInventionDialog(kind: Kind, exercise_id: Str, tree: Tree, invention: Invention, on.close) {
   var draft = Draft.of(invention.details)
   var search = ""
 
-  <FormDialog
-    label="Edit the {kind.noun}"
-    would_lose_typing={not @search.is_blank()}
-    question={about_the_search}
-    on.close={on.close()}
-  >
+  <DraftDialog label="Edit the {kind.noun}" search={@search} on.close={on.close()}>
     <form
       edits={edit @draft}
       key={invention.id}
@@ -133,10 +117,22 @@ view EditInventionDialog(kind: Kind, exercise_id: Str, tree: Tree, invention: In
       }
     >
       <h2>"Edit the {kind.noun}"</h2>
-      <drafts.Autosave name="{kind.noun} {invention.id}"/>
+      <drafts.Autosave name={kind.draft_name(invention.id)}/>
       <InventionFields kind={kind} tree={tree} invention={edit @draft} search={edit @search}/>
       <FormButtons accept="Save" on.cancel={on.close()}/>
     </form>
+  </DraftDialog>
+}
+
+// A closed dialog's draft is kept, and that has everything but `search`, the text in Features.
+view DraftDialog(label: Str, search: Str, on.close, children: view()) {
+  <FormDialog
+    label={label}
+    would_lose_typing={not search.is_blank()}
+    question="Discard what you typed in Features?"
+    on.close={on.close()}
+  >
+    children()
   </FormDialog>
 }
 

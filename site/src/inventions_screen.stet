@@ -1,9 +1,9 @@
 // The earlier inventions, which the instructor describes with the terms.
-import drafts
 import icons { Icon }
 import ../../src/exercises
 import ../../src/library
 import ./exercise_layout { ExerciseLayout }
+import ./invention_kinds { Kind }
 import ./invention_parts { InventionCard, NewInventionDialog }
 
 view InventionsScreen(
@@ -12,7 +12,7 @@ view InventionsScreen(
   live exercise = await Server.exercises.one(exercise_id)
   live art = await Server.library.prior_art(exercise_id)
   live has_terms = not @art.tree.terms.is_empty()
-  var is_adding = drafts.exists("new invention")
+  var is_adding = Kind.earlier.has_draft(none)
 
   <title>"Earlier inventions"</title>
   <header>

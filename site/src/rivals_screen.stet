@@ -1,5 +1,4 @@
 // The rival products, which students only see once they've been revealed.
-import drafts
 import icons { Icon }
 import widgets/dialog
 import ../../src/cases { ClaimId }
@@ -10,6 +9,7 @@ import ../../src/library
 import ../../src/rivals
 import ./claim_parts { case_address }
 import ./exercise_layout { ExerciseLayout }
+import ./invention_kinds { Kind }
 import ./invention_parts { InventionCard, NewInventionDialog }
 
 view RivalsScreen(exercise_id: Text) at "/exercises/{exercise_id}/rivals" in ExerciseLayout {
@@ -18,7 +18,7 @@ view RivalsScreen(exercise_id: Text) at "/exercises/{exercise_id}/rivals" in Exe
   live listed = await Server.rivals.list(exercise_id)
   live own = await Server.claims.mine(exercise_id)
   live has_terms = not @art.tree.terms.is_empty()
-  var is_adding = drafts.exists("new rival")
+  var is_adding = Kind.rival.has_draft(none)
 
   <title>"Rivals"</title>
   <header>
