@@ -3,12 +3,12 @@ import tasks
 import test_tabs { css }
 import server/scenarios { kill, start, wait }
 import ./classroom {
-  Classroom, amending, fastener, folding_leg, handle, headlines, milking_stool, pick, rivet, screw,
-  seat,
+  Classroom, amending, fastener, folding_leg, handle, milking_stool, rivet, screw, seat,
 }
-import ./claims { Detour, return_by }
 import ./main { play }
 import ./rulings
+import ./screens { Detour, headlines, pick, return_by }
+import ./claims
 
 with scenarios
 

@@ -1,11 +1,10 @@
-import test_tabs { BrowserTab, css }
+import test_tabs { css }
 import server/scenarios { kill, start, wait }
 import ./application { worded }
-import ./classroom {
-  Classroom, chart_rows, fastener, handle, leg, pick, saddle, screw, seat, user_id,
-}
+import ./classroom { Classroom, fastener, handle, leg, saddle, screw, seat, user_id }
 import ./main { play }
 import ./management
+import ./screens { Detour, pick, return_by, rows_of }
 import ./vocabulary
 
 with scenarios
@@ -80,7 +79,7 @@ test "the chart follows what a student chooses, cell by cell" with test_tabs {
     expect tab.texts(css(".verdict")) == ["Anticipated. Milking stool already has every feature."]
 
     pick(tab, "Features", ["handle"])
-    expect chart_rows(tab) == [
+    expect rows_of(tab, :chart) == [
       "Claimed feature|Milking stool|Step stool|Camp stool",
       "leg|leg|leg|folding leg",
       "screw|wood screw|fastener too general|—",
@@ -132,22 +131,6 @@ test "a claim is filed once, whatever the network does" with test_tabs {
     wait(45s)
     expect room.claims(room.ann).size == 1
   })
-}
-
-pub type Detour = reload | back | link
-
-// Leaves a form for a look at the inventions, or loses the tab, and then returns to it.
-pub fn return_by(tab: BrowserTab, detour: Detour) {
-  address = tab.address()
-  wait(2s)
-  if detour is not :reload { tab.click("Inventions") }
-  match detour {
-    :reload => tab.reload()
-    :back => tab.back()
-    :link => tab.visit(address)
-  }
-
-  wait(2s)
 }
 
 test "a half-written claim is still there after a look at the inventions" with test_tabs {

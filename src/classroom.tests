@@ -1,6 +1,5 @@
 // The class that most scenes begin with.
 import calls { Edit, Seen }
-import test_tabs { BrowserTab, css }
 import server/scenarios { TestClient }
 import ../share/decision { Decision }
 import ../share/prior_art { Features, Invention, InventionDetails, InventionName, PriorArt }
@@ -155,33 +154,7 @@ pub fn Classroom.delete_rival(self, name: Str) {
 
 pub fn Classroom.reveal_rivals(self) { @ida.send(Server.rivals.reveal_all(@id)) }
 
-// Chooses each of these terms in a feature picker.
-pub fn pick(tab: BrowserTab, label: Str, names: [Str]) {
-  for name in names {
-    tab.type(label, name)
-    tab.click(css("[role=option] .term-name", text: name))
-  }
-}
-
 // ## Claims
-
-// Each row of the chart on the screen, with "|" between its cells.
-pub fn chart_rows(tab: BrowserTab) -> List<Text> {
-  width = tab.count(css(".chart thead th"))
-  tab.texts(css(".chart th, .chart td")).chunks(width).map(row => row.join("|"))
-}
-
-// The same for the chart of the rivals.
-pub fn rival_rows(tab: BrowserTab) -> List<Text> {
-  width = tab.count(css(".rival-chart thead th"))
-  tab.texts(css(".rival-chart th, .rival-chart td")).chunks(width).map(row => row.join("|"))
-}
-
-// The same for the body of a data table.
-pub fn table_rows(tab: BrowserTab) -> List<Text> {
-  width = tab.count(css("thead th"))
-  tab.texts(css("tbody th, tbody td")).chunks(width).map(row => row.join("|"))
-}
 
 pub fn Classroom.file(self, author: TestClient, builds_on: Int?, features: Features) {
   _ = author.send(Server.claims.file(@id, worded(builds_on, features)))
@@ -300,6 +273,3 @@ pub fn Classroom.terms(self, names: [Str]) -> Features {
     name => tree.terms.keys().first_where(id => tree.name(id) == name) else panic("no term")
   )
 }
-
-// What the history on a claim's screen says, newest first.
-pub fn headlines(tab: BrowserTab) -> List<Text> { tab.texts(css(".history .headline")) }

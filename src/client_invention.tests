@@ -1,10 +1,10 @@
 import test_tabs { css }
 import server/scenarios
-import ./claims { return_by }
-import ./classroom { Classroom, described, handle, leg, pick, rivet, saddle, seat, table_rows }
+import ./classroom { Classroom, described, handle, leg, rivet, saddle, seat }
 import ./main { play }
 import ./management
 import ./rulings
+import ./screens { pick, return_by, rows_of }
 import ./vocabulary
 
 with scenarios
@@ -152,7 +152,7 @@ test "the docket and the author's list mark each undisclosed claim" with test_ta
   play(() => {
     room = Classroom.with_claims()
     room.add_client([saddle, rivet])
-    expect table_rows(room.bo.open_tab(room.address("docket"))) == [
+    expect rows_of(room.bo.open_tab(room.address("docket")), :data_table) == [
       "1. A stool|ann|2|Anticipated|Waiting|",
       "2. A stool|ann|3|Anticipated Undisclosed|Waiting|",
       "3. A stool|ann|4|New Undisclosed|Waiting|",

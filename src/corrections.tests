@@ -3,11 +3,12 @@ import test_tabs { BrowserTab, css }
 import server/scenarios { kill, start, wait }
 import ../share/decision { Decision }
 import ./application { Wording }
-import ./classroom { Classroom, camp_stool, headlines, pick }
+import ./classroom { Classroom, camp_stool }
 import ./main { play }
 import ./progress
 import ./reviews
 import ./rulings
+import ./screens { headlines, pick }
 
 with scenarios
 

@@ -1,7 +1,8 @@
 import test_tabs { css }
 import server/scenarios
-import ./classroom { Classroom, leg, milking_stool, saddle, table_rows }
+import ./classroom { Classroom, leg, milking_stool, saddle }
 import ./main { play }
+import ./screens { rows_of }
 
 with scenarios
 
@@ -14,7 +15,7 @@ test "the docket has every claim that isn't withdrawn, with its chart and its ru
     room.rule(2, :anticipated(milking_stool))
     room.withdraw(room.ann, 4)
     tab = room.ida.open_tab(room.address("docket"))
-    expect table_rows(tab) == [
+    expect rows_of(tab, :data_table) == [
       "1. A stool|ann|2|Anticipated|Allowed Against the chart|bo",
       "2. A stool|ann|3|Anticipated|Rejected|bo",
       "3. A stool|ann|4|New|Waiting|",

@@ -4,13 +4,14 @@ import tasks
 import test_tabs { BrowserTab, css }
 import server/scenarios { TestClient, wait }
 import ./account
-import ./classroom { Classroom, headlines, user_id }
+import ./cases
+import ./classroom { Classroom, user_id }
+import ./exercises
 import ./history
 import ./main { play }
 import ./management
 import ./rulings
-import ./cases
-import ./exercises
+import ./screens { headlines }
 
 with scenarios
 

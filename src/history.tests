@@ -4,16 +4,15 @@ import server/scenarios { kill, start, wait }
 import ./account { joined, signed_in }
 import ./amendments
 import ./application { Wording, worded }
-import ./classroom {
-  Classroom, amending, camp_stool, headlines, milking_stool, pick, rivet, saddle, seat, user_id,
-}
+import ./classroom { Classroom, amending, camp_stool, milking_stool, rivet, saddle, seat, user_id }
 import ./events { Version }
+import ./exercises
 import ./inventions
 import ./main { play }
 import ./management
 import ./reviews
 import ./rulings
-import ./exercises
+import ./screens { headlines, pick }
 
 with scenarios
 

@@ -1,8 +1,8 @@
 import test_tabs { css }
 import server/scenarios
-import ./claims { return_by }
-import ./classroom { Classroom, described, leg, pick, rivet, saddle, seat, wood_screw }
+import ./classroom { Classroom, described, leg, rivet, saddle, seat, wood_screw }
 import ./main { play }
+import ./screens { pick, return_by }
 import ./vocabulary
 
 with scenarios

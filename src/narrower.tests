@@ -5,7 +5,7 @@ import server/scenarios { wait }
 import ./account { joined }
 import ./application { worded }
 import ./claims { Standing }
-import ./classroom { Classroom, headlines, table_rows }
+import ./classroom { Classroom }
 import ./docket
 import ./history
 import ./main { play }
@@ -13,6 +13,7 @@ import ./management
 import ./progress
 import ./reviews
 import ./rulings
+import ./screens { headlines, rows_of }
 
 with scenarios
 
@@ -269,7 +270,7 @@ test "an examiner allows three claims with one ruling" with test_tabs {
 
     expect before == [1, 1, 2, 1, 1] and history_sizes(room) == [2, 2, 3, 1, 1]
     expect room.standings() == [:allowed, :allowed, :allowed, :waiting, :waiting]
-    expect table_rows(room.ida.open_tab(room.address("class")))
+    expect rows_of(room.ida.open_tab(room.address("class")), :data_table)
       == ["ann|ann@example.com|3|0|2|3|0|0|0|", "bo|bo@example.com|0|0|0|0|0|3|0|"]
   })
 }
@@ -326,7 +327,7 @@ test "only the examined claim can be allowed against the chart" with test_tabs {
     expect room.standings() == [:allowed, :allowed, :allowed, :waiting, :waiting, :waiting]
     expect room.ann.send(Server.docket.rows(room.id)).map(it => it.is_against_chart)
       == [true, false, false, false, false, false]
-    expect table_rows(room.ida.open_tab(room.address("class")))
+    expect rows_of(room.ida.open_tab(room.address("class")), :data_table)
       == ["ann|ann@example.com|3|0|3|2|0|0|0|", "bo|bo@example.com|0|0|0|0|0|3|1|"]
   })
 }

@@ -1,10 +1,11 @@
 // The Features field, which claims, inventions and rivals share.
 import test_tabs { BrowserTab, css }
 import server/scenarios
-import ./classroom { Classroom, pick, spaces }
+import ./classroom { Classroom, spaces }
 import ./history
 import ./main { play }
 import ./progress
+import ./screens { pick }
 import ./vocabulary
 
 with scenarios

@@ -1,7 +1,8 @@
 import test_tabs
 import server/scenarios
-import ./classroom { Classroom, handle, leg, milking_stool, saddle, seat, table_rows, wood_screw }
+import ./classroom { Classroom, handle, leg, milking_stool, saddle, seat, wood_screw }
 import ./main { play }
+import ./screens { rows_of }
 
 with scenarios
 
@@ -25,11 +26,11 @@ test "the instructor sees each student's claims and rulings, and removes one" wi
   play(() => {
     room = busy_class()
     desk = room.ida.open_tab(room.address("class"))
-    expect table_rows(desk)
+    expect rows_of(desk, :data_table)
       == ["ann|ann@example.com|3|1|1|1|0|0|", "bo|bo@example.com|0|0|1|0|5|2|"]
     desk.click("Remove ann")
     desk.click("Remove them")
-    expect table_rows(desk) == ["bo|bo@example.com|0|0|1|0|5|2|"]
+    expect rows_of(desk, :data_table) == ["bo|bo@example.com|0|0|1|0|5|2|"]
   })
 }
 
@@ -64,7 +65,7 @@ test "while there are rivals, the screen and the spreadsheet count each one once
     room.add_rival("Within claims 1, 3, 4 and 6", [saddle, wood_screw, handle])
     room.add_rival("Within Bo's waiting claim", [leg])
     desk = room.ida.open_tab(room.address("class"))
-    expect table_rows(desk)
+    expect rows_of(desk, :data_table)
       == ["ann|ann@example.com|3|1|1|2|1|0|0|", "bo|bo@example.com|0|0|1|0|0|5|2|"]
     desk.click("Download as CSV")
     expect desk.downloads()[0].text().replace("\"", "").replace("\u{feff}", "").lines() == [

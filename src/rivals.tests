@@ -2,12 +2,10 @@ import tasks
 import test_tabs { css }
 import server/scenarios { kill, start, wait }
 import ./account { joined }
-import ./claims { return_by }
-import ./classroom {
-  Classroom, described, fastener, handle, leg, pick, rival_rows, saddle, seat, wood_screw,
-}
+import ./classroom { Classroom, described, fastener, handle, leg, saddle, seat, wood_screw }
 import ./main { play }
 import ./management
+import ./screens { pick, return_by, rows_of }
 import ./vocabulary
 
 with scenarios
@@ -208,12 +206,12 @@ test "a claim's second chart shows how each rival escapes, and students see it a
     ]
 
     desk.reload()
-    expect rival_rows(desk) == rows
+    expect rows_of(desk, :rival_chart) == rows
     tab = room.bo.open_tab(room.case_address(3))
     expect not tab.screen().contains("ival") and room.case_file(room.bo, 3).rivals is none
     room.reveal_rivals()
     wait(2s)
-    expect rival_rows(tab) == rows
+    expect rows_of(tab, :rival_chart) == rows
   })
 }
 

@@ -6,14 +6,14 @@ import ./account { joined }
 import ./amendments
 import ./application { Wording }
 import ./classroom {
-  Classroom, amending, camp_stool, chart_rows, fastener, milking_stool, saddle, screw, seat,
-  step_stool,
+  Classroom, amending, camp_stool, fastener, milking_stool, saddle, screw, seat, step_stool,
 }
 import ./docket
 import ./main { play }
 import ./overview
 import ./progress
 import ./reviews
+import ./screens { rows_of }
 
 with scenarios
 
@@ -155,7 +155,7 @@ test "an examiner reads the chart and rejects a claim, and its author sees why" 
       "An invention comprising: seat; and fastener.",
       "The invention of claim 1, further comprising: screw.",
     ]
-    expect chart_rows(tab) == [
+    expect rows_of(tab, :chart) == [
       "Claimed feature|Milking stool|Camp stool|Step stool",
       "seat from claim 1|seat|seat|—",
       "fastener from claim 1|wood screw|rivet|fastener",

@@ -4,20 +4,21 @@ import test_tabs { css }
 import server/scenarios { TestClient }
 import ./account { joined }
 import ./cases { ClaimId }
-import ./classroom { Classroom, described, headlines, rival_rows, table_rows }
+import ./claims
+import ./classroom { Classroom, described }
 import ./docket
 import ./exercises { Details }
 import ./head_start
 import ./history
+import ./library
 import ./main { play }
 import ./management
 import ./overview
 import ./progress
 import ./rivals
 import ./rulings
+import ./screens { headlines, rows_of }
 import ./vocabulary
-import ./library
-import ./claims
 
 with scenarios
 
@@ -63,7 +64,7 @@ test "a student's catch follows her claims and their rulings" with test_tabs {
     room.rule(3, :allowed)
     expect within(room, 3) == ["Copycat stool", "Painter's stool"]
     desk = room.ida.open_tab(room.address("class"))
-    expect table_rows(desk)
+    expect rows_of(desk, :data_table)
       == ["ann|ann@example.com|3|0|0|4|0|0|0|", "bo|bo@example.com|0|0|0|0|0|3|0|"]
     desk.click("Download as CSV")
     expect desk.downloads()[0].text().replace("\"", "").lines()[1]
@@ -111,7 +112,7 @@ test "a rival holds on to its terms, and escapes when one is moved" with test_ta
 
     room.move_term(pocket)
     expect room.standings() == [:allowed, :allowed] and caught(room) == [2, 0]
-    rows = rival_rows(room.ida.open_tab(room.case_address(1)))
+    rows = rows_of(room.ida.open_tab(room.case_address(1)), :rival_chart)
       .map(it => it.split('|').list().map(cell => Text(cell)))
     expect rows.map(cells => copy cells[3])
       == ["Hiker's stool", "shoulder strap", "—", "1 of 2", "Escapes lacks “storage”"]
