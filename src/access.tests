@@ -6,7 +6,7 @@ import ./account { joined, mailed_code, signed_in }
 import ./application { Application, Wording, worded }
 import ./cases { ClaimId }
 import ./claims
-import ./classroom { Classroom, described, leg, saddle }
+import ./classroom { Classroom, described }
 import ./client_invention
 import ./docket
 import ./exercises { Details }
@@ -20,6 +20,7 @@ import ./reset
 import ./reviews
 import ./rivals
 import ./rulings
+import ./small_tree { leg, saddle }
 import ./vocabulary { TermDetails }
 
 // This fails if a user can see or change what's another's, or use what's only for staff. It finds
@@ -54,7 +55,7 @@ test "nobody outside an exercise can tell what a student has claimed" with scena
   two_worlds.run(
     play,
     worlds => {
-      room = Classroom.with_inventions()
+      room = small_tree.with_inventions()
       outsiders: List<TestClient> = [joined("mal"), invited("joe", :instructor).0, anonymous()]
       _ = worlds.secretly_either(
         owner: room.ann,
@@ -74,7 +75,7 @@ test "a student can't tell that the exercise has a new code" with scenarios {
   two_worlds.run(
     play,
     worlds => {
-      room = Classroom.with_inventions()
+      room = small_tree.with_inventions()
       room.file(room.bo, none, [leg])
       replacing = Server.management.replace_code(room.id)
       _ = worlds.secretly(
@@ -95,7 +96,7 @@ test "a student can't tell a classmate's address" with scenarios {
   two_worlds.run(
     play,
     worlds => {
-      room = Classroom.with_inventions()
+      room = small_tree.with_inventions()
       room.file(room.ann, none, [saddle])
       _ = worlds.secretly_either(
         owner: room.ida,
@@ -126,7 +127,7 @@ fn join_as_cy(room: Classroom, mailbox: Str) -> Reply {
 test "classmates can't tell what a student who has been removed had claimed" with scenarios {
   set_time_limit(5m)
   two_worlds.run(play, worlds => {
-    room = Classroom.with_inventions()
+    room = small_tree.with_inventions()
     id = room.claim_id(1)
     _ = worlds.secretly_either(
       owner: room.ann,
@@ -144,7 +145,7 @@ test "classmates can't tell what a student who has been removed had claimed" wit
 test "a student can't tell that there's a rival, even one that she has caught" with scenarios {
   set_time_limit(5m)
   two_worlds.run(play, worlds => {
-    room = Classroom.with_inventions()
+    room = small_tree.with_inventions()
     room.file(room.ann, none, [saddle])
     room.rule(1, :allowed)
     adding = Server.rivals.add(room.id, described("Perch", [saddle]))

@@ -2,19 +2,19 @@ import calls { Seen }
 import tasks
 import test_tabs { css }
 import server/scenarios { kill, start, wait }
-import ./classroom {
-  Classroom, amending, fastener, folding_leg, handle, milking_stool, rivet, screw, seat,
-}
+import ./claims
+import ./classroom { amending }
 import ./main { play }
 import ./rulings
+import ./sample_tree
 import ./screens { Detour, headlines, pick, return_by }
-import ./claims
+import ./small_tree { fastener, folding_leg, handle, milking_stool, rivet, screw, seat }
 
 with scenarios
 
 test "an amendment reopens the rulings that depended on it, and that outlasts a restart" {
   play(() => {
-    room = Classroom.with_claims()
+    room = small_tree.with_four_claims()
     for number in 1..=4 {
       room.rule(number, if number < 3 { :anticipated(milking_stool) } else { :allowed })
     }
@@ -29,7 +29,7 @@ test "an amendment reopens the rulings that depended on it, and that outlasts a 
 
 test "nobody rules on a claim after an amendment that they haven't read" {
   play(() => {
-    room = Classroom.with_claims()
+    room = small_tree.with_four_claims()
     seen = room.seen(3)
     room.amend(each(1, 2, 3), none, [rivet])
     expect room.bo.send(Server.rulings.rule(seen, :allowed, "")) fails e
@@ -40,7 +40,7 @@ test "nobody rules on a claim after an amendment that they haven't read" {
 test "a ruling that races an amendment never stands" {
   play(() => {
     simulate(only: [], () => {
-      room = Classroom.with_claims()
+      room = small_tree.with_four_claims()
       seen = room.seen(3)
       _ = tasks.map_index(2, i => {
         if i == 0 {
@@ -57,7 +57,7 @@ test "a ruling that races an amendment never stands" {
 
 test "an author can't amend or withdraw a claim from a screen that shows its old wording" {
   play(() => {
-    room = Classroom.with_claims()
+    room = small_tree.with_four_claims()
     was = copy room.claims(room.ann)[3].wording
     room.amend(4, none, [rivet])
     change = amending(was, Wording { ..was, features: [seat] })
@@ -71,7 +71,7 @@ test "an author can't amend or withdraw a claim from a screen that shows its old
 
 test "an amendment lists each term once, and only terms that are in the tree" {
   play(() => {
-    room = Classroom.with_claims()
+    room = small_tree.with_four_claims()
     expect room.amend(4, none, [rivet, seat, rivet]) fails e
       and e.message == "“rivet” is listed twice."
     expect room.amend(4, none, [rivet, 99]) fails e
@@ -83,7 +83,7 @@ test "an amendment lists each term once, and only terms that are in the tree" {
 
 test "a classmate can't amend or withdraw someone else's claim" {
   play(() => {
-    room = Classroom.with_claims()
+    room = small_tree.with_four_claims()
     wording = copy room.claims(room.ann)[3].wording
     change = amending(wording, Wording { ..wording, features: [seat] })
     expect room.bo.send(Server.amendments.amend(room.id, 4, change)) fails e
@@ -96,7 +96,7 @@ test "a classmate can't amend or withdraw someone else's claim" {
 
 test "an author is told which rulings an amendment will reopen, and then it does" with test_tabs {
   play(() => {
-    room = Classroom.with_claims()
+    room = small_tree.with_four_claims()
     room.rule(1, :anticipated(milking_stool))
     room.rule(3, :allowed)
     room.rule(4, :allowed)
@@ -118,7 +118,7 @@ test "an author is told which rulings an amendment will reopen, and then it does
 
 test "an examiner whose screen changes is stopped once, and can then rule" with test_tabs {
   play(() => {
-    room = Classroom.with_claims()
+    room = small_tree.with_four_claims()
     tab = room.bo.open_tab(room.case_address(3))
     tab.click("Allow")
     room.amend(1, none, [rivet])
@@ -132,7 +132,7 @@ test "an examiner whose screen changes is stopped once, and can then rule" with 
 
 test "an author withdraws a claim, once nothing builds on it" with test_tabs {
   play(() => {
-    room = Classroom.with_claims()
+    room = small_tree.with_four_claims()
     tab = room.ann.open_tab(room.case_address(2))
     tab.click("Withdraw")
     tab.click("Withdraw it")
@@ -148,7 +148,7 @@ test "an author withdraws a claim, once nothing builds on it" with test_tabs {
 test "a withdrawn claim's chart follows an amendment of its base, but its history doesn't"
     with test_tabs {
   play(() => {
-    room = Classroom.with_three_claims()
+    room = sample_tree.with_three_claims()
     room.withdraw(room.ann, 3)
     room.amend(1, none, room.terms(["carrier", "storage", "saddle"]))
     tab = room.ann.open_tab(room.case_address(3))
@@ -166,7 +166,7 @@ test "a withdrawn claim's chart follows an amendment of its base, but its histor
 
 test "an amendment may move a claim to an earlier base, and the chart follows" with test_tabs {
   play(() => {
-    room = Classroom.with_claims()
+    room = small_tree.with_four_claims()
     tab = room.ann.open_tab(room.address("claims/3/amend"))
     expect tab.texts(css("select option"))
       == ["Nothing (an independent claim)", "Claim 1: A stool", "Claim 2: A stool"]
@@ -182,7 +182,7 @@ test "an amendment may move a claim to an earlier base, and the chart follows" w
 
 test "a half-written amendment is still there after a look at the inventions" with test_tabs {
   play(() => {
-    room = Classroom.with_claims()
+    room = small_tree.with_four_claims()
     tab = room.ann.open_tab(room.address("claims/2/amend"))
     pick(tab, "Features", ["rivet"])
     tab.type("Remarks", "No stool has both.")
@@ -196,7 +196,7 @@ test "a half-written amendment is still there after a look at the inventions" wi
 
 test "an amendment that was filed or canceled doesn't come back in the next form" with test_tabs {
   play(() => {
-    room = Classroom.with_claims()
+    room = small_tree.with_four_claims()
     tab = room.ann.open_tab(room.address("claims/2/amend"))
     pick(tab, "Features", ["rivet"])
     tab.type("Remarks", "No stool has both.")
@@ -210,7 +210,7 @@ test "an amendment that was filed or canceled doesn't come back in the next form
 
 test "a half-written amendment doesn't quietly undo one that was filed meanwhile" with test_tabs {
   play(() => {
-    room = Classroom.with_claims()
+    room = small_tree.with_four_claims()
     tab = room.ann.open_tab(room.address("claims/2/amend"))
     pick(tab, "Features", ["rivet"])
     wait(2s)

@@ -5,10 +5,11 @@ import server/scenarios { move_clock }
 import ../share/chart { Cell }
 import ../share/terms { Tree }
 import ./claims { Standing }
-import ./classroom { Classroom, handle, saddle, wood_screw }
+import ./classroom { Classroom }
 import ./main { play }
 import ./reviews
 import ./rulings
+import ./small_tree { handle, saddle, wood_screw }
 
 with scenarios
 
@@ -83,7 +84,7 @@ fn decide(room: Classroom, seen: Seen<Case>) {
 
 fn check_old_screen(is_ruled: Bool, changes: [Change]) {
   play(() => {
-    room = Classroom.with_claims()
+    room = small_tree.with_four_claims()
 
     // From here on, the store's time stands still at that of this amendment.
     room.amend(2, 1, [wood_screw])
@@ -131,7 +132,7 @@ test "it also goes for each change that's undone" {
 
 test "an examiner isn't stopped by a new name for a term that isn't on their screen" {
   play(() => {
-    room = Classroom.with_claims()
+    room = small_tree.with_four_claims()
     seen = room.seen(2)
     room.rename_term(each(saddle, handle), "grip")
     decide(room, seen)

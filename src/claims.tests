@@ -1,17 +1,18 @@
 import test_tabs { css }
 import server/scenarios { kill, start, wait }
 import ./application { worded }
-import ./classroom { Classroom, fastener, handle, leg, saddle, screw, seat, user_id }
+import ./classroom { user_id }
 import ./main { play }
 import ./management
 import ./screens { Detour, pick, return_by, rows_of }
+import ./small_tree { fastener, handle, leg, saddle, screw, seat }
 import ./vocabulary
 
 with scenarios
 
 test "each student's claims are numbered from 1, and are charted with what they inherit" {
   play(() => {
-    room = Classroom.with_inventions()
+    room = small_tree.with_inventions()
     room.file(room.ann, none, [seat, fastener])
     room.file(room.bo, none, [saddle])
     room.file(room.ann, 1, [handle])
@@ -24,7 +25,7 @@ test "each student's claims are numbered from 1, and are charted with what they 
 
 test "a student can't build on a classmate's claim, or claim a term that isn't there" {
   play(() => {
-    room = Classroom.with_inventions()
+    room = small_tree.with_inventions()
     room.file(room.ann, none, [seat])
     expect room.file(room.bo, 1, [leg]) fails e and e.message.contains("earlier claim of your own")
     expect room.file(room.bo, none, [99]) fails e and e.message.contains("has been deleted")
@@ -33,14 +34,14 @@ test "a student can't build on a classmate's claim, or claim a term that isn't t
 
 test "the instructor doesn't write claims" {
   play(() => {
-    room = Classroom.with_inventions()
+    room = small_tree.with_inventions()
     expect room.file(room.ida, none, [seat]) fails e and e.kind is :forbidden
   })
 }
 
 test "a claim is filed once, even if it's sent again after the server is killed" {
   play(() => {
-    room = Classroom.with_inventions()
+    room = small_tree.with_inventions()
     same_call = room.ann.with_header("idempotency-key", "k1")
     filing = Server.claims.file(room.id, worded(none, [screw]))
     expect same_call.send(filing) == 1
@@ -52,7 +53,7 @@ test "a claim is filed once, even if it's sent again after the server is killed"
 
 test "a term that a claim has can't be deleted, even if it's withdrawn or its author is removed" {
   play(() => {
-    room = Classroom.with_inventions()
+    room = small_tree.with_inventions()
     room.file(room.bo, none, [saddle])
     if each(false, true) { room.withdraw(room.bo, 1) }
     if each(false, true) {
@@ -68,7 +69,7 @@ test "a term that a claim has can't be deleted, even if it's withdrawn or its au
 
 test "the chart follows what a student chooses, cell by cell" with test_tabs {
   play(() => {
-    room = Classroom.with_inventions()
+    room = small_tree.with_inventions()
     tab = room.ann.open_tab(room.address("claims"))
     tab.click("Write a claim")
     pick(tab, "Features", ["leg"])
@@ -98,7 +99,7 @@ test "the chart follows what a student chooses, cell by cell" with test_tabs {
 test "a claim that builds on another is charted with its features, and listed under it"
     with test_tabs {
   play(() => {
-    room = Classroom.with_inventions()
+    room = small_tree.with_inventions()
     room.file(room.ann, none, [seat])
     room.file(room.ann, 1, [screw])
     room.file(room.ann, none, [saddle])
@@ -122,7 +123,7 @@ test "a claim that builds on another is charted with its features, and listed un
 
 test "a claim is filed once, whatever the network does" with test_tabs {
   play(() => {
-    room = Classroom.with_inventions()
+    room = small_tree.with_inventions()
     tab = room.ann.open_tab(room.address("claims/new"))
     tab.type("Title", "Saddle")
     pick(tab, "Features", ["saddle"])
@@ -135,7 +136,7 @@ test "a claim is filed once, whatever the network does" with test_tabs {
 
 test "a half-written claim is still there after a look at the inventions" with test_tabs {
   play(() => {
-    room = Classroom.with_claims()
+    room = small_tree.with_four_claims()
     tab = room.ann.open_tab(room.address("claims/new?builds_on=4"))
     tab.type("Title", "Portable")
     pick(tab, "Features", ["handle", "leg"])
@@ -149,7 +150,7 @@ test "a half-written claim is still there after a look at the inventions" with t
 
 test "a claim that was filed or canceled doesn't come back in the next form" with test_tabs {
   play(() => {
-    room = Classroom.with_claims()
+    room = small_tree.with_four_claims()
     tab = room.ann.open_tab(room.address("claims/new"))
     tab.type("Title", "Portable")
     pick(tab, "Features", ["handle"])
@@ -162,7 +163,7 @@ test "a claim that was filed or canceled doesn't come back in the next form" wit
 
 test "a half-written claim doesn't change which claim the next one builds on" with test_tabs {
   play(() => {
-    room = Classroom.with_claims()
+    room = small_tree.with_four_claims()
     tab = room.ann.open_tab(room.address("claims/new?builds_on=4"))
     pick(tab, "Features", ["handle"])
     wait(2s)

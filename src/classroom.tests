@@ -1,4 +1,5 @@
-// The class that most scenes begin with.
+// The class that most scenes begin with, and what its people can do. Its exercise is empty, and
+// small_tree.tests and sample_tree.tests each give ones that are further along.
 import calls { Edit, Seen }
 import server/scenarios { TestClient }
 import ../share/decision { Decision }
@@ -11,7 +12,6 @@ import ./cases { Case, CaseFile, ClaimId }
 import ./claims { ShownClaim, Standing }
 import ./client_invention
 import ./exercises { Details }
-import ./head_start
 import ./inventions
 import ./library
 import ./narrower { Narrower }
@@ -50,25 +50,15 @@ pub fn Classroom.address(self, screen: Str) -> Text { "/exercises/{@id}/{screen}
 
 // ## Terms
 
-const outline = "fastener\n screw\n  wood screw\n rivet\nseat\n saddle\nleg\n folding leg\nhandle"
-
-pub const fastener = 1
-pub const screw = 2
-pub const wood_screw = 3
-pub const rivet = 4
-pub const seat = 5
-pub const saddle = 6
-pub const leg = 7
-pub const folding_leg = 8
-pub const handle = 9
-
-pub fn Classroom.with_terms() -> Classroom {
-  room = Classroom()
-  room.ida.send(Server.vocabulary.add(room.id, none, outline))
-  room
-}
-
 pub fn Classroom.art(self) -> PriorArt { @ida.send(Server.library.prior_art(@id)) }
+
+// The ids of these terms, in whichever tree the exercise has.
+pub fn Classroom.terms(self, names: [Str]) -> Features {
+  tree = @art().tree
+  names.map(
+    name => tree.terms.keys().first_where(id => tree.name(id) == name) else panic("no term")
+  )
+}
 
 pub fn Classroom.move_term(self, id: Int, under: Int? = none) {
   term = @art().tree.terms.get(id) else panic("no such term")
@@ -86,18 +76,6 @@ pub fn Classroom.rename_term(self, id: Int, name: TermName) {
 }
 
 // ## Inventions
-
-pub const milking_stool = 1
-pub const camp_stool = 2
-pub const step_stool = 3
-
-pub fn Classroom.with_inventions() -> Classroom {
-  room = Classroom.with_terms()
-  room.add_invention("Milking stool", [seat, leg, wood_screw])
-  room.add_invention("Camp stool", [seat, folding_leg, rivet])
-  room.add_invention("Step stool", [leg, fastener, handle])
-  room
-}
 
 pub fn described(name: InventionName, features: Features) -> InventionDetails {
   InventionDetails { name, year: none, description: "", features }
@@ -170,17 +148,6 @@ pub fn Classroom.withdraw(self, author: TestClient, number: Int) {
 
 // ## Rulings
 
-// Ann has four claims. Every stool with a seat and a fastener anticipates the first, the milking
-// stool anticipates the second, and the last two are new.
-pub fn Classroom.with_claims() -> Classroom {
-  room = Classroom.with_inventions()
-  room.file(room.ann, none, [seat, fastener])
-  room.file(room.ann, 1, [screw])
-  room.file(room.ann, 2, [handle])
-  room.file(room.ann, none, [saddle])
-  room
-}
-
 pub fn Classroom.enroll(self, name: Str) -> TestClient {
   student = joined(name)
   _ = student.send(Server.exercises.join(@code()))
@@ -233,43 +200,4 @@ pub fn Classroom.amend(self, number: Int, builds_on: Int?, features: Features) {
 
 pub fn Classroom.retitle(self, number: Int, title: ClaimTitle) {
   @reword(number, Wording { ..@wording(number), title })
-}
-
-// ## The sample
-
-// Ann's claim 1 lists seat and folding leg, and her claim 2 adds cup holder. The sample's terms
-// have other ids than those above, but its camp stool has the same one.
-pub fn Classroom.with_sample() -> Classroom {
-  room = Classroom()
-  room.ida.send(Server.head_start.load_sample(room.id))
-  stool = Wording { title: "Stool", builds_on: none, features: room.terms(["seat", "folding leg"]) }
-  _ = room.ann.send(Server.claims.file(room.id, stool))
-  room.file(room.ann, 1, room.terms(["cup holder"]))
-  room
-}
-
-// Ann's claim 1 lists carrier and storage. Her claim 2 adds cup holder, and her claim 3 adds
-// thumbscrew to that.
-pub fn Classroom.with_three_claims() -> Classroom {
-  room = Classroom()
-  room.ida.send(Server.head_start.load_sample(room.id))
-  room.file(room.ann, none, room.terms(["carrier", "storage"]))
-  room.file(room.ann, 1, room.terms(["cup holder"]))
-  room.file(room.ann, 2, room.terms(["thumbscrew"]))
-  room
-}
-
-// Her claim 4 adds spike to claim 1, so it's undisclosed, and claim 5 stands alone.
-pub fn Classroom.with_five_claims() -> Classroom {
-  room = Classroom.with_three_claims()
-  room.file(room.ann, 1, room.terms(["spike"]))
-  room.file(room.ann, none, room.terms(["padded seat", "leg"]))
-  room
-}
-
-pub fn Classroom.terms(self, names: [Str]) -> Features {
-  tree = @art().tree
-  names.map(
-    name => tree.terms.keys().first_where(id => tree.name(id) == name) else panic("no term")
-  )
 }

@@ -1,17 +1,18 @@
 import test_tabs { css }
 import server/scenarios
-import ./classroom { Classroom, described, handle, leg, rivet, saddle, seat }
+import ./classroom { described }
 import ./main { play }
 import ./management
 import ./rulings
 import ./screens { pick, return_by, rows_of }
+import ./small_tree { handle, leg, rivet, saddle, seat }
 import ./vocabulary
 
 with scenarios
 
 test "an instructor describes the client's invention, edits it and deletes it" with test_tabs {
   play(() => {
-    room = Classroom.with_inventions()
+    room = small_tree.with_inventions()
     desk = room.ida.open_tab("/exercises/{room.id}")
     desk.click("Describe the client's invention")
     desk.type("Name", "Festival stool")
@@ -37,7 +38,7 @@ test "an instructor describes the client's invention, edits it and deletes it" w
 
 test "the client's invention anticipates nothing, and can't be cited" {
   play(() => {
-    room = Classroom.with_claims()
+    room = small_tree.with_four_claims()
     room.add_client([saddle])
     file = room.case_file(room.bo, 4)
     expect not file.shown.is_anticipated and file.case.chart.size == 3
@@ -47,7 +48,7 @@ test "the client's invention anticipates nothing, and can't be cited" {
 
 test "there's one client's invention, with features that are in the tree, once each" {
   play(() => {
-    room = Classroom.with_terms()
+    room = small_tree.with_terms()
     (features, reason): (List<Int>, Text) = each(
       ([seat, 99], "One of those terms has been deleted."),
       ([leg, leg], "“leg” is listed twice."),
@@ -61,7 +62,7 @@ test "there's one client's invention, with features that are in the tree, once e
 
 test "a term that the client's invention has can't be deleted" {
   play(() => {
-    room = Classroom.with_terms()
+    room = small_tree.with_terms()
     room.add_client([saddle])
     expect room.ida.send(Server.vocabulary.delete(room.id, saddle, Seen.of("saddle"))) fails e
       and e.message == "“saddle” is a feature of “Festival stool”, so it can't be deleted."
@@ -70,7 +71,7 @@ test "a term that the client's invention has can't be deleted" {
 
 test "the client's invention isn't changed from an old screen" {
   play(() => {
-    room = Classroom.with_terms()
+    room = small_tree.with_terms()
     room.add_client([saddle])
     was = room.client()
     if each(true, false) {
@@ -89,7 +90,7 @@ test "the client's invention isn't changed from an old screen" {
 
 test "a student can't change the client's invention, and nor can anyone in a closed exercise" {
   play(() => {
-    room = Classroom.with_terms()
+    room = small_tree.with_terms()
     room.add_client([saddle])
     is_closed = each(false, true)
     room.ida.send(Server.management.set_closed(room.id, is_closed))
@@ -105,7 +106,7 @@ test "a student can't change the client's invention, and nor can anyone in a clo
 
 test "nobody rules from a screen that has the client's invention as it used to be" {
   play(() => {
-    room = Classroom.with_claims()
+    room = small_tree.with_four_claims()
     change = each("add", "edit", "delete", "move a term")
     if change != "add" { room.add_client([saddle, leg]) }
     room.file(room.ann, none, [handle])
@@ -128,7 +129,7 @@ test "nobody rules from a screen that has the client's invention as it used to b
 
 test "the form shows the client's invention, and names what it lacks" with test_tabs {
   play(() => {
-    room = Classroom.with_inventions()
+    room = small_tree.with_inventions()
     room.add_client([saddle, leg])
     room.file(room.ann, none, [handle])
     tab = room.ann.open_tab(room.address("claims/new"))
@@ -150,7 +151,7 @@ test "the form shows the client's invention, and names what it lacks" with test_
 
 test "the docket and the author's list mark each undisclosed claim" with test_tabs {
   play(() => {
-    room = Classroom.with_claims()
+    room = small_tree.with_four_claims()
     room.add_client([saddle, rivet])
     expect rows_of(room.bo.open_tab(room.address("docket")), :data_table) == [
       "1. A stool|ann|2|Anticipated|Waiting|",
@@ -165,7 +166,7 @@ test "the docket and the author's list mark each undisclosed claim" with test_ta
 
 test "an examiner is warned against allowing an undisclosed claim, and rejects it" with test_tabs {
   play(() => {
-    room = Classroom.with_claims()
+    room = small_tree.with_four_claims()
     tab = room.bo.open_tab(room.case_address(4))
     expect not tab.is_visible("Reject as undisclosed") and tab.count(css(".disclosure")) == 0
     room.add_client([seat])
@@ -184,7 +185,7 @@ test "an examiner is warned against allowing an undisclosed claim, and rejects i
 test "the words under Allow speak of the client's invention only while there is one"
     with test_tabs {
   play(() => {
-    room = Classroom.with_claims()
+    room = small_tree.with_four_claims()
     tab = room.bo.open_tab(room.case_address(4))
     without = tab.texts(css(".grounds small"))
     expect without[0] == "It's new, and it isn't obvious."

@@ -3,19 +3,20 @@ import test_tabs { BrowserTab, css }
 import server/scenarios { kill, start, wait }
 import ../share/decision { Decision }
 import ./application { Wording }
-import ./classroom { Classroom, camp_stool }
+import ./classroom { Classroom }
 import ./main { play }
 import ./progress
 import ./reviews
 import ./rulings
+import ./sample_tree
 import ./screens { headlines, pick }
 
 with scenarios
 
 // Claim 1's rejection as anticipated has been upheld on appeal, and claim 2 is allowed.
 fn after_an_appeal() -> Classroom {
-  room = Classroom.with_sample()
-  room.rule(1, :anticipated(camp_stool))
+  room = sample_tree.with_two_claims()
+  room.rule(1, :anticipated(sample_tree.camp_stool))
   room.ann.send(Server.reviews.appeal(room.seen(1), "Mine is different."))
   room.ida.send(Server.reviews.uphold(room.seen(1), "It isn't."))
   room.rule(2, :allowed)
@@ -78,7 +79,7 @@ test "listing what's inherited, or standing alone with it, is a correction" with
 
 test "a correction reopens its own claim's rejection as unclear, and no other" {
   play(() => {
-    room = Classroom.with_sample()
+    room = sample_tree.with_two_claims()
     for number in [1, 2] { room.rule(number, :unclear) }
     room.ann.send(Server.reviews.appeal(room.seen(2), "It's clear."))
     room.retitle(1, "Folding stool")
@@ -120,8 +121,9 @@ test "a new title and a new feature together are an amendment, as the form says"
 
 test "the form names just the rulings that a new title then reopens" with test_tabs {
   play(() => {
-    room = Classroom.with_sample()
-    decision = each(Decision.allowed, :anticipated(camp_stool), :obvious(1, 2), :unclear)
+    room = sample_tree.with_two_claims()
+    decision =
+      each(Decision.allowed, :anticipated(sample_tree.camp_stool), :obvious(1, 2), :unclear)
     room.rule(2, :unclear)
     tab = room.ann.open_tab(room.address("claims/1/amend"))
     tab.type("Title", "Stool.")

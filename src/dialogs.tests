@@ -1,15 +1,16 @@
 // A slip of the hand doesn't lose what was typed in a dialog.
 import test_tabs { BrowserTab, css }
 import server/scenarios { wait }
-import ./classroom { Classroom, user_id }
-import ./main { play }
-import ./reviews
-import ./exercises { Details, ShownExercise }
 import ../share/prior_art { Invention, PriorArt }
 import ./account { signed_in }
 import ./cases { CaseFile }
-import ./people
+import ./classroom { Classroom, user_id }
+import ./exercises { Details, ShownExercise }
 import ./head_start
+import ./main { play }
+import ./people
+import ./reviews
+import ./sample_tree
 
 with scenarios
 
@@ -31,7 +32,7 @@ fn open_dialogs(tab: BrowserTab) -> Int { tab.count(css("dialog[open]")) }
 test "a long appeal outlasts a click beside it and Escape, and isn't taken for another claim's"
     with test_tabs {
   play(() => {
-    room = Classroom.with_three_claims()
+    room = sample_tree.with_three_claims()
     room.rule(1, :unclear)
     room.rule(2, :unclear)
     (tab, argument) = (room.ann.open_tab(room.case_address(1)), "It's all.".repeat(200))
@@ -116,7 +117,7 @@ test "no slip loses or saves what's typed in any field of a dialog, and Cancel d
     with test_tabs {
   set_time_limit(120s)
   play(() => {
-    (room, dialog) = (Classroom.with_three_claims(), each(Dialog.all))
+    (room, dialog) = (sample_tree.with_three_claims(), each(Dialog.all))
     tab = screen_for(room, dialog)
     open(tab, dialog)
     (saved, at_first) = (all_that_is_saved(room), entries(tab, dialog))
@@ -153,7 +154,7 @@ test "no slip loses or saves what's typed in any field of a dialog, and Cancel d
 test "the question is asked about a move or a refused save too, and can discard them"
     with test_tabs {
   play(() => {
-    room = Classroom.with_three_claims()
+    room = sample_tree.with_three_claims()
     desk = screen_for(room, :term)
     open(desk, :term)
     if each(true, false) {
@@ -175,7 +176,7 @@ test "the question is asked about a move or a refused save too, and can discard 
 // A browser only lets a page refuse the first Escape, and then closes its dialogs itself.
 test "pressing Escape over and over loses nothing" with test_tabs {
   play(() => {
-    room = Classroom.with_three_claims()
+    room = sample_tree.with_three_claims()
     tab = screen_for(room, :appeal)
     open(tab, :appeal)
     tab.type("Why?", "It's plain.")
@@ -190,7 +191,7 @@ test "pressing Escape over and over loses nothing" with test_tabs {
 
 test "no slip closes the dialog for signing in again" with test_tabs {
   play(() => {
-    room = Classroom.with_three_claims()
+    room = sample_tree.with_three_claims()
     tab = room.ann.open_tab(room.address("claims"))
     signed_in("admin").send(Server.people.set_disabled(user_id("ann"), true))
     wait(5s)
@@ -203,7 +204,7 @@ test "no slip closes the dialog for signing in again" with test_tabs {
 test "a closed dialog's draft isn't taken for another invention, or another exercise's"
     with test_tabs {
   play(() => {
-    room = Classroom.with_three_claims()
+    room = sample_tree.with_three_claims()
     other = room.ida.send(Server.exercises.create(Details { title: "Benches", brief: "" }))
     room.ida.send(Server.head_start.load_sample(other))
     desk = screen_for(room, :invention)

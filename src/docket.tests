@@ -1,15 +1,16 @@
 import test_tabs { css }
 import server/scenarios
-import ./classroom { Classroom, leg, milking_stool, saddle }
+import ./classroom { Classroom }
 import ./main { play }
 import ./screens { rows_of }
+import ./small_tree { leg, milking_stool, saddle }
 
 with scenarios
 
 test "the docket has every claim that isn't withdrawn, with its chart and its ruling"
     with test_tabs {
   play(() => {
-    room = Classroom.with_claims()
+    room = small_tree.with_four_claims()
     room.file(room.bo, none, [leg])
     room.rule(1, :allowed)
     room.rule(2, :anticipated(milking_stool))
@@ -36,7 +37,7 @@ test "an empty docket says so" with test_tabs {
 
 test "classmates are each sent to a different author, and never to themselves" {
   play(() => {
-    room = Classroom.with_terms()
+    room = small_tree.with_terms()
     students = [copy room.ann, copy room.bo, room.enroll("cy")]
     for student in students { room.file(student, none, [saddle]) }
     queues = students.map(it => it.send(Server.docket.queue(room.id)))
@@ -48,7 +49,7 @@ test "classmates are each sent to a different author, and never to themselves" {
 
 test "an examiner goes from one waiting claim to the next, until there are none" with test_tabs {
   play(() => {
-    room = Classroom.with_claims()
+    room = small_tree.with_four_claims()
     room.file(room.bo, none, [leg])
     room.rule(2, :unclear)
     tab = room.bo.open_tab(room.address("docket"))
@@ -66,7 +67,7 @@ test "an examiner goes from one waiting claim to the next, until there are none"
 
 test "the docket can be narrowed to the claims that are waiting" with test_tabs {
   play(() => {
-    room = Classroom.with_claims()
+    room = small_tree.with_four_claims()
     room.rule(1, :unclear)
     room.rule(3, :allowed)
     tab = room.bo.open_tab(room.address("docket"))

@@ -11,13 +11,14 @@ import ./history
 import ./main { play }
 import ./management
 import ./rulings
+import ./sample_tree
 import ./screens { headlines }
 
 with scenarios
 
 // The second account, ann+2@example.com, has allowed claim 1.
 fn with_a_faked_ruling() -> (Classroom, TestClient) {
-  room = Classroom.with_sample()
+  room = sample_tree.with_two_claims()
   double = room.enroll("ann+2")
   _ = double.send(Server.account.rename(Edit.of("ann+2", "bo")))
   double.send(Server.rulings.rule(room.seen(1), :allowed, ""))
@@ -117,7 +118,7 @@ test "that reopens a ruling on the claim of a student who has been removed too" 
 
 test "each claim's history says whether an invention or a removal reopened it" with test_tabs {
   play(() => {
-    room = Classroom.with_three_claims()
+    room = sample_tree.with_three_claims()
     room.allow_together(1)
     room.add_invention("Tool stool", room.terms(["handle", "drawer"]))
     expect room.standings() == [:waiting, :allowed, :allowed]

@@ -1,13 +1,15 @@
 import calls { Seen }
 import test_tabs { css }
 import server/scenarios
-import ./classroom { Classroom, saddle }
+import ./classroom { Classroom }
 import ./docket
 import ./exercises { Details }
 import ./inventions
 import ./main { play }
 import ./people { invited }
 import ./rivals
+import ./sample_tree
+import ./small_tree { saddle }
 import ./vocabulary
 
 with scenarios
@@ -30,7 +32,7 @@ test "an instructor loads the sample" with test_tabs {
 
 test "an instructor copies an exercise's terms and inventions, without its claims" with test_tabs {
   play(() => {
-    room = Classroom.with_claims()
+    room = small_tree.with_four_claims()
     room.add_client([saddle])
     id = room.ida.send(Server.exercises.create(next_term))
     desk = room.ida.open_tab("/exercises/{id}")
@@ -43,7 +45,7 @@ test "an instructor copies an exercise's terms and inventions, without its claim
 
 test "nothing is loaded over existing terms, or copied from someone else's exercise" {
   play(() => {
-    room = Classroom.with_terms()
+    room = small_tree.with_terms()
     expect room.ida.send(Server.head_start.load_sample(room.id)) fails e
       and e.message.contains("already has terms")
 
@@ -110,12 +112,14 @@ const sample_products: List<Text> = [
 ]
 
 test "the sample has a client's invention and five rivals" {
-  play(() => { expect products(Classroom.with_sample()) == sample_products })
+  play(() => {
+    expect products(sample_tree.with_two_claims()) == sample_products
+  })
 }
 
 test "a copy's rivals are secret, even in an exercise that was emptied after its own reveal" {
   play(() => {
-    source = Classroom.with_sample()
+    source = sample_tree.with_two_claims()
     source.reveal_rivals()
     room = Classroom { ..source, id: source.ida.send(Server.exercises.create(next_term)) }
     _ = room.ann.send(Server.exercises.join(room.code()))

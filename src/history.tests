@@ -4,7 +4,7 @@ import server/scenarios { kill, start, wait }
 import ./account { joined, signed_in }
 import ./amendments
 import ./application { Wording, worded }
-import ./classroom { Classroom, amending, camp_stool, milking_stool, rivet, saddle, seat, user_id }
+import ./classroom { Classroom, amending, user_id }
 import ./events { Version }
 import ./exercises
 import ./inventions
@@ -12,13 +12,15 @@ import ./main { play }
 import ./management
 import ./reviews
 import ./rulings
+import ./sample_tree
 import ./screens { headlines, pick }
+import ./small_tree { milking_stool, rivet, saddle, seat }
 
 with scenarios
 
 test "a claim's history has each step, newest first, with what was said" with test_tabs {
   play(() => {
-    room = Classroom.with_claims()
+    room = small_tree.with_four_claims()
     room.rule(2, :anticipated(milking_stool))
     tab = room.ann.open_tab(room.address("claims/2/amend"))
     pick(tab, "Features", ["saddle"])
@@ -47,7 +49,7 @@ test "a claim's history has each step, newest first, with what was said" with te
 
 test "the history still names an invention that has been deleted" with test_tabs {
   play(() => {
-    room = Classroom.with_claims()
+    room = small_tree.with_four_claims()
     room.rule(2, :anticipated(milking_stool))
     room.ida.send(Server.inventions.delete(room.id, Seen.of(room.art().inventions[0])))
     tab = room.ann.open_tab(room.case_address(2))
@@ -57,7 +59,7 @@ test "the history still names an invention that has been deleted" with test_tabs
 
 test "the history marks just the rulings that went against the chart" with test_tabs {
   play(() => {
-    room = Classroom.with_claims()
+    room = small_tree.with_four_claims()
     for number in [1, 4] { room.rule(number, :allowed) }
     expect room.ann.open_tab(room.case_address(1)).texts(css(".history .badge"))
       == ["Against the chart"]
@@ -67,7 +69,7 @@ test "the history marks just the rulings that went against the chart" with test_
 
 test "an amendment's entry has the base and the terms' names, as they were and as they became" {
   play(() => {
-    room = Classroom.with_claims()
+    room = small_tree.with_four_claims()
     room.amend(3, 1, [rivet, seat])
     expect room.ann.send(Server.history.of_claim(room.claim_id(3))).entries[0].event == :amended(
       Version { title: "A stool", builds_on: 2, features: ["handle"] },
@@ -78,7 +80,7 @@ test "an amendment's entry has the base and the terms' names, as they were and a
 
 test "a claim's screen gets the latest 200 entries of a longer history" {
   play(() => {
-    room = Classroom.with_claims()
+    room = small_tree.with_four_claims()
     for i in 0..200 {
       room.amend(4, none, [if i % 2 == 0 { rivet } else { seat }])
     }
@@ -106,8 +108,8 @@ const show_older = "Show older entries"
 test "a ruling that's over 200 entries back is counted, and can be brought up" with test_tabs {
   set_time_limit(2m)
   play(() => {
-    room = Classroom.with_sample()
-    room.rule(1, :anticipated(camp_stool))
+    room = sample_tree.with_two_claims()
+    room.rule(1, :anticipated(sample_tree.camp_stool))
     retitle_claim_1(room, 198)
     tab = room.bo.open_tab(room.case_address(1))
     expect headlines(tab).size == 200 and headlines(tab)[199] == "ann filed the claim"
@@ -128,7 +130,7 @@ test "a ruling that's over 200 entries back is counted, and can be brought up" w
 
 test "older entries go to whoever may read the claim, and to nobody else" {
   play(() => {
-    room = Classroom.with_sample()
+    room = sample_tree.with_two_claims()
     retitle_claim_1(room, 206)
     id = room.claim_id(1)
     latest = room.bo.send(Server.history.of_claim(id))
@@ -155,7 +157,7 @@ test "older entries go to whoever may read the claim, and to nobody else" {
 test "what was brought up for one claim isn't shown with the next" with test_tabs {
   set_time_limit(2m)
   play(() => {
-    room = Classroom.with_sample()
+    room = sample_tree.with_two_claims()
     for i in 0..202 { room.retitle(2, "Stool {i}") }
     retitle_claim_1(room, 203, first: 2)
     tab = room.bo.open_tab(room.case_address(2))
@@ -187,7 +189,7 @@ test "every entry is shown or counted, even as more arrive, and each can be reac
   set_time_limit(5m)
   play(() => {
     (length, arriving) = each((201, 0), (400, 1), (401, 3), (201, 200), (201, 201))
-    room = Classroom.with_sample()
+    room = sample_tree.with_two_claims()
     retitle_claim_1(room, length - 1, first: 2)
     tab = room.bo.open_tab(room.case_address(1))
     expect check_history(tab, length) == 200
@@ -230,7 +232,7 @@ const history_is_full = "as much as one student can"
 test "a student who amends without end is stopped, and their classmates aren't" {
   set_time_limit(2m)
   play(() => {
-    room = Classroom.with_claims()
+    room = small_tree.with_four_claims()
     expect amend_at_length(room, 700) fails e and e.message.contains(history_is_full)
     room.rule(4, :allowed)
     room.file(room.bo, none, [saddle])
@@ -254,7 +256,7 @@ fn write_at_length(room: Classroom, step: Repeatable) {
 test "however a student writes, they get about 5 MB of history, and can't start afresh" {
   set_time_limit(5m)
   play(() => {
-    (room, step) = (Classroom.with_claims(), each(Repeatable.all))
+    (room, step) = (small_tree.with_four_claims(), each(Repeatable.all))
     (name, writer) = if step is :rule { ("bo", copy room.bo) } else { ("ann", copy room.ann) }
     for _ in 0..4_500_000 / 8_000 { write_at_length(room, step) }
 
@@ -278,7 +280,7 @@ test "however a student writes, they get about 5 MB of history, and can't start 
 test "if the history has room for only some of the claims, none is allowed" {
   set_time_limit(5m)
   play(() => {
-    room = Classroom.with_claims()
+    room = small_tree.with_four_claims()
     for _ in 0..20 { room.file(room.ann, 3, [saddle]) }
     for _ in 0..4_900_000 / 8_200 { write_at_length(room, :rule) }
 

@@ -1,15 +1,17 @@
 import test_tabs { css }
 import server/scenarios
-import ./classroom { Classroom, described, leg, rivet, saddle, seat, wood_screw }
+import ./classroom { described }
 import ./main { play }
+import ./sample_tree
 import ./screens { pick, return_by }
+import ./small_tree { leg, rivet, saddle, seat, wood_screw }
 import ./vocabulary
 
 with scenarios
 
 test "an instructor describes an invention, edits it and deletes it" with test_tabs {
   play(() => {
-    room = Classroom.with_terms()
+    room = small_tree.with_terms()
     desk = room.ida.open_tab(room.address("inventions"))
     desk.click("Add an invention")
     desk.type("Name", "Milking stool")
@@ -34,7 +36,7 @@ test "an instructor describes an invention, edits it and deletes it" with test_t
 
 test "an invention needs its own name, and features that are in the tree, once each" {
   play(() => {
-    room = Classroom.with_inventions()
+    room = small_tree.with_inventions()
     for (details, reason) in [
       (described("CAMP STOOL", [seat]), "Another invention has that name."),
       (described("Bench", [seat, 99]), "One of those terms has been deleted."),
@@ -47,7 +49,7 @@ test "an invention needs its own name, and features that are in the tree, once e
 
 test "an edit of an invention is held to the same rules" {
   play(() => {
-    room = Classroom.with_inventions()
+    room = small_tree.with_inventions()
     was = copy room.art().inventions[1]
     for (details, reason) in [
       (described("milking stool", [seat]), "Another invention has that name."),
@@ -62,7 +64,7 @@ test "an edit of an invention is held to the same rules" {
 
 test "an exercise has up to 40 inventions" {
   play(() => {
-    room = Classroom.with_terms()
+    room = small_tree.with_terms()
     for n in 1..=40 { room.add_invention("No. {n}", [seat]) }
     expect room.add_invention("One more", [seat]) fails e and e.message.contains("up to 40")
   })
@@ -70,7 +72,7 @@ test "an exercise has up to 40 inventions" {
 
 test "a term that an invention has can't be deleted" {
   play(() => {
-    room = Classroom.with_inventions()
+    room = small_tree.with_inventions()
     expect room.ida.send(Server.vocabulary.delete(room.id, rivet, Seen.of("rivet"))) fails e
       and e.message == "“rivet” is a feature of “Camp stool”, so it can't be deleted."
   })
@@ -78,7 +80,7 @@ test "a term that an invention has can't be deleted" {
 
 test "a student reads the inventions, but can't change them" with test_tabs {
   play(() => {
-    room = Classroom.with_inventions()
+    room = small_tree.with_inventions()
     tab = room.ann.open_tab(room.address("inventions"))
     expect tab.texts(css(".invention h2")) == ["Milking stool", "Camp stool", "Step stool"]
     expect tab.count(css("main button")) == 0
@@ -89,7 +91,7 @@ test "a student reads the inventions, but can't change them" with test_tabs {
 
 test "an invention isn't edited or deleted from a screen that shows it as it used to be" {
   play(() => {
-    room = Classroom.with_inventions()
+    room = small_tree.with_inventions()
     was = copy room.art().inventions[0]
     room.set_features(was.id, [rivet])
     change = Edit.of(was.details, described("Milking stool", [seat]))
@@ -103,7 +105,7 @@ test "an invention isn't edited or deleted from a screen that shows it as it use
 
 test "a half-written invention is still there after a reload" with test_tabs {
   play(() => {
-    room = Classroom.with_inventions()
+    room = small_tree.with_inventions()
     desk = room.ida.open_tab(room.address("inventions"))
     (opener, accept, at, expected): (Str, Str, Int, List<Int>) = each(
       ("Add an invention", "Add", 3, [saddle]),
@@ -122,7 +124,7 @@ test "a half-written invention is still there after a reload" with test_tabs {
 
 test "a form that was saved or canceled doesn't open again" with test_tabs {
   play(() => {
-    room = Classroom.with_inventions()
+    room = small_tree.with_inventions()
     desk = room.ida.open_tab(room.address("inventions"))
     (opener, accept) = each(("Add an invention", "Add"), ("Edit Milking stool", "Save"))
     desk.click(opener)
@@ -139,7 +141,7 @@ test "a form that was saved or canceled doesn't open again" with test_tabs {
 test "the instructor is told what deleting or editing a product does to the rulings"
     with test_tabs {
   play(() => {
-    room = Classroom.with_three_claims()
+    room = sample_tree.with_three_claims()
     (screen, name, on_deleting, may_reopen): (Str, Str, Str, Bool) = each(
       ("/inventions", "Milking stool", "Any rejection that cites it will be reopened.", true),
       ("", "Festival stool", "Every rejection as undisclosed will be reopened.", true),
@@ -159,7 +161,7 @@ test "the instructor is told what deleting or editing a product does to the ruli
 // The Copycat stool and the Milking stool have the same id.
 test "a rival's draft reopens its own dialog, and not an invention's" with test_tabs {
   play(() => {
-    room = Classroom.with_three_claims()
+    room = sample_tree.with_three_claims()
     (desk, was) = (room.ida.open_tab(room.address("rivals")), room.rivals())
     desk.click("Edit Copycat stool")
     desk.type("Name", "Perch")
@@ -179,7 +181,7 @@ test "a rival's draft reopens its own dialog, and not an invention's" with test_
 
 test "a reload reopens the dialog for the client's invention, and saves nothing" with test_tabs {
   play(() => {
-    room = Classroom.with_three_claims()
+    room = sample_tree.with_three_claims()
     (desk, was) = (room.ida.open_tab("/exercises/{room.id}"), room.client())
     desk.click("Edit Festival stool")
     desk.type("Name", "Fair stool")

@@ -5,8 +5,8 @@ import test_tabs { BrowserTab }
 import xxh
 import server/scenarios { wait }
 import ./cases { Case, ClaimId }
-import ./classroom { Classroom }
 import ./main { play }
+import ./sample_tree
 
 with scenarios
 
@@ -23,7 +23,7 @@ fn has_string(draft: Str, text: Str) -> Bool { draft.contains(json.encode(Text(t
 test "a product's draft is kept under the name and the key that it always had" with test_tabs {
   set_time_limit(120s)
   play(() => {
-    room = Classroom.with_three_claims()
+    room = sample_tree.with_three_claims()
     (screen, opener, name, key): (Str, Str, Str, Text) = each(
       ("/inventions", "Add an invention", "new invention", room.id),
       ("/inventions", "Edit Milking stool", "invention 1", "1"),
@@ -47,7 +47,7 @@ test "a product's draft is kept under the name and the key that it always had" w
 // A digest is of a value as it prints, so renaming a type, a field or a case in it changes that.
 test "a ruling's draft has the fields and the digests that it always had" with test_tabs {
   play(() => {
-    room = Classroom.with_three_claims()
+    room = sample_tree.with_three_claims()
     tab = room.bo.open_tab(room.case_address(1))
     tab.click("Reject as obvious")
     tab.type("Invention cited", "Milking stool")

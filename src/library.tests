@@ -1,21 +1,20 @@
 import calls { Seen }
 import tasks
 import server/scenarios
-import ./classroom {
-  Classroom, camp_stool, handle, leg, milking_stool, saddle, seat, step_stool, user_id, wood_screw,
-}
+import ./classroom { Classroom, user_id }
+import ./exercises
 import ./history
 import ./inventions
 import ./main { play }
 import ./management
 import ./rulings
-import ./exercises
+import ./small_tree { camp_stool, handle, leg, milking_stool, saddle, seat, step_stool, wood_screw }
 
 with scenarios
 
 // The chart supports each of these rulings.
 fn examined_class() -> Classroom {
-  room = Classroom.with_claims()
+  room = small_tree.with_four_claims()
   room.rule(1, :anticipated(camp_stool))
   room.rule(2, :anticipated(milking_stool))
   room.rule(3, :allowed)
@@ -79,7 +78,7 @@ test "a student who is removed and joins again doesn't keep an allowance that's 
 test "a ruling that races a new invention never leaves an anticipated claim allowed" {
   play(() => {
     simulate(only: [], () => {
-      room = Classroom.with_claims()
+      room = small_tree.with_four_claims()
       seen = room.seen(4)
       _ = tasks.map_index(2, i => {
         if i == 0 {
@@ -96,7 +95,7 @@ test "a ruling that races a new invention never leaves an anticipated claim allo
 
 test "a ruling against the chart stands, until the invention that it cites is deleted" {
   play(() => {
-    room = Classroom.with_claims()
+    room = small_tree.with_four_claims()
     room.rule(1, :allowed)
     room.rule(4, :anticipated(milking_stool))
     room.add_invention("Crutch", [leg, handle])

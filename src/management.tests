@@ -1,13 +1,14 @@
 import test_tabs { BrowserTab, css }
 import server/scenarios { wait }
 import ./account { joined }
-import ./classroom { Classroom, rivet, saddle, screw, user_id }
+import ./cases
+import ./classroom { Classroom, user_id }
 import ./docket
 import ./history
 import ./main { play }
 import ./reviews
-import ./cases
 import ./rulings
+import ./small_tree { rivet, saddle, screw }
 
 with scenarios
 
@@ -36,7 +37,7 @@ test "an instructor edits the brief, and replaces the code" with test_tabs {
 
 test "nothing changes in a closed exercise, until it's opened again" with test_tabs {
   play(() => {
-    room = Classroom.with_claims()
+    room = small_tree.with_four_claims()
     room.rule(1, :unclear)
     (desk, tab) =
       (room.ida.open_tab("/exercises/{room.id}"), room.bo.open_tab(room.case_address(4)))
@@ -80,7 +81,7 @@ test "editing the brief leaves an exercise closed, and a late edit doesn't undo 
 
 test "a student who is removed can't see in or walk back in, but loses no work" {
   play(() => {
-    room = Classroom.with_claims()
+    room = small_tree.with_four_claims()
     (id, seen, old_code) = (room.claim_id(1), room.seen(1), room.code())
     room.ida.send(Server.management.remove_student(room.id, user_id("ann")))
     expect room.ann.send(Server.cases.one(id)) fails e and e.kind is :not_found

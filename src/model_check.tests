@@ -27,6 +27,7 @@ import ./progress
 import ./reviews
 import ./rivals
 import ./rulings
+import ./small_tree
 import ./vocabulary { TermDetails }
 
 with scenarios
@@ -37,7 +38,7 @@ const names: List<Text> = ["ann", "bo"]
 data Class { room: Classroom, students: List<TestClient>, ids: List<Text> }
 
 fn Class.new() -> Class {
-  room = Classroom.with_terms()
+  room = small_tree.with_terms()
   students: List<TestClient> = [copy room.ann, copy room.bo]
   ids = students.map(it => it.send(Server.claims.mine(room.id)).author_id)
   Class { room, students, ids }

@@ -13,6 +13,7 @@ import ./management
 import ./progress
 import ./reviews
 import ./rulings
+import ./sample_tree
 import ./screens { headlines, rows_of }
 
 with scenarios
@@ -26,7 +27,7 @@ fn offered(room: Classroom, number: Int) -> List<Int> {
 
 test "an examiner is offered the sound claims that build on this one, however far down" {
   play(() => {
-    room = Classroom.with_five_claims()
+    room = sample_tree.with_five_claims()
     expect [1, 2, 3, 4, 5].map(number => offered(room, number)) == [[2, 3], [3], [], [], []]
     expect room.case_file(room.ann, 1).narrower is none
       and room.case_file(room.ida, 1).narrower is none
@@ -35,7 +36,7 @@ test "an examiner is offered the sound claims that build on this one, however fa
 
 test "a claim that has a ruling isn't offered, but one that builds on it is" {
   play(() => {
-    room = Classroom.with_five_claims()
+    room = sample_tree.with_five_claims()
     room.rule(2, each(Decision.allowed, Decision.unclear))
     expect offered(room, 1) == [3]
     room.ida.send(Server.reviews.reopen(room.seen(2), "Look again."))
@@ -47,7 +48,7 @@ test "a claim that has a ruling isn't offered, but one that builds on it is" {
 
 test "what's offered goes by the features that each claim inherits too" {
   play(() => {
-    room = Classroom.with_five_claims()
+    room = sample_tree.with_five_claims()
     room.file(room.ann, 4, room.terms(["saddle"]))  // It inherits the spike.
     room.file(room.ann, 1, room.terms(["seat"]))    // By itself, that would be anticipated.
     expect offered(room, 1) == [2, 3, 7] and offered(room, 4).is_empty()
@@ -76,7 +77,7 @@ fn is_untouched(room: Classroom) -> Bool {
 
 test "claims that were allowed together are each reopened by the usual rules" {
   play(() => {
-    room = Classroom.with_five_claims()
+    room = sample_tree.with_five_claims()
     room.allow_together(1)
     expect room.standings() == [:allowed, :allowed, :allowed, :waiting, :waiting]
     expect history_sizes(room) == [2, 2, 2, 1, 1]
@@ -93,7 +94,7 @@ test "claims that were allowed together are each reopened by the usual rules" {
 
 test "a request to reject several claims together is refused" {
   play(() => {
-    room = Classroom.with_five_claims()
+    room = sample_tree.with_five_claims()
     decision = each(Decision.unclear, :undisclosed, :anticipated(1), :obvious(1, 2))
     rejecting = Server.rulings.rule(room.seen(2), decision, "No.", along: room.listed(2))
     expect room.enroll("cy").send(rejecting) fails e
@@ -104,7 +105,7 @@ test "a request to reject several claims together is refused" {
 
 test "no claim is allowed together by someone who may not rule" {
   play(() => {
-    room = Classroom.with_five_claims()
+    room = sample_tree.with_five_claims()
     allowing = Server.rulings.rule(room.seen(1), :allowed, "", along: room.listed(1))
     expect room.ann.send(allowing) fails e and e.message == "You can't examine your own claim."
     expect room.ida.send(allowing) fails e and e.kind is :forbidden
@@ -117,7 +118,7 @@ test "no claim is allowed together by someone who may not rule" {
 
 test "a made-up list allows nothing" {
   play(() => {
-    room = Classroom.with_five_claims()
+    room = sample_tree.with_five_claims()
     shown = room.listed(1).value else panic("Bo may rule on it")
     extra = each(1, 2, 4, 5)
     claims =
@@ -152,7 +153,7 @@ fn change_the_list(room: Classroom, change: ListChange) {
 
 test "an old list stops the whole ruling, but not one on its base alone" {
   play(() => {
-    room = Classroom.with_five_claims()
+    room = sample_tree.with_five_claims()
     (seen, listed) = (room.seen(1), room.listed(1))
     change_the_list(room, each(ListChange.all))
     before = (room.standings(), history_sizes(room))
@@ -167,7 +168,7 @@ test "an old list stops the whole ruling, but not one on its base alone" {
 
 test "a list is old once an unlisted claim in between reads differently" {
   play(() => {
-    room = Classroom.with_five_claims()
+    room = sample_tree.with_five_claims()
     room.rule(2, :allowed)
     (seen, listed) = (room.seen(1), room.listed(1))
     if each(true, false) {
@@ -184,7 +185,7 @@ test "a list is old once an unlisted claim in between reads differently" {
 
 test "a change to a claim that isn't listed, or to the rivals, stops nothing" {
   play(() => {
-    room = Classroom.with_five_claims()
+    room = sample_tree.with_five_claims()
     (seen, listed) = (room.seen(1), room.listed(1))
     room.retitle(4, "A spiked stool")
     room.rule(5, :unclear)
@@ -197,7 +198,7 @@ test "a change to a claim that isn't listed, or to the rivals, stops nothing" {
 test "when examiners and the author act at once, each ruling is whole, and none is replaced" {
   play(() => {
     simulate(only: [], () => {
-      room = Classroom.with_five_claims()
+      room = sample_tree.with_five_claims()
       (cy, di) = (room.enroll("cy"), room.enroll("di"))
       together = Server.rulings.rule(room.seen(1), :allowed, "", along: room.listed(1))
       lower = Server.rulings.rule(room.seen(2), :allowed, "", along: room.listed(2))
@@ -241,7 +242,7 @@ fn tick_and_issue(tab: BrowserTab) {
 
 test "an examiner allows three claims with one ruling" with test_tabs {
   play(() => {
-    room = Classroom.with_five_claims()
+    room = sample_tree.with_five_claims()
     room.retitle(3, "A stool that comes apart")
     expect not room.bo.open_tab(room.case_address(1)).is_visible(box)
     (tab, before) = (allowing(room, 1), history_sizes(room))
@@ -278,7 +279,7 @@ test "an examiner allows three claims with one ruling" with test_tabs {
 test "an unticked box allows just the one claim, and there's no box with nothing to list"
     with test_tabs {
   play(() => {
-    room = Classroom.with_five_claims()
+    room = sample_tree.with_five_claims()
     allowing(room, 1).click("Issue the ruling")
     expect room.standings() == [:allowed, :waiting, :waiting, :waiting, :waiting]
     expect under_the_box(allowing(room, 2)) == ["3"]
@@ -288,7 +289,7 @@ test "an unticked box allows just the one claim, and there's no box with nothing
 
 test "a claim in between keeps its rejection and its appeal" with test_tabs {
   play(() => {
-    room = Classroom.with_five_claims()
+    room = sample_tree.with_five_claims()
     room.enroll("cy").send(Server.rulings.rule(room.seen(2), :unclear, "Which cup?"))
     room.ann.send(Server.reviews.appeal(room.seen(2), "Any cup."))
     (tab, rejected) = (allowing(room, 1), room.case_file(room.ann, 2))
@@ -303,7 +304,7 @@ test "a claim in between keeps its rejection and its appeal" with test_tabs {
 test "a withdrawn claim is left out, and with no client's invention none is undisclosed"
     with test_tabs {
   play(() => {
-    room = Classroom.with_five_claims()
+    room = sample_tree.with_five_claims()
     room.withdraw(room.ann, 3)
     room.delete_client()
     tab = allowing(room, 1)
@@ -315,7 +316,7 @@ test "a withdrawn claim is left out, and with no client's invention none is undi
 
 test "only the examined claim can be allowed against the chart" with test_tabs {
   play(() => {
-    room = Classroom.with_five_claims()
+    room = sample_tree.with_five_claims()
     room.add_invention("Tool stool", room.terms(["plank seat", "handle", "drawer"]))
     room.file(room.ann, 1, room.terms(["seat"]))
     expect room.claims(room.ann).filter(it => it.is_anticipated).map(it => it.number) == [1, 6]
@@ -334,7 +335,7 @@ test "only the examined claim can be allowed against the chart" with test_tabs {
 
 test "the box goes when a rejection is chosen, and comes back unticked" with test_tabs {
   play(() => {
-    room = Classroom.with_five_claims()
+    room = sample_tree.with_five_claims()
     tab = allowing(room, 1)
     tab.click(box)
     tab.click("Reject as unclear")
@@ -354,7 +355,7 @@ test "the box goes when a rejection is chosen, and comes back unticked" with tes
 
 test "a claim that joins the list unnoticed stops one press, if the box is ticked" with test_tabs {
   play(() => {
-    room = Classroom.with_five_claims()
+    room = sample_tree.with_five_claims()
     (tab, is_ticked) = (allowing(room, 1), each(true, false))
     if is_ticked { tab.click(box) }
     room.file(room.ann, 3, room.terms(["saddle"]))
@@ -373,7 +374,7 @@ test "a claim that joins the list unnoticed stops one press, if the box is ticke
 
 test "a change to both the claim and its list stops just one press" with test_tabs {
   play(() => {
-    room = Classroom.with_five_claims()
+    room = sample_tree.with_five_claims()
     tab = allowing(room, 1)
     room.retitle(1, "A bench")
     wait(5s)
@@ -386,7 +387,7 @@ test "a change to both the claim and its list stops just one press" with test_ta
 
 test "if a ticked box loses its whole list, the ruling is of the one claim" with test_tabs {
   play(() => {
-    room = Classroom.with_five_claims()
+    room = sample_tree.with_five_claims()
     tab = allowing(room, 2)
     tab.click(box)
     room.withdraw(room.ann, 3)
@@ -399,7 +400,7 @@ test "if a ticked box loses its whole list, the ruling is of the one claim" with
 
 test "one ruling allows a chain of 40 claims, and nobody else's" with test_tabs {
   play(() => {
-    room = Classroom.with_five_claims()
+    room = sample_tree.with_five_claims()
     (cy, cup_holder) = (room.enroll("cy"), room.terms(["cup holder"]))
     room.file(cy, none, room.terms(["saddle"]))
     for base in 1..40 { room.file(cy, base, cup_holder) }
@@ -414,7 +415,7 @@ test "one ruling allows a chain of 40 claims, and nobody else's" with test_tabs 
 
 test "a reload keeps the choice, the tick and the reasons" with test_tabs {
   play(() => {
-    room = Classroom.with_five_claims()
+    room = sample_tree.with_five_claims()
     tab = allowing(room, 1)
     tab.click(box)
     tab.type("Reasons", "Nothing earlier has both.")

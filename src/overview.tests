@@ -1,14 +1,15 @@
 import test_tabs { css }
 import server/scenarios
-import ./classroom { Classroom, leg, milking_stool, saddle }
+import ./classroom { Classroom }
 import ./main { play }
 import ./reviews
+import ./small_tree { leg, milking_stool, saddle }
 
 with scenarios
 
 // Claim 1 is allowed against the chart, 2 is rejected, 3 is on appeal, and 5 is withdrawn.
 fn busy_class() -> Classroom {
-  room = Classroom.with_claims()
+  room = small_tree.with_four_claims()
   room.file(room.ann, 4, [leg])
   room.withdraw(room.ann, 5)
   for _ in 0..2 { room.file(room.bo, none, [saddle]) }
@@ -49,7 +50,7 @@ test "a student sees their own rejections, and how many claims they could examin
 
 test "a newcomer to an empty exercise is told where to begin" with test_tabs {
   play(() => {
-    room = Classroom.with_terms()
+    room = small_tree.with_terms()
     tab = room.ann.open_tab("/exercises/{room.id}")
     expect tab.texts(css(".stats dd")) == ["2", "0", "0", "0"]
     tab.click("Write a claim")

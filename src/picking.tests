@@ -5,6 +5,7 @@ import ./classroom { Classroom, spaces }
 import ./history
 import ./main { play }
 import ./progress
+import ./sample_tree
 import ./screens { pick }
 import ./vocabulary
 
@@ -25,7 +26,7 @@ fn chosen(tab: BrowserTab) -> List<Text> {
 
 test "a misspelled feature doesn't save the client's invention without it" with test_tabs {
   play(() => {
-    room = Classroom.with_three_claims()
+    room = sample_tree.with_three_claims()
     room.allow_together(1)
     (desk, was) = (room.ida.open_tab("/exercises/{room.id}"), room.client())
     desk.click("Edit Festival stool")
@@ -46,7 +47,7 @@ test "a misspelled feature doesn't save the client's invention without it" with 
 
 test "a misspelled feature doesn't file an amendment, until it's cleared" with test_tabs {
   play(() => {
-    room = Classroom.with_three_claims()
+    room = sample_tree.with_three_claims()
     room.allow_together(1)
     tab = room.ann.open_tab(room.address("claims/1/amend"))
     tab.click("Remove: storage")
@@ -65,7 +66,7 @@ test "a misspelled feature doesn't file an amendment, until it's cleared" with t
 
 test "a claim isn't filed by a second Enter, or with a feature that's only typed" with test_tabs {
   play(() => {
-    room = Classroom.with_three_claims()
+    room = sample_tree.with_three_claims()
     tab = room.ann.open_tab(room.address("claims/new"))
     tab.type("Title", "Saddle stool")
     enter(tab, "saddle")
@@ -137,7 +138,7 @@ type Steps = List<Step> where it.size <= 8
 
 // The form is saved just when it's sent with nothing typed in Features, and with what it shows.
 fn check_saving(form: Form, steps: [Step]) {
-  room = Classroom.with_three_claims()
+  room = sample_tree.with_three_claims()
   tab = begin(room, form)
   for step in steps + [Step.press(:enter), :press_button, :type_in(:spaces), :press_button] {
     (text, shown) = (tab.value("Features"), chosen(tab))
@@ -188,7 +189,7 @@ fn offered(tab: BrowserTab, text: Str) -> List<Text> {
 }
 
 fn with_a_strap_and_a_table() -> Classroom {
-  room = Classroom.with_three_claims()
+  room = sample_tree.with_three_claims()
   room.ida.send(Server.vocabulary.add(room.id, none, "strap\ntable\nadjustable arm"))
   room
 }

@@ -57,7 +57,7 @@ pub data PlainStudent {
   rulings_against_chart: Int = 0,
 }
 
-// The terms are those of `Classroom.with_terms`, each with its parent.
+// The terms are those of `small_tree.with_terms`, each with its parent.
 const first_terms: List<(Int, Int?)> = [
   (1, none), (2, 1), (3, 2), (4, 1), (5, none), (6, 5), (7, none), (8, 7), (9, none),
 ]

@@ -1,14 +1,15 @@
 import test_tabs
 import server/scenarios
-import ./classroom { Classroom, handle, leg, milking_stool, saddle, seat, wood_screw }
+import ./classroom { Classroom }
 import ./main { play }
 import ./screens { rows_of }
+import ./small_tree { handle, leg, milking_stool, saddle, seat, wood_screw }
 
 with scenarios
 
 // Bo makes five rulings, two of them against the chart, and an amendment reopens one of those.
 fn busy_class() -> Classroom {
-  room = Classroom.with_claims()
+  room = small_tree.with_four_claims()
   room.file(room.ann, 4, [leg])
   room.file(room.ann, 4, [handle])
   room.file(room.bo, none, [leg])

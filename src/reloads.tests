@@ -11,6 +11,7 @@ import ./classroom { Classroom, amending }
 import ./main { play }
 import ./reviews
 import ./rulings
+import ./sample_tree
 
 with scenarios
 
@@ -28,7 +29,7 @@ fn about_to_allow(room: Classroom) -> BrowserTab {
 test "a reload keeps an allowance and its tick, though a classmate has filed a claim"
     with test_tabs {
   play(() => {
-    room = Classroom.with_three_claims()
+    room = sample_tree.with_three_claims()
     (cy, tab) = (room.enroll("cy"), about_to_allow(room))
     room.file(cy, none, room.terms(["saddle"]))
     wait(each(0s, 5s))
@@ -41,7 +42,7 @@ test "a reload keeps an allowance and its tick, though a classmate has filed a c
 
 test "a reload keeps a rejection and the inventions that it cites" with test_tabs {
   play(() => {
-    room = Classroom.with_three_claims()
+    room = sample_tree.with_three_claims()
     (cy, tab) = (room.enroll("cy"), room.bo.open_tab(room.case_address(1)))
     tab.click("Reject as obvious")
     tab.type("Invention cited", "Milking stool")
@@ -107,7 +108,7 @@ test "neither a reload nor an unrelated claim changes anything in an examiner's 
     with test_tabs {
   set_time_limit(120s)
   play(() => {
-    room = Classroom.with_three_claims()
+    room = sample_tree.with_three_claims()
     (cy, tab) = (room.enroll("cy"), room.bo.open_tab(room.case_address(1)))
     for i, step in [Step.choose(:allow)] + steps + [Step.elsewhere(:file, false, false), :reload] {
       before = filled_in(tab)
@@ -160,7 +161,7 @@ fn change_the_case(room: Classroom, change: CaseChange) {
 test "once the examined claim has changed, a reload chooses nothing, and quotes the reasons"
     with test_tabs {
   play(() => {
-    room = Classroom.with_three_claims()
+    room = sample_tree.with_three_claims()
     tab = about_to_allow(room)
     before = filled_in(tab)
     change_the_case(room, each(CaseChange.all))
@@ -180,7 +181,7 @@ test "once the examined claim has changed, a reload chooses nothing, and quotes 
 test "a decision that's begun after an amendment stops one press, and outlasts a reload"
     with test_tabs {
   play(() => {
-    room = Classroom.with_three_claims()
+    room = sample_tree.with_three_claims()
     tab = room.bo.open_tab(room.case_address(1))
     change_the_case(room, :amended)
     wait(5s)
@@ -196,7 +197,7 @@ test "a decision that's begun after an amendment stops one press, and outlasts a
 
 test "a reload doesn't bring a tick back for a list that has changed" with test_tabs {
   play(() => {
-    room = Classroom.with_three_claims()
+    room = sample_tree.with_three_claims()
     tab = about_to_allow(room)
     saddle = room.terms(["saddle"])
     each(room.amend(2, 1, saddle), room.file(room.ann, 3, saddle))
@@ -213,7 +214,7 @@ test "a reload doesn't bring a tick back for a list that has changed" with test_
 
 test "a reload keeps the last ground that was chosen" with test_tabs {
   play(() => {
-    room = Classroom.with_three_claims()
+    room = sample_tree.with_three_claims()
     tab = about_to_allow(room)
     tab.click("Reject as unclear")
     tab.reload()
@@ -226,7 +227,7 @@ test "a reload keeps the last ground that was chosen" with test_tabs {
 
 test "a decision isn't taken for another claim's, and is gone once it's issued" with test_tabs {
   play(() => {
-    room = Classroom.with_three_claims()
+    room = sample_tree.with_three_claims()
     tab = about_to_allow(room)
     tab.visit(room.case_address(2))
     tab.reload()
@@ -242,7 +243,7 @@ test "a decision isn't taken for another claim's, and is gone once it's issued" 
 
 test "a decision isn't shown to the next person at that browser" with test_tabs {
   play(() => {
-    room = Classroom.with_three_claims()
+    room = sample_tree.with_three_claims()
     _ = room.enroll("cy")
     tab = about_to_allow(room)
     tab.click("Sign out")
@@ -254,7 +255,7 @@ test "a decision isn't shown to the next person at that browser" with test_tabs 
 
 test "a rejection that cites too little is refused, and outlasts signing out" with test_tabs {
   play(() => {
-    room = Classroom.with_three_claims()
+    room = sample_tree.with_three_claims()
     tab = room.bo.open_tab(room.case_address(1))
     tab.click("Reject as obvious")
     tab.type("Invention cited", "Milking stool")
@@ -276,7 +277,7 @@ test "a rejection that cites too little is refused, and outlasts signing out" wi
 
 test "if a classmate rules first, the reasons can still be read" with test_tabs {
   play(() => {
-    room = Classroom.with_three_claims()
+    room = sample_tree.with_three_claims()
     tab = about_to_allow(room)
     room.enroll("cy").send(Server.rulings.rule(room.seen(1), :allowed, ""))
     wait(5s)

@@ -1,7 +1,7 @@
 import test_tabs { BrowserTab, css }
 import server/scenarios { move_clock, wait }
-import ./classroom { Classroom, milking_stool, rivet }
 import ./main { play }
+import ./small_tree { milking_stool, rivet }
 
 with scenarios
 
@@ -13,7 +13,7 @@ fn explain(tab: BrowserTab, button: Str, explanation: Str, accept: Str) {
 
 test "an author appeals, and the instructor reopens that ruling alone" with test_tabs {
   play(() => {
-    room = Classroom.with_claims()
+    room = small_tree.with_four_claims()
     room.rule(2, :unclear)
     room.rule(3, :allowed)
     explain(room.ann.open_tab(room.case_address(2)), "Appeal", "It's plain.", "Send the appeal")
@@ -31,7 +31,7 @@ test "an author appeals, and the instructor reopens that ruling alone" with test
 
 test "a rejection that's upheld stands, and can't be appealed again" with test_tabs {
   play(() => {
-    room = Classroom.with_claims()
+    room = small_tree.with_four_claims()
     room.rule(2, :anticipated(milking_stool))
     tab = room.ann.open_tab(room.case_address(2))
     explain(tab, "Appeal", "Mine isn't a wood screw.", "Send the appeal")
@@ -52,7 +52,7 @@ test "a rejection that's upheld stands, and can't be appealed again" with test_t
 
 test "only its author appeals a rejection, and only the instructor reviews it" {
   play(() => {
-    room = Classroom.with_claims()
+    room = small_tree.with_four_claims()
     room.rule(1, :unclear)
     seen = room.seen(1)
     for other in [copy room.bo, copy room.ida] {
@@ -71,7 +71,7 @@ test "only its author appeals a rejection, and only the instructor reviews it" {
 
 test "there has to be something to appeal, uphold or reopen" {
   play(() => {
-    room = Classroom.with_claims()
+    room = small_tree.with_four_claims()
     room.rule(1, :unclear)
     room.rule(4, :allowed)
     expect room.ann.send(Server.reviews.appeal(room.seen(each(3, 4)), "No.")) fails e
@@ -85,7 +85,7 @@ test "there has to be something to appeal, uphold or reopen" {
 
 test "an amendment ends an appeal, and a late review doesn't touch the next ruling" {
   play(() => {
-    room = Classroom.with_claims()
+    room = small_tree.with_four_claims()
     room.rule(2, :unclear)
     seen = room.seen(2)
     room.ann.send(Server.reviews.appeal(seen, "No."))
@@ -99,7 +99,7 @@ test "an amendment ends an appeal, and a late review doesn't touch the next ruli
 
 test "an appeal or a review of one ruling isn't taken for the next, on the same words and chart" {
   play(() => {
-    room = Classroom.with_claims()
+    room = small_tree.with_four_claims()
     room.rule(2, :unclear)
     first = room.seen(2)
     room.ida.send(Server.reviews.reopen(first, "Look again."))
@@ -117,7 +117,7 @@ test "an appeal or a review of one ruling isn't taken for the next, on the same 
 // The store's time stands still until the machine's clock has caught up with it.
 test "a late review doesn't undo the next ruling, even if the clock has been set back" {
   play(() => {
-    room = Classroom.with_claims()
+    room = small_tree.with_four_claims()
     room.rule(2, :unclear)
     first = room.seen(2)
     move_clock(-30s)
@@ -131,7 +131,7 @@ test "a late review doesn't undo the next ruling, even if the clock has been set
 
 test "an instructor who is watching a rejection can answer its appeal" with test_tabs {
   play(() => {
-    room = Classroom.with_claims()
+    room = small_tree.with_four_claims()
     room.rule(2, :unclear)
     desk = room.ida.open_tab(room.case_address(2))
     room.ann.send(Server.reviews.appeal(room.seen(2), "It's plain."))

@@ -2,17 +2,18 @@ import tasks
 import test_tabs { css }
 import server/scenarios { kill, start, wait }
 import ./account { joined }
-import ./classroom { Classroom, described, fastener, handle, leg, saddle, seat, wood_screw }
+import ./classroom { described }
 import ./main { play }
 import ./management
 import ./screens { pick, return_by, rows_of }
+import ./small_tree { fastener, handle, leg, saddle, seat, wood_screw }
 import ./vocabulary
 
 with scenarios
 
 test "a student is refused the rivals in the same words, whether or not there are any" {
   play(() => {
-    room = Classroom.with_terms()
+    room = small_tree.with_terms()
     if each(false, true) { room.add_rival("Perch", [saddle]) }
     expect room.ann.send(Server.rivals.list(room.id)) fails e
       and e.kind is :forbidden
@@ -22,7 +23,7 @@ test "a student is refused the rivals in the same words, whether or not there ar
 
 test "once the rivals are revealed, the class sees them and each later change" {
   play(() => {
-    room = Classroom.with_terms()
+    room = small_tree.with_terms()
     room.add_rival("Perch", [saddle])
     room.reveal_rivals()
     kill()
@@ -36,7 +37,7 @@ test "once the rivals are revealed, the class sees them and each later change" {
 
 test "a student can't change the rivals, and nor can anyone in a closed exercise" {
   play(() => {
-    room = Classroom.with_terms()
+    room = small_tree.with_terms()
     room.add_rival("Perch", [saddle])
     if each(false, true) { room.reveal_rivals() }
     is_closed = each(false, true)
@@ -53,7 +54,7 @@ test "a student can't change the rivals, and nor can anyone in a closed exercise
 
 test "a rival needs its own name, and features that are in the tree, once each" {
   play(() => {
-    room = Classroom.with_inventions()
+    room = small_tree.with_inventions()
     room.add_rival("Perch", [saddle])
     room.add_rival("Camp stool", [seat])  // An earlier invention's name is no bar.
     for (details, reason) in [
@@ -70,7 +71,7 @@ test "a rival needs its own name, and features that are in the tree, once each" 
 test "of four rivals that are added at once to 18, two are taken" {
   play(() => {
     simulate(only: [], () => {
-      room = Classroom.with_terms()
+      room = small_tree.with_terms()
       for n in 1..=18 { room.add_rival("No. {n}", [seat]) }
       replies = tasks.map_index(4, i => {
         room.ida.post_call(Server.rivals.add(room.id, described("Late {i}", [seat])))
@@ -84,7 +85,7 @@ test "of four rivals that are added at once to 18, two are taken" {
 
 test "a rival isn't edited or deleted from an old screen" {
   play(() => {
-    room = Classroom.with_terms()
+    room = small_tree.with_terms()
     room.add_rival("Perch", [saddle])
     was = room.rival("Perch")
     if each(true, false) {
@@ -103,7 +104,7 @@ test "a rival isn't edited or deleted from an old screen" {
 
 test "a term can't be deleted while a rival has it" {
   play(() => {
-    room = Classroom.with_terms()
+    room = small_tree.with_terms()
     room.add_rival("Perch", [saddle])
     deleting = Server.vocabulary.delete(room.id, saddle, Seen.of("saddle"))
     expect room.ida.send(deleting) fails e
@@ -117,7 +118,7 @@ test "a term can't be deleted while a rival has it" {
 
 test "an instructor describes a rival, edits it and deletes it" with test_tabs {
   play(() => {
-    room = Classroom.with_inventions()
+    room = small_tree.with_inventions()
     desk = room.ida.open_tab("/exercises/{room.id}")
     desk.click("Rivals")
     expect desk.is_visible("There are no rivals yet.") and not desk.is_visible("Reveal the rivals")
@@ -142,7 +143,7 @@ test "an instructor describes a rival, edits it and deletes it" with test_tabs {
 
 test "the reveal asks first, and then a student's page has the rivals" with test_tabs {
   play(() => {
-    room = Classroom.with_terms()
+    room = small_tree.with_terms()
     room.add_rival("Perch", [saddle])
     room.ida.send(Server.management.set_closed(room.id, each(false, true)))
     (desk, tab) =
@@ -164,7 +165,7 @@ test "the reveal asks first, and then a student's page has the rivals" with test
 
 test "each student sees what their own claims have caught" with test_tabs {
   play(() => {
-    room = Classroom.with_claims()
+    room = small_tree.with_four_claims()
     for number in 1..=4 { room.rule(number, :allowed) }  // Claims 1 and 2 are anticipated.
     room.add_rival("Bench", [seat, wood_screw])
     room.add_rival("Perch", [saddle])
@@ -189,7 +190,7 @@ test "each student sees what their own claims have caught" with test_tabs {
 test "a claim's second chart shows how each rival escapes, and students see it after the reveal"
     with test_tabs {
   play(() => {
-    room = Classroom.with_claims()
+    room = small_tree.with_four_claims()
     desk = room.ida.open_tab(room.case_address(3))
     expect desk.count(css(".rival-chart")) == 0
     room.add_rival("Bench", [seat, fastener])
@@ -217,7 +218,7 @@ test "a claim's second chart shows how each rival escapes, and students see it a
 
 test "the second chart says whether the claim counts" with test_tabs {
   play(() => {
-    room = Classroom.with_claims()
+    room = small_tree.with_four_claims()
     room.file(room.ann, 4, [leg])
     room.file(room.ann, 4, [handle])
     room.add_rival("Perch", [saddle, wood_screw])

@@ -5,21 +5,20 @@ import server/scenarios { TestClient, wait }
 import ./account { joined }
 import ./amendments
 import ./application { Wording }
-import ./classroom {
-  Classroom, amending, camp_stool, fastener, milking_stool, saddle, screw, seat, step_stool,
-}
+import ./classroom { amending }
 import ./docket
 import ./main { play }
 import ./overview
 import ./progress
 import ./reviews
 import ./screens { rows_of }
+import ./small_tree { camp_stool, fastener, milking_stool, saddle, screw, seat, step_stool }
 
 with scenarios
 
 test "nobody rules on their own claim, and nor does the instructor or an outsider" {
   play(() => {
-    room = Classroom.with_claims()
+    room = small_tree.with_four_claims()
     allowing = Server.rulings.rule(room.seen(1), :allowed, "")
     expect room.ann.send(allowing) fails e and e.message == "You can't examine your own claim."
     expect room.ida.send(allowing) fails e and e.kind is :forbidden
@@ -32,7 +31,7 @@ test "nobody rules on their own claim, and nor does the instructor or an outside
 
 test "a rejection needs reasons, and cites inventions that exist" {
   play(() => {
-    room = Classroom.with_claims()
+    room = small_tree.with_four_claims()
     refused: List<(Decision, Remarks, Text)> = [
       (:unclear, " ", "Give your reasons"),
       (:anticipated(99), "See it.", "has been deleted"),
@@ -53,7 +52,7 @@ test "a rejection needs reasons, and cites inventions that exist" {
 test "of four classmates who rule at once, one does, and the rest are told so" {
   play(() => {
     simulate(only: [], () => {
-      room = Classroom.with_claims()
+      room = small_tree.with_four_claims()
       (examiners, seen) = (["cy", "di", "ed", "flo"].map(name => room.enroll(name)), room.seen(1))
       replies =
         tasks.map_index(4, i => examiners[i].post_call(Server.rulings.rule(seen, :allowed, "")))
@@ -66,7 +65,7 @@ test "of four classmates who rule at once, one does, and the rest are told so" {
 
 test "nobody rules on a chart that has changed since they read it" {
   play(() => {
-    room = Classroom.with_claims()
+    room = small_tree.with_four_claims()
     seen = room.seen(4)
     room.set_features(milking_stool, [saddle, screw])
     expect room.bo.send(Server.rulings.rule(seen, :allowed, "")) fails e
@@ -76,7 +75,7 @@ test "nobody rules on a chart that has changed since they read it" {
 
 test "nobody rules from an old screen, even if the claim has come back to what it showed" {
   play(() => {
-    room = Classroom.with_claims()
+    room = small_tree.with_four_claims()
     seen = room.seen(2)
     if each(true, false) {
       room.amend(1, none, [saddle])
@@ -96,7 +95,7 @@ test "nobody rules from an old screen, even if the claim has come back to what i
 
 test "nobody rules on a claim whose base has only been retitled since they read it" {
   play(() => {
-    room = Classroom.with_claims()
+    room = small_tree.with_four_claims()
     (seen, was) = (room.seen(2), copy room.claims(room.ann)[0].wording)
     change = amending(was, Wording { ..was, title: "A bench" })
     _ = room.ann.send(Server.amendments.amend(room.id, 1, change))
@@ -107,7 +106,7 @@ test "nobody rules on a claim whose base has only been retitled since they read 
 
 test "nobody rules on a claim to a screw once it reads as a claim to glue" {
   play(() => {
-    room = Classroom.with_claims()
+    room = small_tree.with_four_claims()
     seen = room.seen(2)
     room.rename_term(screw, "glue")
     expect room.bo.send(Server.rulings.rule(seen, :unclear, "A screw can't hold that.")) fails e
@@ -117,7 +116,7 @@ test "nobody rules on a claim to a screw once it reads as a claim to glue" {
 
 test "a ruling isn't stopped by one on the claim that it builds on" {
   play(() => {
-    room = Classroom.with_claims()
+    room = small_tree.with_four_claims()
     seen = room.seen(2)
     room.rule(1, :allowed)
     room.bo.send(Server.rulings.rule(seen, :allowed, ""))
@@ -127,7 +126,7 @@ test "a ruling isn't stopped by one on the claim that it builds on" {
 // The step stool has the handle that claim 3 adds, but not the seat or the screw that it inherits.
 test "every mark on a ruling goes by the features that its claim inherits too" {
   play(() => {
-    room = Classroom.with_claims()
+    room = small_tree.with_four_claims()
     (decision, is_sound) = each((Decision.allowed, true), (Decision.anticipated(step_stool), false))
     room.rule(3, decision)
     expect room.case_file(room.ann, 3).ruling?.is_supported == is_sound
@@ -147,7 +146,7 @@ test "every mark on a ruling goes by the features that its claim inherits too" {
 
 test "an examiner reads the chart and rejects a claim, and its author sees why" with test_tabs {
   play(() => {
-    room = Classroom.with_claims()
+    room = small_tree.with_four_claims()
     (tab, authors) =
       (room.bo.open_tab(room.case_address(2)), room.ann.open_tab(room.case_address(2)))
     expect not authors.is_visible("Issue the ruling")
@@ -183,7 +182,7 @@ test "an examiner reads the chart and rejects a claim, and its author sees why" 
 
 test "an examiner may rule against the chart, but is warned, and it's marked" with test_tabs {
   play(() => {
-    room = Classroom.with_claims()
+    room = small_tree.with_four_claims()
     tab = room.bo.open_tab(room.case_address(1))
     tab.click("Allow")
     expect tab.has_text(css(".ruling-form"), "The chart doesn't support that.")
@@ -195,7 +194,7 @@ test "an examiner may rule against the chart, but is warned, and it's marked" wi
 
 test "a new claim can be rejected as an obvious combination" with test_tabs {
   play(() => {
-    room = Classroom.with_claims()
+    room = small_tree.with_four_claims()
     tab = room.bo.open_tab(room.case_address(3))
     tab.click("Reject as obvious")
     tab.type("Invention cited", "Camp stool")
@@ -215,7 +214,7 @@ test "a new claim can be rejected as an obvious combination" with test_tabs {
 test "with no inventions there's no chart, and a claim can only be allowed or called unclear"
     with test_tabs {
   play(() => {
-    room = Classroom.with_terms()
+    room = small_tree.with_terms()
     room.file(room.ann, none, [saddle])
     tab = room.bo.open_tab(room.case_address(1))
     expect tab.texts(css(".verdict, .disclosure, .chart"))

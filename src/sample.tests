@@ -17,20 +17,15 @@ import ./overview
 import ./progress
 import ./rivals
 import ./rulings
+import ./sample_tree
 import ./screens { headlines, rows_of }
 import ./vocabulary
 
 with scenarios
 
-fn loaded() -> Classroom {
-  room = Classroom()
-  room.ida.send(Server.head_start.load_sample(room.id))
-  room
-}
-
 // Ann's claim 1 lists carrier and storage, her claim 2 adds cup holder, and Bo has allowed both.
 fn with_two_allowed() -> Classroom {
-  room = loaded()
+  room = sample_tree.with_no_claims()
   room.file(room.ann, none, room.terms(["carrier", "storage"]))
   room.file(room.ann, 1, room.terms(["cup holder"]))
   for number in 1..=2 { room.rule(number, :allowed) }
@@ -77,7 +72,7 @@ test "a student's catch follows her claims and their rulings" with test_tabs {
 
 test "claims that were allowed together each catch rivals, as the reveal shows" with test_tabs {
   play(() => {
-    room = Classroom.with_three_claims()
+    room = sample_tree.with_three_claims()
     room.allow_together(1)
     room.reveal_rivals()
     tab = room.ann.open_tab(room.address("rivals"))
@@ -203,7 +198,7 @@ test "the rivals make no difference to a student until they're revealed" with te
 test "an undisclosed claim catches nothing until the client's invention has its features"
     with test_tabs {
   play(() => {
-    room = loaded()
+    room = sample_tree.with_no_claims()
     room.file(room.ann, none, room.terms(["spike", "pocket"]))
     room.file(room.ann, 1, room.terms(["seat"]))
     for number in 1..=2 {
@@ -231,7 +226,7 @@ test "an undisclosed claim catches nothing until the client's invention has its 
 
 test "a client's invention that has become too general reopens an allowance, and dates an open screen" {
   play(() => {
-    room = loaded()
+    room = sample_tree.with_no_claims()
     room.file(room.ann, none, room.terms(["padded seat", "leg"]))
     room.rule(1, :allowed)
     room.file(room.ann, none, room.terms(["saddle"]))
@@ -246,7 +241,7 @@ test "a client's invention that has become too general reopens an allowance, and
 
 test "deleting the client's invention reopens every rejection as undisclosed" with test_tabs {
   play(() => {
-    room = loaded()
+    room = sample_tree.with_no_claims()
     room.file(room.ann, none, room.terms(["magnet"]))
     room.file(room.ann, none, room.terms(["cup holder"]))
     for number in 1..=2 { room.rule(number, :undisclosed) }

@@ -1,8 +1,10 @@
 import test_tabs { css }
 import server/scenarios { wait }
-import ./classroom { Classroom, handle, rivet, screw }
+import ./classroom { Classroom }
 import ./main { play }
 import ./people { invited }
+import ./sample_tree
+import ./small_tree { handle, rivet, screw }
 
 with scenarios
 
@@ -38,7 +40,7 @@ test "an instructor adds, moves and deletes terms, and a student's tree follows"
 
 test "a term's card says what it covers, and what covers it" with test_tabs {
   play(() => {
-    room = Classroom.with_inventions()
+    room = small_tree.with_inventions()
     tab = room.ann.open_tab(room.address("terms"))
     tab.click(css("[role=treeitem]", text: "screw"))
     expect tab.texts(css("dd:nth-of-type(1) li")) == ["fastener", "screw"]
@@ -49,7 +51,7 @@ test "a term's card says what it covers, and what covers it" with test_tabs {
 
 test "a term's card names neither the client's invention nor a rival" with test_tabs {
   play(() => {
-    room = Classroom.with_three_claims()
+    room = sample_tree.with_three_claims()
     tab = each(room.ida, room.ann).open_tab(room.address("terms"))
     tab.click(css("[role=treeitem]", text: "storage"))
     expect tab.texts(css("dd:nth-of-type(3)")) == ["Cobbler's stool, Angler's stool"]
@@ -60,7 +62,7 @@ test "a term's card names neither the client's invention nor a rival" with test_
 
 test "an outline that has a mistake adds nothing, and stays in the form" with test_tabs {
   play(() => {
-    room = Classroom.with_terms()
+    room = small_tree.with_terms()
     desk = room.ida.open_tab(room.address("terms"))
     desk.click("Add terms")
     desk.type("One term on each line", "brace\nRivet")
@@ -73,7 +75,7 @@ test "an outline that has a mistake adds nothing, and stays in the form" with te
 
 test "two moves that would make a loop can't both be saved" {
   play(() => {
-    room = Classroom.with_terms()
+    room = small_tree.with_terms()
     room.move_term(screw, under: rivet)
     expect room.move_term(rivet, under: screw) fails e and e.message.contains("a kind of itself")
   })
@@ -81,7 +83,7 @@ test "two moves that would make a loop can't both be saved" {
 
 test "a student can't change the terms" with test_tabs {
   play(() => {
-    room = Classroom.with_terms()
+    room = small_tree.with_terms()
     tab = room.ann.open_tab(room.address("terms"))
     tab.click(css("[role=treeitem]", text: "rivet"))
     expect not tab.is_visible(each("Add terms", "Rename or move", "Delete"))
@@ -92,7 +94,7 @@ test "a student can't change the terms" with test_tabs {
 
 test "another exercise's instructor can't change the terms" {
   play(() => {
-    room = Classroom.with_terms()
+    room = small_tree.with_terms()
     was = TermDetails { name: "handle", parent: none }
     renaming =
       Server.vocabulary.update(room.id, handle, Edit.of(was, TermDetails { ..was, name: "grip" }))
@@ -103,7 +105,7 @@ test "another exercise's instructor can't change the terms" {
 
 test "a term isn't edited or deleted from a screen that shows its old name" {
   play(() => {
-    room = Classroom.with_terms()
+    room = small_tree.with_terms()
     was = TermDetails { name: "handle", parent: none }
     renaming = Edit.of(was, TermDetails { ..was, name: "grip" })
     _ = room.ida.send(Server.vocabulary.update(room.id, handle, renaming))
