@@ -6,10 +6,10 @@ import ./account { signed_in }
 import ./cases { CaseFile }
 import ./classroom { Classroom, user_id }
 import ./exercises { Details, ShownExercise }
+import ./forms { Form, outline_field }
 import ./head_start
 import ./main { play }
 import ./people
-import ./reviews
 import ./sample_tree
 
 with scenarios
@@ -27,7 +27,7 @@ fn make(tab: BrowserTab, slip: Slip) {
   }
 }
 
-fn open_dialogs(tab: BrowserTab) -> Int { tab.count(css("dialog[open]")) }
+fn dialog_count(tab: BrowserTab) -> Int { tab.count(css("dialog[open]")) }
 
 test "a long appeal outlasts a click beside it and Escape, and isn't taken for another claim's"
     with test_tabs {
@@ -40,7 +40,7 @@ test "a long appeal outlasts a click beside it and Escape, and isn't taken for a
     tab.paste("Why?", argument)
     for slip in [Slip.click_beside, :escape] {
       make(tab, slip)
-      expect open_dialogs(tab) == 2 and tab.is_visible("Discard what you typed?")
+      expect dialog_count(tab) == 2 and tab.is_visible("Discard what you typed?")
       tab.click("Keep editing")
       expect tab.value("Why?") == argument
     }
@@ -56,52 +56,7 @@ test "a long appeal outlasts a click beside it and Escape, and isn't taken for a
 
 // ## Every dialog that can be typed in
 
-table Dialog    | opener: Str                       | fields: [Str] {
-  new_exercise  | "New exercise"                    | ["Title", "Brief"]
-  exercise      | "Edit the title and brief"        | ["Title", "Brief"]
-  new_terms     | "Add terms"                       | [outline_field]
-  new_kinds     | "Add kinds of it"                 | [outline_field]
-  term          | "Rename or move"                  | ["Name"]
-  appeal        | "Appeal"                          | ["Why?"]
-  uphold        | "Uphold the rejection"            | ["Why?"]
-  reopen        | "Reopen the ruling"               | ["Why?"]
-  new_invention | "Add an invention"                | product_fields
-  invention     | "Edit Milking stool"              | product_fields
-  new_client    | "Describe the client's invention" | product_fields
-  client        | "Edit Festival stool"             | product_fields
-  new_rival     | "Add a rival"                     | product_fields
-  rival         | "Edit Budget stool"               | product_fields
-}
-
-const outline_field = "One term on each line"
-const product_fields: [Str] = ["Name", "Year", "Features", "Description"]
-
-// Opens the screen that has the dialog's button.
-fn screen_for(room: Classroom, dialog: Dialog) -> BrowserTab {
-  room.rule(1, :unclear)
-  if dialog is :uphold {
-    room.ann.send(Server.reviews.appeal(room.seen(1), "It's plain."))
-  }
-
-  if dialog is :new_client { room.delete_client() }
-  address: Text = match dialog {
-    :new_exercise => "/"
-    :exercise | :new_client | :client => "/exercises/{room.id}"
-    :new_terms | :new_kinds | :term => room.address("terms?term=1")
-    :appeal | :uphold | :reopen => room.case_address(1)
-    :new_invention | :invention => room.address("inventions")
-    :new_rival | :rival => room.address("rivals")
-  }
-
-  (if dialog is :appeal { room.ann } else { room.ida }).open_tab(address)
-}
-
-fn open(tab: BrowserTab, dialog: Dialog) {
-  if dialog is :exercise { tab.click("Settings") }
-  tab.click(dialog.opener)
-}
-
-fn entries(tab: BrowserTab, dialog: Dialog) -> List<Text> {
+fn entries(tab: BrowserTab, dialog: Form) -> List<Text> {
   dialog.fields.map(field => tab.value(field))
 }
 
@@ -117,9 +72,9 @@ test "no slip loses or saves what's typed in any field of a dialog, and Cancel d
     with test_tabs {
   set_time_limit(120s)
   play(() => {
-    (room, dialog) = (sample_tree.with_three_claims(), each(Dialog.all))
-    tab = screen_for(room, dialog)
-    open(tab, dialog)
+    (room, dialog) =
+      (sample_tree.with_three_claims(), each(Form.all.filter(it => it.is_in_dialog())))
+    tab = forms.opened(room, dialog)
     (saved, at_first) = (all_that_is_saved(room), entries(tab, dialog))
     for field in dialog.fields {
       tab.paste(field, if field == outline_field { long_outline() } else { "cupholder" })
@@ -129,20 +84,20 @@ test "no slip loses or saves what's typed in any field of a dialog, and Cancel d
       // The first Escape may only close the list under Features.
       for slip in [Slip.escape, :escape, :click_beside] {
         make(tab, slip)
-        if open_dialogs(tab) == 2 { tab.click("Keep editing") }
-        if open_dialogs(tab) == 0 { open(tab, dialog) }
+        if dialog_count(tab) == 2 { tab.click("Keep editing") }
+        if dialog_count(tab) == 0 { forms.open_dialog(tab, dialog) }
         expect entries(tab, dialog) == typed
       }
 
       tab.click("Cancel")
-      open(tab, dialog)
+      forms.open_dialog(tab, dialog)
       expect entries(tab, dialog) == at_first
     }
 
     for slip in Slip.all {
       make(tab, slip)
-      expect open_dialogs(tab) == 0
-      open(tab, dialog)
+      expect dialog_count(tab) == 0
+      forms.open_dialog(tab, dialog)
     }
 
     expect all_that_is_saved(room) == saved
@@ -155,8 +110,7 @@ test "the question is asked about a move or a refused save too, and can discard 
     with test_tabs {
   play(() => {
     room = sample_tree.with_three_claims()
-    desk = screen_for(room, :term)
-    open(desk, :term)
+    desk = forms.opened(room, :term)
     if each(true, false) {
       desk.type("Is a kind of", "support")
     } else {
@@ -167,8 +121,8 @@ test "the question is asked about a move or a refused save too, and can discard 
 
     desk.press("escape")
     desk.click("Discard it")
-    expect open_dialogs(desk) == 0
-    open(desk, :term)
+    expect dialog_count(desk) == 0
+    forms.open_dialog(desk, :term)
     expect desk.value("Name") == "seat" and desk.value("Is a kind of") == ""
   })
 }
@@ -177,8 +131,7 @@ test "the question is asked about a move or a refused save too, and can discard 
 test "pressing Escape over and over loses nothing" with test_tabs {
   play(() => {
     room = sample_tree.with_three_claims()
-    tab = screen_for(room, :appeal)
-    open(tab, :appeal)
+    tab = forms.opened(room, :appeal)
     tab.type("Why?", "It's plain.")
     make(tab, :click_beside)
     for _ in 0..6 { tab.press("escape") }
@@ -197,7 +150,7 @@ test "no slip closes the dialog for signing in again" with test_tabs {
     wait(5s)
     tab.type("Email", "ann@example.com")
     for slip in [Slip.click_beside, :escape, :escape, :escape] { make(tab, slip) }
-    expect open_dialogs(tab) == 1 and tab.value("Email") == "ann@example.com"
+    expect dialog_count(tab) == 1 and tab.value("Email") == "ann@example.com"
   })
 }
 
@@ -207,8 +160,7 @@ test "a closed dialog's draft isn't taken for another invention, or another exer
     room = sample_tree.with_three_claims()
     other = room.ida.send(Server.exercises.create(Details { title: "Benches", brief: "" }))
     room.ida.send(Server.head_start.load_sample(other))
-    desk = screen_for(room, :invention)
-    open(desk, :invention)
+    desk = forms.opened(room, :invention)
     desk.type("Name", "Perch")
     desk.type("Features", "cupholder")
     make(desk, :click_beside)
@@ -218,7 +170,7 @@ test "a closed dialog's draft isn't taken for another invention, or another exer
     desk.click("Edit Camp stool")
     expect desk.value("Name") == "Camp stool" and desk.value("Features") == ""
     desk.visit("/exercises/{other}/inventions")
-    open(desk, :invention)
+    forms.open_dialog(desk, :invention)
     expect desk.value("Name") == "Milking stool"
     desk.visit(room.address("inventions"))
     expect desk.value("Name") == "Perch"

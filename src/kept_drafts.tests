@@ -5,6 +5,7 @@ import test_tabs { BrowserTab }
 import xxh
 import server/scenarios { wait }
 import ./cases { Case, ClaimId }
+import ./forms { Form }
 import ./main { play }
 import ./sample_tree
 
@@ -24,21 +25,19 @@ test "a product's draft is kept under the name and the key that it always had" w
   set_time_limit(120s)
   play(() => {
     room = sample_tree.with_three_claims()
-    (screen, opener, name, key): (Str, Str, Str, Text) = each(
-      ("/inventions", "Add an invention", "new invention", room.id),
-      ("/inventions", "Edit Milking stool", "invention 1", "1"),
-      ("", "Describe the client's invention", "new client's invention", room.id),
-      ("", "Edit Festival stool", "client's invention 8", "8"),
-      ("/rivals", "Add a rival", "new rival", room.id),
-      ("/rivals", "Edit Budget stool", "rival 5", "5"),
+    (form, name, key): (Form, Str, Text) = each(
+      (:new_invention, "new invention", room.id),
+      (:invention, "invention 1", "1"),
+      (:new_client, "new client's invention", room.id),
+      (:client, "client's invention 8", "8"),
+      (:new_rival, "new rival", room.id),
+      (:rival, "rival 5", "5"),
     )
 
-    if name == "new client's invention" { room.delete_client() }
-    desk = room.ida.open_tab("/exercises/{room.id}{screen}")
-    desk.click(opener)
+    desk = forms.opened(room, form)
     desk.type("Name", "Perch")
     draft = kept(desk)
-    expect has_string(draft, "/exercises/{room.id}{screen}#{name}") and has_string(draft, "{key}[]")
+    expect has_string(draft, "{desk.address()}#{name}") and has_string(draft, "{key}[]")
     desk.reload()
     expect desk.value("Name") == "Perch"
   })

@@ -2,6 +2,7 @@
 import test_tabs { BrowserTab, css }
 import server/scenarios
 import ./classroom { Classroom, spaces }
+import ./forms { Form }
 import ./history
 import ./main { play }
 import ./progress
@@ -85,25 +86,12 @@ test "a claim isn't filed by a second Enter, or with a feature that's only typed
   })
 }
 
-// Every form that has the field. Ann's begin with /claims, and the rest are the instructor's.
-table Form      | screen: Str       | opener: Str                       | first: Str | accept: Str {
-  new_claim     | "/claims/new"     | ""                                | "Title"    | "File the claim"
-  amendment     | "/claims/3/amend" | ""                                | "Title"    | "File the amendment"
-  new_invention | "/inventions"     | "Add an invention"                | "Name"     | "Add"
-  invention     | "/inventions"     | "Edit Milking stool"              | "Name"     | "Save"
-  new_client    | ""                | "Describe the client's invention" | "Name"     | "Add"
-  client        | ""                | "Edit Festival stool"             | "Name"     | "Save"
-  new_rival     | "/rivals"         | "Add a rival"                     | "Name"     | "Add"
-  rival         | "/rivals"         | "Edit Budget stool"               | "Name"     | "Save"
-}
+type PickerForm = Form where it.has_features()
 
 // Opens the form, and fills in enough that it could be saved.
-fn begin(room: Classroom, form: Form) -> BrowserTab {
-  if form is :new_client { room.delete_client() }
-  person = if form.screen.starts_with("/claims") { room.ann } else { room.ida }
-  tab = person.open_tab("/exercises/{room.id}{form.screen}")
-  if not form.opener.is_empty() { tab.click(form.opener) }
-  tab.type(form.first, "Perch")
+fn begin(room: Classroom, form: PickerForm) -> BrowserTab {
+  tab = forms.opened(room, form)
+  tab.type(form.fields[0], "Perch")
   pick(tab, "Features", ["magnet"])
   tab
 }
@@ -137,7 +125,7 @@ type Step = type_in(Typed) | press(Key) | press_button | enter_in_first_field
 type Steps = List<Step> where it.size <= 8
 
 // The form is saved just when it's sent with nothing typed in Features, and with what it shows.
-fn check_saving(form: Form, steps: [Step]) {
+fn check_saving(form: PickerForm, steps: [Step]) {
   room = sample_tree.with_three_claims()
   tab = begin(room, form)
   for step in steps + [Step.press(:enter), :press_button, :type_in(:spaces), :press_button] {
@@ -146,7 +134,7 @@ fn check_saving(form: Form, steps: [Step]) {
       :type_in(typed) => tab.type("Features", typed.text)
       :press(key) => tab.press_in("Features", key.keys)
       :press_button => tab.press_in(form.accept, "space")
-      :enter_in_first_field => tab.press_in(form.first, "enter")
+      :enter_in_first_field => tab.press_in(form.fields[0], "enter")
     }
 
     is_sent = step is :press_button | :enter_in_first_field
@@ -164,7 +152,7 @@ fn check_saving(form: Form, steps: [Step]) {
 
 test "no form is saved by Enter in Features, or while a term is only typed" with test_tabs {
   set_time_limit(120s)
-  play(() => check_saving(each(Form.all), [
+  play(() => check_saving(each(Form.all.filter(it => it.has_features())), [
     :press(:enter),
     :press(:shift_enter),
     :type_in(:whole_name),
@@ -174,7 +162,7 @@ test "no form is saved by Enter in Features, or while a term is only typed" with
 }
 
 test "whatever keys are pressed, a form saves only the features that were picked" (
-  form: Form,
+  form: PickerForm,
   steps: Steps,
 ) with test_tabs {
   set_time_limit(120s)
