@@ -3,31 +3,26 @@
 
 It fails if a request is refused or gives a wrong figure, and prints how long the heavy ones take.
 """
+import largest
 from harness import Client, running_server, sign_up, signed_in
+from largest import CLAIMS, ENDS, INVENTIONS, LEVELS, STUDENTS, TERMS, product
 
-STUDENTS, CLAIMS, INVENTIONS, FEATURES, TERMS, LEVELS = 60, 40, 40, 30, 500, 12
 RETITLINGS = 450
 
 
 def set_up(instructor):
-    """The tree is all chains of the greatest depth, and each invention has the ends of the first 30."""
-    exercise = instructor.call("exercises/create", details={"title": "Large", "brief": ""})
-    outline = "\n".join(" " * (n % LEVELS) + f"term {n + 1}" for n in range(TERMS))
-    instructor.timed("vocabulary/add", exercise_id=exercise, outline=outline)
-    ends = [LEVELS * (chain + 1) for chain in range(FEATURES)]
+    exercise = largest.create_exercise(instructor)
+    instructor.timed("vocabulary/add", exercise_id=exercise, outline="\n".join(largest.outline()))
     for n in range(INVENTIONS):
-        details = {"name": f"Invention {n}", "description": "x" * 1000, "features": ends}
-        instructor.call("inventions/add", exercise_id=exercise, details=details)
+        instructor.call("inventions/add", exercise_id=exercise, details=product(f"Invention {n}", ENDS))
     return exercise
 
 
 def file_claims(student, exercise):
-    """Each claim builds on the last. From the 13th on, they have a term that no invention has."""
-    for n in range(CLAIMS):
-        features = [LEVELS * chain + n % LEVELS + 1 for chain in range(FEATURES)]
+    """From the 13th on, they have a term that no invention has."""
+    for n, wording in enumerate(largest.chain_of_claims()):
         if n >= LEVELS:
-            features[-1] = TERMS
-        wording = {"title": f"Claim {n + 1}", "builds_on": n or None, "features": features}
+            wording["features"][-1] = TERMS
         student.call("claims/file", exercise_id=exercise, wording=wording)
 
 

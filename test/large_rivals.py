@@ -6,19 +6,9 @@ It fails if a request is refused, gives a wrong figure, or is one of the heavy o
 import time
 from concurrent.futures import ThreadPoolExecutor
 
+import largest
 from harness import running_server, sign_up, signed_in
-
-STUDENTS, CLAIMS, INVENTIONS, RIVALS, FEATURES, TERMS, LEVELS = 60, 40, 40, 20, 30, 500, 12
-
-# The tree is all chains of the greatest depth. From the 12th on, a claim includes all of the first 30.
-ENDS = [LEVELS * (chain + 1) for chain in range(FEATURES)]
-
-# A product with these lacks only the last feature of those claims, so no comparison ends early.
-NEARLY = ENDS[:-1] + [ENDS[-1] - 1]
-
-
-def product(name, features):
-    return {"name": name, "description": "x" * 1000, "features": features}
+from largest import CLAIMS, ENDS, INVENTIONS, LEVELS, NEARLY, RIVALS, STUDENTS, product
 
 
 def in_time(client, name, /, **arguments):
@@ -33,9 +23,7 @@ def in_time(client, name, /, **arguments):
 
 def file_and_allow(exercise, author, examiner):
     author_id = author.call("claims/mine", exercise_id=exercise)["author_id"]
-    for n in range(CLAIMS):
-        features = [LEVELS * chain + n % LEVELS + 1 for chain in range(FEATURES)]
-        wording = {"title": f"Claim {n + 1}", "builds_on": n or None, "features": features}
+    for wording in largest.chain_of_claims():
         claim = {"exercise_id": exercise, "author_id": author_id}
         claim["number"] = author.call("claims/file", exercise_id=exercise, wording=wording)
         examiner.call("rulings/rule", seen=examiner.call("cases/one", id=claim)["case"], decision="allowed", reasons="")
@@ -43,9 +31,8 @@ def file_and_allow(exercise, author, examiner):
 
 def set_up(instructor):
     """The products come last, since the rulings are quicker without their charts."""
-    exercise = instructor.call("exercises/create", details={"title": "Large", "brief": ""})
-    outline = "\n".join(" " * (n % LEVELS) + f"term {n + 1}" for n in range(TERMS))
-    instructor.call("vocabulary/add", exercise_id=exercise, outline=outline)
+    exercise = largest.create_exercise(instructor)
+    instructor.call("vocabulary/add", exercise_id=exercise, outline="\n".join(largest.outline()))
     code = instructor.call("exercises/one", exercise_id=exercise)["code"]
     students = list(sign_up(STUDENTS))
     for student in students:

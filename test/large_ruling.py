@@ -5,41 +5,36 @@ It fails if a request is refused, gives a wrong figure, or if the ruling takes a
 """
 import time
 
+import largest
 from harness import running_server, sign_up, signed_in
-
-CLAIMS, INVENTIONS, FEATURES, TERMS, LEVELS = 40, 40, 30, 500, 12
+from largest import CLAIMS, ENDS, INVENTIONS, LEVELS, NEARLY, TERMS
 
 # The gate runs other scripts beside this one, so it goes by the best of this many authors.
 AUTHORS = 3
-
-# The tree is all chains of the greatest depth, and the client's invention has the ends of the first 30.
-ENDS = [LEVELS * (chain + 1) for chain in range(FEATURES)]
 
 
 def longest(text, limit):
     return text.ljust(limit, "\N{CHAIR}")
 
 
-def product(name, features):
+def longest_product(name, features):
     return {"name": longest(name, 60), "description": longest("", 1000), "features": features}
 
 
 def set_up(instructor):
     """Each earlier invention lacks only the last feature of the first claim."""
-    exercise = instructor.call("exercises/create", details={"title": "Large", "brief": ""})
-    for start in range(0, TERMS, LEVELS):
-        outline = "\n".join(" " * (n - start) + longest(str(n), 60) for n in range(start, min(start + LEVELS, TERMS)))
-        instructor.call("vocabulary/add", exercise_id=exercise, outline=outline)
+    exercise = largest.create_exercise(instructor)
+    lines = largest.outline(name=lambda n: longest(str(n), 60))
+    for start in range(0, TERMS, LEVELS):  # The whole outline is too long for one request.
+        instructor.call("vocabulary/add", exercise_id=exercise, outline="\n".join(lines[start:start + LEVELS]))
     for n in range(INVENTIONS):
-        instructor.call("inventions/add", exercise_id=exercise, details=product(str(n), ENDS[:-1] + [ENDS[-1] - 1]))
-    instructor.call("client_invention/add", exercise_id=exercise, details=product("Client", ENDS))
+        instructor.call("inventions/add", exercise_id=exercise, details=longest_product(str(n), NEARLY))
+    instructor.call("client_invention/add", exercise_id=exercise, details=longest_product("Client", ENDS))
     return exercise
 
 
 def seconds_to_allow_all(exercise, author, examiner):
-    for n in range(CLAIMS):
-        features = [end - n % LEVELS for end in ENDS]
-        wording = {"title": longest(str(n), 80), "builds_on": n or None, "features": features}
+    for wording in largest.chain_of_claims(title=lambda n: longest(str(n), 80), from_the_ends=True):
         author.call("claims/file", exercise_id=exercise, wording=wording)
 
     author_id = author.call("claims/mine", exercise_id=exercise)["author_id"]
