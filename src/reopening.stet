@@ -10,7 +10,7 @@ import ./history
 import ./state { State, StudentKey }
 import ./untouched { is_same_change, only_changes_claims }
 
-pub type Cause = prior_art_changed(was: Coverage, now: Coverage) | examiner_removed(id: Text)
+pub type Cause = prior_art_changed(was: Coverage, now: Coverage) | examiner_removed(id: Str)
 
 fn Cause.reopens(self, filings: Application, number: Int) -> Bool {
   claim result == @should_reopen(filings, number)
