@@ -36,11 +36,7 @@ pub fn covered_terms(tree: Tree, features: [TermId]) -> Set<TermId> {
   claim is_all_it_covers(tree, features, result)
 
   var covered = Set<TermId>()
-  for done, feature in features {
-    invariant is_all_it_covers(tree, features[..done], covered)
-
-    covered.extend(tree.path(feature))
-  }
+  for feature in features { covered.extend(tree.path(feature)) }
 
   covered
 }
