@@ -53,12 +53,12 @@ Writing claims:
 - A correction is one entry in its own claim's history, with what changed marked. The class's figures count only the entries that say "amended".
 - An author may amend and amend back, which clears even an upheld rejection, and counts as two amendments.
 - An amendment, a correction or a withdrawal is refused if the claim's wording isn't what its author's screen showed.
-- A withdrawn claim keeps its number and history, loses its ruling, and can't come back. It still inherits from its base, so amending that changes its features and its chart, though its history has only its own words. A claim can't be withdrawn while another builds on it.
+- A withdrawn claim keeps its number and history, loses its ruling, and can't come back. It still inherits from its base, so amending that changes its features and its chart, though its history has only its own words. A claim can't be withdrawn while another builds on it, and none can build on it afterwards.
 - A claim's screen opens with the latest 200 entries of its history. If there are older ones it says how many, and whoever may read the claim can bring them up, 200 at a time, back to its filing. If over 200 more arrive meanwhile, it goes back to the latest 200, and counts the rest.
 
 Examining:
 - Nobody is assigned a claim. Any classmate may take a waiting one, and the first ruling stands. "Examine the next claim" begins with a different classmate for each student.
-- A rejection needs reasons, and is always of one claim. One as anticipated cites one earlier invention, and one as obvious cites two. One as undisclosed is only offered, or taken, while there's a client's invention.
+- A rejection needs reasons, and a request to reject several claims together is refused. One as anticipated cites one earlier invention, and one as obvious cites two. One as undisclosed is only offered, or taken, while there's a client's invention.
 - An examiner who rules against the chart is warned first, and everyone sees the mark.
 - A student's count of rulings includes those that were later reopened, each judged by the chart of its day.
 - Beside the examiner's name on a claim's ruling, and not in the docket, the overview or the history, the instructor sees the address that the Class screen lists for them, or that they've been removed.

@@ -46,14 +46,14 @@ That first account is an admin. An admin makes other instructors under People, a
 ## What's proved
 `stet prove` checks these rules of the server, for every input.
 
-- **The charts are right.** A claim includes its own features and those of the claims that it builds on, and no others. The ticks in its chart, whether it's anticipated or undisclosed, and whether the chart supports a ruling are all as described above, both on its screen and in the docket.
+- **The charts are right.** A claim includes its own features and those of the claims that it builds on, and no others. Its chart has a tick just where a product covers a feature. Its screen and the docket say rightly whether it's anticipated or undisclosed, and whether the chart supports its ruling.
 - **No ruling outlasts a change to the features that it was about.** An amendment reopens the rulings on that claim and on those that build on it, and every other claim keeps its ruling and its features. A correction reopens nothing but its own claim's rejection as unclear.
 - **The instructor's changes reopen just the right rulings.** A change to the terms or the inventions reopens those that the chart has stopped supporting, those that cite a deleted invention, and rejections as undisclosed once there's no client's invention. Removing an examiner reopens their rulings if that's asked for, and no others. A change to the rivals reopens none.
 - **People act only in their own role.** Only its author changes or appeals a claim, and only a classmate rules on it, in their own name. Only the instructor changes the exercise's settings, terms, inventions and rivals, removes a student or dismisses an appeal.
 - **Nobody decides from an out-of-date screen.** A ruling, an appeal or a review is refused if the claim, its chart or the name of one of its features isn't as the screen showed it.
-- **Allowing claims together does no harm.** The examiner's list has just the waiting claims that build on the examined one and that the chart supports allowing. Those get the same ruling, and no other claim changes.
+- **Allowing claims together does no harm.** An examiner who allows a claim is offered just the waiting claims that build on it and that the chart supports allowing. If they accept, those get the same ruling, and no other claim changes.
 - **The scores are right.** The Class screen's "Rivals caught", and a student's own list, count just the rivals that their claims catch.
-- **The record lasts.** No claim is erased, no entry in a history is edited or removed, and a withdrawn claim never comes back. A closed exercise's terms, inventions, rivals, claims and rulings don't change.
+- **The record lasts.** No claim is erased, no entry in a history is edited or removed, and a withdrawn claim never comes back. While a rejection stands, its one appeal isn't erased or reworded. A closed exercise's terms, inventions, rivals, claims and rulings don't change.
 - **Reading an exercise gives no secret away.** An outsider, even an admin, gets the same refusal whether or not it exists. Until the reveal, a student gets the same answers whatever the rivals are. Only the instructor gets the Class screen, the code in the exercise's details, and an examiner's address on a claim's screen.
 
 The proofs have limits. They're about what the server saves and returns, and not about what the page draws or sends, and they take Stet's store and sign-in on trust. They'd also hold for a server that refused everything. They go by accounts and not people, and by which term a feature is and not its name, so renaming an account or a term changes how an old ruling reads. Those about secrets cover only the requests that read one exercise, which src/privacy.stet lists, and not how long a reply takes. And a new function in src/state.stet or src/rules.stet could get around the rules that the compiler holds every other file to.
